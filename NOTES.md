@@ -1,0 +1,18 @@
+# Notes
+
+## Open questions about the spec
+- **May overlapping relations ever be called consistent?** We say yes, but only with exact values
+  that have been checked against every figure and relation. Otherwise the verdict is `undecided`.
+- **Is 0 out of 0 a percentage?** We say no. A ratio whose whole has to be exactly 0 is a
+  contradiction, so leave out the ratios of an empty row.
+- **Are counts whole numbers?** The spec speaks only of intervals, so a true value may be any
+  fraction. "50% of exactly 3 people" is not rejected.
+
+## Rules that must always hold
+1. Figures that were honestly rounded from consistent values are never rejected.
+2. A figure stands for exactly the values that its rule rounds to it, ties included or left out as
+   the rule says. Trailing zeros count, so 12.50 says more than 12.5.
+3. The bounds for a blank never leave out a value that it could have.
+4. My figures are never called consistent just because no contradiction turned up.
+5. A contradiction names figures and relations that really can't all be right.
+6. A real error is found whenever the relations don't overlap, as far as README.md's limits allow.
