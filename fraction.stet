@@ -1,0 +1,119 @@
+// Exact fractions of any size.
+
+import big { Integer }
+import ./number { Number, less, same, plus, times, negative_of, inverse_of, whole }
+
+// Always in lowest terms, so `==` compares values.
+pub type Fraction { pub readonly numerator: Integer, pub readonly denominator: Integer }
+  where not denominator.negative and not denominator.is_zero()
+
+pub Fraction is Equal
+
+pub spec fn Fraction.value(self) -> Number {
+  Number { top: @numerator.value(), bottom: @denominator.value() }
+}
+
+pub fn Fraction.of(n: Int) -> Fraction {
+  claim result.value() == whole(n)
+
+  Fraction { numerator: Integer.from_int(n), denominator: Integer.from_int(1) }
+}
+
+// Returns `numerator / denominator`.
+pub fn Fraction.new(numerator: Integer, denominator: Integer) -> Fraction {
+  require denominator.sign() > 0
+  claim same(result.value(), Number { top: numerator.value(), bottom: denominator.value() })
+
+  common = numerator.magnitude.gcd(denominator.magnitude).to_integer()
+  Fraction {
+    numerator: without_factor(numerator, common),
+    denominator: without_factor(denominator, common),
+  }
+}
+
+fn without_factor(n: Integer, factor: Integer) -> Integer {
+  claim result.value() * factor.value() == n.value()
+
+  division = n.div_rem_floor(factor) else panic("a common divisor isn't 0")
+  if not division.remainder.is_zero() { panic("a common divisor leaves no remainder") }
+  division.quotient
+}
+
+// Returns -1, 0 or 1.
+pub fn Fraction.sign(self) -> Int {
+  claim result == @value().top.sign()
+
+  @numerator.sign()
+}
+
+// Returns -1, 0 or 1, as this is less than, equal to or greater than `other`.
+pub fn Fraction.compare(self, other: Fraction) -> Int {
+  claim (result < 0) == less(@value(), other.value())
+  claim (result > 0) == less(other.value(), @value())
+
+  @numerator.mul(other.denominator).compare(other.numerator.mul(@denominator))
+}
+
+pub fn Fraction.neg(self) -> Fraction {
+  claim result.value() == negative_of(@value())
+
+  Fraction { numerator: @numerator.neg(), denominator: @denominator }
+}
+
+pub fn Fraction.add(self, other: Fraction) -> Fraction {
+  claim same(result.value(), plus(@value(), other.value()))
+
+  numerator = @numerator.mul(other.denominator).add(other.numerator.mul(@denominator))
+  Fraction.new(numerator, @denominator.mul(other.denominator))
+}
+
+pub fn Fraction.mul(self, other: Fraction) -> Fraction {
+  claim same(result.value(), times(@value(), other.value()))
+
+  Fraction.new(@numerator.mul(other.numerator), @denominator.mul(other.denominator))
+}
+
+// Returns 1 divided by this number, which has to be positive.
+internal fn Fraction.inverse(self) -> Fraction {
+  require @sign() > 0
+  claim result.value() == inverse_of(@value())
+
+  Fraction { numerator: @denominator, denominator: @numerator }
+}
+
+// Returns the number rounded to so many decimal places.
+pub fn Fraction.round(self, places: Size, rounding: Round) -> Fraction {
+  claim if rounding == :floor { not less(@value(), result.value()) }
+  claim if rounding == :ceiling { not less(result.value(), @value()) }
+
+  scale = power_of_ten(places)
+  units =
+    @numerator.mul(scale).div_rounded(@denominator, rounding) else panic("a denominator isn't 0")
+  Fraction.new(units, scale)
+}
+
+// Returns the nearest float, or none if that would be infinite.
+pub fn Fraction.to_float(self) -> F64? { @numerator.divide_to_float(@denominator) }
+
+// Prints the exact value: as a decimal such as 32.5 if it has one, and otherwise as in 100/3.
+pub Fraction is Shown {
+  fn text(self) -> Text {
+    // A denominator of 2^a * 5^b needs max(a, b) places, which is fewer than it has bits.
+    places = @denominator.magnitude.bit_length()
+    scaled = Fraction.new(@numerator.mul(power_of_ten(places)), @denominator)
+    if scaled.denominator != Integer.from_int(1) { return "{@numerator}/{@denominator}" }
+
+    digits = scaled.numerator.magnitude.decimal().pad_start(places + 1, '0')
+    point = digits.size - places
+    var end = digits.size
+    while end > point and digits[end - 1] == '0' { end -= 1 }
+    sign = if @numerator.negative { "-" } else { "" }
+    "{sign}{digits[..point]}{if end > point { "." } else { "" }}{digits[point..end]}"
+  }
+}
+
+internal fn power_of_ten(exponent: Size) -> Integer {
+  claim result.value() > 0
+
+  Integer.from_int(10).pow(exponent)
+}

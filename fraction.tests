@@ -1,0 +1,25 @@
+import ./helpers { over }
+
+type Denominator = Int where 1 <= it <= 1000
+
+test "equal values are ==, however they were reached" (n: i16, d: Denominator, k: Denominator) {
+  expect over(n * k, d * k) == over(n, d)
+  expect over(n, d).add(over(k, d)).add(over(k, d).neg()) == over(n, d)
+  expect over(n, d).mul(over(k, d)).mul(over(k, d).inverse()) == over(n, d)
+}
+
+test "a tenth and two tenths make exactly three tenths" {
+  expect over(1, 10).add(over(2, 10)) == over(3, 10)
+}
+
+test "a fraction prints as a decimal if it has one" {
+  expect "{over(65, 2)} {over(-1, 1024)} {over(1200, 1)}" == "32.5 -0.0009765625 1200"
+  expect "{over(0, 7)} {over(100, 3)} {over(-1, 30)}" == "0 100/3 -1/30"
+}
+
+test "a fraction can be rounded, or made a float" {
+  expect over(-100, 3).round(1, :floor) == over(-334, 10)
+  expect over(-100, 3).round(1, :ceiling) == over(-333, 10)
+  expect over(5, 2).round(0, :half_even) == over(2, 1)
+  expect over(1, 4).to_float() == 0.25
+}
