@@ -6,17 +6,25 @@ pub spec data Number { top: Int, bottom: Int } where bottom > 0
 
 pub spec fn whole(n: Int) -> Number { Number { top: n, bottom: 1 } }
 
-pub spec fn less(a: Number, b: Number) -> Bool { a.top * b.bottom < b.top * a.bottom }
+pub spec fn less(a: Number, b: Number) -> Bool {
+  opaque
 
-pub spec fn same(a: Number, b: Number) -> Bool { a.top * b.bottom == b.top * a.bottom }
+  a.top * b.bottom < b.top * a.bottom
+}
+
+pub spec fn same(a: Number, b: Number) -> Bool { not less(a, b) and not less(b, a) }
 
 pub spec fn negative_of(a: Number) -> Number { Number { top: -a.top, bottom: a.bottom } }
 
 pub spec fn plus(a: Number, b: Number) -> Number {
+  opaque
+
   Number { top: a.top * b.bottom + b.top * a.bottom, bottom: a.bottom * b.bottom }
 }
 
 pub spec fn times(a: Number, b: Number) -> Number {
+  opaque
+
   Number { top: a.top * b.top, bottom: a.bottom * b.bottom }
 }
 
@@ -24,13 +32,18 @@ pub spec fn inverse_of(a: Number) -> Number {
   if a.top > 0 { Number { top: a.bottom, bottom: a.top } } else { whole(0) }
 }
 
-pub proof fn order_is_transitive(a: Number, b: Number, c: Number) {
-  require not less(b, a), not less(c, b)
-  claim not less(c, a)
-  claim if less(a, b) or less(b, c) { less(a, c) }
+pub proof fn order_is_asymmetric(a: Number, b: Number) {
+  about less(a, b)
+  claim not (less(a, b) and less(b, a))
 }
 
-pub proof fn adding_keeps_order(a: Number, b: Number, c: Number) {
+// With `order_is_asymmetric`, this gives every form of transitivity.
+pub proof fn order_is_total(a: Number, b: Number, c: Number) {
+  about less(a, c), less(a, b)
+  claim if less(a, c) { less(a, b) or less(b, c) }
+}
+
+proof fn adding_keeps_order(a: Number, b: Number, c: Number) {
   claim less(plus(a, c), plus(b, c)) == less(a, b)
   claim less(plus(c, a), plus(c, b)) == less(a, b)
 
@@ -38,6 +51,19 @@ pub proof fn adding_keeps_order(a: Number, b: Number, c: Number) {
   prove plus(b, c).top * plus(a, c).bottom - plus(a, c).top * plus(b, c).bottom
     == gap * (c.bottom * c.bottom)
   scaling_keeps_sign(gap, c.bottom * c.bottom)
+}
+
+pub proof fn sums_keep_order(a: Number, b: Number, x: Number, y: Number) {
+  about plus(a, b), plus(x, y)
+  claim if not less(x, a) and not less(y, b) {
+    not less(plus(x, y), plus(a, b))
+      and if less(a, x) or less(b, y) { less(plus(a, b), plus(x, y)) }
+  }
+
+  adding_keeps_order(a, x, b)
+  adding_keeps_order(x, a, b)
+  adding_keeps_order(b, y, x)
+  adding_keeps_order(y, b, x)
 }
 
 pub proof fn multiplying_keeps_order(a: Number, b: Number, c: Number) {
