@@ -1,0 +1,103 @@
+// The rounding rules, and the values that each one rounds to a given figure.
+
+import big { Integer, is_rounded_quotient }
+import ./fraction { Fraction }
+import ./interval { End, Interval }
+import ./number { Number, less }
+
+// Those that are also cases of `Round` mean the same here.
+pub type Rule =
+  | exact         // not rounded at all
+  | nearest       // to the nearest, where ties may have gone either way
+  | half_up       // to the nearest, with ties away from 0
+  | half_down     // to the nearest, with ties toward 0
+  | half_even     // to the nearest, with ties to the even one
+  | half_ceiling  // to the nearest, with ties to the greater one
+  | half_floor    // to the nearest, with ties to the lesser one
+  | up            // away from 0
+  | down          // toward 0, which is truncation
+  | ceiling
+  | floor
+
+// Whether the rule may round `top / bottom` to `count`. It's written in terms of the standard
+// library's definition of rounding, and shares nothing with `reach`.
+pub spec fn rounds_to(rule: Rule, top: Int, bottom: Int, count: Int) -> Bool {
+  away = is_rounded_quotient(count, top, bottom, :half_up)
+  toward = is_rounded_quotient(count, top, bottom, :half_down)
+  match rule {
+    :exact => top == count * bottom
+    :nearest => away or toward
+    :half_up => away
+    :half_down => toward
+    :half_even => is_rounded_quotient(count, top, bottom, :half_even)
+    :half_ceiling => if top >= 0 { away } else { toward }
+    :half_floor => if top >= 0 { toward } else { away }
+    :up => is_rounded_quotient(count, top, bottom, :up)
+    :down => is_rounded_quotient(count, top, bottom, :down)
+    :ceiling => is_rounded_quotient(count, top, bottom, :ceiling)
+    :floor => is_rounded_quotient(count, top, bottom, :floor)
+  }
+}
+
+// Returns the values that the rule rounds to `count` times `step`, when it rounds to that step.
+pub fn values_rounded_to(count: Integer, step: Fraction, rule: Rule) -> Interval {
+  require step.sign() > 0
+  claim every x: Number {
+    result.holds(x)
+      == rounds_to(rule, x.top * step.value().bottom, x.bottom * step.value().top, count.value())
+  }
+
+  is_even = is_even_number(count)
+  below = reach(rule, false, count.sign() <= 0, is_even)
+  above = reach(rule, true, count.sign() >= 0, is_even)
+  Interval {
+    low: End {
+      value: half_steps(count.mul_int(2).sub_int(below.half_steps), step),
+      is_included: below.is_included,
+    },
+    high: End {
+      value: half_steps(count.mul_int(2).add_int(above.half_steps), step),
+      is_included: above.is_included,
+    },
+  }
+}
+
+data Reach { half_steps: Int, is_included: Bool }
+
+// How far from a figure its true value can be, in one direction. Outward means away from 0, so
+// from 0 itself both directions are outward.
+fn reach(rule: Rule, is_upward: Bool, is_outward: Bool, is_even: Bool) -> Reach {
+  nowhere = Reach { half_steps: 0, is_included: true }
+  to_next_figure = Reach { half_steps: 2, is_included: false }
+  match rule {
+    :exact => nowhere
+    :nearest => Reach { half_steps: 1, is_included: true }
+    :half_up => Reach { half_steps: 1, is_included: not is_outward }
+    :half_down => Reach { half_steps: 1, is_included: is_outward }
+    :half_even => Reach { half_steps: 1, is_included: is_even }
+    :half_ceiling => Reach { half_steps: 1, is_included: not is_upward }
+    :half_floor => Reach { half_steps: 1, is_included: is_upward }
+    :up => if is_outward { nowhere } else { to_next_figure }
+    :down => if is_outward { to_next_figure } else { nowhere }
+    :ceiling => if is_upward { nowhere } else { to_next_figure }
+    :floor => if is_upward { to_next_figure } else { nowhere }
+  }
+}
+
+fn is_even_number(n: Integer) -> Bool {
+  claim result == (n.value() % 2 == 0)
+
+  halved = n.div_rem_floor(Integer.from_int(2)) else panic("2 isn't 0")
+  halved.remainder.is_zero()
+}
+
+fn half_steps(count: Integer, step: Fraction) -> Fraction {
+  claim every x: Number {
+    x_in_halves = 2 * (x.top * step.value().bottom)
+    mark = count.value() * (x.bottom * step.value().top)
+    less(x, result.value()) == (x_in_halves < mark)
+      and less(result.value(), x) == (mark < x_in_halves)
+  }
+
+  Fraction.new(count.mul(step.numerator), step.denominator.mul_int(2))
+}
