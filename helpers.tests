@@ -1,6 +1,7 @@
 import big { Integer }
 import ./fraction { Fraction }
 import ./interval { End, Interval }
+import ./rounding { Rule }
 
 pub fn over(numerator: Int, denominator: Int) -> Fraction {
   Fraction.new(Integer.from_int(numerator), Integer.from_int(denominator))
@@ -30,4 +31,23 @@ pub fn SmallInterval.has(self, top: Int, bottom: Int) -> Bool {
   }
 
   true
+}
+
+// Returns what the rule may round `top / bottom` to, by the standard library's rounding.
+pub fn roundings(top: Int, bottom: Int, rule: Rule) -> List<Int> {
+  modes: List<Round> = match rule {
+    :exact => return if top % bottom == 0 { [top / bottom] } else { [] }
+    :nearest => [:half_up, :half_down]
+    :half_up => [:half_up]
+    :half_down => [:half_down]
+    :half_even => [:half_even]
+    :half_ceiling => if top < 0 { [:half_down] } else { [:half_up] }
+    :half_floor => if top < 0 { [:half_up] } else { [:half_down] }
+    :up => [:up]
+    :down => [:down]
+    :ceiling => [:ceiling]
+    :floor => [:floor]
+  }
+
+  modes.map(mode => top.mul_div(1, bottom, mode) else panic("a quotient fits"))
 }
