@@ -92,6 +92,17 @@ pub fn Fraction.round(self, places: Size, rounding: Round) -> Fraction {
   Fraction.new(units, scale)
 }
 
+// Whether it has more than about so many digits before the point.
+internal fn Fraction.is_too_large(self, max_digits: Size) -> Bool {
+  bits = @numerator.magnitude.bit_length() - @denominator.magnitude.bit_length()
+  bits * 3 / 10 > max_digits
+}
+
+// Whether its denominator has more than about so many digits.
+internal fn Fraction.is_too_fine(self, max_digits: Size) -> Bool {
+  @denominator.magnitude.bit_length() * 3 / 10 > max_digits
+}
+
 // Returns the nearest float, or none if that would be infinite.
 pub fn Fraction.to_float(self) -> F64? { @numerator.divide_to_float(@denominator) }
 

@@ -2,6 +2,8 @@ import big { Integer }
 import ./fraction { Fraction }
 import ./interval { End, Interval }
 import ./rounding { Rule }
+import ./ranges { Ranges }
+import ./written
 
 pub fn over(numerator: Int, denominator: Int) -> Fraction {
   Fraction.new(Integer.from_int(numerator), Integer.from_int(denominator))
@@ -50,4 +52,18 @@ pub fn roundings(top: Int, bottom: Int, rule: Rule) -> List<Int> {
   }
 
   modes.map(mode => top.mul_div(1, bottom, mode) else panic("a quotient fits"))
+}
+
+// Figure i has the range of `figures[i]`, rounded half up. An empty text is a blank.
+pub fn printed(figures: [Str]) -> List<Interval> {
+  figures.map(text => {
+    if text.is_empty() { return Interval {} }
+    written.read(text, 200).range(:half_up, :last_digit, 200) catch e { panic("{e}") }
+  })
+}
+
+pub fn ranges_of(intervals: [Interval]) -> Ranges {
+  var ranges = Ranges.new(200)
+  for figure, interval in intervals { _ = ranges.tighten(figure, interval) }
+  ranges
 }

@@ -146,6 +146,43 @@ fn added(a: End?, b: End?) -> End? {
   }
 }
 
+// Returns all that's left when a value of `other` is taken from a value of this.
+internal fn Interval.sub(self, other: Interval) -> Interval {
+  claim every x: Number {
+    every y: Number {
+      if @holds(plus(x, y)) and other.holds(x) { result.holds(y) }
+    }
+  } by {
+    number.subtraction_undoes_addition(x, y)
+  }
+
+  claim every x: Number {
+    every y: Number {
+      if @holds(plus(x, y)) and other.holds(y) { result.holds(x) }
+    }
+  } by {
+    number.subtraction_undoes_addition(x, y)
+  }
+
+  @add(other.neg())
+}
+
+// Widens an end that has grown too long, since products can double its digits again and again.
+internal fn Interval.shortened(self, max_digits: Size) -> Interval {
+  claim every x: Number {
+    if @holds(x) { result.holds(x) }
+  }
+
+  Interval { low: shorter(@low, max_digits, :floor), high: shorter(@high, max_digits, :ceiling) }
+}
+
+fn shorter(end: End?, max_digits: Size, outward: Round) -> End? {
+  known = try end
+  if known.value.is_too_large(max_digits) { return none }
+  if not known.value.is_too_fine(max_digits) { return known }
+  End { value: known.value.round(max_digits, outward), is_included: known.is_included }
+}
+
 // Prints as in [32.5, 33.5), where a square bracket includes its end. A single value prints alone.
 pub Interval is Shown {
   fn text(self) -> Text {

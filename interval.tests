@@ -29,3 +29,9 @@ test "an interval prints which of its ends it includes" {
   expect "{SmallInterval { low: (-1, false), high: (2, true) }.interval()}" == "(-1, 2]"
   expect "{Interval {}} {Interval.point(over(5, 2))}" == "(-inf, inf) 2.5"
 }
+
+test "an end that's too long is moved outward, or dropped" {
+  expect "{Interval.point(over(1, 30_000)).shortened(3)}" == "[0, 0.001]"
+  expect "{Interval.point(over(1, 300)).shortened(3)}" == "1/300"
+  expect "{Interval.point(over(100_000, 1)).shortened(3)}" == "(-inf, inf)"
+}

@@ -4,6 +4,11 @@
 // `top / bottom`, of any size, and not always in lowest terms.
 pub spec data Number { top: Int, bottom: Int } where bottom > 0
 
+// A true value for each figure, by the figure's position.
+pub spec data Values { numbers: List<Number> }
+
+pub spec fn Values.at(self, figure: Int) -> Number { @numbers.get(figure) else whole(0) }
+
 pub spec fn whole(n: Int) -> Number { Number { top: n, bottom: 1 } }
 
 pub spec fn less(a: Number, b: Number) -> Bool {
@@ -80,4 +85,10 @@ pub proof fn multiplying_keeps_order(a: Number, b: Number, c: Number) {
 proof fn scaling_keeps_sign(n: Int, factor: Int) {
   require factor > 0
   claim (n * factor > 0) == (n > 0)
+}
+
+// Either part of a sum is the sum without the other.
+pub proof fn subtraction_undoes_addition(a: Number, b: Number) {
+  claim same(plus(plus(a, b), negative_of(a)), b)
+  claim same(plus(plus(a, b), negative_of(b)), a)
 }

@@ -1,0 +1,47 @@
+// What's known so far about each figure. A figure is identified by its position on the sheet.
+
+import ./interval { Interval }
+import ./number { Values }
+
+pub type Ranges {
+  known: Map<Size, Interval>,
+  pub readonly max_digits: Size,
+  // How many times a range has got narrower.
+  pub readonly changes: Int,
+}
+
+pub spec fn Ranges.allows(self, values: Values) -> Bool {
+  every figure, range in @known { range.holds(values.at(figure)) }
+}
+
+// At first any figure could have any value.
+pub fn Ranges.new(max_digits: Size) -> Ranges {
+  claim every values: Values { result.allows(values) }
+
+  Ranges { known: Map(), max_digits, changes: 0 }
+}
+
+pub fn Ranges.of(self, figure: Size) -> Interval {
+  claim every values: Values {
+    if @allows(values) { result.holds(values.at(figure)) }
+  }
+
+  @known.get(figure) else Interval {}
+}
+
+// Records that a figure is within `bounds`. Returns false if that leaves it no value.
+pub fn Ranges.tighten(edit self, figure: Size, bounds: Interval) -> Bool {
+  claim every values: Values {
+    if (old self).allows(values) and bounds.holds(values.at(figure)) { result and @allows(values) }
+  }
+
+  before = @of(figure)
+  if before.meet(bounds).is_empty() { return false }
+  after = before.meet(bounds.shortened(@max_digits))
+  if after != before {
+    @known[figure] = after
+    @changes += 1
+  }
+
+  true
+}
