@@ -10,7 +10,11 @@ pub data End { value: Fraction, is_included: Bool }
 // A missing end means that there's no bound on that side. If the ends cross, it's empty.
 pub data Interval { low: End? = none, high: End? = none }
 
-pub spec fn Interval.holds(self, x: Number) -> Bool { is_above(x, @low) and is_below(x, @high) }
+pub spec fn Interval.holds(self, x: Number) -> Bool {
+  opaque
+
+  is_above(x, @low) and is_below(x, @high)
+}
 
 pub spec fn is_above(x: Number, low: End?) -> Bool {
   end = low else return true

@@ -71,7 +71,7 @@ pub proof fn sums_keep_order(a: Number, b: Number, x: Number, y: Number) {
   adding_keeps_order(y, b, x)
 }
 
-pub proof fn multiplying_keeps_order(a: Number, b: Number, c: Number) {
+proof fn multiplying_keeps_order(a: Number, b: Number, c: Number) {
   require c.top > 0
   claim less(times(a, c), times(b, c)) == less(a, b)
   claim less(times(c, a), times(c, b)) == less(a, b)
@@ -91,4 +91,32 @@ proof fn scaling_keeps_sign(n: Int, factor: Int) {
 pub proof fn subtraction_undoes_addition(a: Number, b: Number) {
   claim same(plus(plus(a, b), negative_of(a)), b)
   claim same(plus(plus(a, b), negative_of(b)), a)
+}
+
+pub proof fn products_keep_order(a: Number, b: Number, x: Number, y: Number) {
+  about times(a, b), times(x, y)
+  claim if a.top > 0
+      and b.top > 0
+      and x.top > 0
+      and y.top > 0
+      and not less(x, a)
+      and not less(y, b) {
+    not less(times(x, y), times(a, b))
+      and if less(a, x) or less(b, y) { less(times(a, b), times(x, y)) }
+  }
+
+  if b.top > 0 and x.top > 0 {
+    multiplying_keeps_order(a, x, b)
+    multiplying_keeps_order(x, a, b)
+    multiplying_keeps_order(b, y, x)
+    multiplying_keeps_order(y, b, x)
+  }
+}
+
+// Either factor of a product is the product divided by the other.
+pub proof fn division_undoes_multiplication(a: Number, b: Number, product: Number) {
+  require a.top > 0, b.top > 0, same(product, times(a, b))
+  claim product.top > 0
+  claim same(times(product, inverse_of(a)), b)
+  claim same(times(product, inverse_of(b)), a)
 }

@@ -1,0 +1,194 @@
+// Narrows figures through a ratio.
+//
+// It takes each combination of signs by itself. A share that's printed as 0% could be on either
+// side of 0, and dividing by its whole range at once would say nothing.
+
+import ./fraction { Fraction }
+import ./interval { Interval }
+import ./number { Number, Values, negative_of, same, times }
+import ./positive
+import ./ranges { Ranges }
+
+pub type Scale = Int where it >= 1
+
+// Says that `quotient = per * part / whole`. All but `per` are figures.
+pub data Ratio { quotient: Size, part: Size, whole: Size, per: Scale }
+
+pub spec fn Ratio.holds(self, values: Values) -> Bool { @triple(values).is_ratio(@per) }
+
+// A value for each of a ratio's figures.
+pub spec data Triple { quotient: Number, part: Number, whole: Number }
+
+pub spec fn Ratio.triple(self, values: Values) -> Triple {
+  Triple { quotient: values.at(@quotient), part: values.at(@part), whole: values.at(@whole) }
+}
+
+pub spec fn Triple.is_ratio(self, per: Int) -> Bool {
+  @whole.top != 0 and same(times(@quotient, @whole), times(@part, number.whole(per)))
+}
+
+// A range for each of a ratio's figures.
+data Sides { quotient: Interval, part: Interval, whole: Interval }
+
+spec fn Sides.hold(self, x: Triple) -> Bool {
+  @quotient.holds(x.quotient) and @part.holds(x.part) and @whole.holds(x.whole)
+}
+
+spec fn covers(sides: Sides?, x: Triple) -> Bool { sides is some(found) and found.hold(x) }
+
+// Narrows each figure to what the other two leave for it. Returns false if nothing fits.
+pub fn Ratio.narrow(self, edit ranges: Ranges) -> Bool {
+  claim every values: Values {
+    if (old ranges).allows(values) and @holds(values) { result and ranges.allows(values) }
+  }
+
+  sides = narrowed(@sides(ranges), @per) else return false
+  ranges.tighten(@quotient, sides.quotient)
+    and ranges.tighten(@part, sides.part)
+    and ranges.tighten(@whole, sides.whole)
+}
+
+fn Ratio.sides(self, ranges: Ranges) -> Sides {
+  Sides { quotient: ranges.of(@quotient), part: ranges.of(@part), whole: ranges.of(@whole) }
+}
+
+fn narrowed(sides: Sides, per: Scale) -> Sides? {
+  claim every x: Triple {
+    if sides.hold(x) and x.is_ratio(per) { covers(result, x) }
+  } by {
+    negation_keeps_ratio(x, per)
+  }
+
+  below_zero = with_positive_whole(sides.negate_whole(), per)
+  either(with_positive_whole(sides, per), below_zero.map(found => found.negate_whole()))
+}
+
+fn with_positive_whole(sides: Sides, per: Scale) -> Sides? {
+  claim every x: Triple {
+    if sides.hold(x) and x.is_ratio(per) and x.whole.top > 0 { covers(result, x) }
+  } by {
+    negation_keeps_ratio(x, per)
+  }
+
+  below_zero = with_all_positive(sides.negate_quotient(), per).map(found => found.negate_quotient())
+  either(either(below_zero, with_zero_quotient(sides, per)), with_all_positive(sides, per))
+}
+
+fn with_zero_quotient(sides: Sides, per: Scale) -> Sides? {
+  claim every x: Triple {
+    if sides.hold(x) and x.is_ratio(per) and x.whole.top > 0 and x.quotient.top == 0 {
+      covers(result, x)
+    }
+  } by {
+    sign_of_part(x, per)
+  }
+
+  zero = Interval.point(Fraction.of(0))
+  Sides {
+    quotient: sides.quotient.meet(zero),
+    part: sides.part.meet(zero),
+    whole: positive.part_of(sides.whole),
+  }.unless_empty()
+}
+
+fn with_all_positive(sides: Sides, per: Scale) -> Sides? {
+  claim every x: Triple {
+    if sides.hold(x) and x.is_ratio(per) and x.whole.top > 0 and x.quotient.top > 0 {
+      covers(result, x)
+    }
+  } by {
+    sign_of_part(x, per)
+  }
+
+  Sides { quotient, part, whole } = try sides.positive_parts()
+  scale = Interval.point(Fraction.of(per))
+
+  // Both of these are ranges for quotient * whole, which is also part * per.
+  from_part = positive.product(part, scale)
+  from_others = positive.product(quotient, whole)
+  prove every x: Triple {
+    if sides.hold(x) and x.is_ratio(per) and x.whole.top > 0 and x.quotient.top > 0 {
+      from_part.holds(times(x.quotient, x.whole))
+        and from_others.holds(times(x.part, number.whole(per)))
+    }
+  } by {
+    sign_of_part(x, per)
+    prove scale.holds(number.whole(per))
+    prove from_part.holds(times(x.part, number.whole(per)))
+    prove from_others.holds(times(x.quotient, x.whole))
+  }
+
+  Sides {
+    quotient: quotient.meet(positive.quotient(from_part, whole)),
+    part: part.meet(positive.quotient(from_others, scale)),
+    whole: whole.meet(positive.quotient(from_part, quotient)),
+  }.unless_empty()
+}
+
+fn Sides.positive_parts(self) -> Sides? {
+  claim every x: Triple {
+    if @hold(x) and x.quotient.top > 0 and x.part.top > 0 and x.whole.top > 0 { covers(result, x) }
+  }
+
+  Sides {
+    quotient: positive.part_of(@quotient),
+    part: positive.part_of(@part),
+    whole: positive.part_of(@whole),
+  }.unless_empty()
+}
+
+// A ratio still holds if its part is negated along with one of the other two.
+fn Sides.negate_whole(self) -> Sides {
+  claim every x: Triple { result.hold(x.negate_whole()) == @hold(x) }
+  claim every x: Triple { result.hold(x) == @hold(x.negate_whole()) }
+
+  Sides { quotient: @quotient, part: @part.neg(), whole: @whole.neg() }
+}
+
+fn Sides.negate_quotient(self) -> Sides {
+  claim every x: Triple { result.hold(x.negate_quotient()) == @hold(x) }
+  claim every x: Triple { result.hold(x) == @hold(x.negate_quotient()) }
+
+  Sides { quotient: @quotient.neg(), part: @part.neg(), whole: @whole }
+}
+
+fn Sides.unless_empty(self) -> Sides? {
+  claim every x: Triple {
+    if @hold(x) { covers(result, x) }
+  }
+
+  if @quotient.is_empty() or @part.is_empty() or @whole.is_empty() { none } else { self }
+}
+
+fn either(a: Sides?, b: Sides?) -> Sides? {
+  claim every x: Triple {
+    if covers(a, x) or covers(b, x) { covers(result, x) }
+  }
+
+  first = a else return b
+  second = b else return a
+  Sides {
+    quotient: first.quotient.hull(second.quotient),
+    part: first.part.hull(second.part),
+    whole: first.whole.hull(second.whole),
+  }
+}
+
+spec fn Triple.negate_whole(self) -> Triple {
+  Triple { quotient: @quotient, part: negative_of(@part), whole: negative_of(@whole) }
+}
+
+spec fn Triple.negate_quotient(self) -> Triple {
+  Triple { quotient: negative_of(@quotient), part: negative_of(@part), whole: @whole }
+}
+
+proof fn negation_keeps_ratio(x: Triple, per: Int) {
+  claim x.negate_whole().is_ratio(per) == x.is_ratio(per)
+  claim x.negate_quotient().is_ratio(per) == x.is_ratio(per)
+}
+
+proof fn sign_of_part(x: Triple, per: Int) {
+  claim if x.is_ratio(per) and x.whole.top > 0 and per > 0 {
+    x.part.top.sign() == x.quotient.top.sign()
+  }
+}
