@@ -1,8 +1,11 @@
 import big { Integer }
 import ./fraction { Fraction }
 import ./interval { End, Interval }
+import ./network { Equation }
 import ./rounding { Rule }
+import ./sum { Term }
 import ./ranges { Ranges }
+import ./ratio { Ratio }
 import ./written
 
 pub fn over(numerator: Int, denominator: Int) -> Fraction {
@@ -66,4 +69,15 @@ pub fn ranges_of(intervals: [Interval]) -> Ranges {
   var ranges = Ranges.new(200)
   for figure, interval in intervals { _ = ranges.tighten(figure, interval) }
   ranges
+}
+
+pub fn exactly(n: Int) -> Interval { Interval.point(Fraction.of(n)) }
+
+pub fn sum_of(total: Size, parts: [Size]) -> Equation {
+  terms = parts.map(figure => Term { figure, is_negated: false })
+  :sum(terms + [Term { figure: total, is_negated: true }])
+}
+
+pub fn ratio_of(quotient: Size, part: Size, whole: Size, per: Int = 1) -> Equation {
+  :ratio(Ratio { quotient, part, whole, per })
 }

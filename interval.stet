@@ -48,6 +48,12 @@ pub fn Interval.is_empty(self) -> Bool {
   are_crossed(@low, @high)
 }
 
+// Returns its value, if it has exactly one.
+pub fn Interval.only_value(self) -> Fraction? {
+  end = try @low
+  if end.is_included and @high == @low { end.value } else { none }
+}
+
 fn are_crossed(low: End?, high: End?) -> Bool {
   from = low else return false
   to = high else return false
@@ -190,7 +196,7 @@ fn shorter(end: End?, max_digits: Size, outward: Round) -> End? {
 // Prints as in [32.5, 33.5), where a square bracket includes its end. A single value prints alone.
 pub Interval is Shown {
   fn text(self) -> Text {
-    if @low is some(end) and end.is_included and @high == @low { return "{end.value}" }
+    if @only_value() is some(value) { return "{value}" }
     from = @low.map(end => "{if end.is_included { "[" } else { "(" }}{end.value}") else "(-inf"
     to = @high.map(end => "{end.value}{if end.is_included { "]" } else { ")" }}") else "inf)"
     "{from}, {to}"

@@ -1,4 +1,4 @@
-import ./helpers { Small, over, printed, ranges_of }
+import ./helpers { Small, exactly, over, printed, ranges_of }
 
 fn percent(figures: [Interval]) -> Text {
   var ranges = ranges_of(figures)
@@ -8,8 +8,6 @@ fn percent(figures: [Interval]) -> Text {
 
   "{ranges.of(0)} {ranges.of(1)} {ranges.of(2)}"
 }
-
-fn exactly(n: Int) -> Interval { Interval.point(Fraction.of(n)) }
 
 test "any of the three figures can be worked out from the others" {
   blank = Interval {}

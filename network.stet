@@ -1,0 +1,161 @@
+// Narrows figures through many equations. Figures and equations are identified by position.
+
+import ./interval { Interval }
+import ./number { Values }
+import ./ranges { Ranges }
+import ./ratio { Ratio }
+import ./sum { Term }
+
+// Limits on the work that a sheet can cause. Reaching one never gets honest figures rejected.
+pub data Limits {
+  // The most digits that a figure may have when it's written out in full. A bound that needs more
+  // than about this many before or after the point is widened.
+  digits: Size = 200,
+  // Overlapping relations can narrow each other forever, so narrowing stops after this many rounds.
+  // One is enough for relations that don't overlap.
+  rounds: Rounds = 20,
+}
+
+pub type Rounds = Int where it >= 1
+
+pub type Equation = sum(List<Term>) | ratio(Ratio)
+
+pub spec fn Equation.holds(self, values: Values) -> Bool {
+  match self {
+    :sum(terms) => sum.adds_up(terms, values)
+    :ratio(ratio) => ratio.holds(values)
+  }
+}
+
+pub fn Equation.figures(self) -> List<Size> {
+  match self {
+    :sum(terms) => terms.map(term => term.figure)
+    :ratio(ratio) => [ratio.quotient, ratio.part, ratio.whole]
+  }
+}
+
+fn Equation.narrow(self, edit ranges: Ranges) -> Bool {
+  claim every values: Values {
+    if (old ranges).allows(values) and @holds(values) { result and ranges.allows(values) }
+  }
+
+  match self {
+    :sum(terms) => sum.narrow(terms, edit ranges)
+    :ratio(ratio) => ratio.narrow(edit ranges)
+  }
+}
+
+pub data Network { stated: List<Interval> = [], equations: List<Equation> = [] }
+
+// Whether each value is in the range that was stated for it.
+pub spec fn Network.is_stated(self, values: Values) -> Bool {
+  every figure, range in @stated { range.holds(values.at(figure)) }
+}
+
+// Whether the values satisfy the equations at these positions.
+pub spec fn Network.satisfies(self, chosen: [Size], values: Values) -> Bool {
+  every at in chosen {
+    if at < @equations.size { @equations[at].holds(values) }
+  }
+}
+
+// Narrows the figures of the chosen equations. Returns none if those can't all hold.
+//
+// A round goes backward through them and then forward. If they're in the order that `groups` gives
+// and don't overlap, that carries all that's known to the first one, and from there to the rest.
+pub fn Network.narrow(self, chosen: [Size], limits: Limits) -> Ranges? {
+  claim every values: Values {
+    if @is_stated(values) and @satisfies(chosen, values) {
+      result is some(found) and found.allows(values)
+    }
+  }
+
+  var ranges = try @stated_ranges(chosen, limits)
+  for _ in 0..limits.rounds {
+    invariant every values: Values {
+      if @is_stated(values) and @satisfies(chosen, values) { ranges.allows(values) }
+    }
+
+    changes = ranges.changes
+    if not @sweep(chosen.reversed(), edit ranges) or not @sweep(chosen, edit ranges) { return none }
+    if ranges.changes == changes { break }
+  }
+
+  ranges
+}
+
+fn Network.stated_ranges(self, chosen: [Size], limits: Limits) -> Ranges? {
+  claim every values: Values {
+    if @is_stated(values) { result is some(found) and found.allows(values) }
+  }
+
+  var ranges = Ranges.new(limits.digits)
+  for figure in @figures_in(chosen) {
+    invariant every values: Values {
+      if @is_stated(values) { ranges.allows(values) }
+    }
+
+    if not ranges.tighten(figure, @stated[figure]) { return none }
+  }
+
+  ranges
+}
+
+fn Network.sweep(self, chosen: [Size], edit ranges: Ranges) -> Bool {
+  claim every values: Values {
+    if (old ranges).allows(values) and @satisfies(chosen, values) {
+      result and ranges.allows(values)
+    }
+  }
+
+  for at in chosen {
+    invariant every values: Values {
+      if (old ranges).allows(values) and @satisfies(chosen, values) { ranges.allows(values) }
+    }
+
+    if not @equations[at].narrow(edit ranges) { return false }
+  }
+
+  true
+}
+
+// Returns each figure of the chosen equations once, in the sheet's order.
+pub fn Network.figures_in(self, chosen: [Size]) -> List<Size> {
+  var figures = chosen.flat_map(at => @equations[at].figures())
+  figures.sort()
+  figures.dedup()
+  figures
+}
+
+// Splits the chosen equations into groups that can't affect each other. Each group is in
+// breadth-first order. An exact figure can't be narrowed, so it doesn't link its equations.
+pub fn Network.groups(self, chosen: [Size]) -> List<List<Size>> {
+  var users = Map<Size, List<Size>>()
+  for at in chosen {
+    for figure in @equations[at].figures() {
+      if @stated[figure].only_value() is none { users.get_or_insert(figure, []).push(at) }
+    }
+  }
+
+  var unseen = Set.of(chosen), groups = List<List<Size>>()
+  for first in chosen {
+    if not unseen.swap_remove(first) { continue }
+    var group = List<Size>(), queue = Deque<Size>()
+    queue.push_back(first)
+    while queue.pop_front() is some(at) {
+      decreases queue.size + unseen.size
+
+      group.push(at)
+      for figure in @equations[at].figures() {
+        linked = users.swap_remove(figure) else continue
+        for other in linked {
+          if unseen.swap_remove(other) { queue.push_back(other) }
+        }
+      }
+    }
+
+    groups.push(group)
+  }
+
+  groups
+}
