@@ -52,6 +52,11 @@ pub spec fn Network.is_stated(self, values: Values) -> Bool {
   every figure, range in @stated { range.holds(values.at(figure)) }
 }
 
+// Whether these could be the figures' true values.
+pub spec fn Network.is_solved_by(self, values: Values) -> Bool {
+  @is_stated(values) and every equation in @equations { equation.holds(values) }
+}
+
 // Whether the values satisfy the equations at these positions.
 pub spec fn Network.satisfies(self, chosen: [Size], values: Values) -> Bool {
   every at in chosen {

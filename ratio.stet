@@ -48,6 +48,14 @@ pub fn Ratio.narrow(self, edit ranges: Ranges) -> Bool {
     and ranges.tighten(@whole, sides.whole)
 }
 
+// Keeps the whole above 0 if the ratio allows that, and otherwise below. This may lose solutions,
+// but it leaves no gap in any figure's range, so it's a step toward choosing one.
+pub fn Ratio.choose_sign_of_whole(self, edit ranges: Ranges) -> Bool {
+  above_zero = positive.part_of(Interval {})
+  can_be_positive = with_positive_whole(@sides(ranges), @per) is not none
+  ranges.tighten(@whole, if can_be_positive { above_zero } else { above_zero.neg() })
+}
+
 fn Ratio.sides(self, ranges: Ranges) -> Sides {
   Sides { quotient: ranges.of(@quotient), part: ranges.of(@part), whole: ranges.of(@whole) }
 }

@@ -1,0 +1,149 @@
+// Looks for exact values that satisfy a network, and checks them. Only values that pass the check
+// can get a sheet called consistent, so the search needs no proof.
+
+import big { Integer }
+import ./fraction { Fraction }
+import ./interval { Interval }
+import ./network { Network }
+import ./number { Values, same }
+import ./positive
+import ./ranges { Ranges }
+import ./ratio { Ratio }
+import ./sum { Term }
+
+pub spec fn values_of(example: [Fraction]) -> Values {
+  Values { numbers: example.map(fraction => fraction.value()) }
+}
+
+// Whether the example has a value for each figure, and they fit all the ranges and equations.
+pub fn is_solution(network: Network, example: [Fraction]) -> Bool {
+  claim if result {
+    example.size == network.stated.size and network.is_solved_by(values_of(example))
+  }
+
+  if example.size != network.stated.size { return false }
+  for figure, range in network.stated {
+    invariant every i in 0..figure { network.stated[i].holds(values_of(example).at(i)) }
+
+    if not range.has(example[figure]) { return false }
+  }
+
+  for at, equation in network.equations {
+    invariant every i in 0..at { network.equations[i].holds(values_of(example)) }
+
+    holds = match equation {
+      :sum(terms) => is_zero_sum(terms, example)
+      :ratio(ratio) => is_exact_ratio(ratio, example)
+    }
+
+    if not holds { return false }
+  }
+
+  true
+}
+
+fn is_zero_sum(terms: [Term], example: [Fraction]) -> Bool {
+  claim result == sum.adds_up(terms, values_of(example))
+
+  var total = Fraction.of(0)
+  for at, term in terms {
+    invariant same(total.value(), sum.subtotal(terms, at, values_of(example)))
+
+    value = example[term.figure]
+    total = total.add(if term.is_negated { value.neg() } else { value })
+  }
+
+  total.sign() == 0
+}
+
+fn is_exact_ratio(ratio: Ratio, example: [Fraction]) -> Bool {
+  claim if result { ratio.holds(values_of(example)) }
+
+  whole = example[ratio.whole]
+  scaled_part = example[ratio.part].mul(Fraction.of(ratio.per))
+  whole.sign() != 0 and example[ratio.quotient].mul(whole).compare(scaled_part) == 0
+}
+
+// Narrows each figure of a group to one value, an equation at a time, and never goes back.
+// Returns false if it gets stuck, which doesn't show that there are no such values.
+//
+// If the equations don't overlap, each shares just one figure with those before it, and narrowing
+// has left that figure only values that the rest can follow.
+pub fn settle(network: Network, group: [Size], edit ranges: Ranges) -> Bool {
+  for at in group {
+    is_settled = match network.equations[at] {
+      :sum(terms) => settle_sum(terms, Fraction.of(0), edit ranges)
+      :ratio(ratio) => settle_ratio(ratio, edit ranges)
+    }
+
+    if not is_settled { return false }
+  }
+
+  true
+}
+
+// Shares the total between the two halves, and so on down. Choosing a term at a time could halve
+// the slack at each one, and leave the last of a long sum needing thousands of digits.
+fn settle_sum(terms: [Term], total: Fraction, edit ranges: Ranges) -> Bool {
+  decreases terms.size
+
+  exact_total = Interval.point(total)
+  if terms.size <= 1 {
+    return ranges.tighten(terms[0].figure, terms[0].signed(exact_total))
+  }
+
+  (left, right) = (terms[..terms.size / 2], terms[terms.size / 2..])
+  room = range_of_sum(left, ranges).meet(exact_total.sub(range_of_sum(right, ranges)))
+  share = pick(room) else return false
+  settle_sum(left, share, edit ranges) and settle_sum(right, total.add(share.neg()), edit ranges)
+}
+
+fn range_of_sum(terms: [Term], ranges: Ranges) -> Interval {
+  var total = Interval.point(Fraction.of(0))
+  for term in terms {
+    total = total.add(term.signed(ranges.of(term.figure))).shortened(ranges.max_digits)
+  }
+
+  total
+}
+
+// The quotient goes last. If it were chosen, the part would be a product, and along a chain of
+// growth rates each would be longer than the one before.
+fn settle_ratio(ratio: Ratio, edit ranges: Ranges) -> Bool {
+  if not ratio.choose_sign_of_whole(edit ranges) { return false }
+  for figure in [ratio.whole, ratio.part, ratio.quotient] {
+    if not ratio.narrow(edit ranges) { return false }
+    value = pick(ranges.of(figure)) else return false
+    if not ranges.tighten(figure, Interval.point(value)) { return false }
+  }
+
+  true
+}
+
+// Returns a short decimal from around the middle of the range, or none if it's empty. It avoids 0
+// if it can, since the figure may be the whole of a ratio.
+pub fn pick(range: Interval) -> Fraction? {
+  if range.only_value() is some(value) { return value }
+  if pick_positive(range) is some(value) { return value }
+  pick_positive(range.neg()).map(value => value.neg())
+}
+
+fn pick_positive(range: Interval) -> Fraction? {
+  part = positive.part_of(range)
+  if part.is_empty() { return none }
+  low = part.low?.value else panic("positive values have a low end")
+  high = part.high?.value else return low.round(0, :floor).add(Fraction.of(1))
+
+  width = high.add(low.neg())
+  middle = low.add(width.mul(Fraction.of(2).inverse()))
+
+  // Rounding to a step of at most half the width moves it by at most a quarter.
+  steps_per_unit = Fraction.of(2).mul(width.inverse()).round(0, :ceiling).numerator
+  places = if steps_per_unit == Integer.from_int(1) {
+    0
+  } else {
+    steps_per_unit.sub_int(1).decimal().size
+  }
+
+  middle.round(places, :half_even)
+}
