@@ -3,9 +3,9 @@ import ./network { Limits }
 
 // Settles a network that has only one group.
 fn settled(network: Network) -> List<Fraction>? {
-  group = network.groups(List.filled_by(network.equations.size, at => at))[0]
+  group = network.groups(network.all_equations())[0]
   var ranges = try network.narrow(group, Limits {})
-  if not settle(network, group, edit ranges) { return none }
+  if not settle(network, group.equations, edit ranges) { return none }
   List
     .filled_by(network.stated.size, figure => figure)
     .filter_map(figure => ranges.of(figure).only_value())
@@ -56,7 +56,7 @@ test "one equation is settled whenever narrowing leaves room" (
     equations: [if is_sum { sum_of(0, [1, 2]) } else { ratio_of(0, 1, 2, 2) }],
   }
 
-  if network.narrow([0], Limits {}) is none { return }
+  if network.narrow(network.excerpt([0]), Limits {}) is none { return }
   expect settled(network) is some(values) and is_solution(network, values)
 }
 

@@ -47,57 +47,73 @@ fn Equation.narrow(self, edit ranges: Ranges) -> Bool {
 
 pub data Network { stated: List<Interval> = [], equations: List<Equation> = [] }
 
-// Whether each value is in the range that was stated for it.
-pub spec fn Network.is_stated(self, values: Values) -> Bool {
-  every figure, range in @stated { range.holds(values.at(figure)) }
-}
-
 // Whether these could be the figures' true values.
 pub spec fn Network.is_solved_by(self, values: Values) -> Bool {
-  @is_stated(values) and every equation in @equations { equation.holds(values) }
+  (every figure, range in @stated { range.holds(values.at(figure)) })
+    and every equation in @equations { equation.holds(values) }
 }
 
-// Whether the values satisfy the equations at these positions.
-pub spec fn Network.satisfies(self, chosen: [Size], values: Values) -> Bool {
+// Some of a network's figures and equations.
+pub data Excerpt { figures: List<Size>, equations: List<Size> }
+
+// Whether the values fit all that's in the excerpt.
+pub spec fn Network.fits(self, excerpt: Excerpt, values: Values) -> Bool {
+  @is_stated(excerpt.figures, values) and @satisfies(excerpt.equations, values)
+}
+
+// Whether no values fit the excerpt, whatever the rest of the network says.
+pub spec fn Network.rules_out(self, excerpt: Excerpt) -> Bool {
+  every values: Values { not @fits(excerpt, values) }
+}
+
+spec fn Network.is_stated(self, figures: [Size], values: Values) -> Bool {
+  every figure in figures {
+    if figure < @stated.size { @stated[figure].holds(values.at(figure)) }
+  }
+}
+
+spec fn Network.satisfies(self, chosen: [Size], values: Values) -> Bool {
   every at in chosen {
     if at < @equations.size { @equations[at].holds(values) }
   }
 }
 
-// Narrows the figures of the chosen equations. Returns none if those can't all hold.
+// Narrows an excerpt's figures through its equations. Returns none if they can't all hold.
 //
 // A round goes backward through them and then forward. If they're in the order that `groups` gives
 // and don't overlap, that carries all that's known to the first one, and from there to the rest.
-pub fn Network.narrow(self, chosen: [Size], limits: Limits) -> Ranges? {
+pub fn Network.narrow(self, excerpt: Excerpt, limits: Limits) -> Ranges? {
   claim every values: Values {
-    if @is_stated(values) and @satisfies(chosen, values) {
-      result is some(found) and found.allows(values)
-    }
+    if @fits(excerpt, values) { result is some(found) and found.allows(values) }
   }
 
-  var ranges = try @stated_ranges(chosen, limits)
+  var ranges = try @stated_ranges(excerpt.figures, limits)
+  backward = excerpt.equations.reversed()
   for _ in 0..limits.rounds {
     invariant every values: Values {
-      if @is_stated(values) and @satisfies(chosen, values) { ranges.allows(values) }
+      if @fits(excerpt, values) { ranges.allows(values) }
     }
 
     changes = ranges.changes
-    if not @sweep(chosen.reversed(), edit ranges) or not @sweep(chosen, edit ranges) { return none }
+    if not @sweep(backward, edit ranges) or not @sweep(excerpt.equations, edit ranges) {
+      return none
+    }
+
     if ranges.changes == changes { break }
   }
 
   ranges
 }
 
-fn Network.stated_ranges(self, chosen: [Size], limits: Limits) -> Ranges? {
+fn Network.stated_ranges(self, figures: [Size], limits: Limits) -> Ranges? {
   claim every values: Values {
-    if @is_stated(values) { result is some(found) and found.allows(values) }
+    if @is_stated(figures, values) { result is some(found) and found.allows(values) }
   }
 
   var ranges = Ranges.new(limits.digits)
-  for figure in @figures_in(chosen) {
+  for figure in figures {
     invariant every values: Values {
-      if @is_stated(values) { ranges.allows(values) }
+      if @is_stated(figures, values) { ranges.allows(values) }
     }
 
     if not ranges.tighten(figure, @stated[figure]) { return none }
@@ -124,17 +140,19 @@ fn Network.sweep(self, chosen: [Size], edit ranges: Ranges) -> Bool {
   true
 }
 
-// Returns each figure of the chosen equations once, in the sheet's order.
-pub fn Network.figures_in(self, chosen: [Size]) -> List<Size> {
-  var figures = chosen.flat_map(at => @equations[at].figures())
+// Returns these equations with all of their figures, which are in the sheet's order.
+pub fn Network.excerpt(self, take equations: List<Size>) -> Excerpt {
+  var figures = equations.flat_map(at => @equations[at].figures())
   figures.sort()
   figures.dedup()
-  figures
+  Excerpt { figures, equations }
 }
+
+pub fn Network.all_equations(self) -> List<Size> { List.filled_by(@equations.size, at => at) }
 
 // Splits the chosen equations into groups that can't affect each other. Each group is in
 // breadth-first order. An exact figure can't be narrowed, so it doesn't link its equations.
-pub fn Network.groups(self, chosen: [Size]) -> List<List<Size>> {
+pub fn Network.groups(self, chosen: [Size]) -> List<Excerpt> {
   var users = Map<Size, List<Size>>()
   for at in chosen {
     for figure in @equations[at].figures() {
@@ -142,7 +160,7 @@ pub fn Network.groups(self, chosen: [Size]) -> List<List<Size>> {
     }
   }
 
-  var unseen = Set.of(chosen), groups = List<List<Size>>()
+  var unseen = Set.of(chosen), groups = List<Excerpt>()
   for first in chosen {
     if not unseen.swap_remove(first) { continue }
     var group = List<Size>(), queue = Deque<Size>()
@@ -159,7 +177,7 @@ pub fn Network.groups(self, chosen: [Size]) -> List<List<Size>> {
       }
     }
 
-    groups.push(group)
+    groups.push(@excerpt(group))
   }
 
   groups

@@ -1,10 +1,8 @@
 import ./helpers { exactly, printed, ratio_of, sum_of }
 import ./positive
 
-fn Network.everything(self) -> List<Size> { List.filled_by(@equations.size, at => at) }
-
 fn Network.narrow_all(self, limits: Limits = Limits {}) -> Ranges? {
-  @narrow(@groups(@everything()).flat_map(group => group), limits)
+  @narrow(@excerpt(@groups(@all_equations()).flat_map(group => group.equations)), limits)
 }
 
 test "one round is enough for a chain, in whatever order it was given" {
@@ -27,7 +25,7 @@ test "equations that fit one at a time can contradict each other" {
     equations: [sum_of(2, [0, 1]), ratio_of(3, 2, 4, 100)],
   }
 
-  expect network.narrow([each(0, 1)], Limits {}) is not none
+  expect network.narrow(network.excerpt([each(0, 1)]), Limits {}) is not none
   expect network.narrow_all() is none
 }
 
@@ -37,7 +35,7 @@ test "an exact figure doesn't link equations" {
     equations: [sum_of(0, [1]), sum_of(0, [2]), sum_of(3, [4]), sum_of(3, [1])],
   }
 
-  expect network.groups(network.everything()) == [[0, 3, 2], [1]]
+  expect network.groups(network.all_equations()).map(group => group.equations) == [[0, 3, 2], [1]]
 }
 
 test "narrowing that would go on forever stops" {
