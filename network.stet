@@ -14,6 +14,9 @@ pub data Limits {
   // Overlapping relations can narrow each other forever, so narrowing stops after this many rounds.
   // One is enough for relations that don't overlap.
   rounds: Rounds = 20,
+  // Trimming a contradiction to the relations that it needs may take this many times the work of
+  // finding it. One that was found among fewer than 1,000 figures counts as having that many.
+  trimming: Size = 10,
 }
 
 pub type Rounds = Int where it >= 1

@@ -1,0 +1,69 @@
+// Traces a contradiction to as few equations as it can.
+
+import ./network { Excerpt, Limits, Network }
+
+// The work allowed for a small group is as for this many figures (see `Limits.trimming`).
+const least_work = 1000
+
+// Returns the contradictions in a group that's known to have one.
+pub fn contradictions(network: Network, group: Excerpt, limits: Limits) -> List<Excerpt> {
+  proved require network.rules_out(group)
+  claim not result.is_empty()
+  claim every found in result { network.rules_out(found) }
+
+  // Most errors show in one equation alone, and a table may have several.
+  var found = List<Excerpt>(), others = List<Size>()
+  for at in group.equations {
+    invariant every excerpt in found { network.rules_out(excerpt) }
+
+    alone = network.excerpt([at])
+    if is_refuted(network, alone, limits) { found.push(alone) } else { others.push(at) }
+  }
+
+  if found.is_empty() { return [trimmed(network, group, limits)] }
+  for rest in network.groups(others) {
+    invariant not found.is_empty() and every excerpt in found { network.rules_out(excerpt) }
+
+    if is_refuted(network, rest, limits) { found.push(trimmed(network, rest, limits)) }
+  }
+
+  found
+}
+
+// Drops runs of equations that the contradiction doesn't need: long runs first, and at last each
+// equation by itself.
+fn trimmed(network: Network, group: Excerpt, limits: Limits) -> Excerpt {
+  proved require network.rules_out(group)
+  claim network.rules_out(result)
+
+  var work_left = i128(limits.trimming) * max(work_for(network, group), least_work)
+  var kept = copy group, run = group.equations.size
+  while run > 1 {
+    invariant network.rules_out(kept)
+    decreases run
+
+    run = run.ceil_div(2)
+    var start = 0
+    while start < kept.equations.size and work_left > 0 {
+      invariant network.rules_out(kept)
+      decreases kept.equations.size - start
+
+      end = min(start + run, kept.equations.size)
+      trial = network.excerpt(kept.equations[..start] + kept.equations[end..])
+      work_left -= work_for(network, trial)
+      if is_refuted(network, trial, limits) { kept = trial } else { start = end }
+    }
+  }
+
+  kept
+}
+
+fn is_refuted(network: Network, excerpt: Excerpt, limits: Limits) -> Bool {
+  claim if result { network.rules_out(excerpt) }
+
+  network.narrow(excerpt, limits) is none
+}
+
+fn work_for(network: Network, excerpt: Excerpt) -> Int {
+  excerpt.equations.sum(at => network.equations[at].figures().size)
+}

@@ -1,0 +1,102 @@
+// Decides what can be said of a whole network.
+
+import ./blame
+import ./example
+import ./fraction { Fraction }
+import ./interval { Interval }
+import ./network { Excerpt, Limits, Network }
+import ./number { Values }
+import ./ranges { Ranges }
+
+// The bounds, and the values that show consistency, have an item for each figure.
+pub type Outcome =
+  | contradicted(List<Excerpt>)
+  | consistent(List<Interval>, List<Fraction>)
+  | undecided(List<Interval>)
+
+pub spec fn are_within(bounds: [Interval], values: Values) -> Bool {
+  every figure, range in bounds { range.holds(values.at(figure)) }
+}
+
+pub fn solve(network: Network, limits: Limits) -> Outcome {
+  // Honest figures are never rejected, and their true values are within the bounds.
+  claim every values: Values {
+    if network.is_solved_by(values) {
+      match result {
+        :contradicted(_) => false
+        :consistent(bounds, _) | :undecided(bounds) =>
+          bounds.size == network.stated.size and are_within(bounds, values)
+      }
+    }
+  }
+
+  // What a contradiction names can't all be right.
+  claim if result is :contradicted(found) {
+    not found.is_empty() and every excerpt in found { network.rules_out(excerpt) }
+  }
+
+  // Nothing is called consistent without values that show it.
+  claim if result is :consistent(_, values) {
+    values.size == network.stated.size and network.is_solved_by(example.values_of(values))
+  }
+
+  var found = impossible_figures(network)
+  if not found.is_empty() { return :contradicted(found) }
+
+  var bounds = copy network.stated, settled = copy network.stated
+  for group in network.groups(network.all_equations()) {
+    invariant every excerpt in found { network.rules_out(excerpt) }
+    invariant bounds.size == network.stated.size
+    invariant every values: Values {
+      if network.is_solved_by(values) { are_within(bounds, values) }
+    }
+
+    var ranges = network.narrow(group, limits) else {
+      found.append(blame.contradictions(network, group, limits))
+      continue
+    }
+
+    record(ranges, group.figures, edit bounds)
+    if example.settle(network, group.equations, edit ranges) {
+      record(ranges, group.figures, edit settled)
+    }
+  }
+
+  if not found.is_empty() { return :contradicted(found) }
+  values = settled.filter_map(range => example.pick(range))
+  if example.is_solution(network, values) {
+    :consistent(bounds, values)
+  } else {
+    :undecided(bounds)
+  }
+}
+
+// Returns the figures that are outside the limits that were set for them.
+fn impossible_figures(network: Network) -> List<Excerpt> {
+  claim every excerpt in result { network.rules_out(excerpt) }
+
+  var found = List<Excerpt>()
+  for figure, range in network.stated {
+    invariant every excerpt in found { network.rules_out(excerpt) }
+
+    if range.is_empty() { found.push(Excerpt { figures: [figure], equations: [] }) }
+  }
+
+  found
+}
+
+fn record(ranges: Ranges, figures: [Size], edit bounds: List<Interval>) {
+  claim bounds.size == old bounds.size
+  claim every values: Values {
+    if ranges.allows(values) and are_within(old bounds, values) { are_within(bounds, values) }
+  }
+
+  for figure in figures {
+    invariant bounds.size == old bounds.size
+    invariant every values: Values {
+      if ranges.allows(values) and are_within(old bounds, values) { are_within(bounds, values) }
+    }
+
+    bounds[figure] = ranges.of(figure)
+  }
+}
