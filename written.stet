@@ -37,14 +37,15 @@ pub Unreadable is Shown {
 }
 
 // The number `count * 10^exponent`, where `count` has all the digits that were printed.
-pub type Written { text: Text, count: Integer, exponent: Int, pub readonly is_percent: Bool }
+pub type Written { text: Text, count: Integer, exponent: Int }
 
+// A % sign is only a label, so 33% is the number 33.
+//
 // A few bytes such as 1e999999999 could fill the memory, so a number may have only `max_digits`
 // digits when it's written out in full.
 pub fn read(text: Str, max_digits: Size) -> Written fails Unreadable {
-  trimmed = text.trim()
-  plain =
-    without_commas(trimmed.trim_suffix("%").trim().replace("−", "-")) else fail :not_a_number(text)
+  plain = without_commas(text.trim().trim_suffix("%").trim().replace("−", "-"))
+    else fail :not_a_number(text)
   parts = decimal.split(plain) else fail :not_a_number(text)
   exponent = parts.scale()
   digits = parts.digits()
@@ -54,7 +55,7 @@ pub fn read(text: Str, max_digits: Size) -> Written fails Unreadable {
 
   size = Integer.parse_decimal(digits, max_digits) else panic("`split` gives only digits")
   count = if parts.is_negative { size.neg() } else { size }
-  Written { text, count, exponent, is_percent: trimmed.ends_with("%") }
+  Written { text, count, exponent }
 }
 
 // Commas have to group the whole part, as in 1,234,567 or 12,34,567. Any other may be a decimal

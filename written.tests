@@ -18,7 +18,6 @@ test "a figure can be given as it was printed" {
   expect range(each("33%", "33 %", "33.", "033")) == range("33")
   expect range(each("−0.5", "-.5", "-5E-1")) == range("-0.5")
   expect range("-1,000") == range("-1000") and range("-0.0") == range("0.0")
-  expect read("33%", 100).is_percent and not read("33", 100).is_percent
 }
 
 test "text that could be misread is refused" {

@@ -1,0 +1,108 @@
+fn poll(share: Str, total: Str, rule: Rule) -> Sheet {
+  var sheet = Sheet.new()
+  for name in ["yes", "no", "unsure"] { sheet.figure(name, share, rule) }
+  sheet.figure("all", total, :exact)
+  sheet.sum("all", ["yes", "no", "unsure"])
+  sheet
+}
+
+fn Sheet.shown_bounds(self, name: Str) -> Text { "{@check().bounds(name) else return "none"}" }
+
+test "three shares of 33% can add up to 100, but three of 33.0% can't" {
+  expect poll("33%", "100%", :half_up).check() is :consistent(_, _)
+  expect poll("33.3%", "100%", :half_up).check() is :consistent(_, _)
+  expect poll("33.0%", "100%", :half_up).check() is :contradicted(_)
+}
+
+test "a total that needs every share to be a tie depends on the rule" {
+  expect poll("33", "100.5", each(:half_down, :half_floor, :nearest)).check() is :consistent(_, _)
+  expect poll("33", "100.5", each(:half_up, :half_even, :half_ceiling)).check() is :contradicted(_)
+}
+
+test "a contradiction names its figures and relations, and no others" {
+  var sheet = poll("33%", "100%", :half_up)
+  sheet.figure("voters", "1,000", :exact)
+  sheet.figure("ayes", "340", :exact)
+  sheet.percent("yes", "ayes", "voters")
+  :contradicted([found]) = sheet.check() else panic("there's one error")
+  expect found.relations == [:ratio("yes", "ayes", "voters", 100)]
+  expect found.figures.map(figure => "{figure.name} {figure.printed else "?"} {figure.range}")
+    == ["yes 33% [32.5, 33.5)", "voters 1,000 1000", "ayes 340 340"]
+  expect sheet.check().bounds("no") is none
+}
+
+test "blanks get bounds, through sums and ratios" {
+  var sheet = Sheet.new()
+  sheet.figure("sales", "12,000", :half_up, :step("1000"))
+  sheet.figure("costs", "9,500", :exact)
+  for name in ["profit", "per head", "unused"] { sheet.blank(name) }
+  sheet.figure("staff", "3", :exact)
+  sheet.sum("profit", ["sales"], minus: ["costs"])
+  sheet.ratio("per head", "profit", "staff", per: 1)
+  expect sheet.check() is :consistent(_, _)
+  expect sheet.shown_bounds("profit") == "[2000, 3000)"
+  expect sheet.shown_bounds("per head") == "[2000/3, 1000)"
+  expect sheet.shown_bounds("unused") == "(-inf, inf)"
+  expect sheet.shown_bounds("missing") == "none"
+}
+
+test "limits bound blanks that would otherwise offset each other" {
+  var sheet = Sheet.new()
+  sheet.figure("all", "10", :exact)
+  for name in ["a", "b"] { sheet.blank(name) }
+  sheet.sum("all", ["a", "b"])
+  expect sheet.shown_bounds("b") == "(-inf, inf)"
+  sheet.limit("a", at_least: "0", at_most: "4")
+  expect sheet.shown_bounds("b") == "[6, 10]"
+}
+
+test "a figure outside its limits is a contradiction" {
+  var sheet = Sheet.new()
+  sheet.figure("count", "-3", :half_up)
+  sheet.limit("count", at_least: "0")
+  :contradicted([found]) = sheet.check() else panic("there's one error")
+  expect found.figures.map(figure => figure.name) == ["count"] and found.relations.is_empty()
+}
+
+test "an impossible triangle of sums isn't called consistent" {
+  // Adding up the three sums makes the total 1.5, but narrowing can't see that.
+  var sheet = Sheet.new()
+  sheet.figure("one", "1", :exact)
+  sheet.figure("total", "1.2", :exact)
+  for name in ["a", "b", "c"] {
+    sheet.blank(name)
+    sheet.limit(name, at_least: "0")
+  }
+
+  sheet.sum("one", ["a", "b"])
+  sheet.sum("one", ["b", "c"])
+  sheet.sum("one", ["a", "c"])
+  sheet.sum("total", ["a", "b", "c"])
+  expect sheet.check() is :undecided(_)
+}
+
+test "a mistake in describing a sheet is refused, and changes nothing" {
+  var sheet = poll("33%", "100%", :half_up)
+  before = sheet.check()
+  expect sheet.figure("yes", "1", :exact) fails :name_taken("yes")
+  expect sheet.blank("yes") fails :name_taken("yes")
+  expect sheet.figure("new", "1,5", :exact) fails :unreadable("new", :not_a_number("1,5"))
+  expect sheet.limit("yes", at_least: "50", at_most: "x") fails :unreadable("yes", _)
+  expect sheet.limit("new", at_least: "0") fails :unknown_name("new")
+  expect sheet.sum("yes", ["all"], minus: ["new"]) fails :unknown_name("new")
+  expect sheet.percent("yes", "no", "new") fails :unknown_name("new")
+  expect sheet.ratio("yes", "no", "all", per: 0) fails :scale_not_positive(0)
+  expect sheet.check() == before
+}
+
+test "the limit on digits can be raised, and its message names it" {
+  var sheet = Sheet.new(), roomy = Sheet.new(Limits { digits: 400 })
+  roomy.figure("tiny", "1e-300", :half_up)
+  expect roomy.check() is :consistent(_, _)
+  sheet.figure("tiny", "1e-300", :half_up) catch e {
+    expect "{e}" == "tiny: \"1e-300\" is over Limits.digits, which is 200"
+    return
+  }
+
+  panic("it's too long")
+}
