@@ -177,6 +177,23 @@ internal fn Interval.sub(self, other: Interval) -> Interval {
   @add(other.neg())
 }
 
+// Moves the ends outward to so many decimal places, which makes a bound such as 100/3 easier to
+// read.
+pub fn Interval.widened(self, places: Size) -> Interval {
+  claim every x: Number {
+    if @holds(x) { result.holds(x) }
+  }
+
+  Interval {
+    low: @low.map(end => end.round(places, :floor)),
+    high: @high.map(end => end.round(places, :ceiling)),
+  }
+}
+
+fn End.round(self, places: Size, outward: Round) -> End {
+  End { value: @value.round(places, outward), is_included: @is_included }
+}
+
 // Widens an end that has grown too long, since products can double its digits again and again.
 internal fn Interval.shortened(self, max_digits: Size) -> Interval {
   claim every x: Number {
@@ -190,7 +207,7 @@ fn shorter(end: End?, max_digits: Size, outward: Round) -> End? {
   known = try end
   if known.value.is_too_large(max_digits) { return none }
   if not known.value.is_too_fine(max_digits) { return known }
-  End { value: known.value.round(max_digits, outward), is_included: known.is_included }
+  known.round(max_digits, outward)
 }
 
 // Prints as in [32.5, 33.5), where a square bracket includes its end. A single value prints alone.

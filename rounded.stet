@@ -210,3 +210,50 @@ pub Problem is Shown {
     }
   }
 }
+
+// Prints a line for the verdict, and then each contradiction.
+pub Verdict is Shown {
+  fn text(self) -> Text {
+    match self {
+      :contradicted(found) => {
+        lines = found.map(contradiction => "\n{contradiction}")
+        "contradicted: these figures can't all be honest{lines.join("")}"
+      }
+      :consistent(_, _) => "consistent: exact values were found that give every figure"
+      :undecided(_) => "undecided: no contradiction was found, but that doesn't show there is none"
+    }
+  }
+}
+
+pub Contradiction is Shown {
+  fn text(self) -> Text {
+    figures = @figures.map(figure => "\n  {figure}").join("")
+    if @relations.is_empty() { return "no value is within the limits of{figures}" }
+    "{@relations.map(relation => "{relation}").join(" and ")} can't hold for{figures}"
+  }
+}
+
+pub Figure is Shown {
+  fn text(self) -> Text {
+    stated = "{@name}: {@printed else "blank"}"
+    if @range.is_empty() or @range == Interval {} { return stated }
+    if @range.only_value() is some(value) {
+      "{stated} (exactly {value})"
+    } else {
+      "{stated} in {@range}"
+    }
+  }
+}
+
+pub Relation is Shown {
+  fn text(self) -> Text {
+    match self {
+      :sum(total, parts, minus) => {
+        added = if parts.is_empty() { "0" } else { parts.join(" + ") }
+        "{total} = {added}{minus.map(name => " - {name}").join("")}"
+      }
+      :ratio(quotient, part, whole, 1) => "{quotient} = {part} / {whole}"
+      :ratio(quotient, part, whole, per) => "{quotient} = {per} * {part} / {whole}"
+    }
+  }
+}

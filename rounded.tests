@@ -106,3 +106,27 @@ test "the limit on digits can be raised, and its message names it" {
 
   panic("it's too long")
 }
+
+test "an undecided verdict doesn't read as approval" {
+  expect "{Verdict.undecided(Map())}"
+    == "undecided: no contradiction was found, but that doesn't show there is none"
+}
+
+test "a contradiction prints its relations, and then its figures" {
+  var sheet = Sheet.new()
+  sheet.figure("loss", "5.0", :floor)
+  sheet.figure("one", "1", :exact)
+  sheet.blank("gain")
+  sheet.sum("gain", [], minus: ["loss"])
+  sheet.ratio("one", "gain", "loss", per: 1)
+  expect "{sheet.check()}" == """
+    contradicted: these figures can't all be honest
+    gain = 0 - loss and one = gain / loss can't hold for
+      loss: 5.0 in [5, 5.1)
+      one: 1 (exactly 1)
+      gain: blank
+    """
+
+  sheet.limit("loss", at_most: "4")
+  expect "{sheet.check()}".ends_with("\nno value is within the limits of\n  loss: 5.0")
+}
