@@ -2,9 +2,6 @@
 
 import ./network { Excerpt, Limits, Network }
 
-// The work allowed for a small group is as for this many figures (see `Limits.trimming`).
-const least_work = 1000
-
 // Returns the contradictions in a group that's known to have one.
 pub fn contradictions(network: Network, group: Excerpt, limits: Limits) -> List<Excerpt> {
   proved require network.rules_out(group)
@@ -36,7 +33,7 @@ fn trimmed(network: Network, group: Excerpt, limits: Limits) -> Excerpt {
   proved require network.rules_out(group)
   claim network.rules_out(result)
 
-  var work_left = i128(limits.trimming) * max(work_for(network, group), least_work)
+  var work_left = network.budget(group, limits)
   var kept = copy group, run = group.equations.size
   while run > 1 {
     invariant network.rules_out(kept)
@@ -50,7 +47,7 @@ fn trimmed(network: Network, group: Excerpt, limits: Limits) -> Excerpt {
 
       end = min(start + run, kept.equations.size)
       trial = network.excerpt(kept.equations[..start] + kept.equations[end..])
-      work_left -= work_for(network, trial)
+      work_left -= network.work(trial)
       if is_refuted(network, trial, limits) { kept = trial } else { start = end }
     }
   }
@@ -62,8 +59,4 @@ fn is_refuted(network: Network, excerpt: Excerpt, limits: Limits) -> Bool {
   claim if result { network.rules_out(excerpt) }
 
   network.narrow(excerpt, limits) is none
-}
-
-fn work_for(network: Network, excerpt: Excerpt) -> Int {
-  excerpt.equations.sum(at => network.equations[at].figures().size)
 }

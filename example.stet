@@ -4,7 +4,7 @@
 import big { Integer }
 import ./fraction { Fraction }
 import ./interval { Interval }
-import ./network { Network }
+import ./network { Excerpt, Limits, Network }
 import ./number { Values, same }
 import ./positive
 import ./ranges { Ranges }
@@ -64,13 +64,43 @@ fn is_exact_ratio(ratio: Ratio, example: [Fraction]) -> Bool {
   whole.sign() != 0 and example[ratio.quotient].mul(whole).compare(scaled_part) == 0
 }
 
-// Narrows each figure of a group to one value, an equation at a time, and never goes back.
-// Returns false if it gets stuck, which doesn't show that there are no such values.
-//
-// If the equations don't overlap, each shares just one figure with those before it, and narrowing
-// has left that figure only values that the rest can follow.
-pub fn settle(network: Network, group: [Size], edit ranges: Ranges) -> Bool {
-  for at in group {
+// Narrows each figure of a group to one value. Returns none if it gets stuck, which doesn't show
+// that there are no such values, since it never goes back on a choice.
+pub fn settle(network: Network, group: Excerpt, narrowed: Ranges, limits: Limits) -> Ranges? {
+  var ranges = copy narrowed
+  if settle_by_equation(network, group, edit ranges) { return ranges }
+  ranges = narrowed
+  if settle_by_figure(network, group, limits, edit ranges) { ranges } else { none }
+}
+
+// This is slow, but it lets each choice guide the next where equations overlap.
+fn settle_by_figure(network: Network, group: Excerpt, limits: Limits, edit ranges: Ranges) -> Bool {
+  if i128(group.figures.size) * network.work(group) > network.budget(group, limits) { return false }
+
+  // A figure that many equations share, such as a common whole, says the most about the rest.
+  var mentions = Map<Size, Int>()
+  for figure in group.equations.flat_map(at => network.equations[at].figures()) {
+    mentions.increment(figure)
+  }
+
+  for figure in group.figures.sorted_by(figure => -mentions[figure]) {
+    if ranges.of(figure).only_value() is not none { continue }
+    if not choose(figure, edit ranges) { return false }
+    if not network.narrow_further(group.equations, limits, edit ranges) { return false }
+  }
+
+  true
+}
+
+fn choose(figure: Size, edit ranges: Ranges) -> Bool {
+  value = pick(ranges.of(figure)) else return false
+  ranges.tighten(figure, Interval.point(value))
+}
+
+// This is enough if the equations don't overlap. Each then shares just one figure with those before
+// it, and narrowing has left that figure only values that the rest can follow.
+fn settle_by_equation(network: Network, group: Excerpt, edit ranges: Ranges) -> Bool {
+  for at in group.equations {
     is_settled = match network.equations[at] {
       :sum(terms) => settle_sum(terms, Fraction.of(0), edit ranges)
       :ratio(ratio) => settle_ratio(ratio, edit ranges)
@@ -112,9 +142,7 @@ fn range_of_sum(terms: [Term], ranges: Ranges) -> Interval {
 fn settle_ratio(ratio: Ratio, edit ranges: Ranges) -> Bool {
   if not ratio.choose_sign_of_whole(edit ranges) { return false }
   for figure in [ratio.whole, ratio.part, ratio.quotient] {
-    if not ratio.narrow(edit ranges) { return false }
-    value = pick(ranges.of(figure)) else return false
-    if not ranges.tighten(figure, Interval.point(value)) { return false }
+    if not ratio.narrow(edit ranges) or not choose(figure, edit ranges) { return false }
   }
 
   true

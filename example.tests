@@ -1,11 +1,10 @@
 import ./helpers { SmallInterval, exactly, over, printed, ratio_of, sum_of }
-import ./network { Limits }
 
 // Settles a network that has only one group.
 fn settled(network: Network) -> List<Fraction>? {
   group = network.groups(network.all_equations())[0]
   var ranges = try network.narrow(group, Limits {})
-  if not settle(network, group.equations, edit ranges) { return none }
+  if not settle_by_equation(network, group, edit ranges) { return none }
   List
     .filled_by(network.stated.size, figure => figure)
     .filter_map(figure => ranges.of(figure).only_value())

@@ -14,10 +14,12 @@ pub data Limits {
   // Overlapping relations can narrow each other forever, so narrowing stops after this many rounds.
   // One is enough for relations that don't overlap.
   rounds: Rounds = 20,
-  // Trimming a contradiction to the relations that it needs may take this many times the work of
-  // finding it. One that was found among fewer than 1,000 figures counts as having that many.
-  trimming: Size = 10,
+  // Trimming a contradiction, or searching for values that fit overlapping relations, may take this
+  // many times the work of narrowing those relations. A small set counts as having 1,000 figures.
+  effort: Size = 10,
 }
+
+const least_work = 1000
 
 pub type Rounds = Int where it >= 1
 
@@ -75,7 +77,7 @@ spec fn Network.is_stated(self, figures: [Size], values: Values) -> Bool {
   }
 }
 
-spec fn Network.satisfies(self, chosen: [Size], values: Values) -> Bool {
+pub spec fn Network.satisfies(self, chosen: [Size], values: Values) -> Bool {
   every at in chosen {
     if at < @equations.size { @equations[at].holds(values) }
   }
@@ -91,21 +93,29 @@ pub fn Network.narrow(self, excerpt: Excerpt, limits: Limits) -> Ranges? {
   }
 
   var ranges = try @stated_ranges(excerpt.figures, limits)
-  backward = excerpt.equations.reversed()
+  if @narrow_further(excerpt.equations, limits, edit ranges) { ranges } else { none }
+}
+
+// Narrows ranges through the chosen equations. Returns false if no values within them fit.
+pub fn Network.narrow_further(self, chosen: [Size], limits: Limits, edit ranges: Ranges) -> Bool {
+  claim every values: Values {
+    if (old ranges).allows(values) and @satisfies(chosen, values) {
+      result and ranges.allows(values)
+    }
+  }
+
+  backward = chosen.reversed()
   for _ in 0..limits.rounds {
     invariant every values: Values {
-      if @fits(excerpt, values) { ranges.allows(values) }
+      if (old ranges).allows(values) and @satisfies(chosen, values) { ranges.allows(values) }
     }
 
     changes = ranges.changes
-    if not @sweep(backward, edit ranges) or not @sweep(excerpt.equations, edit ranges) {
-      return none
-    }
-
+    if not @sweep(backward, edit ranges) or not @sweep(chosen, edit ranges) { return false }
     if ranges.changes == changes { break }
   }
 
-  ranges
+  true
 }
 
 fn Network.stated_ranges(self, figures: [Size], limits: Limits) -> Ranges? {
@@ -149,6 +159,16 @@ pub fn Network.excerpt(self, take equations: List<Size>) -> Excerpt {
   figures.sort()
   figures.dedup()
   Excerpt { figures, equations }
+}
+
+// Measures the work of narrowing an excerpt, by how many times its equations name a figure.
+pub fn Network.work(self, excerpt: Excerpt) -> Int {
+  excerpt.equations.sum(at => @equations[at].figures().size)
+}
+
+// Returns the work that a search within a group may take.
+pub fn Network.budget(self, group: Excerpt, limits: Limits) -> i128 {
+  i128(limits.effort) * max(@work(group), least_work)
 }
 
 pub fn Network.all_equations(self) -> List<Size> { List.filled_by(@equations.size, at => at) }

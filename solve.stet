@@ -51,14 +51,14 @@ pub fn solve(network: Network, limits: Limits) -> Outcome {
       if network.is_solved_by(values) { are_within(bounds, values) }
     }
 
-    var ranges = network.narrow(group, limits) else {
+    ranges = network.narrow(group, limits) else {
       found.append(blame.contradictions(network, group, limits))
       continue
     }
 
     record(ranges, group.figures, edit bounds)
-    if example.settle(network, group.equations, edit ranges) {
-      record(ranges, group.figures, edit settled)
+    if example.settle(network, group, ranges, limits) is some(chosen) {
+      record(chosen, group.figures, edit settled)
     }
   }
 

@@ -25,7 +25,7 @@ fn star(last: Str) -> Network {
 
 test "equations that a contradiction doesn't need aren't blamed" {
   expect blamed(star("10.3")) == [[0, 49]]
-  expect blamed(star("10.3"), Limits { trimming: 0 })[0].size == 50
+  expect blamed(star("10.3"), Limits { effort: 0 })[0].size == 50
   expect solve(star("10.04"), Limits {}) is :consistent(_, _)
 }
 

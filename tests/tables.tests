@@ -1,0 +1,62 @@
+// Honest tables of an everyday size, whose relations overlap.
+
+import decimal
+import random
+import rounded { Problem, Sheet }
+
+// The true values are counted in thousandths, and printed to one decimal place.
+fn print_figure(edit sheet: Sheet, name: Str, thousandths: Int) {
+  sheet.figure(name, decimal.text((thousandths + 50) / 100, 1), :half_up)
+}
+
+fn amounts(seed: Int, count: Size) -> List<Int> {
+  var rng = random.new(u64(seed))
+  List.filled_by(count, _ => 1000 + rng.below(100_000))
+}
+
+fn shares(seed: Int) -> Sheet {
+  var sheet = Sheet.new()
+  parts = amounts(seed, 6)
+  print_figure(edit sheet, "total", parts.sum())
+  sheet.figure("everything", "100", :exact)
+  for at, amount in parts {
+    print_figure(edit sheet, "{at}", amount)
+    print_figure(edit sheet, "share {at}", amount * 100_000 / parts.sum())
+    sheet.percent("share {at}", "{at}", "total")
+  }
+
+  sheet.sum("total", List.filled_by(6, at => "{at}"))
+  sheet.sum("everything", List.filled_by(6, at => "share {at}"))
+  sheet
+}
+
+fn two_way_table(seed: Int) -> Sheet {
+  var sheet = Sheet.new()
+  cells = amounts(seed, 16)
+  print_figure(edit sheet, "total", cells.sum())
+  for at, amount in cells { print_figure(edit sheet, "{at}", amount) }
+  for (kind, across, along) in [("row", 4, 1), ("column", 1, 4)] {
+    for line in 0..4 {
+      members = List.filled_by(4, at => line * across + at * along)
+      print_figure(edit sheet, "{kind} {line}", members.sum(at => cells[at]))
+      sheet.sum("{kind} {line}", members.map(at => "{at}"))
+    }
+
+    sheet.sum("total", List.filled_by(4, line => "{kind} {line}"))
+  }
+
+  sheet
+}
+
+fn consistent_of_100(make: fn(Int) -> Sheet fails Problem) -> Int {
+  verdicts = List.filled_by(100, seed => seed).map(seed => make(seed).check())
+  verdicts.count(verdict => verdict is :consistent(_, _))
+}
+
+test "honest tables of shares are shown to be consistent" {
+  expect consistent_of_100(shares) == 100
+}
+
+test "honest two-way tables are shown to be consistent" {
+  expect consistent_of_100(two_way_table) == 100
+}
