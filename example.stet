@@ -77,6 +77,13 @@ pub fn settle(network: Network, group: Excerpt, narrowed: Ranges, limits: Limits
 fn settle_by_figure(network: Network, group: Excerpt, limits: Limits, edit ranges: Ranges) -> Bool {
   if i128(group.figures.size) * network.work(group) > network.budget(group, limits) { return false }
 
+  for at in group.equations {
+    :ratio(ratio) = network.equations[at] else continue
+    if not ratio.choose_sign_of_whole(edit ranges) { return false }
+  }
+
+  if not network.narrow_further(group.equations, limits, edit ranges) { return false }
+
   // A figure that many equations share, such as a common whole, says the most about the rest.
   var mentions = Map<Size, Int>()
   for figure in group.equations.flat_map(at => network.equations[at].figures()) {

@@ -130,3 +130,27 @@ test "a contradiction prints its relations, and then its figures" {
   sheet.limit("loss", at_most: "4")
   expect "{sheet.check()}".ends_with("\nno value is within the limits of\n  loss: 5.0")
 }
+
+test "a whole that could be either sign isn't given a value from the gap between them" {
+  var sheet = Sheet.new()
+  sheet.figure("share", "0%", :half_up)
+  sheet.figure("part", "10", :exact)
+  for name in ["whole", "copy"] { sheet.blank(name) }
+  sheet.limit("copy", at_least: "-2500", at_most: "3000")
+  sheet.sum("copy", ["whole"])
+  sheet.percent("share", "part", "whole")
+  expect sheet.check() is :consistent(_, _)
+}
+
+test "a figure can appear twice in a relation, and a sum can have no parts" {
+  var sheet = Sheet.new()
+  for (name, printed) in [("half", "3"), ("both", "7"), ("one", "1.0"), ("nothing", "0")] {
+    sheet.figure(name, printed, :half_up)
+  }
+
+  sheet.sum("both", ["half", "half"])
+  sheet.ratio("one", "both", "both", per: 1)
+  sheet.sum("nothing", [])
+  expect sheet.check() is not :contradicted(_)
+  expect sheet.shown_bounds("nothing") == "0"
+}

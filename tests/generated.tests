@@ -192,3 +192,13 @@ test "if relations don't overlap, a figure can reach each end of its bounds" (se
     expect sheet.check() is :consistent(_, _)
   }
 }
+
+test "without overlap, only a whole of unknown sign can leave a sheet undecided" (seed: u64) {
+  report = honest_report(seed, false, false).with_typo(seed)
+  verdict = report.sheet().check()
+  expect verdict is not :undecided(_) or report.relations.any(relation => {
+    :ratio(_, _, whole, _) = relation else return false
+    bounds = verdict.bounds(whole) else return false
+    (bounds.low?.value.sign() else -1) < 0 and (bounds.high?.value.sign() else 1) > 0
+  })
+}
