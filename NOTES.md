@@ -16,3 +16,16 @@
 4. My figures are never called consistent just because no contradiction turned up.
 5. A contradiction names figures and relations that really can't all be right.
 6. A real error is found whenever the relations don't overlap, as far as README.md's limits allow.
+
+## Other rules
+- `-0.0` is read as `0.0`, so its sign doesn't rule out a small positive value.
+- A 0 that's stated to have some significant digits is exactly 0.
+- With a step, `:half_even` sends a tie to an even number of steps.
+- Commas have to group the whole part, as in `1,234,567` or `12,34,567`. `1,5` is refused, and
+  `1,234` is never a decimal. The minus sign `−` is read, but currency signs, parentheses and `<5`
+  are refused.
+- A figure that its limits leave no value is a contradiction with no relations. While there is one,
+  the relations aren't checked.
+- Each relation that's wrong by itself is a contradiction of its own. Each linked set of the others
+  gives at most one more.
+- A contradicted sheet has no bounds, even for blanks that the error doesn't touch.
