@@ -41,7 +41,8 @@ That prints `Could be honest. Unsure is in (11.05, 12.15]`. demo/main.stet is a 
 | `ratio(quotient, part, whole, per: 1)` | quotient = per × part / whole |
 
 A call fails with a `Problem`, and changes nothing, if a name is unknown or taken, a number can't be
-read, a figure is finer than its stated precision, or a step, a digit count or `per` isn't positive.
+read or is too long, a figure is finer than its stated precision, or a step, a digit count or `per`
+isn't positive.
 
 | Rule | `3` stands for | |
 |-|-|-|
@@ -80,6 +81,7 @@ These hold for any sheet and any limits, where true values are fractions of any 
 - No values fit all the figures and relations that a contradiction names.
 - A sheet is called consistent only with values that fit every interval and relation. That's checked
   on every call, by a check that's proved.
+- A check always ends.
 
 ## What's only tested
 - Reading a figure's text and finding its step, including trailing zeros and significant digits.
@@ -88,4 +90,4 @@ These hold for any sheet and any limits, where true values are fractions of any 
 - That errors are found. Where relations don't overlap, and with the exceptions above, a sheet is
   decided, its bounds are as narrow as they can be, and a contradiction names no needless relation
   (unless `effort` runs out).
-- That a check ends, doesn't panic, and is fast.
+- That a check doesn't panic, and is fast.

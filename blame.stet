@@ -43,6 +43,7 @@ fn trimmed(network: Network, group: Excerpt, limits: Limits) -> Excerpt {
     var start = 0
     while start < kept.equations.size and work_left > 0 {
       invariant network.rules_out(kept)
+      invariant run >= 1
       decreases kept.equations.size - start
 
       end = min(start + run, kept.equations.size)

@@ -155,6 +155,8 @@ fn Network.sweep(self, chosen: [Size], edit ranges: Ranges) -> Bool {
 
 // Returns these equations with all of their figures, which are in the sheet's order.
 pub fn Network.excerpt(self, take equations: List<Size>) -> Excerpt {
+  claim result.equations == old equations
+
   var figures = equations.flat_map(at => @equations[at].figures())
   figures.sort()
   figures.dedup()

@@ -114,9 +114,9 @@ pub proof fn products_keep_order(a: Number, b: Number, x: Number, y: Number) {
 }
 
 // Either factor of a product is the product divided by the other.
-pub proof fn division_undoes_multiplication(a: Number, b: Number, product: Number) {
-  require a.top > 0, b.top > 0, same(product, times(a, b))
-  claim product.top > 0
-  claim same(times(product, inverse_of(a)), b)
-  claim same(times(product, inverse_of(b)), a)
+pub proof fn division_undoes_multiplication(a: Number, b: Number) {
+  require a.top > 0, b.top > 0
+  claim times(a, b).top > 0
+  claim same(times(times(a, b), inverse_of(a)), b)
+  claim same(times(times(a, b), inverse_of(b)), a)
 }

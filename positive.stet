@@ -31,7 +31,8 @@ pub fn quotient(products: Interval, factor: Interval) -> Interval {
       }
     }
   } by {
-    if x.top > 0 and y.top > 0 { number.division_undoes_multiplication(x, y, times(x, y)) }
+    number.division_undoes_multiplication(x, y)
+    prove result.holds(times(times(x, y), inverse_of(x)))
   }
 
   claim every x: Number {
@@ -41,7 +42,8 @@ pub fn quotient(products: Interval, factor: Interval) -> Interval {
       }
     }
   } by {
-    if x.top > 0 and y.top > 0 { number.division_undoes_multiplication(x, y, times(x, y)) }
+    number.division_undoes_multiplication(x, y)
+    prove result.holds(times(times(x, y), inverse_of(y)))
   }
 
   product(products, inverses(factor))

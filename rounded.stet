@@ -156,7 +156,10 @@ fn Sheet.position(self, name: Str) -> Size fails Problem {
   @positions.get(name) else fail :unknown_name(name)
 }
 
+// Narrows the figures through the relations, and says what that shows.
 pub fn Sheet.check(self) -> Verdict {
+  claim terminates
+
   // Honest figures are never rejected.
   claim every values: Values {
     if @network.is_solved_by(values) { result is not :contradicted(_) }
