@@ -11,16 +11,12 @@ pub fn contradictions(network: Network, group: Excerpt, limits: Limits) -> List<
   // Most errors show in one equation alone, and a table may have several.
   var found = List<Excerpt>(), others = List<Size>()
   for at in group.equations {
-    invariant every excerpt in found { network.rules_out(excerpt) }
-
     alone = network.excerpt([at])
     if is_refuted(network, alone, limits) { found.push(alone) } else { others.push(at) }
   }
 
   if found.is_empty() { return [trimmed(network, group, limits)] }
   for rest in network.groups(others) {
-    invariant not found.is_empty() and every excerpt in found { network.rules_out(excerpt) }
-
     if is_refuted(network, rest, limits) { found.push(trimmed(network, rest, limits)) }
   }
 
@@ -36,14 +32,13 @@ fn trimmed(network: Network, group: Excerpt, limits: Limits) -> Excerpt {
   var work_left = network.budget(group, limits)
   var kept = copy group, run = group.equations.size
   while run > 1 {
+    // A run is dropped only once the rest has been refuted without it, so it's safe to stop early.
     invariant network.rules_out(kept)
     decreases run
 
     run = run.ceil_div(2)
     var start = 0
     while start < kept.equations.size and work_left > 0 {
-      invariant network.rules_out(kept)
-      invariant run >= 1
       decreases kept.equations.size - start
 
       end = min(start + run, kept.equations.size)

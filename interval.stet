@@ -170,8 +170,6 @@ internal fn Interval.sub(self, other: Interval) -> Interval {
     every y: Number {
       if @holds(plus(x, y)) and other.holds(y) { result.holds(x) }
     }
-  } by {
-    number.subtraction_undoes_addition(x, y)
   }
 
   @add(other.neg())

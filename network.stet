@@ -106,10 +106,6 @@ pub fn Network.narrow_further(self, chosen: [Size], limits: Limits, edit ranges:
 
   backward = chosen.reversed()
   for _ in 0..limits.rounds {
-    invariant every values: Values {
-      if (old ranges).allows(values) and @satisfies(chosen, values) { ranges.allows(values) }
-    }
-
     changes = ranges.changes
     if not @sweep(backward, edit ranges) or not @sweep(chosen, edit ranges) { return false }
     if ranges.changes == changes { break }

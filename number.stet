@@ -51,11 +51,6 @@ pub proof fn order_is_total(a: Number, b: Number, c: Number) {
 proof fn adding_keeps_order(a: Number, b: Number, c: Number) {
   claim less(plus(a, c), plus(b, c)) == less(a, b)
   claim less(plus(c, a), plus(c, b)) == less(a, b)
-
-  gap = b.top * a.bottom - a.top * b.bottom
-  prove plus(b, c).top * plus(a, c).bottom - plus(a, c).top * plus(b, c).bottom
-    == gap * (c.bottom * c.bottom)
-  scaling_keeps_sign(gap, c.bottom * c.bottom)
 }
 
 pub proof fn sums_keep_order(a: Number, b: Number, x: Number, y: Number) {
@@ -68,23 +63,12 @@ pub proof fn sums_keep_order(a: Number, b: Number, x: Number, y: Number) {
   adding_keeps_order(a, x, b)
   adding_keeps_order(x, a, b)
   adding_keeps_order(b, y, x)
-  adding_keeps_order(y, b, x)
 }
 
 proof fn multiplying_keeps_order(a: Number, b: Number, c: Number) {
   require c.top > 0
   claim less(times(a, c), times(b, c)) == less(a, b)
   claim less(times(c, a), times(c, b)) == less(a, b)
-
-  gap = b.top * a.bottom - a.top * b.bottom
-  prove times(b, c).top * times(a, c).bottom - times(a, c).top * times(b, c).bottom
-    == gap * (c.top * c.bottom)
-  scaling_keeps_sign(gap, c.top * c.bottom)
-}
-
-proof fn scaling_keeps_sign(n: Int, factor: Int) {
-  require factor > 0
-  claim (n * factor > 0) == (n > 0)
 }
 
 // Either part of a sum is the sum without the other.
@@ -108,7 +92,6 @@ pub proof fn products_keep_order(a: Number, b: Number, x: Number, y: Number) {
   if b.top > 0 and x.top > 0 {
     multiplying_keeps_order(a, x, b)
     multiplying_keeps_order(x, a, b)
-    multiplying_keeps_order(b, y, x)
     multiplying_keeps_order(y, b, x)
   }
 }

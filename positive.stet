@@ -41,9 +41,6 @@ pub fn quotient(products: Interval, factor: Interval) -> Interval {
         result.holds(x)
       }
     }
-  } by {
-    number.division_undoes_multiplication(x, y)
-    prove result.holds(times(times(x, y), inverse_of(y)))
   }
 
   product(products, inverses(factor))

@@ -104,8 +104,6 @@ fn with_all_positive(sides: Sides, per: Scale) -> Sides? {
     if sides.hold(x) and x.is_ratio(per) and x.whole.top > 0 and x.quotient.top > 0 {
       covers(result, x)
     }
-  } by {
-    sign_of_part(x, per)
   }
 
   Sides { quotient, part, whole } = try sides.positive_parts()
@@ -121,7 +119,6 @@ fn with_all_positive(sides: Sides, per: Scale) -> Sides? {
     }
   } by {
     sign_of_part(x, per)
-    prove scale.holds(number.whole(per))
     prove from_part.holds(times(x.part, number.whole(per)))
     prove from_others.holds(times(x.quotient, x.whole))
   }

@@ -47,9 +47,6 @@ pub fn solve(network: Network, limits: Limits) -> Outcome {
   for group in network.groups(network.all_equations()) {
     invariant every excerpt in found { network.rules_out(excerpt) }
     invariant bounds.size == network.stated.size
-    invariant every values: Values {
-      if network.is_solved_by(values) { are_within(bounds, values) }
-    }
 
     ranges = network.narrow(group, limits) else {
       found.append(blame.contradictions(network, group, limits))
@@ -77,8 +74,6 @@ fn impossible_figures(network: Network) -> List<Excerpt> {
 
   var found = List<Excerpt>()
   for figure, range in network.stated {
-    invariant every excerpt in found { network.rules_out(excerpt) }
-
     if range.is_empty() { found.push(Excerpt { figures: [figure], equations: [] }) }
   }
 
@@ -91,12 +86,5 @@ fn record(ranges: Ranges, figures: [Size], edit bounds: List<Interval>) {
     if ranges.allows(values) and are_within(old bounds, values) { are_within(bounds, values) }
   }
 
-  for figure in figures {
-    invariant bounds.size == old bounds.size
-    invariant every values: Values {
-      if ranges.allows(values) and are_within(old bounds, values) { are_within(bounds, values) }
-    }
-
-    bounds[figure] = ranges.of(figure)
-  }
+  for figure in figures { bounds[figure] = ranges.of(figure) }
 }

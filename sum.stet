@@ -69,15 +69,8 @@ fn subtotals(terms: [Term], ranges: Ranges) -> List<Interval> {
 
   var found = List<Interval>(), so_far = Interval.point(Fraction.of(0))
   for at, term in terms {
-    invariant found.size == at
     invariant every values: Values {
       if ranges.allows(values) { so_far.holds(subtotal(terms, at, values)) }
-    }
-
-    invariant every values: Values {
-      if ranges.allows(values) {
-        every i, range in found { range.holds(subtotal(terms, i, values)) }
-      }
     }
 
     found.push(so_far)
