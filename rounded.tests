@@ -56,6 +56,27 @@ test "limits bound blanks that would otherwise offset each other" {
   expect sheet.shown_bounds("b") == "[6, 10]"
 }
 
+test "a limit includes its own end, whatever its sign" {
+  end = each("-2.5", "0", "2.5")
+  var sheet = Sheet.new()
+  for name in ["low", "high", "both"] { sheet.blank(name) }
+  sheet.limit("low", at_least: end)
+  sheet.limit("high", at_most: end)
+  sheet.limit("both", at_least: end, at_most: end)
+  expect sheet.shown_bounds("low") == "[{end}, inf)"
+  expect sheet.shown_bounds("high") == "(-inf, {end}]"
+  expect sheet.shown_bounds("both") == end
+}
+
+test "a limit never widens what was stated before" {
+  var sheet = Sheet.new()
+  sheet.figure("loss", "-3", :half_up)
+  sheet.limit("loss", at_least: "-3.25")
+  sheet.limit("loss", at_least: "-3.5", at_most: "0")
+  sheet.limit("loss")
+  expect sheet.shown_bounds("loss") == "[-3.25, -2.5]"
+}
+
 test "a figure outside its limits is a contradiction" {
   var sheet = Sheet.new()
   sheet.figure("count", "-3", :half_up)

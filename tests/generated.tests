@@ -2,10 +2,20 @@
 
 import big { Integer }
 import random { Rng }
-import rounded { Fraction, Relation, Rule, Sheet }
+import rounded { Fraction, Precision, Relation, Rule, Sheet }
+
+type Grain = places(Size) | step(Fraction) | significant(Int)
 
 // A figure's name is its position. `printed` is none for a blank.
-data Cell { truth: Fraction, rule: Rule, places: Size, printed: Fraction? }
+data Cell {
+  truth: Fraction,
+  rule: Rule,
+  grain: Grain,
+  printed: Fraction? = none,
+  at_least: Fraction? = none,
+  at_most: Fraction? = none,
+}
+
 data Report { cells: List<Cell> = [], relations: List<Relation> = [], is_positive: Bool }
 
 fn over(numerator: Int, denominator: Int) -> Fraction {
@@ -16,26 +26,67 @@ fn divide(a: Fraction, b: Fraction) -> Fraction {
   a.mul(Fraction.new(b.denominator.mul_int(b.sign()), b.numerator.abs()))
 }
 
+// Returns the step that a printer rounds this value to.
+fn Grain.step_for(self, value: Fraction) -> Fraction {
+  match self {
+    :places(places) => over(1, 10.pow(places))
+    :step(step) => step
+    :significant(digits) => {
+      size = value.mul(Fraction.of(value.sign()))
+      var first_place = Fraction.of(1)
+      while size.compare(first_place) > 0 { first_place = first_place.mul(Fraction.of(10)) }
+      while size.sign() > 0 and size.compare(first_place) < 0 {
+        first_place = first_place.mul(over(1, 10))
+      }
+
+      first_place.mul(over(1, 10.pow(digits - 1)))
+    }
+  }
+}
+
+fn Grain.round(self, value: Fraction, mode: Round) -> Fraction {
+  step = @step_for(value)
+  divide(value, step).round(0, mode).mul(step)
+}
+
 // Returns what a printer that follows the rule might show. It doesn't use an interval.
-fn roundings(value: Fraction, places: Size, rule: Rule) -> List<Fraction> {
+fn roundings(value: Fraction, grain: Grain, rule: Rule) -> List<Fraction> {
   modes: List<Round> = match rule {
-    :exact => return [value]
+    :exact => return if grain.round(value, :floor) == value { [value] } else { [] }
     :nearest => [:half_up, :half_down]
     :half_ceiling => if value.sign() < 0 { [:half_down] } else { [:half_up] }
     :half_floor => if value.sign() < 0 { [:half_up] } else { [:half_down] }
     else => [Round.from_name(rule.name) else panic("the other rules are Rounds")]
   }
 
-  modes.map(mode => value.round(places, mode))
+  modes.map(mode => grain.round(value, mode))
+}
+
+fn some_grain(edit rng: Rng) -> Grain {
+  match rng.below(4) {
+    0 => :step(over([5, 25, 30, 50, 200, 1000][rng.below(6)], 100))
+    1 => :significant(1 + rng.below(3))
+    else => :places(rng.below(3))
+  }
+}
+
+// At three places an eighth is its own limit, so the true value is often right at the end.
+fn some_limit(truth: Fraction, outward: Round, edit rng: Rng) -> Fraction? {
+  if rng.below(4) == 0 { truth.round(3 * rng.below(2), outward) } else { none }
 }
 
 fn Report.add(edit self, truth: Fraction, edit rng: Rng) -> Text {
-  places = rng.below(3)
-  rule = Rule.all[rng.below(Rule.all.size)]
-  choices = roundings(truth, places, rule)
-  is_blank = rng.below(4) == 0 or (rule == :exact and truth.round(places, :floor) != truth)
-  printed: Fraction? = if is_blank { none } else { choices[rng.below(choices.size)] }
-  @cells.push(Cell { truth, rule, places, printed })
+  var cell = Cell {
+    truth,
+    rule: Rule.all[rng.below(Rule.all.size)],
+    grain: some_grain(edit rng),
+    at_least: some_limit(truth, :floor, edit rng),
+    at_most: some_limit(truth, :ceiling, edit rng),
+  }
+
+  choices = roundings(truth, cell.grain, cell.rule)
+  if rng.below(4) > 0 and not choices.is_empty() { cell.printed = choices[rng.below(choices.size)] }
+  @cells.push(cell)
   "{@cells.size - 1}"
 }
 
@@ -87,25 +138,43 @@ fn difference(parts: [Text], minus: [Text], value_of: fn(Str) -> Fraction) -> Fr
   total
 }
 
-// Moves one printed figure by a few of its last digit. That may or may not be detectable.
+// Moves one printed figure by a few of its steps. That may or may not be detectable.
 fn Report.with_typo(take self, seed: u64) -> Report {
   var rng = random.new(~seed)
   edit cell = @cells[rng.below(@cells.size)]
-  slip = over(rng.below(9) - 4, 10.pow(cell.places))
-  cell.printed = (cell.printed else cell.truth.round(cell.places, :floor)).add(slip)
+  right = cell.printed else cell.truth
+  slip = cell.grain.step_for(right).mul(Fraction.of(rng.below(9) - 4))
+  cell.printed = cell.grain.round(right.add(slip), :floor)
   self
+}
+
+// Only its trailing zeros say how many places a figure was rounded to.
+fn Cell.text(self) -> Text? {
+  plain = "{try @printed}"
+  :places(places) = @grain else return plain
+  (whole, fraction) = plain.cut('.')
+  if places == 0 { whole } else { "{whole}.{(fraction else "").pad_end(places, '0')}" }
+}
+
+fn Cell.precision(self) -> Precision {
+  match @grain {
+    :places(_) => :last_digit
+    :step(step) => :step("{step}")
+    :significant(digits) => :significant(digits)
+  }
 }
 
 fn Report.sheet(self) -> Sheet {
   var sheet = Sheet.new()
   for at, cell in @cells {
-    if cell.printed is some(value) {
-      units = value.mul(Fraction.of(10.pow(cell.places))).numerator
-      sheet.figure("{at}", "{units}e-{cell.places}", cell.rule)
+    if cell.text() is some(text) {
+      sheet.figure("{at}", text, cell.rule, cell.precision())
     } else {
       sheet.blank("{at}")
     }
 
+    (at_least, at_most) = (cell.at_least.map(end => "{end}"), cell.at_most.map(end => "{end}"))
+    sheet.limit("{at}", at_least, at_most)
     if @is_positive { sheet.limit("{at}", at_least: "0") }
   }
 
@@ -124,7 +193,9 @@ fn Report.follows_from(self, values: Map<Text, Fraction>) -> Bool {
   for at, cell in @cells {
     value = values["{at}"]
     if @is_positive and value.sign() < 0 { return false }
-    if cell.printed is some(printed) and not roundings(value, cell.places, cell.rule).has(printed) {
+    if cell.at_least is some(end) and value.compare(end) < 0 { return false }
+    if cell.at_most is some(end) and value.compare(end) > 0 { return false }
+    if cell.printed is some(printed) and not roundings(value, cell.grain, cell.rule).has(printed) {
       return false
     }
   }
@@ -156,7 +227,9 @@ test "a verdict is backed by what it returns" (seed: u64, is_positive: Bool) {
       // Blank out all that it doesn't name.
       var named = Report { ..report, relations: contradiction.relations }
       for at, edit cell in named.cells {
-        if not contradiction.figures.any(figure => figure.name == "{at}") { cell.printed = none }
+        if not contradiction.figures.any(figure => figure.name == "{at}") {
+          cell = Cell { truth: cell.truth, rule: cell.rule, grain: cell.grain }
+        }
       }
 
       expect named.sheet().check() is :contradicted(_)
