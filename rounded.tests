@@ -1,5 +1,5 @@
-fn poll(share: Str, total: Str, rule: Rule) -> Sheet {
-  var sheet = Sheet.new()
+fn poll(share: Str, total: Str, rule: Rule, limits: Limits = Limits {}) -> Sheet {
+  var sheet = Sheet.new(limits)
   for name in ["yes", "no", "unsure"] { sheet.figure(name, share, rule) }
   sheet.figure("all", total, :exact)
   sheet.sum("all", ["yes", "no", "unsure"])
@@ -126,6 +126,38 @@ test "the limit on digits can be raised, and its message names it" {
   }
 
   panic("it's too long")
+}
+
+test "a check keeps to the sheet's limit on rounds" {
+  // Each of a and b is 1 more than the other, so they can only climb until they pass 100.
+  rounds = each(1, 2, 1000)
+  var sheet = Sheet.new(Limits { rounds })
+  sheet.figure("one", "1", :exact)
+  for name in ["a", "b"] { sheet.blank(name) }
+  sheet.limit("a", at_least: "0", at_most: "100")
+  sheet.sum("a", ["b", "one"])
+  sheet.sum("b", ["a", "one"])
+  expect sheet.shown_bounds("a") == match rounds {
+    1 => "[2, 98]"
+    2 => "[4, 96]"
+    else => "none"
+  }
+}
+
+test "a check keeps to the sheet's limit on digits" {
+  digits = each(3, 5)
+  var sheet = Sheet.new(Limits { digits })
+  sheet.figure("part", "0.01", :exact)
+  sheet.figure("whole", "300", :exact)
+  sheet.blank("share")
+  sheet.ratio("share", "part", "whole", per: 1)
+  expect sheet.shown_bounds("share") == if digits == 3 { "[0, 0.001]" } else { "1/30000" }
+}
+
+test "the limits can be as large as their types allow" {
+  limits = Limits { digits: 1 << 56, rounds: Int.max_value(), effort: 1 << 56 }
+  expect poll("33%", "100%", :half_up, limits).check() is :consistent(_, _)
+  expect poll("33.0%", "100%", :half_up, limits).check() is :contradicted(_)
 }
 
 test "an undecided verdict doesn't read as approval" {

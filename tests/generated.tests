@@ -2,7 +2,7 @@
 
 import big { Integer }
 import random { Rng }
-import rounded { Fraction, Precision, Relation, Rule, Sheet }
+import rounded { Fraction, Limits, Precision, Relation, Rule, Sheet }
 
 type Grain = places(Size) | step(Fraction) | significant(Int)
 
@@ -164,8 +164,37 @@ fn Cell.precision(self) -> Precision {
   }
 }
 
-fn Report.sheet(self) -> Sheet {
-  var sheet = Sheet.new()
+// The most digits in any number that the report states.
+fn Report.longest(self) -> Size {
+  var longest = 0
+  for cell in @cells {
+    var texts = [cell.at_least, cell.at_most].filter_map(end => "{try end}")
+    texts.push(cell.text() else "0")
+    match cell.grain {
+      :places(_) => {}
+      :step(step) => texts.push("{step}")
+      :significant(digits) => longest = max(longest, digits)
+    }
+
+    for text in texts {
+      longest = max(longest, text.bytes.count(byte => byte.is_digit()))
+    }
+  }
+
+  longest
+}
+
+// Limits that are so tight that a small sheet reaches them.
+data Allowance { spare_digits: Few, spare_rounds: Few, effort: Few }
+type Few = Int where 0 <= it <= 2
+
+fn Report.limits(self, allowance: Allowance) -> Limits {
+  Allowance { spare_digits, spare_rounds, effort } = allowance
+  Limits { digits: @longest() + spare_digits, rounds: 1 + spare_rounds, effort }
+}
+
+fn Report.sheet(self, limits: Limits = Limits {}) -> Sheet {
+  var sheet = Sheet.new(limits)
   for at, cell in @cells {
     if cell.text() is some(text) {
       sheet.figure("{at}", text, cell.rule, cell.precision())
@@ -210,17 +239,18 @@ fn Report.follows_from(self, values: Map<Text, Fraction>) -> Bool {
 test "honest figures pass, and their true values are within the bounds" (
   seed: u64,
   is_positive: Bool,
+  allowance: Allowance,
 ) {
   report = honest_report(seed, true, is_positive)
-  verdict = report.sheet().check()
+  verdict = report.sheet(each(Limits {}, report.limits(allowance))).check()
   for at, cell in report.cells {
     expect verdict.bounds("{at}") is some(bounds) and bounds.has(cell.truth)
   }
 }
 
-test "a verdict is backed by what it returns" (seed: u64, is_positive: Bool) {
+test "a verdict is backed by what it returns" (seed: u64, is_positive: Bool, allowance: Allowance) {
   report = honest_report(seed, true, is_positive).with_typo(seed)
-  match report.sheet().check() {
+  match report.sheet(each(Limits {}, report.limits(allowance))).check() {
     :consistent(_, values) => expect report.follows_from(values)
     :undecided(_) => {}
     :contradicted(found) => for contradiction in found {
@@ -249,6 +279,12 @@ test "relations that don't overlap are decided, and no needless one is blamed" (
       expect fewer.sheet().check() is :consistent(_, _)
     }
   }
+}
+
+test "relations that don't overlap need only one round, and no effort" (seed: u64) {
+  report = honest_report(seed, false, true).with_typo(seed)
+  (usual, frugal) = (report.sheet().check(), report.sheet(Limits { rounds: 1, effort: 0 }).check())
+  expect if usual is :contradicted(_) { frugal is :contradicted(_) } else { frugal == usual }
 }
 
 test "if relations don't overlap, a figure can reach each end of its bounds" (seed: u64, pick: u8) {
