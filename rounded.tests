@@ -85,6 +85,27 @@ test "a figure outside its limits is a contradiction" {
   expect found.figures.map(figure => figure.name) == ["count"] and found.relations.is_empty()
 }
 
+test "the relations aren't checked while a figure has no value" {
+  var sheet = poll("33.0%", "100%", :half_up)
+  for name in ["a", "b"] {
+    sheet.blank(name)
+    sheet.limit(name, at_least: "2", at_most: "1")
+  }
+
+  expect "{sheet.check()}".lines()[1..].join(" ")
+    == "no value is within the limits of   a: blank no value is within the limits of   b: blank"
+}
+
+test "half of 3 people is allowed, but 0 out of 0 isn't" {
+  people = each("3", "0")
+  var sheet = Sheet.new()
+  sheet.figure("share", "50%", :exact)
+  sheet.blank("some")
+  sheet.figure("people", people, :exact)
+  sheet.percent("share", "some", "people")
+  expect sheet.shown_bounds("some") == if people == "3" { "1.5" } else { "none" }
+}
+
 test "an impossible triangle of sums isn't called consistent" {
   // Adding up the three sums makes the total 1.5, but narrowing can't see that.
   var sheet = Sheet.new()
@@ -100,6 +121,14 @@ test "an impossible triangle of sums isn't called consistent" {
   sheet.sum("one", ["a", "c"])
   sheet.sum("total", ["a", "b", "c"])
   expect sheet.check() is :undecided(_)
+  expect sheet.shown_bounds(each("a", "b", "c")) == "[0, 1]"
+}
+
+test "a verdict has every figure, in the order that they were added" {
+  var sheet = poll("33%", "100%", :half_up)
+  sheet.blank("later")
+  :consistent(bounds, values) = sheet.check() else panic("the poll is honest")
+  expect bounds.keys() == ["yes", "no", "unsure", "all", "later"] and values.keys() == bounds.keys()
 }
 
 test "a mistake in describing a sheet is refused, and changes nothing" {

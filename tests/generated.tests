@@ -311,3 +311,38 @@ test "without overlap, only a whole of unknown sign can leave a sheet undecided"
     (bounds.low?.value.sign() else -1) < 0 and (bounds.high?.value.sign() else 1) > 0
   })
 }
+
+test "relations that can't be decided don't cost other figures their bounds" (
+  seed: u64,
+  is_positive: Bool,
+) {
+  report = honest_report(seed, true, is_positive)
+  var sheet = report.sheet()
+  before = sheet.check()
+
+  // These add up to both 3 and 4, which narrowing can't see.
+  for name in ["x", "y"] { sheet.blank(name) }
+  for total in ["3", "4"] {
+    sheet.figure("total {total}", total, :exact)
+    sheet.sum("total {total}", ["x", "y"])
+  }
+
+  after = sheet.check()
+  expect after is :undecided(_)
+  for at in 0..report.cells.size { expect after.bounds("{at}") == before.bounds("{at}") }
+}
+
+test "overlapping relations give bounds as narrow as any one of them does" (
+  seed: u64,
+  is_positive: Bool,
+) {
+  report = honest_report(seed, true, is_positive)
+  together = report.sheet().check()
+  for relation in report.relations {
+    alone = Report { ..report, relations: [relation] }.sheet().check()
+    for at in 0..report.cells.size {
+      narrow = together.bounds("{at}") else panic("the figures are honest")
+      expect alone.bounds("{at}") is some(wide) and wide.meet(narrow) == narrow
+    }
+  }
+}
