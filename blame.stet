@@ -1,12 +1,14 @@
 // Traces a contradiction to as few equations as it can.
 
+must only panic explicitly
+
 import ./network { Excerpt, Limits, Network }
 
 // Returns the contradictions in a group that's known to have one.
 pub fn contradictions(network: Network, group: Excerpt, limits: Limits) -> List<Excerpt> {
-  proved require network.rules_out(group)
+  proved require network.has(group) and network.rules_out(group)
   claim not result.is_empty()
-  claim every found in result { network.rules_out(found) }
+  claim every found in result { network.has(found) and network.rules_out(found) }
 
   // Most errors show in one equation alone, and a table may have several.
   var found = List<Excerpt>(), others = List<Size>()
@@ -26,14 +28,14 @@ pub fn contradictions(network: Network, group: Excerpt, limits: Limits) -> List<
 // Drops runs of equations that the contradiction doesn't need: long runs first, and at last each
 // equation by itself.
 fn trimmed(network: Network, group: Excerpt, limits: Limits) -> Excerpt {
-  proved require network.rules_out(group)
-  claim network.rules_out(result)
+  proved require network.has(group) and network.rules_out(group)
+  claim network.has(result) and network.rules_out(result)
 
   var work_left = network.budget(group, limits)
   var kept = copy group, run = group.equations.size
   while run > 1 {
     // A run is dropped only once the rest has been refuted without it, so it's safe to stop early.
-    invariant network.rules_out(kept)
+    invariant network.has(kept) and network.rules_out(kept)
     decreases run
 
     run = run.ceil_div(2)
@@ -52,6 +54,7 @@ fn trimmed(network: Network, group: Excerpt, limits: Limits) -> Excerpt {
 }
 
 fn is_refuted(network: Network, excerpt: Excerpt, limits: Limits) -> Bool {
+  proved require network.has(excerpt)
   claim if result { network.rules_out(excerpt) }
 
   network.narrow(excerpt, limits) is none

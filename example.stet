@@ -1,6 +1,8 @@
 // Looks for exact values that satisfy a network, and checks them. Only values that pass the check
 // can get a sheet called consistent, so the search needs no proof.
 
+must only panic explicitly
+
 import big { Integer }
 import ./fraction { Fraction }
 import ./interval { Interval }
@@ -43,6 +45,7 @@ pub fn is_solution(network: Network, example: [Fraction]) -> Bool {
 }
 
 fn is_zero_sum(terms: [Term], example: [Fraction]) -> Bool {
+  proved require every term in terms { term.figure < example.size }
   claim result == sum.adds_up(terms, values_of(example))
 
   var total = Fraction.of(0)
@@ -57,6 +60,7 @@ fn is_zero_sum(terms: [Term], example: [Fraction]) -> Bool {
 }
 
 fn is_exact_ratio(ratio: Ratio, example: [Fraction]) -> Bool {
+  proved require max(ratio.quotient, max(ratio.part, ratio.whole)) < example.size
   claim if result { ratio.holds(values_of(example)) }
 
   whole = example[ratio.whole]
@@ -67,6 +71,8 @@ fn is_exact_ratio(ratio: Ratio, example: [Fraction]) -> Bool {
 // Narrows each figure of a group to one value. Returns none if it gets stuck, which doesn't show
 // that there are no such values, since it never goes back on a choice.
 pub fn settle(network: Network, group: Excerpt, narrowed: Ranges, limits: Limits) -> Ranges? {
+  proved require network.has(group)
+
   var ranges = copy narrowed
   if settle_by_equation(network, group, edit ranges) { return ranges }
   ranges = narrowed
@@ -75,6 +81,8 @@ pub fn settle(network: Network, group: Excerpt, narrowed: Ranges, limits: Limits
 
 // This is slow, but it lets each choice guide the next where equations overlap.
 fn settle_by_figure(network: Network, group: Excerpt, limits: Limits, edit ranges: Ranges) -> Bool {
+  proved require network.has(group)
+
   if i128(group.figures.size) * network.work(group) > network.budget(group, limits) { return false }
 
   for at in group.equations {
@@ -85,12 +93,14 @@ fn settle_by_figure(network: Network, group: Excerpt, limits: Limits, edit range
   if not network.narrow_further(group.equations, limits, edit ranges) { return false }
 
   // A figure that many equations share, such as a common whole, says the most about the rest.
-  var mentions = Map<Size, Int>()
-  for figure in group.equations.flat_map(at => network.equations[at].figures()) {
-    mentions.increment(figure)
+  var mentions = Map<Size, Size>()
+  for at, figure in network.mentions(group.equations) {
+    invariant every _, count in mentions { count <= at }
+
+    mentions.get_or_insert(figure, 0) += 1
   }
 
-  for figure in group.figures.sorted_by(figure => -mentions[figure]) {
+  for figure in group.figures.sorted_by(figure => -(mentions.get(figure) else 0)) {
     if ranges.of(figure).only_value() is not none { continue }
     if not choose(figure, edit ranges) { return false }
     if not network.narrow_further(group.equations, limits, edit ranges) { return false }
@@ -107,6 +117,8 @@ fn choose(figure: Size, edit ranges: Ranges) -> Bool {
 // This is enough if the equations don't overlap. Each then shares just one figure with those before
 // it, and narrowing has left that figure only values that the rest can follow.
 fn settle_by_equation(network: Network, group: Excerpt, edit ranges: Ranges) -> Bool {
+  proved require network.has(group)
+
   for at in group.equations {
     is_settled = match network.equations[at] {
       :sum(terms) => settle_sum(terms, Fraction.of(0), edit ranges)
@@ -122,6 +134,7 @@ fn settle_by_equation(network: Network, group: Excerpt, edit ranges: Ranges) -> 
 // Shares the total between the two halves, and so on down. Choosing a term at a time could halve
 // the slack at each one, and leave the last of a long sum needing thousands of digits.
 fn settle_sum(terms: [Term], total: Fraction, edit ranges: Ranges) -> Bool {
+  proved require terms.size > 0
   decreases terms.size
 
   exact_total = Interval.point(total)
@@ -168,8 +181,10 @@ fn pick_positive(range: Interval) -> Fraction? {
   if part.is_empty() { return none }
   low = part.low?.value else panic("positive values have a low end")
   high = part.high?.value else return low.round(0, :floor).add(Fraction.of(1))
+  if low.compare(high) == 0 { return low }
 
   width = high.add(low.neg())
+  proof number.difference_is_positive(low.value(), high.value())
   middle = low.add(width.mul(Fraction.of(2).inverse()))
 
   // Rounding to a step of at most half the width moves it by at most a quarter.

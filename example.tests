@@ -1,4 +1,4 @@
-import ./helpers { SmallInterval, exactly, over, printed, ratio_of, sum_of }
+import ./helpers { SmallInterval, exactly, network_of, over, printed, ratio_of, sum_of }
 
 // Settles a network that has only one group.
 fn settled(network: Network) -> List<Fraction>? {
@@ -26,10 +26,10 @@ test "a picked value is short, and near the middle" {
 }
 
 test "the check refuses values that are out of range, break an equation or are missing" {
-  network = Network {
+  network = network_of(
     stated: [Interval {}, Interval {}, Interval {}, Interval {}, printed(["0"])[0]],
     equations: [sum_of(2, [0, 1]), ratio_of(3, 0, 2, 100)],
-  }
+  )
 
   expect is_solution(network, [1, 3, 4, 25, 0].map(n => Fraction.of(n)))
   wrong: List<List<Int>> = [
@@ -50,20 +50,18 @@ test "one equation is settled whenever narrowing leaves room" (
   c: SmallInterval,
   is_sum: Bool,
 ) {
-  network = Network {
-    stated: [a.interval(), b.interval(), c.interval()],
-    equations: [if is_sum { sum_of(0, [1, 2]) } else { ratio_of(0, 1, 2, 2) }],
-  }
+  network = network_of(stated: [a.interval(), b.interval(), c.interval()], equations: [
+    if is_sum { sum_of(0, [1, 2]) } else { ratio_of(0, 1, 2, 2) },
+  ])
 
   if network.narrow(network.excerpt([0]), Limits {}) is none { return }
   expect settled(network) is some(values) and is_solution(network, values)
 }
 
 test "a long sum with almost no slack is settled" {
-  network = Network {
-    stated: printed(List.filled(1000, "1")) + [exactly(1499)],
-    equations: [sum_of(1000, List.filled_by(1000, at => at))],
-  }
+  network = network_of(stated: printed(List.filled(1000, "1")) + [exactly(1499)], equations: [
+    sum_of(1000, List.filled_by(1000, at => at)),
+  ])
 
   expect settled(network) is some(values) and is_solution(network, values)
 }

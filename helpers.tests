@@ -1,7 +1,7 @@
 import big { Integer }
 import ./fraction { Fraction }
 import ./interval { End, Interval }
-import ./network { Equation }
+import ./network { Equation, Network }
 import ./rounding { Rule }
 import ./sum { Term }
 import ./ranges { Ranges }
@@ -80,4 +80,11 @@ pub fn sum_of(total: Size, parts: [Size]) -> Equation {
 
 pub fn ratio_of(quotient: Size, part: Size, whole: Size, per: Int = 1) -> Equation {
   :ratio(Ratio { quotient, part, whole, per })
+}
+
+pub fn network_of(stated: [Interval], equations: [Equation]) -> Network {
+  var network = Network.new()
+  for range in stated { network.add_figure(range) }
+  for equation in equations { network.add_equation(equation) }
+  network
 }

@@ -1,5 +1,7 @@
 // Narrows figures through many equations. Figures and equations are identified by position.
 
+must only panic explicitly
+
 import ./interval { Interval }
 import ./number { Values }
 import ./ranges { Ranges }
@@ -32,6 +34,14 @@ pub spec fn Equation.holds(self, values: Values) -> Bool {
   }
 }
 
+// Whether it names at least one figure, and only those among the first `count`.
+pub spec fn Equation.is_about(self, count: Int) -> Bool {
+  match self {
+    :sum(terms) => terms.size > 0 and every term in terms { term.figure < count }
+    :ratio(ratio) => ratio.quotient < count and ratio.part < count and ratio.whole < count
+  }
+}
+
 pub fn Equation.figures(self) -> List<Size> {
   match self {
     :sum(terms) => terms.map(term => term.figure)
@@ -50,7 +60,25 @@ fn Equation.narrow(self, edit ranges: Ranges) -> Bool {
   }
 }
 
-pub data Network { stated: List<Interval> = [], equations: List<Equation> = [] }
+pub type Network { pub readonly stated: List<Interval>, pub readonly equations: List<Equation> }
+  claim every equation in @equations { equation.is_about(@stated.size) }
+
+pub fn Network.new() -> Network { Network { stated: [], equations: [] } }
+
+pub fn Network.add_figure(edit self, take range: Interval) { @stated.push(range) }
+
+// Keeps only those of a figure's values that are also in `allowed`.
+pub fn Network.restrict(edit self, figure: Size, allowed: Interval) {
+  proved require figure < @stated.size
+
+  @stated[figure] = @stated[figure].meet(allowed)
+}
+
+pub fn Network.add_equation(edit self, take equation: Equation) {
+  proved require equation.is_about(@stated.size)
+
+  @equations.push(equation)
+}
 
 // Whether these could be the figures' true values.
 pub spec fn Network.is_solved_by(self, values: Values) -> Bool {
@@ -60,6 +88,14 @@ pub spec fn Network.is_solved_by(self, values: Values) -> Bool {
 
 // Some of a network's figures and equations.
 pub data Excerpt { figures: List<Size>, equations: List<Size> }
+
+pub spec fn Network.has(self, excerpt: Excerpt) -> Bool {
+  are_below(excerpt.figures, @stated.size) and are_below(excerpt.equations, @equations.size)
+}
+
+pub spec fn are_below(positions: [Size], count: Int) -> Bool {
+  every at in positions { at < count }
+}
 
 // Whether the values fit all that's in the excerpt.
 pub spec fn Network.fits(self, excerpt: Excerpt, values: Values) -> Bool {
@@ -88,6 +124,7 @@ pub spec fn Network.satisfies(self, chosen: [Size], values: Values) -> Bool {
 // A round goes backward through them and then forward. If they're in the order that `groups` gives
 // and don't overlap, that carries all that's known to the first one, and from there to the rest.
 pub fn Network.narrow(self, excerpt: Excerpt, limits: Limits) -> Ranges? {
+  proved require @has(excerpt)
   claim every values: Values {
     if @fits(excerpt, values) { result is some(found) and found.allows(values) }
   }
@@ -98,6 +135,7 @@ pub fn Network.narrow(self, excerpt: Excerpt, limits: Limits) -> Ranges? {
 
 // Narrows ranges through the chosen equations. Returns false if no values within them fit.
 pub fn Network.narrow_further(self, chosen: [Size], limits: Limits, edit ranges: Ranges) -> Bool {
+  proved require are_below(chosen, @equations.size)
   claim every values: Values {
     if (old ranges).allows(values) and @satisfies(chosen, values) {
       result and ranges.allows(values)
@@ -115,6 +153,7 @@ pub fn Network.narrow_further(self, chosen: [Size], limits: Limits, edit ranges:
 }
 
 fn Network.stated_ranges(self, figures: [Size], limits: Limits) -> Ranges? {
+  proved require are_below(figures, @stated.size)
   claim every values: Values {
     if @is_stated(figures, values) { result is some(found) and found.allows(values) }
   }
@@ -132,6 +171,7 @@ fn Network.stated_ranges(self, figures: [Size], limits: Limits) -> Ranges? {
 }
 
 fn Network.sweep(self, chosen: [Size], edit ranges: Ranges) -> Bool {
+  proved require are_below(chosen, @equations.size)
   claim every values: Values {
     if (old ranges).allows(values) and @satisfies(chosen, values) {
       result and ranges.allows(values)
@@ -151,21 +191,34 @@ fn Network.sweep(self, chosen: [Size], edit ranges: Ranges) -> Bool {
 
 // Returns these equations with all of their figures, which are in the sheet's order.
 pub fn Network.excerpt(self, take equations: List<Size>) -> Excerpt {
-  claim result.equations == old equations
+  proved require are_below(equations, @equations.size)
+  claim result.equations == old equations and @has(result)
 
-  var figures = equations.flat_map(at => @equations[at].figures())
+  var figures = @mentions(equations)
   figures.sort()
   figures.dedup()
   Excerpt { figures, equations }
 }
 
-// Measures the work of narrowing an excerpt, by how many times its equations name a figure.
-pub fn Network.work(self, excerpt: Excerpt) -> Int {
-  excerpt.equations.sum(at => @equations[at].figures().size)
+// Returns a figure for each time that one of the chosen equations names it.
+pub fn Network.mentions(self, chosen: [Size]) -> List<Size> {
+  proved require are_below(chosen, @equations.size)
+  claim are_below(result, @stated.size)
+
+  chosen.flat_map(at => @equations[at].figures())
+}
+
+// Measures the work of narrowing an excerpt.
+pub fn Network.work(self, excerpt: Excerpt) -> Size {
+  proved require @has(excerpt)
+
+  @mentions(excerpt.equations).size
 }
 
 // Returns the work that a search within a group may take.
 pub fn Network.budget(self, group: Excerpt, limits: Limits) -> i128 {
+  proved require @has(group)
+
   i128(limits.effort) * max(@work(group), least_work)
 }
 
@@ -174,6 +227,9 @@ pub fn Network.all_equations(self) -> List<Size> { List.filled_by(@equations.siz
 // Splits the chosen equations into groups that can't affect each other. Each group is in
 // breadth-first order. An exact figure can't be narrowed, so it doesn't link its equations.
 pub fn Network.groups(self, chosen: [Size]) -> List<Excerpt> {
+  proved require are_below(chosen, @equations.size)
+  claim every group in result { @has(group) }
+
   var users = Map<Size, List<Size>>()
   for at in chosen {
     for figure in @equations[at].figures() {
@@ -183,10 +239,14 @@ pub fn Network.groups(self, chosen: [Size]) -> List<Excerpt> {
 
   var unseen = Set.of(chosen), groups = List<Excerpt>()
   for first in chosen {
+    invariant every other in unseen { other < @equations.size }
+
     if not unseen.swap_remove(first) { continue }
     var group = List<Size>(), queue = Deque<Size>()
     queue.push_back(first)
     while queue.pop_front() is some(at) {
+      invariant are_below(queue.items(), @equations.size) and are_below(group, @equations.size)
+      invariant every other in unseen { other < @equations.size }
       decreases queue.size + unseen.size
 
       group.push(at)

@@ -1,4 +1,4 @@
-import ./helpers { exactly, printed, ratio_of, sum_of }
+import ./helpers { exactly, network_of, printed, ratio_of, sum_of }
 import ./positive
 
 fn Network.narrow_all(self, limits: Limits = Limits {}) -> Ranges? {
@@ -15,35 +15,37 @@ test "one round is enough for a chain, in whatever order it was given" {
   ]
   for at in 0..3 { equations.swap(at, each(at..4)) }
   stated = printed(["1", "1", "1", "1", "7", "", "", "", "1"])
-  ranges = Network { stated, equations }.narrow_all(Limits { rounds: 1 }) else panic("they fit")
+  ranges = network_of(stated, equations).narrow_all(Limits { rounds: 1 }) else panic("they fit")
   expect "{ranges.of(0)} {ranges.of(5)} {ranges.of(7)}" == "(0.5, 1.5) (2, 3) (5, 6)"
 }
 
 test "equations that fit one at a time can contradict each other" {
-  network = Network {
-    stated: printed(["10", "20", "", "50", "80"]),
-    equations: [sum_of(2, [0, 1]), ratio_of(3, 2, 4, 100)],
-  }
+  network = network_of(stated: printed(["10", "20", "", "50", "80"]), equations: [
+    sum_of(2, [0, 1]),
+    ratio_of(3, 2, 4, 100),
+  ])
 
   expect network.narrow(network.excerpt([each(0, 1)]), Limits {}) is not none
   expect network.narrow_all() is none
 }
 
 test "an exact figure doesn't link equations" {
-  network = Network {
-    stated: [exactly(100)] + printed(["1", "1", "1", "1"]),
-    equations: [sum_of(0, [1]), sum_of(0, [2]), sum_of(3, [4]), sum_of(3, [1])],
-  }
+  network = network_of(stated: [exactly(100)] + printed(["1", "1", "1", "1"]), equations: [
+    sum_of(0, [1]),
+    sum_of(0, [2]),
+    sum_of(3, [4]),
+    sum_of(3, [1]),
+  ])
 
   expect network.groups(network.all_equations()).map(group => group.equations) == [[0, 3, 2], [1]]
 }
 
 test "narrowing that would go on forever stops" {
   // Each of figures 0 and 1 is 1 more than the other.
-  network = Network {
+  network = network_of(
     stated: [positive.part_of(Interval {}), Interval {}, exactly(1)],
     equations: [sum_of(0, [1, 2]), sum_of(1, [0, 2])],
-  }
+  )
 
   expect network.narrow_all() is not none
 }
@@ -51,10 +53,10 @@ test "narrowing that would go on forever stops" {
 test "bounds that square each other don't fill the memory" {
   // Each of figures 0 and 1 is the square of the other, which sends the bounds up or down.
   start = Interval { ..printed([each("0.7", "3.0")])[0], high: none }
-  network = Network {
+  network = network_of(
     stated: [each(start, Interval { high: start.low }), Interval {}],
     equations: [ratio_of(0, 1, 0), ratio_of(1, 0, 1)],
-  }
+  )
 
   ranges = network.narrow_all(Limits { rounds: 100 }) else return
   expect "{ranges.of(0)}".size < 2000

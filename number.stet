@@ -77,6 +77,13 @@ pub proof fn subtraction_undoes_addition(a: Number, b: Number) {
   claim same(plus(plus(a, b), negative_of(b)), a)
 }
 
+pub proof fn difference_is_positive(low: Number, high: Number) {
+  require less(low, high)
+  claim every width: Number {
+    if same(width, plus(high, negative_of(low))) { width.top > 0 }
+  }
+}
+
 pub proof fn products_keep_order(a: Number, b: Number, x: Number, y: Number) {
   about times(a, b), times(x, y)
   claim if a.top > 0

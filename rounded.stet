@@ -68,11 +68,13 @@ pub type Sheet {
   relations: List<Relation>,
   network: Network,
 }
+  claim @labels.size == @network.stated.size and @relations.size == @network.equations.size
+  claim every _, at in @positions { at < @labels.size }
 
 data Label { name: Text, printed: Text? }
 
 pub fn Sheet.new(limits: Limits = Limits {}) -> Sheet {
-  Sheet { limits, positions: Map(), labels: [], relations: [], network: Network {} }
+  Sheet { limits, positions: Map(), labels: [], relations: [], network: Network.new() }
 }
 
 // Adds a figure as it was printed, such as "1,234.50", "33%" or "1.20e6". A % sign is only a label,
@@ -101,7 +103,7 @@ fn Sheet.add_figure(edit self, take label: Label, take range: Interval) fails Pr
   if @positions.has(label.name) { fail :name_taken(label.name) }
   @positions[label.name] = @labels.size
   @labels.push(label)
-  @network.stated.push(range)
+  @network.add_figure(range)
 }
 
 // Says that a figure's true value is within these exact limits, as a count is at least 0.
@@ -109,7 +111,7 @@ pub fn Sheet.limit(edit self, name: Str, at_least: Str? = none, at_most: Str? = 
     fails Problem {
   figure = @position(name)
   allowed = Interval { low: @end_at(name, at_least), high: @end_at(name, at_most) }
-  @network.stated[figure] = @network.stated[figure].meet(allowed)
+  @network.restrict(figure, allowed)
 }
 
 fn Sheet.end_at(self, name: Str, text: Str?) -> End? fails Problem {
@@ -128,7 +130,7 @@ pub fn Sheet.sum(edit self, total: Str, parts: [Text], minus: [Text] = []) fails
     terms.push(Term { figure: @position(name), is_negated: true })
   }
 
-  @network.equations.push(:sum(terms))
+  @network.add_equation(:sum(terms))
   @relations.push(:sum(total, parts, minus))
 }
 
@@ -148,7 +150,7 @@ pub fn Sheet.ratio(edit self, quotient: Str, part: Str, whole: Str, per: Int) fa
     per,
   }
 
-  @network.equations.push(:ratio(equation))
+  @network.add_equation(:ratio(equation))
   @relations.push(:ratio(quotient, part, whole, per))
 }
 

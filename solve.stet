@@ -1,10 +1,12 @@
 // Decides what can be said of a whole network.
 
+must only panic explicitly
+
 import ./blame
 import ./example
 import ./fraction { Fraction }
 import ./interval { Interval }
-import ./network { Excerpt, Limits, Network }
+import ./network { Excerpt, Limits, Network, are_below }
 import ./number { Values }
 import ./ranges { Ranges }
 
@@ -24,15 +26,20 @@ pub fn solve(network: Network, limits: Limits) -> Outcome {
     if network.is_solved_by(values) {
       match result {
         :contradicted(_) => false
-        :consistent(bounds, _) | :undecided(bounds) =>
-          bounds.size == network.stated.size and are_within(bounds, values)
+        :consistent(bounds, _) | :undecided(bounds) => are_within(bounds, values)
       }
     }
   }
 
+  // Every figure has bounds, even if the figures aren't honest.
+  claim if result is :consistent(bounds, _) | :undecided(bounds) {
+    bounds.size == network.stated.size
+  }
+
   // What a contradiction names can't all be right.
   claim if result is :contradicted(found) {
-    not found.is_empty() and every excerpt in found { network.rules_out(excerpt) }
+    not found.is_empty()
+      and every excerpt in found { network.has(excerpt) and network.rules_out(excerpt) }
   }
 
   // Nothing is called consistent without values that show it.
@@ -45,8 +52,8 @@ pub fn solve(network: Network, limits: Limits) -> Outcome {
 
   var bounds = copy network.stated, settled = copy network.stated
   for group in network.groups(network.all_equations()) {
-    invariant every excerpt in found { network.rules_out(excerpt) }
-    invariant bounds.size == network.stated.size
+    invariant every excerpt in found { network.has(excerpt) and network.rules_out(excerpt) }
+    invariant bounds.size == network.stated.size and settled.size == network.stated.size
 
     ranges = network.narrow(group, limits) else {
       found.append(blame.contradictions(network, group, limits))
@@ -70,7 +77,7 @@ pub fn solve(network: Network, limits: Limits) -> Outcome {
 
 // Returns the figures that are outside the limits that were set for them.
 fn impossible_figures(network: Network) -> List<Excerpt> {
-  claim every excerpt in result { network.rules_out(excerpt) }
+  claim every excerpt in result { network.has(excerpt) and network.rules_out(excerpt) }
 
   var found = List<Excerpt>()
   for figure, range in network.stated {
@@ -81,6 +88,7 @@ fn impossible_figures(network: Network) -> List<Excerpt> {
 }
 
 fn record(ranges: Ranges, figures: [Size], edit bounds: List<Interval>) {
+  proved require are_below(figures, bounds.size)
   claim bounds.size == old bounds.size
   claim every values: Values {
     if ranges.allows(values) and are_within(old bounds, values) { are_within(bounds, values) }

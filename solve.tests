@@ -1,4 +1,4 @@
-import ./helpers { exactly, printed, ratio_of, sum_of }
+import ./helpers { exactly, network_of, printed, ratio_of, sum_of }
 import ./network { Equation }
 
 fn blamed(network: Network, limits: Limits = Limits {}) -> List<List<Size>> {
@@ -7,20 +7,21 @@ fn blamed(network: Network, limits: Limits = Limits {}) -> List<List<Size>> {
 }
 
 test "each equation that's wrong by itself is blamed by itself" {
-  network = Network {
-    stated: printed(["10", "20", "90", "5", "99", "15"]),
-    equations: [sum_of(2, [0, 1]), sum_of(5, [0, 3]), sum_of(4, [1, 3])],
-  }
+  network = network_of(stated: printed(["10", "20", "90", "5", "99", "15"]), equations: [
+    sum_of(2, [0, 1]),
+    sum_of(5, [0, 3]),
+    sum_of(4, [1, 3]),
+  ])
 
   expect blamed(network) == [[0], [2]]
 }
 
 // Figure 1 is a blank that has to equal figure 0 and 48 others like it, but also the last.
 fn star(last: Str) -> Network {
-  Network {
+  network_of(
     stated: printed(["10.0", ""] + List.filled(48, "10") + [last]),
     equations: [sum_of(1, [0])] + List.filled_by(49, at => sum_of(1, [at + 2])),
-  }
+  )
 }
 
 test "equations that a contradiction doesn't need aren't blamed" {
@@ -31,27 +32,27 @@ test "equations that a contradiction doesn't need aren't blamed" {
 
 test "an error in one equation doesn't hide one between others" {
   var network = star("10.3")
-  network.equations.push(sum_of(2, [0, 3]))
+  network.add_equation(sum_of(2, [0, 3]))
   expect blamed(network) == [[50], [0, 49]]
 }
 
 test "overlapping equations that narrowing can't refute aren't called consistent" {
   // Figures 0 and 1 add up to both 3 and 4.
-  network = Network {
-    stated: [Interval {}, Interval {}, exactly(3), exactly(4)],
-    equations: [sum_of(2, [0, 1]), sum_of(3, [0, 1])],
-  }
+  network = network_of(stated: [Interval {}, Interval {}, exactly(3), exactly(4)], equations: [
+    sum_of(2, [0, 1]),
+    sum_of(3, [0, 1]),
+  ])
 
   expect solve(network, Limits {}) is :undecided(_)
 }
 
 test "exact values that square again and again don't fill the memory" {
-  network = Network {
+  network = network_of(
     stated: [exactly(3)] + List.filled(60, Interval {}),
     equations: List.filled_by(60, at => ratio_of(at, at + 1, at)),
-  }
+  )
 
   expect solve(network, Limits {}) is :undecided(bounds) and bounds[3] == exactly(6561)
 }
 
-expect solve(Network {}, Limits {}) == :consistent([], [])
+expect solve(Network.new(), Limits {}) == :consistent([], [])
