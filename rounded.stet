@@ -8,14 +8,17 @@
 
 pub module
 
+part meaning, proofs/rounded
+
+import ./example
 import ./fraction
 import ./interval
-import ./network { Excerpt, Network }
-import ./number { Values }
+import ./network { Equation, Excerpt, Network }
+import ./number { Values, negative_of, plus, same, times }
 import ./ratio { Ratio }
 import ./rounding
 import ./solve
-import ./sum { Term }
+import ./sum { Term, subtotal }
 import ./written
 
 pub type Fraction = fraction.Fraction
@@ -69,7 +72,9 @@ pub type Sheet {
   network: Network,
 }
   claim @labels.size == @network.stated.size and @relations.size == @network.equations.size
-  claim every _, at in @positions { at < @labels.size }
+  claim every name, at in @positions { is_named(at, name, @labels) }
+  claim every at, label in @labels { @positions.get(label.name) == at }
+  claim every at, relation in @relations { translates(@network.equations[at], relation, @labels) }
 
 data Label { name: Text, printed: Text? }
 
@@ -162,37 +167,81 @@ fn Sheet.position(self, name: Str) -> Size fails Problem {
 pub fn Sheet.check(self) -> Verdict {
   claim terminates
 
-  // Honest figures are never rejected.
-  claim every values: Values {
-    if @network.is_solved_by(values) { result is not :contradicted(_) }
+  // Honest figures are never rejected, and their true values are within the bounds.
+  claim every truth: Truth {
+    if @allows(truth) {
+      result is not :contradicted(_) and every figure in @figures() {
+        result.bounds(figure.name) is some(bounds) and bounds.holds(truth.of(figure.name))
+      }
+    }
+  } by {
+    network_says_the_same(self, truth, by_position(truth, @labels))
   }
 
-  // Figures that can't all be honest are never called consistent.
-  claim if result is :consistent(_, _) {
-    any values: Values { @network.is_solved_by(values) }
+  // What a contradiction names is on the sheet, and can't all be right.
+  claim if result is :contradicted(found) {
+    not found.is_empty() and every contradiction in found { contradiction.refutes(self) }
+  }
+
+  // Figures are called consistent only with values that would make them all honest.
+  claim if result is :consistent(_, values) {
+    any truth: Truth {
+      @allows(truth) and every figure in @figures() {
+        values.get(figure.name) is some(value) and value.value() == truth.of(figure.name)
+      }
+    }
   }
 
   match solve.solve(@network, @limits) {
     :contradicted(found) => :contradicted(found.map(excerpt => @contradiction(excerpt)))
-    :consistent(bounds, values) => :consistent(@by_name(bounds), @by_name(values))
+    :consistent(bounds, values) => {
+      spec solution = example.values_of(values)
+      proof network_says_the_same(self, by_label(solution, self), solution)
+      :consistent(@by_name(bounds), @by_name(values))
+    }
     :undecided(bounds) => :undecided(@by_name(bounds))
   }
 }
 
 fn Sheet.contradiction(self, excerpt: Excerpt) -> Contradiction {
-  Contradiction {
-    figures: excerpt.figures.map(at => Figure {
-      name: @labels[at].name,
-      printed: @labels[at].printed,
-      range: @network.stated[at],
-    }),
-    relations: excerpt.equations.sorted().map(at => @relations[at]),
+  proved require @network.has(excerpt) and @network.rules_out(excerpt)
+  claim result.refutes(self)
+
+  figures = excerpt.figures.map(at => @figure_at(at))
+  relations = excerpt.equations.sorted().map(at => @relations[at])
+  prove every i, at in excerpt.figures { @figures()[at] == figures[i] }
+  prove every figure in figures { @figures().has(figure) }
+  prove every at in excerpt.equations { relations.has(@relations[at]) }
+  prove every truth: Truth { not truth.fits(figures, relations) } by {
+    values = by_position(truth, @labels)
+    network_says_the_same(self, truth, values)
+    prove not @network.fits(excerpt, values)
   }
+
+  Contradiction { figures, relations }
+}
+
+fn Sheet.figure_at(self, at: Size) -> Figure {
+  require at < @labels.size
+
+  Figure { name: @labels[at].name, printed: @labels[at].printed, range: @network.stated[at] }
 }
 
 fn Sheet.by_name<T: Owned + Copy>(self, items: [T]) -> Map<Text, T> {
+  proved require items.size == @labels.size
+  claim every at, label in @labels {
+    result.get(label.name) is some(item) and identical(item, items[at])
+  }
+
   var named = Map<Text, T>()
-  for at, label in @labels { named[label.name] = items[at] }
+  for at, label in @labels {
+    invariant every done in 0..at {
+      named.get(@labels[done].name) is some(item) and identical(item, items[done])
+    }
+
+    named[label.name] = items[at]
+  }
+
   named
 }
 
