@@ -1,7 +1,7 @@
 // Exact fractions of any size.
 
-import big { Integer }
-import ./number { Number, less, same, plus, times, negative_of, inverse_of, whole }
+import big { Integer, power }
+import ./number { Number, less, same, plus, times, negative_of, inverse_of, ten_to, whole }
 
 // Always in lowest terms, so `==` compares values.
 pub type Fraction { pub readonly numerator: Integer, pub readonly denominator: Integer }
@@ -16,7 +16,13 @@ pub spec fn Fraction.value(self) -> Number {
 pub fn Fraction.of(n: Int) -> Fraction {
   claim result.value() == whole(n)
 
-  Fraction { numerator: Integer.from_int(n), denominator: Integer.from_int(1) }
+  Fraction.of_integer(Integer.from_int(n))
+}
+
+internal fn Fraction.of_integer(take n: Integer) -> Fraction {
+  claim result.value() == whole(n.value())
+
+  Fraction { numerator: n, denominator: Integer.from_int(1) }
 }
 
 // Returns `numerator / denominator`.
@@ -124,7 +130,16 @@ pub Fraction is Shown {
 }
 
 internal fn power_of_ten(exponent: Size) -> Integer {
-  claim result.value() > 0
+  claim result.value() == power(10, exponent)
 
   Integer.from_int(10).pow(exponent)
+}
+
+internal fn ten_to_the(exponent: Int) -> Fraction {
+  claim result.value() == ten_to(exponent)
+
+  // No memory could hold a number with more digits than a Size counts.
+  size = Size.of(i128(exponent).abs()) else out_of_memory()
+  scale = Fraction.of_integer(power_of_ten(size))
+  if exponent < 0 { scale.inverse() } else { scale }
 }

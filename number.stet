@@ -1,6 +1,8 @@
 // The rational numbers as claims see them, and the facts about them that the proofs use. Nothing
 // here is compiled.
 
+import big { power }
+
 // `top / bottom`, of any size, and not always in lowest terms.
 pub spec data Number { top: Int, bottom: Int } where bottom > 0
 
@@ -35,6 +37,21 @@ pub spec fn times(a: Number, b: Number) -> Number {
 
 pub spec fn inverse_of(a: Number) -> Number {
   if a.top > 0 { Number { top: a.bottom, bottom: a.top } } else { whole(0) }
+}
+
+pub spec fn ten_to(exponent: Int) -> Number {
+  // `power` is 1 for an exponent that isn't positive.
+  Number { top: power(10, exponent), bottom: power(10, -exponent) }
+}
+
+// A whole number of any size. In `any n: Int`, n would have only 64 bits.
+pub spec data Count { n: Int }
+
+// Whether `x` is `count` times `step`.
+pub spec fn is_multiple(x: Number, count: Int, step: Number) -> Bool {
+  opaque
+
+  x.top * step.bottom == count * step.top * x.bottom
 }
 
 pub proof fn order_is_asymmetric(a: Number, b: Number) {
@@ -109,4 +126,22 @@ pub proof fn division_undoes_multiplication(a: Number, b: Number) {
   claim times(a, b).top > 0
   claim same(times(times(a, b), inverse_of(a)), b)
   claim same(times(times(a, b), inverse_of(b)), a)
+}
+
+pub proof fn count_is_unique(x: Number, step: Number, count: Int, other: Int) {
+  about is_multiple(x, count, step), is_multiple(x, other, step)
+  claim if step.top > 0 and is_multiple(x, count, step) and is_multiple(x, other, step) {
+    count == other
+  }
+}
+
+pub proof fn multiples_go_by_value(
+  x: Number,
+  y: Number,
+  count: Int,
+  step: Number,
+  other_step: Number,
+) {
+  require same(x, y), same(step, other_step)
+  claim is_multiple(x, count, step) == is_multiple(y, count, other_step)
 }

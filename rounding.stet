@@ -3,7 +3,9 @@
 import big { Integer, is_rounded_quotient }
 import ./fraction { Fraction }
 import ./interval { End, Interval }
-import ./number { Number, less }
+import ./number { Count, Number, is_multiple, less, same }
+
+part proofs/rounding
 
 // Those that are also cases of `Round` mean the same here.
 pub type Rule =
@@ -36,6 +38,19 @@ pub spec fn rounds_to(rule: Rule, top: Int, bottom: Int, count: Int) -> Bool {
     :down => is_rounded_quotient(count, top, bottom, :down)
     :ceiling => is_rounded_quotient(count, top, bottom, :ceiling)
     :floor => is_rounded_quotient(count, top, bottom, :floor)
+  }
+}
+
+// `x / step`, for a positive step.
+pub spec fn in_steps(x: Number, step: Number) -> Number { number.times(x, number.inverse_of(step)) }
+
+// Whether the rule may round `x` to `figure`, when it rounds to a multiple of `step`.
+pub spec fn rounds_to_step(rule: Rule, x: Number, step: Number, figure: Number) -> Bool {
+  opaque
+
+  steps = in_steps(x, step)
+  any count: Count {
+    is_multiple(figure, count.n, step) and rounds_to(rule, steps.top, steps.bottom, count.n)
   }
 }
 

@@ -1,10 +1,13 @@
 // Reads figures as they were printed, and keeps the precision that their digits show.
 
+must only panic explicitly
+
 import big { Integer }
 import decimal
-import ./fraction { Fraction, power_of_ten }
+import ./fraction { Fraction, ten_to_the }
 import ./interval { Interval }
-import ./rounding { Rule, values_rounded_to }
+import ./number { Count, Number, is_multiple, same, ten_to, times, whole }
+import ./rounding { Rule, rounds_to_step, values_rounded_to }
 
 // What a figure was rounded to.
 pub type Precision =
@@ -37,7 +40,9 @@ pub Unreadable is Shown {
 }
 
 // The number `count * 10^exponent`, where `count` has all the digits that were printed.
-pub type Written { text: Text, count: Integer, exponent: Int }
+pub type Written { text: Text, count: Integer, exponent: decimal.Exponent }
+
+pub spec fn Written.number(self) -> Number { times(whole(@count.value()), ten_to(@exponent)) }
 
 // A % sign is only a label, so 33% is the number 33.
 //
@@ -76,19 +81,41 @@ fn without_commas(text: Str) -> Text? {
 const digit_set = ascii_set("0123456789")
 
 pub fn Written.value(self) -> Fraction {
-  Fraction.new(@count, Integer.from_int(1)).mul(ten_to_the(@exponent))
+  claim same(result.value(), @number())
+
+  Fraction.of_integer(@count).mul(ten_to_the(@exponent))
 }
 
 // Returns the values that the rule rounds to this figure.
 pub fn Written.range(self, rule: Rule, precision: Precision, max_digits: Size) -> Interval
     fails Unreadable {
-  match precision {
-    :last_digit => values_rounded_to(@count, ten_to_the(@exponent), rule)
-    :step(text) => {
-      step = read(text, max_digits).value()
-      if step.sign() <= 0 { fail :step_not_positive(text) }
-      @range_at_step(step, rule)
+  claim if precision is :last_digit {
+    succeeds and every x: Number {
+      result.holds(x) == rounds_to_step(rule, x, ten_to(@exponent), @number())
     }
+  }
+
+  claim if precision is :step(text) and read(text, max_digits) returns step {
+    succeeds == (step.number().top > 0 and @is_multiple_of(step.number()))
+      and if succeeds {
+        every x: Number {
+          result.holds(x) == rounds_to_step(rule, x, step.number(), @number())
+        }
+      }
+  }
+
+  match precision {
+    :last_digit => {
+      proof rounding.count_gives_figure(
+        rule,
+        @count.value(),
+        ten_to(@exponent),
+        ten_to(@exponent),
+        @number(),
+      )
+      values_rounded_to(@count, ten_to_the(@exponent), rule)
+    }
+    :step(text) => @range_at_step(read(text, max_digits), rule)
     :significant(digits) => {
       if not 1 <= digits <= max_digits { fail :bad_digit_count(digits, max_digits) }
       @range_at_digits(digits, rule)
@@ -96,31 +123,83 @@ pub fn Written.range(self, rule: Rule, precision: Precision, max_digits: Size) -
   }
 }
 
-fn Written.range_at_step(self, step: Fraction, rule: Rule) -> Interval fails Unreadable {
-  steps = @value().mul(step.inverse())
-  if steps.denominator != Integer.from_int(1) { fail :finer_than_stated(@text) }
-  values_rounded_to(steps.numerator, step, rule)
+fn Written.range_at_step(self, written_step: Written, rule: Rule) -> Interval fails Unreadable {
+  spec exact_step = written_step.number()
+
+  claim succeeds == (exact_step.top > 0 and @is_multiple_of(exact_step))
+  claim if succeeds {
+    every x: Number {
+      result.holds(x) == rounds_to_step(rule, x, exact_step, @number())
+    }
+  }
+
+  step = written_step.value()
+  prove (step.value().top > 0) == (exact_step.top > 0)
+  if step.sign() <= 0 { fail :step_not_positive(written_step.text) }
+  prove every count: Count {
+    is_multiple(@number(), count.n, step.value()) == is_multiple(@number(), count.n, exact_step)
+  } by {
+    number.multiples_go_by_value(@number(), @number(), count.n, step.value(), exact_step)
+  }
+
+  count = @count_of(step)
+  prove is_multiple(@number(), Count { n: count.value() }.n, exact_step)
+  proof rounding.count_gives_figure(rule, count.value(), step.value(), exact_step, @number())
+  values_rounded_to(count, step, rule)
 }
 
-fn Written.range_at_digits(self, digits: Int, rule: Rule) -> Interval fails Unreadable {
+pub spec fn Written.is_multiple_of(self, step: Number) -> Bool {
+  any count: Count { is_multiple(@number(), count.n, step) }
+}
+
+// Returns how many of the step make this figure.
+fn Written.count_of(self, step: Fraction) -> Integer fails Unreadable {
+  require step.sign() > 0
+  claim if succeeds { is_multiple(@number(), result.value(), step.value()) }
+  claim if fails { not @is_multiple_of(step.value()) }
+
+  value = @value()
+  prove every count: Count {
+    is_multiple(@number(), count.n, step.value())
+      == is_multiple(value.value(), count.n, step.value())
+  } by {
+    number.multiples_go_by_value(@number(), value.value(), count.n, step.value(), step.value())
+  }
+
+  division = value.numerator.mul(step.denominator)
+      .div_rem_floor(step.numerator.mul(value.denominator))
+    else panic("a step isn't 0")
+  prove every count: Count {
+    if is_multiple(value.value(), count.n, step.value()) { division.remainder.value() == 0 }
+  }
+
+  if not division.remainder.is_zero() { fail :finer_than_stated(@text) }
+  proof number.multiples_go_by_value(
+    @number(),
+    value.value(),
+    division.quotient.value(),
+    step.value(),
+    step.value(),
+  )
+  division.quotient
+}
+
+fn Written.range_at_digits(self, digits: Size, rule: Rule) -> Interval fails Unreadable {
   // Any other value keeps its first digit.
   if @count.is_zero() { return Interval.point(Fraction.of(0)) }
 
   shown = @count.magnitude.decimal()
   exponent = @exponent + shown.size - digits
-  range = @range_at_step(ten_to_the(exponent), rule)
+  step = ten_to_the(exponent)
+  count = @count_of(step)
+  range = values_rounded_to(count, step, rule)
   if shown.trim_chars("0") != "1" { return range }
 
   // Just under a power of ten, the steps are ten times finer: 994 to two digits isn't 1000.
-  finer = @range_at_step(ten_to_the(exponent - 1), rule)
+  finer = values_rounded_to(count.mul_int(10), ten_to_the(exponent - 1), rule)
   if @count.negative {
     Interval { low: range.low, high: finer.high }
   } else {
     Interval { low: finer.low, high: range.high }
   }
-}
-
-fn ten_to_the(exponent: Int) -> Fraction {
-  power = Fraction.new(power_of_ten(exponent.abs()), Integer.from_int(1))
-  if exponent < 0 { power.inverse() } else { power }
 }
