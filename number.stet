@@ -145,3 +145,87 @@ pub proof fn multiples_go_by_value(
   require same(x, y), same(step, other_step)
   claim is_multiple(x, count, step) == is_multiple(y, count, other_step)
 }
+
+proof fn powers_shift(low: Int, high: Int) {
+  require low <= high
+  claim ten_to(high).top * ten_to(low).bottom
+    == power(10, high - low) * ten_to(low).top * ten_to(high).bottom
+
+  if low >= 0 {
+    big.exponents_add(10, high - low, low)
+  } else {
+    if high >= 0 {
+      big.exponents_add(10, high, -low)
+    } else {
+      big.exponents_add(10, high - low, -high)
+    }
+  }
+}
+
+proof fn finer_step_scales_count(x: Number, count: Int, step: Number, finer: Number, factor: Int) {
+  require step.top * finer.bottom == factor * finer.top * step.bottom
+  claim is_multiple(x, count, step) == is_multiple(x, count * factor, finer)
+
+  left = x.top * step.bottom - count * step.top * x.bottom
+  right = x.top * finer.bottom - count * factor * finer.top * x.bottom
+  prove count * x.bottom * (step.top * finer.bottom)
+    == count * x.bottom * (factor * finer.top * step.bottom)
+  prove left * finer.bottom == right * step.bottom
+  prove (left == 0) == (right == 0)
+}
+
+// Counting in a lower power of ten adds zeros to the count.
+pub proof fn lower_place_adds_zeros(x: Number, count: Int, place: Int, lower: Int) {
+  require lower <= place, is_multiple(x, count, ten_to(place))
+  claim is_multiple(x, count * power(10, place - lower), ten_to(lower))
+
+  powers_shift(lower, place)
+  finer_step_scales_count(x, count, ten_to(place), ten_to(lower), power(10, place - lower))
+}
+
+// Whether `x` has just so many digits before the point.
+pub spec fn has_digits(x: Number, digits: Int) -> Bool {
+  least = power(10, digits - 1)
+  least * x.bottom <= x.top.abs() < 10 * least * x.bottom
+}
+
+pub proof fn zeros_add_digits(n: Int, digits: Int, zeros: Int) {
+  require digits >= 1, zeros >= 0
+  claim has_digits(whole(n * power(10, zeros)), digits + zeros) == has_digits(whole(n), digits)
+
+  big.exponents_add(10, digits - 1, zeros)
+  prove (n * power(10, zeros)).abs() == n.abs() * power(10, zeros)
+}
+
+pub proof fn decimal_shows_digits(n: Int) {
+  require n > 0
+  decreases n
+  claim decimal(n).size >= 1 and has_digits(whole(n), decimal(n).size)
+
+  if n >= 10 { decimal_shows_digits(n / 10) }
+}
+
+// Moving the last place by some digits changes the count's length by as many.
+pub proof fn digits_follow_place(
+  x: Number,
+  count: Int,
+  place: Int,
+  digits: Int,
+  other_count: Int,
+  other_digits: Int,
+) {
+  spec other_place = place + digits - other_digits
+
+  require digits >= 1, other_digits >= 1, has_digits(whole(count), digits)
+  require is_multiple(x, count, ten_to(place)), is_multiple(x, other_count, ten_to(other_place))
+
+  claim has_digits(whole(other_count), other_digits)
+
+  if other_place <= place {
+    lower_place_adds_zeros(x, count, place, other_place)
+    zeros_add_digits(count, digits, place - other_place)
+  } else {
+    lower_place_adds_zeros(x, other_count, other_place, place)
+    zeros_add_digits(other_count, other_digits, other_place - place)
+  }
+}

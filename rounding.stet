@@ -1,9 +1,9 @@
 // The rounding rules, and the values that each one rounds to a given figure.
 
-import big { Integer, is_rounded_quotient }
-import ./fraction { Fraction }
+import big { Integer, is_rounded_quotient, power }
+import ./fraction { Fraction, power_of_ten, ten_to_the }
 import ./interval { End, Interval }
-import ./number { Count, Number, is_multiple, less, same }
+import ./number { Count, Number, has_digits, is_multiple, less, same, ten_to, whole }
 
 part proofs/rounding
 
@@ -54,6 +54,27 @@ pub spec fn rounds_to_step(rule: Rule, x: Number, step: Number, figure: Number) 
   }
 }
 
+// Whether the rule may round `x` to `figure`, when it keeps so many significant digits. The step is
+// then the power of ten that goes into `x` a number of times that has that many digits.
+pub spec fn rounds_to_digits(rule: Rule, x: Number, digits: Int, figure: Number) -> Bool {
+  opaque
+
+  if x.top == 0 { return figure.top == 0 }
+  any place: Count { rounds_at_place(rule, x, digits, place.n, figure) }
+}
+
+pub spec fn rounds_at_place(
+  rule: Rule,
+  x: Number,
+  digits: Int,
+  place: Int,
+  figure: Number,
+) -> Bool {
+  opaque
+
+  has_digits(in_steps(x, ten_to(place)), digits) and rounds_to_step(rule, x, ten_to(place), figure)
+}
+
 // Returns the values that the rule rounds to `count` times `step`, when it rounds to that step.
 pub fn values_rounded_to(count: Integer, step: Fraction, rule: Rule) -> Interval {
   require step.sign() > 0
@@ -75,6 +96,50 @@ pub fn values_rounded_to(count: Integer, step: Fraction, rule: Rule) -> Interval
       is_included: above.is_included,
     },
   }
+}
+
+// Returns the values that the rule rounds to `count * 10^place`, when it keeps as many significant
+// digits as `count` has.
+pub fn values_with_digits(count: Integer, place: Int, digits: Size, rule: Rule) -> Interval {
+  proved require place > Int.min_value()
+    and digits >= 1
+    and has_digits(whole(count.value()), digits)
+  claim every figure: Number {
+    every x: Number {
+      if is_multiple(figure, count.value(), ten_to(place)) {
+        result.holds(x) == rounds_to_digits(rule, x, digits, figure)
+      }
+    }
+  } by {
+    digits_round_at_two_places(rule, x, digits, count.value(), place, figure)
+  }
+
+  range = values_rounded_to(count, ten_to_the(place), rule)
+  proof count.abs().equals_by_value(power_of_ten(digits - 1))
+  if count.abs() != power_of_ten(digits - 1) { return range }
+
+  // Just under a power of ten, the steps are ten times finer: 994 to two digits isn't 1000.
+  finer = values_rounded_to(count.mul_int(10), ten_to_the(place - 1), rule)
+  spec exact = number.times(whole(count.value()), ten_to(place))
+  proof figure_rounds_to_itself(rule, exact, count.value(), place)
+  proof number.lower_place_adds_zeros(exact, count.value(), place, place - 1)
+  proof figure_rounds_to_itself(rule, exact, 10 * count.value(), place - 1)
+  prove range.holds(exact) and finer.holds(exact)
+  if count.negative { spliced(range, finer) } else { spliced(finer, range) }
+}
+
+// Returns the start of one interval and the end of another, which has a value in common with it.
+fn spliced(lower: Interval, upper: Interval) -> Interval {
+  claim every joint: Number {
+    every x: Number {
+      if lower.holds(joint) and upper.holds(joint) {
+        result.holds(x) == if less(x, joint) { lower.holds(x) } else { upper.holds(x) }
+          and if same(x, joint) { result.holds(x) and lower.holds(x) }
+      }
+    }
+  }
+
+  Interval { low: lower.low, high: upper.high }
 }
 
 data Reach { half_steps: Int, is_included: Bool }

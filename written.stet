@@ -6,8 +6,8 @@ import big { Integer }
 import decimal
 import ./fraction { Fraction, ten_to_the }
 import ./interval { Interval }
-import ./number { Count, Number, is_multiple, same, ten_to, times, whole }
-import ./rounding { Rule, rounds_to_step, values_rounded_to }
+import ./number { Count, Number, has_digits, is_multiple, same, ten_to, times, whole }
+import ./rounding { Rule, rounds_to_digits, rounds_to_step, values_rounded_to, values_with_digits }
 
 // What a figure was rounded to.
 pub type Precision =
@@ -104,6 +104,12 @@ pub fn Written.range(self, rule: Rule, precision: Precision, max_digits: Size) -
       }
   }
 
+  claim if precision is :significant(digits) and succeeds {
+    every x: Number {
+      result.holds(x) == rounds_to_digits(rule, x, digits, @number())
+    }
+  }
+
   match precision {
     :last_digit => {
       proof rounding.count_gives_figure(
@@ -185,21 +191,30 @@ fn Written.count_of(self, step: Fraction) -> Integer fails Unreadable {
 }
 
 fn Written.range_at_digits(self, digits: Size, rule: Rule) -> Interval fails Unreadable {
-  // Any other value keeps its first digit.
-  if @count.is_zero() { return Interval.point(Fraction.of(0)) }
-
-  shown = @count.magnitude.decimal()
-  exponent = @exponent + shown.size - digits
-  step = ten_to_the(exponent)
-  count = @count_of(step)
-  range = values_rounded_to(count, step, rule)
-  if shown.trim_chars("0") != "1" { return range }
-
-  // Just under a power of ten, the steps are ten times finer: 994 to two digits isn't 1000.
-  finer = values_rounded_to(count.mul_int(10), ten_to_the(exponent - 1), rule)
-  if @count.negative {
-    Interval { low: range.low, high: finer.high }
-  } else {
-    Interval { low: finer.low, high: range.high }
+  proved require digits >= 1
+  claim if succeeds {
+    every x: Number {
+      result.holds(x) == rounds_to_digits(rule, x, digits, @number())
+    }
   }
+
+  // Any other value keeps its first digit.
+  if @count.is_zero() {
+    prove every x: Number { rounds_to_digits(rule, x, digits, @number()) == (x.top == 0) } by {
+      rounding.only_zero_rounds_to_zero(rule, x, digits, @number())
+    }
+
+    return Interval.point(Fraction.of(0))
+  }
+
+  shown = @count.magnitude.decimal().size
+  place = @exponent + shown - digits
+  count = @count_of(ten_to_the(place))
+  proof {
+    number.decimal_shows_digits(@count.value().abs())
+    prove is_multiple(@number(), @count.value(), ten_to(@exponent))
+    number.digits_follow_place(@number(), @count.value(), @exponent, shown, count.value(), digits)
+  }
+
+  values_with_digits(count, place, digits, rule)
 }

@@ -41,3 +41,205 @@ pub proof fn count_gives_figure(
     unfold rounds_to_step(rule, x, same_step, figure)
   }
 }
+
+spec fn rounds_to_count(rule: Rule, x: Number, place: Int, count: Int) -> Bool {
+  rounds_to(rule, x.top * ten_to(place).bottom, x.bottom * ten_to(place).top, count)
+}
+
+proof fn figure_rounds_to_itself(rule: Rule, figure: Number, count: Int, place: Int) {
+  require is_multiple(figure, count, ten_to(place))
+  claim rounds_to_count(rule, figure, place, count)
+
+  unfold is_multiple(figure, count, ten_to(place))
+  exact_count_rounds(rule, figure.bottom * ten_to(place).top, count)
+}
+
+proof fn exact_count_rounds(rule: Rule, bottom: Int, count: Int) {
+  require bottom > 0
+  claim rounds_to(rule, count * bottom, bottom, count)
+}
+
+proof fn rounding_moves_less_than_a_step(rule: Rule, top: Int, bottom: Int, count: Int) {
+  require bottom > 0
+  claim if rounds_to(rule, top, bottom, count) { (count - 1) * bottom < top < (count + 1) * bottom }
+}
+
+// Rounding keeps the number of digits, unless it reaches the next power of ten.
+proof fn rounding_keeps_digits(rule: Rule, y: Number, count: Int, least: Int) {
+  require least >= 1, rounds_to(rule, y.top, y.bottom, count)
+  claim if least * y.bottom <= y.top.abs() < 10 * least * y.bottom {
+    least <= count.abs() <= 10 * least
+  }
+
+  claim if count.abs() > least { least * y.bottom <= y.top.abs() }
+  claim if count.abs() < 10 * least { y.top.abs() < 10 * least * y.bottom }
+  claim if count != 0 { y.top.sign() == count.sign() }
+
+  rounding_moves_less_than_a_step(rule, y.top, y.bottom, count)
+}
+
+// A count of ten times `least` or more has been reached from the place below.
+proof fn only_two_places_give(
+  figure: Number,
+  least: Int,
+  count: Int,
+  place: Int,
+  other_count: Int,
+  other: Int,
+) {
+  require least >= 1, least <= count.abs() < 10 * least, least <= other_count.abs() <= 10 * least
+  require is_multiple(figure, count, ten_to(place)), is_multiple(figure, other_count, ten_to(other))
+  claim other == place or (other == place - 1 and count.abs() == least)
+
+  if other > place {
+    number.lower_place_adds_zeros(figure, other_count, other, place)
+    prove count == other_count * power(10, other - place)
+    prove power(10, other - place) >= 10
+    scaling_grows(other_count, power(10, other - place), 10)
+  }
+
+  if other < place {
+    number.lower_place_adds_zeros(figure, count, place, other)
+    prove other_count == count * power(10, place - other)
+    prove power(10, place - other) >= 10
+    scaling_grows(count, power(10, place - other), 10)
+    if other < place - 1 {
+      prove power(10, place - other - 1) >= 10
+      prove power(10, place - other) >= 100
+      scaling_grows(count, power(10, place - other), 100)
+    }
+  }
+}
+
+proof fn scaling_grows(n: Int, factor: Int, least: Int) {
+  require factor >= least, least >= 0
+  claim (n * factor).abs() >= least * n.abs()
+}
+
+proof fn place_is_one_of_two(
+  rule: Rule,
+  x: Number,
+  digits: Int,
+  count: Int,
+  place: Int,
+  figure: Number,
+  other: Int,
+) {
+  require has_digits(whole(count), digits), is_multiple(figure, count, ten_to(place))
+  require rounds_at_place(rule, x, digits, other, figure)
+  claim other == place or (other == place - 1 and count.abs() == power(10, digits - 1))
+
+  steps = in_steps(x, ten_to(other))
+  unfold rounds_at_place(rule, x, digits, other, figure)
+  unfold rounds_to_step(rule, x, ten_to(other), figure)
+  prove every rounded: Count {
+    if is_multiple(figure, rounded.n, ten_to(other))
+        and rounds_to(rule, steps.top, steps.bottom, rounded.n) {
+      other == place or (other == place - 1 and count.abs() == power(10, digits - 1))
+    }
+  } by {
+    rounding_keeps_digits(rule, steps, rounded.n, power(10, digits - 1))
+    only_two_places_give(figure, power(10, digits - 1), count, place, rounded.n, other)
+  }
+}
+
+// Whether `x` is nearer to 0 than `count * 10^place`, if they have the same sign.
+spec fn is_inside(x: Number, count: Int, place: Int) -> Bool {
+  exact = number.times(whole(count), ten_to(place))
+  if count < 0 { less(exact, x) } else { less(x, exact) }
+}
+
+proof fn inside_in_steps(x: Number, count: Int, place: Int) {
+  spec y = in_steps(x, ten_to(place))
+  claim is_inside(x, count, place)
+    == if count < 0 { count * y.bottom < y.top } else { y.top < count * y.bottom }
+}
+
+proof fn inside_at_either_place(x: Number, count: Int, place: Int) {
+  claim is_inside(x, count, place) == is_inside(x, 10 * count, place - 1)
+
+  exact = number.times(whole(count), ten_to(place))
+  prove is_multiple(exact, count, ten_to(place))
+  number.lower_place_adds_zeros(exact, count, place, place - 1)
+  prove same(exact, number.times(whole(10 * count), ten_to(place - 1)))
+}
+
+proof fn rounds_at_own_place(
+  rule: Rule,
+  x: Number,
+  digits: Int,
+  count: Int,
+  place: Int,
+  figure: Number,
+) {
+  require is_multiple(figure, count, ten_to(place))
+
+  spec least = power(10, digits - 1)
+
+  require least <= count.abs() <= 10 * least
+
+  claim rounds_at_place(rule, x, digits, place, figure)
+    == (rounds_to_count(rule, x, place, count)
+      and not (count.abs() == least and is_inside(x, count, place))
+      and not (count.abs() == 10 * least and not is_inside(x, count, place)))
+  claim if rounds_to_count(rule, x, place, count) { x.top != 0 }
+
+  y = in_steps(x, ten_to(place))
+  prove y == Number { top: x.top * ten_to(place).bottom, bottom: x.bottom * ten_to(place).top }
+  count_gives_figure(rule, count, ten_to(place), ten_to(place), figure)
+  prove rounds_to_step(rule, x, ten_to(place), figure) == rounds_to_count(rule, x, place, count)
+  unfold rounds_at_place(rule, x, digits, place, figure)
+  inside_in_steps(x, count, place)
+  if rounds_to_count(rule, x, place, count) { rounding_keeps_digits(rule, y, count, least) }
+}
+
+// Only a power of ten is also reached from the place below its own, and only from nearer to 0.
+proof fn digits_round_at_two_places(
+  rule: Rule,
+  x: Number,
+  digits: Int,
+  count: Int,
+  place: Int,
+  figure: Number,
+) {
+  require has_digits(whole(count), digits), is_multiple(figure, count, ten_to(place))
+  claim rounds_to_digits(rule, x, digits, figure)
+    == if count.abs() == power(10, digits - 1) and is_inside(x, count, place) {
+      rounds_to_count(rule, x, place - 1, 10 * count)
+    } else {
+      rounds_to_count(rule, x, place, count)
+    }
+
+  is_power = count.abs() == power(10, digits - 1)
+  prove figure.top != 0
+  rounds_at_own_place(rule, x, digits, count, Count { n: place }.n, figure)
+  if is_power {
+    number.lower_place_adds_zeros(figure, count, place, place - 1)
+    rounds_at_own_place(rule, x, digits, 10 * count, Count { n: place - 1 }.n, figure)
+    inside_at_either_place(x, count, place)
+  }
+
+  prove every other: Count {
+    if rounds_at_place(rule, x, digits, other.n, figure) {
+      other.n == place or (other.n == place - 1 and is_power)
+    }
+  } by {
+    place_is_one_of_two(rule, x, digits, count, place, figure, other.n)
+  }
+
+  unfold rounds_to_digits(rule, x, digits, figure)
+}
+
+pub proof fn only_zero_rounds_to_zero(rule: Rule, x: Number, digits: Int, figure: Number) {
+  require figure.top == 0
+  claim rounds_to_digits(rule, x, digits, figure) == (x.top == 0)
+
+  prove every place: Count { not rounds_at_place(rule, x, digits, place.n, figure) } by {
+    steps = in_steps(x, ten_to(place.n))
+    prove is_multiple(figure, 0, ten_to(place.n))
+    count_gives_figure(rule, 0, ten_to(place.n), ten_to(place.n), figure)
+    unfold rounds_at_place(rule, x, digits, place.n, figure)
+    prove rounds_to(rule, steps.top, steps.bottom, 0)
+    rounding_keeps_digits(rule, steps, 0, power(10, digits - 1))
+  }
+}
