@@ -54,6 +54,10 @@ pub spec fn is_multiple(x: Number, count: Int, step: Number) -> Bool {
   x.top * step.bottom == count * step.top * x.bottom
 }
 
+pub spec fn is_any_multiple(x: Number, step: Number) -> Bool {
+  any count: Count { is_multiple(x, count.n, step) }
+}
+
 pub proof fn order_is_asymmetric(a: Number, b: Number) {
   about less(a, b)
   claim not (less(a, b) and less(b, a))
@@ -227,5 +231,42 @@ pub proof fn digits_follow_place(
   } else {
     lower_place_adds_zeros(x, other_count, other_place, place)
     zeros_add_digits(other_count, other_digits, other_place - place)
+  }
+}
+
+// If a count of at most 10^`digits` gives `x` at some place, then only zeros follow its first
+// `digits`.
+pub proof fn short_count_ends_in_zeros(
+  x: Number,
+  count: Int,
+  place: Int,
+  shown: Int,
+  short: Int,
+  other: Int,
+  digits: Int,
+) {
+  spec last = place + shown - digits
+
+  require digits >= 1,
+    shown >= 1,
+    has_digits(whole(count), shown),
+    is_multiple(x, count, ten_to(place))
+  require short.abs() <= 10 * power(10, digits - 1), is_multiple(x, short, ten_to(other))
+
+  claim is_any_multiple(x, ten_to(last))
+
+  if other >= last {
+    lower_place_adds_zeros(x, short, other, last)
+    prove is_multiple(x, Count { n: short * power(10, other - last) }.n, ten_to(last))
+  } else {
+    least = power(10, digits - 1)
+    digits_follow_place(x, count, place, shown, short, digits + last - other)
+    big.exponents_add(10, digits - 1, last - other)
+    prove power(10, last - other) >= 10
+    prove short.abs() == 10 * least and power(10, last - other) == 10
+    signed_least = if short < 0 { -least } else { least }
+    powers_shift(other, last)
+    finer_step_scales_count(x, signed_least, ten_to(last), ten_to(other), 10)
+    prove is_multiple(x, Count { n: signed_least }.n, ten_to(last))
   }
 }

@@ -3,7 +3,9 @@
 import big { Integer, is_rounded_quotient, power }
 import ./fraction { Fraction, power_of_ten, ten_to_the }
 import ./interval { End, Interval }
-import ./number { Count, Number, has_digits, is_multiple, less, same, ten_to, whole }
+import ./number {
+  Count, Number, has_digits, is_any_multiple, is_multiple, less, same, ten_to, whole,
+}
 
 part proofs/rounding
 

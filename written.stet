@@ -6,7 +6,7 @@ import big { Integer }
 import decimal
 import ./fraction { Fraction, ten_to_the }
 import ./interval { Interval }
-import ./number { Count, Number, has_digits, is_multiple, same, ten_to, times, whole }
+import ./number { Count, Number, is_any_multiple, is_multiple, same, ten_to, times, whole }
 import ./rounding { Rule, rounds_to_digits, rounds_to_step, values_rounded_to, values_with_digits }
 
 // What a figure was rounded to.
@@ -96,7 +96,7 @@ pub fn Written.range(self, rule: Rule, precision: Precision, max_digits: Size) -
   }
 
   claim if precision is :step(text) and read(text, max_digits) returns step {
-    succeeds == (step.number().top > 0 and @is_multiple_of(step.number()))
+    succeeds == (step.number().top > 0 and is_any_multiple(@number(), step.number()))
       and if succeeds {
         every x: Number {
           result.holds(x) == rounds_to_step(rule, x, step.number(), @number())
@@ -108,6 +108,12 @@ pub fn Written.range(self, rule: Rule, precision: Precision, max_digits: Size) -
     every x: Number {
       result.holds(x) == rounds_to_digits(rule, x, digits, @number())
     }
+  }
+
+  // A figure is refused only if the count of digits is out of range, or no value gives it.
+  claim if precision is :significant(digits) and fails {
+    not 1 <= digits <= max_digits
+      or every x: Number { not rounds_to_digits(rule, x, digits, @number()) }
   }
 
   match precision {
@@ -132,7 +138,7 @@ pub fn Written.range(self, rule: Rule, precision: Precision, max_digits: Size) -
 fn Written.range_at_step(self, written_step: Written, rule: Rule) -> Interval fails Unreadable {
   spec exact_step = written_step.number()
 
-  claim succeeds == (exact_step.top > 0 and @is_multiple_of(exact_step))
+  claim succeeds == (exact_step.top > 0 and is_any_multiple(@number(), exact_step))
   claim if succeeds {
     every x: Number {
       result.holds(x) == rounds_to_step(rule, x, exact_step, @number())
@@ -154,15 +160,11 @@ fn Written.range_at_step(self, written_step: Written, rule: Rule) -> Interval fa
   values_rounded_to(count, step, rule)
 }
 
-pub spec fn Written.is_multiple_of(self, step: Number) -> Bool {
-  any count: Count { is_multiple(@number(), count.n, step) }
-}
-
 // Returns how many of the step make this figure.
 fn Written.count_of(self, step: Fraction) -> Integer fails Unreadable {
   require step.sign() > 0
   claim if succeeds { is_multiple(@number(), result.value(), step.value()) }
-  claim if fails { not @is_multiple_of(step.value()) }
+  claim if fails { not is_any_multiple(@number(), step.value()) }
 
   value = @value()
   prove every count: Count {
@@ -198,6 +200,10 @@ fn Written.range_at_digits(self, digits: Size, rule: Rule) -> Interval fails Unr
     }
   }
 
+  claim if fails {
+    every x: Number { not rounds_to_digits(rule, x, digits, @number()) }
+  }
+
   // Any other value keeps its first digit.
   if @count.is_zero() {
     prove every x: Number { rounds_to_digits(rule, x, digits, @number()) == (x.top == 0) } by {
@@ -209,12 +215,30 @@ fn Written.range_at_digits(self, digits: Size, rule: Rule) -> Interval fails Unr
 
   shown = @count.magnitude.decimal().size
   place = @exponent + shown - digits
-  count = @count_of(ten_to_the(place))
-  proof {
-    number.decimal_shows_digits(@count.value().abs())
-    prove is_multiple(@number(), @count.value(), ten_to(@exponent))
-    number.digits_follow_place(@number(), @count.value(), @exponent, shown, count.value(), digits)
+  proof number.decimal_shows_digits(@count.value().abs())
+  prove is_multiple(@number(), @count.value(), ten_to(@exponent))
+  prove every x: Number {
+    if rounds_to_digits(rule, x, digits, @number()) { is_any_multiple(@number(), ten_to(place)) }
+  } by {
+    rounding.rounded_figure_ends_in_zeros(
+      rule,
+      x,
+      digits,
+      @number(),
+      @count.value(),
+      @exponent,
+      shown,
+    )
   }
 
+  count = @count_of(ten_to_the(place))
+  proof number.digits_follow_place(
+    @number(),
+    @count.value(),
+    @exponent,
+    shown,
+    count.value(),
+    digits,
+  )
   values_with_digits(count, place, digits, rule)
 }

@@ -243,3 +243,42 @@ pub proof fn only_zero_rounds_to_zero(rule: Rule, x: Number, digits: Int, figure
     rounding_keeps_digits(rule, steps, 0, power(10, digits - 1))
   }
 }
+
+// A figure that some value rounds to has only zeros after its significant digits.
+pub proof fn rounded_figure_ends_in_zeros(
+  rule: Rule,
+  x: Number,
+  digits: Int,
+  figure: Number,
+  count: Int,
+  place: Int,
+  shown: Int,
+) {
+  require digits >= 1,
+    shown >= 1,
+    has_digits(whole(count), shown),
+    is_multiple(figure, count, ten_to(place))
+
+  spec last = place + shown - digits
+  claim if rounds_to_digits(rule, x, digits, figure) { is_any_multiple(figure, ten_to(last)) }
+
+  prove figure.top != 0
+  prove every other: Count {
+    if rounds_at_place(rule, x, digits, other.n, figure) { is_any_multiple(figure, ten_to(last)) }
+  } by {
+    steps = in_steps(x, ten_to(other.n))
+    unfold rounds_at_place(rule, x, digits, other.n, figure)
+    unfold rounds_to_step(rule, x, ten_to(other.n), figure)
+    prove every rounded: Count {
+      if is_multiple(figure, rounded.n, ten_to(other.n))
+          and rounds_to(rule, steps.top, steps.bottom, rounded.n) {
+        is_any_multiple(figure, ten_to(last))
+      }
+    } by {
+      rounding_keeps_digits(rule, steps, rounded.n, power(10, digits - 1))
+      number.short_count_ends_in_zeros(figure, count, place, shown, rounded.n, other.n, digits)
+    }
+  }
+
+  unfold rounds_to_digits(rule, x, digits, figure)
+}
