@@ -41,6 +41,59 @@ pub spec fn Sheet.figures(self) -> List<Figure> {
   range_list(0, @labels.size).map(at => @figure_at(at))
 }
 
+pub spec fn Sheet.has_figure(self, name: Text) -> Bool {
+  @figures().any(figure => figure.name == name)
+}
+
+// Whether this is the sheet `before`, with one more figure.
+pub spec fn Sheet.adds_figure(self, before: Sheet, name: Text, printed: Text?) -> Bool {
+  claim every truth: Truth {
+    if result {
+      @allows(truth) == (before.allows(truth) and @states(name, truth.of(name)))
+    }
+  }
+
+  @figures().last() is some(figure)
+    and figure.name == name
+    and figure.printed == printed
+    and @figures() == before.figures() + [figure]
+    and @relations == before.relations
+}
+
+// Whether this is the sheet `before`, with one more relation.
+pub spec fn Sheet.adds_relation(self, before: Sheet, relation: Relation) -> Bool {
+  claim every truth: Truth {
+    if result {
+      @allows(truth) == (before.allows(truth) and relation.holds(truth))
+    }
+  }
+
+  @figures() == before.figures() and @relations == before.relations + [relation]
+}
+
+// Whether this is the sheet `before`, but for the range of one figure.
+pub spec fn Sheet.changes_only_range(self, before: Sheet, name: Text) -> Bool {
+  claim every truth: Truth {
+    if result and before.allows(truth) { @allows(truth) == @states(name, truth.of(name)) }
+  }
+
+  @relations == before.relations
+    and @figures().size == before.figures().size
+    and every at, figure in before.figures() {
+      @figures()[at]
+        == if figure.name == name {
+          Figure { ..figure, range: @figures()[at].range }
+        } else {
+          figure
+        }
+    }
+}
+
+// Whether the figure with this name could be `x`, before any narrowing.
+pub spec fn Sheet.states(self, name: Text, x: Number) -> Bool {
+  @figures().all(figure => figure.name != name or figure.range.holds(x))
+}
+
 // Whether these true values would make all of the sheet honest.
 pub spec fn Sheet.allows(self, truth: Truth) -> Bool { truth.fits(@figures(), @relations) }
 
@@ -49,4 +102,14 @@ pub spec fn Contradiction.refutes(self, sheet: Sheet) -> Bool {
   (every figure in @figures { sheet.figures().has(figure) })
     and (every relation in @relations { sheet.relations.has(relation) })
     and every truth: Truth { not truth.fits(@figures, @relations) }
+}
+
+// The exact value of a limit, if it's given and can be read.
+pub spec fn Sheet.number_in(self, text: Str?) -> Number? {
+  limit = written.read(try text, @limits.digits) catch _ { return none }
+  limit.number()
+}
+
+pub spec fn Sheet.can_read(self, text: Str?) -> Bool {
+  text is none or @number_in(text) is not none
 }

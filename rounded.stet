@@ -14,7 +14,7 @@ import ./example
 import ./fraction
 import ./interval
 import ./network { Equation, Excerpt, Network }
-import ./number { Values, negative_of, plus, same, times }
+import ./number { Values, less, negative_of, plus, same, times }
 import ./ratio { Ratio }
 import ./rounding
 import ./solve
@@ -75,10 +75,13 @@ pub type Sheet {
   claim every name, at in @positions { is_named(at, name, @labels) }
   claim every at, label in @labels { @positions.get(label.name) == at }
   claim every at, relation in @relations { translates(@network.equations[at], relation, @labels) }
+  claim every method { @limits == old @limits }
 
 data Label { name: Text, printed: Text? }
 
 pub fn Sheet.new(limits: Limits = Limits {}) -> Sheet {
+  claim result.figures().is_empty() and result.relations.is_empty() and result.limits == limits
+
   Sheet { limits, positions: Map(), labels: [], relations: [], network: Network.new() }
 }
 
@@ -91,6 +94,19 @@ pub fn Sheet.figure(
   rule: Rule,
   precision: Precision = :last_digit,
 ) fails Problem {
+  claim if fails { identical(self, old self) }
+  claim if succeeds { @adds_figure(old self, name, printed) }
+
+  // It stands for just the values that round to it, and isn't refused if there are any.
+  claim if not (old self).has_figure(name)
+      and written.read(printed, @limits.digits) returns figure {
+    every x: Number {
+      figure.stands_for(x, rule, precision, @limits.digits) == (succeeds and @states(name, x))
+    }
+  }
+
+  claim if (old self).has_figure(name) or written.read(printed, @limits.digits) fails _ { fails }
+
   range = written.read(printed, @limits.digits).range(rule, precision, @limits.digits) catch e {
     fail Problem.unreadable(name, e)
   }
@@ -101,10 +117,23 @@ pub fn Sheet.figure(
 // Adds a figure that was left blank. It may have any value, even a negative one, until it's
 // limited.
 pub fn Sheet.blank(edit self, name: Str) fails Problem {
+  claim if fails { identical(self, old self) }
+  claim fails == (old self).has_figure(name)
+  claim if succeeds {
+    @adds_figure(old self, name, none) and every x: Number { @states(name, x) }
+  }
+
   @add_figure(Label { name, printed: none }, Interval {})
 }
 
 fn Sheet.add_figure(edit self, take label: Label, take range: Interval) fails Problem {
+  claim if fails { identical(self, old self) }
+  claim fails == (old self).has_figure(label.name)
+  claim if succeeds { @adds_figure(old self, label.name, label.printed) }
+  claim if succeeds {
+    every x: Number { @states(label.name, x) == range.holds(x) }
+  }
+
   if @positions.has(label.name) { fail :name_taken(label.name) }
   @positions[label.name] = @labels.size
   @labels.push(label)
@@ -114,6 +143,18 @@ fn Sheet.add_figure(edit self, take label: Label, take range: Interval) fails Pr
 // Says that a figure's true value is within these exact limits, as a count is at least 0.
 pub fn Sheet.limit(edit self, name: Str, at_least: Str? = none, at_most: Str? = none)
     fails Problem {
+  claim if fails { identical(self, old self) }
+  claim succeeds == ((old self).has_figure(name) and @can_read(at_least) and @can_read(at_most))
+  claim if succeeds { @changes_only_range(old self, name) }
+  claim if succeeds {
+    every x: Number {
+      @states(name, x)
+        == ((old self).states(name, x)
+          and (if @number_in(at_least) is some(low) { not less(x, low) })
+          and if @number_in(at_most) is some(high) { not less(high, x) })
+    }
+  }
+
   figure = @position(name)
   allowed = Interval { low: @end_at(name, at_least), high: @end_at(name, at_most) }
   @network.restrict(figure, allowed)
@@ -126,6 +167,10 @@ fn Sheet.end_at(self, name: Str, text: Str?) -> End? fails Problem {
 
 // Says that `total` is the sum of `parts`, less the sum of `minus`.
 pub fn Sheet.sum(edit self, total: Str, parts: [Text], minus: [Text] = []) fails Problem {
+  claim if fails { identical(self, old self) }
+  claim succeeds == ([total] + parts + minus).all(name => @has_figure(name))
+  claim if succeeds { @adds_relation(old self, :sum(total, parts, minus)) }
+
   var terms: List<Term> = [Term { figure: @position(total), is_negated: true }]
   for name in parts {
     terms.push(Term { figure: @position(name), is_negated: false })
@@ -141,12 +186,21 @@ pub fn Sheet.sum(edit self, total: Str, parts: [Text], minus: [Text] = []) fails
 
 // Says that `share` is `part` as a percentage of `whole`.
 pub fn Sheet.percent(edit self, share: Str, part: Str, whole: Str) fails Problem {
+  claim if fails { identical(self, old self) }
+  claim succeeds == (@has_figure(share) and @has_figure(part) and @has_figure(whole))
+  claim if succeeds { @adds_relation(old self, :ratio(share, part, whole, 100)) }
+
   @ratio(share, part, whole, 100)
 }
 
 // Says that `quotient` is `per * part / whole`, and so that `whole` isn't 0. `per` is 1 for a plain
 // quotient, or 100_000 for a rate per 100,000.
 pub fn Sheet.ratio(edit self, quotient: Str, part: Str, whole: Str, per: Int) fails Problem {
+  claim if fails { identical(self, old self) }
+  claim succeeds
+    == (per >= 1 and @has_figure(quotient) and @has_figure(part) and @has_figure(whole))
+  claim if succeeds { @adds_relation(old self, :ratio(quotient, part, whole, per)) }
+
   if per < 1 { fail :scale_not_positive(per) }
   equation = Ratio {
     quotient: @position(quotient),
@@ -160,6 +214,9 @@ pub fn Sheet.ratio(edit self, quotient: Str, part: Str, whole: Str, per: Int) fa
 }
 
 fn Sheet.position(self, name: Str) -> Size fails Problem {
+  claim succeeds == @has_figure(name)
+  claim if succeeds { is_named(result, name, @labels) }
+
   @positions.get(name) else fail :unknown_name(name)
 }
 

@@ -86,34 +86,30 @@ pub fn Written.value(self) -> Fraction {
   Fraction.of_integer(@count).mul(ten_to_the(@exponent))
 }
 
+// Whether the rule may round `x` to this figure, at a precision that's valid.
+pub spec fn Written.stands_for(
+  self,
+  x: Number,
+  rule: Rule,
+  precision: Precision,
+  max_digits: Size,
+) -> Bool {
+  match precision {
+    :last_digit => rounds_to_step(rule, x, ten_to(@exponent), @number())
+    :step(text) => {
+      step = read(text, max_digits) catch _ { return false }
+      step.number().top > 0 and rounds_to_step(rule, x, step.number(), @number())
+    }
+    :significant(digits) =>
+      1 <= digits <= max_digits and rounds_to_digits(rule, x, digits, @number())
+  }
+}
+
 // Returns the values that the rule rounds to this figure.
 pub fn Written.range(self, rule: Rule, precision: Precision, max_digits: Size) -> Interval
     fails Unreadable {
-  claim if precision is :last_digit {
-    succeeds and every x: Number {
-      result.holds(x) == rounds_to_step(rule, x, ten_to(@exponent), @number())
-    }
-  }
-
-  claim if precision is :step(text) and read(text, max_digits) returns step {
-    succeeds == (step.number().top > 0 and is_any_multiple(@number(), step.number()))
-      and if succeeds {
-        every x: Number {
-          result.holds(x) == rounds_to_step(rule, x, step.number(), @number())
-        }
-      }
-  }
-
-  claim if precision is :significant(digits) and succeeds {
-    every x: Number {
-      result.holds(x) == rounds_to_digits(rule, x, digits, @number())
-    }
-  }
-
-  // A figure is refused only if the count of digits is out of range, or no value gives it.
-  claim if precision is :significant(digits) and fails {
-    not 1 <= digits <= max_digits
-      or every x: Number { not rounds_to_digits(rule, x, digits, @number()) }
+  claim every x: Number {
+    @stands_for(x, rule, precision, max_digits) == (succeeds and result.holds(x))
   }
 
   match precision {
