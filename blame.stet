@@ -1,7 +1,5 @@
 // Traces a contradiction to as few equations as it can.
 
-must only panic explicitly
-
 import ./network { Excerpt, Limits, Network }
 
 // Returns the contradictions in a group that's known to have one.

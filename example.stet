@@ -1,8 +1,6 @@
 // Looks for exact values that satisfy a network, and checks them. Only values that pass the check
 // can get a sheet called consistent, so the search needs no proof.
 
-must only panic explicitly
-
 import big { Integer }
 import ./fraction { Fraction }
 import ./interval { Interval }

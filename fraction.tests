@@ -23,3 +23,12 @@ test "a fraction can be rounded, or made a float" {
   expect over(5, 2).round(0, :half_even) == over(2, 1)
   expect over(1, 4).to_float() == 0.25
 }
+
+// The proofs that nothing panics take `big`'s gcd on trust, so this tries it on long numbers.
+test "a long common factor is taken out" (n: Int, d: Denominator, base: u64, power: u8) {
+  factor = Integer.from_i128(i128(base) + 1).pow(Int(power) % 40)
+  long = Integer.from_int(n).mul(factor).add_int(1)
+  lowest = Fraction.new(long.mul(factor), factor.mul(factor))
+  expect lowest.numerator == long and lowest.denominator == factor
+  expect Fraction.new(factor.mul_int(n), factor.mul_int(d)) == over(n, d)
+}

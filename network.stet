@@ -1,7 +1,5 @@
 // Narrows figures through many equations. Figures and equations are identified by position.
 
-must only panic explicitly
-
 import ./interval { Interval }
 import ./number { Values }
 import ./ranges { Ranges }
@@ -144,9 +142,9 @@ pub fn Network.narrow_further(self, chosen: [Size], limits: Limits, edit ranges:
 
   backward = chosen.reversed()
   for _ in 0..limits.rounds {
-    changes = ranges.changes
+    ranges.forget_changes()
     if not @sweep(backward, edit ranges) or not @sweep(chosen, edit ranges) { return false }
-    if ranges.changes == changes { break }
+    if not ranges.has_changed { break }
   }
 
   true

@@ -6,8 +6,8 @@ import ./number { Values }
 pub type Ranges {
   known: Map<Size, Interval>,
   pub readonly max_digits: Size,
-  // How many times a range has got narrower.
-  pub readonly changes: Int,
+  // Whether a range has got narrower since `forget_changes` was called.
+  pub readonly has_changed: Bool,
 }
 
 pub spec fn Ranges.allows(self, values: Values) -> Bool {
@@ -18,7 +18,7 @@ pub spec fn Ranges.allows(self, values: Values) -> Bool {
 pub fn Ranges.new(max_digits: Size) -> Ranges {
   claim every values: Values { result.allows(values) }
 
-  Ranges { known: Map(), max_digits, changes: 0 }
+  Ranges { known: Map(), max_digits, has_changed: false }
 }
 
 pub fn Ranges.of(self, figure: Size) -> Interval {
@@ -40,8 +40,10 @@ pub fn Ranges.tighten(edit self, figure: Size, bounds: Interval) -> Bool {
   after = before.meet(bounds.shortened(@max_digits))
   if after != before {
     @known[figure] = after
-    @changes += 1
+    @has_changed = true
   }
 
   true
 }
+
+pub fn Ranges.forget_changes(edit self) { @has_changed = false }

@@ -8,6 +8,8 @@
 
 pub module
 
+must only panic explicitly
+
 part meaning, proofs/rounded
 
 import ./example
@@ -80,6 +82,7 @@ pub type Sheet {
 data Label { name: Text, printed: Text? }
 
 pub fn Sheet.new(limits: Limits = Limits {}) -> Sheet {
+  claim never panics
   claim result.figures().is_empty() and result.relations.is_empty() and result.limits == limits
 
   Sheet { limits, positions: Map(), labels: [], relations: [], network: Network.new() }
@@ -94,6 +97,7 @@ pub fn Sheet.figure(
   rule: Rule,
   precision: Precision = :last_digit,
 ) fails Problem {
+  claim never panics except [fraction.without_factor, "deep recursion"]
   claim if fails { identical(self, old self) }
   claim if succeeds { @adds_figure(old self, name, printed) }
 
@@ -117,6 +121,7 @@ pub fn Sheet.figure(
 // Adds a figure that was left blank. It may have any value, even a negative one, until it's
 // limited.
 pub fn Sheet.blank(edit self, name: Str) fails Problem {
+  claim never panics
   claim if fails { identical(self, old self) }
   claim fails == (old self).has_figure(name)
   claim if succeeds {
@@ -143,6 +148,7 @@ fn Sheet.add_figure(edit self, take label: Label, take range: Interval) fails Pr
 // Says that a figure's true value is within these exact limits, as a count is at least 0.
 pub fn Sheet.limit(edit self, name: Str, at_least: Str? = none, at_most: Str? = none)
     fails Problem {
+  claim never panics except [fraction.without_factor, "deep recursion"]
   claim if fails { identical(self, old self) }
   claim succeeds == ((old self).has_figure(name) and @can_read(at_least) and @can_read(at_most))
   claim if succeeds { @changes_only_range(old self, name) }
@@ -167,6 +173,7 @@ fn Sheet.end_at(self, name: Str, text: Str?) -> End? fails Problem {
 
 // Says that `total` is the sum of `parts`, less the sum of `minus`.
 pub fn Sheet.sum(edit self, total: Str, parts: [Text], minus: [Text] = []) fails Problem {
+  claim never panics
   claim if fails { identical(self, old self) }
   claim succeeds == ([total] + parts + minus).all(name => @has_figure(name))
   claim if succeeds { @adds_relation(old self, :sum(total, parts, minus)) }
@@ -186,6 +193,7 @@ pub fn Sheet.sum(edit self, total: Str, parts: [Text], minus: [Text] = []) fails
 
 // Says that `share` is `part` as a percentage of `whole`.
 pub fn Sheet.percent(edit self, share: Str, part: Str, whole: Str) fails Problem {
+  claim never panics
   claim if fails { identical(self, old self) }
   claim succeeds == (@has_figure(share) and @has_figure(part) and @has_figure(whole))
   claim if succeeds { @adds_relation(old self, :ratio(share, part, whole, 100)) }
@@ -196,6 +204,7 @@ pub fn Sheet.percent(edit self, share: Str, part: Str, whole: Str) fails Problem
 // Says that `quotient` is `per * part / whole`, and so that `whole` isn't 0. `per` is 1 for a plain
 // quotient, or 100_000 for a rate per 100,000.
 pub fn Sheet.ratio(edit self, quotient: Str, part: Str, whole: Str, per: Int) fails Problem {
+  claim never panics
   claim if fails { identical(self, old self) }
   claim succeeds
     == (per >= 1 and @has_figure(quotient) and @has_figure(part) and @has_figure(whole))
@@ -223,6 +232,7 @@ fn Sheet.position(self, name: Str) -> Size fails Problem {
 // Narrows the figures through the relations, and says what that shows.
 pub fn Sheet.check(self) -> Verdict {
   claim terminates
+  claim never panics except [fraction.without_factor, "deep recursion"]
 
   // Honest figures are never rejected, and their true values are within the bounds.
   claim every truth: Truth {

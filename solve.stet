@@ -1,7 +1,5 @@
 // Decides what can be said of a whole network.
 
-must only panic explicitly
-
 import ./blame
 import ./example
 import ./fraction { Fraction }

@@ -1,7 +1,5 @@
 // Reads figures as they were printed, and keeps the precision that their digits show.
 
-must only panic explicitly
-
 import big { Integer }
 import decimal
 import ./fraction { Fraction, ten_to_the }
@@ -49,6 +47,9 @@ pub spec fn Written.number(self) -> Number { times(whole(@count.value()), ten_to
 // A few bytes such as 1e999999999 could fill the memory, so a number may have only `max_digits`
 // digits when it's written out in full.
 pub fn read(text: Str, max_digits: Size) -> Written fails Unreadable {
+  claim never panics except ["deep recursion"]
+  claim terminates
+
   plain = without_commas(text.trim().trim_suffix("%").trim().replace("−", "-"))
     else fail :not_a_number(text)
   parts = decimal.split(plain) else fail :not_a_number(text)
