@@ -1,6 +1,6 @@
 // Reads figures as they were printed, and keeps the precision that their digits show.
 
-import big { Integer }
+import big { Integer, Nat }
 import decimal
 import ./fraction { Fraction, ten_to_the }
 import ./interval { Interval }
@@ -42,6 +42,32 @@ pub type Written { text: Text, count: Integer, exponent: decimal.Exponent }
 
 pub spec fn Written.number(self) -> Number { times(whole(@count.value()), ten_to(@exponent)) }
 
+// A number such as 33 or -12.50, with no commas, exponent or spaces. `places` of its digits come
+// after the point.
+pub spec data PlainDecimal { is_negative: Bool, digits: List<u8>, places: Int }
+
+pub spec fn PlainDecimal.count(self) -> Int {
+  if @is_negative { -value_of_digits(@digits, 10) } else { value_of_digits(@digits, 10) }
+}
+
+pub spec fn plain_decimal(text: [u8]) -> PlainDecimal? {
+  claim if result is not none {
+    text.size > 0 and every byte in text { '-' <= byte <= '9' }
+  }
+
+  is_negative = text.first() == '-'
+  start = if is_negative { 1 } else { 0 }
+  point = text.skip(start, ascii_set("0123456789"))
+  if point == start or (point < text.size and text[point] != '.') { return none }
+  fraction = text[min(point + 1, text.size)..]
+  if not fraction.all(byte => '0' <= byte <= '9') { return none }
+  PlainDecimal { is_negative, digits: text[start..point] + fraction, places: fraction.size }
+}
+
+pub spec fn without_percent(text: [u8]) -> [u8] {
+  if text.last() == '%' { text[..text.size - 1] } else { text }
+}
+
 // A % sign is only a label, so 33% is the number 33.
 //
 // A few bytes such as 1e999999999 could fill the memory, so a number may have only `max_digits`
@@ -50,23 +76,56 @@ pub fn read(text: Str, max_digits: Size) -> Written fails Unreadable {
   claim never panics except ["deep recursion"]
   claim terminates
 
-  plain = without_commas(text.trim().trim_suffix("%").trim().replace("−", "-"))
-    else fail :not_a_number(text)
-  parts = decimal.split(plain) else fail :not_a_number(text)
+  // Every digit of a plain figure counts, even a trailing zero.
+  claim if plain_decimal(without_percent(text)) is some(shown) {
+    succeeds == (shown.digits.size <= max_digits)
+      and if succeeds {
+        result.count.value() == shown.count() and result.exponent == -shown.places
+      }
+  }
+
+  plain = without_commas(tidied(text)) else fail :not_a_number(text)
+  parts = split(plain) else fail :not_a_number(text)
   exponent = parts.scale()
   digits = parts.digits()
   if max(digits.size + max(exponent, 0), -exponent) > max_digits {
     fail :too_many_digits(text, max_digits)
   }
 
-  size = Integer.parse_decimal(digits, max_digits) else panic("`split` gives only digits")
-  count = if parts.is_negative { size.neg() } else { size }
-  Written { text, count, exponent }
+  size = Nat.parse_decimal(digits, max_digits) else panic("`split` gives only digits")
+  Written { text, count: Integer.from_sign_and_magnitude(parts.is_negative, size), exponent }
+}
+
+fn tidied(text: Str) -> Text {
+  spec bare = without_percent(text)
+  spec is_plain = plain_decimal(bare) is not none
+
+  claim if is_plain { result == bare }
+
+  prove if is_plain { text.trim() == text and bare.trim() == bare }
+  prove if is_plain { text.trim_suffix("%") == bare }
+  prove if is_plain { bare.find_bytes("−") is none }
+  text.trim().trim_suffix("%").trim().replace("−", "-")
+}
+
+// `decimal.split` has no claims of its own.
+fn split(text: Str) -> decimal.Written? {
+  claim if plain_decimal(text) is some(shown) {
+    result is some(parts)
+      and parts.is_negative == shown.is_negative
+      and parts.whole + parts.fraction == shown.digits
+      and parts.fraction.size == shown.places
+      and parts.exponent == 0
+  }
+
+  decimal.split(text)
 }
 
 // Commas have to group the whole part, as in 1,234,567 or 12,34,567. Any other may be a decimal
 // comma, and to read 1,5 as 15 would reject honest figures.
 fn without_commas(text: Str) -> Text? {
+  claim if plain_decimal(text) is not none { result is some(plain) and plain == text }
+
   (before, after) = text.cut_last(',')
   last = after else return text
   last_group = last.bytes.skip(0, digit_set)

@@ -86,6 +86,21 @@ test "a figure has just the values that print as it" (count: i16, places: Places
   }
 }
 
+// The claim on `read` covers only plain decimals.
+test "commas, exponents and signs don't change a figure's digits" (count: i32, places: Places) {
+  plain = decimal.text(count, places)
+  expected = read(plain, 100)
+  text = each(
+    plain.with_commas(),
+    " {plain.with_commas().replace("-", "−")} % ",
+    if count < 0 { plain } else { "+{plain}" },
+    "{count}e-{places}",
+    "{decimal.text(count, places + 3)}E+3",
+  )
+  found = read(text, 100)
+  expect found.count == expected.count and found.exponent == expected.exponent
+}
+
 test "significant digits cover just the values that round to the figure" {
   rule = each(Rule.all)
   sign = each(1, -1)
