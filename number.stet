@@ -169,13 +169,6 @@ proof fn powers_shift(low: Int, high: Int) {
 proof fn finer_step_scales_count(x: Number, count: Int, step: Number, finer: Number, factor: Int) {
   require step.top * finer.bottom == factor * finer.top * step.bottom
   claim is_multiple(x, count, step) == is_multiple(x, count * factor, finer)
-
-  left = x.top * step.bottom - count * step.top * x.bottom
-  right = x.top * finer.bottom - count * factor * finer.top * x.bottom
-  prove count * x.bottom * (step.top * finer.bottom)
-    == count * x.bottom * (factor * finer.top * step.bottom)
-  prove left * finer.bottom == right * step.bottom
-  prove (left == 0) == (right == 0)
 }
 
 // Counting in a lower power of ten adds zeros to the count.
@@ -184,7 +177,6 @@ pub proof fn lower_place_adds_zeros(x: Number, count: Int, place: Int, lower: In
   claim is_multiple(x, count * power(10, place - lower), ten_to(lower))
 
   powers_shift(lower, place)
-  finer_step_scales_count(x, count, ten_to(place), ten_to(lower), power(10, place - lower))
 }
 
 // Whether `x` has just so many digits before the point.
@@ -196,9 +188,6 @@ pub spec fn has_digits(x: Number, digits: Int) -> Bool {
 pub proof fn zeros_add_digits(n: Int, digits: Int, zeros: Int) {
   require digits >= 1, zeros >= 0
   claim has_digits(whole(n * power(10, zeros)), digits + zeros) == has_digits(whole(n), digits)
-
-  big.exponents_add(10, digits - 1, zeros)
-  prove (n * power(10, zeros)).abs() == n.abs() * power(10, zeros)
 }
 
 pub proof fn decimal_shows_digits(n: Int) {
@@ -257,16 +246,12 @@ pub proof fn short_count_ends_in_zeros(
 
   if other >= last {
     lower_place_adds_zeros(x, short, other, last)
-    prove is_multiple(x, Count { n: short * power(10, other - last) }.n, ten_to(last))
   } else {
     least = power(10, digits - 1)
     digits_follow_place(x, count, place, shown, short, digits + last - other)
     big.exponents_add(10, digits - 1, last - other)
-    prove power(10, last - other) >= 10
     prove short.abs() == 10 * least and power(10, last - other) == 10
     signed_least = if short < 0 { -least } else { least }
-    powers_shift(other, last)
     finer_step_scales_count(x, signed_least, ten_to(last), ten_to(other), 10)
-    prove is_multiple(x, Count { n: signed_least }.n, ten_to(last))
   }
 }

@@ -276,9 +276,6 @@ fn Sheet.contradiction(self, excerpt: Excerpt) -> Contradiction {
 
   figures = excerpt.figures.map(at => @figure_at(at))
   relations = excerpt.equations.sorted().map(at => @relations[at])
-  prove every i, at in excerpt.figures { @figures()[at] == figures[i] }
-  prove every figure in figures { @figures().has(figure) }
-  prove every at in excerpt.equations { relations.has(@relations[at]) }
   prove every truth: Truth { not truth.fits(figures, relations) } by {
     values = by_position(truth, @labels)
     network_says_the_same(self, truth, values)

@@ -122,10 +122,9 @@ pub fn values_with_digits(count: Integer, place: Int, digits: Size, rule: Rule) 
 
   // Just under a power of ten, the steps are ten times finer: 994 to two digits isn't 1000.
   finer = values_rounded_to(count.mul_int(10), ten_to_the(place - 1), rule)
+
+  // Both have the figure itself, which is where one gives way to the other.
   spec exact = number.times(whole(count.value()), ten_to(place))
-  proof figure_rounds_to_itself(rule, exact, count.value(), place)
-  proof number.lower_place_adds_zeros(exact, count.value(), place, place - 1)
-  proof figure_rounds_to_itself(rule, exact, 10 * count.value(), place - 1)
   prove range.holds(exact) and finer.holds(exact)
   if count.negative { spliced(range, finer) } else { spliced(finer, range) }
 }

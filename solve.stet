@@ -51,7 +51,6 @@ pub fn solve(network: Network, limits: Limits) -> Outcome {
   var bounds = copy network.stated, settled = copy network.stated
   for group in network.groups(network.all_equations()) {
     invariant every excerpt in found { network.has(excerpt) and network.rules_out(excerpt) }
-    invariant bounds.size == network.stated.size and settled.size == network.stated.size
 
     ranges = network.narrow(group, limits) else {
       found.append(blame.contradictions(network, group, limits))

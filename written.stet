@@ -102,8 +102,6 @@ fn tidied(text: Str) -> Text {
 
   claim if is_plain { result == bare }
 
-  prove if is_plain { text.trim() == text and bare.trim() == bare }
-  prove if is_plain { text.trim_suffix("%") == bare }
   prove if is_plain { bare.find_bytes("−") is none }
   text.trim().trim_suffix("%").trim().replace("−", "-")
 }
@@ -211,7 +209,6 @@ fn Written.range_at_step(self, written_step: Written, rule: Rule) -> Interval fa
   }
 
   count = @count_of(step)
-  prove is_multiple(@number(), Count { n: count.value() }.n, exact_step)
   proof rounding.count_gives_figure(rule, count.value(), step.value(), exact_step, @number())
   values_rounded_to(count, step, rule)
 }
@@ -238,13 +235,6 @@ fn Written.count_of(self, step: Fraction) -> Integer fails Unreadable {
   }
 
   if not division.remainder.is_zero() { fail :finer_than_stated(@text) }
-  proof number.multiples_go_by_value(
-    @number(),
-    value.value(),
-    division.quotient.value(),
-    step.value(),
-    step.value(),
-  )
   division.quotient
 }
 

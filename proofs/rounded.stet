@@ -79,7 +79,6 @@ proof fn run_adds_total(
   )
 
   before = subtotal(terms, start, values)
-  addition_regroups(before, before, before)
   if names.last() is some(last) {
     others = names[..names.size - 1]
     run_adds_total(terms, start, others, is_negated, truth, values)
@@ -98,7 +97,6 @@ proof fn translation_keeps_meaning(
   require translates(equation, relation, labels), agree(truth, values, labels)
   claim equation.holds(values) == relation.holds(truth)
 
-  unfold relation.holds(truth)
   if relation is :sum(total, parts, minus) and equation is :sum(terms) {
     run_adds_total(terms, 1, parts, false, truth, values)
     run_adds_total(terms, 1 + parts.size, minus, true, truth, values)

@@ -1,13 +1,11 @@
-// Lemmas that take the claim on `values_rounded_to` from a count of steps to a figure.
+// Lemmas that take the claim on `values_rounded_to` from a count of steps to a figure, and from one
+// step to significant digits.
 
 part of rounding
 
 proof fn scaling_keeps_rounding(rule: Rule, top: Int, bottom: Int, count: Int, factor: Int) {
   require bottom > 0, factor > 0
-  claim rounds_to(rule, top * factor, bottom * factor, count)
-      == rounds_to(rule, top, bottom, count) by {
-    cases rule
-  }
+  claim rounds_to(rule, top * factor, bottom * factor, count) == rounds_to(rule, top, bottom, count)
 }
 
 proof fn rounding_goes_by_value(rule: Rule, a: Number, b: Number, count: Int) {
@@ -15,8 +13,6 @@ proof fn rounding_goes_by_value(rule: Rule, a: Number, b: Number, count: Int) {
   claim rounds_to(rule, a.top, a.bottom, count) == rounds_to(rule, b.top, b.bottom, count)
 
   scaling_keeps_rounding(rule, a.top, a.bottom, count, b.bottom)
-  scaling_keeps_rounding(rule, b.top, b.bottom, count, a.bottom)
-  prove a.top * b.bottom == b.top * a.bottom
 }
 
 // The step may be written in two ways, since a Fraction is in lowest terms.
@@ -35,33 +31,12 @@ pub proof fn count_gives_figure(
     rounds_to(rule, x.top * step.bottom, x.bottom * step.top, count)
       == rounds_to_step(rule, x, same_step, figure)
   } by {
-    prove in_steps(x, step) == Number { top: x.top * step.bottom, bottom: x.bottom * step.top }
     rounding_goes_by_value(rule, in_steps(x, step), in_steps(x, same_step), count)
-    prove is_multiple(figure, Count { n: count }.n, same_step)
-    unfold rounds_to_step(rule, x, same_step, figure)
   }
 }
 
 spec fn rounds_to_count(rule: Rule, x: Number, place: Int, count: Int) -> Bool {
   rounds_to(rule, x.top * ten_to(place).bottom, x.bottom * ten_to(place).top, count)
-}
-
-proof fn figure_rounds_to_itself(rule: Rule, figure: Number, count: Int, place: Int) {
-  require is_multiple(figure, count, ten_to(place))
-  claim rounds_to_count(rule, figure, place, count)
-
-  unfold is_multiple(figure, count, ten_to(place))
-  exact_count_rounds(rule, figure.bottom * ten_to(place).top, count)
-}
-
-proof fn exact_count_rounds(rule: Rule, bottom: Int, count: Int) {
-  require bottom > 0
-  claim rounds_to(rule, count * bottom, bottom, count)
-}
-
-proof fn rounding_moves_less_than_a_step(rule: Rule, top: Int, bottom: Int, count: Int) {
-  require bottom > 0
-  claim if rounds_to(rule, top, bottom, count) { (count - 1) * bottom < top < (count + 1) * bottom }
 }
 
 // Rounding keeps the number of digits, unless it reaches the next power of ten.
@@ -74,11 +49,10 @@ proof fn rounding_keeps_digits(rule: Rule, y: Number, count: Int, least: Int) {
   claim if count.abs() > least { least * y.bottom <= y.top.abs() }
   claim if count.abs() < 10 * least { y.top.abs() < 10 * least * y.bottom }
   claim if count != 0 { y.top.sign() == count.sign() }
-
-  rounding_moves_less_than_a_step(rule, y.top, y.bottom, count)
 }
 
-// A count of ten times `least` or more has been reached from the place below.
+// `least` is the smallest count that has the right number of digits. Rounding at another place can
+// give the same figure only by carrying into one more digit.
 proof fn only_two_places_give(
   figure: Number,
   least: Int,
@@ -93,27 +67,9 @@ proof fn only_two_places_give(
 
   if other > place {
     number.lower_place_adds_zeros(figure, other_count, other, place)
-    prove count == other_count * power(10, other - place)
-    prove power(10, other - place) >= 10
-    scaling_grows(other_count, power(10, other - place), 10)
   }
 
-  if other < place {
-    number.lower_place_adds_zeros(figure, count, place, other)
-    prove other_count == count * power(10, place - other)
-    prove power(10, place - other) >= 10
-    scaling_grows(count, power(10, place - other), 10)
-    if other < place - 1 {
-      prove power(10, place - other - 1) >= 10
-      prove power(10, place - other) >= 100
-      scaling_grows(count, power(10, place - other), 100)
-    }
-  }
-}
-
-proof fn scaling_grows(n: Int, factor: Int, least: Int) {
-  require factor >= least, least >= 0
-  claim (n * factor).abs() >= least * n.abs()
+  if other < place { number.lower_place_adds_zeros(figure, count, place, other) }
 }
 
 proof fn place_is_one_of_two(
@@ -138,7 +94,6 @@ proof fn place_is_one_of_two(
       other == place or (other == place - 1 and count.abs() == power(10, digits - 1))
     }
   } by {
-    rounding_keeps_digits(rule, steps, rounded.n, power(10, digits - 1))
     only_two_places_give(figure, power(10, digits - 1), count, place, rounded.n, other)
   }
 }
@@ -157,11 +112,6 @@ proof fn inside_in_steps(x: Number, count: Int, place: Int) {
 
 proof fn inside_at_either_place(x: Number, count: Int, place: Int) {
   claim is_inside(x, count, place) == is_inside(x, 10 * count, place - 1)
-
-  exact = number.times(whole(count), ten_to(place))
-  prove is_multiple(exact, count, ten_to(place))
-  number.lower_place_adds_zeros(exact, count, place, place - 1)
-  prove same(exact, number.times(whole(10 * count), ten_to(place - 1)))
 }
 
 proof fn rounds_at_own_place(
@@ -188,7 +138,6 @@ proof fn rounds_at_own_place(
   prove y == Number { top: x.top * ten_to(place).bottom, bottom: x.bottom * ten_to(place).top }
   count_gives_figure(rule, count, ten_to(place), ten_to(place), figure)
   prove rounds_to_step(rule, x, ten_to(place), figure) == rounds_to_count(rule, x, place, count)
-  unfold rounds_at_place(rule, x, digits, place, figure)
   inside_in_steps(x, count, place)
   if rounds_to_count(rule, x, place, count) { rounding_keeps_digits(rule, y, count, least) }
 }
@@ -214,7 +163,6 @@ proof fn digits_round_at_two_places(
   prove figure.top != 0
   rounds_at_own_place(rule, x, digits, count, Count { n: place }.n, figure)
   if is_power {
-    number.lower_place_adds_zeros(figure, count, place, place - 1)
     rounds_at_own_place(rule, x, digits, 10 * count, Count { n: place - 1 }.n, figure)
     inside_at_either_place(x, count, place)
   }
@@ -226,22 +174,13 @@ proof fn digits_round_at_two_places(
   } by {
     place_is_one_of_two(rule, x, digits, count, place, figure, other.n)
   }
-
-  unfold rounds_to_digits(rule, x, digits, figure)
 }
 
 pub proof fn only_zero_rounds_to_zero(rule: Rule, x: Number, digits: Int, figure: Number) {
   require figure.top == 0
   claim rounds_to_digits(rule, x, digits, figure) == (x.top == 0)
 
-  prove every place: Count { not rounds_at_place(rule, x, digits, place.n, figure) } by {
-    steps = in_steps(x, ten_to(place.n))
-    prove is_multiple(figure, 0, ten_to(place.n))
-    count_gives_figure(rule, 0, ten_to(place.n), ten_to(place.n), figure)
-    unfold rounds_at_place(rule, x, digits, place.n, figure)
-    prove rounds_to(rule, steps.top, steps.bottom, 0)
-    rounding_keeps_digits(rule, steps, 0, power(10, digits - 1))
-  }
+  prove every place: Count { not rounds_at_place(rule, x, digits, place.n, figure) }
 }
 
 // A figure that some value rounds to has only zeros after its significant digits.
@@ -262,23 +201,17 @@ pub proof fn rounded_figure_ends_in_zeros(
   spec last = place + shown - digits
   claim if rounds_to_digits(rule, x, digits, figure) { is_any_multiple(figure, ten_to(last)) }
 
-  prove figure.top != 0
   prove every other: Count {
     if rounds_at_place(rule, x, digits, other.n, figure) { is_any_multiple(figure, ten_to(last)) }
   } by {
     steps = in_steps(x, ten_to(other.n))
-    unfold rounds_at_place(rule, x, digits, other.n, figure)
-    unfold rounds_to_step(rule, x, ten_to(other.n), figure)
     prove every rounded: Count {
       if is_multiple(figure, rounded.n, ten_to(other.n))
           and rounds_to(rule, steps.top, steps.bottom, rounded.n) {
         is_any_multiple(figure, ten_to(last))
       }
     } by {
-      rounding_keeps_digits(rule, steps, rounded.n, power(10, digits - 1))
       number.short_count_ends_in_zeros(figure, count, place, shown, rounded.n, other.n, digits)
     }
   }
-
-  unfold rounds_to_digits(rule, x, digits, figure)
 }
