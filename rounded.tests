@@ -145,6 +145,18 @@ test "a mistake in describing a sheet is refused, and changes nothing" {
   expect sheet.check() == before
 }
 
+fn shown(problem: Problem) -> Text { "{problem}" }
+
+test shown {
+  :name_taken("a")                          => "there's already a figure named a"
+  :unknown_name("a")                        => "there's no figure named a"
+  :scale_not_positive(0)                    => "a ratio has to be per 1 or more, and not per 0"
+  :unreadable("a", :not_a_number("x"))      => `a: "x" isn't a number such as -1,234.50, 33% or 1.20e6`
+  :unreadable("a", :step_not_positive("0")) => `a: a step has to be more than 0, and "0" isn't`
+  :unreadable("a", :bad_digit_count(0, 9))  => "a: 0 significant digits isn't from 1 to Limits.digits, which is 9"
+  :unreadable("a", :finer_than_stated("5")) => `a: "5" is more precise than it was said to be rounded to`
+}
+
 test "the limit on digits can be raised, and its message names it" {
   var sheet = Sheet.new(), roomy = Sheet.new(Limits { digits: 400 })
   roomy.figure("tiny", "1e-300", :half_up)
@@ -235,4 +247,12 @@ test "a figure can appear twice in a relation, and a sum can have no parts" {
   sheet.sum("nothing", [])
   expect sheet.check() is not :contradicted(_)
   expect sheet.shown_bounds("nothing") == "0"
+}
+
+test "a relation that names a figure twice overlaps itself, and its error isn't passed" {
+  var sheet = Sheet.new()
+  sheet.blank("x")
+  sheet.figure("one", "1", :exact)
+  sheet.sum("x", ["x", "one"])
+  expect sheet.check() is :undecided(_)
 }

@@ -33,6 +33,8 @@ test "text that could be misread is refused" {
     "1.234,567",
     ",123",
     "1,,234",
+    "1,2,345",
+    "1,2345,678",
     "1,234.567,890",
     "1e1,000",
     "1 234",

@@ -2,7 +2,7 @@
 
 import decimal
 import random
-import rounded { Problem, Sheet }
+import rounded { Limits, Problem, Sheet }
 
 // The true values are counted in thousandths, and printed to one decimal place.
 fn print_figure(edit sheet: Sheet, name: Str, thousandths: Int) {
@@ -30,8 +30,8 @@ fn shares(seed: Int) -> Sheet {
   sheet
 }
 
-fn two_way_table(seed: Int) -> Sheet {
-  var sheet = Sheet.new()
+fn two_way_table(seed: Int, limits: Limits) -> Sheet {
+  var sheet = Sheet.new(limits)
   cells = amounts(seed, 16)
   print_figure(edit sheet, "total", cells.sum())
   for at, amount in cells { print_figure(edit sheet, "{at}", amount) }
@@ -58,5 +58,17 @@ test "honest tables of shares are shown to be consistent" {
 }
 
 test "honest two-way tables are shown to be consistent" {
-  expect consistent_of_100(two_way_table) == 100
+  expect consistent_of_100(seed => two_way_table(seed, Limits {})) == 100
+}
+
+// The first try at finding values takes no effort, and settles some of them by luck.
+test "with no effort to search them, some tables are undecided but have the same bounds" {
+  var undecided = 0
+  for seed in 0..20 {
+    :undecided(bounds) = two_way_table(seed, Limits { effort: 0 }).check() else continue
+    expect two_way_table(seed, Limits {}).check() is :consistent(usual, _) and usual == bounds
+    undecided += 1
+  }
+
+  expect undecided > 0
 }
