@@ -16,6 +16,8 @@
 4. My figures are never called consistent just because no contradiction turned up.
 5. A contradiction names figures and relations that really can't all be right.
 6. A real error is found whenever the relations don't overlap, as far as README.md's limits allow.
+7. Nothing that I put on a sheet makes a call panic. A mistake fails with a `Problem`, and changes
+   nothing.
 
 ## Other rules
 - `-0.0` is read as `0.0`, so its sign doesn't rule out a small positive value.

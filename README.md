@@ -60,8 +60,8 @@ isn't positive.
 - **`:consistent(bounds, values)`**: they could all be honest, and `values` shows how.
 - **`:undecided(bounds)`**: neither was shown. **This isn't a pass.** It can happen when relations
   overlap, which means that they form a loop through figures that aren't exact, as a table's rows
-  and columns do. Otherwise it takes a ratio whose whole could have either sign, or reaching the
-  limit on digits.
+  and columns do, or that one of them names such a figure twice. Otherwise it takes a ratio whose
+  whole could have either sign, or reaching the limit on digits.
 
 `bounds` has an `Interval` for every figure, blank or not. Its `low` and `high` each have an exact
 `value` and `is_included`, or are none if it's unbounded. It also has `has(value)`, and
@@ -74,20 +74,51 @@ searching for values. That's enough to search a two-way table of about 7 by 7, a
 one is usually undecided. A sheet of 10,000 rows takes a second or two.
 
 ## What's proved
-These hold for any sheet and any limits, where true values are fractions of any size.
-- Given a figure's step, its interval has exactly the values that its rule rounds to it.
-- If some true values fit all the intervals and relations, the sheet isn't contradicted, and those
-  values are within the bounds.
-- No values fit all the figures and relations that a contradiction names.
-- A sheet is called consistent only with values that fit every interval and relation. That's checked
-  on every call, by a check that's proved.
+These hold for any sheet and any `Limits`, where true values are fractions of any size. They're
+claimed on `Sheet`'s own methods, in words that meaning.stet defines, and they rely on the claims of
+`big` and the standard library.
+
+**Describing a sheet**
+- A plain decimal such as `33`, `-12.50` or `41.0%` is read with every digit that it shows, so
+  trailing zeros count. It's refused only if it's too long. Reading other forms is only tested.
+- Once it's read, a figure stands for exactly the values that its rule rounds to it, whether at its
+  last digit, to a step or to significant digits. It isn't refused if there's such a value, its name
+  is new, and its step or digit count is valid.
+- A blank may have any value. A limit removes just the values beyond it, and keeps its own end.
+- `sum`, `percent` and `ratio` add just the relation that you stated. They fail only for an unknown
+  name, or a `per` below 1.
+- Each call leaves the other figures and relations as they were, and one that fails changes nothing.
+
+**Checking it**
+- If some true values fit all that you stated, the sheet isn't contradicted, and each figure's value
+  is within the bounds that are returned under its name.
+- A contradicted sheet has at least one contradiction. The figures and relations that each one names
+  are on the sheet, and no values fit them all.
+- A sheet is called consistent only if the values that come with it fit all that you stated. That's
+  checked on every call, by a check that's proved.
 - A check always ends.
 
+**Panics**
+- No call on a `Sheet` panics, and nor does reading or printing a verdict, a problem, an `Interval`
+  or a `Fraction` (proved.stet), with these exceptions:
+  - `big`'s greatest common divisor isn't proved to divide its numbers. That's checked each time that
+    a fraction is reduced, and would panic if it were false.
+  - The stack or the memory could run out. A long sum and `big`'s arithmetic recurse, by halves.
+    `Limits.digits` is what stops a text such as `1e999999999` from filling the memory.
+  - `Fraction.new` requires a positive denominator, and `Limits` can't be built with a negative
+    field or with 0 rounds.
+
 ## What's only tested
-- Reading a figure's text and finding its step, including trailing zeros and significant digits.
-- Turning names into the positions that the proofs speak of and back, recording the limits and
-  relations that you state, and printing.
-- That errors are found. Where relations don't overlap, and with the exceptions above, a sheet is
-  decided, its bounds are as narrow as they can be, and a contradiction names no needless relation
-  (unless `effort` runs out).
-- That a check doesn't panic, and is fast.
+- Reading a number that has commas, an exponent, spaces, a `+` or `−`, or no digit before its point,
+  and refusing text that isn't a number.
+- That errors are found and bounds are narrowed. The proofs would allow a check that always said
+  "undecided", with no bounds on anything. Where relations don't overlap, and with the exceptions
+  above, a sheet is decided, its bounds are as narrow as they can be, and a contradiction names no
+  needless relation (unless `effort` runs out). Where they do, the bounds are as narrow as any one
+  relation makes them, even if the sheet is undecided.
+- Which `Problem` a call fails with, what's printed, and the order of a verdict's figures.
+- That fractions are in lowest terms, so that `==` compares their values.
+- That a check keeps to its `Limits`, and is fast (test/large.stet).
+
+tests/generated.tests builds sheets from known true values, with every rule and kind of precision,
+limits of either sign, and both the default `Limits` and tight ones.
