@@ -249,10 +249,29 @@ test "a figure can appear twice in a relation, and a sum can have no parts" {
   expect sheet.shown_bounds("nothing") == "0"
 }
 
-test "a relation that names a figure twice overlaps itself, and its error isn't passed" {
+test "a total that's listed among its own parts leaves nothing for the others" {
   var sheet = Sheet.new()
   sheet.blank("x")
   sheet.figure("one", "1", :exact)
   sheet.sum("x", ["x", "one"])
-  expect sheet.check() is :undecided(_)
+  expect sheet.check() is :contradicted(_)
+}
+
+test "a blank that's counted twice is half of the total" {
+  var sheet = Sheet.new()
+  sheet.blank("one way")
+  sheet.figure("return", "7", :half_up)
+  sheet.sum("return", ["one way", "one way"])
+  expect sheet.shown_bounds("one way") == "[3.25, 3.75)"
+  expect sheet.check() is :consistent(_, _)
+}
+
+test "a total is 100% of itself, even if it's blank" {
+  var sheet = Sheet.new()
+  for name in ["total", "share"] { sheet.blank(name) }
+  sheet.percent("share", "total", "total")
+  expect sheet.shown_bounds("share") == "100"
+  sheet.figure("misprinted", "50%", :half_up)
+  sheet.percent("misprinted", "total", "total")
+  expect sheet.check() is :contradicted(_)
 }
