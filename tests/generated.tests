@@ -101,7 +101,8 @@ fn Report.add_fresh(edit self, edit rng: Rng) -> Text {
   @add(over(eighths, 8), edit rng)
 }
 
-// Each relation uses one earlier figure. Unless they may overlap, its others are new.
+// Each relation uses one earlier figure. Unless they may overlap, its others are new. It may name
+// any of them more than once.
 fn honest_report(seed: u64, may_overlap: Bool, is_positive: Bool) -> Report {
   var rng = random.new(seed), report = Report { is_positive }
   _ = report.add_fresh(edit rng)
@@ -109,8 +110,15 @@ fn honest_report(seed: u64, may_overlap: Bool, is_positive: Bool) -> Report {
     earlier = report.cells.size
     var used: List<Text> = ["{rng.below(earlier)}"]
     for _ in 0..=rng.below(3) {
-      is_reused = may_overlap and rng.below(3) > 0
-      used.push(if is_reused { "{rng.below(earlier)}" } else { report.add_fresh(edit rng) })
+      name = if rng.below(6) == 0 {
+        used[rng.below(used.size)]
+      } else if may_overlap and rng.below(3) > 0 {
+        "{rng.below(earlier)}"
+      } else {
+        report.add_fresh(edit rng)
+      }
+
+      used.push(name)
     }
 
     rng.shuffle(edit used)
@@ -123,7 +131,13 @@ fn honest_report(seed: u64, may_overlap: Bool, is_positive: Bool) -> Report {
     } else {
       minus = used.split_off(if is_positive { used.size } else { rng.below(used.size + 1) })
       total = report.add(difference(used, minus, name => report.truth(name)), edit rng)
-      report.relations.push(:sum(total, used, minus))
+      if rng.below(6) == 0 {
+        // This says the same, with one figure on both sides.
+        both = (used + minus + [total])[rng.below(used.size + minus.size + 1)]
+        report.relations.push(:sum(both, used + [both], minus + [total]))
+      } else {
+        report.relations.push(:sum(total, used, minus))
+      }
     }
   }
 
