@@ -60,8 +60,8 @@ isn't positive.
 - **`:consistent(bounds, values)`**: they could all be honest, and `values` shows how.
 - **`:undecided(bounds)`**: neither was shown. **This isn't a pass.** It can happen when relations
   overlap, which means that they form a loop through figures that aren't exact, as a table's rows
-  and columns do, or that one of them names such a figure twice. Otherwise it takes a ratio whose
-  whole could have either sign, or reaching the limit on digits.
+  and columns do, or that a ratio's quotient is also its part or its whole. Otherwise it takes a
+  ratio whose whole could have either sign, or reaching the limit on digits.
 
 `bounds` has an `Interval` for every figure, blank or not. Its `low` and `high` each have an exact
 `value` and `is_included`, or are none if it's unbounded. It also has `has(value)`, and

@@ -50,8 +50,7 @@ fn is_zero_sum(terms: [Term], example: [Fraction]) -> Bool {
   for at, term in terms {
     invariant same(total.value(), sum.subtotal(terms, at, values_of(example)))
 
-    value = example[term.figure]
-    total = total.add(if term.is_negated { value.neg() } else { value })
+    total = total.add(example[term.figure].mul(Fraction.of(term.count)))
   }
 
   total.sign() == 0
@@ -137,7 +136,7 @@ fn settle_sum(terms: [Term], total: Fraction, edit ranges: Ranges) -> Bool {
 
   exact_total = Interval.point(total)
   if terms.size <= 1 {
-    return ranges.tighten(terms[0].figure, terms[0].signed(exact_total))
+    return ranges.tighten(terms[0].figure, terms[0].range_of_figure(exact_total))
   }
 
   (left, right) = (terms[..terms.size / 2], terms[terms.size / 2..])
@@ -149,7 +148,7 @@ fn settle_sum(terms: [Term], total: Fraction, edit ranges: Ranges) -> Bool {
 fn range_of_sum(terms: [Term], ranges: Ranges) -> Interval {
   var total = Interval.point(Fraction.of(0))
   for term in terms {
-    total = total.add(term.signed(ranges.of(term.figure))).shortened(ranges.max_digits)
+    total = total.add(term.range(ranges.of(term.figure))).shortened(ranges.max_digits)
   }
 
   total

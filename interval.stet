@@ -3,7 +3,7 @@
 // Each operation claims that it loses no value. That's why honest figures are never rejected.
 
 import ./fraction { Fraction }
-import ./number { Number, less, negative_of, plus }
+import ./number { Number, less, negative_of, plus, times }
 
 pub data End { value: Fraction, is_included: Bool }
 
@@ -173,6 +173,38 @@ internal fn Interval.sub(self, other: Interval) -> Interval {
   }
 
   @add(other.neg())
+}
+
+// Returns each value times a positive factor.
+internal fn Interval.scaled(self, factor: Fraction) -> Interval {
+  require factor.sign() > 0
+  claim every x: Number { result.holds(times(x, factor.value())) == @holds(x) }
+
+  Interval { low: multiplied(@low, factor), high: multiplied(@high, factor) }
+}
+
+fn multiplied(end: End?, factor: Fraction) -> End? {
+  proved require factor.value().top > 0
+  claim every x: Number {
+    is_above(times(x, factor.value()), result) == is_above(x, end)
+  } by {
+    if end is some(known) {
+      number.multiplying_keeps_order(x, known.value.value(), factor.value())
+      number.multiplying_keeps_order(known.value.value(), x, factor.value())
+    }
+  }
+
+  claim every x: Number {
+    is_below(times(x, factor.value()), result) == is_below(x, end)
+  } by {
+    if end is some(known) {
+      number.multiplying_keeps_order(x, known.value.value(), factor.value())
+      number.multiplying_keeps_order(known.value.value(), x, factor.value())
+    }
+  }
+
+  known = try end
+  End { value: known.value.mul(factor), is_included: known.is_included }
 }
 
 // Moves the ends outward to so many decimal places, which makes a bound such as 100/3 easier to

@@ -86,10 +86,19 @@ pub proof fn sums_keep_order(a: Number, b: Number, x: Number, y: Number) {
   adding_keeps_order(b, y, x)
 }
 
-proof fn multiplying_keeps_order(a: Number, b: Number, c: Number) {
+pub proof fn multiplying_keeps_order(a: Number, b: Number, c: Number) {
   require c.top > 0
   claim less(times(a, c), times(b, c)) == less(a, b)
   claim less(times(c, a), times(c, b)) == less(a, b)
+}
+
+pub proof fn addition_swaps(a: Number, b: Number, c: Number) {
+  claim plus(plus(a, b), c) == plus(plus(a, c), b)
+  claim plus(plus(a, b), c) == plus(a, plus(b, c))
+}
+
+pub proof fn multiples_add(x: Number, a: Int, b: Int) {
+  claim same(times(x, whole(a + b)), plus(times(x, whole(a)), times(x, whole(b))))
 }
 
 // Either part of a sum is the sum without the other.

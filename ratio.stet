@@ -40,6 +40,13 @@ spec fn covers(sides: Sides?, x: Triple) -> Bool { sides is some(found) and foun
 pub fn Ratio.narrow(self, edit ranges: Ranges) -> Bool {
   claim every values: Values {
     if (old ranges).allows(values) and @holds(values) { result and ranges.allows(values) }
+  } by {
+    share_of_itself(@triple(values), @per)
+  }
+
+  // The rest takes the three to be independent, so it wouldn't see that a total is 100% of itself.
+  if @part == @whole and not ranges.tighten(@quotient, Interval.point(Fraction.of(@per))) {
+    return false
   }
 
   sides = narrowed(@sides(ranges), @per) else return false
@@ -190,6 +197,10 @@ spec fn Triple.negate_quotient(self) -> Triple {
 proof fn negation_keeps_ratio(x: Triple, per: Int) {
   claim x.negate_whole().is_ratio(per) == x.is_ratio(per)
   claim x.negate_quotient().is_ratio(per) == x.is_ratio(per)
+}
+
+proof fn share_of_itself(x: Triple, per: Int) {
+  claim if x.is_ratio(per) and x.part == x.whole { same(x.quotient, number.whole(per)) }
 }
 
 proof fn sign_of_part(x: Triple, per: Int) {

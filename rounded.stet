@@ -178,16 +178,18 @@ pub fn Sheet.sum(edit self, total: Str, parts: [Text], minus: [Text] = []) fails
   claim succeeds == ([total] + parts + minus).all(name => @has_figure(name))
   claim if succeeds { @adds_relation(old self, :sum(total, parts, minus)) }
 
-  var terms: List<Term> = [Term { figure: @position(total), is_negated: true }]
-  for name in parts {
-    terms.push(Term { figure: @position(name), is_negated: false })
+  var terms: List<Term> = [Term { figure: @position(total), count: -1 }]
+  for name in parts { terms.push(Term { figure: @position(name), count: 1 }) }
+
+  for name in minus { terms.push(Term { figure: @position(name), count: -1 }) }
+
+  prove are_terms_of(terms, total, parts, minus, @labels)
+  equation = Equation.sum(sum.collected(terms))
+  prove translates(equation, :sum(total, parts, minus), @labels) by {
+    terms_translate(terms, total, parts, minus, @labels)
   }
 
-  for name in minus {
-    terms.push(Term { figure: @position(name), is_negated: true })
-  }
-
-  @network.add_equation(:sum(terms))
+  @network.add_equation(equation)
   @relations.push(:sum(total, parts, minus))
 }
 

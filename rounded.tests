@@ -275,3 +275,11 @@ test "a total is 100% of itself, even if it's blank" {
   sheet.percent("misprinted", "total", "total")
   expect sheet.check() is :contradicted(_)
 }
+
+test "a ratio whose quotient is also its whole overlaps itself, and its error isn't passed" {
+  var sheet = Sheet.new()
+  sheet.blank("side")
+  sheet.figure("area", "-9", :half_up)
+  sheet.ratio("side", "area", "side", per: 1)
+  expect sheet.check() is :undecided(_)
+}

@@ -1,11 +1,13 @@
-// Narrows figures through a sum. A total counts as a negated term, so the terms add up to 0.
+// Narrows figures through a sum. A total counts as a negative term, so the terms add up to 0.
 
+import big { Integer }
 import ./fraction { Fraction }
 import ./interval { Interval }
-import ./number { Number, Values, negative_of, plus, same, whole }
+import ./number { Number, Values, negative_of, plus, same, times, whole }
 import ./ranges { Ranges }
 
-pub data Term { figure: Size, is_negated: Bool }
+// A figure, added `count` times.
+pub data Term { figure: Size, count: Int }
 
 pub spec fn adds_up(terms: [Term], values: Values) -> Bool {
   same(subtotal(terms, terms.size, values), whole(0))
@@ -17,22 +19,88 @@ pub spec fn subtotal(terms: [Term], count: Int, values: Values) -> Number {
   plus(subtotal(terms, count - 1, values), terms[count - 1].value(values))
 }
 
-pub spec fn Term.value(self, values: Values) -> Number {
-  if @is_negated { negative_of(values.at(@figure)) } else { values.at(@figure) }
-}
+pub spec fn Term.value(self, values: Values) -> Number { times(values.at(@figure), whole(@count)) }
 
-// Turns the range of a term's figure into the term's own, or back.
-pub fn Term.signed(self, range: Interval) -> Interval {
-  claim every values: Values {
-    result.holds(@value(values)) == range.holds(values.at(@figure))
+// Returns the same sum with one term for each figure. Narrowing takes the terms to be independent,
+// so it would learn nothing from x = x + 1.
+pub fn collected(terms: [Term]) -> List<Term> {
+  proved require every term in terms { -1 <= term.count <= 1 }
+  claim result.is_empty() == terms.is_empty()
+  claim every found in result {
+    any term in terms { term.figure == found.figure }
   }
 
-  claim every values: Values {
-    result.holds(values.at(@figure)) == range.holds(@value(values))
+  claim every values: Values { adds_up(result, values) == adds_up(terms, values) }
+
+  var found = List<Term>(), places = Map<Size, Size>()
+  for at, term in terms {
+    invariant every figure, place in places { place < found.size and found[place].figure == figure }
+    invariant every kept in found { -at <= kept.count <= at }
+    invariant every values: Values {
+      same(subtotal(found, found.size, values), subtotal(terms, at, values))
+    }
+
+    spec before = found
+    if places.get(term.figure) is some(place) {
+      found[place].count += term.count
+      prove every values: Values {
+        same(
+          subtotal(found, found.size, values),
+          plus(subtotal(before, before.size, values), term.value(values)),
+        )
+      } by {
+        merging_adds_term(before, found, place, term, found.size, values)
+      }
+    } else {
+      places[term.figure] = found.size
+      found.push(term)
+      prove every values: Values {
+        subtotal(found, found.size, values)
+          == plus(subtotal(before, before.size, values), term.value(values))
+      } by {
+        same_start(before, found, before.size, values)
+      }
+    }
   }
 
-  if @is_negated { range.neg() } else { range }
+  found
 }
+
+// Returns the term's range, given its figure's.
+pub fn Term.range(self, of_figure: Interval) -> Interval {
+  claim every values: Values {
+    if of_figure.holds(values.at(@figure)) { result.holds(@value(values)) }
+  }
+
+  match @count {
+    0 => Interval.point(Fraction.of(0))
+    1 => of_figure
+    -1 => of_figure.neg()
+    else => @signed(of_figure).scaled(@size())
+  }
+}
+
+// Returns the range of the term's figure, given the term's own.
+pub fn Term.range_of_figure(self, of_term: Interval) -> Interval {
+  claim every values: Values {
+    if of_term.holds(@value(values)) { result.holds(values.at(@figure)) }
+  } by {
+    if @count != 0 { division_undoes_count(values.at(@figure), @count) }
+  }
+
+  match @count {
+    0 => Interval {}
+    1 => of_term
+    -1 => of_term.neg()
+    else => @signed(of_term).scaled(@size().inverse())
+  }
+}
+
+fn Term.signed(self, range: Interval) -> Interval {
+  if @count < 0 { range.neg() } else { range }
+}
+
+fn Term.size(self) -> Fraction { Fraction.of_integer(Integer.from_int(@count).abs()) }
 
 // Narrows each term to what the others leave for it. Returns false if they can't add up.
 pub fn narrow(terms: [Term], edit ranges: Ranges) -> Bool {
@@ -51,8 +119,9 @@ pub fn narrow(terms: [Term], edit ranges: Ranges) -> Bool {
       }
     }
 
-    if not ranges.tighten(term.figure, term.signed(needed.sub(before[at]))) { return false }
-    needed = needed.sub(term.signed(ranges.of(term.figure))).shortened(ranges.max_digits)
+    room = needed.sub(before[at])
+    if not ranges.tighten(term.figure, term.range_of_figure(room)) { return false }
+    needed = needed.sub(term.range(ranges.of(term.figure))).shortened(ranges.max_digits)
   }
 
   true
@@ -74,8 +143,58 @@ fn subtotals(terms: [Term], ranges: Ranges) -> List<Interval> {
     }
 
     found.push(so_far)
-    so_far = so_far.add(term.signed(ranges.of(term.figure))).shortened(ranges.max_digits)
+    so_far = so_far.add(term.range(ranges.of(term.figure))).shortened(ranges.max_digits)
   }
 
   found
+}
+
+proof fn same_start(a: [Term], b: [Term], count: Int, values: Values) {
+  require 0 <= count <= min(a.size, b.size), every at in 0..count { a[at] == b[at] }
+  decreases count
+  claim subtotal(a, count, values) == subtotal(b, count, values)
+
+  if count > 0 { same_start(a, b, count - 1, values) }
+}
+
+// Adding a term's count to that of the same figure, at `place`, adds the term to the sum.
+proof fn merging_adds_term(
+  before: [Term],
+  after: [Term],
+  place: Int,
+  term: Term,
+  count: Int,
+  values: Values,
+) {
+  require 0 <= place < count <= before.size, after.size == before.size
+  require before[place].figure == term.figure, after[place].figure == term.figure
+  require after[place].count == before[place].count + term.count
+  require every at, other in before { at == place or after[at] == other }
+  decreases count
+  claim same(
+    subtotal(after, count, values),
+    plus(subtotal(before, count, values), term.value(values)),
+  )
+
+  if count - 1 == place {
+    same_start(before, after, place, values)
+    number.multiples_add(values.at(term.figure), before[place].count, term.count)
+  } else {
+    merging_adds_term(before, after, place, term, count - 1, values)
+  }
+
+  number.addition_swaps(
+    subtotal(before, count - 1, values),
+    before[count - 1].value(values),
+    term.value(values),
+  )
+}
+
+proof fn division_undoes_count(x: Number, count: Int) {
+  spec product = times(x, whole(count))
+  spec signed = if count < 0 { negative_of(product) } else { product }
+
+  require count != 0
+
+  claim same(times(signed, number.inverse_of(whole(count.abs()))), x)
 }

@@ -2,7 +2,7 @@ import ./helpers { SmallInterval, printed, ranges_of }
 
 // The last of the figures is the total of the others.
 fn total_of(count: Size) -> List<Term> {
-  List.filled_by(count, figure => Term { figure, is_negated: figure == count - 1 })
+  List.filled_by(count, figure => Term { figure, count: if figure == count - 1 { -1 } else { 1 } })
 }
 
 fn narrowed(figures: [Str]) -> Text {

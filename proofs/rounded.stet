@@ -2,16 +2,12 @@
 
 part of rounded
 
-// Whether the equation is the relation, with a position in place of each name.
+// Whether the equation says of positions what the relation does of names.
 spec fn translates(equation: Equation, relation: Relation, labels: [Label]) -> Bool {
-  match relation {
-    :sum(total, parts, minus) =>
-      equation is :sum(terms) and are_terms_of(terms, total, parts, minus, labels)
-    :ratio(quotient, part, whole, per) => equation is :ratio(ratio)
-      and is_named(ratio.quotient, quotient, labels)
-      and is_named(ratio.part, part, labels)
-      and is_named(ratio.whole, whole, labels)
-      and ratio.per == per
+  every truth: Truth {
+    every values: Values {
+      if agree(truth, values, labels) { equation.holds(values) == relation.holds(truth) }
+    }
   }
 }
 
@@ -29,7 +25,7 @@ spec fn are_terms_of(
 }
 
 spec fn is_term(term: Term, name: Text, is_negated: Bool, labels: [Label]) -> Bool {
-  is_named(term.figure, name, labels) and term.is_negated == is_negated
+  is_named(term.figure, name, labels) and term.count == if is_negated { -1 } else { 1 }
 }
 
 spec fn is_named(figure: Size, name: Text, labels: [Label]) -> Bool {
@@ -68,7 +64,7 @@ proof fn run_adds_total(
 ) {
   require 0 <= start, start + names.size <= terms.size
   require every at, name in names {
-    terms[start + at].is_negated == is_negated
+    terms[start + at].count == (if is_negated { -1 } else { 1 })
       and values.at(terms[start + at].figure) == truth.of(name)
   }
 
@@ -87,26 +83,45 @@ proof fn run_adds_total(
   }
 }
 
-proof fn translation_keeps_meaning(
-  equation: Equation,
-  relation: Relation,
+proof fn terms_keep_meaning(
+  terms: [Term],
+  total: Text,
+  parts: [Text],
+  minus: [Text],
   labels: [Label],
   truth: Truth,
   values: Values,
 ) {
-  require translates(equation, relation, labels), agree(truth, values, labels)
-  claim equation.holds(values) == relation.holds(truth)
+  require are_terms_of(terms, total, parts, minus, labels), agree(truth, values, labels)
+  claim sum.adds_up(terms, values) == Relation.sum(total, parts, minus).holds(truth)
 
-  if relation is :sum(total, parts, minus) and equation is :sum(terms) {
-    run_adds_total(terms, 1, parts, false, truth, values)
-    run_adds_total(terms, 1 + parts.size, minus, true, truth, values)
-    addition_regroups(
-      negative_of(truth.of(total)),
-      truth.total(parts),
-      negative_of(truth.total(minus)),
-    )
-    prove subtotal(terms, 1, values) == negative_of(truth.of(total))
-    total_cancels(truth.of(total), plus(truth.total(parts), negative_of(truth.total(minus))))
+  run_adds_total(terms, 1, parts, false, truth, values)
+  run_adds_total(terms, 1 + parts.size, minus, true, truth, values)
+  addition_regroups(
+    negative_of(truth.of(total)),
+    truth.total(parts),
+    negative_of(truth.total(minus)),
+  )
+  prove subtotal(terms, 1, values) == negative_of(truth.of(total))
+  total_cancels(truth.of(total), plus(truth.total(parts), negative_of(truth.total(minus))))
+}
+
+proof fn terms_translate(
+  terms: [Term],
+  total: Text,
+  parts: [Text],
+  minus: [Text],
+  labels: [Label],
+) {
+  require are_terms_of(terms, total, parts, minus, labels)
+  claim every truth: Truth {
+    every values: Values {
+      if agree(truth, values, labels) {
+        sum.adds_up(terms, values) == Relation.sum(total, parts, minus).holds(truth)
+      }
+    }
+  } by {
+    terms_keep_meaning(terms, total, parts, minus, labels, truth, values)
   }
 }
 
@@ -114,8 +129,6 @@ proof fn network_says_the_same(sheet: Sheet, truth: Truth, values: Values) {
   require agree(truth, values, sheet.labels)
   claim every at, relation in sheet.relations {
     sheet.network.equations[at].holds(values) == relation.holds(truth)
-  } by {
-    translation_keeps_meaning(sheet.network.equations[at], relation, sheet.labels, truth, values)
   }
 
   claim sheet.network.is_solved_by(values) == sheet.allows(truth)
