@@ -283,3 +283,28 @@ test "a ratio whose quotient is also its whole overlaps itself, and its error is
   sheet.ratio("side", "area", "side", per: 1)
   expect sheet.check() is :undecided(_)
 }
+
+test "a long running balance is decided, even if it needs every payment to be near an end" {
+  var sheet = Sheet.new()
+  sheet.figure("balance 0", "0", :exact)
+  for at in 0..1000 {
+    sheet.figure("payment {at}", "10", :down)
+    next = "balance {at + 1}"
+    if at < 999 { sheet.blank(next) } else { sheet.figure(next, "10,000", :down) }
+    sheet.sum(next, ["balance {at}", "payment {at}"])
+  }
+
+  expect sheet.check() is :consistent(_, _)
+}
+
+test "a value that's deflated again and again is decided" {
+  var sheet = Sheet.new()
+  sheet.figure("value 0", "1000.0", :half_up)
+  for at in 0..100 {
+    sheet.figure("prices {at}", "102.3", :half_up)
+    sheet.blank("value {at + 1}")
+    sheet.percent("value {at + 1}", "value {at}", "prices {at}")
+  }
+
+  expect sheet.check() is :consistent(_, _)
+}
