@@ -360,3 +360,62 @@ test "overlapping relations give bounds as narrow as any one of them does" (
     }
   }
 }
+
+// How a level of a chain comes from the one before, and the printed figure that links them.
+type Link = added | subtracted | multiplied | divided | divided_into
+
+// The levels' differences and quotients all have three places, so a rule such as `:down` leaves
+// every link right at the end of its range.
+const levels: List<Int> = [1, 2, 4, 5, 8, 10, 20, 25]
+
+fn Report.add_level(edit self, is_printed: Bool, rule: Rule, edit rng: Rng) -> Text {
+  truth = Fraction.of(levels[rng.below(levels.size)])
+  @cells.push(Cell {
+    truth,
+    rule,
+    grain: :places(3),
+    printed: if is_printed { truth } else { none },
+  })
+
+  "{@cells.size - 1}"
+}
+
+fn Report.link(edit self, from: Text, to: Text, link: Link, rule: Rule) {
+  (name, before, after) = ("{@cells.size}", @truth(from), @truth(to))
+  (truth, relation): (Fraction, Relation) = match link {
+    :added => (after.add(before.neg()), :sum(to, [from, name], []))
+    :subtracted => (before.add(after.neg()), :sum(to, [from], [name]))
+    :multiplied => (divide(after, before), :ratio(name, to, from, 1))
+    :divided => (divide(before, after), :ratio(to, from, name, 1))
+    :divided_into => (before.mul(after), :ratio(to, name, from, 1))
+  }
+
+  @cells.push(Cell { truth, rule, grain: :places(3), printed: truth })
+  @relations.push(relation)
+}
+
+// The links are all of one kind, unless `only` is none. The levels between the ends are blank.
+fn honest_chain(seed: u64, length: Size, only: Link?, rule: Rule, has_branches: Bool) -> Report {
+  var rng = random.new(seed), report = Report { is_positive: false }
+  var names: List<Text> = [report.add_level(true, rule, edit rng)]
+  for at in 1..=length {
+    from = names[if has_branches and rng.below(20) == 0 { rng.below(at) } else { at - 1 }]
+    names.push(report.add_level(at == length, rule, edit rng))
+    report.link(from, names[at], only else Link.all[rng.below(Link.all.size)], rule)
+  }
+
+  for name in names { report.cells[position(name)].at_least = over(1, 2) }
+  if rng.below(2) == 0 { rng.shuffle(edit report.relations) }
+  report
+}
+
+test "however long a chain is, short figures don't take it to the limit on digits" (
+  seed: u64,
+  only: Link?,
+  rule: Rule,
+  has_branches: Bool,
+) {
+  report = honest_chain(seed, 150, only, rule, has_branches)
+  verdict = report.sheet(Limits { digits: 40, rounds: 1, effort: 0 }).check()
+  expect verdict is :consistent(_, values) and report.follows_from(values)
+}
