@@ -71,7 +71,8 @@ be. `verdict.bounds(name)` looks one up, and a verdict prints as a short report.
 `Sheet.new(Limits { digits: 200, rounds: 20, effort: 10 })` shows the default limits on work: the
 digits in a number, the rounds of narrowing, and the effort spent on trimming a contradiction or on
 searching for values. That's enough to search a two-way table of about 7 by 7, and a larger honest
-one is usually undecided. A sheet of 10,000 rows takes a second or two.
+one is usually undecided. A sheet of 10,000 relations takes a second or two, though one chain of
+that many ratios can take ten times as long.
 
 ## What's proved
 These hold for any sheet and any `Limits`, where true values are fractions of any size. They're

@@ -4,7 +4,7 @@
 import big { Integer }
 import ./fraction { Fraction }
 import ./interval { Interval }
-import ./network { Excerpt, Limits, Network }
+import ./network { Equation, Excerpt, Limits, Network, are_below }
 import ./number { Values, same }
 import ./positive
 import ./ranges { Ranges }
@@ -73,6 +73,11 @@ pub fn settle(network: Network, group: Excerpt, narrowed: Ranges, limits: Limits
   var ranges = copy narrowed
   if settle_by_equation(network, group, edit ranges) { return ranges }
   ranges = narrowed
+  if settle_in_halves(network, group.equations, group.equations.size, limits, edit ranges) {
+    return ranges
+  }
+
+  ranges = narrowed
   if settle_by_figure(network, group, limits, edit ranges) { ranges } else { none }
 }
 
@@ -98,7 +103,7 @@ fn settle_by_figure(network: Network, group: Excerpt, limits: Limits, edit range
   }
 
   for figure in group.figures.sorted_by(figure => -(mentions.get(figure) else 0)) {
-    if ranges.of(figure).only_value() is not none { continue }
+    if ranges.is_settled(figure) { continue }
     if not choose(figure, edit ranges) { return false }
     if not network.narrow_further(group.equations, limits, edit ranges) { return false }
   }
@@ -106,26 +111,94 @@ fn settle_by_figure(network: Network, group: Excerpt, limits: Limits, edit range
   true
 }
 
-fn choose(figure: Size, edit ranges: Ranges) -> Bool {
-  value = pick(ranges.of(figure)) else return false
-  ranges.tighten(figure, Interval.point(value))
+// Returns false if there's no value to choose, or it has too many digits to be kept exactly.
+fn choose(figure: Size, edit ranges: Ranges, within: Interval = Interval {}) -> Bool {
+  value = pick(ranges.of(figure).meet(within)) else return false
+  ranges.tighten(figure, Interval.point(value)) and ranges.is_settled(figure)
 }
 
-// This is enough if the equations don't overlap. Each then shares just one figure with those before
-// it, and narrowing has left that figure only values that the rest can follow.
+// If the equations don't overlap, each shares just one figure with those before it, and narrowing
+// has left that figure only values that the rest can follow. So this can then only run out of
+// digits, as it may on a long chain, where each choice can be longer than the one before.
 fn settle_by_equation(network: Network, group: Excerpt, edit ranges: Ranges) -> Bool {
   proved require network.has(group)
 
   for at in group.equations {
-    is_settled = match network.equations[at] {
-      :sum(terms) => settle_sum(terms, Fraction.of(0), edit ranges)
-      :ratio(ratio) => settle_ratio(ratio, edit ranges)
-    }
+    if not settle_equation(network.equations[at], edit ranges) { return false }
+  }
 
+  true
+}
+
+// Settles the equation in the middle of each group, and then the groups that are left around it.
+// That takes more narrowing, but few choices depend on each other, so they stay short. It gives up
+// on a group of more than `max_size` equations, which only overlap can leave.
+fn settle_in_halves(
+  network: Network,
+  chosen: [Size],
+  max_size: Size,
+  limits: Limits,
+  edit ranges: Ranges,
+) -> Bool {
+  proved require are_below(chosen, network.equations.size)
+  decreases max_size
+
+  for group in network.groups(chosen, ranges) {
+    equations = group.equations
+    if equations.size > max_size { return false }
+    middle = find_middle(network, equations, ranges)
+    others = equations[..middle] + equations[middle + 1..]
+    is_settled = network.narrow_further(equations, limits, edit ranges)
+      and settle_equation(network.equations[equations[middle]], edit ranges)
+      and settle_in_halves(network, others, equations.size / 2, limits, edit ranges)
     if not is_settled { return false }
   }
 
   true
+}
+
+// Returns where in a group to find an equation that has at most half of the group on any side of
+// it.
+fn find_middle(network: Network, group: [Size], ranges: Ranges) -> Size {
+  proved require are_below(group, network.equations.size) and not group.is_empty()
+  claim result < group.size
+
+  // An equation hangs from the first one that it shares an unsettled figure with.
+  var first_users = Map<Size, Size>(), parents = List<Size>()
+  for place, at in group {
+    invariant every _, user in first_users { user < place }
+    invariant parents.size == place and every parent in parents { parent < group.size }
+
+    var parent = place
+    for figure in network.equations[at].figures() {
+      invariant every _, user in first_users { user <= place }
+
+      if ranges.is_settled(figure) { continue }
+      parent = min(parent, first_users.get_or_insert(figure, place))
+    }
+
+    parents.push(parent)
+  }
+
+  var sizes = List.filled(group.size, 1)
+  for place in reverse 1..group.size {
+    invariant every size in sizes { 0 <= size <= max(1, group.size / 2) }
+
+    parent = parents[place]
+    sizes[parent] += sizes[place]
+    if sizes[parent] > group.size / 2 { return parent }
+  }
+
+  0
+}
+
+fn settle_equation(equation: Equation, edit ranges: Ranges) -> Bool {
+  proved require if equation is :sum(terms) { terms.size > 0 }
+
+  match equation {
+    :sum(terms) => settle_sum(terms, Fraction.of(0), edit ranges)
+    :ratio(ratio) => settle_ratio(ratio, edit ranges)
+  }
 }
 
 // Shares the total between the two halves, and so on down. Choosing a term at a time could halve
@@ -136,7 +209,7 @@ fn settle_sum(terms: [Term], total: Fraction, edit ranges: Ranges) -> Bool {
 
   exact_total = Interval.point(total)
   if terms.size <= 1 {
-    return ranges.tighten(terms[0].figure, terms[0].range_of_figure(exact_total))
+    return choose(terms[0].figure, edit ranges, within: terms[0].range_of_figure(exact_total))
   }
 
   (left, right) = (terms[..terms.size / 2], terms[terms.size / 2..])
@@ -162,7 +235,8 @@ fn settle_ratio(ratio: Ratio, edit ranges: Ranges) -> Bool {
     if not ratio.narrow(edit ranges) or not choose(figure, edit ranges) { return false }
   }
 
-  true
+  // If the last value was too long, its range was widened, and the choice is only near it.
+  ratio.narrow(edit ranges)
 }
 
 // Returns a short decimal from around the middle of the range, or none if it's empty. It avoids 0

@@ -223,15 +223,17 @@ pub fn Network.budget(self, group: Excerpt, limits: Limits) -> i128 {
 pub fn Network.all_equations(self) -> List<Size> { List.filled_by(@equations.size, at => at) }
 
 // Splits the chosen equations into groups that can't affect each other. Each group is in
-// breadth-first order. An exact figure can't be narrowed, so it doesn't link its equations.
-pub fn Network.groups(self, chosen: [Size]) -> List<Excerpt> {
+// breadth-first order. An exact figure can't be narrowed, so it doesn't link its equations, and nor
+// does one that's settled in `known`.
+pub fn Network.groups(self, chosen: [Size], known: Ranges = Ranges.new(0)) -> List<Excerpt> {
   proved require are_below(chosen, @equations.size)
-  claim every group in result { @has(group) }
+  claim every group in result { @has(group) and not group.equations.is_empty() }
 
   var users = Map<Size, List<Size>>()
   for at in chosen {
     for figure in @equations[at].figures() {
-      if @stated[figure].only_value() is none { users.get_or_insert(figure, []).push(at) }
+      if @stated[figure].only_value() is not none or known.is_settled(figure) { continue }
+      users.get_or_insert(figure, []).push(at)
     }
   }
 

@@ -29,6 +29,9 @@ pub fn Ranges.of(self, figure: Size) -> Interval {
   @known.get(figure) else Interval {}
 }
 
+// Whether the figure has just one value left.
+pub fn Ranges.is_settled(self, figure: Size) -> Bool { @of(figure).only_value() is not none }
+
 // Records that a figure is within `bounds`. Returns false if that leaves it no value.
 pub fn Ranges.tighten(edit self, figure: Size, bounds: Interval) -> Bool {
   claim every values: Values {

@@ -47,6 +47,21 @@ fn running_balance(error: Int) -> Sheet {
   sheet
 }
 
+// The truncated payments add up exactly, which leaves almost no slack to share among them.
+fn tight_balance() -> Sheet {
+  var sheet = Sheet.new()
+  payments = amounts(size)
+  sheet.figure("balance 0", "0", :exact)
+  for at, amount in payments {
+    sheet.figure("{at}", "{amount}", :down)
+    next = "balance {at + 1}"
+    if at + 1 < size { sheet.blank(next) } else { sheet.figure(next, "{payments.sum()}", :down) }
+    sheet.sum(next, ["balance {at}", "{at}"])
+  }
+
+  sheet
+}
+
 // Only the first level is printed, so the bounds on the later ones are products of many rates.
 fn growth(steps: Size) -> Sheet {
   var sheet = Sheet.new()
@@ -116,6 +131,7 @@ fn main() {
   run("long sum, wrong", long_sum(600_000), verdict => blamed(verdict) == [1])
   run("running balance", running_balance(0), verdict => verdict is :consistent(_, _))
   run("running balance, wrong", running_balance(600_000), verdict => blamed(verdict) == [size])
+  run("tight balance", tight_balance(), verdict => verdict is :consistent(_, _))
   run("growth", growth(1000), verdict => verdict is :consistent(_, _))
   run("shares", shares(0), verdict => verdict is not :contradicted(_))
   run("shares, wrong", shares(5000), verdict => blamed(verdict) == [2])
