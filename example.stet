@@ -166,13 +166,8 @@ fn find_middle(network: Network, group: [Size], ranges: Ranges) -> Size {
   // An equation hangs from the first one that it shares an unsettled figure with.
   var first_users = Map<Size, Size>(), parents = List<Size>()
   for place, at in group {
-    invariant every _, user in first_users { user < place }
-    invariant parents.size == place and every parent in parents { parent < group.size }
-
     var parent = place
     for figure in network.equations[at].figures() {
-      invariant every _, user in first_users { user <= place }
-
       if ranges.is_settled(figure) { continue }
       parent = min(parent, first_users.get_or_insert(figure, place))
     }

@@ -196,11 +196,6 @@ fn multiplied(end: End?, factor: Fraction) -> End? {
 
   claim every x: Number {
     is_below(times(x, factor.value()), result) == is_below(x, end)
-  } by {
-    if end is some(known) {
-      number.multiplying_keeps_order(x, known.value.value(), factor.value())
-      number.multiplying_keeps_order(known.value.value(), x, factor.value())
-    }
   }
 
   known = try end

@@ -183,7 +183,6 @@ pub fn Sheet.sum(edit self, total: Str, parts: [Text], minus: [Text] = []) fails
 
   for name in minus { terms.push(Term { figure: @position(name), count: -1 }) }
 
-  prove are_terms_of(terms, total, parts, minus, @labels)
   equation = Equation.sum(sum.collected(terms))
   prove translates(equation, :sum(total, parts, minus), @labels) by {
     terms_translate(terms, total, parts, minus, @labels)

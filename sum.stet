@@ -57,8 +57,6 @@ pub fn collected(terms: [Term]) -> List<Term> {
       prove every values: Values {
         subtotal(found, found.size, values)
           == plus(subtotal(before, before.size, values), term.value(values))
-      } by {
-        same_start(before, found, before.size, values)
       }
     }
   }

@@ -78,6 +78,10 @@ proof fn run_adds_total(
   if names.last() is some(last) {
     others = names[..names.size - 1]
     run_adds_total(terms, start, others, is_negated, truth, values)
+
+    // A count of 1 or -1 gives the value or its negative. Without this the search is long.
+    prove terms[start + others.size].value(values)
+      == if is_negated { negative_of(truth.of(last)) } else { truth.of(last) }
     addition_regroups(before, truth.total(others), truth.of(last))
     addition_regroups(before, negative_of(truth.total(others)), negative_of(truth.of(last)))
   }
