@@ -7,6 +7,15 @@
   contradiction, so leave out the ratios of an empty row.
 - **Are counts whole numbers?** The spec speaks only of intervals, so a true value may be any
   fraction. "50% of exactly 3 people" is not rejected.
+- **Is narrowing enough where relations overlap?** The spec asks for no more, so we don't solve
+  equations together. Given only x + y and x - y, or a new value and its rate of change, the blanks
+  get no bounds. An honest two-way table of 8 by 8 is undecided at the default `effort`. Linear
+  programming would decide any sheet of sums, at more cost in code and time.
+- **Should we try each sign of a ratio's whole?** We don't, since the cases double with each ratio.
+  So a sheet with no overlap can be undecided if a whole is an unlimited blank or is printed as 0.
+  `limit(whole, at_least: "0")` avoids that.
+- **Should a contradicted sheet still bound the blanks that the error doesn't touch?** We give no
+  bounds at all, so that none is taken from a sheet that's known to be wrong.
 
 ## Rules that must always hold
 1. Figures that were honestly rounded from consistent values are never rejected.
@@ -30,4 +39,5 @@
   the relations aren't checked.
 - Each relation that's wrong by itself is a contradiction of its own. Each linked set of the others
   gives at most one more.
-- A contradicted sheet has no bounds, even for blanks that the error doesn't touch.
+- A figure that's named twice has one value. So x = x + 1 is a contradiction, which lists x, and a
+  total is exactly 100% of itself.

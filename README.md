@@ -61,7 +61,8 @@ isn't positive.
 - **`:undecided(bounds)`**: neither was shown. **This isn't a pass.** It can happen when relations
   overlap, which means that they form a loop through figures that aren't exact, as a table's rows
   and columns do, or that a ratio's quotient is also its part or its whole. Otherwise it takes a
-  ratio whose whole could have either sign, or reaching the limit on digits.
+  ratio whose whole could have either sign, or reaching the limit on digits, as the exact sum of 100
+  unrelated quotients does.
 
 `bounds` has an `Interval` for every figure, blank or not. Its `low` and `high` each have an exact
 `value` and `is_included`, or are none if it's unbounded. It also has `has(value)`, and
@@ -104,7 +105,7 @@ claimed on `Sheet`'s own methods, in words that meaning.stet defines, and they r
   or a `Fraction` (proved.stet), with these exceptions:
   - `big`'s greatest common divisor isn't proved to divide its numbers. That's checked each time that
     a fraction is reduced, and would panic if it were false.
-  - The stack or the memory could run out. A long sum and `big`'s arithmetic recurse, by halves.
+  - The stack or the memory could run out. The search for values and `big` recurse, by halves.
     `Limits.digits` is what stops a text such as `1e999999999` from filling the memory.
   - `Fraction.new` requires a positive denominator, and `Limits` can't be built with a negative
     field or with 0 rounds.
@@ -122,4 +123,5 @@ claimed on `Sheet`'s own methods, in words that meaning.stet defines, and they r
 - That a check keeps to its `Limits`, and is fast (test/large.stet).
 
 tests/generated.tests builds sheets from known true values, with every rule and kind of precision,
-limits of either sign, and both the default `Limits` and tight ones.
+limits of either sign, figures that a relation repeats, long chains, and both the default `Limits`
+and tight ones.

@@ -12,7 +12,7 @@ pub data Limits {
   // than about this many before or after the point is widened.
   digits: Size = 200,
   // Overlapping relations can narrow each other forever, so narrowing stops after this many rounds.
-  // One is enough for relations that don't overlap.
+  // One is enough for relations that don't overlap, unless a ratio's whole could have either sign.
   rounds: Rounds = 20,
   // Trimming a contradiction, or searching for values that fit overlapping relations, may take this
   // many times the work of narrowing those relations. A small set counts as having 1,000 figures.
