@@ -50,7 +50,7 @@ fn is_zero_sum(terms: [Term], example: [Fraction]) -> Bool {
   for at, term in terms {
     invariant same(total.value(), sum.subtotal(terms, at, values_of(example)))
 
-    total = total.add(example[term.figure].mul(Fraction.of(term.count)))
+    total = total.add(example[term.figure].mul(Fraction.of_integer(term.count)))
   }
 
   total.sign() == 0

@@ -74,8 +74,8 @@ pub fn ranges_of(intervals: [Interval]) -> Ranges {
 pub fn exactly(n: Int) -> Interval { Interval.point(Fraction.of(n)) }
 
 pub fn sum_of(total: Size, parts: [Size]) -> Equation {
-  terms = parts.map(figure => Term { figure, count: 1 })
-  :sum(terms + [Term { figure: total, count: -1 }])
+  terms = parts.map(figure => Term(figure, 1))
+  :sum(terms + [Term(total, -1)])
 }
 
 pub fn ratio_of(quotient: Size, part: Size, whole: Size, per: Int = 1) -> Equation {

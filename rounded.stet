@@ -178,10 +178,10 @@ pub fn Sheet.sum(edit self, total: Str, parts: [Text], minus: [Text] = []) fails
   claim succeeds == ([total] + parts + minus).all(name => @has_figure(name))
   claim if succeeds { @adds_relation(old self, :sum(total, parts, minus)) }
 
-  var terms: List<Term> = [Term { figure: @position(total), count: -1 }]
-  for name in parts { terms.push(Term { figure: @position(name), count: 1 }) }
+  var terms: List<Term> = [Term(@position(total), -1)]
+  for name in parts { terms.push(Term(@position(name), 1)) }
 
-  for name in minus { terms.push(Term { figure: @position(name), count: -1 }) }
+  for name in minus { terms.push(Term(@position(name), -1)) }
 
   equation = Equation.sum(sum.collected(terms))
   prove translates(equation, :sum(total, parts, minus), @labels) by {

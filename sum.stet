@@ -7,7 +7,13 @@ import ./number { Number, Values, negative_of, plus, same, times, whole }
 import ./ranges { Ranges }
 
 // A figure, added `count` times.
-pub data Term { figure: Size, count: Int }
+pub data Term { figure: Size, count: Integer }
+
+pub fn Term.new(figure: Size, count: Int) -> Term {
+  claim result.figure == figure and result.count.value() == count
+
+  Term { figure, count: Integer.from_int(count) }
+}
 
 pub spec fn adds_up(terms: [Term], values: Values) -> Bool {
   same(subtotal(terms, terms.size, values), whole(0))
@@ -19,12 +25,13 @@ pub spec fn subtotal(terms: [Term], count: Int, values: Values) -> Number {
   plus(subtotal(terms, count - 1, values), terms[count - 1].value(values))
 }
 
-pub spec fn Term.value(self, values: Values) -> Number { times(values.at(@figure), whole(@count)) }
+pub spec fn Term.value(self, values: Values) -> Number {
+  times(values.at(@figure), whole(@count.value()))
+}
 
 // Returns the same sum with one term for each figure. Narrowing takes the terms to be independent,
 // so it would learn nothing from x = x + 1.
 pub fn collected(terms: [Term]) -> List<Term> {
-  proved require every term in terms { -1 <= term.count <= 1 }
   claim result.is_empty() == terms.is_empty()
   claim every found in result {
     any term in terms { term.figure == found.figure }
@@ -35,14 +42,13 @@ pub fn collected(terms: [Term]) -> List<Term> {
   var found = List<Term>(), places = Map<Size, Size>()
   for at, term in terms {
     invariant every figure, place in places { place < found.size and found[place].figure == figure }
-    invariant every kept in found { -at <= kept.count <= at }
     invariant every values: Values {
       same(subtotal(found, found.size, values), subtotal(terms, at, values))
     }
 
     spec before = found
     if places.get(term.figure) is some(place) {
-      found[place].count += term.count
+      found[place].count = found[place].count.add(term.count)
       prove every values: Values {
         same(
           subtotal(found, found.size, values),
@@ -70,10 +76,10 @@ pub fn Term.range(self, of_figure: Interval) -> Interval {
     if of_figure.holds(values.at(@figure)) { result.holds(@value(values)) }
   }
 
-  match @count {
-    0 => Interval.point(Fraction.of(0))
-    1 => of_figure
-    -1 => of_figure.neg()
+  match @count.to_int() {
+    some(0) => Interval.point(Fraction.of(0))
+    some(1) => of_figure
+    some(-1) => of_figure.neg()
     else => @signed(of_figure).scaled(@size())
   }
 }
@@ -83,22 +89,22 @@ pub fn Term.range_of_figure(self, of_term: Interval) -> Interval {
   claim every values: Values {
     if of_term.holds(@value(values)) { result.holds(values.at(@figure)) }
   } by {
-    if @count != 0 { division_undoes_count(values.at(@figure), @count) }
+    if @count.value() != 0 { division_undoes_count(values.at(@figure), @count.value()) }
   }
 
-  match @count {
-    0 => Interval {}
-    1 => of_term
-    -1 => of_term.neg()
+  match @count.to_int() {
+    some(0) => Interval {}
+    some(1) => of_term
+    some(-1) => of_term.neg()
     else => @signed(of_term).scaled(@size().inverse())
   }
 }
 
 fn Term.signed(self, range: Interval) -> Interval {
-  if @count < 0 { range.neg() } else { range }
+  if @count.sign() < 0 { range.neg() } else { range }
 }
 
-fn Term.size(self) -> Fraction { Fraction.of_integer(Integer.from_int(@count).abs()) }
+fn Term.size(self) -> Fraction { Fraction.of_integer(@count.abs()) }
 
 // Narrows each term to what the others leave for it. Returns false if they can't add up.
 pub fn narrow(terms: [Term], edit ranges: Ranges) -> Bool {
@@ -166,7 +172,7 @@ proof fn merging_adds_term(
 ) {
   require 0 <= place < count <= before.size, after.size == before.size
   require before[place].figure == term.figure, after[place].figure == term.figure
-  require after[place].count == before[place].count + term.count
+  require after[place].count.value() == before[place].count.value() + term.count.value()
   require every at, other in before { at == place or after[at] == other }
   decreases count
   claim same(
@@ -176,7 +182,7 @@ proof fn merging_adds_term(
 
   if count - 1 == place {
     same_start(before, after, place, values)
-    number.multiples_add(values.at(term.figure), before[place].count, term.count)
+    number.multiples_add(values.at(term.figure), before[place].count.value(), term.count.value())
   } else {
     merging_adds_term(before, after, place, term, count - 1, values)
   }

@@ -2,7 +2,7 @@ import ./helpers { SmallInterval, printed, ranges_of }
 
 // The last of the figures is the total of the others.
 fn total_of(count: Size) -> List<Term> {
-  List.filled_by(count, figure => Term { figure, count: if figure == count - 1 { -1 } else { 1 } })
+  List.filled_by(count, figure => Term(figure, if figure == count - 1 { -1 } else { 1 }))
 }
 
 fn narrowed(figures: [Str]) -> Text {
@@ -31,4 +31,12 @@ test "each term is narrowed to just what the others leave" (
   expect ranges.of(0) == x.meet(total.sub(y))
   expect ranges.of(1) == y.meet(total.sub(x))
   expect ranges.of(2) == total.meet(x.add(y))
+}
+
+test "a count can be too large for an Int" {
+  many = Integer.from_int(10).pow(30)
+  terms = collected([Term { figure: 0, count: many }, Term(1, -1), Term { figure: 0, count: many }])
+  var ranges = ranges_of(printed(["3e-30", ""]))
+  expect narrow(terms, edit ranges)
+  expect "{ranges.of(1)}" == "[5, 7)"
 }

@@ -25,7 +25,7 @@ spec fn are_terms_of(
 }
 
 spec fn is_term(term: Term, name: Text, is_negated: Bool, labels: [Label]) -> Bool {
-  is_named(term.figure, name, labels) and term.count == if is_negated { -1 } else { 1 }
+  is_named(term.figure, name, labels) and term.count.value() == if is_negated { -1 } else { 1 }
 }
 
 spec fn is_named(figure: Size, name: Text, labels: [Label]) -> Bool {
@@ -64,7 +64,7 @@ proof fn run_adds_total(
 ) {
   require 0 <= start, start + names.size <= terms.size
   require every at, name in names {
-    terms[start + at].count == (if is_negated { -1 } else { 1 })
+    terms[start + at].count.value() == (if is_negated { -1 } else { 1 })
       and values.at(terms[start + at].figure) == truth.of(name)
   }
 
