@@ -101,6 +101,25 @@ pub proof fn multiples_add(x: Number, a: Int, b: Int) {
   claim same(times(x, whole(a + b)), plus(times(x, whole(a)), times(x, whole(b))))
 }
 
+// If `scaled` is `factor` times `total`, it stays so when each gets its own multiple of `x`.
+pub proof fn multiplication_distributes(
+  scaled: Number,
+  total: Number,
+  x: Number,
+  count: Int,
+  factor: Int,
+) {
+  claim if same(scaled, times(total, whole(factor))) {
+    same(
+      plus(scaled, times(x, whole(count * factor))),
+      times(plus(total, times(x, whole(count))), whole(factor)),
+    )
+  }
+
+  prove times(plus(total, times(x, whole(count))), whole(factor))
+    == plus(times(total, whole(factor)), times(x, whole(count * factor)))
+}
+
 // Either part of a sum is the sum without the other.
 pub proof fn subtraction_undoes_addition(a: Number, b: Number) {
   claim same(plus(plus(a, b), negative_of(a)), b)

@@ -70,6 +70,50 @@ pub fn collected(terms: [Term]) -> List<Term> {
   found
 }
 
+// Adds `factor` times each of `terms` to the end of another sum.
+pub fn add_multiple(edit combined: List<Term>, terms: [Term], factor: Integer) {
+  claim every values: Values {
+    if adds_up(old combined, values) and adds_up(terms, values) { adds_up(combined, values) }
+  }
+
+  for at, term in terms {
+    invariant every values: Values {
+      if adds_up(old combined, values) { is_multiple(combined, factor.value(), terms, at, values) }
+    }
+
+    spec before = combined
+    combined.push(Term { figure: term.figure, count: term.count.mul(factor) })
+    prove every values: Values {
+      if is_multiple(before, factor.value(), terms, at, values) {
+        is_multiple(combined, factor.value(), terms, at + 1, values)
+      }
+    } by {
+      same_start(before, combined, before.size, values)
+      number.multiplication_distributes(
+        subtotal(before, before.size, values),
+        subtotal(terms, at, values),
+        values.at(term.figure),
+        term.count.value(),
+        factor.value(),
+      )
+    }
+  }
+}
+
+// Whether `combined` comes to `factor` times the first `count` terms.
+spec fn is_multiple(
+  combined: [Term],
+  factor: Int,
+  terms: [Term],
+  count: Int,
+  values: Values,
+) -> Bool {
+  same(
+    subtotal(combined, combined.size, values),
+    times(subtotal(terms, count, values), whole(factor)),
+  )
+}
+
 // Returns the term's range, given its figure's.
 pub fn Term.range(self, of_figure: Interval) -> Interval {
   claim every values: Values {
