@@ -1,0 +1,38 @@
+// Counts the work of solving sums together, so that it keeps to the caller's limits.
+
+import ./fraction { Fraction }
+import ./network { Limits }
+
+// A step is about one operation on short fractions.
+const steps_per_effort = 1_000_000
+
+// The effort has been spent, or a number needs more digits than are allowed.
+pub data LimitReached {}
+
+pub type Budget { pub readonly steps_left: i128, max_digits: Size } where steps_left >= 0
+
+pub fn Budget.new(limits: Limits) -> Budget {
+  Budget { steps_left: i128(limits.effort) * steps_per_effort, max_digits: limits.digits }
+}
+
+pub fn Budget.spend(edit self, steps: i128) fails LimitReached {
+  require steps >= 0
+  claim @steps_left == max(old @steps_left - steps, 0)
+  claim fails == (steps > old @steps_left)
+
+  if steps > @steps_left {
+    @steps_left = 0
+    fail LimitReached {}
+  }
+
+  @steps_left -= steps
+}
+
+// Pays for a number that has just been worked out. A long one takes longer.
+pub fn Budget.spend_on(edit self, number: Fraction) fails LimitReached {
+  claim @steps_left <= old @steps_left
+
+  words = number.numerator.magnitude.limbs.size + number.denominator.magnitude.limbs.size
+  @spend(max(1, i128(words - 1) * (words - 1)))
+  if number.is_too_large(@max_digits) or number.is_too_fine(@max_digits) { fail LimitReached {} }
+}
