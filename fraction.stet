@@ -87,6 +87,12 @@ internal fn Fraction.inverse(self) -> Fraction {
   Fraction { numerator: @denominator, denominator: @numerator }
 }
 
+// Returns 1 divided by this number, or none if it's 0.
+internal fn Fraction.reciprocal(self) -> Fraction? {
+  if @sign() == 0 { return none }
+  if @sign() > 0 { @inverse() } else { @neg().inverse().neg() }
+}
+
 // Returns the number rounded to so many decimal places.
 pub fn Fraction.round(self, places: Size, rounding: Round) -> Fraction {
   claim if rounding == :floor { not less(@value(), result.value()) }
