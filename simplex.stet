@@ -1,0 +1,215 @@
+// Solves sums together, by the simplex method in exact arithmetic.
+//
+// It keeps a value for each figure, within that figure's range. Each sum also has a variable, its
+// excess, which is what its terms add up to. A new sum's excess is pushed to 0, and then held
+// there.
+//
+// It only proposes values, and factors for a combination. Proved code checks both.
+
+import ./budget { Budget, LimitReached }
+import ./combination { Factors }
+import ./example
+import ./fraction { Fraction }
+import ./interval { End, Interval }
+import ./nudged { Nudged }
+import ./sum { Term }
+import ./tableau { Formula, Tableau }
+
+pub type Direction = down | up
+
+data Variable { value: Nudged, low: Nudged? = none, high: Nudged? = none }
+
+fn Variable.end(self, direction: Direction) -> read Nudged? {
+  if direction == :up { try @high } else { try @low }
+}
+
+fn Variable.can_move(self, direction: Direction) -> Bool {
+  end = @end(direction) else return true
+  end != @value
+}
+
+// Returns the way that something goes, if it moves at `rate` times what goes this way.
+fn Direction.at_rate(self, rate: Fraction) -> Direction {
+  if (self == :up) == (rate.sign() > 0) { :up } else { :down }
+}
+
+pub type Simplex {
+  tableau: Tableau,
+  variables: List<Variable>,
+  // Each figure's variable.
+  figures: Map<Size, Size>,
+  // For each variable that's an excess, its equation.
+  equations: Map<Size, Size>,
+}
+  claim @variables.size == @tableau.formulas.size
+  claim every _, variable in @figures { variable < @variables.size }
+
+pub fn Simplex.new() -> Simplex {
+  Simplex { tableau: Tableau.new(), variables: [], figures: Map(), equations: Map() }
+}
+
+// Makes a sum hold along with those before it. If it can't, returns the factors that show why.
+pub fn Simplex.add_sum(
+  edit self,
+  equation: Size,
+  terms: [Term],
+  stated: [Interval],
+  edit budget: Budget,
+) -> Factors? fails LimitReached {
+  proved require every term in terms { term.figure < stated.size }
+
+  zero = Nudged.of(Fraction.of(0))
+  var amounts: Formula = Map(), value = copy zero
+  for term in terms {
+    invariant tableau.is_about(amounts, @variables.size)
+
+    variable = @variable_for(term.figure, stated[term.figure])
+    count = Fraction.of_integer(term.count)
+    value = value.add(@variables[variable].value.mul(count))
+    amounts[variable] = count.add(amounts.get(variable) else Fraction.of(0))
+  }
+
+  excess = @variables.size
+  direction: Direction = if value.compare(zero) < 0 { :up } else { :down }
+  @equations[excess] = equation
+  @variables.push(
+    if direction == :up { Variable { value, high: zero } } else { Variable { value, low: zero } }
+  )
+  @tableau.define(amounts, edit budget)
+  @push(excess, direction, edit budget)
+  if @variables[excess].value != zero { return @factors(excess) }
+  @variables[excess] = Variable { value: zero, low: zero, high: zero }
+  none
+}
+
+// A new figure starts near the middle of its range, where an honest sheet is nearly solved.
+fn Simplex.variable_for(edit self, figure: Size, range: Interval) -> Size {
+  claim result < @variables.size and @variables.size >= old @variables.size
+
+  if @figures.get(figure) is some(variable) { return variable }
+  added = @variables.size
+  @figures[figure] = added
+  @tableau.add_free()
+  @variables.push(Variable {
+    // Sums aren't solved while a range is empty.
+    value: Nudged.of(example.pick(range) else Fraction.of(0)),
+    low: range.low.map(end => Nudged.at(end, 1)),
+    high: range.high.map(end => Nudged.at(end, -1)),
+  })
+
+  added
+}
+
+// Moves a variable as far as it can go, with every variable in its range.
+fn Simplex.push(edit self, target: Size, direction: Direction, edit budget: Budget)
+    fails LimitReached {
+  proved require target < @variables.size
+  claim @variables.size == old @variables.size
+
+  var is_stalled = false
+  while @variables[target].can_move(direction) {
+    decreases budget.steps_left
+
+    budget.spend(1 + @tableau.formulas[target].size / 4)
+    var helpers = @tableau.formulas[target].keys()
+    helpers.retain(free => @way_to_help(free, target, direction) is not none)
+    first = helpers.min() else return
+
+    // Moving those that few formulas use keeps the formulas short. But exchanges that move nothing
+    // could go around in a circle, unless each takes the first variable. That's Bland's rule.
+    if is_stalled {
+      helpers = [first]
+    } else {
+      helpers.sort_by_int(free => @tableau.users[free].size)
+    }
+
+    before = @variables[target].value
+    for free in helpers {
+      if not @variables[target].can_move(direction) { return }
+      if @way_to_help(free, target, direction) is some(way) { @move(free, way, edit budget) }
+    }
+
+    is_stalled = @variables[target].value == before
+  }
+}
+
+// Returns the way that a free variable can move to push the target, if there is one.
+fn Simplex.way_to_help(self, free: Size, target: Size, direction: Direction) -> Direction? {
+  proved require target < @variables.size
+
+  way = direction.at_rate(try @tableau.formulas[target].get(free))
+  if @variables[free].can_move(way) { way } else { none }
+}
+
+// Moves a free variable until some variable reaches an end, and makes that one free instead.
+fn Simplex.move(edit self, free: Size, way: Direction, edit budget: Budget) fails LimitReached {
+  proved require free < @variables.size
+  claim @variables.size == old @variables.size
+  claim budget.steps_left <= old budget.steps_left
+
+  Stop { variable, change } = @first_stop(free, way) else return
+  for user in @tableau.users[free] {
+    value = @variables[user].value.add(change.mul(@tableau.rate(user, free)))
+    budget.spend(6)
+    budget.spend_on(value.base)
+    budget.spend_on(value.nudges)
+    @variables[user].value = value
+  }
+
+  @tableau.exchange(variable, free, edit budget)
+}
+
+// A variable that reaches its end when a free variable has changed by so much.
+data Stop { variable: Size, change: Nudged }
+
+// Returns none if the free variable could go on forever. A tie goes to the first variable, as
+// Bland's rule needs.
+fn Simplex.first_stop(self, free: Size, way: Direction) -> Stop? {
+  proved require free < @variables.size
+  claim if result is some(stop) { stop.variable < @variables.size }
+
+  var first: Stop? = none
+  for variable in @tableau.users[free] {
+    invariant if first is some(stop) { stop.variable < @variables.size }
+
+    per_unit = @tableau.rate(variable, free).reciprocal() else continue
+    end = @variables[variable].end(way.at_rate(per_unit)) else continue
+    change = end.sub(@variables[variable].value).mul(per_unit)
+    if first is some(stop) {
+      order = if way == :up { change.compare(stop.change) } else { stop.change.compare(change) }
+      if order > 0 or (order == 0 and variable > stop.variable) { continue }
+    }
+
+    first = Stop { variable, change }
+  }
+
+  first
+}
+
+// Returns the factors that combine the sums into a variable's formula. An excess stands for its
+// sum's terms, so they're the amounts of the excesses, scaled to be whole numbers.
+fn Simplex.factors(self, variable: Size) -> Factors {
+  proved require variable < @variables.size
+
+  var weights = Map<Size, Fraction>(), scale = Fraction.of(1)
+  for free, amount in @tableau.formulas[variable] {
+    equation = @equations.get(free) else continue
+    weights[equation] = amount
+    scale = scale.mul(Fraction.of_integer(amount.mul(scale).denominator))
+  }
+
+  if @equations.get(variable) is some(own) { weights[own] = Fraction.of(-1) }
+  Map.of_pairs(weights.map((equation, weight) => (equation, weight.mul(scale).numerator)))
+}
+
+// Returns a value for each figure. They fit the ranges, and the sums that have been made to hold.
+pub fn Simplex.values(self) -> Map<Size, Fraction> {
+  var nudge = Fraction.of(1)
+  for Variable { value, low, high } in @variables {
+    for gap in [low.map(end => value.sub(end)), high.map(end => end.sub(value))] {
+      if gap?.largest_nudge() is some(largest) and largest.compare(nudge) < 0 { nudge = largest }
+    }
+  }
+
+  Map.of_pairs(@figures.map((figure, at) => (figure, @variables[at].value.value(nudge))))
+}
