@@ -2,9 +2,15 @@
 
 import ./network { Excerpt, Limits, Network }
 
-// Returns the contradictions in a group that's known to have one.
-pub fn contradictions(network: Network, group: Excerpt, limits: Limits) -> List<Excerpt> {
-  proved require network.has(group) and network.rules_out(group)
+// Returns the contradictions in a group that's known to have one. `refuted` is the part of it
+// that has been ruled out, which may be all of it.
+pub fn contradictions(
+  network: Network,
+  group: Excerpt,
+  refuted: Excerpt,
+  limits: Limits,
+) -> List<Excerpt> {
+  proved require network.has(group) and network.has(refuted) and network.rules_out(refuted)
   claim not result.is_empty()
   claim every found in result { network.has(found) and network.rules_out(found) }
 
@@ -15,7 +21,7 @@ pub fn contradictions(network: Network, group: Excerpt, limits: Limits) -> List<
     if is_refuted(network, alone, limits) { found.push(alone) } else { others.push(at) }
   }
 
-  if found.is_empty() { return [trimmed(network, group, limits)] }
+  if found.is_empty() { return [trimmed(network, refuted, limits)] }
   for rest in network.groups(others) {
     if is_refuted(network, rest, limits) { found.push(trimmed(network, rest, limits)) }
   }

@@ -67,10 +67,22 @@ fn is_exact_ratio(ratio: Ratio, example: [Fraction]) -> Bool {
 
 // Narrows each figure of a group to one value. Returns none if it gets stuck, which doesn't show
 // that there are no such values, since it never goes back on a choice.
-pub fn settle(network: Network, group: Excerpt, narrowed: Ranges, limits: Limits) -> Ranges? {
+// It first tries any values that are `proposed` for the group's figures.
+pub fn settle(
+  network: Network,
+  group: Excerpt,
+  narrowed: Ranges,
+  proposed: Map<Size, Fraction>,
+  limits: Limits,
+) -> Ranges? {
   proved require network.has(group)
 
   var ranges = copy narrowed
+  if group.figures.any(figure => proposed.has(figure)) {
+    if settle_as_proposed(network, group, proposed, edit ranges) { return ranges }
+    ranges = narrowed
+  }
+
   if settle_by_equation(network, group, edit ranges) { return ranges }
   ranges = narrowed
   if settle_in_halves(network, group.equations, group.equations.size, limits, edit ranges) {
@@ -79,6 +91,23 @@ pub fn settle(network: Network, group: Excerpt, narrowed: Ranges, limits: Limits
 
   ranges = narrowed
   if settle_by_figure(network, group, limits, edit ranges) { ranges } else { none }
+}
+
+// The values were found for the sums alone, so a ratio may not allow them.
+fn settle_as_proposed(
+  network: Network,
+  group: Excerpt,
+  proposed: Map<Size, Fraction>,
+  edit ranges: Ranges,
+) -> Bool {
+  proved require network.has(group)
+
+  for figure in group.figures {
+    value = proposed.get(figure) else continue
+    if not ranges.tighten(figure, Interval.point(value)) { return false }
+  }
+
+  settle_by_equation(network, group, edit ranges)
 }
 
 // This is slow, but it lets each choice guide the next where equations overlap.

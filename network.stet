@@ -16,6 +16,7 @@ pub data Limits {
   rounds: Rounds = 20,
   // Trimming a contradiction, or searching for values that fit overlapping relations, may take this
   // many times the work of narrowing those relations. A small set counts as having 1,000 figures.
+  // It also sets the steps that a whole sheet may spend on solving overlapping sums together.
   effort: Size = 10,
 }
 
@@ -150,7 +151,8 @@ pub fn Network.narrow_further(self, chosen: [Size], limits: Limits, edit ranges:
   true
 }
 
-fn Network.stated_ranges(self, figures: [Size], limits: Limits) -> Ranges? {
+// Returns what was stated of these figures, or none if one of them has no value.
+pub fn Network.stated_ranges(self, figures: [Size], limits: Limits) -> Ranges? {
   proved require are_below(figures, @stated.size)
   claim every values: Values {
     if @is_stated(figures, values) { result is some(found) and found.allows(values) }
@@ -222,6 +224,29 @@ pub fn Network.budget(self, group: Excerpt, limits: Limits) -> i128 {
 
 pub fn Network.all_equations(self) -> List<Size> { List.filled_by(@equations.size, at => at) }
 
+// Returns those of the chosen equations that are sums, in the sheet's order.
+pub fn Network.sums(self, chosen: [Size]) -> List<Size> {
+  proved require are_below(chosen, @equations.size)
+  claim are_below(result, @equations.size)
+
+  chosen.filter(at => @equations[at] is :sum(_)).sorted()
+}
+
+// Whether a group's equations form a loop through figures that aren't exact. If they don't, they
+// and those figures are a tree, which has fewer links than nodes.
+pub fn Network.overlaps(self, group: Excerpt) -> Bool {
+  proved require @has(group)
+
+  links = @mentions(group.equations).count(figure => not @is_exact(figure))
+  links >= group.equations.size + group.figures.count(figure => not @is_exact(figure))
+}
+
+fn Network.is_exact(self, figure: Size) -> Bool {
+  proved require figure < @stated.size
+
+  @stated[figure].only_value() is not none
+}
+
 // Splits the chosen equations into groups that can't affect each other. Each group is in
 // breadth-first order. An exact figure can't be narrowed, so it doesn't link its equations, and nor
 // does one that's settled in `known`.
@@ -232,7 +257,7 @@ pub fn Network.groups(self, chosen: [Size], known: Ranges = Ranges.new(0)) -> Li
   var users = Map<Size, List<Size>>()
   for at in chosen {
     for figure in @equations[at].figures() {
-      if @stated[figure].only_value() is not none or known.is_settled(figure) { continue }
+      if @is_exact(figure) or known.is_settled(figure) { continue }
       users.get_or_insert(figure, []).push(at)
     }
   }

@@ -40,6 +40,14 @@ test "an exact figure doesn't link equations" {
   expect network.groups(network.all_equations()).map(group => group.equations) == [[0, 3, 2], [1]]
 }
 
+test "equations overlap if they form a loop through figures that aren't exact" {
+  shared = each(Interval {}, exactly(1))
+  network =
+    network_of([shared] + List.filled(3, Interval {}), [sum_of(2, [0, 1]), sum_of(3, [0, 1])])
+  expect network.overlaps(network.excerpt([0, 1])) == (shared == Interval {})
+  expect not network.overlaps(network.excerpt([0]))
+}
+
 test "narrowing that would go on forever stops" {
   // Each of figures 0 and 1 is 1 more than the other.
   network = network_of(

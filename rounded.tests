@@ -106,9 +106,10 @@ test "half of 3 people is allowed, but 0 out of 0 isn't" {
   expect sheet.shown_bounds("some") == if people == "3" { "1.5" } else { "none" }
 }
 
-test "an impossible triangle of sums isn't called consistent" {
+test "an impossible triangle of sums is contradicted, or undecided if there's no effort" {
   // Adding up the three sums makes the total 1.5, but narrowing can't see that.
-  var sheet = Sheet.new()
+  limits = each(Limits {}, Limits { effort: 0 })
+  var sheet = Sheet.new(limits)
   sheet.figure("one", "1", :exact)
   sheet.figure("total", "1.2", :exact)
   for name in ["a", "b", "c"] {
@@ -120,8 +121,12 @@ test "an impossible triangle of sums isn't called consistent" {
   sheet.sum("one", ["b", "c"])
   sheet.sum("one", ["a", "c"])
   sheet.sum("total", ["a", "b", "c"])
-  expect sheet.check() is :undecided(_)
-  expect sheet.shown_bounds(each("a", "b", "c")) == "[0, 1]"
+  if limits.effort > 0 {
+    expect sheet.check() is :contradicted(_)
+  } else {
+    expect sheet.check() is :undecided(_)
+    expect sheet.shown_bounds(each("a", "b", "c")) == "[0, 1]"
+  }
 }
 
 test "a verdict has every figure, in the order that they were added" {
@@ -170,9 +175,10 @@ test "the limit on digits can be raised, and its message names it" {
 }
 
 test "a check keeps to the sheet's limit on rounds" {
-  // Each of a and b is 1 more than the other, so they can only climb until they pass 100.
+  // Each of a and b is 1 more than the other, so they can only climb until they pass 100. Any
+  // effort would solve the two sums together.
   rounds = each(1, 2, 1000)
-  var sheet = Sheet.new(Limits { rounds })
+  var sheet = Sheet.new(Limits { rounds, effort: 0 })
   sheet.figure("one", "1", :exact)
   for name in ["a", "b"] { sheet.blank(name) }
   sheet.limit("a", at_least: "0", at_most: "100")

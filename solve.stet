@@ -6,6 +6,7 @@ import ./fraction { Fraction }
 import ./interval { Interval }
 import ./network { Excerpt, Limits, Network, are_below }
 import ./number { Values }
+import ./overlap
 import ./ranges { Ranges }
 
 // The bounds, and the values that show consistency, have an item for each figure.
@@ -48,17 +49,26 @@ pub fn solve(network: Network, limits: Limits) -> Outcome {
   var found = impossible_figures(network)
   if not found.is_empty() { return :contradicted(found) }
 
+  groups = network.groups(network.all_equations())
+  overlapping = groups.filter(group => network.overlaps(group)).flat_map(group => group.equations)
+  sums = overlap.solve(network, overlapping, limits)
+
   var bounds = copy network.stated, settled = copy network.stated
-  for group in network.groups(network.all_equations()) {
+  for group in groups {
     invariant every excerpt in found { network.has(excerpt) and network.rules_out(excerpt) }
 
     ranges = network.narrow(group, limits) else {
-      found.append(blame.contradictions(network, group, limits))
+      found.append(blame.contradictions(network, group, group, limits))
+      continue
+    }
+
+    if group.equations.filter_map(at => try sums.refuted.get(at)).first() is some(refuted) {
+      found.append(blame.contradictions(network, group, refuted, limits))
       continue
     }
 
     record(ranges, group.figures, edit bounds)
-    if example.settle(network, group, ranges, limits) is some(chosen) {
+    if example.settle(network, group, ranges, sums.values, limits) is some(chosen) {
       record(chosen, group.figures, edit settled)
     }
   }

@@ -36,14 +36,15 @@ test "an error in one equation doesn't hide one between others" {
   expect blamed(network) == [[50], [0, 49]]
 }
 
-test "overlapping equations that narrowing can't refute aren't called consistent" {
+test "overlapping equations that narrowing can't refute are contradicted, given any effort" {
   // Figures 0 and 1 add up to both 3 and 4.
   network = network_of(stated: [Interval {}, Interval {}, exactly(3), exactly(4)], equations: [
     sum_of(2, [0, 1]),
     sum_of(3, [0, 1]),
   ])
 
-  expect solve(network, Limits {}) is :undecided(_)
+  expect blamed(network, Limits { effort: 1 }) == [[0, 1]]
+  expect solve(network, Limits { effort: 0 }) is :undecided(_)
 }
 
 test "exact values that square again and again don't fill the memory" {

@@ -334,11 +334,11 @@ test "relations that can't be decided don't cost other figures their bounds" (
   var sheet = report.sheet()
   before = sheet.check()
 
-  // These add up to both 3 and 4, which narrowing can't see.
+  // Their quotient is both 3 and 4, which narrowing can't see.
   for name in ["x", "y"] { sheet.blank(name) }
-  for total in ["3", "4"] {
-    sheet.figure("total {total}", total, :exact)
-    sheet.sum("total {total}", ["x", "y"])
+  for quotient in ["3", "4"] {
+    sheet.figure("quotient {quotient}", quotient, :exact)
+    sheet.ratio("quotient {quotient}", "x", "y", per: 1)
   }
 
   after = sheet.check()

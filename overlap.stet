@@ -1,0 +1,78 @@
+// Solves sums together where they overlap, which narrowing can't do.
+//
+// It never looks at a ratio, or at what one has narrowed. So it finds the same with them as without
+// them, even if the budget runs out.
+
+import ./budget { Budget, LimitReached }
+import ./combination { Factors }
+import ./fraction { Fraction }
+import ./network { Excerpt, Limits, Network, are_below }
+import ./simplex { Simplex }
+
+// What a network's overlapping sums show.
+pub data Findings {
+  // Sums that can't all hold, each under the first equation of its group.
+  refuted: Map<Size, Excerpt> = Map(),
+  // Values that may fit the other groups, by figure.
+  values: Map<Size, Fraction> = Map(),
+}
+
+pub spec fn Findings.are_true_of(self, network: Network) -> Bool {
+  every _, excerpt in @refuted { network.has(excerpt) and network.rules_out(excerpt) }
+}
+
+// Solves each group of overlapping sums among the chosen equations.
+pub fn solve(network: Network, chosen: [Size], limits: Limits) -> Findings {
+  proved require are_below(chosen, network.equations.size)
+  claim result.are_true_of(network)
+
+  var groups = network.groups(network.sums(chosen))
+  groups.retain(group => network.overlaps(group))
+
+  // They share a budget, so one that's too large for it has to come last.
+  groups.sort_by_int(group => group.figures.size + group.equations.size)
+
+  var findings = Findings {}, deciding = Budget.new(limits)
+  for group in groups {
+    invariant findings.are_true_of(network)
+
+    var simplex = Simplex.new()
+    conflict = add_sums(network, group.equations, edit simplex, edit deciding) catch _ { continue }
+    if conflict is some(factors) {
+      excerpt = refuted_by(network, group.equations, factors, limits) else continue
+      findings.refuted[group.equations[0]] = excerpt
+      continue
+    }
+
+    for figure, value in simplex.values() { findings.values[figure] = value }
+  }
+
+  findings
+}
+
+// Stops at a sum that can't hold along with the others, and returns the factors that show why.
+fn add_sums(
+  network: Network,
+  chosen: [Size],
+  edit simplex: Simplex,
+  edit budget: Budget,
+) -> Factors? fails LimitReached {
+  proved require are_below(chosen, network.equations.size)
+
+  for at in chosen {
+    :sum(terms) = network.equations[at] else continue
+    if simplex.add_sum(at, terms, network.stated, edit budget) is some(factors) { return factors }
+  }
+
+  none
+}
+
+// Returns the sums that have factors, if their combination really can't hold.
+fn refuted_by(network: Network, chosen: [Size], factors: Factors, limits: Limits) -> Excerpt? {
+  proved require are_below(chosen, network.equations.size)
+  claim if result is some(excerpt) { network.has(excerpt) and network.rules_out(excerpt) }
+
+  used = network.excerpt(chosen.filter(at => factors.has(at)))
+  var ranges = network.stated_ranges(used.figures, limits) else return used
+  if combination.narrow(network, used.equations, factors, edit ranges) { none } else { used }
+}

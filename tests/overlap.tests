@@ -1,0 +1,92 @@
+// Sums that overlap, with answers that were worked out by hand.
+
+import rounded { Limits, Rule, Sheet }
+
+// s is 10, and both s and t are x + y.
+fn two_totals(t: Str, rule: Rule) -> Sheet {
+  var sheet = Sheet.new()
+  for name in ["x", "y"] { sheet.blank(name) }
+  for (name, printed) in [("s", "10"), ("t", t)] {
+    sheet.figure(name, printed, rule)
+    sheet.sum(name, ["x", "y"])
+  }
+
+  sheet
+}
+
+test "two blanks can't add up to both 10 and 14" {
+  :contradicted([found]) = two_totals("14", :half_up).check() else panic("there's one error")
+  expect found.relations == [:sum("s", ["x", "y"], []), :sum("t", ["x", "y"], [])]
+  expect found.figures.map(figure => figure.name) == ["x", "y", "s", "t"]
+}
+
+test "they can add up to both 10 and 11 only if a tie could go either way" {
+  expect two_totals("11", :half_up).check() is :contradicted(_)
+  :consistent(_, values) = two_totals("11", :nearest).check() else panic("10.5 fits")
+  expect "{values["s"]} {values["t"]}" == "10.5 10.5"
+}
+
+// The last row and column are the totals, and a dash is a blank that's at least 0. A figure is
+// named by its row and column, as in "1,3".
+fn table_of(rows: [List<Text>], limits: Limits = Limits {}) -> Sheet {
+  var sheet = Sheet.new(limits)
+  for r, row in rows {
+    for c, printed in row {
+      name = "{r + 1},{c + 1}"
+      if printed == "-" {
+        sheet.blank(name)
+        sheet.limit(name, at_least: "0")
+      } else {
+        sheet.figure(name, printed, :half_up)
+      }
+    }
+  }
+
+  (height, width) = (rows.size, rows[0].size)
+  for r in 1..=height {
+    sheet.sum("{r},{width}", List.filled_by(width - 1, c => "{r},{c + 1}"))
+  }
+
+  for c in 1..=width {
+    sheet.sum("{height},{c}", List.filled_by(height - 1, r => "{r + 1},{c}"))
+  }
+
+  sheet
+}
+
+fn suppressed_table(cell: Str, limits: Limits = Limits {}) -> Sheet {
+  table_of(
+    [
+      ["-", "-", cell, "21", "153"],
+      ["-", "-", "15", "33", "158"],
+      ["27", "19", "-", "-", "160"],
+      ["12", "36", "-", "-", "165"],
+      ["141", "158", "173", "164", "636"],
+    ],
+    limits,
+  )
+}
+
+test "a typo is found in a table with eight suppressed cells" {
+  expect suppressed_table("43").check() is :contradicted(_)
+  expect suppressed_table(each("42", "37")).check() is :consistent(_, _)
+}
+
+test "with no effort, the typo is neither found nor passed" {
+  expect suppressed_table("43", Limits { effort: 0 }).check() is :undecided(_)
+}
+
+fn true_tenths(r: Int, c: Int) -> Int { (37 * r * r + 101 * c + 13 * r * c) % 1000 }
+
+// Each cell and each total is rounded from its own true value.
+fn honest_rows(height: Size, width: Size) -> List<List<Text>> {
+  var rows = List.filled_by(height, r => List.filled_by(width, c => true_tenths(r + 1, c + 1)))
+  for edit row in rows { row.push(row.sum()) }
+  rows.push(List.filled_by(width + 1, c => rows.sum(row => row[c])))
+  rows.map(row => row.map(tenths => "{(tenths + 5) / 10}"))
+}
+
+test "large honest tables are consistent" {
+  (height, width) = each((8, 8), (12, 5), (50, 10))
+  expect table_of(honest_rows(height, width)).check() is :consistent(_, _)
+}
