@@ -1,6 +1,8 @@
 // Traces a contradiction to as few equations as it can.
 
+import ./budget { Budget }
 import ./network { Excerpt, Limits, Network }
+import ./overlap
 
 // Returns the contradictions in a group that's known to have one. `refuted` is the part of it
 // that has been ruled out, which may be all of it.
@@ -9,6 +11,7 @@ pub fn contradictions(
   group: Excerpt,
   refuted: Excerpt,
   limits: Limits,
+  edit budget: Budget,
 ) -> List<Excerpt> {
   proved require network.has(group) and network.has(refuted) and network.rules_out(refuted)
   claim not result.is_empty()
@@ -21,12 +24,64 @@ pub fn contradictions(
     if is_refuted(network, alone, limits) { found.push(alone) } else { others.push(at) }
   }
 
-  if found.is_empty() { return [trimmed(network, refuted, limits)] }
+  has_overlap = network.overlaps(group)
+  if found.is_empty() {
+    return [traced(network, refuted, has_overlap, limits, edit budget) else refuted]
+  }
+
   for rest in network.groups(others) {
-    if is_refuted(network, rest, limits) { found.push(trimmed(network, rest, limits)) }
+    if traced(network, rest, has_overlap, limits, edit budget) is some(excerpt) {
+      found.push(excerpt)
+    }
   }
 
   found
+}
+
+// Returns a trimmed contradiction within some of a group, if it finds one. Where the group has
+// overlap, narrowing can't tell which sums are needed.
+fn traced(
+  network: Network,
+  suspect: Excerpt,
+  has_overlap: Bool,
+  limits: Limits,
+  edit budget: Budget,
+) -> Excerpt? {
+  proved require network.has(suspect)
+  claim if result is some(found) { network.has(found) and network.rules_out(found) }
+
+  by_narrowing: Excerpt? = if is_refuted(network, suspect, limits) {
+    trimmed(network, suspect, limits)
+  } else {
+    none
+  }
+
+  if not has_overlap { return by_narrowing }
+  needed_sums(network, by_narrowing else suspect, limits, edit budget) else by_narrowing
+}
+
+// Solves the suspect's sums together. If they can't all hold, it tries leaving out each in turn.
+fn needed_sums(
+  network: Network,
+  suspect: Excerpt,
+  limits: Limits,
+  edit budget: Budget,
+) -> Excerpt? {
+  proved require network.has(suspect)
+  claim if result is some(found) { network.has(found) and network.rules_out(found) }
+
+  first = try (overlap.refute(network, suspect.equations, limits, edit budget) catch _ { none })
+  var kept = copy first
+  for at in first.equations {
+    invariant network.has(kept) and network.rules_out(kept)
+
+    if not kept.equations.has(at) { continue }
+    others = kept.equations.filter(other => other != at)
+    fewer = overlap.refute(network, others, limits, edit budget) catch _ { break }
+    kept = fewer else continue
+  }
+
+  kept
 }
 
 // Drops runs of equations that the contradiction doesn't need: long runs first, and at last each

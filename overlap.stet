@@ -50,6 +50,19 @@ pub fn solve(network: Network, chosen: [Size], limits: Limits) -> Findings {
   findings
 }
 
+// Returns some of the chosen sums that can't all hold, or none if they can.
+pub fn refute(network: Network, chosen: [Size], limits: Limits, edit budget: Budget) -> Excerpt?
+    fails LimitReached {
+  proved require are_below(chosen, network.equations.size)
+  claim if succeeds and result is some(excerpt) {
+    network.has(excerpt) and network.rules_out(excerpt)
+  }
+
+  var simplex = Simplex.new()
+  factors = try add_sums(network, chosen, edit simplex, edit budget)
+  refuted_by(network, chosen, factors, limits)
+}
+
 // Stops at a sum that can't hold along with the others, and returns the factors that show why.
 fn add_sums(
   network: Network,

@@ -1,6 +1,7 @@
 // Decides what can be said of a whole network.
 
 import ./blame
+import ./budget { Budget }
 import ./example
 import ./fraction { Fraction }
 import ./interval { Interval }
@@ -53,17 +54,17 @@ pub fn solve(network: Network, limits: Limits) -> Outcome {
   overlapping = groups.filter(group => network.overlaps(group)).flat_map(group => group.equations)
   sums = overlap.solve(network, overlapping, limits)
 
-  var bounds = copy network.stated, settled = copy network.stated
+  var bounds = copy network.stated, settled = copy network.stated, trimming = Budget.new(limits)
   for group in groups {
     invariant every excerpt in found { network.has(excerpt) and network.rules_out(excerpt) }
 
     ranges = network.narrow(group, limits) else {
-      found.append(blame.contradictions(network, group, group, limits))
+      found.append(blame.contradictions(network, group, group, limits, edit trimming))
       continue
     }
 
     if group.equations.filter_map(at => try sums.refuted.get(at)).first() is some(refuted) {
-      found.append(blame.contradictions(network, group, refuted, limits))
+      found.append(blame.contradictions(network, group, refuted, limits, edit trimming))
       continue
     }
 

@@ -47,6 +47,28 @@ test "overlapping equations that narrowing can't refute are contradicted, given 
   expect solve(network, Limits { effort: 0 }) is :undecided(_)
 }
 
+test "a sum isn't blamed just because narrowing needs it" {
+  // Figures 0 and 1 add up to both 10 and 14. Narrowing sees that only once figure 0 is bounded.
+  network = network_of(stated: printed(["", "", "10", "14", "3"]), equations: [
+    sum_of(0, [4]),
+    sum_of(2, [0, 1]),
+    sum_of(3, [0, 1]),
+  ])
+
+  expect blamed(network) == [[1, 2]]
+  expect blamed(network, Limits { effort: 0 }) == [[0, 1, 2]]
+}
+
+test "an error in one sum doesn't hide one between others that overlap" {
+  network = network_of(stated: printed(["", "", "10", "14", "3"]), equations: [
+    sum_of(2, [4]),
+    sum_of(2, [0, 1]),
+    sum_of(3, [0, 1]),
+  ])
+
+  expect blamed(network) == [[0], [1, 2]]
+}
+
 test "exact values that square again and again don't fill the memory" {
   network = network_of(
     stated: [exactly(3)] + List.filled(60, Interval {}),
