@@ -7,7 +7,9 @@ import ./budget { Budget, LimitReached }
 import ./combination { Factors }
 import ./fraction { Fraction }
 import ./network { Excerpt, Limits, Network, are_below }
-import ./simplex { Simplex }
+import ./number { Values }
+import ./ranges { Ranges }
+import ./simplex { Direction, Simplex }
 
 // What a network's overlapping sums show.
 pub data Findings {
@@ -15,24 +17,35 @@ pub data Findings {
   refuted: Map<Size, Excerpt> = Map(),
   // Values that may fit the other groups, by figure.
   values: Map<Size, Fraction> = Map(),
+  // The bounds on those groups' blanks.
+  ranges: Ranges,
 }
 
 pub spec fn Findings.are_true_of(self, network: Network) -> Bool {
-  every _, excerpt in @refuted { network.has(excerpt) and network.rules_out(excerpt) }
+  (every _, excerpt in @refuted { network.has(excerpt) and network.rules_out(excerpt) })
+    and loses_no_solution(@ranges, network)
+}
+
+pub spec fn loses_no_solution(ranges: Ranges, network: Network) -> Bool {
+  every values: Values {
+    if network.is_solved_by(values) { ranges.allows(values) }
+  }
 }
 
 // Solves each group of overlapping sums among the chosen equations.
-pub fn solve(network: Network, chosen: [Size], limits: Limits) -> Findings {
+pub fn solve(network: Network, chosen: [Size], blanks: Set<Size>, limits: Limits) -> Findings {
   proved require are_below(chosen, network.equations.size)
   claim result.are_true_of(network)
 
   var groups = network.groups(network.sums(chosen))
   groups.retain(group => network.overlaps(group))
 
-  // They share a budget, so one that's too large for it has to come last.
+  // They share the budgets, so one that's too large for them has to come last.
   groups.sort_by_int(group => group.figures.size + group.equations.size)
 
-  var findings = Findings {}, deciding = Budget.new(limits)
+  // With a budget for each job, one group's bounds can't cost another its verdict.
+  var deciding = Budget.new(limits), bounding = Budget.new(limits)
+  var findings = Findings { ranges: Ranges.new(limits.digits) }
   for group in groups {
     invariant findings.are_true_of(network)
 
@@ -45,9 +58,54 @@ pub fn solve(network: Network, chosen: [Size], limits: Limits) -> Findings {
     }
 
     for figure, value in simplex.values() { findings.values[figure] = value }
+
+    // If this reaches a limit, the bounds that it has found still hold.
+    bound_blanks(
+      network,
+      group,
+      blanks,
+      edit simplex,
+      edit findings.ranges,
+      edit bounding,
+    ) catch _ {}
   }
 
   findings
+}
+
+// Narrows each blank in a group to the values that it could have. The simplex has made all of the
+// group's sums hold, so no narrowing here can leave a figure without a value.
+fn bound_blanks(
+  network: Network,
+  group: Excerpt,
+  blanks: Set<Size>,
+  edit simplex: Simplex,
+  edit ranges: Ranges,
+  edit budget: Budget,
+) fails LimitReached {
+  proved require network.has(group) and loses_no_solution(ranges, network)
+  claim loses_no_solution(ranges, network)
+
+  wanted = group.figures.filter(figure => blanks.has(figure))
+  if wanted.is_empty() { return }
+  for figure in group.figures {
+    invariant loses_no_solution(ranges, network)
+
+    _ = ranges.tighten(figure, network.stated[figure])
+  }
+
+  for direction in Direction.all {
+    invariant loses_no_solution(ranges, network)
+
+    for blank in wanted {
+      invariant loses_no_solution(ranges, network)
+
+      factors = simplex.bound(blank, direction, edit budget) else continue
+      used = group.equations.filter(at => factors.has(at))
+      budget.spend(group.equations.size / 8 + 10 * i128(network.mentions(used).size))
+      _ = combination.narrow(network, used, factors, edit ranges)
+    }
+  }
 }
 
 // Returns some of the chosen sums that can't all hold, or none if they can.

@@ -49,4 +49,21 @@ pub fn Ranges.tighten(edit self, figure: Size, bounds: Interval) -> Bool {
   true
 }
 
+// Records what `other` knows of these figures. Returns false if that leaves one of them no value.
+pub fn Ranges.meet(edit self, other: Ranges, figures: [Size]) -> Bool {
+  claim every values: Values {
+    if (old self).allows(values) and other.allows(values) { result and @allows(values) }
+  }
+
+  for figure in figures {
+    invariant every values: Values {
+      if (old self).allows(values) and other.allows(values) { @allows(values) }
+    }
+
+    if other.known.get(figure) is some(range) and not @tighten(figure, range) { return false }
+  }
+
+  true
+}
+
 pub fn Ranges.forget_changes(edit self) { @has_changed = false }

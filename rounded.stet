@@ -260,7 +260,7 @@ pub fn Sheet.check(self) -> Verdict {
     }
   }
 
-  match solve.solve(@network, @limits) {
+  match solve.solve(@network, @limits, @blanks()) {
     :contradicted(found) => :contradicted(found.map(excerpt => @contradiction(excerpt)))
     :consistent(bounds, values) => {
       spec solution = example.values_of(values)
@@ -269,6 +269,15 @@ pub fn Sheet.check(self) -> Verdict {
     }
     :undecided(bounds) => :undecided(@by_name(bounds))
   }
+}
+
+fn Sheet.blanks(self) -> Set<Size> {
+  var blanks = Set<Size>()
+  for at, label in @labels {
+    if label.printed is none { blanks.add(at) }
+  }
+
+  blanks
 }
 
 fn Sheet.contradiction(self, excerpt: Excerpt) -> Contradiction {

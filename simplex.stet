@@ -76,10 +76,18 @@ pub fn Simplex.add_sum(
     if direction == :up { Variable { value, high: zero } } else { Variable { value, low: zero } }
   )
   @tableau.define(amounts, edit budget)
-  @push(excess, direction, edit budget)
+  _ = @push(excess, direction, edit budget)
   if @variables[excess].value != zero { return @factors(excess) }
   @variables[excess] = Variable { value: zero, low: zero, high: zero }
   none
+}
+
+// Returns the factors of the combination that shows just how far a figure can go, or none if the
+// sums would let it go on forever.
+pub fn Simplex.bound(edit self, figure: Size, direction: Direction, edit budget: Budget) -> Factors?
+    fails LimitReached {
+  variable = try @figures.get(figure)
+  if @push(variable, direction, edit budget) { @factors(variable) } else { none }
 }
 
 // A new figure starts near the middle of its range, where an honest sheet is nearly solved.
@@ -100,8 +108,9 @@ fn Simplex.variable_for(edit self, figure: Size, range: Interval) -> Size {
   added
 }
 
-// Moves a variable as far as it can go, with every variable in its range.
-fn Simplex.push(edit self, target: Size, direction: Direction, edit budget: Budget)
+// Moves a variable as far as it can go, with every variable in its range. Returns false if nothing
+// would stop it.
+fn Simplex.push(edit self, target: Size, direction: Direction, edit budget: Budget) -> Bool
     fails LimitReached {
   proved require target < @variables.size
   claim @variables.size == old @variables.size
@@ -113,7 +122,7 @@ fn Simplex.push(edit self, target: Size, direction: Direction, edit budget: Budg
     budget.spend(1 + @tableau.formulas[target].size / 4)
     var helpers = @tableau.formulas[target].keys()
     helpers.retain(free => @way_to_help(free, target, direction) is not none)
-    first = helpers.min() else return
+    first = helpers.min() else return true
 
     // Moving those that few formulas use keeps the formulas short. But exchanges that move nothing
     // could go around in a circle, unless each takes the first variable. That's Bland's rule.
@@ -125,12 +134,16 @@ fn Simplex.push(edit self, target: Size, direction: Direction, edit budget: Budg
 
     before = @variables[target].value
     for free in helpers {
-      if not @variables[target].can_move(direction) { return }
-      if @way_to_help(free, target, direction) is some(way) { @move(free, way, edit budget) }
+      if not @variables[target].can_move(direction) { return true }
+      way = @way_to_help(free, target, direction) else continue
+      stop = @first_stop(free, way) else return false
+      @move(free, stop, edit budget)
     }
 
     is_stalled = @variables[target].value == before
   }
+
+  true
 }
 
 // Returns the way that a free variable can move to push the target, if there is one.
@@ -142,21 +155,20 @@ fn Simplex.way_to_help(self, free: Size, target: Size, direction: Direction) -> 
 }
 
 // Moves a free variable until some variable reaches an end, and makes that one free instead.
-fn Simplex.move(edit self, free: Size, way: Direction, edit budget: Budget) fails LimitReached {
-  proved require free < @variables.size
+fn Simplex.move(edit self, free: Size, stop: Stop, edit budget: Budget) fails LimitReached {
+  proved require free < @variables.size and stop.variable < @variables.size
   claim @variables.size == old @variables.size
   claim budget.steps_left <= old budget.steps_left
 
-  Stop { variable, change } = @first_stop(free, way) else return
   for user in @tableau.users[free] {
-    value = @variables[user].value.add(change.mul(@tableau.rate(user, free)))
+    value = @variables[user].value.add(stop.change.mul(@tableau.rate(user, free)))
     budget.spend(6)
     budget.spend_on(value.base)
     budget.spend_on(value.nudges)
     @variables[user].value = value
   }
 
-  @tableau.exchange(variable, free, edit budget)
+  @tableau.exchange(stop.variable, free, edit budget)
 }
 
 // A variable that reaches its end when a free variable has changed by so much.

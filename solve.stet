@@ -20,7 +20,8 @@ pub spec fn are_within(bounds: [Interval], values: Values) -> Bool {
   every figure, range in bounds { range.holds(values.at(figure)) }
 }
 
-pub fn solve(network: Network, limits: Limits) -> Outcome {
+// Where sums overlap, it only looks for the narrowest bounds on `blanks`.
+pub fn solve(network: Network, limits: Limits, blanks: Set<Size> = Set()) -> Outcome {
   // Honest figures are never rejected, and their true values are within the bounds.
   claim every values: Values {
     if network.is_solved_by(values) {
@@ -52,13 +53,13 @@ pub fn solve(network: Network, limits: Limits) -> Outcome {
 
   groups = network.groups(network.all_equations())
   overlapping = groups.filter(group => network.overlaps(group)).flat_map(group => group.equations)
-  sums = overlap.solve(network, overlapping, limits)
+  sums = overlap.solve(network, overlapping, blanks, limits)
 
   var bounds = copy network.stated, settled = copy network.stated, trimming = Budget.new(limits)
   for group in groups {
     invariant every excerpt in found { network.has(excerpt) and network.rules_out(excerpt) }
 
-    ranges = network.narrow(group, limits) else {
+    var ranges = network.narrow(group, limits) else {
       found.append(blame.contradictions(network, group, group, limits, edit trimming))
       continue
     }
@@ -68,9 +69,15 @@ pub fn solve(network: Network, limits: Limits) -> Outcome {
       continue
     }
 
-    record(ranges, group.figures, edit bounds)
     if example.settle(network, group, ranges, sums.values, limits) is some(chosen) {
       record(chosen, group.figures, edit settled)
+    }
+
+    // A ratio may have narrowed a blank to values that the sums rule out.
+    if ranges.meet(sums.ranges, group.figures) {
+      record(ranges, group.figures, edit bounds)
+    } else {
+      found.append(blame.contradictions(network, group, group, limits, edit trimming))
     }
   }
 

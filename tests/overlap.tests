@@ -1,6 +1,9 @@
 // Sums that overlap, with answers that were worked out by hand.
 
-import rounded { Limits, Rule, Sheet }
+import big { Integer }
+import rounded { Fraction, Limits, Rule, Sheet }
+
+fn Sheet.shown_bounds(self, name: Str) -> Text { "{@check().bounds(name) else return "none"}" }
 
 // s is 10, and both s and t are x + y.
 fn two_totals(t: Str, rule: Rule) -> Sheet {
@@ -24,6 +27,24 @@ test "they can add up to both 10 and 11 only if a tie could go either way" {
   expect two_totals("11", :half_up).check() is :contradicted(_)
   :consistent(_, values) = two_totals("11", :nearest).check() else panic("10.5 fits")
   expect "{values["s"]} {values["t"]}" == "10.5 10.5"
+}
+
+test "a sum and a difference bound both blanks" {
+  var sheet = Sheet.new()
+  for name in ["x", "y"] { sheet.blank(name) }
+  sheet.figure("s", "10", :half_up)
+  sheet.figure("d", "4", :half_up)
+  sheet.sum("s", ["x", "y"])
+  sheet.sum("d", ["x"], minus: ["y"])
+  expect sheet.check() is :consistent(_, _)
+  expect sheet.shown_bounds("x") == "[6.5, 7.5)" and sheet.shown_bounds("y") == "(2.5, 3.5)"
+}
+
+test "blanks that can offset each other have no ends but those that limits give" {
+  var sheet = two_totals("10.4", :half_up)
+  expect sheet.shown_bounds("x") == "(-inf, inf)"
+  sheet.limit("y", at_least: "0")
+  expect sheet.shown_bounds("x") == "(-inf, 10.45)"
 }
 
 // The last row and column are the totals, and a dash is a blank that's at least 0. A figure is
@@ -76,6 +97,12 @@ test "with no effort, the typo is neither found nor passed" {
   expect suppressed_table("43", Limits { effort: 0 }).check() is :undecided(_)
 }
 
+test "the totals give away a suppressed cell" {
+  expect suppressed_table("-").check() is :consistent(_, _)
+  expect suppressed_table("-").shown_bounds("1,3") == "(31.5, 42.5)"
+  expect suppressed_table("-", Limits { effort: 0 }).shown_bounds("1,3") == "[0, 133)"
+}
+
 fn true_tenths(r: Int, c: Int) -> Int { (37 * r * r + 101 * c + 13 * r * c) % 1000 }
 
 // Each cell and each total is rounded from its own true value.
@@ -89,4 +116,35 @@ fn honest_rows(height: Size, width: Size) -> List<List<Text>> {
 test "large honest tables are consistent" {
   (height, width) = each((8, 8), (12, 5), (50, 10))
   expect table_of(honest_rows(height, width)).check() is :consistent(_, _)
+}
+
+// Rows 1 to 10 of columns 1 and 2 are blank, and rows 11 to 20 of columns 3 and 4, and so on.
+fn rows_with_100_blanks() -> List<List<Text>> {
+  var rows = honest_rows(50, 10)
+  for r in 0..50 {
+    for c in 0..2 { rows[r][r / 10 * 2 + c] = "-" }
+  }
+
+  rows
+}
+
+test "a large table with 100 blanks is consistent, and its true values are within the bounds" {
+  :consistent(bounds, _) = table_of(rows_with_100_blanks()).check() else panic("it's honest")
+  for r in 1..=50 {
+    for c in 1..=10 {
+      truth = Fraction.new(Integer.from_int(true_tenths(r, c)), Integer.from_int(10))
+      expect bounds["{r},{c}"].has(truth)
+    }
+  }
+}
+
+test "a typo is found in a large table with 100 blanks" {
+  var rows = rows_with_100_blanks()
+  expect rows[0][2] == "38"
+  rows[0][2] = "380"
+
+  // Row 1 is wrong by itself, and column 3 is wrong along with other sums.
+  :contradicted([row, rest]) = table_of(rows).check() else panic("the typo shows twice")
+  expect row.relations is [:sum("1,11", _, _)]
+  expect rest.relations.any(relation => relation is :sum("51,3", _, _))
 }
