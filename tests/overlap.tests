@@ -103,6 +103,47 @@ test "the totals give away a suppressed cell" {
   expect suppressed_table("-", Limits { effort: 0 }).shown_bounds("1,3") == "[0, 133)"
 }
 
+fn Sheet.with_share(take self, printed: Str, part: Str) -> Sheet {
+  @figure("share", printed, :half_up)
+  @percent("share", part, "5,5")
+  self
+}
+
+test "a percentage hides neither the typo nor the suppressed cell" {
+  expect suppressed_table("43").with_share("24%", "1,5").check() == suppressed_table("43").check()
+  expect suppressed_table("-").with_share("24%", "1,5").shown_bounds("1,3") == "(31.5, 42.5)"
+}
+
+test "a percentage is checked against what the totals give away" {
+  expect suppressed_table("-").with_share("5%", "1,3").shown_bounds("1,3") == "(31.5, 35.0075)"
+  expect suppressed_table("-").with_share("10%", "1,3").check() is :contradicted(_)
+}
+
+// Each level equals the next, and the first is 10. Each level's share of one whole brings the sums
+// into the group in a scattered order, where a round carries a bound only a few levels along.
+fn levels(last: Str?, has_shares: Bool) -> Sheet {
+  var sheet = Sheet.new()
+  sheet.figure("0", "10", :half_up)
+  for at in 1..300 { sheet.blank("{at}") }
+  if last is some(printed) { sheet.figure("300", printed, :half_up) } else { sheet.blank("300") }
+  if has_shares {
+    sheet.blank("whole")
+    for at in 0..=300 {
+      sheet.blank("share {at}")
+      sheet.percent("share {at}", "{at * 115 % 301}", "whole")
+    }
+  }
+
+  for at in 0..300 { sheet.sum("{at + 1}", ["{at}"]) }
+  sheet
+}
+
+test "ratios hide nothing that a long chain of sums shows" {
+  has_shares = each(false, true)
+  expect levels(none, has_shares).shown_bounds("300") == "[9.5, 10.5)"
+  expect levels("12", has_shares).check() is :contradicted([found]) and found.relations.size == 300
+}
+
 fn true_tenths(r: Int, c: Int) -> Int { (37 * r * r + 101 * c + 13 * r * c) % 1000 }
 
 // Each cell and each total is rounded from its own true value.
