@@ -1,0 +1,70 @@
+// A slow model of sums: Fourier-Motzkin elimination, in whole numbers. It shares no code with the
+// package.
+
+pub type Comparison = equal | at_most | below
+
+// Says that the sum of `counts[i]` times unknown i compares so with `bound`.
+pub data Fact { counts: List<Int>, comparison: Comparison, bound: Int }
+
+// Returns `a` times `m` plus `b` times `n`. Only an equality may have a negative factor.
+fn combined(a: Fact, m: Int, b: Fact, n: Int) -> Fact {
+  counts = List.filled_by(a.counts.size, at => a.counts[at] * m + b.counts[at] * n)
+  bound = a.bound * m + b.bound * n
+  var common = bound.abs()
+  for count in counts { common = common.gcd(count) }
+  common = max(common, 1)
+  Fact {
+    counts: counts.map(count => count / common),
+    comparison: Comparison.all[max(Int(a.comparison), Int(b.comparison))],
+    bound: bound / common,
+  }
+}
+
+// Returns all that the facts say of the other unknowns.
+fn without(facts: [Fact], unknown: Size) -> List<Fact> {
+  if facts.first_where(fact => fact.comparison == :equal and fact.counts[unknown] != 0)
+      is some(known) {
+    count = known.counts[unknown]
+    return facts.map(
+      fact => combined(fact, count.abs(), known, -count.sign() * fact.counts[unknown])
+    )
+  }
+
+  var left = Set.of(facts.filter(fact => fact.counts[unknown] == 0))
+  for upper in facts.filter(fact => fact.counts[unknown] > 0) {
+    for lower in facts.filter(fact => fact.counts[unknown] < 0) {
+      left.add(combined(upper, -lower.counts[unknown], lower, upper.counts[unknown]))
+    }
+  }
+
+  left.keys()
+}
+
+// Returns all that the facts say of one unknown, or of none.
+pub fn only_about(facts: [Fact], kept: Size?) -> List<Fact> {
+  var left = copy facts
+  for unknown in 0..(facts.first()?.counts.size else 0) {
+    if unknown != kept { left = without(left, unknown) }
+  }
+
+  left
+}
+
+pub fn can_hold(facts: [Fact]) -> Bool {
+  only_about(facts, none).all(fact => match fact.comparison {
+    :equal => 0 == fact.bound
+    :at_most => 0 <= fact.bound
+    :below => 0 < fact.bound
+  })
+}
+
+test "x + y = 2 and x <= 1 allow y <= 1, but not y < 1" {
+  comparison = each(Comparison.at_most, Comparison.below)
+  facts = [
+    Fact { counts: [1, 1], comparison: :equal, bound: 2 },
+    Fact { counts: [1, 0], comparison: :at_most, bound: 1 },
+    Fact { counts: [0, 1], comparison, bound: 1 },
+  ]
+
+  expect can_hold(facts) == (comparison == :at_most)
+}

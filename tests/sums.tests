@@ -1,0 +1,178 @@
+// Compares random sheets of overlapping sums with the slow model in elimination.tests.
+
+import big { Integer }
+import random { Rng }
+import rounded { End, Fraction, Interval, Limits, Relation, Rule, Sheet }
+import ./elimination { Fact, can_hold, only_about }
+
+// A figure's name is its position. `printed` is none for a blank.
+data Cell { printed: Int?, rule: Rule, at_least: Int?, at_most: Int? }
+data Puzzle { cells: List<Cell>, relations: List<Relation> }
+
+// Between them, these leave out neither end, either one or both.
+const rules: List<Rule> = [:exact, :nearest, :half_ceiling, :half_floor, :half_even]
+
+fn sometimes(value: Int, one_in: Int, edit rng: Rng) -> Int? {
+  if rng.below(one_in) == 0 { value } else { none }
+}
+
+fn cell_near(value: Int, printed_one_in: Int, edit rng: Rng) -> Cell {
+  Cell {
+    printed: sometimes(value, printed_one_in, edit rng),
+    rule: rules[rng.below(rules.size)],
+    at_least: sometimes(value - rng.below(4), 4, edit rng),
+    at_most: sometimes(value + rng.below(4), 10, edit rng),
+  }
+}
+
+// Most parts are blank and most totals are printed, since narrowing can do little with those. The
+// typos are so small that many puzzles turn on a tie.
+fn puzzle_from(seed: u64) -> Puzzle {
+  var rng = random.new(seed), relations = List<Relation>()
+  truths = List.filled_by(3 + rng.below(3), _ => rng.below(5) - 1)
+  var cells = truths.map(truth => cell_near(truth, 8, edit rng))
+  for _ in 0..truths.size + rng.below(3) {
+    var parts = List.filled_by(2 + rng.below(4), _ => rng.below(truths.size))
+    minus = parts.split_off(1 + rng.below(parts.size))
+    total = if rng.below(6) == 0 { rng.below(cells.size) } else { cells.size }
+    if total == cells.size {
+      truth = parts.sum(at => truths[at]) - minus.sum(at => truths[at])
+      typo = sometimes(rng.below(7) - 3, 2, edit rng) else 0
+      cells.push(cell_near(truth + typo, 1, edit rng))
+    }
+
+    relations.push(:sum("{total}", parts.map(at => "{at}"), minus.map(at => "{at}")))
+  }
+
+  Puzzle { cells, relations }
+}
+
+fn Puzzle.sheet(self, limits: Limits = Limits {}) -> Sheet {
+  var sheet = Sheet.new(limits)
+  for at, cell in @cells {
+    if cell.printed is some(n) {
+      sheet.figure("{at}", "{n}", cell.rule)
+    } else {
+      sheet.blank("{at}")
+    }
+
+    (at_least, at_most) = (cell.at_least.map(n => "{n}"), cell.at_most.map(n => "{n}"))
+    sheet.limit("{at}", at_least, at_most)
+  }
+
+  for relation in @relations {
+    match relation {
+      :sum(total, parts, minus) => sheet.sum(total, parts, minus)
+      :ratio(quotient, part, whole, per) => sheet.ratio(quotient, part, whole, per)
+    }
+  }
+
+  sheet
+}
+
+// Says that `count` times a figure is at most `bound`, or below it.
+fn Puzzle.end(self, figure: Size, count: Int, bound: Int, is_included: Bool = true) -> Fact {
+  counts = List.filled_by(@cells.size, at => if at == figure { count } else { 0 })
+  Fact { counts, comparison: if is_included { :at_most } else { :below }, bound }
+}
+
+fn Puzzle.facts(self) -> List<Fact> {
+  var facts = List<Fact>()
+  for at, cell in @cells {
+    if cell.at_least is some(n) { facts.push(@end(at, -1, -n)) }
+    if cell.at_most is some(n) { facts.push(@end(at, 1, n)) }
+    n = cell.printed else continue
+    slack = if cell.rule == :exact { 0 } else { 1 }
+    has_ties = cell.rule != :half_even or n % 2 == 0
+    facts.push(@end(at, -2, slack - 2 * n, has_ties and cell.rule != :half_floor))
+    facts.push(@end(at, 2, slack + 2 * n, has_ties and cell.rule != :half_ceiling))
+  }
+
+  for relation in @relations {
+    :sum(total, parts, minus) = relation else panic("the model has only sums")
+    counts = List.filled_by(@cells.size, at => {
+      parts.count(name => name == "{at}") - (minus + [total]).count(name => name == "{at}")
+    })
+
+    facts.push(Fact { counts, comparison: :equal, bound: 0 })
+  }
+
+  facts
+}
+
+fn Puzzle.possible_values(self, figure: Size) -> Interval {
+  var range = Interval {}
+  for fact in only_about(@facts(), figure) {
+    count = fact.counts[figure]
+    if count == 0 { continue }
+    value = Fraction.new(Integer.from_int(fact.bound * count.sign()), Integer.from_int(count.abs()))
+    end = End { value, is_included: fact.comparison != :below }
+    if count < 0 or fact.comparison == :equal { range = range.meet(Interval { low: end }) }
+    if count > 0 or fact.comparison == :equal { range = range.meet(Interval { high: end }) }
+  }
+
+  range
+}
+
+test "a sheet of sums is decided, and a blank's bounds are just its possible values" (seed: u64) {
+  puzzle = puzzle_from(seed)
+  verdict = puzzle.sheet().check()
+  if not can_hold(puzzle.facts()) {
+    expect verdict is :contradicted(_)
+    return
+  }
+
+  expect verdict is :consistent(_, _)
+  for at, cell in puzzle.cells {
+    if cell.printed is none { expect verdict.bounds("{at}") == puzzle.possible_values(at) }
+  }
+}
+
+test "a contradiction among sums needs each relation that it names" (seed: u64) {
+  puzzle = puzzle_from(seed)
+  :contradicted(found) = puzzle.sheet().check() else return
+  for contradiction in found {
+    named = Puzzle { ..puzzle, relations: contradiction.relations }
+    expect not can_hold(named.facts())
+    for left_out in 0..named.relations.size {
+      var fewer = copy named
+      _ = fewer.relations.remove(left_out)
+      expect can_hold(fewer.facts())
+    }
+  }
+}
+
+test "ratios hide nothing that the sums show, even under tight limits" (seed: u64) {
+  limits = each(Limits {}, Limits { rounds: 1, effort: 1 }, Limits { rounds: 1, effort: 0 })
+  var puzzle = puzzle_from(seed), rng = random.new(~seed)
+  alone = puzzle.sheet(limits).check()
+  for _ in 0..=rng.below(2) {
+    names = List.filled_by(3, _ => "{rng.below(puzzle.cells.size)}")
+    puzzle.relations.insert(
+      rng.below(puzzle.relations.size),
+      :ratio(names[0], names[1], names[2], 1),
+    )
+  }
+
+  together = puzzle.sheet(limits).check()
+  if together is :contradicted(_) { return }
+  for at in 0..puzzle.cells.size {
+    narrow = together.bounds("{at}") else panic("each figure has bounds")
+    expect alone.bounds("{at}") is some(wide) and wide.meet(narrow) == narrow
+  }
+}
+
+test "narrowing alone misses the error in a tenth of the puzzles, and the bounds in another" {
+  var refuted = 0, narrowed = 0
+  for seed in 0..200 {
+    puzzle = puzzle_from(u64(seed))
+    (usual, frugal) = (puzzle.sheet().check(), puzzle.sheet(Limits { effort: 0 }).check())
+    if usual is :contradicted(_) and frugal is :undecided(_) { refuted += 1 }
+    if usual is :consistent(bounds, _)
+        and bounds.any((name, range) => frugal.bounds(name) != range) {
+      narrowed += 1
+    }
+  }
+
+  expect refuted >= 20 and narrowed >= 20
+}
