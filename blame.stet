@@ -57,31 +57,7 @@ fn traced(
   }
 
   if not has_overlap { return by_narrowing }
-  needed_sums(network, by_narrowing else suspect, limits, edit budget) else by_narrowing
-}
-
-// Solves the suspect's sums together. If they can't all hold, it tries leaving out each in turn.
-fn needed_sums(
-  network: Network,
-  suspect: Excerpt,
-  limits: Limits,
-  edit budget: Budget,
-) -> Excerpt? {
-  proved require network.has(suspect)
-  claim if result is some(found) { network.has(found) and network.rules_out(found) }
-
-  first = try (overlap.refute(network, suspect.equations, limits, edit budget) catch _ { none })
-  var kept = copy first
-  for at in first.equations {
-    invariant network.has(kept) and network.rules_out(kept)
-
-    if not kept.equations.has(at) { continue }
-    others = kept.equations.filter(other => other != at)
-    fewer = overlap.refute(network, others, limits, edit budget) catch _ { break }
-    kept = fewer else continue
-  }
-
-  kept
+  overlap.refute(network, by_narrowing else suspect, limits, edit budget) else by_narrowing
 }
 
 // Drops runs of equations that the contradiction doesn't need: long runs first, and at last each

@@ -108,17 +108,27 @@ fn bound_blanks(
   }
 }
 
-// Returns some of the chosen sums that can't all hold, or none if they can.
-pub fn refute(network: Network, chosen: [Size], limits: Limits, edit budget: Budget) -> Excerpt?
-    fails LimitReached {
-  proved require are_below(chosen, network.equations.size)
-  claim if succeeds and result is some(excerpt) {
-    network.has(excerpt) and network.rules_out(excerpt)
-  }
+// Returns some of the suspect's sums that can't all hold, if it finds any. Each is needed, unless
+// it reaches a limit.
+pub fn refute(network: Network, suspect: Excerpt, limits: Limits, edit budget: Budget) -> Excerpt? {
+  proved require network.has(suspect)
+  claim if result is some(found) { network.has(found) and network.rules_out(found) }
 
   var simplex = Simplex.new()
-  factors = try add_sums(network, chosen, edit simplex, edit budget)
-  refuted_by(network, chosen, factors, limits)
+  conflict = add_sums(network, suspect.equations, edit simplex, edit budget) catch _ { none }
+  first = try refuted_by(network, suspect.equations, try conflict, limits)
+  var kept = copy first
+  for at in first.equations {
+    invariant network.has(kept) and network.rules_out(kept)
+
+    if not kept.equations.has(at) { continue }
+    fewer = simplex.retry_without(at, edit budget) catch _ { break }
+    if fewer is some(factors) {
+      kept = refuted_by(network, kept.equations, factors, limits) else break
+    }
+  }
+
+  kept
 }
 
 // Stops at a sum that can't hold along with the others, and returns the factors that show why.

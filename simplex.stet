@@ -28,6 +28,11 @@ fn Variable.can_move(self, direction: Direction) -> Bool {
   end != @value
 }
 
+fn Variable.release(edit self) {
+  @low = none
+  @high = none
+}
+
 // Returns the way that something goes, if it moves at `rate` times what goes this way.
 fn Direction.at_rate(self, rate: Fraction) -> Direction {
   if (self == :up) == (rate.sign() > 0) { :up } else { :down }
@@ -38,14 +43,17 @@ pub type Simplex {
   variables: List<Variable>,
   // Each figure's variable.
   figures: Map<Size, Size>,
-  // For each variable that's an excess, its equation.
-  equations: Map<Size, Size>,
+  // Each equation's variable.
+  excesses: Map<Size, Size>,
+  // The equation that can't hold along with the others, if there is one.
+  broken: Size? = none,
 }
   claim @variables.size == @tableau.formulas.size
   claim every _, variable in @figures { variable < @variables.size }
+  claim every _, variable in @excesses { variable < @variables.size }
 
 pub fn Simplex.new() -> Simplex {
-  Simplex { tableau: Tableau.new(), variables: [], figures: Map(), equations: Map() }
+  Simplex { tableau: Tableau.new(), variables: [], figures: Map(), excesses: Map() }
 }
 
 // Makes a sum hold along with those before it. If it can't, returns the factors that show why.
@@ -58,8 +66,7 @@ pub fn Simplex.add_sum(
 ) -> Factors? fails LimitReached {
   proved require every term in terms { term.figure < stated.size }
 
-  zero = Nudged.of(Fraction.of(0))
-  var amounts: Formula = Map(), value = copy zero
+  var amounts: Formula = Map(), value = Nudged.of(Fraction.of(0))
   for term in terms {
     invariant tableau.is_about(amounts, @variables.size)
 
@@ -69,17 +76,45 @@ pub fn Simplex.add_sum(
     amounts[variable] = count.add(amounts.get(variable) else Fraction.of(0))
   }
 
-  excess = @variables.size
-  direction: Direction = if value.compare(zero) < 0 { :up } else { :down }
-  @equations[excess] = equation
-  @variables.push(
-    if direction == :up { Variable { value, high: zero } } else { Variable { value, low: zero } }
-  )
+  @excesses[equation] = @variables.size
+  @variables.push(Variable { value })
   @tableau.define(amounts, edit budget)
+  @hold(equation, edit budget)
+}
+
+// After a sum couldn't be made to hold, tries it again in place of `equation`. If it still can't,
+// returns the factors that show why. Otherwise `equation` becomes the one that can't.
+pub fn Simplex.retry_without(edit self, equation: Size, edit budget: Budget) -> Factors?
+    fails LimitReached {
+  broken = try @broken
+  if broken == equation { return none }
+  excess = try @excesses.get(equation)
+  @variables[excess].release()
+  conflict = @hold(broken, edit budget)
+  if conflict is none { @broken = equation }
+  conflict
+}
+
+// Pushes a sum's excess to 0, and keeps it there. If it can't, it returns the factors that show
+// why, and gives up the sums that have no part in that.
+fn Simplex.hold(edit self, equation: Size, edit budget: Budget) -> Factors? fails LimitReached {
+  excess = try @excesses.get(equation)
+  zero = Nudged.of(Fraction.of(0))
+  direction: Direction = if @variables[excess].value.compare(zero) < 0 { :up } else { :down }
+  if direction == :up { @variables[excess].high = zero } else { @variables[excess].low = zero }
   _ = @push(excess, direction, edit budget)
-  if @variables[excess].value != zero { return @factors(excess) }
-  @variables[excess] = Variable { value: zero, low: zero, high: zero }
-  none
+  if @variables[excess].value == zero {
+    @variables[excess] = Variable { value: zero, low: zero, high: zero }
+    return none
+  }
+
+  @broken = equation
+  factors = @factors(excess)
+  for other, variable in @excesses {
+    if not factors.has(other) { @variables[variable].release() }
+  }
+
+  factors
 }
 
 // Returns the factors of the combination that shows just how far a figure can go, or none if the
@@ -204,13 +239,17 @@ fn Simplex.factors(self, variable: Size) -> Factors {
   proved require variable < @variables.size
 
   var weights = Map<Size, Fraction>(), scale = Fraction.of(1)
-  for free, amount in @tableau.formulas[variable] {
-    equation = @equations.get(free) else continue
+  for equation, excess in @excesses {
+    amount = if excess == variable {
+      Fraction.of(-1)
+    } else {
+      @tableau.formulas[variable].get(excess) else continue
+    }
+
     weights[equation] = amount
     scale = scale.mul(Fraction.of_integer(amount.mul(scale).denominator))
   }
 
-  if @equations.get(variable) is some(own) { weights[own] = Fraction.of(-1) }
   Map.of_pairs(weights.map((equation, weight) => (equation, weight.mul(scale).numerator)))
 }
 

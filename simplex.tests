@@ -47,6 +47,24 @@ test "the factors leave out a sum that has no part in the error" {
   expect simplex.add_all(network) is some(factors) and factors.keys() == [0, 2]
 }
 
+test "a conflict goes away without any sum that it needs" {
+  // Figures 0 and 1 add up to both 10 and figure 4, which is 14.
+  network = network_of(stated: printed(["", "", "10", "14", ""]), equations: [
+    sum_of(2, [0, 1]),
+    sum_of(4, [0, 1]),
+    sum_of(3, [4]),
+  ])
+
+  var simplex = Simplex.new(), budget = Budget.new(Limits {})
+  expect simplex.add_all(network) is not none
+  for at in [2, 0, 1] {
+    expect simplex.retry_without(at, edit budget) is none
+    others = network_of(network.stated, network.equations[..at] + network.equations[at + 1..])
+    values = simplex.values()
+    expect example.is_solution(others, List.filled_by(5, figure => values[figure]))
+  }
+}
+
 test "it stops at the limit on digits" {
   // Each figure is twice the one before, and the first is also the last.
   doubles = List.filled_by(100, at => sum_of(at + 1, [at, at]))
