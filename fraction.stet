@@ -69,6 +69,10 @@ pub fn Fraction.neg(self) -> Fraction {
 pub fn Fraction.add(self, other: Fraction) -> Fraction {
   claim same(result.value(), plus(@value(), other.value()))
 
+  if @is_whole() and other.is_whole() {
+    return Fraction.of_integer(@numerator.add(other.numerator))
+  }
+
   numerator = @numerator.mul(other.denominator).add(other.numerator.mul(@denominator))
   Fraction.new(numerator, @denominator.mul(other.denominator))
 }
@@ -76,7 +80,16 @@ pub fn Fraction.add(self, other: Fraction) -> Fraction {
 pub fn Fraction.mul(self, other: Fraction) -> Fraction {
   claim same(result.value(), times(@value(), other.value()))
 
-  Fraction.new(@numerator.mul(other.numerator), @denominator.mul(other.denominator))
+  numerator = @numerator.mul(other.numerator)
+  if @is_whole() and other.is_whole() { return Fraction.of_integer(numerator) }
+  Fraction.new(numerator, @denominator.mul(other.denominator))
+}
+
+// Whole numbers needn't be reduced, and they're most of what solving a table works on.
+fn Fraction.is_whole(self) -> Bool {
+  claim result == (@value().bottom == 1)
+
+  @denominator.to_int() == 1
 }
 
 // Returns 1 divided by this number, which has to be positive.
