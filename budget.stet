@@ -3,8 +3,9 @@
 import ./fraction { Fraction }
 import ./network { Limits }
 
-// A step is about one operation on short fractions.
-const steps_per_effort = 1_000_000
+// A step is about the work of changing one short amount in a formula. The default effort is a few
+// times what the hardest tables of 50 by 10 take (test/large.stet).
+const steps_per_effort = 2_000_000
 
 // The effort has been spent, or a number needs more digits than are allowed.
 pub data LimitReached {}
@@ -28,11 +29,12 @@ pub fn Budget.spend(edit self, steps: i128) fails LimitReached {
   @steps_left -= steps
 }
 
-// Pays for a number that has just been worked out. A long one takes longer.
-pub fn Budget.spend_on(edit self, number: Fraction) fails LimitReached {
+// Pays for work on a number, which would take `steps` if it were short and whole.
+pub fn Budget.spend_on(edit self, number: Fraction, steps: u8 = 1) fails LimitReached {
   claim @steps_left <= old @steps_left
 
   words = number.numerator.magnitude.limbs.size + number.denominator.magnitude.limbs.size
-  @spend(max(1, i128(words - 1) * (words - 1)))
+  reducing = if number.is_whole() { 1 } else { 3 }
+  @spend(i128(steps) * max(reducing, i128(words - 1) * (words - 1)))
   if number.is_too_large(@max_digits) or number.is_too_fine(@max_digits) { fail LimitReached {} }
 }

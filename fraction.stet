@@ -86,7 +86,7 @@ pub fn Fraction.mul(self, other: Fraction) -> Fraction {
 }
 
 // Whole numbers needn't be reduced, and they're most of what solving a table works on.
-fn Fraction.is_whole(self) -> Bool {
+internal fn Fraction.is_whole(self) -> Bool {
   claim result == (@value().bottom == 1)
 
   @denominator.to_int() == 1

@@ -6,6 +6,7 @@
 import ./budget { Budget, LimitReached }
 import ./combination { Factors }
 import ./fraction { Fraction }
+import ./interval { Interval }
 import ./network { Excerpt, Limits, Network, are_below }
 import ./number { Values }
 import ./ranges { Ranges }
@@ -102,7 +103,8 @@ fn bound_blanks(
 
       factors = simplex.bound(blank, direction, edit budget) else continue
       used = group.equations.filter(at => factors.has(at))
-      budget.spend(group.equations.size / 8 + 10 * i128(network.mentions(used).size))
+      budget.spend(group.equations.size / 4)
+      pay_to_combine(network, used, edit budget)
       _ = combination.narrow(network, used, factors, edit ranges)
     }
   }
@@ -129,6 +131,16 @@ pub fn refute(network: Network, suspect: Excerpt, limits: Limits, edit budget: B
   }
 
   kept
+}
+
+// Narrowing through a combination takes longer if its figures are long.
+fn pay_to_combine(network: Network, chosen: [Size], edit budget: Budget) fails LimitReached {
+  proved require are_below(chosen, network.equations.size)
+
+  for figure in network.mentions(chosen) {
+    Interval { low, high } = network.stated[figure]
+    if (low else high) is some(end) { budget.spend_on(end.value, 5) } else { budget.spend(5) }
+  }
 }
 
 // Stops at a sum that can't hold along with the others, and returns the factors that show why.

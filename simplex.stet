@@ -73,6 +73,7 @@ pub fn Simplex.add_sum(
     variable = @variable_for(term.figure, stated[term.figure])
     count = Fraction.of_integer(term.count)
     value = value.add(@variables[variable].value.mul(count))
+    budget.spend_on(value.base, 5)
     amounts[variable] = count.add(amounts.get(variable) else Fraction.of(0))
   }
 
@@ -171,6 +172,7 @@ fn Simplex.push(edit self, target: Size, direction: Direction, edit budget: Budg
     for free in helpers {
       if not @variables[target].can_move(direction) { return true }
       way = @way_to_help(free, target, direction) else continue
+      budget.spend(3 * @tableau.users[free].size)
       stop = @first_stop(free, way) else return false
       @move(free, stop, edit budget)
     }
@@ -197,9 +199,8 @@ fn Simplex.move(edit self, free: Size, stop: Stop, edit budget: Budget) fails Li
 
   for user in @tableau.users[free] {
     value = @variables[user].value.add(stop.change.mul(@tableau.rate(user, free)))
-    budget.spend(6)
-    budget.spend_on(value.base)
-    budget.spend_on(value.nudges)
+    budget.spend_on(value.base, 2)
+    budget.spend_on(value.nudges, 2)
     @variables[user].value = value
   }
 

@@ -4,6 +4,9 @@
 import ./budget { Budget, LimitReached }
 import ./fraction { Fraction }
 
+// What each new place in a formula costs, so that the budget limits memory as well as time.
+const steps_to_grow = 8
+
 // How much of each free variable to add up. No amount is 0.
 pub type Formula = Map<Size, Fraction>
 
@@ -11,8 +14,10 @@ pub type Tableau {
   pub readonly formulas: List<Formula>,
   // For each variable, those whose formulas have it.
   pub readonly users: List<Set<Size>>,
+  // The most amounts that each formula has had.
+  longest: List<Size>,
 }
-  claim @users.size == @formulas.size
+  claim @users.size == @formulas.size and @longest.size == @formulas.size
   claim every formula in @formulas { is_about(formula, @formulas.size) }
   claim every users in @users {
     every user in users { user < @formulas.size }
@@ -22,7 +27,7 @@ pub spec fn is_about(formula: Formula, count: Int) -> Bool {
   every variable, _ in formula { variable < count }
 }
 
-pub fn Tableau.new() -> Tableau { Tableau { formulas: [], users: [] } }
+pub fn Tableau.new() -> Tableau { Tableau { formulas: [], users: [], longest: [] } }
 
 // Adds a free variable.
 pub fn Tableau.add_free(edit self) {
@@ -31,6 +36,7 @@ pub fn Tableau.add_free(edit self) {
   added = @formulas.size
   @formulas.push(Map.of_pairs([(added, Fraction.of(1))]))
   @users.push(Set.of([added]))
+  @longest.push(1)
 }
 
 // Adds a variable that's the sum of these amounts of others, which needn't be free.
@@ -41,6 +47,7 @@ pub fn Tableau.define(edit self, amounts: Formula, edit budget: Budget) fails Li
   added = @formulas.size
   @formulas.push(Map())
   @users.push(Set())
+  @longest.push(0)
   for variable, amount in amounts { @add_to(added, @formulas[variable], amount, edit budget) }
 }
 
@@ -57,9 +64,14 @@ pub fn Tableau.exchange(edit self, freed: Size, tied: Size, edit budget: Budget)
   // This comes to 0, so any multiple of it can be added to a formula.
   var zero = copy @formulas[freed]
   zero[freed] = Fraction.of(-1)
+
+  // One formula shrinks by as much as the other grows, so that takes no more memory.
+  @longest.swap(freed, tied)
   for user in @users[tied].keys() {
     @add_to(user, zero, @rate(user, tied).mul(scale), edit budget)
   }
+
+  @formulas[freed].shrink_to_fit()
 }
 
 // Returns how far `variable` moves when the free variable `free` rises by 1.
@@ -85,5 +97,11 @@ fn Tableau.add_to(edit self, user: Size, other: Formula, factor: Fraction, edit 
       @formulas[user][free] = total
       @users[free].add(user)
     }
+  }
+
+  growth = @formulas[user].size - @longest[user]
+  if growth > 0 {
+    @longest[user] = @formulas[user].size
+    budget.spend(growth * steps_to_grow)
   }
 }

@@ -52,3 +52,10 @@ test "it stops when the budget runs out" {
   var tableau = with_free(2), budget = Budget.new(Limits { effort: 0 })
   expect tableau.define(formula_of([1, 1]), edit budget) fails LimitReached {}
 }
+
+test "a formula pays for the memory that it takes" {
+  var tableau = with_free(100), budget = Budget.new(Limits {})
+  before = budget.steps_left
+  tableau.define(formula_of(List.filled(100, 1)), edit budget)
+  expect before - budget.steps_left == 100 * (1 + steps_to_grow)
+}

@@ -49,43 +49,47 @@ test "blanks that can offset each other have no ends but those that limits give"
 
 // The last row and column are the totals, and a dash is a blank that's at least 0. A figure is
 // named by its row and column, as in "1,3".
-fn table_of(rows: [List<Text>], limits: Limits = Limits {}) -> Sheet {
-  var sheet = Sheet.new(limits)
+fn Sheet.add_table(edit self, rows: [List<Text>]) {
   for r, row in rows {
     for c, printed in row {
       name = "{r + 1},{c + 1}"
       if printed == "-" {
-        sheet.blank(name)
-        sheet.limit(name, at_least: "0")
+        @blank(name)
+        @limit(name, at_least: "0")
       } else {
-        sheet.figure(name, printed, :half_up)
+        @figure(name, printed, :half_up)
       }
     }
   }
 
   (height, width) = (rows.size, rows[0].size)
   for r in 1..=height {
-    sheet.sum("{r},{width}", List.filled_by(width - 1, c => "{r},{c + 1}"))
+    @sum("{r},{width}", List.filled_by(width - 1, c => "{r},{c + 1}"))
   }
 
   for c in 1..=width {
-    sheet.sum("{height},{c}", List.filled_by(height - 1, r => "{r + 1},{c}"))
+    @sum("{height},{c}", List.filled_by(height - 1, r => "{r + 1},{c}"))
   }
+}
 
+fn table_of(rows: [List<Text>], limits: Limits = Limits {}) -> Sheet {
+  var sheet = Sheet.new(limits)
+  sheet.add_table(rows)
   sheet
 }
 
+fn suppressed_rows(cell: Str) -> List<List<Text>> {
+  [
+    ["-", "-", cell, "21", "153"],
+    ["-", "-", "15", "33", "158"],
+    ["27", "19", "-", "-", "160"],
+    ["12", "36", "-", "-", "165"],
+    ["141", "158", "173", "164", "636"],
+  ]
+}
+
 fn suppressed_table(cell: Str, limits: Limits = Limits {}) -> Sheet {
-  table_of(
-    [
-      ["-", "-", cell, "21", "153"],
-      ["-", "-", "15", "33", "158"],
-      ["27", "19", "-", "-", "160"],
-      ["12", "36", "-", "-", "165"],
-      ["141", "158", "173", "164", "636"],
-    ],
-    limits,
-  )
+  table_of(suppressed_rows(cell), limits)
 }
 
 test "a typo is found in a table with eight suppressed cells" {
@@ -95,6 +99,11 @@ test "a typo is found in a table with eight suppressed cells" {
 
 test "with no effort, the typo is neither found nor passed" {
   expect suppressed_table("43", Limits { effort: 0 }).check() is :undecided(_)
+}
+
+test "sums are solved together under the largest limits" {
+  limits = Limits { digits: 1 << 56, rounds: Int.max_value(), effort: 1 << 56 }
+  expect suppressed_table("-", limits).shown_bounds("1,3") == "(31.5, 42.5)"
 }
 
 test "the totals give away a suppressed cell" {
@@ -188,4 +197,41 @@ test "a typo is found in a large table with 100 blanks" {
   :contradicted([row, rest]) = table_of(rows).check() else panic("the typo shows twice")
   expect row.relations is [:sum("1,11", _, _)]
   expect rest.relations.any(relation => relation is :sum("51,3", _, _))
+}
+
+// Adds a running balance, whose payments also have a total of their own.
+fn Sheet.add_loop(edit self, length: Size, total: Int) {
+  @figure("balance 0", "0", :exact)
+  for at in 1..=length {
+    @figure("payment {at}", "10", :half_up)
+    if at < length {
+      @blank("balance {at}")
+    } else {
+      @figure("balance {at}", "{10 * at}", :half_up)
+    }
+
+    @sum("balance {at}", ["balance {at - 1}", "payment {at}"])
+  }
+
+  @figure("paid", "{total}", :half_up)
+  @sum("paid", List.filled_by(length, at => "payment {at + 1}"))
+}
+
+test "a loop that's too long for the effort doesn't cost a small table its bounds" {
+  effort = each(1, 10)
+  var sheet = Sheet.new(Limits { effort })
+  sheet.add_loop(600, 6005)
+  sheet.add_table(suppressed_rows("-"))
+  match sheet.check() {
+    :undecided(bounds) => expect effort == 1 and "{bounds["1,3"]}" == "(31.5, 42.5)"
+    :contradicted(found) => expect effort == 10 and found.map(each => each.relations.size) == [601]
+    :consistent(_, _) => panic("the payments can't add up to both 6000 and 6005")
+  }
+}
+
+test "running out of effort for the bounds keeps the verdict, and the true values" {
+  var sheet = Sheet.new(Limits { effort: 1 })
+  sheet.add_loop(200, 2000)
+  :consistent(bounds, _) = sheet.check() else panic("it's honest")
+  for at in 0..=200 { expect bounds["balance {at}"].has(Fraction.of(10 * at)) }
 }
