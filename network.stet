@@ -96,6 +96,10 @@ pub spec fn are_below(positions: [Size], count: Int) -> Bool {
   every at in positions { at < count }
 }
 
+pub spec fn are_among(positions: [Size], others: [Size]) -> Bool {
+  every at in positions { others.has(at) }
+}
+
 // Whether the values fit all that's in the excerpt.
 pub spec fn Network.fits(self, excerpt: Excerpt, values: Values) -> Bool {
   @is_stated(excerpt.figures, values) and @satisfies(excerpt.equations, values)
@@ -227,7 +231,7 @@ pub fn Network.all_equations(self) -> List<Size> { List.filled_by(@equations.siz
 // Returns those of the chosen equations that are sums, in the sheet's order.
 pub fn Network.sums(self, chosen: [Size]) -> List<Size> {
   proved require are_below(chosen, @equations.size)
-  claim are_below(result, @equations.size)
+  claim are_below(result, @equations.size) and are_among(result, chosen)
 
   chosen.filter(at => @equations[at] is :sum(_)).sorted()
 }
@@ -253,6 +257,7 @@ fn Network.is_exact(self, figure: Size) -> Bool {
 pub fn Network.groups(self, chosen: [Size], known: Ranges = Ranges.new(0)) -> List<Excerpt> {
   proved require are_below(chosen, @equations.size)
   claim every group in result { @has(group) and not group.equations.is_empty() }
+  claim every group in result { are_among(group.equations, chosen) }
 
   var users = Map<Size, List<Size>>()
   for at in chosen {
@@ -264,14 +269,14 @@ pub fn Network.groups(self, chosen: [Size], known: Ranges = Ranges.new(0)) -> Li
 
   var unseen = Set.of(chosen), groups = List<Excerpt>()
   for first in chosen {
-    invariant every other in unseen { other < @equations.size }
+    invariant every other in unseen { chosen.has(other) }
 
     if not unseen.swap_remove(first) { continue }
     var group = List<Size>(), queue = Deque<Size>()
     queue.push_back(first)
     while queue.pop_front() is some(at) {
-      invariant are_below(queue.items(), @equations.size) and are_below(group, @equations.size)
-      invariant every other in unseen { other < @equations.size }
+      invariant are_among(queue.items(), chosen) and are_among(group, chosen)
+      invariant every other in unseen { chosen.has(other) }
       decreases queue.size + unseen.size
 
       group.push(at)

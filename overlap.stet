@@ -1,7 +1,7 @@
 // Solves sums together where they overlap, which narrowing can't do.
 //
-// It never looks at a ratio, or at what one has narrowed. So it finds the same with them as without
-// them, even if the budget runs out.
+// The search never looks at a ratio, or at what one has narrowed. So it finds the same with them as
+// without them, even if the budget runs out.
 
 import ./budget { Budget, LimitReached }
 import ./combination { Factors }
@@ -12,25 +12,18 @@ import ./number { Values }
 import ./ranges { Ranges }
 import ./simplex { Direction, Simplex }
 
-// What a network's overlapping sums show.
+// What a network's overlapping sums show. A group of them is identified by its first equation.
 pub data Findings {
-  // Sums that can't all hold, each under the first equation of its group.
+  // For each group that can't hold, the sums that show it.
   refuted: Map<Size, Excerpt> = Map(),
-  // Values that may fit the other groups, by figure.
+  // For each other group, the combinations that bound its blanks.
+  bounding: Map<Size, List<Factors>> = Map(),
+  // Values that may fit those groups, by figure.
   values: Map<Size, Fraction> = Map(),
-  // The bounds on those groups' blanks.
-  ranges: Ranges,
 }
 
 pub spec fn Findings.are_true_of(self, network: Network) -> Bool {
-  (every _, excerpt in @refuted { network.has(excerpt) and network.rules_out(excerpt) })
-    and loses_no_solution(@ranges, network)
-}
-
-pub spec fn loses_no_solution(ranges: Ranges, network: Network) -> Bool {
-  every values: Values {
-    if network.is_solved_by(values) { ranges.allows(values) }
-  }
+  every _, excerpt in @refuted { network.has(excerpt) and network.rules_out(excerpt) }
 }
 
 // Solves each group of overlapping sums among the chosen equations.
@@ -42,11 +35,11 @@ pub fn solve(network: Network, chosen: [Size], blanks: Set<Size>, limits: Limits
   groups.retain(group => network.overlaps(group))
 
   // They share the budgets, so one that's too large for them has to come last.
-  groups.sort_by_int(group => group.figures.size + group.equations.size)
+  groups.sort_by(group => group.figures.size + group.equations.size)
 
   // With a budget for each job, one group's bounds can't cost another its verdict.
   var deciding = Budget.new(limits), bounding = Budget.new(limits)
-  var findings = Findings { ranges: Ranges.new(limits.digits) }
+  var findings = Findings {}
   for group in groups {
     invariant findings.are_true_of(network)
 
@@ -59,55 +52,82 @@ pub fn solve(network: Network, chosen: [Size], blanks: Set<Size>, limits: Limits
     }
 
     for figure, value in simplex.values() { findings.values[figure] = value }
-
-    // If this reaches a limit, the bounds that it has found still hold.
-    bound_blanks(
-      network,
-      group,
-      blanks,
-      edit simplex,
-      edit findings.ranges,
-      edit bounding,
-    ) catch _ {}
+    findings.bounding[group.equations[0]] =
+      bound_blanks(network, group, blanks, edit simplex, edit bounding)
   }
 
   findings
 }
 
-// Narrows each blank in a group to the values that it could have. The simplex has made all of the
-// group's sums hold, so no narrowing here can leave a figure without a value.
+// Returns the combinations that narrow each blank in a group to the values that it could have, or
+// as many of them as the limits allow.
 fn bound_blanks(
   network: Network,
   group: Excerpt,
   blanks: Set<Size>,
   edit simplex: Simplex,
-  edit ranges: Ranges,
   edit budget: Budget,
-) fails LimitReached {
-  proved require network.has(group) and loses_no_solution(ranges, network)
-  claim loses_no_solution(ranges, network)
+) -> List<Factors> {
+  proved require network.has(group)
 
-  wanted = group.figures.filter(figure => blanks.has(figure))
-  if wanted.is_empty() { return }
-  for figure in group.figures {
-    invariant loses_no_solution(ranges, network)
-
-    _ = ranges.tighten(figure, network.stated[figure])
-  }
-
+  var found = List<Factors>()
   for direction in Direction.all {
-    invariant loses_no_solution(ranges, network)
-
-    for blank in wanted {
-      invariant loses_no_solution(ranges, network)
-
-      factors = simplex.bound(blank, direction, edit budget) else continue
-      used = group.equations.filter(at => factors.has(at))
-      budget.spend(group.equations.size / 4)
-      pay_to_combine(network, used, edit budget)
-      _ = combination.narrow(network, used, factors, edit ranges)
+    for blank in group.figures.filter(figure => blanks.has(figure)) {
+      bound = simplex.bound(blank, direction, edit budget) catch _ { return found }
+      factors = bound else continue
+      pay_to_combine(network, group.equations, factors, edit budget) catch _ { return found }
+      found.push(factors)
     }
   }
+
+  found
+}
+
+// Narrows a group by all that its sums show without its ratios. Returns false if no values within
+// the ranges fit.
+pub fn Findings.narrow(
+  self,
+  network: Network,
+  group: Excerpt,
+  limits: Limits,
+  edit ranges: Ranges,
+) -> Bool {
+  proved require network.has(group)
+  claim every values: Values {
+    if (old ranges).allows(values) and network.fits(group, values) {
+      result and ranges.allows(values)
+    }
+  }
+
+  if not network.overlaps(group) { return true }
+  sums = network.sums(group.equations)
+  has_ratios = sums.size < group.equations.size
+
+  // The combinations need only what was stated, and narrowed ends can be far longer than that.
+  var solved = network.stated_ranges(group.figures, limits) else return false
+  for linked in network.groups(sums) {
+    invariant every values: Values {
+      if (old ranges).allows(values) and network.fits(group, values) {
+        ranges.allows(values) and solved.allows(values)
+      }
+    }
+
+    // Ratios can scatter a chain of sums through their group, so that it needs too many rounds.
+    if has_ratios and not network.narrow_further(linked.equations, limits, edit ranges) {
+      return false
+    }
+
+    combinations = @bounding.get(linked.equations[0]) else continue
+    for factors in combinations {
+      invariant every values: Values {
+        if (old ranges).allows(values) and network.fits(group, values) { solved.allows(values) }
+      }
+
+      if not combination.narrow(network, linked.equations, factors, edit solved) { return false }
+    }
+  }
+
+  ranges.meet(solved, group.figures)
 }
 
 // Returns some of the suspect's sums that can't all hold, if it finds any. Each is needed, unless
@@ -134,10 +154,12 @@ pub fn refute(network: Network, suspect: Excerpt, limits: Limits, edit budget: B
 }
 
 // Narrowing through a combination takes longer if its figures are long.
-fn pay_to_combine(network: Network, chosen: [Size], edit budget: Budget) fails LimitReached {
+fn pay_to_combine(network: Network, chosen: [Size], factors: Factors, edit budget: Budget)
+    fails LimitReached {
   proved require are_below(chosen, network.equations.size)
 
-  for figure in network.mentions(chosen) {
+  budget.spend(chosen.size / 4)
+  for figure in network.mentions(chosen.filter(at => factors.has(at))) {
     Interval { low, high } = network.stated[figure]
     if (low else high) is some(end) { budget.spend_on(end.value, 5) } else { budget.spend(5) }
   }

@@ -60,7 +60,7 @@ pub fn Ranges.meet(edit self, other: Ranges, figures: [Size]) -> Bool {
       if (old self).allows(values) and other.allows(values) { @allows(values) }
     }
 
-    if other.known.get(figure) is some(range) and not @tighten(figure, range) { return false }
+    if not @tighten(figure, other.of(figure)) { return false }
   }
 
   true

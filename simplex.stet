@@ -156,20 +156,14 @@ fn Simplex.push(edit self, target: Size, direction: Direction, edit budget: Budg
     decreases budget.steps_left
 
     budget.spend(1 + @tableau.formulas[target].size / 4)
-    var helpers = @tableau.formulas[target].keys()
-    helpers.retain(free => @way_to_help(free, target, direction) is not none)
+    helpers = @helpers(target, direction)
     first = helpers.min() else return true
 
-    // Moving those that few formulas use keeps the formulas short. But exchanges that move nothing
-    // could go around in a circle, unless each takes the first variable. That's Bland's rule.
-    if is_stalled {
-      helpers = [first]
-    } else {
-      helpers.sort_by_int(free => @tableau.users[free].size)
-    }
-
+    // Exchanges that move nothing could go around in a circle, unless each takes the first
+    // variable. That's Bland's rule.
     before = @variables[target].value
     for free in helpers {
+      if is_stalled and free != first { continue }
       if not @variables[target].can_move(direction) { return true }
       way = @way_to_help(free, target, direction) else continue
       budget.spend(3 * @tableau.users[free].size)
@@ -181,6 +175,22 @@ fn Simplex.push(edit self, target: Size, direction: Direction, edit budget: Budg
   }
 
   true
+}
+
+// Returns the free variables that can push the target. Those that few formulas use come first,
+// since moving them keeps the formulas short.
+fn Simplex.helpers(self, target: Size, direction: Direction) -> List<Size> {
+  proved require target < @variables.size
+  claim every free in result { free < @variables.size }
+
+  var found = List<(Size, Size)>()
+  for free, _ in @tableau.formulas[target] {
+    if @way_to_help(free, target, direction) is not none {
+      found.push((@tableau.users[free].size, free))
+    }
+  }
+
+  found.sorted_by(((users, _)) => users).map(((_, free)) => free)
 }
 
 // Returns the way that a free variable can move to push the target, if there is one.

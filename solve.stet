@@ -73,7 +73,8 @@ pub fn solve(network: Network, limits: Limits, blanks: Set<Size> = Set()) -> Out
       record(chosen, group.figures, edit settled)
     }
 
-    if narrow_by_sums(network, group, sums.ranges, limits, edit ranges) {
+    // A ratio may have narrowed a blank to values that the sums rule out.
+    if sums.narrow(network, group, limits, edit ranges) {
       record(ranges, group.figures, edit bounds)
     } else {
       found.append(blame.contradictions(network, group, group, limits, edit trimming))
@@ -87,35 +88,6 @@ pub fn solve(network: Network, limits: Limits, blanks: Set<Size> = Set()) -> Out
   } else {
     :undecided(bounds)
   }
-}
-
-// Narrows a group by all that its sums show without its ratios. `solved` is what came of solving
-// those that overlap. Returns false if no values within the ranges fit.
-fn narrow_by_sums(
-  network: Network,
-  group: Excerpt,
-  solved: Ranges,
-  limits: Limits,
-  edit ranges: Ranges,
-) -> Bool {
-  proved require network.has(group)
-  claim every values: Values {
-    if (old ranges).allows(values)
-        and solved.allows(values)
-        and network.satisfies(group.equations, values) {
-      result and ranges.allows(values)
-    }
-  }
-
-  // Ratios that form loops can put a chain of sums out of order, so that it needs too many rounds.
-  sums = network.sums(group.equations)
-  if 0 < sums.size < group.equations.size and network.overlaps(group) {
-    for linked in network.groups(sums) {
-      if not network.narrow_further(linked.equations, limits, edit ranges) { return false }
-    }
-  }
-
-  ranges.meet(solved, group.figures)
 }
 
 // Returns the figures that are outside the limits that were set for them.
