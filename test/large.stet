@@ -2,7 +2,7 @@
 
 import decimal
 import random
-import rounded { Sheet, Verdict }
+import rounded { Limits, Sheet, Verdict }
 
 const size = 10_000
 
@@ -113,11 +113,83 @@ fn two_way_table(error: Int) -> Sheet {
   sheet
 }
 
-fn run(shape: Str, sheet: Sheet, is_expected: fn(Verdict) -> Bool) {
+// A table with all of its totals, which are its last row and column. Its blanks are at least 0, and
+// the error is in one cell.
+fn table_with_blanks(
+  height: Size,
+  width: Size,
+  error: Int,
+  is_blank: fn(Int, Int) -> Bool,
+  limits: Limits = Limits {},
+) -> Sheet {
+  var sheet = Sheet.new(limits), rows = amounts(height * width).chunks(width).map(row => copy row)
+  for edit row in rows { row.push(row.sum()) }
+  rows.push(List.filled_by(width + 1, c => rows.sum(row => row[c])))
+  rows[0][width - 1] += error
+  for r, row in rows {
+    for c, amount in row {
+      if is_blank(r, c) {
+        sheet.blank("{r},{c}")
+        sheet.limit("{r},{c}", at_least: "0")
+      } else {
+        print_figure(edit sheet, "{r},{c}", amount)
+      }
+    }
+  }
+
+  for r in 0..=height {
+    sheet.sum("{r},{width}", List.filled_by(width, c => "{r},{c}"))
+  }
+
+  for c in 0..=width {
+    sheet.sum("{height},{c}", List.filled_by(height, r => "{r},{c}"))
+  }
+
+  sheet
+}
+
+// Which figures of a 50 by 10 table are blank. Blank totals took the most work of all that we
+// tried.
+type Pattern = blocks | stairs | top_rows | totals
+
+fn Pattern.sheet(self, error: Int, limits: Limits) -> Sheet {
+  table_with_blanks(
+    50,
+    10,
+    error,
+    (r, c) => match self {
+      :blocks => r < 50 and c / 2 == r / 10
+      :stairs => r < 50 and (c == r % 10 or c == (r + 1) % 10)
+      :top_rows => r < 10 and c < 10
+      :totals => (r == 50) != (c == 10)
+    },
+    limits,
+  )
+}
+
+// Each total is of three parts that were picked at random, and half of the parts are blank.
+fn tangle() -> Sheet {
+  var sheet = Sheet.new(), rng = random.new(2)
+  parts = amounts(size)
+  for at, amount in parts {
+    if at % 2 == 0 { sheet.blank("{at}") } else { print_figure(edit sheet, "{at}", amount) }
+  }
+
+  for line in 0..size {
+    members = List.filled_by(3, _ => rng.below(size))
+    print_figure(edit sheet, "total {line}", members.sum(at => parts[at]))
+    sheet.sum("total {line}", members.map(at => "{at}"))
+  }
+
+  sheet
+}
+
+fn run(shape: Str, sheet: Sheet, is_expected: fn(Verdict) -> Bool, time_limit: Duration = 1m) {
   start = Clock.monotonic()
   verdict = sheet.check()
-  Console.print("{shape}: {(Clock.monotonic() - start).ms()} ms, {"{verdict}".cut(':').0}")
-  if not is_expected(verdict) { fail Unexpected { shape } }
+  time = Clock.monotonic() - start
+  Console.print("{shape}: {time.ms()} ms, {"{verdict}".cut(':').0}")
+  if time > time_limit or not is_expected(verdict) { fail Unexpected { shape } }
 }
 
 // How many relations each contradiction names.
@@ -137,4 +209,23 @@ fn main() {
   run("shares, wrong", shares(5000), verdict => blamed(verdict) == [2])
   run("two-way table", two_way_table(0), verdict => verdict is not :contradicted(_))
   run("two-way table, wrong", two_way_table(50_000), verdict => blamed(verdict) == [1, 1])
+  run("tangle", tangle(), verdict => verdict is not :contradicted(_))
+  run(
+    "tall table",
+    table_with_blanks(size, 2, 0, (r, c) => r % 4 == 1 and c < 2),
+    verdict => verdict is not :contradicted(_),
+  )
+
+  // The default effort is enough for these if far more of it changes nothing.
+  for pattern in Pattern.all {
+    for error in [0, 50_000] {
+      best = pattern.sheet(error, Limits { effort: 1000 }).check()
+      run(
+        "50 by 10, {pattern}, off by {error / 1000}",
+        pattern.sheet(error, Limits {}),
+        verdict => verdict is not :undecided(_) and verdict == best,
+        10s,
+      )
+    }
+  }
 }
