@@ -26,6 +26,7 @@ pub fn contradictions(
 
   has_overlap = network.overlaps(group)
   if found.is_empty() {
+    if not has_overlap { return [trimmed(network, refuted, limits)] }
     return [traced(network, refuted, has_overlap, limits, edit budget) else refuted]
   }
 

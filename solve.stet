@@ -20,6 +20,15 @@ pub spec fn are_within(bounds: [Interval], values: Values) -> Bool {
   every figure, range in bounds { range.holds(values.at(figure)) }
 }
 
+// A group and what narrowing left of it, which is none if that refuted it.
+data Narrowed { group: Excerpt, ranges: Ranges? }
+
+spec fn Narrowed.is_true_of(self, network: Network) -> Bool {
+  network.has(@group) and every values: Values {
+    if network.fits(@group, values) { @ranges is some(left) and left.allows(values) }
+  }
+}
+
 // Where sums overlap, it only looks for the narrowest bounds on `blanks`.
 pub fn solve(network: Network, limits: Limits, blanks: Set<Size> = Set()) -> Outcome {
   // Honest figures are never rejected, and their true values are within the bounds.
@@ -51,15 +60,25 @@ pub fn solve(network: Network, limits: Limits, blanks: Set<Size> = Set()) -> Out
   var found = impossible_figures(network)
   if not found.is_empty() { return :contradicted(found) }
 
-  groups = network.groups(network.all_equations())
-  overlapping = groups.filter(group => network.overlaps(group)).flat_map(group => group.equations)
+  // Narrowing is much cheaper than solving sums together, so it goes first.
+  var narrowed = List<Narrowed>(), overlapping = List<Size>()
+  for group in take network.groups(network.all_equations()) {
+    invariant every done in narrowed { done.is_true_of(network) }
+    invariant are_below(overlapping, network.equations.size)
+
+    ranges = network.narrow(group, limits)
+    if ranges is not none and network.overlaps(group) { overlapping.extend(group.equations) }
+    narrowed.push(Narrowed { group, ranges })
+  }
+
   sums = overlap.solve(network, overlapping, blanks, limits)
 
   var bounds = copy network.stated, settled = copy network.stated, trimming = Budget.new(limits)
-  for group in groups {
+  for next in take narrowed {
     invariant every excerpt in found { network.has(excerpt) and network.rules_out(excerpt) }
 
-    var ranges = network.narrow(group, limits) else {
+    group = take next.group
+    var ranges = (take next.ranges) else {
       found.append(blame.contradictions(network, group, group, limits, edit trimming))
       continue
     }
