@@ -3,8 +3,9 @@
 
 pub type Comparison = equal | at_most | below
 
-// Says that the sum of `counts[i]` times unknown i compares so with `bound`.
-pub data Fact { counts: List<Int>, comparison: Comparison, bound: Int }
+// Says that the sum of `counts[i]` times unknown i compares so with `bound`. `sources` has a bit
+// for each of the facts that it was derived from.
+pub data Fact { counts: List<Int>, comparison: Comparison, bound: Int, sources: u64 = 0 }
 
 // Returns `a` times `m` plus `b` times `n`. Only an equality may have a negative factor.
 fn combined(a: Fact, m: Int, b: Fact, n: Int) -> Fact {
@@ -17,22 +18,24 @@ fn combined(a: Fact, m: Int, b: Fact, n: Int) -> Fact {
     counts: counts.map(count => count / common),
     comparison: Comparison.all[max(Int(a.comparison), Int(b.comparison))],
     bound: bound / common,
+    sources: a.sources | b.sources,
   }
 }
 
-// Returns all that the facts say of the other unknowns.
-fn without(facts: [Fact], unknown: Size) -> List<Fact> {
-  if facts.first_where(fact => fact.comparison == :equal and fact.counts[unknown] != 0)
-      is some(known) {
-    count = known.counts[unknown]
-    return facts.map(
-      fact => combined(fact, count.abs(), known, -count.sign() * fact.counts[unknown])
-    )
-  }
+// Uses an equality to remove an unknown from the other facts. Returns none if no equality has it.
+fn substituted(facts: [Fact], unknown: Size) -> List<Fact>? {
+  known = try facts.first_where(fact => fact.comparison == :equal and fact.counts[unknown] != 0)
+  count = known.counts[unknown]
+  facts.map(fact => combined(fact, count.abs(), known, -count.sign() * fact.counts[unknown]))
+}
 
+// Removes an unknown by pairing each of its upper bounds with each lower one.
+fn paired(facts: [Fact], unknown: Size, max_sources: Int) -> List<Fact> {
   var left = Set.of(facts.filter(fact => fact.counts[unknown] == 0))
+  lowers = facts.filter(fact => fact.counts[unknown] < 0)
   for upper in facts.filter(fact => fact.counts[unknown] > 0) {
-    for lower in facts.filter(fact => fact.counts[unknown] < 0) {
+    for lower in lowers {
+      if (upper.sources | lower.sources).count_ones() > max_sources { continue }
       left.add(combined(upper, -lower.counts[unknown], lower, upper.counts[unknown]))
     }
   }
@@ -42,11 +45,16 @@ fn without(facts: [Fact], unknown: Size) -> List<Fact> {
 
 // Returns all that the facts say of one unknown, or of none.
 pub fn only_about(facts: [Fact], kept: Size?) -> List<Fact> {
-  var left = copy facts
+  var left = copy facts, to_pair = List<Size>()
   for unknown in 0..(facts.first()?.counts.size else 0) {
-    if unknown != kept { left = without(left, unknown) }
+    if unknown == kept { continue }
+    if substituted(left, unknown) is some(fewer) { left = fewer } else { to_pair.push(unknown) }
   }
 
+  // After n pairings, a fact with more than n + 1 sources follows from the others (Chernikov's
+  // rule). Without that, a small sheet can lead to millions.
+  for at, edit fact in left { fact.sources = u64(1) << at }
+  for done, unknown in to_pair { left = paired(left, unknown, done + 2) }
   left
 }
 

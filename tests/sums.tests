@@ -114,8 +114,7 @@ fn Puzzle.possible_values(self, figure: Size) -> Interval {
   range
 }
 
-test "a sheet of sums is decided, and a blank's bounds are just its possible values" (seed: u64) {
-  puzzle = puzzle_from(seed)
+fn expect_exact_answer(puzzle: Puzzle) {
   verdict = puzzle.sheet().check()
   if not can_hold(puzzle.facts()) {
     expect verdict is :contradicted(_)
@@ -126,6 +125,14 @@ test "a sheet of sums is decided, and a blank's bounds are just its possible val
   for at, cell in puzzle.cells {
     if cell.printed is none { expect verdict.bounds("{at}") == puzzle.possible_values(at) }
   }
+}
+
+test "a sheet of sums is decided, and a blank's bounds are just its possible values" (seed: u64) {
+  expect_exact_answer(puzzle_from(seed))
+}
+
+test "the model can solve a puzzle that's far too slow for plain elimination" {
+  expect_exact_answer(puzzle_from(11968456638714453200))
 }
 
 test "a contradiction among sums needs each relation that it names" (seed: u64) {
