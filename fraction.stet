@@ -31,6 +31,7 @@ pub fn Fraction.new(numerator: Integer, denominator: Integer) -> Fraction {
   claim same(result.value(), Number { top: numerator.value(), bottom: denominator.value() })
 
   common = numerator.magnitude.gcd(denominator.magnitude).to_integer()
+  if common.magnitude.to_u64() == 1 { return Fraction { numerator, denominator } }
   Fraction {
     numerator: without_factor(numerator, common),
     denominator: without_factor(denominator, common),
@@ -57,6 +58,7 @@ pub fn Fraction.compare(self, other: Fraction) -> Int {
   claim (result < 0) == less(@value(), other.value())
   claim (result > 0) == less(other.value(), @value())
 
+  if @denominator == other.denominator { return @numerator.compare(other.numerator) }
   @numerator.mul(other.denominator).compare(other.numerator.mul(@denominator))
 }
 
@@ -89,7 +91,7 @@ pub fn Fraction.mul(self, other: Fraction) -> Fraction {
 internal fn Fraction.is_whole(self) -> Bool {
   claim result == (@value().bottom == 1)
 
-  @denominator.to_int() == 1
+  @denominator.magnitude.to_u64() == 1
 }
 
 // Returns 1 divided by this number, which has to be positive.
