@@ -26,6 +26,8 @@ None.
 - A ratio whose whole could have either sign, or whose quotient is also its part or its whole, may
   leave a sheet undecided. `limit(whole, at_least: "0")` avoids the first.
 - A contradicted sheet gives no bounds, even for blanks that the error doesn't touch.
+- The smallest sets of overlapping sums are solved first, so one that uses up the effort doesn't
+  cost a smaller one its answer.
 - A contradiction among sums names no needless relation, unless the effort for trimming runs out.
 - `-0.0` is read as `0.0`, so its sign doesn't rule out a small positive value.
 - A 0 that's stated to have some significant digits is exactly 0.

@@ -3,7 +3,8 @@
 A Stet package that decides whether rounded parts, totals and percentages could all be honest.
 Three shares printed as 33% can add up to 100, but three printed as 33.0% can't. It treats each
 figure as the exact interval of values that round to it, and narrows those intervals through your
-sums and ratios. It uses exact fractions throughout, and no ports.
+sums and ratios. Sums that overlap, as a table's rows and columns do, are solved together. It uses
+exact fractions throughout, and no ports.
 
 Add it with `stet add PATH/TO/THIS/FOLDER local/rounded`, and then:
 
@@ -55,25 +56,43 @@ isn't positive.
 | `:floor`, `:ceiling` | [3, 4), (2, 3] | to the lesser, or the greater |
 
 ## The verdict
-- **`:contradicted(found)`**: the figures can't all be honest. Each contradiction lists `figures` and
-  `relations` that can't all be right. More may turn up once those are mended.
+- **`:contradicted(found)`**: the figures can't all be honest. Each contradiction lists `figures`
+  and `relations` that can't all be right. More may turn up once those are mended.
 - **`:consistent(bounds, values)`**: they could all be honest, and `values` shows how.
-- **`:undecided(bounds)`**: neither was shown. **This isn't a pass.** It can happen when relations
-  overlap, which means that they form a loop through figures that aren't exact, as a table's rows
-  and columns do, or that a ratio's quotient is also its part or its whole. Otherwise it takes a
-  ratio whose whole could have either sign, or reaching the limit on digits, as the exact sum of 100
-  unrelated quotients does.
+- **`:undecided(bounds)`**: neither was shown. **This isn't a pass.** A sheet that has only sums is
+  undecided only if it reaches a limit on work. One with ratios can also be undecided if:
+  - its relations overlap, which means that they form a loop through figures that aren't exact
+  - a ratio's quotient is also its part or its whole
+  - a ratio's whole could have either sign
 
 `bounds` has an `Interval` for every figure, blank or not. Its `low` and `high` each have an exact
 `value` and `is_included`, or are none if it's unbounded. It also has `has(value)`, and
-`widened(places)` for display. Where a sheet could be undecided, bounds may be wider than they need
-be. `verdict.bounds(name)` looks one up, and a verdict prints as a short report.
+`widened(places)` for display. `verdict.bounds(name)` looks one up, and a verdict prints as a short
+report.
 
-`Sheet.new(Limits { digits: 200, rounds: 20, effort: 10 })` shows the default limits on work: the
-digits in a number, the rounds of narrowing, and the effort spent on trimming a contradiction or on
-searching for values. That's enough to search a two-way table of about 7 by 7, and a larger honest
-one is usually undecided. A sheet of 10,000 relations takes a second or two, though one chain of
-that many ratios can take ten times as long.
+On a sheet of sums, and within the limits on work, a blank's bounds are just the values that it
+could have. Where sums overlap, a printed figure's may be wider than that. Ratios hide nothing that
+the sums show, whether it's a contradiction or a blank's bounds. But where ratios could leave a
+sheet undecided, bounds may be wider than they need be, and a contradiction may name needless
+relations. In particular, a bound that takes several sums together isn't carried on through a ratio.
+
+## Limits on work
+`Sheet.new(Limits { digits: 200, rounds: 20, effort: 10 })` shows the defaults: the digits in a
+number, the rounds of narrowing, and the effort spent on solving sums together, on trimming a
+contradiction or on searching for values. Reaching one can leave a sheet undecided, as the exact sum
+of 100 unrelated quotients does. **It can also leave bounds wider than they need be, even on a
+consistent sheet,** and the verdict doesn't say so.
+
+| With the defaults | Reach | Time |
+|-|-|-|
+| A 50 by 10 table, with all its totals and up to 100 blanks | Decided, with exact bounds | Under a second |
+| A table of 100 by 20, 300 by 10 or 70 by 70, or a loop of 1,000 sums | Decided, but the effort may run out on its blanks' bounds | Up to about 5 seconds |
+| A table of 500 by 10 or 100 by 100, or 10,000 overlapping sums | Often undecided | A few seconds, and up to about 500 MB |
+| 10,000 relations that don't overlap | Needs no effort, except to trim a contradiction | A second or two, or ten times that for one chain of ratios |
+
+All of a sheet's overlapping sums share its effort, so give each large table a sheet of its own.
+More effort reaches further, and may take that much more time and memory. At 0, sums aren't solved
+together.
 
 ## What's proved
 These hold for any sheet and any `Limits`, where true values are fractions of any size. They're
@@ -118,10 +137,14 @@ claimed on `Sheet`'s own methods, in words that meaning.stet defines, and they r
   above, a sheet is decided, its bounds are as narrow as they can be, and a contradiction names no
   needless relation (unless `effort` runs out). Where they do, the bounds are as narrow as any one
   relation makes them, even if the sheet is undecided.
+- That overlapping sums are decided, with exact bounds for blanks and no needless relation blamed,
+  and that ratios hide none of that. An unproved search (simplex.stet) proposes values, or multiples
+  of the sums to add up, and proved code checks the values or does the adding. So a slip in the
+  search could cost an answer, but couldn't give a wrong one.
 - Which `Problem` a call fails with, what's printed, and the order of a verdict's figures.
 - That fractions are in lowest terms, so that `==` compares their values.
 - That a check keeps to its `Limits`, and is fast (test/large.stet).
 
 tests/generated.tests builds sheets from known true values, with every rule and kind of precision,
 limits of either sign, figures that a relation repeats, long chains, and both the default `Limits`
-and tight ones.
+and tight ones. tests/sums.tests compares random sheets of sums with a slow, exact model.

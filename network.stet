@@ -16,7 +16,8 @@ pub data Limits {
   rounds: Rounds = 20,
   // Trimming a contradiction, or searching for values that fit overlapping relations, may take this
   // many times the work of narrowing those relations. A small set counts as having 1,000 figures.
-  // It also sets the steps that a whole sheet may spend on solving overlapping sums together.
+  // It also sets the steps that a whole sheet may spend on each of deciding overlapping sums,
+  // bounding their blanks and trimming their contradictions (budget.stet).
   effort: Size = 10,
 }
 

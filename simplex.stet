@@ -158,11 +158,10 @@ fn Simplex.push(edit self, target: Size, direction: Direction, edit budget: Budg
     budget.spend(1 + @tableau.formulas[target].size / 4)
     helpers = @helpers(target, direction)
     first = helpers.min() else return true
-
-    // Exchanges that move nothing could go around in a circle, unless each takes the first
-    // variable. That's Bland's rule.
     before = @variables[target].value
     for free in helpers {
+      // Exchanges that move nothing could go around in a circle, unless each takes the first
+      // variable. That's Bland's rule.
       if is_stalled and free != first { continue }
       if not @variables[target].can_move(direction) { return true }
       way = @way_to_help(free, target, direction) else continue
