@@ -270,6 +270,9 @@ pub fn Network.groups(self, chosen: [Size], known: Ranges = Ranges.new(0)) -> Li
 
   var unseen = Set.of(chosen), groups = List<Excerpt>()
   for first in chosen {
+    // Without these two, the proof takes a long search.
+    invariant every done in groups { @has(done) and not done.equations.is_empty() }
+    invariant every done in groups { are_among(done.equations, chosen) }
     invariant every other in unseen { chosen.has(other) }
 
     if not unseen.swap_remove(first) { continue }

@@ -115,9 +115,6 @@ pub proof fn multiplication_distributes(
       times(plus(total, times(x, whole(count))), whole(factor)),
     )
   }
-
-  prove times(plus(total, times(x, whole(count))), whole(factor))
-    == plus(times(total, whole(factor)), times(x, whole(count * factor)))
 }
 
 // Either part of a sum is the sum without the other.

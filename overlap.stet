@@ -41,8 +41,6 @@ pub fn solve(network: Network, chosen: [Size], blanks: Set<Size>, limits: Limits
   var deciding = Budget.new(limits), bounding = Budget.new(limits)
   var findings = Findings {}
   for group in groups {
-    invariant findings.are_true_of(network)
-
     var simplex = Simplex.new()
     conflict = add_sums(network, group.equations, edit simplex, edit deciding) catch _ { continue }
     if conflict is some(factors) {
@@ -141,6 +139,7 @@ pub fn refute(network: Network, suspect: Excerpt, limits: Limits, edit budget: B
   first = try refuted_by(network, suspect.equations, try conflict, limits)
   var kept = copy first
   for at in first.equations {
+    // A sum is dropped only once the rest have been refuted without it, so it's safe to stop early.
     invariant network.has(kept) and network.rules_out(kept)
 
     if not kept.equations.has(at) { continue }

@@ -68,8 +68,6 @@ pub fn Simplex.add_sum(
 
   var amounts: Formula = Map(), value = Nudged.of(Fraction.of(0))
   for term in terms {
-    invariant tableau.is_about(amounts, @variables.size)
-
     variable = @variable_for(term.figure, stated[term.figure])
     count = Fraction.of_integer(term.count)
     value = value.add(@variables[variable].value.mul(count))
@@ -227,8 +225,6 @@ fn Simplex.first_stop(self, free: Size, way: Direction) -> Stop? {
 
   var first: Stop? = none
   for variable in @tableau.users[free] {
-    invariant if first is some(stop) { stop.variable < @variables.size }
-
     per_unit = @tableau.rate(variable, free).reciprocal() else continue
     end = @variables[variable].end(way.at_rate(per_unit)) else continue
     change = end.sub(@variables[variable].value).mul(per_unit)

@@ -64,7 +64,6 @@ pub fn solve(network: Network, limits: Limits, blanks: Set<Size> = Set()) -> Out
   var narrowed = List<Narrowed>(), overlapping = List<Size>()
   for group in take network.groups(network.all_equations()) {
     invariant every done in narrowed { done.is_true_of(network) }
-    invariant are_below(overlapping, network.equations.size)
 
     ranges = network.narrow(group, limits)
     if ranges is not none and network.overlaps(group) { overlapping.extend(group.equations) }
