@@ -270,17 +270,17 @@ pub fn Network.groups(self, chosen: [Size], known: Ranges = Ranges.new(0)) -> Li
 
   var unseen = Set.of(chosen), groups = List<Excerpt>()
   for first in chosen {
-    // Without these two, the proof takes a long search.
-    invariant every done in groups { @has(done) and not done.equations.is_empty() }
-    invariant every done in groups { are_among(done.equations, chosen) }
-    invariant every other in unseen { chosen.has(other) }
+    invariant every done in groups { @has(done) }
+    invariant every other in unseen { other < @equations.size and chosen.has(other) }
 
     if not unseen.swap_remove(first) { continue }
     var group = List<Size>(), queue = Deque<Size>()
     queue.push_back(first)
     while queue.pop_front() is some(at) {
+      // The first follows from the second, but only by a long search.
+      invariant are_below(queue.items(), @equations.size) and are_below(group, @equations.size)
       invariant are_among(queue.items(), chosen) and are_among(group, chosen)
-      invariant every other in unseen { chosen.has(other) }
+      invariant every other in unseen { other < @equations.size and chosen.has(other) }
       decreases queue.size + unseen.size
 
       group.push(at)
@@ -292,7 +292,9 @@ pub fn Network.groups(self, chosen: [Size], known: Ranges = Ranges.new(0)) -> Li
       }
     }
 
-    groups.push(@excerpt(group))
+    found = @excerpt(group)
+    prove @has(found)  // Without this, the proof takes a long search.
+    groups.push(found)
   }
 
   groups
