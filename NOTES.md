@@ -10,17 +10,29 @@ None.
 3. The bounds for a blank never leave out a value that it could have.
 4. My figures are never called consistent just because no contradiction turned up. It takes exact
    values that have been checked against all that I stated, whether or not the relations overlap.
-5. A contradiction names figures and relations that really can't all be right.
-6. A real error is found whenever the relations don't overlap, as far as README.md's limits allow.
+   Every count among them is a whole number, 0 or more.
+5. A contradiction names figures and relations that really can't all be right, given the marks that
+   it shows.
+6. On a sheet without counts, a real error is found whenever the relations don't overlap, as far as
+   README.md's limits allow.
 7. Nothing that I put on a sheet makes a call panic. A mistake fails with a `Problem`, and changes
    nothing.
-8. Within the limits on work, a sheet of sums is always decided, however they overlap, and a blank's
-   bounds are just the values that it could have.
+8. Within the limits on work, a sheet of sums without counts is always decided, however they
+   overlap, and a blank's bounds are just the values that it could have.
 9. A ratio hides nothing that the sums show. If the sheet without its ratios is contradicted, so is
    the whole sheet, and a blank's bounds are never wider than they are without the ratios.
+10. Within the limits on work, marks hide nothing. If the sheet without its marks is contradicted, so
+    is the marked sheet, and a blank's bounds are never wider than they are without the marks.
+11. A count's bounds have whole, included ends, or no upper end. They narrow the figures linked to it.
+12. With the default limits, each kind of sheet that README.md lists under "Counts" is decided in
+    under 10 seconds, and each blank count's bounds are its least and greatest possible values.
+13. Every check keeps to the limits on work, even if a count has no upper limit.
 
 ## Other rules
-- A true value may be any fraction, so "50% of exactly 3 people" isn't rejected.
+- An unmarked figure may be any fraction, so "50% of exactly 3 people" is only rejected if the part
+  is marked as a count.
+- In a contradiction, a count's `range` is still just what its figure and limits say, so it may have
+  ends that aren't whole.
 - A ratio whose whole has to be exactly 0 is a contradiction, so leave out the ratios of an empty
   row.
 - A ratio whose whole could have either sign, or whose quotient is also its part or its whole, may
@@ -28,15 +40,18 @@ None.
 - A contradicted sheet gives no bounds, even for blanks that the error doesn't touch.
 - The smallest sets of overlapping sums are solved first, so one that uses up the effort doesn't
   cost a smaller one its answer.
-- A contradiction among sums names no needless relation, unless the effort for trimming runs out.
+- Linked sets with counts are searched smallest first too, but those in which a count has no upper
+  bound come last.
+- A contradiction among sums without counts names no needless relation, unless the effort for
+  trimming runs out. One with counts is trimmed, but may name some.
 - `-0.0` is read as `0.0`, so its sign doesn't rule out a small positive value.
 - A 0 that's stated to have some significant digits is exactly 0.
 - With a step, `:half_even` sends a tie to an even number of steps.
 - Commas have to group the whole part, as in `1,234,567` or `12,34,567`. `1,5` is refused, and
   `1,234` is never a decimal. The minus sign `−` is read, but currency signs, parentheses and `<5`
   are refused.
-- A figure that its limits leave no value is a contradiction with no relations. While there is one,
-  the relations aren't checked.
+- A figure that its limits and its mark leave no value is a contradiction with no relations. While
+  there is one, the relations aren't checked.
 - Each relation that's wrong by itself is a contradiction of its own. Each linked set of the others
   gives at most one more.
 - A figure that's named twice has one value. So x = x + 1 is a contradiction, which lists x, and a
