@@ -119,6 +119,22 @@ pub fn Fraction.round(self, places: Size, rounding: Round) -> Fraction {
   Fraction.new(units, scale)
 }
 
+// Returns the greatest whole number that isn't more than this.
+internal fn Fraction.floor(self) -> Integer {
+  claim not less(@value(), whole(result.value())) and less(@value(), whole(result.value() + 1))
+
+  if @is_whole() { return @numerator }
+  @numerator.div_rounded(@denominator, :floor) else panic("a denominator isn't 0")
+}
+
+// Returns the least whole number that isn't less than this.
+internal fn Fraction.ceiling(self) -> Integer {
+  claim not less(whole(result.value()), @value()) and less(whole(result.value() - 1), @value())
+
+  if @is_whole() { return @numerator }
+  @numerator.div_rounded(@denominator, :ceiling) else panic("a denominator isn't 0")
+}
+
 // Whether it has more than about so many digits before the point.
 internal fn Fraction.is_too_large(self, max_digits: Size) -> Bool {
   bits = @numerator.magnitude.bit_length() - @denominator.magnitude.bit_length()

@@ -3,7 +3,7 @@
 // Each operation claims that it loses no value. That's why honest figures are never rejected.
 
 import ./fraction { Fraction }
-import ./number { Number, less, negative_of, plus, times }
+import ./number { Number, is_whole, less, negative_of, plus, times }
 
 pub data End { value: Fraction, is_included: Bool }
 
@@ -31,6 +31,12 @@ pub fn Interval.point(value: Fraction) -> Interval {
   claim every x: Number { result.holds(x) == number.same(x, value.value()) }
 
   Interval { low: End { value, is_included: true }, high: End { value, is_included: true } }
+}
+
+internal fn Interval.at_least(take value: Fraction) -> Interval {
+  claim every x: Number { result.holds(x) == not less(x, value.value()) }
+
+  Interval { low: End { value, is_included: true } }
 }
 
 pub fn Interval.has(self, value: Fraction) -> Bool {
@@ -200,6 +206,35 @@ fn multiplied(end: End?, factor: Fraction) -> End? {
 
   known = try end
   End { value: known.value.mul(factor), is_included: known.is_included }
+}
+
+// Moves each end inward, to the first whole number that it allows.
+internal fn Interval.with_whole_ends(self) -> Interval {
+  claim every x: Number {
+    if is_whole(x) { result.holds(x) == @holds(x) }
+  }
+
+  Interval { low: whole_low(@low), high: whole_high(@high) }
+}
+
+fn whole_low(low: End?) -> End? {
+  claim every x: Number {
+    if is_whole(x) { is_above(x, result) == is_above(x, low) }
+  }
+
+  end = try low
+  first = if end.is_included { end.value.ceiling() } else { end.value.floor().add_int(1) }
+  End { value: Fraction.of_integer(first), is_included: true }
+}
+
+fn whole_high(high: End?) -> End? {
+  claim every x: Number {
+    if is_whole(x) { is_below(x, result) == is_below(x, high) }
+  }
+
+  end = try high
+  last = if end.is_included { end.value.floor() } else { end.value.ceiling().sub_int(1) }
+  End { value: Fraction.of_integer(last), is_included: true }
 }
 
 // Moves the ends outward to so many decimal places, which makes a bound such as 100/3 easier to

@@ -35,3 +35,12 @@ test "an end that's too long is moved outward, or dropped" {
   expect "{Interval.point(over(1, 300)).shortened(3)}" == "1/300"
   expect "{Interval.point(over(100_000, 1)).shortened(3)}" == "(-inf, inf)"
 }
+
+test "whole ends keep just the whole numbers that were there" (a: SmallInterval) {
+  bottom = each(1, 2, 3)
+  rounded = a.interval().scaled(over(1, bottom)).with_whole_ends()
+  for n in -6..=6 { expect rounded.has(Fraction.of(n)) == a.has(n * bottom, 1) }
+  for known in [rounded.low, rounded.high] {
+    if known is some(end) { expect end.is_included and end.value.is_whole() }
+  }
+}

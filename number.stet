@@ -13,6 +13,15 @@ pub spec fn Values.at(self, figure: Int) -> Number { @numbers.get(figure) else w
 
 pub spec fn whole(n: Int) -> Number { Number { top: n, bottom: 1 } }
 
+pub spec fn is_whole(x: Number) -> Bool {
+  opaque
+
+  x.top % x.bottom == 0
+}
+
+// Whether it's a whole number, 0 or more.
+pub spec fn is_count(x: Number) -> Bool { is_whole(x) and x.top >= 0 }
+
 pub spec fn less(a: Number, b: Number) -> Bool {
   opaque
 

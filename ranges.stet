@@ -1,24 +1,28 @@
 // What's known so far about each figure. A figure is identified by its position on the sheet.
 
+import ./fraction { Fraction }
 import ./interval { Interval }
 import ./number { Values }
 
 pub type Ranges {
   known: Map<Size, Interval>,
+  // The figures that are known to be counts. Their ranges are kept to whole ends.
+  counts: Set<Size>,
   pub readonly max_digits: Size,
   // Whether a range has got narrower since `forget_changes` was called.
   pub readonly has_changed: Bool,
 }
 
 pub spec fn Ranges.allows(self, values: Values) -> Bool {
-  every figure, range in @known { range.holds(values.at(figure)) }
+  (every figure, range in @known { range.holds(values.at(figure)) })
+    and every figure in @counts { number.is_count(values.at(figure)) }
 }
 
 // At first any figure could have any value.
 pub fn Ranges.new(max_digits: Size) -> Ranges {
   claim every values: Values { result.allows(values) }
 
-  Ranges { known: Map(), max_digits, has_changed: false }
+  Ranges { known: Map(), counts: Set(), max_digits, has_changed: false }
 }
 
 pub fn Ranges.of(self, figure: Size) -> Interval {
@@ -32,8 +36,39 @@ pub fn Ranges.of(self, figure: Size) -> Interval {
 // Whether the figure has just one value left.
 pub fn Ranges.is_settled(self, figure: Size) -> Bool { @of(figure).only_value() is not none }
 
+pub fn Ranges.is_count(self, figure: Size) -> Bool {
+  claim every values: Values {
+    if result and @allows(values) { number.is_count(values.at(figure)) }
+  }
+
+  @counts.has(figure)
+}
+
+// Adds a figure that's a whole number, 0 or more. This forgets anything else that was known of it.
+pub fn Ranges.add_count(edit self, figure: Size) {
+  claim every values: Values {
+    if (old self).allows(values) and number.is_count(values.at(figure)) { @allows(values) }
+  }
+
+  @counts.add(figure)
+  @known[figure] = Interval.at_least(Fraction.of(0))
+}
+
 // Records that a figure is within `bounds`. Returns false if that leaves it no value.
 pub fn Ranges.tighten(edit self, figure: Size, bounds: Interval) -> Bool {
+  claim every values: Values {
+    if (old self).allows(values) and bounds.holds(values.at(figure)) { result and @allows(values) }
+  }
+
+  // Rounding has to come before shortening, which could move an end past a whole number.
+  if @is_count(figure) {
+    @restrict(figure, bounds.with_whole_ends())
+  } else {
+    @restrict(figure, bounds)
+  }
+}
+
+fn Ranges.restrict(edit self, figure: Size, bounds: Interval) -> Bool {
   claim every values: Values {
     if (old self).allows(values) and bounds.holds(values.at(figure)) { result and @allows(values) }
   }
