@@ -15,7 +15,7 @@ pub spec fn values_of(example: [Fraction]) -> Values {
   Values { numbers: example.map(fraction => fraction.value()) }
 }
 
-// Whether the example has a value for each figure, and they fit all the ranges and equations.
+// Whether the example has a value for each figure, and they fit its ranges, marks and equations.
 pub fn is_solution(network: Network, example: [Fraction]) -> Bool {
   claim if result {
     example.size == network.stated.size and network.is_solved_by(values_of(example))
@@ -23,9 +23,11 @@ pub fn is_solution(network: Network, example: [Fraction]) -> Bool {
 
   if example.size != network.stated.size { return false }
   for figure, range in network.stated {
-    invariant every i in 0..figure { network.stated[i].holds(values_of(example).at(i)) }
+    invariant every i in 0..figure { network.states(i, values_of(example).at(i)) }
 
-    if not range.has(example[figure]) { return false }
+    value = example[figure]
+    if not range.has(value) { return false }
+    if network.counts.has(figure) and (not value.is_whole() or value.sign() < 0) { return false }
   }
 
   for at, equation in network.equations {
@@ -142,7 +144,7 @@ fn settle_by_figure(network: Network, group: Excerpt, limits: Limits, edit range
 
 // Returns false if there's no value to choose, or it has too many digits to be kept exactly.
 fn choose(figure: Size, edit ranges: Ranges, within: Interval = Interval {}) -> Bool {
-  value = pick(ranges.of(figure).meet(within)) else return false
+  value = pick(ranges.of(figure).meet(within), ranges.is_count(figure)) else return false
   ranges.tighten(figure, Interval.point(value)) and ranges.is_settled(figure)
 }
 
@@ -217,29 +219,39 @@ fn find_middle(network: Network, group: [Size], ranges: Ranges) -> Size {
 }
 
 fn settle_equation(equation: Equation, edit ranges: Ranges) -> Bool {
-  proved require if equation is :sum(terms) { terms.size > 0 }
-
   match equation {
-    :sum(terms) => settle_sum(terms, Fraction.of(0), edit ranges)
+    :sum(terms) => settle_sum(terms, edit ranges)
     :ratio(ratio) => settle_ratio(ratio, edit ranges)
   }
 }
 
+// The counts have to get a whole share between them, and the other figures make up the rest.
+fn settle_sum(terms: [Term], edit ranges: Ranges) -> Bool {
+  counts = terms.filter(term => ranges.is_count(term.figure))
+  if counts.is_empty() { return share_out(terms, Fraction.of(0), false, edit ranges) }
+
+  others = terms.filter(term => not ranges.is_count(term.figure))
+  room = range_of_sum(counts, ranges).meet(range_of_sum(others, ranges).neg())
+  share = pick(room, is_whole: true) else return false
+  share_out(counts, share, true, edit ranges) and share_out(others, share.neg(), false, edit ranges)
+}
+
 // Shares the total between the two halves, and so on down. Choosing a term at a time could halve
 // the slack at each one, and leave the last of a long sum needing thousands of digits.
-fn settle_sum(terms: [Term], total: Fraction, edit ranges: Ranges) -> Bool {
-  proved require terms.size > 0
+fn share_out(terms: [Term], total: Fraction, is_whole: Bool, edit ranges: Ranges) -> Bool {
   decreases terms.size
 
+  if terms.is_empty() { return total.sign() == 0 }
   exact_total = Interval.point(total)
-  if terms.size <= 1 {
+  if terms.size == 1 {
     return choose(terms[0].figure, edit ranges, within: terms[0].range_of_figure(exact_total))
   }
 
   (left, right) = (terms[..terms.size / 2], terms[terms.size / 2..])
   room = range_of_sum(left, ranges).meet(exact_total.sub(range_of_sum(right, ranges)))
-  share = pick(room) else return false
-  settle_sum(left, share, edit ranges) and settle_sum(right, total.add(share.neg()), edit ranges)
+  share = pick(room, is_whole) else return false
+  share_out(left, share, is_whole, edit ranges)
+    and share_out(right, total.add(share.neg()), is_whole, edit ranges)
 }
 
 fn range_of_sum(terms: [Term], ranges: Ranges) -> Interval {
@@ -263,9 +275,14 @@ fn settle_ratio(ratio: Ratio, edit ranges: Ranges) -> Bool {
   ratio.narrow(edit ranges)
 }
 
-// Returns a short decimal from around the middle of the range, or none if it's empty. It avoids 0
-// if it can, since the figure may be the whole of a ratio.
-pub fn pick(range: Interval) -> Fraction? {
+// Returns a short decimal or a whole number from around the middle of the range, or none if it has
+// none. It avoids 0 if it can, since the figure may be the whole of a ratio.
+pub fn pick(range: Interval, is_whole: Bool = false) -> Fraction? {
+  if not is_whole { return pick_decimal(range) }
+  pick_decimal(range.with_whole_ends()).map(value => value.round(0, :up))
+}
+
+fn pick_decimal(range: Interval) -> Fraction? {
   if range.only_value() is some(value) { return value }
   if pick_positive(range) is some(value) { return value }
   pick_positive(range.neg()).map(value => value.neg())

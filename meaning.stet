@@ -27,13 +27,18 @@ pub spec fn Relation.holds(self, truth: Truth) -> Bool {
   }
 }
 
+// Whether the figure could be `x`, by its own range and mark.
+pub spec fn Figure.allows(self, x: Number) -> Bool {
+  @range.holds(x) and if @is_count { number.is_count(x) }
+}
+
 // Whether the true values fit all of these figures and relations.
 pub spec fn Truth.fits(self, figures: [Figure], relations: [Relation]) -> Bool {
-  (every figure in figures { figure.range.holds(@of(figure.name)) })
+  (every figure in figures { figure.allows(@of(figure.name)) })
     and every relation in relations { relation.holds(self) }
 }
 
-// The figures that have been added, in order, each with its limits.
+// The figures that have been added, in order, each with its limits and its mark.
 pub spec fn Sheet.figures(self) -> List<Figure> {
   claim result.size == @labels.size
   claim every at, figure in result { figure == @figure_at(at) }
@@ -89,9 +94,24 @@ pub spec fn Sheet.changes_only_range(self, before: Sheet, name: Text) -> Bool {
     }
 }
 
+// Whether this is the sheet `before`, with one figure marked as a count.
+pub spec fn Sheet.marks_count(self, before: Sheet, name: Text) -> Bool {
+  claim every truth: Truth {
+    if result and before.has_figure(name) {
+      @allows(truth) == (before.allows(truth) and number.is_count(truth.of(name)))
+    }
+  }
+
+  @relations == before.relations
+    and @figures().size == before.figures().size
+    and every at, figure in before.figures() {
+      @figures()[at] == Figure { ..figure, is_count: figure.is_count or figure.name == name }
+    }
+}
+
 // Whether the figure with this name could be `x`, before any narrowing.
 pub spec fn Sheet.states(self, name: Text, x: Number) -> Bool {
-  @figures().all(figure => figure.name != name or figure.range.holds(x))
+  @figures().all(figure => figure.name != name or figure.allows(x))
 }
 
 // Whether these true values would make all of the sheet honest.

@@ -1,7 +1,8 @@
 // Narrows figures through many equations. Figures and equations are identified by position.
 
+import ./fraction { Fraction }
 import ./interval { Interval }
-import ./number { Values }
+import ./number { Number, Values, is_count }
 import ./ranges { Ranges }
 import ./ratio { Ratio }
 import ./sum { Term }
@@ -60,10 +61,16 @@ fn Equation.narrow(self, edit ranges: Ranges) -> Bool {
   }
 }
 
-pub type Network { pub readonly stated: List<Interval>, pub readonly equations: List<Equation> }
+pub type Network {
+  pub readonly stated: List<Interval>,
+  // The figures that are marked as counts. A mark doesn't change `stated`.
+  pub readonly counts: Set<Size>,
+  pub readonly equations: List<Equation>,
+}
+  claim every figure in @counts { figure < @stated.size }
   claim every equation in @equations { equation.is_about(@stated.size) }
 
-pub fn Network.new() -> Network { Network { stated: [], equations: [] } }
+pub fn Network.new() -> Network { Network { stated: [], counts: Set(), equations: [] } }
 
 pub fn Network.add_figure(edit self, take range: Interval) { @stated.push(range) }
 
@@ -74,15 +81,39 @@ pub fn Network.restrict(edit self, figure: Size, allowed: Interval) {
   @stated[figure] = @stated[figure].meet(allowed)
 }
 
+pub fn Network.mark_count(edit self, figure: Size) {
+  proved require figure < @stated.size
+
+  @counts.add(figure)
+}
+
 pub fn Network.add_equation(edit self, take equation: Equation) {
   proved require equation.is_about(@stated.size)
 
   @equations.push(equation)
 }
 
+// Whether a figure could be `x`, by its own range and mark.
+pub spec fn Network.states(self, figure: Size, x: Number) -> Bool {
+  if figure < @stated.size {
+    @stated[figure].holds(x) and if @counts.has(figure) { is_count(x) }
+  }
+}
+
+// Returns a figure's bounds by its own range and mark.
+pub fn Network.own_bounds(self, figure: Size) -> Interval {
+  proved require figure < @stated.size
+  claim every x: Number {
+    if @states(figure, x) { result.holds(x) }
+  }
+
+  if not @counts.has(figure) { return @stated[figure] }
+  @stated[figure].meet(Interval.at_least(Fraction.of(0))).with_whole_ends()
+}
+
 // Whether these could be the figures' true values.
 pub spec fn Network.is_solved_by(self, values: Values) -> Bool {
-  (every figure, range in @stated { range.holds(values.at(figure)) })
+  (every figure in 0..@stated.size { @states(figure, values.at(figure)) })
     and every equation in @equations { equation.holds(values) }
 }
 
@@ -112,9 +143,7 @@ pub spec fn Network.rules_out(self, excerpt: Excerpt) -> Bool {
 }
 
 spec fn Network.is_stated(self, figures: [Size], values: Values) -> Bool {
-  every figure in figures {
-    if figure < @stated.size { @stated[figure].holds(values.at(figure)) }
-  }
+  every figure in figures { @states(figure, values.at(figure)) }
 }
 
 pub spec fn Network.satisfies(self, chosen: [Size], values: Values) -> Bool {
@@ -169,6 +198,7 @@ pub fn Network.stated_ranges(self, figures: [Size], limits: Limits) -> Ranges? {
       if @is_stated(figures, values) { ranges.allows(values) }
     }
 
+    if @counts.has(figure) { ranges.add_count(figure) }
     if not ranges.tighten(figure, @stated[figure]) { return none }
   }
 

@@ -48,8 +48,9 @@ pub type Verdict =
 // Figures and relations that can't all be right, whatever the rest of the sheet says.
 pub data Contradiction { figures: List<Figure>, relations: List<Relation> }
 
-// `printed` is none for a blank. `range` is what was stated of it, before any narrowing.
-pub data Figure { name: Text, printed: Text?, range: Interval }
+// `printed` is none for a blank. `range` is what was stated of it, before any narrowing. A count
+// can only be a whole number in that range, 0 or more.
+pub data Figure { name: Text, printed: Text?, range: Interval, is_count: Bool = false }
 
 pub type Relation =
   // The total, the parts that are added, and those that are subtracted.
@@ -145,7 +146,7 @@ fn Sheet.add_figure(edit self, take label: Label, take range: Interval) fails Pr
   @network.add_figure(range)
 }
 
-// Says that a figure's true value is within these exact limits, as a count is at least 0.
+// Says that a figure's true value is within these exact limits, as a share is at most 100.
 pub fn Sheet.limit(edit self, name: Str, at_least: Str? = none, at_most: Str? = none)
     fails Problem {
   claim never panics except [fraction.without_factor, "deep recursion"]
@@ -169,6 +170,16 @@ pub fn Sheet.limit(edit self, name: Str, at_least: Str? = none, at_most: Str? = 
 fn Sheet.end_at(self, name: Str, text: Str?) -> End? fails Problem {
   number = written.read(try text, @limits.digits) catch e { fail Problem.unreadable(name, e) }
   End { value: number.value(), is_included: true }
+}
+
+// Marks a figure as a count, whose true value is a whole number, 0 or more.
+pub fn Sheet.count(edit self, name: Str) fails Problem {
+  claim never panics
+  claim if fails { identical(self, old self) }
+  claim succeeds == (old self).has_figure(name)
+  claim if succeeds { @marks_count(old self, name) }
+
+  @network.mark_count(@position(name))
 }
 
 // Says that `total` is the sum of `parts`, less the sum of `minus`.
@@ -298,7 +309,12 @@ fn Sheet.contradiction(self, excerpt: Excerpt) -> Contradiction {
 fn Sheet.figure_at(self, at: Size) -> Figure {
   require at < @labels.size
 
-  Figure { name: @labels[at].name, printed: @labels[at].printed, range: @network.stated[at] }
+  Figure {
+    name: @labels[at].name,
+    printed: @labels[at].printed,
+    range: @network.stated[at],
+    is_count: @network.counts.has(at),
+  }
 }
 
 fn Sheet.by_name<T: Owned + Copy>(self, items: [T]) -> Map<Text, T> {
@@ -363,7 +379,7 @@ pub Contradiction is Shown {
 
 pub Figure is Shown {
   fn text(self) -> Text {
-    stated = "{@name}: {@printed else "blank"}"
+    stated = "{@name}{if @is_count { " (a count)" } else { "" }}: {@printed else "blank"}"
     if @range.is_empty() or @range == Interval {} { return stated }
     if @range.only_value() is some(value) {
       "{stated} (exactly {value})"

@@ -72,7 +72,8 @@ pub fn solve(network: Network, limits: Limits, blanks: Set<Size> = Set()) -> Out
 
   sums = overlap.solve(network, overlapping, blanks, limits)
 
-  var bounds = copy network.stated, settled = copy network.stated, trimming = Budget.new(limits)
+  var bounds = List.filled_by(network.stated.size, figure => network.own_bounds(figure))
+  var settled = copy bounds, trimming = Budget.new(limits)
   for next in take narrowed {
     invariant every excerpt in found { network.has(excerpt) and network.rules_out(excerpt) }
 
@@ -100,7 +101,11 @@ pub fn solve(network: Network, limits: Limits, blanks: Set<Size> = Set()) -> Out
   }
 
   if not found.is_empty() { return :contradicted(found) }
-  values = settled.filter_map(range => example.pick(range))
+  var values = List<Fraction>()
+  for figure, range in settled {
+    if example.pick(range, network.counts.has(figure)) is some(value) { values.push(value) }
+  }
+
   if example.is_solution(network, values) {
     :consistent(bounds, values)
   } else {
@@ -108,13 +113,15 @@ pub fn solve(network: Network, limits: Limits, blanks: Set<Size> = Set()) -> Out
   }
 }
 
-// Returns the figures that are outside the limits that were set for them.
+// Returns the figures that their limits and marks leave no value.
 fn impossible_figures(network: Network) -> List<Excerpt> {
   claim every excerpt in result { network.has(excerpt) and network.rules_out(excerpt) }
 
   var found = List<Excerpt>()
-  for figure, range in network.stated {
-    if range.is_empty() { found.push(Excerpt { figures: [figure], equations: [] }) }
+  for figure in 0..network.stated.size {
+    if network.own_bounds(figure).is_empty() {
+      found.push(Excerpt { figures: [figure], equations: [] })
+    }
   }
 
   found

@@ -1,0 +1,152 @@
+// Sheets with counts, whose answers are known.
+
+import rounded { Rule, Sheet }
+
+// Returns these figures' bounds if the sheet is consistent, and otherwise the verdict in a word.
+fn Sheet.answer(self, names: [Text] = []) -> Text {
+  match @check() {
+    :consistent(bounds, _) => names.map(name => "{bounds[name]}").join(" ")
+    :contradicted(_) => "contradicted"
+    :undecided(_) => "undecided"
+  }
+}
+
+fn Sheet.with_counts(take self, names: [Text]) -> Sheet {
+  for name in names { @count(name) }
+  self
+}
+
+fn Sheet.blank_count(edit self, name: Str, at_least: Str? = none, at_most: Str? = none) {
+  @blank(name)
+  @count(name)
+  @limit(name, at_least, at_most)
+}
+
+fn hundreds(printed: Str, rule: Rule) -> Text {
+  var sheet = Sheet.new()
+  sheet.figure("n", printed, rule, :step("100"))
+  sheet.with_counts(["n"]).answer(["n"])
+}
+
+test hundreds {
+  "1,200", :half_up   => "[1150, 1249]"
+  "1,200", :half_even => "[1150, 1250]"
+  "1,300", :half_even => "[1251, 1349]"
+  "0", :half_up       => "[0, 49]"
+}
+
+test "a blank count is 0 or more" {
+  var sheet = Sheet.new()
+  sheet.blank_count("n")
+  expect sheet.answer(["n"]) == "[0, inf)"
+}
+
+test "a count with no whole value is a contradiction with no relations" {
+  var sheet = Sheet.new()
+  if each<Text?>("2.5", "-3", none) is some(printed) {
+    sheet.figure("n", printed, :half_up)
+    sheet.count("n")
+  } else {
+    sheet.blank_count("n", "0.2", "0.8")
+  }
+
+  :contradicted([found]) = sheet.check() else panic("there's one error")
+  expect found.relations.is_empty() and found.figures is [figure] and figure.is_count
+}
+
+// k is a share of 37, and `rest` is what it leaves.
+fn out_of_37(share: Str) -> Sheet {
+  var sheet = Sheet.new()
+  sheet.figure("n", "37", :exact)
+  for name in ["k", "rest"] { sheet.blank(name) }
+  sheet.figure("share", share, :half_up)
+  sheet.percent("share", "k", "n")
+  sheet.sum("n", ["k", "rest"])
+  sheet
+}
+
+test "40.5% of 37 people is 15, which narrows the rest" {
+  expect out_of_37("40.5%").with_counts(["k"]).answer(["k", "rest"]) == "15 22"
+}
+
+test "no number of people is 41.5% of 37, and the contradiction shows the mark" {
+  expect out_of_37("41.5%").check() is :consistent(_, _)
+  verdict = out_of_37("41.5%").with_counts(["k"]).check()
+  :contradicted([found]) = verdict else panic("there's one error")
+  expect found.figures.map(figure => figure.is_count) == [false, true, false]
+  expect "{found}" == """
+    share = 100 * k / n can't hold for
+      n: 37 (exactly 37)
+      k (a count): blank
+      share: 41.5% in [41.45, 41.55)
+    """
+}
+
+test "marking twice changes nothing, and an unknown name is refused" {
+  var sheet = out_of_37(each("40.5%", "41.5%")).with_counts(["k"])
+  before = sheet.check()
+  sheet.count("k")
+  expect sheet.count("missing") fails :unknown_name("missing")
+  expect sheet.check() == before
+}
+
+test "a mark may come before or after a limit" {
+  var sheet = Sheet.new()
+  sheet.blank_count("before", "-2", "4.5")
+  sheet.blank("after")
+  sheet.limit("after", "-2", "4.5")
+  expect sheet.with_counts(["after"]).answer(["before", "after"]) == "[0, 4] [0, 4]"
+}
+
+fn part_of(quotient: Str, whole: Str, rule: Rule) -> Text {
+  var sheet = Sheet.new()
+  sheet.blank_count("k")
+  sheet.figure("n", whole, :exact)
+  sheet.figure("quotient", quotient, rule)
+  sheet.ratio("quotient", "k", "n", per: if quotient.ends_with("%") { 100 } else { 1 })
+  sheet.answer(["k"])
+}
+
+test part_of {
+  "5.18", "28", :half_up => "145"
+  "5.19", "28", :half_up => "contradicted"
+  "13%", "8", :half_up   => "1"
+  "12%", "8", :half_up   => "contradicted"
+  "12%", "8", :half_even => "1"
+}
+
+const parts: List<Text> = ["a", "b", "c"]
+
+// Adds three blanks that add up to n, and have these shares of it.
+fn Sheet.with_shares(take self, shares: [Text]) -> Sheet {
+  for at, name in parts {
+    @blank(name)
+    @figure("share of {name}", shares[at], :half_up)
+    @percent("share of {name}", name, "n")
+  }
+
+  @sum("n", parts)
+  self
+}
+
+fn thirds(whole: Str) -> Sheet {
+  var sheet = Sheet.new()
+  sheet.figure("n", whole, :exact)
+  sheet.with_shares(["33%", "33%", "33%"])
+}
+
+test "three counts can each be 33% of 99, but not of 100" {
+  expect thirds("100").check() is :consistent(_, _)
+  expect thirds("100").with_counts(parts).answer() == "contradicted"
+  expect thirds("99").with_counts(parts).answer(parts) == "33 33 33"
+}
+
+test "an unmarked figure makes up the fraction that counts leave" {
+  var sheet = Sheet.new()
+  sheet.figure("total", "7.25", :exact)
+  for name in ["a", "b"] { sheet.blank_count(name) }
+  sheet.blank("rest")
+  sheet.limit("rest", "0", "0.5")
+  sheet.sum("total", ["a", "rest", "b"])
+  expect sheet.check() is :consistent(_, values) and "{values["rest"]}" == "0.25"
+}
