@@ -19,6 +19,10 @@ pub spec fn adds_up(terms: [Term], values: Values) -> Bool {
   same(subtotal(terms, terms.size, values), whole(0))
 }
 
+pub spec fn comes_to(terms: [Term], total: Interval, values: Values) -> Bool {
+  total.holds(subtotal(terms, terms.size, values))
+}
+
 // The sum of the first `count` terms.
 pub spec fn subtotal(terms: [Term], count: Int, values: Values) -> Number {
   if count <= 0 or count > terms.size { return whole(0) }
@@ -156,13 +160,24 @@ pub fn narrow(terms: [Term], edit ranges: Ranges) -> Bool {
     if (old ranges).allows(values) and adds_up(terms, values) { result and ranges.allows(values) }
   }
 
+  narrow_to(terms, Interval.point(Fraction.of(0)), edit ranges)
+}
+
+// Does the same for terms that add up to some value in `total`.
+pub fn narrow_to(terms: [Term], total: Interval, edit ranges: Ranges) -> Bool {
+  claim every values: Values {
+    if (old ranges).allows(values) and comes_to(terms, total, values) {
+      result and ranges.allows(values)
+    }
+  }
+
   before = subtotals(terms, ranges)
 
   // What the terms that haven't been narrowed yet have to add up to.
-  var needed = Interval.point(Fraction.of(0))
+  var needed = copy total
   for at, term in reverse terms {
     invariant every values: Values {
-      if (old ranges).allows(values) and adds_up(terms, values) {
+      if (old ranges).allows(values) and comes_to(terms, total, values) {
         ranges.allows(values) and needed.holds(subtotal(terms, at, values))
       }
     }
