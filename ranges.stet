@@ -101,4 +101,34 @@ pub fn Ranges.meet(edit self, other: Ranges, figures: [Size]) -> Bool {
   true
 }
 
+// Returns what's known of just these figures.
+pub fn Ranges.only(self, figures: [Size]) -> Ranges {
+  claim every values: Values {
+    if @allows(values) { result.allows(values) }
+  }
+
+  var part = Ranges.new(@max_digits)
+  for figure in figures {
+    part.known[figure] = @of(figure)
+    if @is_count(figure) { part.counts.add(figure) }
+  }
+
+  part
+}
+
+// Returns the narrowest ranges that cover both.
+pub fn Ranges.hull(self, other: Ranges) -> Ranges {
+  claim every values: Values {
+    if @allows(values) or other.allows(values) { result.allows(values) }
+  }
+
+  var both = Ranges.new(@max_digits)
+  for figure, range in @known {
+    both.known[figure] = range.hull(other.of(figure))
+    if @is_count(figure) and other.is_count(figure) { both.counts.add(figure) }
+  }
+
+  both
+}
+
 pub fn Ranges.forget_changes(edit self) { @has_changed = false }
