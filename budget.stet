@@ -1,4 +1,5 @@
-// Counts the work of solving sums together, so that it keeps to the caller's limits.
+// Counts the work of solving sums together and of searching counts, so that it keeps to the
+// caller's limits.
 
 import ./fraction { Fraction }
 import ./network { Limits }
@@ -29,11 +30,19 @@ pub fn Budget.spend(edit self, steps: i128) fails LimitReached {
   @steps_left -= steps
 }
 
+// Pays for work that can't stop halfway. If that takes all that's left, the next `spend` fails.
+pub fn Budget.charge(edit self, steps: i128) {
+  require steps >= 0
+  claim @steps_left <= old @steps_left
+
+  @steps_left = max(@steps_left - steps, 0)
+}
+
 // Pays for work on a number, which would take `steps` if it were short and whole.
 pub fn Budget.spend_on(edit self, number: Fraction, steps: u8 = 1) fails LimitReached {
   claim @steps_left <= old @steps_left
 
-  words = number.numerator.magnitude.limbs.size + number.denominator.magnitude.limbs.size
+  words = number.words()
   reducing = if number.is_whole() { 1 } else { 3 }
   @spend(i128(steps) * max(reducing, i128(words - 1) * (words - 1)))
   if number.is_too_large(@max_digits) or number.is_too_fine(@max_digits) { fail LimitReached {} }

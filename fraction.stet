@@ -135,6 +135,11 @@ internal fn Fraction.ceiling(self) -> Integer {
   @numerator.div_rounded(@denominator, :ceiling) else panic("a denominator isn't 0")
 }
 
+// How many machine words its digits take.
+internal fn Fraction.words(self) -> Int {
+  @numerator.magnitude.limbs.size + @denominator.magnitude.limbs.size
+}
+
 // Whether it has more than about so many digits before the point.
 internal fn Fraction.is_too_large(self, max_digits: Size) -> Bool {
   bits = @numerator.magnitude.bit_length() - @denominator.magnitude.bit_length()

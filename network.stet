@@ -205,7 +205,8 @@ pub fn Network.stated_ranges(self, figures: [Size], limits: Limits) -> Ranges? {
   ranges
 }
 
-fn Network.sweep(self, chosen: [Size], edit ranges: Ranges) -> Bool {
+// Narrows ranges through each of the chosen equations once.
+pub fn Network.sweep(self, chosen: [Size], edit ranges: Ranges) -> Bool {
   proved require are_below(chosen, @equations.size)
   claim every values: Values {
     if (old ranges).allows(values) and @satisfies(chosen, values) {
@@ -267,24 +268,36 @@ pub fn Network.sums(self, chosen: [Size]) -> List<Size> {
   chosen.filter(at => @equations[at] is :sum(_)).sorted()
 }
 
-// Whether a group's equations form a loop through figures that aren't exact. If they don't, they
-// and those figures are a tree, which has fewer links than nodes.
-pub fn Network.overlaps(self, group: Excerpt) -> Bool {
-  proved require @has(group)
+pub fn Network.ratios(self, chosen: [Size]) -> List<Size> {
+  proved require are_below(chosen, @equations.size)
+  claim are_below(result, @equations.size) and are_among(result, chosen)
 
-  links = @mentions(group.equations).count(figure => not @is_exact(figure))
-  links >= group.equations.size + group.figures.count(figure => not @is_exact(figure))
+  chosen.filter(at => @equations[at] is :ratio(_))
 }
 
-fn Network.is_exact(self, figure: Size) -> Bool {
+pub fn Network.has_counts(self, excerpt: Excerpt) -> Bool {
+  excerpt.figures.any(figure => @counts.has(figure))
+}
+
+// Whether a group's equations form a loop through the figures that link them. If they don't, they
+// and those figures are a tree, which has fewer links than nodes.
+pub fn Network.overlaps(self, group: Excerpt, known: Ranges = Ranges.new(0)) -> Bool {
+  proved require @has(group)
+
+  links = @mentions(group.equations).count(figure => @can_link(figure, known))
+  links >= group.equations.size + group.figures.count(figure => @can_link(figure, known))
+}
+
+// An exact figure can't be narrowed, so it doesn't link its equations, and nor does one that's
+// settled in `known`.
+fn Network.can_link(self, figure: Size, known: Ranges) -> Bool {
   proved require figure < @stated.size
 
-  @stated[figure].only_value() is not none
+  @stated[figure].only_value() is none and not known.is_settled(figure)
 }
 
 // Splits the chosen equations into groups that can't affect each other. Each group is in
-// breadth-first order. An exact figure can't be narrowed, so it doesn't link its equations, and nor
-// does one that's settled in `known`.
+// breadth-first order.
 pub fn Network.groups(self, chosen: [Size], known: Ranges = Ranges.new(0)) -> List<Excerpt> {
   proved require are_below(chosen, @equations.size)
   claim every group in result { @has(group) and not group.equations.is_empty() }
@@ -293,7 +306,7 @@ pub fn Network.groups(self, chosen: [Size], known: Ranges = Ranges.new(0)) -> Li
   var users = Map<Size, List<Size>>()
   for at in chosen {
     for figure in @equations[at].figures() {
-      if @is_exact(figure) or known.is_settled(figure) { continue }
+      if not @can_link(figure, known) { continue }
       users.get_or_insert(figure, []).push(at)
     }
   }

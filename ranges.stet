@@ -36,6 +36,12 @@ pub fn Ranges.of(self, figure: Size) -> Interval {
 // Whether the figure has just one value left.
 pub fn Ranges.is_settled(self, figure: Size) -> Bool { @of(figure).only_value() is not none }
 
+// How many machine words the ends of a figure's range take.
+pub fn Ranges.words(self, figure: Size) -> Int {
+  range = @known.get(figure) else return 0
+  (range.low?.value.words() else 0) + (range.high?.value.words() else 0)
+}
+
 pub fn Ranges.is_count(self, figure: Size) -> Bool {
   claim every values: Values {
     if result and @allows(values) { number.is_count(values.at(figure)) }

@@ -2,6 +2,7 @@
 
 import ./blame
 import ./budget { Budget }
+import ./counts
 import ./example
 import ./fraction { Fraction }
 import ./interval { Interval }
@@ -29,7 +30,8 @@ spec fn Narrowed.is_true_of(self, network: Network) -> Bool {
   }
 }
 
-// Where sums overlap, it only looks for the narrowest bounds on `blanks`.
+// Where sums overlap or counts have to be searched, it only looks for the narrowest bounds on
+// `blanks`.
 pub fn solve(network: Network, limits: Limits, blanks: Set<Size> = Set()) -> Outcome {
   // Honest figures are never rejected, and their true values are within the bounds.
   claim every values: Values {
@@ -61,16 +63,20 @@ pub fn solve(network: Network, limits: Limits, blanks: Set<Size> = Set()) -> Out
   if not found.is_empty() { return :contradicted(found) }
 
   // Narrowing is much cheaper than solving sums together, so it goes first.
-  var narrowed = List<Narrowed>(), overlapping = List<Size>()
+  var narrowed = List<Narrowed>(), overlapping = List<Size>(), counted = List<Size>()
   for group in take network.groups(network.all_equations()) {
     invariant every done in narrowed { done.is_true_of(network) }
 
     ranges = network.narrow(group, limits)
     if ranges is not none and network.overlaps(group) { overlapping.extend(group.equations) }
+    if ranges is not none and network.has_counts(group) { counted.extend(group.equations) }
     narrowed.push(Narrowed { group, ranges })
   }
 
   sums = overlap.solve(network, overlapping, blanks, limits)
+  searched = counts.solve(network, counted, blanks, limits)
+  var proposed = copy sums.values
+  for figure, value in searched.values { proposed[figure] = value }
 
   var bounds = List.filled_by(network.stated.size, figure => network.own_bounds(figure))
   var settled = copy bounds, trimming = Budget.new(limits)
@@ -83,17 +89,20 @@ pub fn solve(network: Network, limits: Limits, blanks: Set<Size> = Set()) -> Out
       continue
     }
 
-    if group.equations.filter_map(at => try sums.refuted.get(at)).first() is some(refuted) {
+    refutations =
+      group.equations.filter_map(at => try (sums.refuted.get(at) else searched.refuted.get(at)))
+    if refutations.first() is some(refuted) {
       found.append(blame.contradictions(network, group, refuted, limits, edit trimming))
       continue
     }
 
-    if example.settle(network, group, ranges, sums.values, limits) is some(chosen) {
+    if example.settle(network, group, ranges, proposed, limits) is some(chosen) {
       record(chosen, group.figures, edit settled)
     }
 
     // A ratio may have narrowed a blank to values that the sums rule out.
-    if sums.narrow(network, group, limits, edit ranges) {
+    if sums.narrow(network, group, limits, edit ranges)
+        and searched.narrow(network, group, limits, edit ranges) {
       record(ranges, group.figures, edit bounds)
     } else {
       found.append(blame.contradictions(network, group, group, limits, edit trimming))

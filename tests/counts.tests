@@ -1,6 +1,6 @@
 // Sheets with counts, whose answers are known.
 
-import rounded { Rule, Sheet }
+import rounded { Limits, Rule, Sheet }
 
 // Returns these figures' bounds if the sheet is consistent, and otherwise the verdict in a word.
 fn Sheet.answer(self, names: [Text] = []) -> Text {
@@ -149,4 +149,65 @@ test "an unmarked figure makes up the fraction that counts leave" {
   sheet.limit("rest", "0", "0.5")
   sheet.sum("total", ["a", "rest", "b"])
   expect sheet.check() is :consistent(_, values) and "{values["rest"]}" == "0.25"
+}
+
+// Returns the bounds on a sample that has these shares, and on its first part.
+fn unstated_sample(at_least: Str?, at_most: Str?) -> Text {
+  var sheet = Sheet.new()
+  sheet.blank_count("n", at_least, at_most)
+  sheet.with_shares(["40.5%", "35.1%", "24.3%"]).with_counts(parts).answer(["n", "a"])
+}
+
+test unstated_sample {
+  none, "200"    => "[37, 185] [15, 75]"
+  none, "36"     => "contradicted"
+  "38", "73"     => "contradicted"
+  none, "10,000" => "[37, 10000] [15, 4054]"
+  none, none     => "[37, inf) [15, inf)"
+}
+
+test "counts can't add up to a fraction, however much room they have" {
+  expect thirds("1,000,000,000,000.5").answer() == ""
+  expect thirds("1,000,000,000,000.5").with_counts(parts).answer() == "contradicted"
+}
+
+// a + b and b + c are 5.
+fn triangle(a_plus_c: Str, limits: Limits = Limits {}) -> Sheet {
+  var sheet = Sheet.new(limits)
+  for name in parts {
+    sheet.blank(name)
+    sheet.limit(name, at_most: "9")
+  }
+
+  for (first, second, total) in [("a", "b", "5"), ("b", "c", "5"), ("a", "c", a_plus_c)] {
+    sheet.figure(first + second, total, :exact)
+    sheet.sum(first + second, [first, second])
+  }
+
+  sheet
+}
+
+test "three counts can't add up to 5 in each pair" {
+  expect triangle("5").check() is :consistent(_, _)
+  expect triangle("5").with_counts(parts).answer() == "contradicted"
+  expect triangle("6").with_counts(parts).answer(parts) == "3 2 3"
+}
+
+test "with no effort, counts aren't searched" {
+  expect triangle("5", Limits { effort: 0 }).with_counts(parts).answer() == "undecided"
+}
+
+test "what a search finds of a count narrows the figures that are linked to it" {
+  var sheet = triangle("6").with_counts(parts)
+  for name in ["twice", "share"] { sheet.blank(name) }
+  sheet.sum("twice", ["a", "a"])
+  sheet.percent("share", "twice", "ab")
+  expect sheet.answer(["twice", "share"]) == "6 120"
+}
+
+test "a search with no end stops, and doesn't cost a larger set its bounds" {
+  var sheet = triangle("6", Limits { effort: 1 }).with_counts(parts)
+  for name in ["x", "y"] { sheet.blank_count(name) }
+  sheet.sum("ab", ["x", "x"], minus: ["y", "y"])
+  expect sheet.check() is :undecided(bounds) and "{bounds["a"]}" == "3"
 }

@@ -1,0 +1,119 @@
+// Searches each linked set that has counts.
+//
+// The sums are searched by themselves, and again with any ratios, each with an effort of its own.
+// So they show the same with the ratios as without them, even if the effort runs out.
+
+import ./fraction { Fraction }
+import ./network { Excerpt, Limits, Network, are_below }
+import ./number { Values }
+import ./ranges { Ranges }
+import ./search { Effort }
+
+// What a search left of a linked set's figures.
+pub data Bounded { linked: Excerpt, ranges: Ranges }
+
+// A linked set is identified by its first equation.
+pub data Findings {
+  refuted: Map<Size, Excerpt> = Map(),
+  bounded: Map<Size, List<Bounded>> = Map(),
+  // Values that may fit, by figure.
+  values: Map<Size, Fraction> = Map(),
+}
+
+pub fn solve(network: Network, chosen: [Size], blanks: Set<Size>, limits: Limits) -> Findings {
+  proved require are_below(chosen, network.equations.size)
+
+  var findings = Findings {}
+  findings.search(network, linked_sets(network, network.sums(chosen), limits), blanks, limits)
+
+  var with_ratios = linked_sets(network, chosen, limits)
+  with_ratios.retain(linked => not network.ratios(linked.equations).is_empty())
+  findings.search(network, with_ratios, blanks, limits)
+  findings
+}
+
+// A count that's printed in full is as good as exact, so it doesn't link its equations.
+fn linked_sets(network: Network, chosen: [Size], limits: Limits) -> List<Excerpt> {
+  proved require are_below(chosen, network.equations.size)
+  claim every linked in result { network.has(linked) and not linked.equations.is_empty() }
+
+  // Nothing is searched while a figure has no value.
+  stated = network.stated_ranges(network.excerpt(chosen).figures, limits) else return []
+  network.groups(chosen, stated).filter(linked => network.has_counts(linked))
+}
+
+fn Findings.search(
+  edit self,
+  network: Network,
+  sets: [Excerpt],
+  blanks: Set<Size>,
+  limits: Limits,
+) {
+  proved require every linked in sets { network.has(linked) and not linked.equations.is_empty() }
+
+  var narrowed = List<Bounded>()
+  for linked in sets {
+    if network.narrow(linked, limits) is some(ranges) {
+      narrowed.push(Bounded { linked, ranges })
+    } else {
+      @refuted[linked.equations[0]] = linked
+    }
+  }
+
+  // They share the effort, so one that may need all of it has to come last.
+  keys =
+    narrowed.map(next => (next.is_endless(), next.linked.figures.size + next.linked.equations.size))
+  var effort = Effort.new(limits)
+  for at in List.filled_by(keys.size, at => at).sorted_by(at => keys[at]) {
+    Bounded { linked, ranges } = narrowed[at]
+    first = linked.equations[0]
+    found = search.run(network, linked, ranges, blanks, limits, edit effort) else {
+      @refuted[first] = linked
+      continue
+    }
+
+    for figure in linked.figures {
+      if found.example?.of(figure).only_value() is some(value) { @values[figure] = value }
+    }
+
+    @bounded.get_or_insert(first, []).push(Bounded { linked, ranges: take found.ranges })
+  }
+}
+
+fn Bounded.is_endless(self) -> Bool {
+  @linked.figures.any(figure => @ranges.is_count(figure) and @ranges.of(figure).high is none)
+}
+
+// Narrows a group by what was found of the linked sets in it. Returns false if no values within the
+// ranges fit.
+pub fn Findings.narrow(
+  self,
+  network: Network,
+  group: Excerpt,
+  limits: Limits,
+  edit ranges: Ranges,
+) -> Bool {
+  proved require network.has(group)
+  claim every values: Values {
+    if (old ranges).allows(values) and network.fits(group, values) {
+      result and ranges.allows(values)
+    }
+  }
+
+  if not network.has_counts(group) { return true }
+  (figures, equations) = (Set.of(group.figures), Set.of(group.equations))
+  ranges.forget_changes()
+  for at in group.equations {
+    sets = @bounded.get(at) else continue
+    for found in sets {
+      // This always holds, but it's far simpler to test than to prove.
+      is_in_group = found.linked.figures.all(figure => figures.has(figure))
+        and found.linked.equations.all(equation => equations.has(equation))
+      if is_in_group and not ranges.meet(found.ranges, found.linked.figures) { return false }
+    }
+  }
+
+  // What the sums showed by themselves still has to go through the ratios.
+  if not ranges.has_changed or network.ratios(group.equations).is_empty() { return true }
+  network.narrow_further(group.equations, limits, edit ranges)
+}

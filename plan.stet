@@ -1,0 +1,87 @@
+// Chooses which counts a search splits, and where. Any split is safe, and so is stopping, so this
+// needs no proof.
+
+import ./cases { Goal, Split }
+import ./fraction { Fraction }
+import ./network { Excerpt, Network }
+import ./ranges { Ranges }
+
+pub data Plan {
+  // The figures that a case has ranges for: the unsettled counts, and all those in ratios.
+  kept: Set<Size>,
+  // The unsettled counts, and those of them that are the whole of some ratio.
+  counts: List<Size>,
+  wholes: List<Size>,
+  // Whether narrowing finds the counts' exact bounds once the wholes are settled.
+  is_plain: Bool,
+}
+
+pub fn Plan.new(network: Network, group: Excerpt, ranges: Ranges) -> Plan {
+  proved require network.has(group)
+
+  // A figure that's named only once just gives its equation some slack. But one that's named twice
+  // and isn't a count can carry a fraction from one equation to another.
+  var seen = Set<Size>(), is_plain = true
+  for figure in network.mentions(group.equations) {
+    if ranges.is_count(figure) or ranges.is_settled(figure) { continue }
+    if seen.has(figure) { is_plain = false }
+    seen.add(figure)
+  }
+
+  counts = Set.of(
+    group.figures.filter(figure => ranges.is_count(figure) and not ranges.is_settled(figure))
+  )
+  var kept = copy counts, wholes = Set<Size>()
+  for at in group.equations {
+    match network.equations[at] {
+      :sum(terms) => for term in terms {
+        if counts.has(term.figure) and term.count.abs().to_int() != 1 { is_plain = false }
+      }
+      :ratio(ratio) => {
+        kept.extend([ratio.quotient, ratio.part, ratio.whole])
+        if counts.has(ratio.whole) { wholes.add(ratio.whole) }
+        if counts.has(ratio.quotient) { is_plain = false }
+      }
+    }
+  }
+
+  sums = network.groups(network.sums(group.equations), ranges)
+  if sums.any(linked => network.overlaps(linked, ranges)) { is_plain = false }
+  Plan { kept, counts: counts.keys(), wholes: wholes.keys(), is_plain }
+}
+
+// Whether splitting could show any more than narrowing does.
+pub fn Plan.needs_splits(self) -> Bool {
+  not (if @is_plain { @wholes.is_empty() } else { @counts.is_empty() })
+}
+
+// Returns none if the case needn't be split any further.
+pub fn Plan.split(self, case: Ranges, goal: Goal?) -> Split? {
+  if split_among(@wholes, case, goal) is some(split) { return split }
+  if @is_plain { none } else { split_among(@counts, case, goal) }
+}
+
+fn split_among(counts: [Size], case: Ranges, goal: Goal?) -> Split? {
+  // With the goal's own count first, the first case to be closed is the best one.
+  figure = try counts
+    .filter(count => not case.is_settled(count))
+    .min_by(count => { (goal?.figure != count, bits_of_choice(count, case) else 0) })
+
+  range = case.of(figure)
+  low = try range.low?.value.floor()
+  at = Fraction.of_integer(
+    if range.high is some(high) {
+      low.add(high.value.floor()).shr(1)
+    } else {
+      low.mul_int(2).add_int(1)
+    }
+  )
+  if at.is_too_large(case.max_digits) { return none }
+  Split { figure, at, first: goal?.direction else :down }
+}
+
+// Returns about how many splits would settle a count, or none if it has no upper end.
+fn bits_of_choice(count: Size, case: Ranges) -> Int? {
+  range = case.of(count)
+  (try range.high).value.floor().sub((try range.low).value.floor()).magnitude.bit_length()
+}

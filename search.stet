@@ -1,0 +1,173 @@
+// Searches a linked set for whole values of its counts, by branch and bound.
+//
+// It splits a count's range in two, narrows each half, and drops a half only once that's refuted.
+// First it looks for any values that fit, and then for each blank count's least and greatest.
+
+import ./budget { Budget, LimitReached }
+import ./cases { Cases, Goal }
+import ./constraint { Constraint }
+import ./example
+import ./network { Excerpt, Limits, Network }
+import ./number { Values }
+import ./plan { Plan }
+import ./ranges { Ranges }
+import ./simplex { Direction }
+
+// With a budget for each job, one set's bounds can't cost another its verdict.
+pub data Effort { deciding: Budget, bounding: Budget }
+
+pub fn Effort.new(limits: Limits) -> Effort {
+  Effort { deciding: Budget.new(limits), bounding: Budget.new(limits) }
+}
+
+// `example` has a value for each figure, if some were found to fit.
+pub data Found { ranges: Ranges, example: Ranges? }
+
+type Search {
+  group: Excerpt,
+  limits: Limits,
+  plan: Plan,
+  ranges: Ranges,
+  // What the sums say of the figures that the cases keep.
+  constraints: List<Constraint> = [],
+  cases: Cases = Cases.new(),
+  example: Ranges? = none,
+}
+
+// Whether the values fit the group, and all that's been worked out from it.
+spec fn Search.allows(self, network: Network, values: Values) -> Bool {
+  network.fits(@group, values)
+    and @ranges.allows(values)
+    and every constraint in @constraints { constraint.holds(values) }
+}
+
+// Goes on from what narrowing left of a group. Returns none if no values fit.
+pub fn run(
+  network: Network,
+  group: Excerpt,
+  take ranges: Ranges,
+  blanks: Set<Size>,
+  limits: Limits,
+  edit effort: Effort,
+) -> Found? {
+  proved require network.has(group)
+  claim every values: Values {
+    if (old ranges).allows(values) and network.fits(group, values) {
+      result is some(found) and found.ranges.allows(values)
+    }
+  }
+
+  var search = Search { group, limits, plan: Plan.new(network, group, ranges), ranges }
+  if not search.add_constraints(network) { return none }
+  search.find_example(network, search.ranges)
+  if not search.bound_counts(network, blanks, edit effort) { return none }
+  Found { ranges: take search.ranges, example: take search.example }
+}
+
+// This and the other steps return false if no values fit.
+fn Search.add_constraints(edit self, network: Network) -> Bool {
+  proved require network.has(@group)
+
+  for at in @group.equations {
+    :sum(terms) = network.equations[at] else continue
+    constraint = Constraint.new(terms, @plan.kept, @ranges)
+    if constraint.total.is_empty() { return false }
+    @constraints.push(constraint)
+  }
+
+  true
+}
+
+fn Search.bound_counts(
+  edit self,
+  network: Network,
+  blanks: Set<Size>,
+  edit effort: Effort,
+) -> Bool {
+  proved require network.has(@group)
+
+  if not @plan.needs_splits() { return true }
+  goals = @goals(blanks)
+  @cases.add(@ranges.only(@plan.kept.keys()))
+  @pursue_all(network, goals, edit effort) catch _ {}
+  left = @cases.hull() else return false
+
+  @ranges.forget_changes()
+  if not @ranges.meet(left, @plan.kept.keys()) { return false }
+  not @ranges.has_changed or network.narrow_further(@group.equations, @limits, edit @ranges)
+}
+
+fn Search.goals(self, blanks: Set<Size>) -> List<Goal> {
+  counts = @plan.counts.filter(figure => blanks.has(figure))
+  Direction.all.flat_map(direction => counts.map(figure => Goal { figure, direction }))
+}
+
+fn Search.pursue_all(edit self, network: Network, goals: [Goal], edit effort: Effort)
+    fails LimitReached {
+  proved require network.has(@group)
+
+  @pursue(network, none, edit effort.deciding)
+  for goal in goals {
+    // Splitting would never get to the end of a count that has none.
+    if goal.end_in(@ranges) is not none { @pursue(network, goal, edit effort.bounding) }
+  }
+}
+
+// Splits cases until none could get nearer the goal or, without a goal, until there's an example.
+fn Search.pursue(edit self, network: Network, goal: Goal?, edit budget: Budget) fails LimitReached {
+  proved require network.has(@group)
+
+  while goal is not none or @example is none {
+    decreases budget.steps_left
+
+    var case = @cases.next(goal, edit budget) else return
+    if not @narrow(network, edit case, edit budget) { continue }
+    if @plan.split(case, goal) is some(split) {
+      @cases.split(case, split)
+    } else {
+      @close(network, case, edit budget)
+    }
+  }
+}
+
+fn Search.close(edit self, network: Network, take case: Ranges, edit budget: Budget) {
+  proved require network.has(@group)
+
+  // The last narrowing may have settled a whole when it had already passed some of its ratios.
+  if not @narrow(network, edit case, edit budget) { return }
+  if @example is none {
+    @find_example(network, case)
+    budget.charge(5 * price(network.mentions(@group.equations), case))
+  }
+
+  @cases.close(case)
+}
+
+// Narrows a case through each ratio and constraint, just once, since splitting goes on from there.
+fn Search.narrow(self, network: Network, edit case: Ranges, edit budget: Budget) -> Bool {
+  proved require network.has(@group)
+
+  ratios = network.ratios(@group.equations)
+  budget.charge(price(network.mentions(ratios), case))
+  if not network.sweep(ratios, edit case) { return false }
+  for constraint in @constraints {
+    budget.charge(price(constraint.terms.map(term => term.figure), case))
+    if not constraint.narrow(edit case) { return false }
+  }
+
+  true
+}
+
+// The steps that it takes to narrow each of these figures once, and to copy its range.
+fn price(figures: [Size], case: Ranges) -> i128 {
+  1 + figures.sum(figure => 16 + 2 * i128(case.words(figure)))
+}
+
+fn Search.find_example(edit self, network: Network, case: Ranges) {
+  proved require network.has(@group)
+
+  var ranges = copy @ranges
+  if not ranges.meet(case, @plan.kept.keys()) { return }
+  quickly = Limits { ..@limits, rounds: 1, effort: 0 }
+  @example = example.settle(network, @group, ranges, Map(), quickly)
+}
