@@ -23,6 +23,16 @@ pub fn narrow(network: Network, chosen: [Size], factors: Factors, edit ranges: R
     }
   }
 
+  sum.narrow(terms_of(network, chosen, factors), edit ranges)
+}
+
+// Returns the combination as a sum of its own.
+pub fn terms_of(network: Network, chosen: [Size], factors: Factors) -> List<Term> {
+  proved require are_below(chosen, network.equations.size)
+  claim every values: Values {
+    if network.satisfies(chosen, values) { sum.adds_up(result, values) }
+  }
+
   var combined = List<Term>()
   for at in chosen {
     invariant every values: Values {
@@ -34,5 +44,5 @@ pub fn narrow(network: Network, chosen: [Size], factors: Factors, edit ranges: R
     sum.add_multiple(edit combined, terms, factor)
   }
 
-  sum.narrow(sum.collected(combined), edit ranges)
+  sum.collected(combined)
 }

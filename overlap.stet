@@ -1,7 +1,7 @@
 // Solves sums together where they overlap, which narrowing can't do.
 //
-// The search never looks at a ratio, or at what one has narrowed. So it finds the same with them as
-// without them, even if the budget runs out.
+// `solve` never looks at a ratio or a mark, or at what one has narrowed. So it finds the same with
+// them as without them, even if the budget runs out.
 
 import ./budget { Budget, LimitReached }
 import ./combination { Factors }
@@ -59,7 +59,7 @@ pub fn solve(network: Network, chosen: [Size], blanks: Set<Size>, limits: Limits
 
 // Returns the combinations that narrow each blank in a group to the values that it could have, or
 // as many of them as the limits allow.
-fn bound_blanks(
+pub fn bound_blanks(
   network: Network,
   group: Excerpt,
   blanks: Set<Size>,
@@ -153,7 +153,7 @@ pub fn refute(network: Network, suspect: Excerpt, limits: Limits, edit budget: B
 }
 
 // Narrowing through a combination takes longer if its figures are long.
-fn pay_to_combine(network: Network, chosen: [Size], factors: Factors, edit budget: Budget)
+pub fn pay_to_combine(network: Network, chosen: [Size], factors: Factors, edit budget: Budget)
     fails LimitReached {
   proved require are_below(chosen, network.equations.size)
 
@@ -165,7 +165,7 @@ fn pay_to_combine(network: Network, chosen: [Size], factors: Factors, edit budge
 }
 
 // Stops at a sum that can't hold along with the others, and returns the factors that show why.
-fn add_sums(
+pub fn add_sums(
   network: Network,
   chosen: [Size],
   edit simplex: Simplex,

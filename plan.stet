@@ -14,19 +14,18 @@ pub data Plan {
   wholes: List<Size>,
   // Whether narrowing finds the counts' exact bounds once the wholes are settled.
   is_plain: Bool,
+  // Whether the sums say more together than their constraints do.
+  needs_simplex: Bool,
 }
 
 pub fn Plan.new(network: Network, group: Excerpt, ranges: Ranges) -> Plan {
   proved require network.has(group)
 
-  // A figure that's named only once just gives its equation some slack. But one that's named twice
-  // and isn't a count can carry a fraction from one equation to another.
-  var seen = Set<Size>(), is_plain = true
-  for figure in network.mentions(group.equations) {
-    if ranges.is_count(figure) or ranges.is_settled(figure) { continue }
-    if seen.has(figure) { is_plain = false }
-    seen.add(figure)
-  }
+  sums = network.sums(group.equations)
+  needs_simplex = repeats_unmarked(network.mentions(sums), ranges)
+    or network.groups(sums, ranges).any(linked => network.overlaps(linked, ranges))
+  var is_plain =
+    not needs_simplex and not repeats_unmarked(network.mentions(group.equations), ranges)
 
   counts = Set.of(
     group.figures.filter(figure => ranges.is_count(figure) and not ranges.is_settled(figure))
@@ -45,9 +44,15 @@ pub fn Plan.new(network: Network, group: Excerpt, ranges: Ranges) -> Plan {
     }
   }
 
-  sums = network.groups(network.sums(group.equations), ranges)
-  if sums.any(linked => network.overlaps(linked, ranges)) { is_plain = false }
-  Plan { kept, counts: counts.keys(), wholes: wholes.keys(), is_plain }
+  Plan { kept, counts: counts.keys(), wholes: wholes.keys(), is_plain, needs_simplex }
+}
+
+// An unmarked figure that's named once just gives its equation some slack. But one that's named
+// twice can carry a fraction from one equation to another.
+fn repeats_unmarked(mentions: [Size], ranges: Ranges) -> Bool {
+  unmarked =
+    mentions.filter(figure => not ranges.is_count(figure) and not ranges.is_settled(figure))
+  Set.of(unmarked).size < unmarked.size
 }
 
 // Whether splitting could show any more than narrowing does.

@@ -2,16 +2,21 @@
 //
 // It splits a count's range in two, narrows each half, and drops a half only once that's refuted.
 // First it looks for any values that fit, and then for each blank count's least and greatest.
+//
+// Overlapping sums are first solved together as if counts could be fractions between their whole
+// ends. A two-way table then comes out whole by itself, and needs no splits.
 
 import ./budget { Budget, LimitReached }
 import ./cases { Cases, Goal }
+import ./combination
 import ./constraint { Constraint }
 import ./example
 import ./network { Excerpt, Limits, Network }
 import ./number { Values }
+import ./overlap
 import ./plan { Plan }
 import ./ranges { Ranges }
-import ./simplex { Direction }
+import ./simplex { Direction, Simplex }
 
 // With a budget for each job, one set's bounds can't cost another its verdict.
 pub data Effort { deciding: Budget, bounding: Budget }
@@ -31,6 +36,8 @@ type Search {
   // What the sums say of the figures that the cases keep.
   constraints: List<Constraint> = [],
   cases: Cases = Cases.new(),
+  // This is none if the sums needn't be solved together, or if that has reached a limit.
+  simplex: Simplex? = none,
   example: Ranges? = none,
 }
 
@@ -58,9 +65,20 @@ pub fn run(
   }
 
   var search = Search { group, limits, plan: Plan.new(network, group, ranges), ranges }
-  if not search.add_constraints(network) { return none }
+  search.ranges.forget_changes()
+  if not search.add_constraints(network) or not search.solve_sums(network, edit effort.deciding) {
+    return none
+  }
+
   search.find_example(network, search.ranges)
-  if not search.bound_counts(network, blanks, edit effort) { return none }
+
+  var goals = search.goals(blanks)
+  may_fit = search.push_to_goals(network, edit goals, edit effort.bounding)
+    and search.split_cases(network, goals, edit effort)
+    and search.carry_changes(network)
+    and search.bound_unmarked(network, blanks, edit effort.bounding)
+    and search.carry_changes(network)
+  if not may_fit { return none }
   Found { ranges: take search.ranges, example: take search.example }
 }
 
@@ -78,23 +96,92 @@ fn Search.add_constraints(edit self, network: Network) -> Bool {
   true
 }
 
-fn Search.bound_counts(
+fn Search.solve_sums(edit self, network: Network, edit budget: Budget) -> Bool {
+  proved require network.has(@group)
+
+  if not @plan.needs_simplex { return true }
+  var simplex = Simplex.new()
+  simplex.add_figures(
+    @group.figures.filter(figure => @plan.kept.has(figure) or @ranges.is_settled(figure)),
+    @ranges,
+  )
+  conflict = overlap.add_sums(network, @group.equations, edit simplex, edit budget) catch _ {
+    return true
+  }
+
+  if conflict is some(factors) {
+    return combination.narrow(network, @group.equations, factors, edit @ranges)
+  }
+
+  @simplex = simplex
+  true
+}
+
+// Bounds each goal by the sums together, and drops it if they get there with every count whole.
+fn Search.push_to_goals(
   edit self,
   network: Network,
-  blanks: Set<Size>,
-  edit effort: Effort,
+  edit goals: List<Goal>,
+  edit budget: Budget,
 ) -> Bool {
   proved require network.has(@group)
 
+  // Reaching a limit spoils a simplex, and the verdict may still need ours.
+  var simplex = (copy @simplex) else return true
+  var unmet = List<Goal>()
+  for goal in goals {
+    bound = simplex.bound(goal.figure, goal.direction, edit budget) catch _ { return true }
+    factors = bound else continue
+    overlap.pay_to_combine(network, @group.equations, factors, edit budget) catch _ { return true }
+    if not combination.narrow(network, @group.equations, factors, edit @ranges) { return false }
+
+    budget.charge(@plan.counts.size / 4)
+    if not @plan.wholes.is_empty() or not simplex.are_whole(@plan.counts) { unmet.push(goal) }
+  }
+
+  goals = unmet
+  true
+}
+
+fn Search.split_cases(edit self, network: Network, goals: [Goal], edit effort: Effort) -> Bool {
+  proved require network.has(@group)
+
   if not @plan.needs_splits() { return true }
-  goals = @goals(blanks)
   @cases.add(@ranges.only(@plan.kept.keys()))
   @pursue_all(network, goals, edit effort) catch _ {}
   left = @cases.hull() else return false
+  @ranges.meet(left, @plan.kept.keys())
+}
 
-  @ranges.forget_changes()
-  if not @ranges.meet(left, @plan.kept.keys()) { return false }
+fn Search.carry_changes(edit self, network: Network) -> Bool {
+  proved require network.has(@group)
+
   not @ranges.has_changed or network.narrow_further(@group.equations, @limits, edit @ranges)
+}
+
+// Bounds the other blanks by the sums together, now that the counts have their bounds.
+fn Search.bound_unmarked(
+  edit self,
+  network: Network,
+  blanks: Set<Size>,
+  edit budget: Budget,
+) -> Bool {
+  proved require network.has(@group)
+
+  var simplex = @simplex.take() else return true
+  unmarked =
+    Set.of(@group.figures.filter(figure => blanks.has(figure) and not @ranges.is_count(figure)))
+  if unmarked.is_empty() { return true }
+  conflict = simplex.confine(@plan.counts, @ranges, edit budget) catch _ { return true }
+  if conflict is some(factors) {
+    return combination.narrow(network, @group.equations, factors, edit @ranges)
+  }
+
+  for factors in overlap.bound_blanks(network, @group, unmarked, edit simplex, edit budget) {
+    if not combination.narrow(network, @group.equations, factors, edit @ranges) { return false }
+  }
+
+  true
 }
 
 fn Search.goals(self, blanks: Set<Size>) -> List<Goal> {
@@ -135,12 +222,29 @@ fn Search.close(edit self, network: Network, take case: Ranges, edit budget: Bud
 
   // The last narrowing may have settled a whole when it had already passed some of its ratios.
   if not @narrow(network, edit case, edit budget) { return }
+  if not @check_sums(network, edit case, edit budget) { return }
   if @example is none {
     @find_example(network, case)
     budget.charge(5 * price(network.mentions(@group.equations), case))
   }
 
   @cases.close(case)
+}
+
+// Returns false if the sums together refute a case. The reason becomes a constraint, which rules
+// out others like it for far less work.
+fn Search.check_sums(edit self, network: Network, edit case: Ranges, edit budget: Budget) -> Bool {
+  proved require network.has(@group)
+
+  var simplex = @simplex.take() else return true
+  conflict = simplex.confine(@plan.counts, case, edit budget) catch _ { return true }
+  @simplex = simplex
+  factors = conflict else return true
+  overlap.pay_to_combine(network, @group.equations, factors, edit budget) catch _ { return true }
+  reason =
+    Constraint.new(combination.terms_of(network, @group.equations, factors), @plan.kept, @ranges)
+  @constraints.push(reason)
+  reason.narrow(edit case)
 }
 
 // Narrows a case through each ratio and constraint, just once, since splitting goes on from there.
@@ -169,5 +273,5 @@ fn Search.find_example(edit self, network: Network, case: Ranges) {
   var ranges = copy @ranges
   if not ranges.meet(case, @plan.kept.keys()) { return }
   quickly = Limits { ..@limits, rounds: 1, effort: 0 }
-  @example = example.settle(network, @group, ranges, Map(), quickly)
+  @example = example.settle(network, @group, ranges, @simplex?.values() else Map(), quickly)
 }

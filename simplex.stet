@@ -12,12 +12,21 @@ import ./example
 import ./fraction { Fraction }
 import ./interval { End, Interval }
 import ./nudged { Nudged }
+import ./ranges { Ranges }
 import ./sum { Term }
 import ./tableau { Formula, Tableau }
 
 pub type Direction = down | up
 
 data Variable { value: Nudged, low: Nudged? = none, high: Nudged? = none }
+
+fn Variable.within(range: Interval, take value: Nudged) -> Variable {
+  Variable {
+    value,
+    low: range.low.map(end => Nudged.at(end, 1)),
+    high: range.high.map(end => Nudged.at(end, -1)),
+  }
+}
 
 fn Variable.end(self, direction: Direction) -> read Nudged? {
   if direction == :up { try @high } else { try @low }
@@ -54,6 +63,14 @@ pub type Simplex {
 
 pub fn Simplex.new() -> Simplex {
   Simplex { tableau: Tableau.new(), variables: [], figures: Map(), excesses: Map() }
+}
+
+// Gives these figures their narrowed ranges, in place of the stated ones. It comes before any sum.
+// Counts start out whole, and in a two-way table of counts every move keeps them so.
+pub fn Simplex.add_figures(edit self, figures: [Size], ranges: Ranges) {
+  for figure in figures {
+    _ = @variable_for(figure, ranges.of(figure), ranges.is_count(figure))
+  }
 }
 
 // Makes a sum hold along with those before it. If it can't, returns the factors that show why.
@@ -100,9 +117,7 @@ fn Simplex.hold(edit self, equation: Size, edit budget: Budget) -> Factors? fail
   excess = try @excesses.get(equation)
   zero = Nudged.of(Fraction.of(0))
   direction: Direction = if @variables[excess].value.compare(zero) < 0 { :up } else { :down }
-  if direction == :up { @variables[excess].high = zero } else { @variables[excess].low = zero }
-  _ = @push(excess, direction, edit budget)
-  if @variables[excess].value == zero {
+  if @push_to(excess, direction, zero, edit budget) {
     @variables[excess] = Variable { value: zero, low: zero, high: zero }
     return none
   }
@@ -116,6 +131,55 @@ fn Simplex.hold(edit self, equation: Size, edit budget: Budget) -> Factors? fail
   factors
 }
 
+// Gives these figures new ranges, and moves them there, which is far less work than starting again.
+// If the sums don't allow that, returns the factors that show why.
+pub fn Simplex.confine(edit self, figures: [Size], ranges: Ranges, edit budget: Budget) -> Factors?
+    fails LimitReached {
+  for figure in figures {
+    if @figures.get(figure) is some(variable) { @variables[variable].release() }
+  }
+
+  for figure in figures {
+    variable = @figures.get(figure) else continue
+    if not @move_into(variable, ranges.of(figure), edit budget) { return @factors(variable) }
+  }
+
+  none
+}
+
+// Pushes a released variable to the nearest end of a range, unless it's inside, and keeps it in.
+fn Simplex.move_into(edit self, variable: Size, range: Interval, edit budget: Budget) -> Bool
+    fails LimitReached {
+  proved require variable < @variables.size
+  claim @variables.size == old @variables.size
+
+  Variable { value, low, high } = Variable.within(range, @variables[variable].value)
+  if low is some(end) and value.compare(end) < 0 {
+    if not @push_to(variable, :up, end, edit budget) { return false }
+  } else if high is some(end) and value.compare(end) > 0 {
+    if not @push_to(variable, :down, end, edit budget) { return false }
+  }
+
+  @variables[variable] = Variable.within(range, @variables[variable].value)
+  true
+}
+
+// Makes `end` a variable's end in that direction, and returns whether it can be pushed there.
+fn Simplex.push_to(
+  edit self,
+  variable: Size,
+  direction: Direction,
+  end: Nudged,
+  edit budget: Budget,
+) -> Bool fails LimitReached {
+  proved require variable < @variables.size
+  claim @variables.size == old @variables.size
+
+  if direction == :up { @variables[variable].high = end } else { @variables[variable].low = end }
+  _ = @push(variable, direction, edit budget)
+  @variables[variable].value == end
+}
+
 // Returns the factors of the combination that shows just how far a figure can go, or none if the
 // sums would let it go on forever.
 pub fn Simplex.bound(edit self, figure: Size, direction: Direction, edit budget: Budget) -> Factors?
@@ -125,20 +189,17 @@ pub fn Simplex.bound(edit self, figure: Size, direction: Direction, edit budget:
 }
 
 // A new figure starts near the middle of its range, where an honest sheet is nearly solved.
-fn Simplex.variable_for(edit self, figure: Size, range: Interval) -> Size {
+fn Simplex.variable_for(edit self, figure: Size, range: Interval, is_whole: Bool = false) -> Size {
   claim result < @variables.size and @variables.size >= old @variables.size
 
   if @figures.get(figure) is some(variable) { return variable }
   added = @variables.size
   @figures[figure] = added
   @tableau.add_free()
-  @variables.push(Variable {
-    // Sums aren't solved while a range is empty.
-    value: Nudged.of(example.pick(range) else Fraction.of(0)),
-    low: range.low.map(end => Nudged.at(end, 1)),
-    high: range.high.map(end => Nudged.at(end, -1)),
-  })
 
+  // Sums aren't solved while a range is empty.
+  start = example.pick(range, is_whole) else Fraction.of(0)
+  @variables.push(Variable.within(range, Nudged.of(start)))
   added
 }
 
@@ -257,6 +318,15 @@ fn Simplex.factors(self, variable: Size) -> Factors {
   }
 
   Map.of_pairs(weights.map((equation, weight) => (equation, weight.mul(scale).numerator)))
+}
+
+// Whether each of these figures is at a whole number.
+pub fn Simplex.are_whole(self, figures: [Size]) -> Bool {
+  figures.all(figure => {
+    variable = @figures.get(figure) else return false
+    Nudged { base, nudges } = @variables[variable].value
+    base.is_whole() and nudges.sign() == 0
+  })
 }
 
 // Returns a value for each figure. They fit the ranges, and the sums that have been made to hold.

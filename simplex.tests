@@ -73,3 +73,21 @@ test "it stops at the limit on digits" {
   expect cramped.add_all(network, Limits { digits: 20 }) fails LimitReached {}
   expect roomy.add_all(network, Limits { digits: 40 }) is none
 }
+
+test "it moves figures into new ranges, or shows that it can't, time after time" (
+  ranges: [SmallInterval; 6],
+  sums: [[Small; 6]; 3],
+  moves: List<[SmallInterval; 2]>,
+) {
+  var simplex = Simplex.new(), budget = Budget.new(Limits {})
+  if simplex.add_all(small_network(ranges, sums)) is not none { return }
+  for first_two in moves {
+    network = small_network(first_two[..] + ranges[2..], sums)
+    var stated = ranges_of(network.stated)
+    if simplex.confine([0, 1], stated, edit budget) is some(factors) {
+      expect not combination.narrow(network, network.all_equations(), factors, edit stated)
+    } else {
+      expect example.is_solution(network, simplex.values().values())
+    }
+  }
+}

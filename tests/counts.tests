@@ -211,3 +211,80 @@ test "a search with no end stops, and doesn't cost a larger set its bounds" {
   sheet.sum("ab", ["x", "x"], minus: ["y", "y"])
   expect sheet.check() is :undecided(bounds) and "{bounds["a"]}" == "3"
 }
+
+test "counts narrow unmarked blanks through overlapping sums" {
+  var sheet = Sheet.new()
+  for name in ["x", "y"] { sheet.blank(name) }
+  sheet.figure("s", "10", :half_up)
+  sheet.figure("d", "5", :half_up, :step("5"))
+  sheet.sum("s", ["x", "y"])
+  sheet.sum("d", ["x"], minus: ["y"])
+  expect sheet.with_counts(["s", "d"]).answer(["x", "y"]) == "[6.5, 8.5] [1.5, 3.5]"
+  expect sheet.with_counts(["s", "d", "x"]).answer(["x", "y"]) == "[7, 8] [2, 3]"
+}
+
+// Only the totals are printed, and each cell's percentage of its row.
+fn survey(column_totals: [Int], is_marked: Bool = true) -> Sheet {
+  rows = [(250, [30, 30, 20, 20]), (150, [21, 21, 29, 29]), (120, [25, 25, 25, 25])]
+  columns = ["A", "B", "C", "D"]
+  var sheet = Sheet.new(), counts = List<Text>()
+  for r, (total, shares) in rows {
+    row = "{r + 1}"
+    cells = columns.map(column => row + column)
+    sheet.figure(row, "{total}", :exact)
+    for c, cell in cells {
+      sheet.blank(cell)
+      sheet.figure("share of {cell}", "{shares[c]}%", :half_up)
+      sheet.percent("share of {cell}", cell, row)
+    }
+
+    sheet.sum(row, cells)
+    counts.append(cells + [row])
+  }
+
+  for c, column in columns {
+    sheet.figure(column, "{column_totals[c]}", :exact)
+    sheet.sum(column, [1, 2, 3].map(row => "{row}{column}"))
+    counts.push(column)
+  }
+
+  if is_marked { sheet.with_counts(counts) } else { sheet }
+}
+
+test "a survey's percentages and totals bound its cells" {
+  expect survey([137, 137, 123, 123]).answer(["1A", "2A", "3A"]) == "[75, 76] [31, 32] 30"
+  expect survey([138, 138, 122, 122]).answer(["1A", "2A"]) == "76 32"
+  expect survey([139, 135, 123, 123]).answer() == "contradicted"
+  expect survey([139, 135, 123, 123], is_marked: false).check() is :consistent(_, _)
+}
+
+// The last row and column are the totals, and each figure is rounded to a step of 5.
+fn table_in_fives() -> Sheet {
+  var rows = List.filled_by(50, r => List.filled_by(10, c => true_count(r + 1, c + 1)))
+  for edit row in rows { row.push(row.sum()) }
+  rows.push(List.filled_by(11, c => rows.sum(row => row[c])))
+
+  var sheet = Sheet.new()
+  for r, row in rows {
+    for c, truth in row {
+      name = "{r + 1},{c + 1}"
+      if r < 50 and c / 2 == r / 10 {
+        sheet.blank(name)
+      } else {
+        sheet.figure(name, "{(truth + 2) / 5 * 5}", :half_up, :step("5"))
+      }
+
+      sheet.count(name)
+    }
+  }
+
+  for r in 1..=51 { sheet.sum("{r},11", List.filled_by(10, c => "{r},{c + 1}")) }
+  for c in 1..=11 { sheet.sum("51,{c}", List.filled_by(50, r => "{r + 1},{c}")) }
+  sheet
+}
+
+fn true_count(r: Int, c: Int) -> Int { (37 * r * r + 101 * c + 13 * r * c) % 1000 }
+
+test "a large table of counts with 100 blanks has exact bounds" {
+  expect table_in_fives().answer(["1,1", "50,10"]) == "[0, 433] [0, 286]"
+}
