@@ -3,6 +3,14 @@
 import ./budget { Budget }
 import ./network { Excerpt, Limits, Network }
 import ./overlap
+import ./search { Effort }
+
+// What a whole sheet may spend on solving sums and searching counts, to trim its contradictions.
+pub type Trimming { sums: Budget, counts: Effort }
+
+pub fn Trimming.new(limits: Limits) -> Trimming {
+  Trimming { sums: Budget.new(limits), counts: Effort.new(limits) }
+}
 
 // Returns the contradictions in a group that's known to have one. `refuted` is the part of it
 // that has been ruled out, which may be all of it.
@@ -11,7 +19,7 @@ pub fn contradictions(
   group: Excerpt,
   refuted: Excerpt,
   limits: Limits,
-  edit budget: Budget,
+  edit trimming: Trimming,
 ) -> List<Excerpt> {
   proved require network.has(group) and network.has(refuted) and network.rules_out(refuted)
   claim not result.is_empty()
@@ -21,17 +29,24 @@ pub fn contradictions(
   var found = List<Excerpt>(), others = List<Size>()
   for at in group.equations {
     alone = network.excerpt([at])
-    if is_refuted(network, alone, limits) { found.push(alone) } else { others.push(at) }
+    if is_refuted(network, alone, limits, edit trimming.counts) {
+      found.push(alone)
+    } else {
+      others.push(at)
+    }
   }
 
   has_overlap = network.overlaps(group)
   if found.is_empty() {
-    if not has_overlap { return [trimmed(network, refuted, limits)] }
-    return [traced(network, refuted, has_overlap, limits, edit budget) else refuted]
+    if not has_overlap {
+      return [trimmed(network, refuted, limits, edit trimming.counts)]
+    }
+
+    return [traced(network, refuted, has_overlap, limits, edit trimming) else refuted]
   }
 
   for rest in network.groups(others) {
-    if traced(network, rest, has_overlap, limits, edit budget) is some(excerpt) {
+    if traced(network, rest, has_overlap, limits, edit trimming) is some(excerpt) {
       found.push(excerpt)
     }
   }
@@ -46,24 +61,24 @@ fn traced(
   suspect: Excerpt,
   has_overlap: Bool,
   limits: Limits,
-  edit budget: Budget,
+  edit trimming: Trimming,
 ) -> Excerpt? {
   proved require network.has(suspect)
   claim if result is some(found) { network.has(found) and network.rules_out(found) }
 
-  by_narrowing: Excerpt? = if is_refuted(network, suspect, limits) {
-    trimmed(network, suspect, limits)
+  by_trial: Excerpt? = if is_refuted(network, suspect, limits, edit trimming.counts) {
+    trimmed(network, suspect, limits, edit trimming.counts)
   } else {
     none
   }
 
-  if not has_overlap { return by_narrowing }
-  overlap.refute(network, by_narrowing else suspect, limits, edit budget) else by_narrowing
+  if not has_overlap { return by_trial }
+  overlap.refute(network, by_trial else suspect, limits, edit trimming.sums) else by_trial
 }
 
 // Drops runs of equations that the contradiction doesn't need: long runs first, and at last each
 // equation by itself.
-fn trimmed(network: Network, group: Excerpt, limits: Limits) -> Excerpt {
+fn trimmed(network: Network, group: Excerpt, limits: Limits, edit effort: Effort) -> Excerpt {
   proved require network.has(group) and network.rules_out(group)
   claim network.has(result) and network.rules_out(result)
 
@@ -82,16 +97,24 @@ fn trimmed(network: Network, group: Excerpt, limits: Limits) -> Excerpt {
       end = min(start + run, kept.equations.size)
       trial = network.excerpt(kept.equations[..start] + kept.equations[end..])
       work_left -= network.work(trial)
-      if is_refuted(network, trial, limits) { kept = trial } else { start = end }
+      if is_refuted(network, trial, limits, edit effort) { kept = trial } else { start = end }
     }
   }
 
   kept
 }
 
-fn is_refuted(network: Network, excerpt: Excerpt, limits: Limits) -> Bool {
+fn is_refuted(network: Network, excerpt: Excerpt, limits: Limits, edit effort: Effort) -> Bool {
   proved require network.has(excerpt)
   claim if result { network.rules_out(excerpt) }
 
-  network.narrow(excerpt, limits) is none
+  ranges = network.narrow(excerpt, limits) else return true
+  if not network.has_counts(excerpt) { return false }
+  for linked in network.groups(excerpt.equations, ranges) {
+    if effort.deciding.steps_left == 0 { break }
+    part = ranges.only(linked.figures)
+    if search.run(network, linked, part, Set(), limits, edit effort) is none { return true }
+  }
+
+  false
 }

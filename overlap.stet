@@ -135,6 +135,8 @@ pub fn refute(network: Network, suspect: Excerpt, limits: Limits, edit budget: B
   claim if result is some(found) { network.has(found) and network.rules_out(found) }
 
   var simplex = Simplex.new()
+  counts = suspect.figures.filter(figure => network.counts.has(figure))
+  simplex.add_figures(counts, try network.stated_ranges(counts, limits))
   conflict = add_sums(network, suspect.equations, edit simplex, edit budget) catch _ { none }
   first = try refuted_by(network, suspect.equations, try conflict, limits)
   var kept = copy first

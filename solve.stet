@@ -1,7 +1,6 @@
 // Decides what can be said of a whole network.
 
-import ./blame
-import ./budget { Budget }
+import ./blame { Trimming }
 import ./counts
 import ./example
 import ./fraction { Fraction }
@@ -79,7 +78,7 @@ pub fn solve(network: Network, limits: Limits, blanks: Set<Size> = Set()) -> Out
   for figure, value in searched.values { proposed[figure] = value }
 
   var bounds = List.filled_by(network.stated.size, figure => network.own_bounds(figure))
-  var settled = copy bounds, trimming = Budget.new(limits)
+  var settled = copy bounds, trimming = Trimming.new(limits)
   for next in take narrowed {
     invariant every excerpt in found { network.has(excerpt) and network.rules_out(excerpt) }
 

@@ -288,3 +288,29 @@ fn true_count(r: Int, c: Int) -> Int { (37 * r * r + 101 * c + 13 * r * c) % 100
 test "a large table of counts with 100 blanks has exact bounds" {
   expect table_in_fives().answer(["1,1", "50,10"]) == "[0, 433] [0, 286]"
 }
+
+fn Sheet.blamed(self) -> List<Text> {
+  :contradicted(found) = @check() else return []
+  found.map(contradiction => contradiction.relations.map(relation => "{relation}").join(", "))
+}
+
+test "a contradiction that takes a search is trimmed" {
+  var sheet = triangle("5").with_counts(parts)
+  sheet.blank_count("total")
+  sheet.blank("share")
+  sheet.sum("total", parts)
+  sheet.percent("share", "a", "total")
+  expect sheet.blamed() == ["ab = a + b, bc = b + c, ac = a + c"]
+}
+
+test "each relation that a search refutes by itself is a contradiction of its own" {
+  var sheet = Sheet.new()
+  sheet.blank_count("n", at_most: "1000")
+  for (name, share) in [("a", "50.001%"), ("b", "25%"), ("c", "49.999%")] {
+    sheet.blank_count(name)
+    sheet.figure(share, share, :half_up)
+    sheet.percent(share, name, "n")
+  }
+
+  expect sheet.blamed() == ["50.001% = 100 * a / n", "49.999% = 100 * c / n"]
+}
