@@ -100,11 +100,12 @@ fn Search.solve_sums(edit self, network: Network, edit budget: Budget) -> Bool {
   proved require network.has(@group)
 
   if not @plan.needs_simplex { return true }
+
+  // The other figures keep their stated ranges, since narrowed ends can be far longer.
+  in_sums = network.mentions(network.sums(@group.equations))
+  narrowed = in_sums.filter(figure => @plan.kept.has(figure) or @ranges.is_settled(figure))
   var simplex = Simplex.new()
-  simplex.add_figures(
-    @group.figures.filter(figure => @plan.kept.has(figure) or @ranges.is_settled(figure)),
-    @ranges,
-  )
+  simplex.add_figures(narrowed, @ranges)
   conflict = overlap.add_sums(network, @group.equations, edit simplex, edit budget) catch _ {
     return true
   }
@@ -131,12 +132,12 @@ fn Search.push_to_goals(
   var unmet = List<Goal>()
   for goal in goals {
     bound = simplex.bound(goal.figure, goal.direction, edit budget) catch _ { return true }
+    budget.charge(@plan.counts.size / 4)
+    if not @plan.wholes.is_empty() or not simplex.are_whole(@plan.counts) { unmet.push(goal) }
+
     factors = bound else continue
     overlap.pay_to_combine(network, @group.equations, factors, edit budget) catch _ { return true }
     if not combination.narrow(network, @group.equations, factors, edit @ranges) { return false }
-
-    budget.charge(@plan.counts.size / 4)
-    if not @plan.wholes.is_empty() or not simplex.are_whole(@plan.counts) { unmet.push(goal) }
   }
 
   goals = unmet
@@ -149,7 +150,7 @@ fn Search.split_cases(edit self, network: Network, goals: [Goal], edit effort: E
   if not @plan.needs_splits() { return true }
   @cases.add(@ranges.only(@plan.kept.keys()))
   @pursue_all(network, goals, edit effort) catch _ {}
-  left = @cases.hull() else return false
+  left = replace(edit @cases, Cases.new()).hull() else return false
   @ranges.meet(left, @plan.kept.keys())
 }
 

@@ -160,7 +160,8 @@ fn Simplex.move_into(edit self, variable: Size, range: Interval, edit budget: Bu
     if not @push_to(variable, :down, end, edit budget) { return false }
   }
 
-  @variables[variable] = Variable.within(range, @variables[variable].value)
+  @variables[variable].low = low
+  @variables[variable].high = high
   true
 }
 

@@ -258,14 +258,18 @@ test "a survey's percentages and totals bound its cells" {
   expect survey([139, 135, 123, 123], is_marked: false).check() is :consistent(_, _)
 }
 
-// The last row and column are the totals, and each figure is rounded to a step of 5.
-fn table_in_fives() -> Sheet {
+// The last row and column are the totals.
+fn true_rows() -> List<List<Int>> {
   var rows = List.filled_by(50, r => List.filled_by(10, c => true_count(r + 1, c + 1)))
   for edit row in rows { row.push(row.sum()) }
   rows.push(List.filled_by(11, c => rows.sum(row => row[c])))
+  rows
+}
 
+// Each figure is rounded to a step of 5.
+fn table_in_fives() -> Sheet {
   var sheet = Sheet.new()
-  for r, row in rows {
+  for r, row in true_rows() {
     for c, truth in row {
       name = "{r + 1},{c + 1}"
       if r < 50 and c / 2 == r / 10 {
@@ -313,4 +317,19 @@ test "each relation that a search refutes by itself is a contradiction of its ow
   }
 
   expect sheet.blamed() == ["50.001% = 100 * a / n", "49.999% = 100 * c / n"]
+}
+
+test "a large table is decided with percentages of its exact totals" {
+  var sheet = table_in_fives()
+  for r, row in true_rows()[..50] {
+    total = "{r + 1},11"
+    sheet.limit(total, "{row[10]}", "{row[10]}")
+    for c, truth in row[..10] {
+      cell = "{r + 1},{c + 1}"
+      sheet.figure("share of {cell}", "{100 * truth / row[10]}%", :floor)
+      sheet.percent("share of {cell}", cell, total)
+    }
+  }
+
+  expect sheet.check() is :consistent(_, _)
 }
