@@ -23,12 +23,14 @@ pub data Findings {
 pub fn solve(network: Network, chosen: [Size], blanks: Set<Size>, limits: Limits) -> Findings {
   proved require are_below(chosen, network.equations.size)
 
+  // Further rounds can take seconds as the ends get longer, and splitting does their job.
+  briefly = Limits { ..limits, rounds: min(limits.rounds, 2) }
   var findings = Findings {}
-  findings.search(network, linked_sets(network, network.sums(chosen), limits), blanks, limits)
+  findings.search(network, linked_sets(network, network.sums(chosen), limits), blanks, briefly)
 
   var with_ratios = linked_sets(network, chosen, limits)
   with_ratios.retain(linked => not network.ratios(linked.equations).is_empty())
-  findings.search(network, with_ratios, blanks, limits)
+  findings.search(network, with_ratios, blanks, briefly)
   findings
 }
 
