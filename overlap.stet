@@ -41,8 +41,19 @@ pub fn solve(network: Network, chosen: [Size], blanks: Set<Size>, limits: Limits
   var deciding = Budget.new(limits), bounding = Budget.new(limits)
   var findings = Findings {}
   for group in groups {
+    // Sums with counts are about to be solved again, so they have to save time. Lumping the others
+    // would change the values that come with their verdicts.
+    lumped = if network.has_counts(group) {
+      bystanders(network, group.equations, blanks)
+    } else {
+      Set<Size>()
+    }
+
     var simplex = Simplex.new()
-    conflict = add_sums(network, group.equations, edit simplex, edit deciding) catch _ { continue }
+    conflict = add_sums(network, group.equations, edit simplex, edit deciding, lumped) catch _ {
+      continue
+    }
+
     if conflict is some(factors) {
       excerpt = refuted_by(network, group.equations, factors, limits) else continue
       findings.refuted[group.equations[0]] = excerpt
@@ -166,18 +177,35 @@ pub fn pay_to_combine(network: Network, chosen: [Size], factors: Factors, edit b
   }
 }
 
+// Returns the figures that are in just one of the chosen sums and aren't `wanted`. All that matters
+// of those is their total, so a long sum needn't make every formula long.
+pub fn bystanders(network: Network, chosen: [Size], wanted: Set<Size>) -> Set<Size> {
+  proved require are_below(chosen, network.equations.size)
+
+  var seen = Set<Size>(), once = Set<Size>()
+  for figure in network.mentions(network.sums(chosen)) {
+    if seen.has(figure) or wanted.has(figure) { once.swap_remove(figure) } else { once.add(figure) }
+    seen.add(figure)
+  }
+
+  once
+}
+
 // Stops at a sum that can't hold along with the others, and returns the factors that show why.
 pub fn add_sums(
   network: Network,
   chosen: [Size],
   edit simplex: Simplex,
   edit budget: Budget,
+  lumped: Set<Size> = Set(),
 ) -> Factors? fails LimitReached {
   proved require are_below(chosen, network.equations.size)
 
   for at in chosen {
     :sum(terms) = network.equations[at] else continue
-    if simplex.add_sum(at, terms, network.stated, edit budget) is some(factors) { return factors }
+    if simplex.add_sum(at, terms, network.stated, edit budget, lumped) is some(factors) {
+      return factors
+    }
   }
 
   none

@@ -66,7 +66,8 @@ pub fn run(
 
   var search = Search { group, limits, plan: Plan.new(network, group, ranges), ranges }
   search.ranges.forget_changes()
-  if not search.add_constraints(network) or not search.solve_sums(network, edit effort.deciding) {
+  if not search.add_constraints(network)
+      or not search.solve_sums(network, blanks, edit effort.deciding) {
     return none
   }
 
@@ -96,7 +97,7 @@ fn Search.add_constraints(edit self, network: Network) -> Bool {
   true
 }
 
-fn Search.solve_sums(edit self, network: Network, edit budget: Budget) -> Bool {
+fn Search.solve_sums(edit self, network: Network, blanks: Set<Size>, edit budget: Budget) -> Bool {
   proved require network.has(@group)
 
   if not @plan.needs_simplex { return true }
@@ -106,7 +107,15 @@ fn Search.solve_sums(edit self, network: Network, edit budget: Budget) -> Bool {
   narrowed = in_sums.filter(figure => @plan.kept.has(figure) or @ranges.is_settled(figure))
   var simplex = Simplex.new()
   simplex.add_figures(narrowed, @ranges)
-  conflict = overlap.add_sums(network, @group.equations, edit simplex, edit budget) catch _ {
+  wanted = Set.of(narrowed + in_sums.filter(figure => blanks.has(figure)))
+  lumped = overlap.bystanders(network, @group.equations, wanted)
+  conflict = overlap.add_sums(
+    network,
+    @group.equations,
+    edit simplex,
+    edit budget,
+    lumped,
+  ) catch _ {
     return true
   }
 

@@ -74,22 +74,38 @@ pub fn Simplex.add_figures(edit self, figures: [Size], ranges: Ranges) {
 }
 
 // Makes a sum hold along with those before it. If it can't, returns the factors that show why.
+// Its `lumped` figures share one variable, so they get no values or bounds.
 pub fn Simplex.add_sum(
   edit self,
   equation: Size,
   terms: [Term],
   stated: [Interval],
   edit budget: Budget,
+  lumped: Set<Size> = Set(),
 ) -> Factors? fails LimitReached {
   proved require every term in terms { term.figure < stated.size }
 
   var amounts: Formula = Map(), value = Nudged.of(Fraction.of(0))
+  var lump: Interval? = none
   for term in terms {
+    if lumped.has(term.figure) {
+      budget.spend(5)
+      range = term.range(stated[term.figure])
+      lump = if lump is some(others) { others.add(range) } else { range }
+      continue
+    }
+
     variable = @variable_for(term.figure, stated[term.figure])
     count = Fraction.of_integer(term.count)
     value = value.add(@variables[variable].value.mul(count))
     budget.spend_on(value.base, 5)
     amounts[variable] = count.add(amounts.get(variable) else Fraction.of(0))
+  }
+
+  if lump is some(range) {
+    variable = @add_free(range)
+    value = value.add(@variables[variable].value)
+    amounts[variable] = Fraction.of(1)
   }
 
   @excesses[equation] = @variables.size
@@ -189,13 +205,20 @@ pub fn Simplex.bound(edit self, figure: Size, direction: Direction, edit budget:
   if @push(variable, direction, edit budget) { @factors(variable) } else { none }
 }
 
-// A new figure starts near the middle of its range, where an honest sheet is nearly solved.
 fn Simplex.variable_for(edit self, figure: Size, range: Interval, is_whole: Bool = false) -> Size {
   claim result < @variables.size and @variables.size >= old @variables.size
 
   if @figures.get(figure) is some(variable) { return variable }
-  added = @variables.size
+  added = @add_free(range, is_whole)
   @figures[figure] = added
+  added
+}
+
+// A new variable starts near the middle of its range, where an honest sheet is nearly solved.
+fn Simplex.add_free(edit self, range: Interval, is_whole: Bool = false) -> Size {
+  claim result == old @variables.size and @variables.size == result + 1
+
+  added = @variables.size
   @tableau.add_free()
 
   // Sums aren't solved while a range is empty.

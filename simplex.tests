@@ -1,6 +1,7 @@
 import ./combination
 import ./helpers { Small, SmallInterval, network_of, printed, ranges_of, sum_of }
 import ./network { Equation, Limits, Network }
+import ./overlap
 
 // Adds each sum, and returns the factors for the first one that can't hold.
 fn Simplex.add_all(edit self, network: Network, limits: Limits = Limits {}) -> Factors? {
@@ -90,4 +91,19 @@ test "it moves figures into new ranges, or shows that it can't, time after time"
       expect example.is_solution(network, simplex.values().values())
     }
   }
+}
+
+test "lumped figures give their sum as much slack as they would apart" {
+  // Figures 0 and 1 add up to 10, and with two more to the total.
+  total = each("14.4", "14.6")
+  network = network_of(stated: printed(["", "", "10", "1", "2", total]), equations: [
+    sum_of(2, [0, 1]),
+    sum_of(5, [0, 1, 3, 4]),
+  ])
+
+  var simplex = Simplex.new(), budget = Budget.new(Limits {})
+  lumped = overlap.bystanders(network, [0, 1], wanted: Set.of([2]))
+  conflict = overlap.add_sums(network, [0, 1], edit simplex, edit budget, lumped)
+  expect (conflict is none) == (total == "14.4")
+  expect simplex.values().keys() == [0, 1, 2]
 }
