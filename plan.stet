@@ -81,7 +81,9 @@ fn split_among(counts: [Size], case: Ranges, goal: Goal?) -> Split? {
       low.mul_int(2).add_int(1)
     }
   )
-  if at.is_too_large(case.max_digits) { return none }
+
+  // Near the limit on digits, products are too long to keep, and narrowing can refute nothing.
+  if range.high is none and at.is_too_large(case.max_digits / 2) { return none }
   Split { figure, at, first: goal?.direction else :down }
 }
 

@@ -18,6 +18,10 @@ import ./plan { Plan }
 import ./ranges { Ranges }
 import ./simplex { Direction, Simplex }
 
+// At this price, the default effort covers every case of a whole that has 10,000 values and 10
+// shares. That's 20,000 cases, with 41 figures to narrow in each.
+const steps_to_narrow = 20
+
 // With a budget for each job, one set's bounds can't cost another its verdict.
 pub data Effort { deciding: Budget, bounding: Budget }
 
@@ -218,11 +222,15 @@ fn Search.pursue(edit self, network: Network, goal: Goal?, edit budget: Budget) 
     decreases budget.steps_left
 
     var case = @cases.next(goal, edit budget) else return
+    was_settled = @plan.split(case, goal) is none
     if not @narrow(network, edit case, edit budget) { continue }
-    if @plan.split(case, goal) is some(split) {
+    if was_settled {
+      @close(network, case, edit budget)
+    } else if @plan.split(case, goal) is some(split) {
       @cases.split(case, split)
     } else {
-      @close(network, case, edit budget)
+      // Narrowing has settled it partway through, so some equations haven't seen its values.
+      @cases.add(case)
     }
   }
 }
@@ -230,12 +238,10 @@ fn Search.pursue(edit self, network: Network, goal: Goal?, edit budget: Budget) 
 fn Search.close(edit self, network: Network, take case: Ranges, edit budget: Budget) {
   proved require network.has(@group)
 
-  // The last narrowing may have settled a whole when it had already passed some of its ratios.
-  if not @narrow(network, edit case, edit budget) { return }
   if not @check_sums(network, edit case, edit budget) { return }
   if @example is none {
     @find_example(network, case)
-    budget.charge(5 * price(network.mentions(@group.equations), case))
+    budget.charge(5 * @price(network.mentions(@group.equations), case))
   }
 
   @cases.close(case)
@@ -262,10 +268,10 @@ fn Search.narrow(self, network: Network, edit case: Ranges, edit budget: Budget)
   proved require network.has(@group)
 
   ratios = network.ratios(@group.equations)
-  budget.charge(price(network.mentions(ratios), case))
+  budget.charge(@price(network.mentions(ratios), case))
   if not network.sweep(ratios, edit case) { return false }
   for constraint in @constraints {
-    budget.charge(price(constraint.terms.map(term => term.figure), case))
+    budget.charge(@price(constraint.terms.map(term => term.figure), case))
     if not constraint.narrow(edit case) { return false }
   }
 
@@ -273,8 +279,14 @@ fn Search.narrow(self, network: Network, edit case: Ranges, edit budget: Budget)
 }
 
 // The steps that it takes to narrow each of these figures once, and to copy its range.
-fn price(figures: [Size], case: Ranges) -> i128 {
-  1 + figures.sum(figure => 16 + 2 * i128(case.words(figure)))
+fn Search.price(self, figures: [Size], case: Ranges) -> i128 {
+  claim result >= 0
+
+  figures.sum(figure => {
+    // Only fractions that pass from one equation to another get longer as the search goes on.
+    can_grow = not @plan.is_plain and not case.is_count(figure)
+    steps_to_narrow + if can_grow { 4 * i128(case.words(figure)) } else { 0 }
+  })
 }
 
 fn Search.find_example(edit self, network: Network, case: Ranges) {

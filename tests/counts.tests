@@ -333,3 +333,21 @@ test "a large table is decided with percentages of its exact totals" {
 
   expect sheet.check() is :consistent(_, _)
 }
+
+test "the default effort is enough to try each of a whole's 10,000 values, with 10 shares" {
+  set_time_limit(120s)
+
+  // The first two leave some of every whole for c, but narrowing only sees that one whole at a
+  // time.
+  var sheet = Sheet.new(), names = copy parts
+  sheet.blank_count("n", "1", "10,000")
+  for at in 3..10 { names.push("none {at}") }
+  for at, name in names {
+    sheet.blank_count(name)
+    sheet.figure("share of {name}", ["50%", "49%", "0%"].get(at) else "0.0000%", :half_up)
+    sheet.percent("share of {name}", name, "n")
+  }
+
+  sheet.sum("n", names)
+  expect sheet.answer(["c"]) == "[1, 49]"
+}
