@@ -14,9 +14,16 @@ data Cell {
   printed: Fraction? = none,
   at_least: Fraction? = none,
   at_most: Fraction? = none,
+  is_count: Bool = false,
 }
 
-data Report { cells: List<Cell> = [], relations: List<Relation> = [], is_positive: Bool }
+// A true value that no relation gives is some whole number over `bottom`.
+data Report {
+  cells: List<Cell> = [],
+  relations: List<Relation> = [],
+  is_positive: Bool,
+  bottom: Int = 8,
+}
 
 fn over(numerator: Int, denominator: Int) -> Fraction {
   Fraction.new(Integer.from_int(numerator), Integer.from_int(denominator))
@@ -97,14 +104,14 @@ fn position(name: Str) -> Int { name.to_int() else panic("a name is a position")
 // Eighths are often ties, and small ones often round to 0.
 fn Report.add_fresh(edit self, edit rng: Rng) -> Text {
   size = if rng.below(2) == 0 { 12 } else { 400 }
-  eighths = if @is_positive { 1 + rng.below(size) } else { rng.below(2 * size) - size }
-  @add(over(eighths, 8), edit rng)
+  top = if @is_positive { 1 + rng.below(size) } else { rng.below(2 * size) - size }
+  @add(over(top, @bottom), edit rng)
 }
 
 // Each relation uses one earlier figure. Unless they may overlap, its others are new. It may name
 // any of them more than once.
-fn honest_report(seed: u64, may_overlap: Bool, is_positive: Bool) -> Report {
-  var rng = random.new(seed), report = Report { is_positive }
+fn honest_report(seed: u64, may_overlap: Bool, is_positive: Bool, bottom: Int = 8) -> Report {
+  var rng = random.new(seed), report = Report { is_positive, bottom }
   _ = report.add_fresh(edit rng)
   for _ in 0..=rng.below(7) {
     earlier = report.cells.size
@@ -160,6 +167,15 @@ fn Report.with_typo(take self, seed: u64) -> Report {
   slip = cell.grain.step_for(right).mul(Fraction.of(rng.below(9) - 4))
   cell.printed = cell.grain.round(right.add(slip), :floor)
   self
+}
+
+fn is_count(value: Fraction) -> Bool { value.sign() >= 0 and value.round(0, :floor) == value }
+
+// Marks most of the figures that really are counts, of a report that has many.
+fn report_with_counts(seed: u64, is_positive: Bool) -> Report {
+  var report = honest_report(seed, true, is_positive, bottom: 1), rng = random.new(seed +% 1)
+  for edit cell in report.cells { cell.is_count = is_count(cell.truth) and rng.below(4) > 0 }
+  report
 }
 
 // Only its trailing zeros say how many places a figure was rounded to.
@@ -218,6 +234,7 @@ fn Report.sheet(self, limits: Limits = Limits {}) -> Sheet {
 
     (at_least, at_most) = (cell.at_least.map(end => "{end}"), cell.at_most.map(end => "{end}"))
     sheet.limit("{at}", at_least, at_most)
+    if cell.is_count { sheet.count("{at}") }
     if @is_positive { sheet.limit("{at}", at_least: "0") }
   }
 
@@ -236,6 +253,7 @@ fn Report.follows_from(self, values: Map<Text, Fraction>) -> Bool {
   for at, cell in @cells {
     value = values["{at}"]
     if @is_positive and value.sign() < 0 { return false }
+    if cell.is_count and not is_count(value) { return false }
     if cell.at_least is some(end) and value.compare(end) < 0 { return false }
     if cell.at_most is some(end) and value.compare(end) > 0 { return false }
     if cell.printed is some(printed) and not roundings(value, cell.grain, cell.rule).has(printed) {
@@ -255,7 +273,7 @@ test "honest figures pass, and their true values are within the bounds" (
   is_positive: Bool,
   allowance: Allowance,
 ) {
-  report = honest_report(seed, true, is_positive)
+  report = each(honest_report(seed, true, is_positive), report_with_counts(seed, is_positive))
   verdict = report.sheet(each(Limits {}, report.limits(allowance))).check()
   for at, cell in report.cells {
     expect verdict.bounds("{at}") is some(bounds) and bounds.has(cell.truth)
@@ -263,7 +281,8 @@ test "honest figures pass, and their true values are within the bounds" (
 }
 
 test "a verdict is backed by what it returns" (seed: u64, is_positive: Bool, allowance: Allowance) {
-  report = honest_report(seed, true, is_positive).with_typo(seed)
+  report = each(honest_report(seed, true, is_positive), report_with_counts(seed, is_positive))
+    .with_typo(seed)
   match report.sheet(each(Limits {}, report.limits(allowance))).check() {
     :consistent(_, values) => expect report.follows_from(values)
     :undecided(_) => {}
@@ -278,6 +297,25 @@ test "a verdict is backed by what it returns" (seed: u64, is_positive: Bool, all
 
       expect named.sheet().check() is :contradicted(_)
     }
+  }
+}
+
+test "marks hide nothing, and a count's bounds have whole ends" (
+  seed: u64,
+  is_positive: Bool,
+  allowance: Allowance,
+) {
+  marked = report_with_counts(seed, is_positive).with_typo(seed)
+  unmarked = Report { ..marked, cells: marked.cells.map(cell => Cell { ..cell, is_count: false }) }
+  limits = each(Limits {}, marked.limits(allowance))
+  (verdict, without) = (marked.sheet(limits).check(), unmarked.sheet(limits).check())
+  if verdict is :contradicted(_) { return }
+  for at, cell in marked.cells {
+    narrow = verdict.bounds("{at}") else panic("each figure has bounds")
+    expect without.bounds("{at}") is some(wide) and wide.meet(narrow) == narrow
+    if not cell.is_count { continue }
+    expect narrow.low is some(end) and end.is_included and is_count(end.value)
+    if narrow.high is some(end) { expect end.is_included and is_count(end.value) }
   }
 }
 

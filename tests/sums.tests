@@ -6,7 +6,7 @@ import rounded { End, Fraction, Interval, Limits, Relation, Rule, Sheet }
 import ./elimination { Fact, can_hold, only_about }
 
 // A figure's name is its position. `printed` is none for a blank.
-data Cell { printed: Int?, rule: Rule, at_least: Int?, at_most: Int? }
+data Cell { printed: Int?, rule: Rule, at_least: Int?, at_most: Int?, is_count: Bool = false }
 data Puzzle { cells: List<Cell>, relations: List<Relation> }
 
 // Between them, these leave out neither end, either one or both.
@@ -47,6 +47,18 @@ fn puzzle_from(seed: u64) -> Puzzle {
   Puzzle { cells, relations }
 }
 
+// Up to three figures are counts, and each of those has only a few values.
+fn puzzle_with_counts(seed: u64) -> Puzzle {
+  var puzzle = puzzle_from(seed), rng = random.new(seed +% 1)
+  for _ in 0..3 {
+    edit cell = puzzle.cells[rng.below(min(6, puzzle.cells.size))]
+    cell.is_count = true
+    if cell.printed is none { cell.at_most = cell.at_most else 5 }
+  }
+
+  puzzle
+}
+
 fn Puzzle.sheet(self, limits: Limits = Limits {}) -> Sheet {
   var sheet = Sheet.new(limits)
   for at, cell in @cells {
@@ -58,6 +70,7 @@ fn Puzzle.sheet(self, limits: Limits = Limits {}) -> Sheet {
 
     (at_least, at_most) = (cell.at_least.map(n => "{n}"), cell.at_most.map(n => "{n}"))
     sheet.limit("{at}", at_least, at_most)
+    if cell.is_count { sheet.count("{at}") }
   }
 
   for relation in @relations {
@@ -151,7 +164,7 @@ test "a contradiction among sums needs each relation that it names" (seed: u64) 
 
 test "ratios hide nothing that the sums show, even under tight limits" (seed: u64) {
   limits = each(Limits {}, Limits { rounds: 1, effort: 1 }, Limits { rounds: 1, effort: 0 })
-  var puzzle = puzzle_from(seed), rng = random.new(~seed)
+  var puzzle = each(puzzle_from(seed), puzzle_with_counts(seed)), rng = random.new(~seed)
   alone = puzzle.sheet(limits).check()
   for _ in 0..=rng.below(2) {
     names = List.filled_by(3, _ => "{rng.below(puzzle.cells.size)}")
@@ -182,4 +195,63 @@ test "narrowing alone misses the error in a tenth of the puzzles, and the bounds
   }
 
   expect refuted >= 20 and narrowed >= 20
+}
+
+// Tries every combination of the counts' values. Returns those that fit, by figure.
+fn Puzzle.whole_solutions(self) -> List<Map<Size, Int>> {
+  var tries: List<Map<Size, Int>> = [Map()]
+  for at, cell in @cells {
+    if not cell.is_count { continue }
+    most = cell.printed.map(n => n + 1) else cell.at_most else panic("a count has a limit")
+    var longer = List<Map<Size, Int>>()
+    for earlier in tries {
+      for n in 0..=most {
+        var values = copy earlier
+        values[at] = n
+        if can_hold(@facts_with(values)) { longer.push(values) }
+      }
+    }
+
+    tries = longer
+  }
+
+  tries
+}
+
+fn Puzzle.facts_with(self, values: Map<Size, Int>) -> List<Fact> {
+  values.map((at, n) => Fact { ..@end(at, 1, n), comparison: :equal }) + @facts()
+}
+
+fn included(n: Int?) -> End? { End { value: Fraction.of(try n), is_included: true } }
+
+test "a small sheet of sums is decided, with each blank count's least and greatest" (seed: u64) {
+  puzzle = puzzle_with_counts(seed)
+  (verdict, solutions) = (puzzle.sheet().check(), puzzle.whole_solutions())
+  if verdict is :contradicted(found) {
+    for contradiction in found {
+      expect Puzzle { ..puzzle, relations: contradiction.relations }.whole_solutions().is_empty()
+    }
+
+    return
+  }
+
+  expect verdict is :consistent(_, _) and not solutions.is_empty()
+  for at, cell in puzzle.cells {
+    if not cell.is_count or cell.printed is not none { continue }
+    values = solutions.map(solution => solution[at])
+    (low, high) = (included(values.min()), included(values.max()))
+    expect verdict.bounds("{at}") == Interval { low, high }
+  }
+}
+
+test "narrowing alone gets a different answer to many of the puzzles with counts" {
+  var searched = 0
+  for seed in 0..200 {
+    puzzle = puzzle_with_counts(u64(seed))
+    (usual, frugal) = (puzzle.sheet().check(), puzzle.sheet(Limits { effort: 0 }).check())
+    at = puzzle.cells.find_where(cell => cell.is_count) else panic("there's a count")
+    if usual.bounds("{at}") != frugal.bounds("{at}") { searched += 1 }
+  }
+
+  expect searched >= 10
 }
