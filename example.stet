@@ -264,10 +264,12 @@ fn range_of_sum(terms: [Term], ranges: Ranges) -> Interval {
 }
 
 // The quotient goes last. If it were chosen, the part would be a product, and along a chain of
-// growth rates each would be longer than the one before.
+// growth rates each would be longer than the one before. But counts go first, since another choice
+// could leave them no whole value.
 fn settle_ratio(ratio: Ratio, edit ranges: Ranges) -> Bool {
   if not ratio.choose_sign_of_whole(edit ranges) { return false }
-  for figure in [ratio.whole, ratio.part, ratio.quotient] {
+  figures = [ratio.whole, ratio.part, ratio.quotient]
+  for figure in figures.sorted_by(figure => not ranges.is_count(figure)) {
     if not ratio.narrow(edit ranges) or not choose(figure, edit ranges) { return false }
   }
 

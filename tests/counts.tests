@@ -351,3 +351,12 @@ test "the default effort is enough to try each of a whole's 10,000 values, with 
   sheet.sum("n", names)
   expect sheet.answer(["c"]) == "[1, 49]"
 }
+
+test "a count can be a share of an unmarked whole, with no search" {
+  var sheet = Sheet.new(Limits { effort: 0 })
+  sheet.figure("n", "40", :half_up, :step("10"))
+  sheet.blank_count("k")
+  sheet.figure("share", "41.5%", :half_up)
+  sheet.percent("share", "k", "n")
+  expect sheet.answer(["k"]) == "[15, 18]"
+}
