@@ -46,7 +46,7 @@ pub fn solve(network: Network, chosen: [Size], blanks: Set<Size>, limits: Limits
     lumped = if network.has_counts(group) {
       bystanders(network, group.equations, blanks)
     } else {
-      Set<Size>()
+      Map<Size, Interval>()
     }
 
     var simplex = Simplex.new()
@@ -179,12 +179,17 @@ pub fn pay_to_combine(network: Network, chosen: [Size], factors: Factors, edit b
 
 // Returns the figures that are in just one of the chosen sums and aren't `wanted`. All that matters
 // of those is their total, so a long sum needn't make every formula long.
-pub fn bystanders(network: Network, chosen: [Size], wanted: Set<Size>) -> Set<Size> {
+pub fn bystanders(network: Network, chosen: [Size], wanted: Set<Size>) -> Map<Size, Interval> {
   proved require are_below(chosen, network.equations.size)
 
-  var seen = Set<Size>(), once = Set<Size>()
+  var seen = Set<Size>(), once = Map<Size, Interval>()
   for figure in network.mentions(network.sums(chosen)) {
-    if seen.has(figure) or wanted.has(figure) { once.swap_remove(figure) } else { once.add(figure) }
+    if seen.has(figure) or wanted.has(figure) {
+      once.swap_remove(figure)
+    } else {
+      once[figure] = network.stated[figure]
+    }
+
     seen.add(figure)
   }
 
@@ -197,7 +202,7 @@ pub fn add_sums(
   chosen: [Size],
   edit simplex: Simplex,
   edit budget: Budget,
-  lumped: Set<Size> = Set(),
+  lumped: Map<Size, Interval> = Map(),
 ) -> Factors? fails LimitReached {
   proved require are_below(chosen, network.equations.size)
 

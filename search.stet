@@ -106,13 +106,19 @@ fn Search.solve_sums(edit self, network: Network, blanks: Set<Size>, edit budget
 
   if not @plan.needs_simplex { return true }
 
-  // The other figures keep their stated ranges, since narrowed ends can be far longer.
-  in_sums = network.mentions(network.sums(@group.equations))
-  narrowed = in_sums.filter(figure => @plan.kept.has(figure) or @ranges.is_settled(figure))
-  var simplex = Simplex.new()
-  simplex.add_figures(narrowed, @ranges)
-  wanted = Set.of(narrowed + in_sums.filter(figure => blanks.has(figure)))
-  lumped = overlap.bystanders(network, @group.equations, wanted)
+  sums = network.sums(@group.equations)
+  wanted = @group.figures.filter(figure => @plan.kept.has(figure) or blanks.has(figure))
+  var simplex = Simplex.new(), lumped = overlap.bystanders(network, sums, Set.of(wanted))
+
+  // Any other figure keeps its stated range, since narrowed ends can be far longer.
+  for figure in network.mentions(sums) {
+    if @ranges.is_settled(figure) {
+      lumped[figure] = @ranges.of(figure)
+    } else if @plan.kept.has(figure) {
+      simplex.add_figures([figure], @ranges)
+    }
+  }
+
   conflict = overlap.add_sums(
     network,
     @group.equations,

@@ -74,23 +74,23 @@ pub fn Simplex.add_figures(edit self, figures: [Size], ranges: Ranges) {
 }
 
 // Makes a sum hold along with those before it. If it can't, returns the factors that show why.
-// Its `lumped` figures share one variable, so they get no values or bounds.
+// Its figures that have a range in `lumped` share one variable, so they get no values or bounds.
 pub fn Simplex.add_sum(
   edit self,
   equation: Size,
   terms: [Term],
   stated: [Interval],
   edit budget: Budget,
-  lumped: Set<Size> = Set(),
+  lumped: Map<Size, Interval> = Map(),
 ) -> Factors? fails LimitReached {
   proved require every term in terms { term.figure < stated.size }
 
   var amounts: Formula = Map(), value = Nudged.of(Fraction.of(0))
   var lump: Interval? = none
   for term in terms {
-    if lumped.has(term.figure) {
+    if lumped.get(term.figure) is some(of_figure) {
       budget.spend(5)
-      range = term.range(stated[term.figure])
+      range = term.range(of_figure)
       lump = if lump is some(others) { others.add(range) } else { range }
       continue
     }
