@@ -1,0 +1,132 @@
+// Checks the largest sheets with counts that have to be decided, and prints the times.
+
+import decimal
+import random
+import rounded { Limits, Sheet, Verdict }
+
+data Unexpected { shape: Text }
+
+fn blank_count(edit sheet: Sheet, name: Str, at_least: Str? = none, at_most: Str? = none) {
+  sheet.blank(name)
+  sheet.count(name)
+  sheet.limit(name, at_least, at_most)
+}
+
+// Each whole is under 500, so no count has a share that's a tenth more than another's.
+fn percentages(extra_tenths: Int) -> Sheet {
+  var sheet = Sheet.new(), rng = random.new(1)
+  for at in 0..10_000 {
+    whole = 1 + rng.below(499)
+    tenths = 1000 * rng.below(whole) / whole + extra_tenths
+    blank_count(edit sheet, "{at}")
+    sheet.figure("whole {at}", "{whole}", :exact)
+    sheet.figure("share {at}", decimal.text(tenths, 1), :floor)
+    sheet.percent("share {at}", "{at}", "whole {at}")
+  }
+
+  sheet
+}
+
+// The whole is `start` followed by any four digits. Part 2 is never 0, but that only shows one
+// whole at a time.
+fn sample(start: Str) -> Sheet {
+  var sheet = Sheet.new()
+  blank_count(edit sheet, "whole", "{start}0000", "{start}9999")
+  for at in 0..10 {
+    blank_count(edit sheet, "{at}")
+    sheet.figure(
+      "share {at}",
+      ["50%", "49%"].get(at) else "0%",
+      if at < 3 { :half_up } else { :exact },
+    )
+    sheet.percent("share {at}", "{at}", "whole")
+  }
+
+  sheet.sum("whole", List.filled_by(10, at => "{at}"))
+  sheet
+}
+
+// A 50 by 10 table that's rounded to fives. Its blanks are the totals of its rows and columns,
+// which took the most work of all that we tried, and 40 cells.
+fn table(limits: Limits) -> Sheet {
+  var sheet = Sheet.new(limits), rng = random.new(2)
+  var rows = List.filled_by(50, _ => List.filled_by(10, _ => rng.below(1000)))
+  for edit row in rows { row.push(row.sum()) }
+  rows.push(List.filled_by(11, c => rows.sum(row => row[c])))
+  for r, row in rows {
+    for c, truth in row {
+      if (r == 50) != (c == 10) or (r < 40 and c == r % 10) {
+        sheet.blank("{r},{c}")
+      } else {
+        sheet.figure("{r},{c}", "{(truth + 2) / 5 * 5}", :half_up, :step("5"))
+      }
+
+      sheet.count("{r},{c}")
+    }
+  }
+
+  for r in 0..=50 { sheet.sum("{r},10", List.filled_by(10, c => "{r},{c}")) }
+  for c in 0..=10 { sheet.sum("50,{c}", List.filled_by(50, r => "{r},{c}")) }
+  sheet
+}
+
+// A loop of 20 sums, each with one of three digits and 200 small parts. Its unmarked blanks cancel
+// out, and leave 7a + 7b + 6c close to `total`.
+fn small_sheet(total: Str) -> Sheet {
+  var sheet = Sheet.new()
+  digits: List<Text> = ["a", "b", "c"]
+  for name in digits { blank_count(edit sheet, name, at_most: "9") }
+  for line in 0..20 { sheet.blank("carry {line}") }
+  for line in 0..20 {
+    parts = List.filled_by(200, at => "{line},{at}")
+    for name in parts { sheet.figure(name, "0.0000", :half_up) }
+    sheet.figure("total {line}", if line == 0 { total } else { "0" }, :exact)
+    sheet.sum("total {line}", parts + [digits[line % 3], "carry {line}"], [
+      "carry {(line + 1) % 20}",
+    ])
+  }
+
+  sheet
+}
+
+// Twice one count is 1 more than twice another, and neither has an upper limit.
+fn endless() -> Sheet {
+  var sheet = Sheet.new()
+  for name in ["x", "y"] { blank_count(edit sheet, name) }
+  sheet.figure("one", "1", :exact)
+  sheet.blank("share")
+  sheet.sum("one", ["x", "x"], ["y", "y"])
+  sheet.percent("share", "x", "y")
+  sheet
+}
+
+fn run(shape: Str, sheet: Sheet, is_expected: fn(Verdict) -> Bool) {
+  start = Clock.monotonic()
+  verdict = sheet.check()
+  time = Clock.monotonic() - start
+  Console.print("{shape}: {time.ms()} ms, {"{verdict}".cut(':').0}")
+  if time > 10s or not is_expected(verdict) { fail Unexpected { shape } }
+}
+
+fn shows(verdict: Verdict, name: Str, start: Str) -> Bool {
+  verdict is :consistent(bounds, _) and "{bounds[name]}".starts_with(start)
+}
+
+fn main() {
+  run("percentages", percentages(0), verdict => verdict is :consistent(_, _))
+  run(
+    "percentages, wrong",
+    percentages(1),
+    verdict => verdict is :contradicted(found) and found.size == 10_000,
+  )
+  run("sample", sample("1"), verdict => shows(verdict, "2", "[1, 99]"))
+  run("sample of 40 digits", sample("123456".repeat(6)), verdict => shows(verdict, "2", "[1, "))
+
+  // The default effort is enough if far more of it changes nothing.
+  best = table(Limits { effort: 1000 }).check()
+  run("50 by 10", table(Limits {}), verdict => verdict is :consistent(_, _) and verdict == best)
+
+  run("20 sums", small_sheet("33"), verdict => shows(verdict, "a", "[0, 3]"))
+  run("20 sums, wrong", small_sheet("29"), verdict => verdict is :contradicted(_))
+  run("endless", endless(), verdict => verdict is :undecided(_))
+}
