@@ -12,6 +12,12 @@ import ./search { Effort }
 // What a search left of a linked set's figures.
 pub data Bounded { linked: Excerpt, ranges: Ranges }
 
+spec fn Bounded.is_true_of(self, network: Network) -> Bool {
+  network.has(@linked) and not @linked.equations.is_empty() and every values: Values {
+    if network.fits(@linked, values) { @ranges.allows(values) }
+  }
+}
+
 // A linked set is identified by its first equation.
 pub data Findings {
   refuted: Map<Size, Excerpt> = Map(),
@@ -20,8 +26,16 @@ pub data Findings {
   values: Map<Size, Fraction> = Map(),
 }
 
+pub spec fn Findings.are_true_of(self, network: Network) -> Bool {
+  (every _, excerpt in @refuted { network.has(excerpt) and network.rules_out(excerpt) })
+    and every _, sets in @bounded {
+      every found in sets { found.is_true_of(network) }
+    }
+}
+
 pub fn solve(network: Network, chosen: [Size], blanks: Set<Size>, limits: Limits) -> Findings {
   proved require are_below(chosen, network.equations.size)
+  claim result.are_true_of(network)
 
   // Further rounds can take seconds as the ends get longer, and splitting does their job.
   briefly = Limits { ..limits, rounds: min(limits.rounds, 2) }
@@ -52,9 +66,13 @@ fn Findings.search(
   limits: Limits,
 ) {
   proved require every linked in sets { network.has(linked) and not linked.equations.is_empty() }
+  proved require @are_true_of(network)
+  claim @are_true_of(network)
 
   var narrowed = List<Bounded>()
   for linked in sets {
+    invariant @are_true_of(network) and every done in narrowed { done.is_true_of(network) }
+
     if network.narrow(linked, limits) is some(ranges) {
       narrowed.push(Bounded { linked, ranges })
     } else {
@@ -67,6 +85,8 @@ fn Findings.search(
     narrowed.map(next => (next.is_endless(), next.linked.figures.size + next.linked.equations.size))
   var effort = Effort.new(limits)
   for at in List.filled_by(keys.size, at => at).sorted_by(at => keys[at]) {
+    invariant @are_true_of(network)
+
     Bounded { linked, ranges } = narrowed[at]
     first = linked.equations[0]
     found = search.run(network, linked, ranges, blanks, limits, edit effort) else {
@@ -95,7 +115,7 @@ pub fn Findings.narrow(
   limits: Limits,
   edit ranges: Ranges,
 ) -> Bool {
-  proved require network.has(group)
+  proved require network.has(group) and @are_true_of(network)
   claim every values: Values {
     if (old ranges).allows(values) and network.fits(group, values) {
       result and ranges.allows(values)
@@ -106,12 +126,25 @@ pub fn Findings.narrow(
   (figures, equations) = (Set.of(group.figures), Set.of(group.equations))
   ranges.forget_changes()
   for at in group.equations {
+    invariant every values: Values {
+      if (old ranges).allows(values) and network.fits(group, values) { ranges.allows(values) }
+    }
+
     sets = @bounded.get(at) else continue
     for found in sets {
+      invariant every values: Values {
+        if (old ranges).allows(values) and network.fits(group, values) { ranges.allows(values) }
+      }
+
       // This always holds, but it's far simpler to test than to prove.
       is_in_group = found.linked.figures.all(figure => figures.has(figure))
         and found.linked.equations.all(equation => equations.has(equation))
-      if is_in_group and not ranges.meet(found.ranges, found.linked.figures) { return false }
+      if not is_in_group { continue }
+      prove every values: Values {
+        if network.fits(group, values) { network.fits(found.linked, values) }
+      }
+
+      if not ranges.meet(found.ranges, found.linked.figures) { return false }
     }
   }
 

@@ -231,7 +231,7 @@ fn settle_sum(terms: [Term], edit ranges: Ranges) -> Bool {
   if counts.is_empty() { return share_out(terms, Fraction.of(0), false, edit ranges) }
 
   others = terms.filter(term => not ranges.is_count(term.figure))
-  room = range_of_sum(counts, ranges).meet(range_of_sum(others, ranges).neg())
+  room = sum.range_of(counts, ranges).meet(sum.range_of(others, ranges).neg())
   share = pick(room, is_whole: true) else return false
   share_out(counts, share, true, edit ranges) and share_out(others, share.neg(), false, edit ranges)
 }
@@ -248,19 +248,10 @@ fn share_out(terms: [Term], total: Fraction, is_whole: Bool, edit ranges: Ranges
   }
 
   (left, right) = (terms[..terms.size / 2], terms[terms.size / 2..])
-  room = range_of_sum(left, ranges).meet(exact_total.sub(range_of_sum(right, ranges)))
+  room = sum.range_of(left, ranges).meet(exact_total.sub(sum.range_of(right, ranges)))
   share = pick(room, is_whole) else return false
   share_out(left, share, is_whole, edit ranges)
     and share_out(right, total.add(share.neg()), is_whole, edit ranges)
-}
-
-fn range_of_sum(terms: [Term], ranges: Ranges) -> Interval {
-  var total = Interval.point(Fraction.of(0))
-  for term in terms {
-    total = total.add(term.range(ranges.of(term.figure))).shortened(ranges.max_digits)
-  }
-
-  total
 }
 
 // The quotient goes last. If it were chosen, the part would be a product, and along a chain of

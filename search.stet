@@ -44,12 +44,18 @@ type Search {
   simplex: Simplex? = none,
   example: Ranges? = none,
 }
+  claim every method { @group == old @group }
 
 // Whether the values fit the group, and all that's been worked out from it.
 spec fn Search.allows(self, network: Network, values: Values) -> Bool {
-  network.fits(@group, values)
+  network.satisfies(@group.equations, values)
     and @ranges.allows(values)
     and every constraint in @constraints { constraint.holds(values) }
+}
+
+// Whether they're also in one of the cases.
+spec fn Search.covers(self, network: Network, values: Values) -> Bool {
+  @allows(network, values) and @cases.cover(values)
 }
 
 // Goes on from what narrowing left of a group. Returns none if no values fit.
@@ -63,7 +69,7 @@ pub fn run(
 ) -> Found? {
   proved require network.has(group)
   claim every values: Values {
-    if (old ranges).allows(values) and network.fits(group, values) {
+    if (old ranges).allows(values) and network.satisfies(group.equations, values) {
       result is some(found) and found.ranges.allows(values)
     }
   }
@@ -90,6 +96,9 @@ pub fn run(
 // This and the other steps return false if no values fit.
 fn Search.add_constraints(edit self, network: Network) -> Bool {
   proved require network.has(@group)
+  claim every values: Values {
+    if (old self).allows(network, values) { result and @allows(network, values) }
+  }
 
   for at in @group.equations {
     :sum(terms) = network.equations[at] else continue
@@ -103,6 +112,9 @@ fn Search.add_constraints(edit self, network: Network) -> Bool {
 
 fn Search.solve_sums(edit self, network: Network, blanks: Set<Size>, edit budget: Budget) -> Bool {
   proved require network.has(@group)
+  claim every values: Values {
+    if (old self).allows(network, values) { result and @allows(network, values) }
+  }
 
   if not @plan.needs_simplex { return true }
 
@@ -145,6 +157,9 @@ fn Search.push_to_goals(
   edit budget: Budget,
 ) -> Bool {
   proved require network.has(@group)
+  claim every values: Values {
+    if (old self).allows(network, values) { result and @allows(network, values) }
+  }
 
   // Reaching a limit spoils a simplex, and the verdict may still need ours.
   var simplex = (copy @simplex) else return true
@@ -165,6 +180,9 @@ fn Search.push_to_goals(
 
 fn Search.split_cases(edit self, network: Network, goals: [Goal], edit effort: Effort) -> Bool {
   proved require network.has(@group)
+  claim every values: Values {
+    if (old self).allows(network, values) { result and @allows(network, values) }
+  }
 
   if not @plan.needs_splits() { return true }
   @cases.add(@ranges.only(@plan.kept.keys()))
@@ -175,6 +193,9 @@ fn Search.split_cases(edit self, network: Network, goals: [Goal], edit effort: E
 
 fn Search.carry_changes(edit self, network: Network) -> Bool {
   proved require network.has(@group)
+  claim every values: Values {
+    if (old self).allows(network, values) { result and @allows(network, values) }
+  }
 
   not @ranges.has_changed or network.narrow_further(@group.equations, @limits, edit @ranges)
 }
@@ -187,6 +208,9 @@ fn Search.bound_unmarked(
   edit budget: Budget,
 ) -> Bool {
   proved require network.has(@group)
+  claim every values: Values {
+    if (old self).allows(network, values) { result and @allows(network, values) }
+  }
 
   var simplex = @simplex.take() else return true
   unmarked =
@@ -212,6 +236,9 @@ fn Search.goals(self, blanks: Set<Size>) -> List<Goal> {
 fn Search.pursue_all(edit self, network: Network, goals: [Goal], edit effort: Effort)
     fails LimitReached {
   proved require network.has(@group)
+  claim every values: Values {
+    if (old self).covers(network, values) { @covers(network, values) }
+  }
 
   @pursue(network, none, edit effort.deciding)
   for goal in goals {
@@ -223,8 +250,15 @@ fn Search.pursue_all(edit self, network: Network, goals: [Goal], edit effort: Ef
 // Splits cases until none could get nearer the goal or, without a goal, until there's an example.
 fn Search.pursue(edit self, network: Network, goal: Goal?, edit budget: Budget) fails LimitReached {
   proved require network.has(@group)
+  claim every values: Values {
+    if (old self).covers(network, values) { @covers(network, values) }
+  }
 
   while goal is not none or @example is none {
+    invariant every values: Values {
+      if (old self).covers(network, values) { @covers(network, values) }
+    }
+
     decreases budget.steps_left
 
     var case = @cases.next(goal, edit budget) else return
@@ -243,11 +277,18 @@ fn Search.pursue(edit self, network: Network, goal: Goal?, edit budget: Budget) 
 
 fn Search.close(edit self, network: Network, take case: Ranges, edit budget: Budget) {
   proved require network.has(@group)
+  claim budget.steps_left <= old budget.steps_left
+  claim every values: Values {
+    if (old self).allows(network, values)
+        and ((old @cases).cover(values) or (old case).allows(values)) {
+      @covers(network, values)
+    }
+  }
 
   if not @check_sums(network, edit case, edit budget) { return }
   if @example is none {
     @find_example(network, case)
-    budget.charge(5 * @price(network.mentions(@group.equations), case))
+    @pay_to_narrow(network.mentions(@group.equations), case, edit budget, times: 5)
   }
 
   @cases.close(case)
@@ -257,6 +298,13 @@ fn Search.close(edit self, network: Network, take case: Ranges, edit budget: Bud
 // out others like it for far less work.
 fn Search.check_sums(edit self, network: Network, edit case: Ranges, edit budget: Budget) -> Bool {
   proved require network.has(@group)
+  claim budget.steps_left <= old budget.steps_left
+  claim identical(@cases, old @cases)
+  claim every values: Values {
+    if (old self).allows(network, values) {
+      @allows(network, values) and if (old case).allows(values) { result and case.allows(values) }
+    }
+  }
 
   var simplex = @simplex.take() else return true
   conflict = simplex.confine(@plan.counts, case, edit budget) catch _ { return true }
@@ -272,27 +320,31 @@ fn Search.check_sums(edit self, network: Network, edit case: Ranges, edit budget
 // Narrows a case through each ratio and constraint, just once, since splitting goes on from there.
 fn Search.narrow(self, network: Network, edit case: Ranges, edit budget: Budget) -> Bool {
   proved require network.has(@group)
+  claim budget.steps_left <= old budget.steps_left
+  claim every values: Values {
+    if @allows(network, values) and (old case).allows(values) { result and case.allows(values) }
+  }
 
   ratios = network.ratios(@group.equations)
-  budget.charge(@price(network.mentions(ratios), case))
+  @pay_to_narrow(network.mentions(ratios), case, edit budget)
   if not network.sweep(ratios, edit case) { return false }
   for constraint in @constraints {
-    budget.charge(@price(constraint.terms.map(term => term.figure), case))
+    @pay_to_narrow(constraint.terms.map(term => term.figure), case, edit budget)
     if not constraint.narrow(edit case) { return false }
   }
 
   true
 }
 
-// The steps that it takes to narrow each of these figures once, and to copy its range.
-fn Search.price(self, figures: [Size], case: Ranges) -> i128 {
-  claim result >= 0
+fn Search.pay_to_narrow(self, figures: [Size], case: Ranges, edit budget: Budget, times: u8 = 1) {
+  claim budget.steps_left <= old budget.steps_left
 
-  figures.sum(figure => {
+  for figure in figures {
     // Only fractions that pass from one equation to another get longer as the search goes on.
     can_grow = not @plan.is_plain and not case.is_count(figure)
-    steps_to_narrow + if can_grow { 4 * i128(case.words(figure)) } else { 0 }
-  })
+    words = if can_grow { case.words(figure) } else { 0 }
+    budget.charge(i128(times) * (steps_to_narrow + 4 * words))
+  }
 }
 
 fn Search.find_example(edit self, network: Network, case: Ranges) {

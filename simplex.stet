@@ -151,6 +151,8 @@ fn Simplex.hold(edit self, equation: Size, edit budget: Budget) -> Factors? fail
 // If the sums don't allow that, returns the factors that show why.
 pub fn Simplex.confine(edit self, figures: [Size], ranges: Ranges, edit budget: Budget) -> Factors?
     fails LimitReached {
+  claim budget.steps_left <= old budget.steps_left
+
   for figure in figures {
     if @figures.get(figure) is some(variable) { @variables[variable].release() }
   }
@@ -168,6 +170,7 @@ fn Simplex.move_into(edit self, variable: Size, range: Interval, edit budget: Bu
     fails LimitReached {
   proved require variable < @variables.size
   claim @variables.size == old @variables.size
+  claim budget.steps_left <= old budget.steps_left
 
   Variable { value, low, high } = Variable.within(range, @variables[variable].value)
   if low is some(end) and value.compare(end) < 0 {
@@ -191,6 +194,7 @@ fn Simplex.push_to(
 ) -> Bool fails LimitReached {
   proved require variable < @variables.size
   claim @variables.size == old @variables.size
+  claim budget.steps_left <= old budget.steps_left
 
   if direction == :up { @variables[variable].high = end } else { @variables[variable].low = end }
   _ = @push(variable, direction, edit budget)
@@ -233,6 +237,7 @@ fn Simplex.push(edit self, target: Size, direction: Direction, edit budget: Budg
     fails LimitReached {
   proved require target < @variables.size
   claim @variables.size == old @variables.size
+  claim budget.steps_left <= old budget.steps_left
 
   var is_stalled = false
   while @variables[target].can_move(direction) {

@@ -190,6 +190,24 @@ pub fn narrow_to(terms: [Term], total: Interval, edit ranges: Ranges) -> Bool {
   true
 }
 
+// Returns the range of the terms' total.
+pub fn range_of(terms: [Term], ranges: Ranges) -> Interval {
+  claim every values: Values {
+    if ranges.allows(values) { comes_to(terms, result, values) }
+  }
+
+  var total = Interval.point(Fraction.of(0))
+  for at, term in terms {
+    invariant every values: Values {
+      if ranges.allows(values) { total.holds(subtotal(terms, at, values)) }
+    }
+
+    total = total.add(term.range(ranges.of(term.figure))).shortened(ranges.max_digits)
+  }
+
+  total
+}
+
 // Returns, for each term, the range of the sum of those before it.
 fn subtotals(terms: [Term], ranges: Ranges) -> List<Interval> {
   claim result.size == terms.size
@@ -212,7 +230,7 @@ fn subtotals(terms: [Term], ranges: Ranges) -> List<Interval> {
   found
 }
 
-proof fn same_start(a: [Term], b: [Term], count: Int, values: Values) {
+pub proof fn same_start(a: [Term], b: [Term], count: Int, values: Values) {
   require 0 <= count <= min(a.size, b.size), every at in 0..count { a[at] == b[at] }
   decreases count
   claim subtotal(a, count, values) == subtotal(b, count, values)
