@@ -3,8 +3,9 @@
 A Stet package that decides whether rounded parts, totals and percentages could all be honest.
 Three shares printed as 33% can add up to 100, but three printed as 33.0% can't. It treats each
 figure as the exact interval of values that round to it, and narrows those intervals through your
-sums and ratios. Sums that overlap, as a table's rows and columns do, are solved together. It uses
-exact fractions throughout, and no ports.
+sums and ratios. Sums that overlap, as a table's rows and columns do, are solved together. A figure
+that you mark as a count has to be a whole number, so no count is 41.5% of 37. It uses exact
+fractions throughout, and no ports.
 
 Add it with `stet add PATH/TO/THIS/FOLDER local/rounded`, and then:
 
@@ -37,6 +38,7 @@ That prints `Could be honest. Unsure is in (11.05, 12.15]`. demo/main.stet is a 
 | `figure(name, printed, rule, :significant(2))` | It was rounded to that many significant digits. |
 | `blank(name)` | A figure that wasn't printed. It may be anything, even negative. |
 | `limit(name, at_least: "0", at_most: "4")` | Exact limits on any figure's true value. Give either or both. |
+| `count(name)` | Any figure's true value is a whole number, 0 or more. Its rounding and limits still apply. |
 | `sum(total, parts, minus: others)` | total = the parts, less any others |
 | `percent(share, part, whole)` | share = 100 × part / whole |
 | `ratio(quotient, part, whole, per: 1)` | quotient = per × part / whole |
@@ -57,11 +59,14 @@ isn't positive.
 
 ## The verdict
 - **`:contradicted(found)`**: the figures can't all be honest. Each contradiction lists `figures`
-  and `relations` that can't all be right. More may turn up once those are mended.
+  and `relations` that can't all be right. A figure's `is_count` says whether it's marked, and it
+  then prints with "(a count)". More errors may turn up once those are mended.
 - **`:consistent(bounds, values)`**: they could all be honest, and `values` shows how.
-- **`:undecided(bounds)`**: neither was shown. **This isn't a pass.** A sheet that has only sums is
-  undecided only if it reaches a limit on work. One with ratios can also be undecided if:
-  - its relations overlap, which means that they form a loop through figures that aren't exact
+- **`:undecided(bounds)`**: neither was shown. **This isn't a pass.** A sheet that has only sums
+  and no counts is undecided only if it reaches a limit on work. Another can also be undecided if:
+  - it has counts, and isn't of a kind that's listed under "Counts"
+  - it has ratios, and its relations overlap, which means that they form a loop through figures that
+    aren't exact
   - a ratio's quotient is also its part or its whole
   - a ratio's whole could have either sign
 
@@ -70,29 +75,76 @@ isn't positive.
 `widened(places)` for display. `verdict.bounds(name)` looks one up, and a verdict prints as a short
 report.
 
-On a sheet of sums, and within the limits on work, a blank's bounds are just the values that it
-could have. Where sums overlap, a printed figure's may be wider than that. Ratios hide nothing that
-the sums show, whether it's a contradiction or a blank's bounds. But where ratios could leave a
-sheet undecided, bounds may be wider than they need be, and a contradiction may name needless
-relations. In particular, a bound that takes several sums together isn't carried on through a ratio.
+On a sheet of sums without counts, and within the limits on work, a blank's bounds are just the
+values that it could have. Where sums overlap, a printed figure's may be wider than that. Ratios hide
+nothing that the sums show, whether it's a contradiction or a blank's bounds. But where ratios could
+leave a sheet undecided, bounds may be wider than they need be, and a contradiction may name needless
+relations. In particular, a bound that takes several sums together may not go on through a ratio.
+
+## Counts
+A report gives three shares, but doesn't say how many people were asked:
+
+```stet
+import local/rounded { Sheet }
+
+fn main() {
+  var sheet = Sheet.new()
+  sheet.blank("asked")
+  sheet.count("asked")
+  sheet.limit("asked", at_most: "200")
+  for (name, share) in [("yes", "40.5%"), ("no", "35.1%"), ("unsure", "24.3%")] {
+    sheet.blank(name)
+    sheet.count(name)
+    sheet.figure("share of {name}", share, :half_up)
+    sheet.percent("share of {name}", name, "asked")
+  }
+
+  sheet.sum("asked", ["yes", "no", "unsure"])
+  if sheet.check() is :consistent(bounds, _) { Console.print("Asked: {bounds["asked"]}") }
+}
+```
+
+That prints `Asked: [37, 185]`. A count's bounds have whole, included ends, or no upper end, and they
+narrow the figures that are linked to it. **Some values between the ends may be impossible,** as 38
+to 73 are here. To try one, limit the count to it.
+
+With the default limits, each of these is decided, and each blank count's bounds are its least and
+greatest possible values. So is such a linked set among others, while the effort lasts.
+
+| Kind | Reach | Time |
+|-|-|-|
+| Shares or means of one whole | Up to 10 counts, each the part in a ratio whose printed quotient is in no other relation. They may add up to the whole, which is exact, or a count with up to 10,000 values. | Mostly under a second, and up to about 4 for numbers of 190 digits |
+| Sums of counts | Every figure is a count, and no sum names one twice. The sums don't overlap, or they form a table with its totals, up to 50 by 10 with 100 blanks. Its cells may have printed percentages of its exact totals. | Up to about 2 seconds |
+| Any small sheet of sums | Up to 20 sums, whose counts' own figures and limits allow up to 1,000 combinations | Mostly under a second, and see below |
+| Separate percentages of exact wholes | Any number, since they need no effort | About a second for 10,000 |
+
+Twenty sums can still be a lot of work if they share 100 or more unmarked figures, each in about half
+of them. Such a sheet takes seconds without its marks, and with them it may take over 10 or need
+more effort.
+
+Beyond those kinds, a sheet with counts may be undecided, or have wider bounds. It helps to give each
+count an upper limit. Within the limits on work, marks hide nothing: a sheet that's contradicted
+without them is contradicted with them, and no blank's bounds get wider. A contradiction with counts
+is trimmed, but may name needless relations, and in a large table with percentages it may name many.
 
 ## Limits on work
 `Sheet.new(Limits { digits: 200, rounds: 20, effort: 10 })` shows the defaults: the digits in a
-number, the rounds of narrowing, and the effort spent on solving sums together, on trimming a
-contradiction or on searching for values. Reaching one can leave a sheet undecided, as the exact sum
-of 100 unrelated quotients does. **It can also leave bounds wider than they need be, even on a
-consistent sheet,** and the verdict doesn't say so.
+number, the rounds of narrowing, and the effort spent on solving sums together, on searching counts,
+on trimming a contradiction or on searching for values. Reaching one can leave a sheet undecided, as
+the exact sum of 100 unrelated quotients does. **It can also leave bounds wider than they need be,
+even on a consistent sheet,** and the verdict doesn't say so.
 
 | With the defaults | Reach | Time |
 |-|-|-|
 | A 50 by 10 table, with all its totals and up to 100 blanks | Decided, with exact bounds | Under a second |
 | A table of 100 by 20, 300 by 10 or 70 by 70, or a loop of 1,000 sums | Decided, but the effort may run out on its blanks' bounds | Up to about 5 seconds |
 | A table of 500 by 10 or 100 by 100, or 10,000 overlapping sums | Often undecided | A few seconds, and up to about 500 MB |
-| 10,000 relations that don't overlap | Needs no effort, except to trim a contradiction | A second or two, or ten times that for one chain of ratios |
+| 10,000 relations that don't overlap | Needs no effort, except to trim a contradiction or to search counts | A second or two, or ten times that for one chain of ratios |
+| Counts that could be searched forever, as in 2x = 2y + 1 | Undecided | A second or two, and up to about 500 MB for thousands of counts |
 
-All of a sheet's overlapping sums share its effort, so give each large table a sheet of its own.
-More effort reaches further, and may take that much more time and memory. At 0, sums aren't solved
-together.
+All of a sheet's overlapping sums share its effort, and so do all of its counts, so give each large
+table a sheet of its own. More effort reaches further, and may take that much more time and memory.
+At 0, sums aren't solved together, and counts aren't searched.
 
 ## What's proved
 These hold for any sheet and any `Limits`, where true values are fractions of any size. They're
@@ -106,6 +158,8 @@ claimed on `Sheet`'s own methods, in words that meaning.stet defines, and they r
   last digit, to a step or to significant digits. It isn't refused if there's such a value, its name
   is new, and its step or digit count is valid.
 - A blank may have any value. A limit removes just the values beyond it, and keeps its own end.
+- `count` marks just the figure that you name, and removes just those of its values that aren't
+  whole numbers, 0 or more. Marking twice changes nothing. It fails only for an unknown name.
 - `sum`, `percent` and `ratio` add just the relation that you stated. They fail only for an unknown
   name, or a `per` below 1.
 - Each call leaves the other figures and relations as they were, and one that fails changes nothing.
@@ -114,10 +168,10 @@ claimed on `Sheet`'s own methods, in words that meaning.stet defines, and they r
 - If some true values fit all that you stated, the sheet isn't contradicted, and each figure's value
   is within the bounds that are returned under its name.
 - A contradicted sheet has at least one contradiction. The figures and relations that each one names
-  are on the sheet, and no values fit them all.
-- A sheet is called consistent only if the values that come with it fit all that you stated. That's
-  checked on every call, by a check that's proved.
-- A check always ends.
+  are on the sheet, with the marks that it shows, and no values fit them all.
+- A sheet is called consistent only if the values that come with it fit all that you stated, so
+  every count is a whole number, 0 or more. That's checked on every call, by a check that's proved.
+- A check always ends, even if a count has no upper limit.
 
 **Panics**
 - No call on a `Sheet` panics, and nor does reading or printing a verdict, a problem, an `Interval`
@@ -141,10 +195,15 @@ claimed on `Sheet`'s own methods, in words that meaning.stet defines, and they r
   and that ratios hide none of that. An unproved search (simplex.stet) proposes values, or multiples
   of the sums to add up, and proved code checks the values or does the adding. So a slip in the
   search could cost an answer, but couldn't give a wrong one.
+- That the kinds of sheet under "Counts" are decided, with exact bounds for blank counts, that a
+  count's bounds have whole ends, and that marks hide nothing. Where to split a count's range is
+  unproved (plan.stet), but only proved code drops a half, so a slip there couldn't give a wrong
+  answer either.
 - Which `Problem` a call fails with, what's printed, and the order of a verdict's figures.
 - That fractions are in lowest terms, so that `==` compares their values.
-- That a check keeps to its `Limits`, and is fast (test/large.stet).
+- That a check keeps to its `Limits`, and is fast (test/large.stet and test/large_counts.stet).
 
 tests/generated.tests builds sheets from known true values, with every rule and kind of precision,
 limits of either sign, figures that a relation repeats, long chains, and both the default `Limits`
-and tight ones. tests/sums.tests compares random sheets of sums with a slow, exact model.
+and tight ones. tests/sums.tests compares random sheets of sums, with and without counts, against a
+slow, exact model, and tests/shares.tests does the same for shares of one whole.
