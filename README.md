@@ -119,7 +119,7 @@ greatest possible values. So is such a linked set among others, while the effort
 | Separate percentages of exact wholes | Any number, since they need no effort | About a second for 10,000 |
 
 Twenty sums can still be a lot of work if they share 100 or more unmarked figures, each in about half
-of them. Such a sheet takes seconds without its marks, and with them it may take over 10 or need
+of them. Such a sheet takes seconds without its marks, and with them it may take about 10 or need
 more effort.
 
 Beyond those kinds, a sheet with counts may be undecided, or have wider bounds. It helps to give each

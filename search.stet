@@ -23,10 +23,12 @@ import ./simplex { Direction, Simplex }
 const steps_to_narrow = 20
 
 // With a budget for each job, one set's bounds can't cost another its verdict.
-pub data Effort { deciding: Budget, bounding: Budget }
+pub data Effort { deciding: Budget, bounding: Budget, unmarked: Budget }
 
 pub fn Effort.new(limits: Limits) -> Effort {
-  Effort { deciding: Budget.new(limits), bounding: Budget.new(limits) }
+  // Unmarked blanks have already had a whole budget, when the sums were solved without the marks.
+  unmarked = Budget.new(Limits { ..limits, effort: limits.effort.ceil_div(4) })
+  Effort { deciding: Budget.new(limits), bounding: Budget.new(limits), unmarked }
 }
 
 // `example` has a value for each figure, if some were found to fit.
@@ -87,7 +89,7 @@ pub fn run(
   may_fit = search.push_to_goals(network, edit goals, edit effort.bounding)
     and search.split_cases(network, goals, edit effort)
     and search.carry_changes(network)
-    and search.bound_unmarked(network, blanks, edit effort.bounding)
+    and search.bound_unmarked(network, blanks, edit effort.unmarked)
     and search.carry_changes(network)
   if not may_fit { return none }
   Found { ranges: take search.ranges, example: take search.example }
