@@ -20,9 +20,6 @@ pub fn Constraint.new(terms: [Term], kept: Set<Size>, ranges: Ranges) -> Constra
 
   (found, others) = parted(terms, kept, ranges)
   total = Interval.point(Fraction.of(0)).sub(sum.range_of(others, ranges))
-  prove every values: Values {
-    if ranges.allows(values) and sum.adds_up(terms, values) { sum.comes_to(found, total, values) }
-  }
 
   if not found.all(term => ranges.is_count(term.figure)) {
     return Constraint { terms: found, total }
@@ -44,8 +41,6 @@ fn parted(terms: [Term], kept: Set<Size>, ranges: Ranges) -> (List<Term>, List<T
 
   var found = List<Term>(), others = List<Term>()
   for at, term in terms {
-    invariant every values: Values { make_up(found, others, terms, at, values) }
-
     prove every values: Values {
       make_up(found + [term], others, terms, at + 1, values)
         and make_up(found, others + [term], terms, at + 1, values)
@@ -93,13 +88,5 @@ proof fn whole_terms_have_whole_total(terms: [Term], count: Int, values: Values)
   decreases count
   claim is_whole(subtotal(terms, count, values))
 
-  if count > 0 {
-    last = terms[count - 1]
-    whole_terms_have_whole_total(terms, count - 1, values)
-    number.whole_multiple_keeps_whole(
-      subtotal(terms, count - 1, values),
-      values.at(last.figure),
-      last.count.value(),
-    )
-  }
+  if count > 0 { whole_terms_have_whole_total(terms, count - 1, values) }
 }

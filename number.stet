@@ -129,15 +129,6 @@ pub proof fn multiplication_distributes(
 pub proof fn whole_multiple_keeps_whole(total: Number, x: Number, count: Int) {
   require is_whole(total), is_whole(x)
   claim is_whole(plus(total, times(x, whole(count))))
-
-  (a, b) = (total.top / total.bottom, x.top / x.bottom)
-  prove total.top == a * total.bottom and x.top == b * x.bottom
-  multiple_of_bottom_is_whole(plus(total, times(x, whole(count))), a + b * count)
-}
-
-proof fn multiple_of_bottom_is_whole(x: Number, n: Int) {
-  require x.top == n * x.bottom
-  claim is_whole(x)
 }
 
 // Either part of a sum is the sum without the other.

@@ -257,6 +257,7 @@ fn Search.pursue(edit self, network: Network, goal: Goal?, edit budget: Budget) 
   }
 
   while goal is not none or @example is none {
+    // A case is put back unless it's refuted, so running out of budget loses no values.
     invariant every values: Values {
       if (old self).covers(network, values) { @covers(network, values) }
     }
