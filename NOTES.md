@@ -21,9 +21,10 @@ None.
    overlap, and a blank's bounds are just the values that it could have.
 9. A ratio hides nothing that the sums show. If the sheet without its ratios is contradicted, so is
    the whole sheet, and a blank's bounds are never wider than they are without the ratios.
-10. Within the limits on work, marks hide nothing. If the sheet without its marks is contradicted, so
-    is the marked sheet, and a blank's bounds are never wider than they are without the marks.
-11. A count's bounds have whole, included ends, or no upper end. They narrow the figures linked to it.
+10. Within the limits on work, marks hide nothing. If the sheet without its marks is contradicted,
+    so is the marked sheet, and a blank's bounds are never wider than they are without the marks.
+11. A count's bounds have whole, included ends, or no upper end. They narrow the figures linked to
+    it.
 12. With the default limits, each kind of sheet that README.md lists under "Counts" is decided in
     under 10 seconds, and each blank count's bounds are its least and greatest possible values.
 13. Every check keeps to the limits on work, even if a count has no upper limit.

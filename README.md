@@ -76,10 +76,11 @@ isn't positive.
 report.
 
 On a sheet of sums without counts, and within the limits on work, a blank's bounds are just the
-values that it could have. Where sums overlap, a printed figure's may be wider than that. Ratios hide
-nothing that the sums show, whether it's a contradiction or a blank's bounds. But where ratios could
-leave a sheet undecided, bounds may be wider than they need be, and a contradiction may name needless
-relations. In particular, a bound that takes several sums together may not go on through a ratio.
+values that it could have. Where sums overlap, a printed figure's may be wider than that. Ratios
+hide nothing that the sums show, whether it's a contradiction or a blank's bounds. But where ratios
+could leave a sheet undecided, bounds may be wider than they need be, and a contradiction may name
+needless relations. In particular, a bound that takes several sums together may not go on through a
+ratio.
 
 ## Counts
 A report gives three shares, but doesn't say how many people were asked:
@@ -104,9 +105,9 @@ fn main() {
 }
 ```
 
-That prints `Asked: [37, 185]`. A count's bounds have whole, included ends, or no upper end, and they
-narrow the figures that are linked to it. **Some values between the ends may be impossible,** as 38
-to 73 are here. To try one, limit the count to it.
+That prints `Asked: [37, 185]`. A count's bounds have whole, included ends, or no upper end, and
+they narrow the figures that are linked to it. **Some values between the ends may be impossible,**
+as 38 to 73 are here. To try one, limit the count to it.
 
 With the default limits, each of these is decided, and each blank count's bounds are its least and
 greatest possible values. So is such a linked set among others, while the effort lasts.
@@ -118,14 +119,15 @@ greatest possible values. So is such a linked set among others, while the effort
 | Any small sheet of sums | Up to 20 sums, whose counts' own figures and limits allow up to 1,000 combinations | Mostly under a second, and see below |
 | Separate percentages of exact wholes | Any number, since they need no effort | About a second for 10,000 |
 
-Twenty sums can still be a lot of work if they share 100 or more unmarked figures, each in about half
-of them. Such a sheet takes seconds without its marks, and with them it may take about 10 or need
-more effort.
+Twenty sums can still be a lot of work if they share 100 or more unmarked figures, each in about
+half of them. Such a sheet takes seconds without its marks, and with them it may take about 10 or
+need more effort.
 
-Beyond those kinds, a sheet with counts may be undecided, or have wider bounds. It helps to give each
-count an upper limit. Within the limits on work, marks hide nothing: a sheet that's contradicted
-without them is contradicted with them, and no blank's bounds get wider. A contradiction with counts
-is trimmed, but may name needless relations, and in a large table with percentages it may name many.
+Beyond those kinds, a sheet with counts may be undecided, or have wider bounds. It helps to give
+each count an upper limit. Within the limits on work, marks hide nothing: a sheet that's
+contradicted without them is contradicted with them, and no blank's bounds get wider. A
+contradiction with counts is trimmed, but may name needless relations, and in a large table with
+percentages it may name many.
 
 ## Limits on work
 `Sheet.new(Limits { digits: 200, rounds: 20, effort: 10 })` shows the defaults: the digits in a
@@ -187,14 +189,14 @@ claimed on `Sheet`'s own methods, in words that meaning.stet defines, and they r
 - Reading a number that has commas, an exponent, spaces, a `+` or `−`, or no digit before its point,
   and refusing text that isn't a number.
 - That errors are found and bounds are narrowed. The proofs would allow a check that always said
-  "undecided", with no bounds on anything. Where relations don't overlap, and with the exceptions
-  above, a sheet is decided, its bounds are as narrow as they can be, and a contradiction names no
-  needless relation (unless `effort` runs out). Where they do, the bounds are as narrow as any one
+  "undecided", with no bounds on anything. Without counts or overlap, and with the exceptions above,
+  a sheet is decided, its bounds are as narrow as they can be, and a contradiction names no needless
+  relation (unless `effort` runs out). Where relations overlap, the bounds are as narrow as any one
   relation makes them, even if the sheet is undecided.
-- That overlapping sums are decided, with exact bounds for blanks and no needless relation blamed,
-  and that ratios hide none of that. An unproved search (simplex.stet) proposes values, or multiples
-  of the sums to add up, and proved code checks the values or does the adding. So a slip in the
-  search could cost an answer, but couldn't give a wrong one.
+- That overlapping sums without counts are decided, with exact bounds for blanks and no needless
+  relation blamed, and that ratios hide none of that. An unproved search (simplex.stet) proposes
+  values, or multiples of the sums to add up, and proved code checks the values or does the adding.
+  So a slip in the search could cost an answer, but couldn't give a wrong one.
 - That the kinds of sheet under "Counts" are decided, with exact bounds for blank counts, that a
   count's bounds have whole ends, and that marks hide nothing. Where to split a count's range is
   unproved (plan.stet), but only proved code drops a half, so a slip there couldn't give a wrong
