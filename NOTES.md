@@ -1,7 +1,9 @@
 # Notes
 
 ## Open questions about the spec
-None.
+- Is it right that a total of counts isn't always a count? The ticket "A total of counts needs no
+  mark" says that it is. But 3 - 5 is honestly -2, t = t + a holds for any t, and t = a - t may be a
+  half, so a mark there would break rules 1 and 3. I kept those rules, as rule 14 says.
 
 ## Rules that must always hold
 1. Figures that were honestly rounded from consistent values are never rejected.
@@ -11,8 +13,8 @@ None.
 4. My figures are never called consistent just because no contradiction turned up. It takes exact
    values that have been checked against all that I stated, whether or not the relations overlap.
    Every count among them is a whole number, 0 or more.
-5. A contradiction names figures and relations that really can't all be right, given the marks that
-   it shows.
+5. A contradiction names figures and relations that really can't all be right, given the counts
+   that it shows.
 6. On a sheet without counts, a real error is found whenever the relations don't overlap, as far as
    README.md's limits allow.
 7. Nothing that I put on a sheet makes a call panic. A mistake fails with a `Problem`, and changes
@@ -27,11 +29,19 @@ None.
     it.
 12. With the default limits, each kind of sheet that README.md lists under "Counts" is decided in
     under 10 seconds, and each blank count's bounds are its least and greatest possible values.
+    The exception is twenty sums that share 100 or more unmarked figures, which may take about 10
+    seconds or need more effort.
 13. Every check keeps to the limits on work, even if a count has no upper limit.
+14. If a sum names other figures and they're all counts, its total is a count, to any depth, just as
+    if I had marked it. A contradiction shows it as one. That's unless the sum could honestly make
+    it negative or a fraction. Nothing else becomes a count without a mark.
+15. The verdict and the bounds are the same whether I give the marks before the sums, after them or
+    among them.
+16. A sheet on which I marked nothing has no counts, and takes no longer for rule 14.
 
 ## Other rules
-- An unmarked figure may be any fraction, so "50% of exactly 3 people" is only rejected if the part
-  is marked as a count.
+- A figure that isn't a count may be any fraction, so "50% of exactly 3 people" is only rejected if
+  the part is a count.
 - In a contradiction, a count's `range` is still just what its figure and limits say, so it may have
   ends that aren't whole.
 - A ratio whose whole has to be exactly 0 is a contradiction, so leave out the ratios of an empty
@@ -51,8 +61,9 @@ None.
 - Commas have to group the whole part, as in `1,234,567` or `12,34,567`. `1,5` is refused, and
   `1,234` is never a decimal. The minus sign `−` is read, but currency signs, parentheses and `<5`
   are refused.
-- A figure that its limits and its mark leave no value is a contradiction with no relations. While
-  there is one, the relations aren't checked.
+- A figure that its limits leave no value, or a count that they leave no whole one, is a
+  contradiction with no relations. While there is one, the relations aren't checked.
+- A contradiction that shows an unmarked total as a count needn't name the sum that makes it one.
 - Each relation that's wrong by itself is a contradiction of its own. Each linked set of the others
   gives at most one more.
 - A figure that's named twice has one value. So x = x + 1 is a contradiction, which lists x, and a
