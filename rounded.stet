@@ -21,6 +21,7 @@ import ./ratio { Ratio }
 import ./rounding
 import ./solve
 import ./sum { Term, subtotal }
+import ./totals
 import ./written
 
 pub type Fraction = fraction.Fraction
@@ -49,7 +50,7 @@ pub type Verdict =
 pub data Contradiction { figures: List<Figure>, relations: List<Relation> }
 
 // `printed` is none for a blank. `range` is what was stated of it, before any narrowing. A count
-// can only be a whole number in that range, 0 or more.
+// can only be a whole number in that range, 0 or more. It's marked, or else is a total of counts.
 pub data Figure { name: Text, printed: Text?, range: Interval, is_count: Bool = false }
 
 pub type Relation =
@@ -172,7 +173,8 @@ fn Sheet.end_at(self, name: Str, text: Str?) -> End? fails Problem {
   End { value: number.value(), is_included: true }
 }
 
-// Marks a figure as a count, whose true value is a whole number, 0 or more.
+// Marks a figure as a count, whose true value is a whole number, 0 or more. A total of counts needs
+// no mark.
 pub fn Sheet.count(edit self, name: Str) fails Problem {
   claim never panics
   claim if fails { identical(self, old self) }
@@ -189,6 +191,7 @@ pub fn Sheet.sum(edit self, total: Str, parts: [Text], minus: [Text] = []) fails
   claim succeeds == ([total] + parts + minus).all(name => @has_figure(name))
   claim if succeeds { @adds_relation(old self, :sum(total, parts, minus)) }
 
+  // The total comes first, which is where totals.stet looks for it.
   var terms: List<Term> = [Term(@position(total), -1)]
   for name in parts { terms.push(Term(@position(name), 1)) }
 
@@ -271,8 +274,10 @@ pub fn Sheet.check(self) -> Verdict {
     }
   }
 
-  match solve.solve(@network, @limits, @blanks()) {
-    :contradicted(found) => :contradicted(found.map(excerpt => @contradiction(excerpt)))
+  // Totals are marked only now, so it doesn't matter in what order the sheet was described.
+  network = if @network.counts.is_empty() { @network } else { totals.marked(@network) }
+  match solve.solve(network, @limits, @blanks()) {
+    :contradicted(found) => :contradicted(found.map(excerpt => @contradiction(network, excerpt)))
     :consistent(bounds, values) => {
       spec solution = example.values_of(values)
       proof network_says_the_same(self, by_label(solution, self), solution)
@@ -291,16 +296,16 @@ fn Sheet.blanks(self) -> Set<Size> {
   blanks
 }
 
-fn Sheet.contradiction(self, excerpt: Excerpt) -> Contradiction {
-  proved require @network.has(excerpt) and @network.rules_out(excerpt)
+fn Sheet.contradiction(self, network: Network, excerpt: Excerpt) -> Contradiction {
+  proved require network.has(excerpt) and network.rules_out(excerpt)
   claim result.refutes(self)
 
-  figures = excerpt.figures.map(at => @figure_at(at))
+  figures = excerpt.figures.map(at => Figure { ..@figure_at(at), is_count: network.counts.has(at) })
   relations = excerpt.equations.sorted().map(at => @relations[at])
   prove every truth: Truth { not truth.fits(figures, relations) } by {
     values = by_position(truth, @labels)
     network_says_the_same(self, truth, values)
-    prove not @network.fits(excerpt, values)
+    prove not network.fits(excerpt, values)
   }
 
   Contradiction { figures, relations }

@@ -267,7 +267,7 @@ fn true_rows() -> List<List<Int>> {
 }
 
 // Each figure is rounded to a step of 5.
-fn table_in_fives() -> Sheet {
+fn table_in_fives(marks_totals: Bool = true) -> Sheet {
   var sheet = Sheet.new()
   for r, row in true_rows() {
     for c, truth in row {
@@ -278,7 +278,7 @@ fn table_in_fives() -> Sheet {
         sheet.figure(name, "{(truth + 2) / 5 * 5}", :half_up, :step("5"))
       }
 
-      sheet.count(name)
+      if marks_totals or (r < 50 and c < 10) { sheet.count(name) }
     }
   }
 
@@ -291,6 +291,12 @@ fn true_count(r: Int, c: Int) -> Int { (37 * r * r + 101 * c + 13 * r * c) % 100
 
 test "a large table of counts with 100 blanks has exact bounds" {
   expect table_in_fives().answer(["1,1", "50,10"]) == "[0, 433] [0, 286]"
+}
+
+test "a large table needs marks only on its cells" {
+  sheet = table_in_fives(marks_totals: false)
+  expect sheet.answer(["1,1", "51,11"]) == "[0, 433] [248623, 248627]"
+  expect sheet.check() == table_in_fives().check()
 }
 
 fn Sheet.blamed(self) -> List<Text> {

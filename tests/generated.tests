@@ -287,10 +287,12 @@ test "a verdict is backed by what it returns" (seed: u64, is_positive: Bool, all
     :consistent(_, values) => expect report.follows_from(values)
     :undecided(_) => {}
     :contradicted(found) => for contradiction in found {
-      // Blank out all that it doesn't name.
+      // Blank out all that it doesn't name, and mark the totals that it shows as counts.
       var named = Report { ..report, relations: contradiction.relations }
       for at, edit cell in named.cells {
-        if not contradiction.figures.any(figure => figure.name == "{at}") {
+        if contradiction.figures.first_where(figure => figure.name == "{at}") is some(figure) {
+          cell.is_count = figure.is_count
+        } else {
           cell = Cell { truth: cell.truth, rule: cell.rule, grain: cell.grain }
         }
       }

@@ -202,7 +202,9 @@ fn Puzzle.whole_solutions(self) -> List<Map<Size, Int>> {
   var tries: List<Map<Size, Int>> = [Map()]
   for at, cell in @cells {
     if not cell.is_count { continue }
-    most = cell.printed.map(n => n + 1) else cell.at_most else panic("a count has a limit")
+
+    // Only a total can be without a limit, and then just its first values are tried.
+    most = cell.printed.map(n => n + 1) else cell.at_most else 30
     var longer = List<Map<Size, Int>>()
     for earlier in tries {
       for n in 0..=most {
@@ -229,9 +231,17 @@ test "a small sheet of sums is decided, with each blank count's least and greate
   (verdict, solutions) = (puzzle.sheet().check(), puzzle.whole_solutions())
   if verdict is :contradicted(found) {
     for contradiction in found {
-      expect Puzzle { ..puzzle, relations: contradiction.relations }.whole_solutions().is_empty()
+      var named = Puzzle { ..puzzle, relations: contradiction.relations }
+      for at, edit cell in named.cells {
+        if contradiction.figures.any(figure => figure.name == "{at}" and figure.is_count) {
+          cell.is_count = true
+        }
+      }
+
+      expect named.whole_solutions().is_empty()
     }
 
+    expect solutions.is_empty()
     return
   }
 

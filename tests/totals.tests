@@ -1,0 +1,140 @@
+// Totals of counts, which need no mark.
+
+import rounded { Rule, Sheet }
+
+// Returns these figures' bounds if the sheet is consistent, and otherwise the whole verdict.
+fn Sheet.bounds_of(self, names: [Text]) -> Text {
+  verdict = @check()
+  :consistent(bounds, _) = verdict else return "{verdict}"
+  names.map(name => "{bounds[name]}").join(" ")
+}
+
+fn blanks(names: [Text]) -> Sheet {
+  var sheet = Sheet.new()
+  for name in names { sheet.blank(name) }
+  sheet
+}
+
+fn Sheet.marking(take self, names: [Text]) -> Sheet {
+  for name in names { @count(name) }
+  self
+}
+
+// t is a blank that's this share of 37, and the sum of the blank counts a and b.
+fn share_of_37(share: Str) -> Sheet {
+  var sheet = blanks(["t", "a", "b"]).marking(["a", "b"])
+  sheet.sum("t", ["a", "b"])
+  sheet.figure("n", "37", :exact)
+  sheet.figure("share", share, :half_up)
+  sheet.percent("share", "t", "n")
+  sheet
+}
+
+test "two counts that are 40.5% of 37 add up to 15" {
+  expect share_of_37("40.5%").bounds_of(["t", "a"]) == "15 [0, 15]"
+}
+
+test "a contradiction shows a total as a count, even without its sum" {
+  expect share_of_37("41.5%").bounds_of([]) == """
+    contradicted: these figures can't all be honest
+    share = 100 * t / n can't hold for
+      t (a count): blank
+      n: 37 (exactly 37)
+      share: 41.5% in [41.45, 41.55)
+    """
+}
+
+// t is 1,200, to the nearest 100, and a and b are blanks.
+fn about_1200() -> Sheet {
+  var sheet = blanks(["a", "b"])
+  sheet.figure("t", "1,200", :half_up, :step("100"))
+  sheet
+}
+
+test "a printed total is a count, whether the marks come before or after its sum" {
+  marks: List<Text> = ["a", "b"]
+  early = each(0..=2)
+  var sheet = about_1200().marking(marks[..early])
+  sheet.sum("t", ["a", "b"])
+  expect sheet.marking(marks[early..]).bounds_of(["t", "a"]) == "[1150, 1249] [0, 1249]"
+}
+
+test "a total isn't a count if one of its parts isn't" {
+  var sheet = about_1200().marking(["a"])
+  sheet.limit("b", at_least: "0")
+  sheet.sum("t", ["a", "b"])
+  expect sheet.bounds_of(["t", "a", "b"]) == "[1150, 1250) [0, 1249] [0, 1250)"
+}
+
+test "one sum of counts is enough" {
+  var sheet = about_1200().marking(["a", "b"])
+  sheet.figure("u", "0.5", :exact)
+  sheet.blank("v")
+  sheet.sum("t", ["a", "b"])
+  sheet.sum("t", ["u", "v"])
+  expect sheet.bounds_of(["t", "v"]) == "[1150, 1249] [1149.5, 1248.5]"
+}
+
+test "a total of such totals is a count" {
+  var sheet = blanks(["x", "y", "a", "b", "c", "d"])
+  sheet.figure("g", "20", :half_up, :step("10"))
+  sheet.sum("g", ["x", "y"])
+  sheet.sum("x", ["a", "b"])
+  sheet.sum("y", ["c", "d"])
+  expect sheet.marking(["a", "b", "c", "d"]).bounds_of(["g", "x", "y", "a"])
+    == "[15, 24] [0, 24] [0, 24] [0, 24]"
+}
+
+test "a total with no whole value is a contradiction with no relations" {
+  var sheet = blanks(["a", "b"]).marking(["a", "b"])
+  sheet.figure("t", "7.5", :half_up)
+  sheet.sum("t", ["a", "b"])
+  :contradicted([found]) = sheet.check() else panic("there's one error")
+  expect found.relations.is_empty()
+  expect found.figures is [figure] and figure.name == "t" and figure.is_count
+  expect "{found}" == "no value is within the limits of\n  t (a count): 7.5 in [7.45, 7.55)"
+}
+
+// Returns t's bounds, given one sum of it and the blank counts a and b. Each letter is a name.
+fn bounds_by_sum(printed: Str, total: Str, parts: Str, minus: Str) -> Text {
+  var sheet = blanks(["a", "b"]).marking(["a", "b"])
+  sheet.figure("t", printed, :half_up, :step("10"))
+  sheet.sum(total, parts.chars.map(name => "{name}"), minus.chars.map(name => "{name}"))
+  sheet.bounds_of(["t"])
+}
+
+test bounds_by_sum {
+  "20", "t", "a", ""   => "[15, 24]"
+  "20", "t", "aa", "a" => "[15, 24]"
+  "20", "t", "ab", "b" => "[15, 24]"
+  "20", "t", "at", "t" => "[15, 24]"
+  "20", "t", "tt", "a" => "[15, 24]"
+  // A part is never made a count.
+  "20", "a", "bt", ""  => "[15, 25)"
+  // These totals may honestly be negative, or fractions.
+  "-20", "t", "a", "b" => "(-25, -15]"
+  "0", "t", "a", "b"   => "(-5, 5)"
+  "0", "t", "", "a"    => "[-4, 0]"
+  "0", "t", "tta", ""  => "[-4, 0]"
+  "20", "t", "ta", ""  => "[15, 25)"
+  "20", "t", "a", "t"  => "[15, 24.5]"
+  "20", "t", "t", ""   => "[15, 25)"
+}
+
+test "a quotient isn't made a count, nor the total of a sum that names no other figure" {
+  var sheet = blanks(["a", "b"]).marking(["a", "b"])
+  sheet.figure("t", "7.5", :exact)
+  sheet.ratio("t", "a", "b", per: 1)
+  expect sheet.check() is :consistent(_, _)
+
+  sheet.sum("t", each<List<Text>>([], ["t", "t"]))
+  :contradicted([found]) = sheet.check() else panic("there's one error")
+  expect found.relations.size == 1 and found.figures is [figure] and not figure.is_count
+}
+
+test "totals that rest only on each other aren't counts" {
+  var sheet = about_1200().marking(["a"])
+  sheet.sum("t", ["a", "b"])
+  sheet.sum("b", ["a", "t"])
+  expect sheet.bounds_of(["t"]) == "[1150, 1250)"
+}
