@@ -3,7 +3,9 @@
 ## Open questions about the spec
 - Is it right that a total of counts isn't always a count? The ticket "A total of counts needs no
   mark" says that it is. But 3 - 5 is honestly -2, t = t + a holds for any t, and t = a - t may be a
-  half, so a mark there would break rules 1 and 3. I kept those rules, as rule 14 says.
+  half, so a mark there would break rules 1 and 3. I kept those rules, as rule 14 says. A
+  difference whose sign shows only through a ratio, or only by solving sums together, still needs a
+  mark or a limit.
 
 ## Rules that must always hold
 1. Figures that were honestly rounded from consistent values are never rejected.
@@ -33,8 +35,9 @@
     seconds or need more effort.
 13. Every check keeps to the limits on work, even if a count has no upper limit.
 14. If a sum names other figures and they're all counts, its total is a count, to any depth, just as
-    if I had marked it. A contradiction shows it as one. That's unless the sum could honestly make
-    it negative or a fraction. Nothing else becomes a count without a mark.
+    if I had marked it. A contradiction shows it as one. That's unless the sum could make it a
+    fraction, or subtracts something and isn't shown to be 0 or more. Nothing else becomes a count
+    without a mark.
 15. The verdict and the bounds are the same whether I give the marks before the sums, after them or
     among them.
 16. A sheet on which I marked nothing has no counts, and takes no longer for rule 14.
@@ -63,6 +66,8 @@
   are refused.
 - A figure that its limits leave no value, or a count that they leave no whole one, is a
   contradiction with no relations. While there is one, the relations aren't checked.
+- A total with something subtracted is a count only if its own figure, its limits or narrowing
+  through the sums shows that it isn't negative. Ratios aren't used for that, to keep rule 9.
 - A contradiction that shows an unmarked total as a count needn't name the sum that makes it one.
 - Each relation that's wrong by itself is a contradiction of its own. Each linked set of the others
   gives at most one more.

@@ -275,7 +275,7 @@ pub fn Sheet.check(self) -> Verdict {
   }
 
   // Totals are marked only now, so it doesn't matter in what order the sheet was described.
-  network = if @network.counts.is_empty() { @network } else { totals.marked(@network) }
+  network = if @network.counts.is_empty() { @network } else { totals.marked(@network, @limits) }
   match solve.solve(network, @limits, @blanks()) {
     :contradicted(found) => :contradicted(found.map(excerpt => @contradiction(network, excerpt)))
     :consistent(bounds, values) => {

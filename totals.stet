@@ -1,9 +1,22 @@
 // Marks the totals of counts, so that the caller needn't. A sum's total is its first term.
 
-import ./network { Network }
+import ./network { Limits, Network }
+import ./ranges { Ranges }
 
-// Returns the network with a mark on each total that its sum shows to be a count, to any depth.
-pub fn marked(take network: Network) -> Network {
+// Returns the network with a mark on each total of counts that's sure to be a count, to any depth.
+pub fn marked(take network: Network, limits: Limits) -> Network {
+  mark_totals(edit network, Ranges.new(limits.digits))
+
+  // Narrowing may show that the totals which were passed over can't be negative.
+  if network.all_equations().any(at => whole_total(network, at) is not none) {
+    narrowed = narrowed_by_sums(network, limits)
+    mark_totals(edit network, narrowed)
+  }
+
+  network
+}
+
+fn mark_totals(edit network: Network, known: Ranges) {
   // The sums that name each figure besides their total, and how many such figures each still needs.
   var users = Map<Size, List<Size>>(), missing = List.filled(network.equations.size, 0)
   for at, equation in network.equations {
@@ -24,28 +37,45 @@ pub fn marked(take network: Network) -> Network {
     for at in sums {
       if missing[at] > 1 {
         missing[at] -= 1
-      } else if counted_total(network, at) is some(total) and unmarked.swap_remove(total) {
+      } else if counted_total(network, at, known) is some(total) and unmarked.swap_remove(total) {
         network.mark_count(total)
         pending.push(total)
       }
     }
   }
-
-  network
 }
 
-// Returns a sum's total, if its other figures are counts and leave it no value but a count.
-fn counted_total(network: Network, at: Size) -> Size? {
+// Returns a sum's total, if it's unmarked, and the other figures are counts that make it whole.
+fn whole_total(network: Network, at: Size) -> Size? {
   proved require at < network.equations.size
 
   :sum(terms) = network.equations[at] else return none
   (total, others) = (terms[0], terms[1..])
+  if network.counts.has(total.figure) or others.is_empty() { return none }
   if not others.all(term => network.counts.has(term.figure)) { return none }
 
   // t = t + a holds for any t, and t = a - t may be a half.
-  if total.count.abs().to_int() != 1 { return none }
+  if total.count.abs().to_int() == 1 { total.figure } else { none }
+}
 
-  // t = a - b may be negative.
-  if others.any(term => term.count.sign() == total.count.sign()) { return none }
-  total.figure
+// Does the same if the total also can't be negative, as that of t = a - b may be.
+fn counted_total(network: Network, at: Size, known: Ranges) -> Size? {
+  proved require at < network.equations.size
+
+  total = try whole_total(network, at)
+  :sum(terms) = network.equations[at] else return none
+  only_adds = terms[1..].all(term => term.count.sign() != terms[0].count.sign())
+  least = network.stated[total].meet(known.of(total)).with_whole_ends().low
+  if only_adds or (least is some(end) and end.value.sign() >= 0) { total } else { none }
+}
+
+// The ratios are left out, so that the sums have the same counts with them as without them.
+// Otherwise a ratio could make a search of the sums run out of effort, and hide what they show.
+fn narrowed_by_sums(network: Network, limits: Limits) -> Ranges {
+  var known = Ranges.new(limits.digits)
+  for group in network.groups(network.sums(network.all_equations())) {
+    if network.narrow(group, limits) is some(ranges) { _ = known.meet(ranges, group.figures) }
+  }
+
+  known
 }

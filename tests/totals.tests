@@ -109,6 +109,7 @@ test bounds_by_sum {
   "20", "t", "ab", "b" => "[15, 24]"
   "20", "t", "at", "t" => "[15, 24]"
   "20", "t", "tt", "a" => "[15, 24]"
+  "20", "t", "a", "b"  => "[15, 24]"
   // A part is never made a count.
   "20", "a", "bt", ""  => "[15, 25)"
   // These totals may honestly be negative, or fractions.
@@ -137,4 +138,62 @@ test "totals that rest only on each other aren't counts" {
   sheet.sum("t", ["a", "b"])
   sheet.sum("b", ["a", "t"])
   expect sheet.bounds_of(["t"]) == "[1150, 1250)"
+}
+
+test "a difference of counts may be negative, and so may a total that includes it" {
+  var sheet = blanks(["t", "g", "c"])
+  sheet.figure("a", "3", :half_up)
+  sheet.figure("b", "5", :half_up)
+  sheet.sum("t", ["a"], minus: ["b"])
+  sheet.sum("g", ["t", "c"])
+  expect sheet.marking(["a", "b", "c"]).bounds_of(["t", "g"]) == "-2 [-2, inf)"
+}
+
+test "a difference is a count if its limit allows no negative whole number" {
+  var sheet = blanks(["t", "a", "b"]).marking(["a", "b"])
+  sheet.sum("t", ["a"], minus: ["b"])
+  sheet.limit("t", at_most: "2.5")
+  sheet.limit("t", at_least: "-1")
+  expect sheet.bounds_of(["t"]) == "[-1, 2.5]"
+  sheet.limit("t", at_least: "-0.9")
+  expect sheet.bounds_of(["t"]) == "[0, 2]"
+}
+
+test "a difference is a count if the sums keep it from being negative, and that carries upward" {
+  var sheet = about_1200()
+  for name in ["net", "other"] { sheet.blank(name) }
+  sheet.figure("returns", "300", :half_up, :step("100"))
+  sheet.figure("g", "2,000", :half_up, :step("1000"))
+  sheet.sum("g", ["net", "other"])
+  sheet.sum("net", ["t"], minus: ["returns"])
+  sheet.sum("t", ["a", "b"])
+  expect sheet.marking(["a", "b", "returns", "other"]).bounds_of(["net", "g"])
+    == "[801, 999] [1500, 2499]"
+}
+
+test "a wrong sum doesn't get a negative difference shown as a count" {
+  var sheet = blanks(["t"])
+  for (name, printed) in [("a", "3"), ("b", "5"), ("u", "1.5")] {
+    sheet.figure(name, printed, :exact)
+  }
+
+  sheet.sum("t", ["a"], minus: ["b"])
+  sheet.sum("t", ["u", "u"])
+  :contradicted([found]) = sheet.marking(["a", "b"]).check() else panic("there's one error")
+  expect found.relations.size == 2 and not found.figures[0].is_count
+}
+
+// If the ratio made t a count, ruling out t = 7 would take all of the effort.
+test "a ratio of a difference hides nothing that other sums show" {
+  var sheet = blanks(["t", "x", "y", "a", "b", "c"]).marking(["x", "y", "a", "b", "c"])
+  for name in ["x", "y"] { sheet.limit(name, at_most: "1,000,000,000") }
+  sheet.limit("t", at_most: "7")
+  sheet.sum("t", ["x", "x"], minus: ["y", "y"])
+  sheet.figure("n", "37", :exact)
+  sheet.sum("n", [("a", 5), ("b", 7), ("c", 7)].flat_map(((name, n)) => List.filled(n, "{name}")))
+  expect sheet.bounds_of(["a", "b"]) == "6 [0, 1]"
+
+  sheet.figure("share", "10%", :half_up, :step("10"))
+  sheet.percent("share", "t", "n")
+  expect sheet.bounds_of(["a", "b"]) == "6 [0, 1]"
 }
