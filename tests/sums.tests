@@ -113,9 +113,9 @@ fn Puzzle.facts(self) -> List<Fact> {
   facts
 }
 
-fn Puzzle.possible_values(self, figure: Size) -> Interval {
+fn Puzzle.possible_values(self, figure: Size, given: Map<Size, Int> = Map()) -> Interval {
   var range = Interval {}
-  for fact in only_about(@facts(), figure) {
+  for fact in only_about(@facts_with(given), figure) {
     count = fact.counts[figure]
     if count == 0 { continue }
     value = Fraction.new(Integer.from_int(fact.bound * count.sign()), Integer.from_int(count.abs()))
@@ -199,6 +199,7 @@ test "narrowing alone misses the error in a tenth of the puzzles, and the bounds
 
 // Tries every combination of the counts' values. Returns those that fit, by figure.
 fn Puzzle.whole_solutions(self) -> List<Map<Size, Int>> {
+  if not can_hold(@facts()) { return [] }
   var tries: List<Map<Size, Int>> = [Map()]
   for at, cell in @cells {
     if not cell.is_count { continue }
@@ -264,4 +265,87 @@ test "narrowing alone gets a different answer to many of the puzzles with counts
   }
 
   expect searched >= 10
+}
+
+// A few small counts, some of which go unmarked, and totals that are built up from them.
+fn puzzle_with_totals(seed: u64) -> Puzzle {
+  var rng = random.new(seed), relations = List<Relation>()
+  var truths = List.filled_by(2 + rng.below(2), _ => rng.below(4))
+  var cells = truths.map(truth => {
+    Cell { ..cell_near(truth, 4, edit rng), at_most: 3, is_count: rng.below(8) > 0 }
+  })
+
+  for _ in 0..=rng.below(4) {
+    var parts = List.filled_by(1 + rng.below(3), _ => rng.below(cells.size))
+    minus = parts.split_off(parts.size - (sometimes(1, 4, edit rng) else 0))
+    total = if rng.below(5) == 0 { rng.below(cells.size) } else { cells.size }
+    if total == cells.size {
+      truths.push(parts.sum(at => truths[at]) - minus.sum(at => truths[at]))
+      cells.push(cell_near(truths[total] + (sometimes(1, 6, edit rng) else 0), 2, edit rng))
+    }
+
+    relations.push(:sum("{total}", parts.map(at => "{at}"), minus.map(at => "{at}")))
+  }
+
+  rng.shuffle(edit relations)
+  Puzzle { cells, relations }
+}
+
+// Marks by hand each total that just adds up other figures, all of them counts.
+fn Puzzle.with_totals_marked(take self) -> Puzzle {
+  for _ in 0..@relations.size {
+    counts = List.filled_by(@cells.size, at => if @cells[at].is_count { "{at}" } else { "" })
+    for at, edit cell in @cells {
+      cell.is_count = cell.is_count or @relations.any(relation => {
+        relation is :sum(total, parts, [])
+          and total == "{at}"
+          and not parts.is_empty()
+          and parts.all(name => counts.has(name))
+      })
+    }
+  }
+
+  self
+}
+
+test "marking the totals of counts by hand changes nothing" (seed: u64) {
+  puzzle = each(puzzle_with_totals(seed), puzzle_with_counts(seed))
+  limits = each(Limits {}, Limits { rounds: 1, effort: 0 })
+  expect puzzle.sheet(limits).check() == puzzle.with_totals_marked().sheet(limits).check()
+}
+
+test "totals without limits don't stop a small sheet from being decided exactly" (seed: u64) {
+  puzzle = puzzle_with_totals(seed)
+  (verdict, solutions) = (puzzle.sheet().check(), puzzle.whole_solutions())
+  if solutions.is_empty() {
+    expect verdict is :contradicted(_)
+    return
+  }
+
+  expect verdict is :consistent(_, _)
+  for at, cell in puzzle.with_totals_marked().cells {
+    if cell.printed is not none { continue }
+    ranges = solutions.map(solution => puzzle.possible_values(at, given: solution))
+    bounds = verdict.bounds("{at}") else panic("each figure has bounds")
+    expect ranges.all(range => bounds.meet(range) == range)
+    if not cell.is_count { continue }
+    expect ranges.any(range => range.low == bounds.low)
+    expect ranges.any(range => range.high == bounds.high)
+  }
+}
+
+test "marks may come before the sums, after them or among them, in any order" (seed: u64) {
+  puzzle = puzzle_with_totals(seed)
+  cells = puzzle.cells.map(cell => Cell { ..cell, is_count: false })
+  var sheet = Puzzle { cells, relations: [] }.sheet(), rng = random.new(~seed)
+  var marks = List.filled_by(cells.size, at => at).filter(at => puzzle.cells[at].is_count)
+  rng.shuffle(edit marks)
+  for relation in puzzle.relations {
+    while rng.below(3) == 0 and marks.pop() is some(at) { sheet.count("{at}") }
+    :sum(total, parts, minus) = relation else panic("it has only sums")
+    sheet.sum(total, parts, minus)
+  }
+
+  for at in marks { sheet.count("{at}") }
+  expect sheet.check() == puzzle.sheet().check()
 }
