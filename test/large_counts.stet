@@ -48,7 +48,7 @@ fn sample(start: Str) -> Sheet {
 
 // A 50 by 10 table that's rounded to fives. Its blanks are the totals of its rows and columns,
 // which took the most work of all that we tried, and 40 cells.
-fn table(limits: Limits) -> Sheet {
+fn table(limits: Limits, marks_totals: Bool = true) -> Sheet {
   var sheet = Sheet.new(limits), rng = random.new(2)
   var rows = List.filled_by(50, _ => List.filled_by(10, _ => rng.below(1000)))
   for edit row in rows { row.push(row.sum()) }
@@ -61,7 +61,7 @@ fn table(limits: Limits) -> Sheet {
         sheet.figure("{r},{c}", "{(truth + 2) / 5 * 5}", :half_up, :step("5"))
       }
 
-      sheet.count("{r},{c}")
+      if marks_totals or (r < 50 and c < 10) { sheet.count("{r},{c}") }
     }
   }
 
@@ -84,6 +84,30 @@ fn small_sheet(total: Str) -> Sheet {
     sheet.sum("total {line}", parts + [digits[line % 3], "carry {line}"], [
       "carry {(line + 1) % 20}",
     ])
+  }
+
+  sheet
+}
+
+// Blank running totals of 10,000 days, described from last to first. Only the days' figures are
+// marked. With `spent`, each total is also less that much.
+fn running_totals(spent: Str? = none) -> Sheet {
+  var sheet = Sheet.new()
+  for day in 1..=10_000 {
+    sheet.figure("day {day}", "10", :half_up, :step("10"))
+    sheet.blank("total {day}")
+    if spent is some(printed) { sheet.figure("spent {day}", printed, :half_up) }
+  }
+
+  for day in reverse 1..=10_000 {
+    before: List<Text> = if day == 1 { [] } else { ["total {day - 1}"] }
+    minus: List<Text> = if spent is none { [] } else { ["spent {day}"] }
+    sheet.sum("total {day}", before + ["day {day}"], minus)
+  }
+
+  for day in reverse 1..=10_000 {
+    sheet.count("day {day}")
+    if spent is not none { sheet.count("spent {day}") }
   }
 
   sheet
@@ -125,6 +149,24 @@ fn main() {
   // The default effort is enough if far more of it changes nothing.
   best = table(Limits { effort: 1000 }).check()
   run("50 by 10", table(Limits {}), verdict => verdict is :consistent(_, _) and verdict == best)
+  run(
+    "50 by 10, totals unmarked",
+    table(Limits {}, marks_totals: false),
+    verdict => verdict == best,
+  )
+
+  start = Clock.monotonic()
+  run("running totals", running_totals(), verdict => {
+    shows(verdict, "total 1", "[5, 14]") and shows(verdict, "total 10000", "[50000, 140000]")
+  })
+
+  if Clock.monotonic() - start > 10s { fail Unexpected { shape: "running totals, described" } }
+  run("balances", running_totals("3"), verdict => shows(verdict, "total 10000", "[20000, 110000]"))
+  run(
+    "overdrafts",
+    running_totals("7"),
+    verdict => shows(verdict, "total 10000", "[-20000, 70000]"),
+  )
 
   run("20 sums", small_sheet("33"), verdict => shows(verdict, "a", "[0, 3]"))
   run("20 sums, wrong", small_sheet("29"), verdict => verdict is :contradicted(_))
