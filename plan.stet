@@ -5,6 +5,10 @@ import ./cases { Goal, Split }
 import ./fraction { Fraction }
 import ./network { Excerpt, Network }
 import ./ranges { Ranges }
+import ./totals
+
+// This many splits settle any counts that have up to 1,000 combinations.
+const few_splits = 12
 
 pub data Plan {
   // The figures that a case has ranges for: the unsettled counts, and all those in ratios.
@@ -12,6 +16,8 @@ pub data Plan {
   // The unsettled counts, and those of them that are the whole of some ratio.
   counts: List<Size>,
   wholes: List<Size>,
+  // The totals of counts, if the other counts have so few combinations that each can be tried.
+  by_parts: Set<Size>,
   // Whether narrowing finds the counts' exact bounds once the wholes are settled.
   is_plain: Bool,
   // Whether the sums say more together than their constraints do.
@@ -44,7 +50,21 @@ pub fn Plan.new(network: Network, group: Excerpt, ranges: Ranges) -> Plan {
     }
   }
 
-  Plan { kept, counts: counts.keys(), wholes: wholes.keys(), is_plain, needs_simplex }
+  var by_parts = Set.of(sums.filter_map(at => totals.whole_total(network, at)))
+  if not are_few(counts.difference(by_parts), ranges) { by_parts = Set() }
+
+  Plan { kept, counts: counts.keys(), wholes: wholes.keys(), by_parts, is_plain, needs_simplex }
+}
+
+fn are_few(counts: Set<Size>, ranges: Ranges) -> Bool {
+  var splits_left = few_splits
+  for count in counts {
+    splits = bits_of_choice(count, ranges) else return false
+    if splits > splits_left { return false }
+    splits_left -= splits
+  }
+
+  true
 }
 
 // An unmarked figure that's named once just gives its equation some slack. But one that's named
@@ -63,7 +83,11 @@ pub fn Plan.needs_splits(self) -> Bool {
 // Returns none if the case needn't be split any further.
 pub fn Plan.split(self, case: Ranges, goal: Goal?) -> Split? {
   if split_among(@wholes, case, goal) is some(split) { return split }
-  if @is_plain { none } else { split_among(@counts, case, goal) }
+  if @is_plain { return none }
+
+  // A total may have far more values than its parts have combinations, so it doesn't go first.
+  is_by_parts = goal is some(wanted) and @by_parts.has(wanted.figure)
+  split_among(@counts, case, if is_by_parts { none } else { goal })
 }
 
 fn split_among(counts: [Size], case: Ranges, goal: Goal?) -> Split? {

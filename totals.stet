@@ -8,7 +8,8 @@ pub fn marked(take network: Network, limits: Limits) -> Network {
   mark_totals(edit network, Ranges.new(limits.digits))
 
   // Narrowing may show that the totals which were passed over can't be negative.
-  if network.all_equations().any(at => whole_total(network, at) is not none) {
+  whole = network.all_equations().filter_map(at => whole_total(network, at))
+  if not whole.all(total => network.counts.has(total)) {
     narrowed = narrowed_by_sums(network, limits)
     mark_totals(edit network, narrowed)
   }
@@ -45,14 +46,13 @@ fn mark_totals(edit network: Network, known: Ranges) {
   }
 }
 
-// Returns a sum's total, if it's unmarked, and the other figures are counts that make it whole.
-fn whole_total(network: Network, at: Size) -> Size? {
+// Returns a sum's total, if the other figures are counts that make it whole.
+pub fn whole_total(network: Network, at: Size) -> Size? {
   proved require at < network.equations.size
 
   :sum(terms) = network.equations[at] else return none
   (total, others) = (terms[0], terms[1..])
-  if network.counts.has(total.figure) or others.is_empty() { return none }
-  if not others.all(term => network.counts.has(term.figure)) { return none }
+  if others.is_empty() or not others.all(term => network.counts.has(term.figure)) { return none }
 
   // t = t + a holds for any t, and t = a - t may be a half.
   if total.count.abs().to_int() == 1 { total.figure } else { none }

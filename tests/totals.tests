@@ -1,6 +1,7 @@
 // Totals of counts, which need no mark.
 
-import rounded { Rule, Sheet }
+import random
+import rounded { Sheet }
 
 // Returns these figures' bounds if the sheet is consistent, and otherwise the whole verdict.
 fn Sheet.bounds_of(self, names: [Text]) -> Text {
@@ -196,4 +197,32 @@ test "a ratio of a difference hides nothing that other sums show" {
   sheet.figure("share", "10%", :half_up, :step("10"))
   sheet.percent("share", "t", "n")
   expect sheet.bounds_of(["a", "b"]) == "6 [0, 1]"
+}
+
+// Figures 0 to 2 are digits, and each later one adds up some of those before it.
+fn values_from(digits: Int, sums: [List<Int>]) -> List<Int> {
+  var values: List<Int> = [digits / 100, digits / 10 % 10, digits % 10]
+  for parts in sums { values.push(parts.sum(part => values[part])) }
+  values
+}
+
+test "totals with far more values than their parts have combinations get exact bounds" {
+  var rng = random.new(u64(each(0..4)))
+  sums = List.filled_by(20, at => List.filled_by(15, _ => rng.below(3 + at)))
+  names = List.filled_by(23, at => "{at}")
+  most = values_from(345, sums)[22]
+  var sheet = blanks(names).marking(names[..3])
+  for name in names[..3] { sheet.limit(name, at_most: "9") }
+  for at, parts in sums { sheet.sum(names[3 + at], parts.map(part => names[part])) }
+  sheet.limit("22", "{most - most / 10}", "{most}")
+
+  solutions = List
+    .filled_by(1000, digits => values_from(digits, sums))
+    .filter(values => most - most / 10 <= values[22] <= most)
+  bounds = List.filled_by(23, at => {
+    values = solutions.map(solution => solution[at]).sorted()
+    "[{values[0]}, {values[values.size - 1]}]"
+  })
+
+  expect sheet.bounds_of(names) == bounds.join(" ")
 }
