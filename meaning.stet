@@ -117,9 +117,17 @@ pub spec fn Sheet.states(self, name: Text, x: Number) -> Bool {
 // Whether these true values would make all of the sheet honest.
 pub spec fn Sheet.allows(self, truth: Truth) -> Bool { truth.fits(@figures(), @relations) }
 
+// Whether the figure is on the sheet. Only a sum's total may be shown as a count without a mark.
+pub spec fn Sheet.shows(self, figure: Figure) -> Bool {
+  @figures().has(figure)
+    or (figure.is_count
+      and @figures().has(Figure { ..figure, is_count: false })
+      and any relation in @relations { relation is :sum(total, _, _) and total == figure.name })
+}
+
 // Whether all that it names is on the sheet, and no true values fit that.
 pub spec fn Contradiction.refutes(self, sheet: Sheet) -> Bool {
-  (every figure in @figures { sheet.figures().has(figure) })
+  (every figure in @figures { sheet.shows(figure) })
     and (every relation in @relations { sheet.relations.has(relation) })
     and every truth: Truth { not truth.fits(@figures, @relations) }
 }

@@ -131,6 +131,22 @@ pub proof fn whole_multiple_keeps_whole(total: Number, x: Number, count: Int) {
   claim is_whole(plus(total, times(x, whole(count))))
 }
 
+// Adding a whole number to a fraction can't make it whole.
+pub proof fn whole_multiple_keeps_fraction(total: Number, x: Number, count: Int) {
+  spec added = plus(total, times(x, whole(count)))
+
+  require is_whole(x)
+
+  claim if is_whole(added) { is_whole(total) }
+
+  if is_whole(added) {
+    (n, m) = (added.top / added.bottom, x.top / x.bottom)
+    prove added.top == n * added.bottom and x.top == m * x.bottom
+    prove total.top * x.bottom == (n - m * count) * total.bottom * x.bottom
+    prove total.top == (n - m * count) * total.bottom
+  }
+}
+
 // Either part of a sum is the sum without the other.
 pub proof fn subtraction_undoes_addition(a: Number, b: Number) {
   claim same(plus(plus(a, b), negative_of(a)), b)

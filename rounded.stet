@@ -79,6 +79,9 @@ pub type Sheet {
   claim every name, at in @positions { is_named(at, name, @labels) }
   claim every at, label in @labels { @positions.get(label.name) == at }
   claim every at, relation in @relations { translates(@network.equations[at], relation, @labels) }
+  claim every at, relation in @relations {
+    starts_with_total(@network.equations[at], relation, @labels)
+  }
   claim every method { @limits == old @limits }
 
 data Label { name: Text, printed: Text? }
@@ -297,6 +300,7 @@ fn Sheet.blanks(self) -> Set<Size> {
 }
 
 fn Sheet.contradiction(self, network: Network, excerpt: Excerpt) -> Contradiction {
+  proved require totals.marks_totals(network, @network)
   proved require network.has(excerpt) and network.rules_out(excerpt)
   claim result.refutes(self)
 

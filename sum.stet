@@ -37,6 +37,7 @@ pub spec fn Term.value(self, values: Values) -> Number {
 // so it would learn nothing from x = x + 1.
 pub fn collected(terms: [Term]) -> List<Term> {
   claim result.is_empty() == terms.is_empty()
+  claim result.first()?.figure == terms.first()?.figure
   claim every found in result {
     any term in terms { term.figure == found.figure }
   }

@@ -11,6 +11,15 @@ spec fn translates(equation: Equation, relation: Relation, labels: [Label]) -> B
   }
 }
 
+// Whether the equation is a sum only if the relation is, and then starts with its total.
+spec fn starts_with_total(equation: Equation, relation: Relation, labels: [Label]) -> Bool {
+  if equation is :sum(terms) {
+    relation is :sum(total, _, _)
+      and terms.first() is some(first)
+      and is_named(first.figure, total, labels)
+  }
+}
+
 spec fn are_terms_of(
   terms: [Term],
   total: Text,
