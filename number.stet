@@ -141,8 +141,6 @@ pub proof fn whole_multiple_keeps_fraction(total: Number, x: Number, count: Int)
 
   if is_whole(added) {
     (n, m) = (added.top / added.bottom, x.top / x.bottom)
-    prove added.top == n * added.bottom and x.top == m * x.bottom
-    prove total.top * x.bottom == (n - m * count) * total.bottom * x.bottom
     prove total.top == (n - m * count) * total.bottom
   }
 }

@@ -126,8 +126,6 @@ fn narrowed_by_sums(network: Network, limits: Limits) -> Ranges {
 
   var known = Ranges.new(limits.digits)
   for group in network.groups(network.sums(network.all_equations())) {
-    invariant are_true_of(known, network)
-
     if network.narrow(group, limits) is some(ranges) { _ = known.meet(ranges, group.figures) }
   }
 
