@@ -36,8 +36,8 @@
 13. Every check keeps to the limits on work, even if a count has no upper limit.
 14. If a sum names other figures and they're all counts, its total is a count, to any depth, just as
     if I had marked it. A contradiction shows it as one. That's unless the sum could make it a
-    fraction, or subtracts something and isn't shown to be 0 or more. Nothing else becomes a count
-    without a mark.
+    fraction, or could make it negative and it isn't shown to be 0 or more. Nothing else becomes a
+    count without a mark.
 15. The verdict and the bounds are the same whether I give the marks before the sums, after them or
     among them.
 16. A sheet on which I marked nothing has no counts, and takes no longer for rule 14.

@@ -38,7 +38,7 @@ That prints `Could be honest. Unsure is in (11.05, 12.15]`. demo/main.stet is a 
 | `figure(name, printed, rule, :significant(2))` | It was rounded to that many significant digits. |
 | `blank(name)` | A figure that wasn't printed. It may be anything, even negative. |
 | `limit(name, at_least: "0", at_most: "4")` | Exact limits on any figure's true value. Give either or both. |
-| `count(name)` | Any figure's true value is a whole number, 0 or more. Its rounding and limits still apply. |
+| `count(name)` | Any figure's true value is a whole number, 0 or more. Its rounding and limits still apply. A total of counts needs no mark. |
 | `sum(total, parts, minus: others)` | total = the parts, less any others |
 | `percent(share, part, whole)` | share = 100 × part / whole |
 | `ratio(quotient, part, whole, per: 1)` | quotient = per × part / whole |
@@ -59,8 +59,9 @@ isn't positive.
 
 ## The verdict
 - **`:contradicted(found)`**: the figures can't all be honest. Each contradiction lists `figures`
-  and `relations` that can't all be right. A figure's `is_count` says whether it's marked, and it
-  then prints with "(a count)". More errors may turn up once those are mended.
+  and `relations` that can't all be right. A figure's `is_count` says whether it's a count, by
+  its mark or as a total of counts, and it then prints with "(a count)". More errors may turn up
+  once those are mended.
 - **`:consistent(bounds, values)`**: they could all be honest, and `values` shows how.
 - **`:undecided(bounds)`**: neither was shown. **This isn't a pass.** A sheet that has only sums
   and no counts is undecided only if it reaches a limit on work. Another can also be undecided if:
@@ -91,7 +92,6 @@ import local/rounded { Sheet }
 fn main() {
   var sheet = Sheet.new()
   sheet.blank("asked")
-  sheet.count("asked")
   sheet.limit("asked", at_most: "200")
   for (name, share) in [("yes", "40.5%"), ("no", "35.1%"), ("unsure", "24.3%")] {
     sheet.blank(name)
@@ -109,8 +109,21 @@ That prints `Asked: [37, 185]`. A count's bounds have whole, included ends, or n
 they narrow the figures that are linked to it. **Some values between the ends may be impossible,**
 as 38 to 73 are here. To try one, limit the count to it.
 
+**A total of counts needs no mark,** which is why `asked` has none. If all the other figures in a
+sum are counts, its total is a count, just as if you had marked it, and so is a total of such
+totals. One such sum is enough. The total may be printed or blank, and the marks may come before or
+after the sum. These still need a mark of their own:
+- A part, a ratio's quotient, and the total of a sum that names no other figure.
+- A total with `minus` that might be negative, as 3 - 5 honestly is. It needs no mark if its own
+  figure or limits allow no negative whole number, or if narrowing through the sums shows that.
+  Ratios aren't used for this, nor are sums solved together. `limit(total, at_least: "0")` is always
+  enough.
+- A total that its own sum names again, if that could leave it a fraction or negative, as in
+  t = t + a or t = a - t.
+
 With the default limits, each of these is decided, and each blank count's bounds are its least and
-greatest possible values. So is such a linked set among others, while the effort lasts.
+greatest possible values. So is such a linked set among others, while the effort lasts. A total
+that needs no mark is a count here too.
 
 | Kind | Reach | Time |
 |-|-|-|
@@ -170,7 +183,10 @@ claimed on `Sheet`'s own methods, in words that meaning.stet defines, and they r
 - If some true values fit all that you stated, the sheet isn't contradicted, and each figure's value
   is within the bounds that are returned under its name.
 - A contradicted sheet has at least one contradiction. The figures and relations that each one names
-  are on the sheet, with the marks that it shows, and no values fit them all.
+  are on the sheet, and no values fit them all, given the counts that it shows. It shows every mark
+  on those figures, and any other count that it shows is the total of a sum.
+- Treating totals as counts rules out no values that fit what you stated. Which totals are treated
+  so is only tested.
 - A sheet is called consistent only if the values that come with it fit all that you stated, so
   every count is a whole number, 0 or more. That's checked on every call, by a check that's proved.
 - A check always ends, even if a count has no upper limit.
@@ -201,6 +217,8 @@ claimed on `Sheet`'s own methods, in words that meaning.stet defines, and they r
   count's bounds have whole ends, and that marks hide nothing. Where to split a count's range is
   unproved (plan.stet), but only proved code drops a half, so a slip there couldn't give a wrong
   answer either.
+- That a total needs no mark just where "Counts" says so, that it gets the answers that a mark would
+  give, and that the order of marks and sums doesn't matter.
 - Which `Problem` a call fails with, what's printed, and the order of a verdict's figures.
 - That fractions are in lowest terms, so that `==` compares their values.
 - That a check keeps to its `Limits`, and is fast (test/large.stet and test/large_counts.stet).
