@@ -181,12 +181,15 @@ claimed on `Sheet`'s own methods, in words that meaning.stet defines, and they r
 
 **Checking it**
 - If some true values fit all that you stated, the sheet isn't contradicted, and each figure's value
-  is within the bounds that are returned under its name.
-- A contradicted sheet has at least one contradiction. The figures and relations that each one names
-  are on the sheet, and no values fit them all, given the counts that it shows. It shows every mark
-  on those figures, and any other count that it shows is the total of a sum.
-- Treating totals as counts rules out no values that fit what you stated. Which totals are treated
-  so is only tested.
+  is within the bounds that are returned under its name. Treating totals as counts doesn't change
+  that.
+- A contradicted sheet has at least one contradiction. Each names figures and relations that are on
+  the sheet, and shows which figures you marked. What it names can't all be right, as long as the
+  figures that it shows as counts really are counts.
+- A contradiction may also show a sum's unmarked total as a count. It isn't proved that such a total
+  really is one, and **the error may be in a figure or a sum that isn't named.** For example, a
+  mistyped figure can make a difference look like a count when it's really negative. So check that
+  total's sums, and their figures, too.
 - A sheet is called consistent only if the values that come with it fit all that you stated, so
   every count is a whole number, 0 or more. That's checked on every call, by a check that's proved.
 - A check always ends, even if a count has no upper limit.
