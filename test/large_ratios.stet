@@ -1,0 +1,60 @@
+// Checks large sheets whose ratios overlap, and prints the times.
+
+import decimal
+import rounded { Limits, Sheet, Verdict }
+
+data Unexpected { shape: Text }
+
+// Adds `top / bottom`, rounded half up to so many places.
+fn print_figure(edit sheet: Sheet, name: Str, top: Int, bottom: Int, places: Size) {
+  units = top.mul_div(10.pow(places), bottom, :half_up) else panic("a figure fits")
+  sheet.figure(name, decimal.text(units, places), :half_up)
+}
+
+// Monthly figures that are rounded to tens, each with a blank change and a printed growth rate.
+fn growth_rates(
+  series: Size,
+  months: Size,
+  places: Size,
+  truth: fn(Int, Int) -> Int,
+  limits: Limits = Limits {},
+) -> Sheet {
+  var sheet = Sheet.new(limits)
+  for k in 1..=series {
+    for m in 1..=months {
+      (now, before) = ("{k},{m}", "{k},{m - 1}")
+      sheet.figure(now, "{(truth(k, m) + 5) / 10 * 10}", :half_up, :step("10"))
+      if m == 1 { continue }
+      change = truth(k, m) - truth(k, m - 1)
+      sheet.blank("change {now}")
+      sheet.sum("change {now}", [now], minus: [before])
+      print_figure(edit sheet, "growth {now}", 100 * change, truth(k, m - 1), places)
+      sheet.percent("growth {now}", "change {now}", before)
+    }
+  }
+
+  sheet
+}
+
+// Returns the verdict on a sheet that has to be consistent.
+fn run(shape: Str, sheet: Sheet, time_limit: Duration) -> Verdict {
+  start = Clock.monotonic()
+  verdict = sheet.check()
+  time = Clock.monotonic() - start
+  Console.print("{shape}: {time.ms()} ms, {"{verdict}".cut(':').0}")
+  if time > time_limit or verdict is not :consistent(_, _) { fail Unexpected { shape } }
+  verdict
+}
+
+fn check_200_series() {
+  sheet =
+    growth_rates(200, 24, 2, (k, m) => 5000 + (37 * k * k + 101 * m * m * m + 13 * k * m) % 997)
+  bounds = run("200 series", sheet, 35s).bounds("change 1,2") else panic("it's consistent")
+
+  // These ends move with each round of narrowing, so stopping early would show.
+  if "{bounds.widened(20)}" != "(719.43100888151336346449, 720.79441307504949189576)" {
+    fail Unexpected { shape: "200 series, bounds" }
+  }
+}
+
+fn main() { check_200_series() }
