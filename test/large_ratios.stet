@@ -1,6 +1,7 @@
 // Checks large sheets whose ratios overlap, and prints the times.
 
 import decimal
+import random
 import rounded { Limits, Sheet, Verdict }
 
 data Unexpected { shape: Text }
@@ -57,4 +58,30 @@ fn check_200_series() {
   }
 }
 
-fn main() { check_200_series() }
+fn time_to_check(sheet: Sheet) -> Duration {
+  start = Clock.monotonic()
+  if sheet.check() is :contradicted(_) { fail Unexpected { shape: "honest series" } }
+  Clock.monotonic() - start
+}
+
+// With no effort, a check does little but narrow. That makes it a fair measure on any machine.
+fn check_random_series() {
+  var rng = random.new(1), narrowing = 0s, in_all = 0s
+  for _ in 0..100 {
+    (months, places, spread) = (12 + rng.below(13), 1 + rng.below(3), 500 + rng.below(1500))
+    truths = List.filled_by(months + 1, _ => 5000 + rng.below(spread))
+    narrowing += time_to_check(growth_rates(1, months, places, (_, m) => truths[m], Limits {
+      effort: 0,
+    }))
+
+    in_all += time_to_check(growth_rates(1, months, places, (_, m) => truths[m]))
+  }
+
+  Console.print("random series: {in_all.ms()} ms, or {narrowing.ms()} ms with no effort")
+  if in_all > narrowing * 2 { fail Unexpected { shape: "random series" } }
+}
+
+fn main() {
+  check_random_series()
+  check_200_series()
+}
