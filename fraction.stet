@@ -26,7 +26,7 @@ internal fn Fraction.of_integer(take n: Integer) -> Fraction {
 }
 
 // Returns `numerator / denominator`.
-pub fn Fraction.new(numerator: Integer, denominator: Integer) -> Fraction {
+pub fn Fraction.new(take numerator: Integer, take denominator: Integer) -> Fraction {
   require denominator.sign() > 0
   claim same(result.value(), Number { top: numerator.value(), bottom: denominator.value() })
 
@@ -75,17 +75,56 @@ pub fn Fraction.add(self, other: Fraction) -> Fraction {
     return Fraction.of_integer(@numerator.add(other.numerator))
   }
 
+  if @is_long() or other.is_long() { return @add_long(other) }
   numerator = @numerator.mul(other.denominator).add(other.numerator.mul(@denominator))
   Fraction.new(numerator, @denominator.mul(other.denominator))
+}
+
+// Only a factor that the denominators share can cancel.
+fn Fraction.add_long(self, other: Fraction) -> Fraction {
+  claim same(result.value(), plus(@value(), other.value()))
+
+  common = @denominator.magnitude.gcd(other.denominator.magnitude).to_integer()
+  (mine, theirs) = (without_factor(@denominator, common), without_factor(other.denominator, common))
+  spec shared = common.value()
+  total = Fraction.new(@numerator.mul(theirs).add(other.numerator.mul(mine)), common)
+  proof number.sum_cancels_early(
+    @value(),
+    other.value(),
+    mine.value(),
+    theirs.value(),
+    shared,
+    total.value(),
+  )
+  Fraction { numerator: total.numerator, denominator: total.denominator.mul(mine).mul(theirs) }
 }
 
 pub fn Fraction.mul(self, other: Fraction) -> Fraction {
   claim same(result.value(), times(@value(), other.value()))
 
-  numerator = @numerator.mul(other.numerator)
-  if @is_whole() and other.is_whole() { return Fraction.of_integer(numerator) }
-  Fraction.new(numerator, @denominator.mul(other.denominator))
+  if @is_whole() and other.is_whole() {
+    return Fraction.of_integer(@numerator.mul(other.numerator))
+  }
+
+  if @is_long() or other.is_long() { return @mul_long(other) }
+  Fraction.new(@numerator.mul(other.numerator), @denominator.mul(other.denominator))
 }
+
+// Each numerator can only cancel with the other's denominator.
+fn Fraction.mul_long(self, other: Fraction) -> Fraction {
+  claim same(result.value(), times(@value(), other.value()))
+
+  a = Fraction.new(@numerator, other.denominator)
+  b = Fraction.new(other.numerator, @denominator)
+  proof number.product_cancels_early(@value(), other.value(), a.value(), b.value())
+  Fraction {
+    numerator: a.numerator.mul(b.numerator),
+    denominator: a.denominator.mul(b.denominator),
+  }
+}
+
+// Reducing takes most of the time on long numbers, so those are reduced before they get longer.
+fn Fraction.is_long(self) -> Bool { @words() > 2 }
 
 // Whole numbers needn't be reduced, and they're most of what solving a table works on.
 internal fn Fraction.is_whole(self) -> Bool {

@@ -1,4 +1,4 @@
-import ./helpers { over }
+import ./helpers { Small, over }
 
 type Denominator = Int where 1 <= it <= 1000
 
@@ -31,4 +31,20 @@ test "a long common factor is taken out" (n: Int, d: Denominator, base: u64, pow
   lowest = Fraction.new(long.mul(factor), factor.mul(factor))
   expect lowest.numerator == long and lowest.denominator == factor
   expect Fraction.new(factor.mul_int(n), factor.mul_int(d)) == over(n, d)
+}
+
+// Powers of small numbers often share long factors.
+data Powers { top: (Small, u8), bottom: (Denominator, u8) }
+
+fn Powers.fraction(self) -> Fraction {
+  Fraction.new(Integer.from_int(@top.0).pow(@top.1), Integer.from_int(@bottom.0).pow(@bottom.1))
+}
+
+test "long sums and products are in lowest terms" (first: Powers, second: Powers) {
+  a = first.fraction()
+  b = each(second.fraction(), a.neg(), second.fraction().add(a.neg()))
+  bottom = a.denominator.mul(b.denominator)
+  top = a.numerator.mul(b.denominator).add(b.numerator.mul(a.denominator))
+  expect a.add(b) == Fraction.new(top, bottom)
+  expect a.mul(b) == Fraction.new(a.numerator.mul(b.numerator), bottom)
 }

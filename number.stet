@@ -106,6 +106,25 @@ pub proof fn addition_swaps(a: Number, b: Number, c: Number) {
   claim plus(plus(a, b), c) == plus(a, plus(b, c))
 }
 
+pub proof fn sum_cancels_early(x: Number, y: Number, m: Int, n: Int, common: Int, total: Number) {
+  require common > 0, x.bottom == m * common, y.bottom == n * common
+  require same(total, Number { top: x.top * n + y.top * m, bottom: common })
+  claim total.top * plus(x, y).bottom == plus(x, y).top * (total.bottom * m * n)
+
+  prove total.top * common == (x.top * n + y.top * m) * total.bottom
+  prove total.top * common * (m * n * common)
+    == (x.top * n + y.top * m) * total.bottom * (m * n * common)
+}
+
+pub proof fn product_cancels_early(x: Number, y: Number, a: Number, b: Number) {
+  require same(a, Number { top: x.top, bottom: y.bottom })
+  require same(b, Number { top: y.top, bottom: x.bottom })
+  claim same(times(a, b), times(x, y))
+
+  prove a.top * y.bottom == x.top * a.bottom and b.top * x.bottom == y.top * b.bottom
+  prove (a.top * y.bottom) * (b.top * x.bottom) == (x.top * a.bottom) * (y.top * b.bottom)
+}
+
 pub proof fn multiples_add(x: Number, a: Int, b: Int) {
   claim same(times(x, whole(a + b)), plus(times(x, whole(a)), times(x, whole(b))))
 }

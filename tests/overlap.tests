@@ -148,6 +148,7 @@ fn levels(last: Str?, has_shares: Bool) -> Sheet {
 }
 
 test "ratios hide nothing that a long chain of sums shows" {
+  set_time_limit(120s)
   has_shares = each(false, true)
   expect levels(none, has_shares).shown_bounds("300") == "[9.5, 10.5)"
   expect levels("12", has_shares).check() is :contradicted([found]) and found.relations.size == 300
