@@ -124,7 +124,7 @@ pub fn Findings.narrow(
 
   if not network.has_counts(group) { return true }
   (figures, equations) = (Set.of(group.figures), Set.of(group.equations))
-  ranges.forget_changes()
+  _ = ranges.take_changes()
   for at in group.equations {
     invariant every values: Values {
       if (old ranges).allows(values) and network.fits(group, values) { ranges.allows(values) }
@@ -149,6 +149,6 @@ pub fn Findings.narrow(
   }
 
   // What the sums showed by themselves still has to go through the ratios.
-  if not ranges.has_changed or network.ratios(group.equations).is_empty() { return true }
+  if ranges.changed.is_empty() or network.ratios(group.equations).is_empty() { return true }
   network.narrow_further(group.equations, limits, edit ranges)
 }

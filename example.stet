@@ -136,7 +136,7 @@ fn settle_by_figure(network: Network, group: Excerpt, limits: Limits, edit range
   for figure in group.figures.sorted_by(figure => -(mentions.get(figure) else 0)) {
     if ranges.is_settled(figure) { continue }
     if not choose(figure, edit ranges) { return false }
-    if not network.narrow_further(group.equations, limits, edit ranges) { return false }
+    if not network.follow_changes(group.equations, limits.rounds, edit ranges) { return false }
   }
 
   true

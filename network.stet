@@ -176,11 +176,34 @@ pub fn Network.narrow_further(self, chosen: [Size], limits: Limits, edit ranges:
     }
   }
 
-  backward = chosen.reversed()
-  for _ in 0..limits.rounds {
-    ranges.forget_changes()
-    if not @sweep(backward, edit ranges) or not @sweep(chosen, edit ranges) { return false }
-    if not ranges.has_changed { break }
+  _ = ranges.take_changes()
+  @sweep(chosen.reversed() + chosen, edit ranges)
+    and @follow_changes(chosen, limits.rounds - 1, edit ranges)
+}
+
+// Goes on from the last round, through just the equations whose figures have changed since it
+// began. The others would narrow nothing.
+pub fn Network.follow_changes(self, chosen: [Size], rounds: Int, edit ranges: Ranges) -> Bool {
+  proved require are_below(chosen, @equations.size)
+  claim every values: Values {
+    if (old ranges).allows(values) and @satisfies(chosen, values) {
+      result and ranges.allows(values)
+    }
+  }
+
+  order = chosen.reversed() + chosen
+  for _ in 0..rounds {
+    if ranges.changed.is_empty() { break }
+    earlier = ranges.take_changes()
+    for at in order {
+      invariant every values: Values {
+        if (old ranges).allows(values) and @satisfies(chosen, values) { ranges.allows(values) }
+      }
+
+      equation = @equations[at]
+      is_stale = equation.figures().any(figure => earlier.has(figure) or ranges.changed.has(figure))
+      if is_stale and not equation.narrow(edit ranges) { return false }
+    }
   }
 
   true

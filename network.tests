@@ -1,4 +1,4 @@
-import ./helpers { exactly, network_of, printed, ratio_of, sum_of }
+import ./helpers { SmallInterval, exactly, network_of, printed, ratio_of, sum_of }
 import ./positive
 
 fn Network.narrow_all(self, limits: Limits = Limits {}) -> Ranges? {
@@ -68,4 +68,22 @@ test "bounds that square each other don't fill the memory" {
 
   ranges = network.narrow_all(Limits { rounds: 100 }) else return
   expect "{ranges.of(0)}".size < 2000
+}
+
+type OneOfFive = Int where 0 <= it < 5
+
+test "skipping the equations whose figures haven't changed makes no difference" (
+  stated: [SmallInterval; 5],
+  drawn: [(Bool, OneOfFive, OneOfFive, OneOfFive); 4],
+) {
+  equations =
+    drawn.map(((is_sum, a, b, c)) => if is_sum { sum_of(a, [b, c]) } else { ratio_of(a, b, c) })
+  network = network_of(stated.map(small => small.interval()), equations)
+  (all, limits) = (network.excerpt(network.all_equations()), Limits { rounds: 4 })
+  var swept = network.stated_ranges(all.figures, limits) else return
+  fits =
+    network.sweep(List.filled(4, all.equations.reversed() + all.equations).join([]), edit swept)
+  narrowed = network.narrow(all, limits)
+  expect (narrowed is not none) == fits
+  if narrowed is some(ranges) { expect all.figures.all(at => ranges.of(at) == swept.of(at)) }
 }

@@ -9,8 +9,8 @@ pub type Ranges {
   // The figures that are known to be counts. Their ranges are kept to whole ends.
   counts: Set<Size>,
   pub readonly max_digits: Size,
-  // Whether a range has got narrower since `forget_changes` was called.
-  pub readonly has_changed: Bool,
+  // The figures whose ranges have got narrower since `take_changes` was called.
+  pub readonly changed: Set<Size>,
 }
 
 pub spec fn Ranges.allows(self, values: Values) -> Bool {
@@ -22,7 +22,7 @@ pub spec fn Ranges.allows(self, values: Values) -> Bool {
 pub fn Ranges.new(max_digits: Size) -> Ranges {
   claim every values: Values { result.allows(values) }
 
-  Ranges { known: Map(), counts: Set(), max_digits, has_changed: false }
+  Ranges { known: Map(), counts: Set(), max_digits, changed: Set() }
 }
 
 pub fn Ranges.of(self, figure: Size) -> Interval {
@@ -84,7 +84,7 @@ fn Ranges.restrict(edit self, figure: Size, bounds: Interval) -> Bool {
   after = before.meet(bounds.shortened(@max_digits))
   if after != before {
     @known[figure] = after
-    @has_changed = true
+    @changed.add(figure)
   }
 
   true
@@ -137,4 +137,4 @@ pub fn Ranges.hull(self, other: Ranges) -> Ranges {
   both
 }
 
-pub fn Ranges.forget_changes(edit self) { @has_changed = false }
+pub fn Ranges.take_changes(edit self) -> Set<Size> { replace(edit @changed, Set()) }

@@ -77,7 +77,7 @@ pub fn run(
   }
 
   var search = Search { group, limits, plan: Plan.new(network, group, ranges), ranges }
-  search.ranges.forget_changes()
+  _ = search.ranges.take_changes()
   if not search.add_constraints(network)
       or not search.solve_sums(network, blanks, edit effort.deciding) {
     return none
@@ -199,7 +199,7 @@ fn Search.carry_changes(edit self, network: Network) -> Bool {
     if (old self).allows(network, values) { result and @allows(network, values) }
   }
 
-  not @ranges.has_changed or network.narrow_further(@group.equations, @limits, edit @ranges)
+  @ranges.changed.is_empty() or network.narrow_further(@group.equations, @limits, edit @ranges)
 }
 
 // Bounds the other blanks by the sums together, now that the counts have their bounds.
