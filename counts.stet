@@ -37,8 +37,8 @@ pub fn solve(network: Network, chosen: [Size], blanks: Set<Size>, limits: Limits
   proved require are_below(chosen, network.equations.size)
   claim result.are_true_of(network)
 
-  // Further rounds can take seconds as the ends get longer, and splitting does their job.
-  briefly = Limits { ..limits, rounds: min(limits.rounds, 2) }
+  // Splitting does the job of further rounds.
+  briefly = limits.briefly()
   var findings = Findings {}
   findings.search(network, linked_sets(network, network.sums(chosen), limits), blanks, briefly)
 

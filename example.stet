@@ -87,12 +87,8 @@ pub fn settle(
 
   if settle_by_equation(network, group, edit ranges) { return ranges }
   ranges = narrowed
-  if settle_in_halves(network, group.equations, group.equations.size, limits, edit ranges) {
-    return ranges
-  }
-
-  ranges = narrowed
-  if settle_by_figure(network, group, limits, edit ranges) { ranges } else { none }
+  size = group.equations.size
+  if settle_in_halves(network, group.equations, size, limits, edit ranges) { ranges } else { none }
 }
 
 // The values were found for the sums alone, so a ratio may not allow them.
@@ -112,11 +108,27 @@ fn settle_as_proposed(
   settle_by_equation(network, group, edit ranges)
 }
 
-// This is slow, but it lets each choice guide the next where equations overlap.
-fn settle_by_figure(network: Network, group: Excerpt, limits: Limits, edit ranges: Ranges) -> Bool {
+// Does the job of `settle`, but lets each choice guide the next where equations overlap. It's slow.
+pub fn settle_slowly(
+  network: Network,
+  group: Excerpt,
+  narrowed: Ranges,
+  limits: Limits,
+) -> Ranges? {
   proved require network.has(group)
 
-  if i128(group.figures.size) * network.work(group) > network.budget(group, limits) { return false }
+  if i128(group.figures.size) * network.work(group) > network.budget(group, limits) { return none }
+
+  // Later rounds mostly just add digits, so they're left out until that has failed.
+  var ranges = copy narrowed
+  if settle_by_figure(network, group, limits.briefly(), edit ranges) { return ranges }
+  if limits.briefly() == limits { return none }
+  ranges = narrowed
+  if settle_by_figure(network, group, limits, edit ranges) { ranges } else { none }
+}
+
+fn settle_by_figure(network: Network, group: Excerpt, limits: Limits, edit ranges: Ranges) -> Bool {
+  proved require network.has(group)
 
   for at in group.equations {
     :ratio(ratio) = network.equations[at] else continue

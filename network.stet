@@ -23,6 +23,9 @@ pub data Limits {
   effort: Size = 10,
 }
 
+// Returns these limits with few rounds, since further ones can take seconds as the ends get longer.
+internal fn Limits.briefly(self) -> Limits { Limits { ..self, rounds: min(@rounds, 2) } }
+
 const least_work = 1000
 
 pub type Rounds = Int where it >= 1

@@ -355,6 +355,6 @@ fn Search.find_example(edit self, network: Network, case: Ranges) {
 
   var ranges = copy @ranges
   if not ranges.meet(case, @plan.kept.keys()) { return }
-  quickly = Limits { ..@limits, rounds: 1, effort: 0 }
+  quickly = Limits { ..@limits, rounds: 1 }
   @example = example.settle(network, @group, ranges, @simplex?.values() else Map(), quickly)
 }

@@ -95,9 +95,9 @@ pub fn solve(network: Network, limits: Limits, blanks: Set<Size> = Set()) -> Out
       continue
     }
 
-    if example.settle(network, group, ranges, proposed, limits) is some(chosen) {
-      record(chosen, group.figures, edit settled)
-    }
+    choice = example.settle(network, group, ranges, proposed, limits)
+      else example.settle_slowly(network, group, ranges, limits)
+    if choice is some(chosen) { record(chosen, group.figures, edit settled) }
 
     // A ratio may have narrowed a blank to values that the sums rule out.
     if sums.narrow(network, group, limits, edit ranges)
