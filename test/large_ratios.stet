@@ -37,6 +37,45 @@ fn growth_rates(
   sheet
 }
 
+type Shares = of_rows | of_columns | of_both
+
+// A table with all of its totals, which are its last row and column. The true values are counted in
+// tenths, and printed as whole numbers. The percentages have so many places.
+fn table(
+  take rows: List<List<Int>>,
+  shares: Shares,
+  places: Size,
+  limits: Limits = Limits {},
+) -> Sheet {
+  var sheet = Sheet.new(limits)
+  (height, width) = (rows.size, rows[0].size)
+  for edit row in rows { row.push(row.sum()) }
+  rows.push(List.filled_by(width + 1, c => rows.sum(row => row[c])))
+  for r, row in rows {
+    for c, tenths in row { print_figure(edit sheet, "{r},{c}", tenths, 10, 0) }
+  }
+
+  for r in 0..=height {
+    sheet.sum("{r},{width}", List.filled_by(width, c => "{r},{c}"))
+  }
+
+  for c in 0..=width {
+    sheet.sum("{height},{c}", List.filled_by(height, r => "{r},{c}"))
+  }
+
+  for r in 0..height {
+    for c in 0..width {
+      for (kind, row, column) in [(Shares.of_rows, r, width), (Shares.of_columns, height, c)] {
+        if shares != kind and shares != :of_both { continue }
+        print_figure(edit sheet, "{kind} {r},{c}", 100 * rows[r][c], rows[row][column], places)
+        sheet.percent("{kind} {r},{c}", "{r},{c}", "{row},{column}")
+      }
+    }
+  }
+
+  sheet
+}
+
 // Returns the verdict on a sheet that has to be consistent.
 fn run(shape: Str, sheet: Sheet, time_limit: Duration) -> Verdict {
   start = Clock.monotonic()
@@ -81,7 +120,21 @@ fn check_random_series() {
   if in_all > narrowing * 2 { fail Unexpected { shape: "random series" } }
 }
 
+fn true_tenths(r: Int, c: Int) -> Int { 1000 + (37 * r * r + 101 * c + 13 * r * c) % 1000 }
+
+fn check_ordinary_tables() {
+  for (height, width, shares) in [
+    (8, 4, Shares.of_rows),
+    (6, 3, Shares.of_both),
+    (20, 10, Shares.of_both),
+  ] {
+    rows = List.filled_by(height, r => List.filled_by(width, c => true_tenths(r + 1, c + 1)))
+    _ = run("{height} by {width}", table(rows, shares, 1), 10s)
+  }
+}
+
 fn main() {
+  check_ordinary_tables()
   check_random_series()
   check_200_series()
 }
