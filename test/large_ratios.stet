@@ -133,7 +133,21 @@ fn check_ordinary_tables() {
   }
 }
 
+// The first few are of the largest size.
+fn check_random_tables() {
+  var rng = random.new(2)
+  for at in 0..16 {
+    (height, width) = if at < 4 { (20, 10) } else { (2 + rng.below(19), 2 + rng.below(9)) }
+    (most, shares, places) = (10.pow(2 + rng.below(4)), Shares.all[rng.below(3)], rng.below(4))
+    rows = List.filled_by(height, _ => List.filled_by(width, _ => 1 + rng.below(most)))
+    if table(rows, shares, places, Limits { effort: 100_000 }).check() is :consistent(_, _) {
+      _ = run("random {height} by {width}", table(rows, shares, places), 10s)
+    }
+  }
+}
+
 fn main() {
+  check_random_tables()
   check_ordinary_tables()
   check_random_series()
   check_200_series()
