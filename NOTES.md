@@ -41,6 +41,9 @@
 15. The verdict and the bounds are the same whether I give the marks before the sums, after them or
     among them.
 16. A sheet on which I marked nothing has no counts, and takes no longer for rule 14.
+17. Take a table up to 20 by 10, with all its totals, no marks or blanks, and row percentages, column
+    percentages or both. If an effort of 100,000 shows it consistent, so do the default limits, in
+    under 10 seconds.
 
 ## Other rules
 - A figure that isn't a count may be any fraction, so "50% of exactly 3 people" is only rejected if

@@ -154,12 +154,15 @@ even on a consistent sheet,** and the verdict doesn't say so.
 | A 50 by 10 table, with all its totals and up to 100 blanks | Decided, with exact bounds | Under a second |
 | A table of 100 by 20, 300 by 10 or 70 by 70, or a loop of 1,000 sums | Decided, but the effort may run out on its blanks' bounds | Up to about 5 seconds |
 | A table of 500 by 10 or 100 by 100, or 10,000 overlapping sums | Often undecided | A few seconds, and up to about 500 MB |
+| An honest table up to 20 by 10, with all its totals, percentages of its rows, its columns or both, and no marks or blanks | Mostly consistent. The rest are undecided, and more effort wouldn't help | Mostly under a second, and up to about 7. An undecided one with very long figures may take 20 |
+| 200 series of 24 months, with blank changes and printed growth rates | Usually consistent | About 20 seconds |
 | 10,000 relations that don't overlap | Needs no effort, except to trim a contradiction or to search counts | A second or two, or ten times that for one chain of ratios |
 | Counts that could be searched forever, as in 2x = 2y + 1 | Undecided | A second or two, and up to about 500 MB for thousands of counts |
 
-All of a sheet's overlapping sums share its effort, and so do all of its counts, so give each large
-table a sheet of its own. More effort reaches further, and may take that much more time and memory.
-At 0, sums aren't solved together, and counts aren't searched.
+All of a sheet's overlapping sums share its effort, and so do all of its counts, and all of its
+tables with percentages. So give each large table a sheet of its own. More effort reaches further,
+and may take that much more time and memory. At 0, sums aren't solved together, and counts aren't
+searched.
 
 ## What's proved
 These hold for any sheet and any `Limits`, where true values are fractions of any size. They're

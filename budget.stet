@@ -1,5 +1,5 @@
-// Counts the work of solving sums together and of searching counts, so that it keeps to the
-// caller's limits.
+// Counts the work of solving sums together and of searching for counts and values, so that it keeps
+// to the caller's limits.
 
 import ./fraction { Fraction }
 import ./network { Limits }

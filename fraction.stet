@@ -114,8 +114,8 @@ pub fn Fraction.mul(self, other: Fraction) -> Fraction {
 fn Fraction.mul_long(self, other: Fraction) -> Fraction {
   claim same(result.value(), times(@value(), other.value()))
 
-  a = Fraction.new(@numerator, other.denominator)
-  b = Fraction.new(other.numerator, @denominator)
+  a = Fraction.new(copy @numerator, copy other.denominator)
+  b = Fraction.new(copy other.numerator, copy @denominator)
   proof number.product_cancels_early(@value(), other.value(), a.value(), b.value())
   Fraction {
     numerator: a.numerator.mul(b.numerator),

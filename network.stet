@@ -18,8 +18,8 @@ pub data Limits {
   // Trimming a contradiction, or searching for values that fit overlapping relations, may take this
   // many times the work of narrowing those relations. A small set counts as having 1,000 figures.
   // It also sets the steps that a whole sheet may spend on each of deciding overlapping sums,
-  // bounding their blanks and trimming their contradictions, and on the same jobs for counts
-  // (budget.stet).
+  // bounding their blanks and trimming their contradictions, on the same jobs for counts, and on
+  // searching for values that fit larger sets (budget.stet).
   effort: Size = 10,
 }
 

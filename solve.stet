@@ -1,6 +1,7 @@
 // Decides what can be said of a whole network.
 
 import ./blame { Trimming }
+import ./budget { Budget }
 import ./counts
 import ./example
 import ./fraction { Fraction }
@@ -78,7 +79,7 @@ pub fn solve(network: Network, limits: Limits, blanks: Set<Size> = Set()) -> Out
   for figure, value in searched.values { proposed[figure] = value }
 
   var bounds = List.filled_by(network.stated.size, figure => network.own_bounds(figure))
-  var settled = copy bounds, trimming = Trimming.new(limits)
+  var settled = copy bounds, trimming = Trimming.new(limits), spare = Budget.new(limits)
   for next in take narrowed {
     invariant every excerpt in found { network.has(excerpt) and network.rules_out(excerpt) }
 
@@ -96,7 +97,7 @@ pub fn solve(network: Network, limits: Limits, blanks: Set<Size> = Set()) -> Out
     }
 
     choice = example.settle(network, group, ranges, proposed, limits)
-      else example.settle_slowly(network, group, ranges, limits)
+      else example.settle_slowly(network, group, ranges, limits, edit spare)
     if choice is some(chosen) { record(chosen, group.figures, edit settled) }
 
     // A ratio may have narrowed a blank to values that the sums rule out.
