@@ -150,6 +150,36 @@ test "a difference of counts may be negative, and so may a total that includes i
   expect sheet.marking(["a", "b", "c"]).bounds_of(["t", "g"]) == "-2 [-2, inf)"
 }
 
+// t is a blank that's this share of 37, and the difference of the blank counts a and b.
+fn net_share_of_37(share: Str) -> Sheet {
+  var sheet = blanks(["t", "a", "b"]).marking(["a", "b"])
+  sheet.sum("t", ["a"], minus: ["b"])
+  sheet.figure("n", "37", :exact)
+  sheet.figure("share", share, :half_up)
+  sheet.percent("share", "t", "n")
+  sheet
+}
+
+test "a difference of counts that's 40.5% of 37 is 15, whatever its sign" {
+  sign = each("", "-")
+  expect net_share_of_37("{sign}40.5%").bounds_of(["t"]) == "{sign}15"
+}
+
+test "no difference of counts is 41.5% of 37, and the contradiction shows why it's whole" {
+  verdict = net_share_of_37(each("41.5%", "-41.5%")).check()
+  :contradicted([found]) = verdict else panic("there's one error")
+  expect found.relations == [:sum("t", ["a"], ["b"]), :ratio("share", "t", "n", 100)]
+  expect found.figures.filter(figure => figure.is_count).map(figure => figure.name) == ["a", "b"]
+}
+
+test "a total that includes a difference of counts is whole" {
+  var sheet = blanks(["t", "a", "b", "c"]).marking(["a", "b", "c"])
+  sheet.figure("u", "-1,200", :half_up, :step("100"))
+  sheet.sum("u", ["t", "c"])
+  sheet.sum("t", ["a"], minus: ["b"])
+  expect sheet.bounds_of(["u", "t"]) == "[-1249, -1150] (-inf, -1150]"
+}
+
 test "a difference is a count if its limit allows no negative whole number" {
   var sheet = blanks(["t", "a", "b"]).marking(["a", "b"])
   sheet.sum("t", ["a"], minus: ["b"])
