@@ -169,7 +169,9 @@ fn Report.with_typo(take self, seed: u64) -> Report {
   self
 }
 
-fn is_count(value: Fraction) -> Bool { value.sign() >= 0 and value.round(0, :floor) == value }
+fn is_whole(value: Fraction) -> Bool { value.round(0, :floor) == value }
+
+fn is_count(value: Fraction) -> Bool { value.sign() >= 0 and is_whole(value) }
 
 // Marks most of the figures that really are counts, of a report that has many.
 fn report_with_counts(seed: u64, is_positive: Bool) -> Report {
@@ -318,6 +320,48 @@ test "marks hide nothing, and a count's bounds have whole ends" (
     if not cell.is_count { continue }
     expect narrow.low is some(end) and end.is_included and is_count(end.value)
     if narrow.high is some(end) { expect end.is_included and is_count(end.value) }
+  }
+}
+
+// Returns the totals of sums whose other figures are counts, exact whole numbers or such totals.
+fn Report.whole_totals(self) -> Set<Text> {
+  var totals = Set<Text>()
+  for _ in @relations {
+    for relation in @relations {
+      :sum(total, parts, minus) = relation else continue
+      times = (minus + [total]).count(name => name == total) - parts.count(name => name == total)
+      others = (parts + minus).filter(name => name != total)
+      is_kept_whole = times != 0 and not others.is_empty() and others.all(other => {
+        cell = @cells[position(other)]
+        is_exact = cell.rule == :exact and cell.printed is some(value) and is_whole(value)
+        added = parts.count(name => name == other) - minus.count(name => name == other)
+        (cell.is_count or is_exact or totals.has(other)) and added % times == 0
+      })
+
+      if is_kept_whole { totals.add(total) }
+    }
+  }
+
+  totals
+}
+
+test "a total of whole figures has whole, included ends, if it has ends" (
+  seed: u64,
+  allowance: Allowance,
+) {
+  // Printed counts would give their totals whole ends just by narrowing.
+  var report = report_with_counts(seed, false)
+  totals = report.whole_totals()
+  for at, edit cell in report.cells {
+    if cell.is_count and not totals.has("{at}") { cell.printed = none }
+  }
+
+  verdict = report.sheet(each(Limits {}, report.limits(allowance))).check()
+  for name in totals {
+    bounds = verdict.bounds(name) else panic("the figures are honest")
+    for known in [bounds.low, bounds.high] {
+      if known is some(end) { expect end.is_included and is_whole(end.value) }
+    }
   }
 }
 
