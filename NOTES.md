@@ -1,11 +1,8 @@
 # Notes
 
 ## Open questions about the spec
-- Is it right that a total of counts isn't always a count? The ticket "A total of counts needs no
-  mark" says that it is. But 3 - 5 is honestly -2, t = t + a holds for any t, and t = a - t may be a
-  half, so a mark there would break rules 1 and 3. I kept those rules, as rule 14 says. A
-  difference whose sign shows only through a ratio, or only by solving sums together, still needs a
-  mark or a limit.
+- Is an unmarked figure that's exactly a whole number, such as an exact 5, "known to be whole" in
+  rule 18? I took it to be, since that can only narrow bounds toward the truth. It isn't a count.
 
 ## Rules that must always hold
 1. Figures that were honestly rounded from consistent values are never rejected.
@@ -44,10 +41,13 @@
 17. Take a table up to 20 by 10, with all its totals, no marks or blanks, and row percentages, column
     percentages or both. If an effort of 100,000 shows it consistent, so do the default limits, in
     under 10 seconds.
+18. If a sum names other figures and they're all known to be whole, its total is whole too, to any
+    depth, unless the sum could make it a fraction. Its bounds have whole, included ends wherever
+    they have ends. Being whole doesn't make it a count, or show it as one.
 
 ## Other rules
-- A figure that isn't a count may be any fraction, so "50% of exactly 3 people" is only rejected if
-  the part is a count.
+- A figure that isn't known to be whole may be any fraction, so "50% of exactly 3 people" is only
+  rejected if the part is a count, or a total of whole figures.
 - In a contradiction, a count's `range` is still just what its figure and limits say, so it may have
   ends that aren't whole.
 - A ratio whose whole has to be exactly 0 is a contradiction, so leave out the ratios of an empty

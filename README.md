@@ -121,6 +121,12 @@ after the sum. These still need a mark of their own:
 - A total that its own sum names again, if that could leave it a fraction or negative, as in
   t = t + a or t = a - t.
 
+**A difference of counts is still whole,** even if it may be negative, so none is -41.5% of 37. If a
+sum's other figures are all counts, exact whole numbers or totals like this one, its total is whole,
+unless the sum could make it a fraction, as t = a - t can. Its bounds have whole, included ends
+wherever they have ends, though those needn't be its least and greatest values. Being whole doesn't
+make it a count, or show it as one.
+
 With the default limits, each of these is decided, and each blank count's bounds are its least and
 greatest possible values. So is such a linked set among others, while the effort lasts. A total
 that needs no mark is a count here too.
@@ -220,9 +226,9 @@ claimed on `Sheet`'s own methods, in words that meaning.stet defines, and they r
   values, or multiples of the sums to add up, and proved code checks the values or does the adding.
   So a slip in the search could cost an answer, but couldn't give a wrong one.
 - That the kinds of sheet under "Counts" are decided, with exact bounds for blank counts, that a
-  count's bounds have whole ends, and that marks hide nothing. Where to split a count's range is
-  unproved (plan.stet), but only proved code drops a half, so a slip there couldn't give a wrong
-  answer either.
+  count's bounds have whole ends, as a whole total's do, and that marks hide nothing. Where to split
+  a count's range is unproved (plan.stet), but only proved code drops a half, so a slip there
+  couldn't give a wrong answer either.
 - That a total needs no mark just where "Counts" says so, that it gets the answers that a mark would
   give, and that the order of marks and sums doesn't matter.
 - Which `Problem` a call fails with, what's printed, and the order of a verdict's figures.

@@ -21,7 +21,7 @@ pub fn Constraint.new(terms: [Term], kept: Set<Size>, ranges: Ranges) -> Constra
   (found, others) = parted(terms, kept, ranges)
   total = Interval.point(Fraction.of(0)).sub(sum.range_of(others, ranges))
 
-  if not found.all(term => ranges.is_count(term.figure)) {
+  if not found.all(term => ranges.is_whole(term.figure)) {
     return Constraint { terms: found, total }
   }
 

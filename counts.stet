@@ -81,8 +81,9 @@ fn Findings.search(
   }
 
   // They share the effort, so one that may need all of it has to come last.
-  keys =
-    narrowed.map(next => (next.is_endless(), next.linked.figures.size + next.linked.equations.size))
+  keys = narrowed.map(
+    next => (next.is_endless(network), next.linked.figures.size + next.linked.equations.size)
+  )
   var effort = Effort.new(limits)
   for at in List.filled_by(keys.size, at => at).sorted_by(at => keys[at]) {
     invariant @are_true_of(network)
@@ -102,8 +103,8 @@ fn Findings.search(
   }
 }
 
-fn Bounded.is_endless(self) -> Bool {
-  @linked.figures.any(figure => @ranges.is_count(figure) and @ranges.of(figure).high is none)
+fn Bounded.is_endless(self, network: Network) -> Bool {
+  @linked.figures.any(figure => network.counts.has(figure) and @ranges.of(figure).high is none)
 }
 
 // Narrows a group by what was found of the linked sets in it. Returns false if no values within the

@@ -167,7 +167,7 @@ fn settle_by_figure(network: Network, group: Excerpt, limits: Limits, edit range
 
 // Returns false if there's no value to choose, or it has too many digits to be kept exactly.
 fn choose(figure: Size, edit ranges: Ranges, within: Interval = Interval {}) -> Bool {
-  value = pick(ranges.of(figure).meet(within), ranges.is_count(figure)) else return false
+  value = pick(ranges.of(figure).meet(within), ranges.is_whole(figure)) else return false
   ranges.tighten(figure, Interval.point(value)) and ranges.is_settled(figure)
 }
 
@@ -248,15 +248,15 @@ fn settle_equation(equation: Equation, edit ranges: Ranges) -> Bool {
   }
 }
 
-// The counts have to get a whole share between them, and the other figures make up the rest.
+// The whole figures have to get a whole share between them, and the others make up the rest.
 fn settle_sum(terms: [Term], edit ranges: Ranges) -> Bool {
-  counts = terms.filter(term => ranges.is_count(term.figure))
-  if counts.is_empty() { return share_out(terms, Fraction.of(0), false, edit ranges) }
+  whole = terms.filter(term => ranges.is_whole(term.figure))
+  if whole.is_empty() { return share_out(terms, Fraction.of(0), false, edit ranges) }
 
-  others = terms.filter(term => not ranges.is_count(term.figure))
-  room = sum.range_of(counts, ranges).meet(sum.range_of(others, ranges).neg())
+  others = terms.filter(term => not ranges.is_whole(term.figure))
+  room = sum.range_of(whole, ranges).meet(sum.range_of(others, ranges).neg())
   share = pick(room, is_whole: true) else return false
-  share_out(counts, share, true, edit ranges) and share_out(others, share.neg(), false, edit ranges)
+  share_out(whole, share, true, edit ranges) and share_out(others, share.neg(), false, edit ranges)
 }
 
 // Shares the total between the two halves, and so on down. Choosing a term at a time could halve
@@ -283,7 +283,7 @@ fn share_out(terms: [Term], total: Fraction, is_whole: Bool, edit ranges: Ranges
 fn settle_ratio(ratio: Ratio, edit ranges: Ranges) -> Bool {
   if not ratio.choose_sign_of_whole(edit ranges) { return false }
   figures = [ratio.whole, ratio.part, ratio.quotient]
-  for figure in figures.sorted_by(figure => not ranges.is_count(figure)) {
+  for figure in figures.sorted_by(figure => not ranges.is_whole(figure)) {
     if not ratio.narrow(edit ranges) or not choose(figure, edit ranges) { return false }
   }
 

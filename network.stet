@@ -6,6 +6,7 @@ import ./number { Number, Values, is_count }
 import ./ranges { Ranges }
 import ./ratio { Ratio }
 import ./sum { Term }
+import ./totals
 
 // Limits on the work that a sheet can cause. Reaching one never gets honest figures rejected.
 pub data Limits {
@@ -167,6 +168,10 @@ pub fn Network.narrow(self, excerpt: Excerpt, limits: Limits) -> Ranges? {
   }
 
   var ranges = try @stated_ranges(excerpt.figures, limits)
+  if @has_counts(excerpt) and not totals.keep_whole(self, excerpt.equations, edit ranges) {
+    return none
+  }
+
   if @narrow_further(excerpt.equations, limits, edit ranges) { ranges } else { none }
 }
 

@@ -150,17 +150,33 @@ pub proof fn whole_multiple_keeps_whole(total: Number, x: Number, count: Int) {
   claim is_whole(plus(total, times(x, whole(count))))
 }
 
-// Adding a whole number to a fraction can't make it whole.
-pub proof fn whole_multiple_keeps_fraction(total: Number, x: Number, count: Int) {
+pub spec fn is_divisible(x: Number, divisor: Int) -> Bool {
+  divisor != 0 and x.top % (x.bottom * divisor) == 0
+}
+
+pub proof fn divisible_multiple_is_whole(x: Number, count: Int) {
+  claim if is_divisible(times(x, whole(count)), count) { is_whole(x) }
+
+  if is_divisible(times(x, whole(count)), count) {
+    n = x.top * count / (x.bottom * count)
+    prove x.top * count == n * x.bottom * count
+    prove x.top == n * x.bottom
+  }
+}
+
+// Adding a multiple of `divisor` can't make a number divisible by it.
+pub proof fn multiple_keeps_remainder(total: Number, x: Number, count: Int, divisor: Int) {
   spec added = plus(total, times(x, whole(count)))
 
-  require is_whole(x)
+  require is_whole(x), divisor != 0, count % divisor == 0
 
-  claim if is_whole(added) { is_whole(total) }
+  claim if is_divisible(added, divisor) { is_divisible(total, divisor) }
 
-  if is_whole(added) {
-    (n, m) = (added.top / added.bottom, x.top / x.bottom)
-    prove total.top == (n - m * count) * total.bottom
+  if is_divisible(added, divisor) {
+    (n, m, k) = (added.top / (added.bottom * divisor), x.top / x.bottom, count / divisor)
+    prove added.top == n * added.bottom * divisor and x.top == m * x.bottom and count == k * divisor
+    prove total.top * x.bottom == (n - m * k) * (total.bottom * divisor) * x.bottom
+    prove total.top == (n - m * k) * (total.bottom * divisor)
   }
 }
 

@@ -3,7 +3,7 @@
 
 import ./cases { Goal, Split }
 import ./fraction { Fraction }
-import ./network { Excerpt, Network }
+import ./network { Excerpt, Network, are_below }
 import ./ranges { Ranges }
 import ./totals
 
@@ -16,6 +16,8 @@ pub data Plan {
   // The unsettled counts, and those of them that are the whole of some ratio.
   counts: List<Size>,
   wholes: List<Size>,
+  // Whether some ratio's whole depends on the counts, as one of them or as a total.
+  has_open_whole: Bool,
   // The totals of counts, if the other counts have so few combinations that each can be tried.
   by_parts: Set<Size>,
   // Whether narrowing finds the counts' exact bounds once the wholes are settled.
@@ -28,15 +30,14 @@ pub fn Plan.new(network: Network, group: Excerpt, ranges: Ranges) -> Plan {
   proved require network.has(group)
 
   sums = network.sums(group.equations)
-  needs_simplex = repeats_unmarked(network.mentions(sums), ranges)
+  needs_simplex = repeats_unmarked(network, sums, ranges)
     or network.groups(sums, ranges).any(linked => network.overlaps(linked, ranges))
-  var is_plain =
-    not needs_simplex and not repeats_unmarked(network.mentions(group.equations), ranges)
+  var is_plain = not needs_simplex and not repeats_unmarked(network, group.equations, ranges)
 
   counts = Set.of(
-    group.figures.filter(figure => ranges.is_count(figure) and not ranges.is_settled(figure))
+    group.figures.filter(figure => network.counts.has(figure) and not ranges.is_settled(figure))
   )
-  var kept = copy counts, wholes = Set<Size>()
+  var kept = copy counts, wholes = Set<Size>(), has_open_whole = false
   for at in group.equations {
     match network.equations[at] {
       :sum(terms) => for term in terms {
@@ -45,6 +46,10 @@ pub fn Plan.new(network: Network, group: Excerpt, ranges: Ranges) -> Plan {
       :ratio(ratio) => {
         kept.extend([ratio.quotient, ratio.part, ratio.whole])
         if counts.has(ratio.whole) { wholes.add(ratio.whole) }
+        if ranges.is_whole(ratio.whole) and not ranges.is_settled(ratio.whole) {
+          has_open_whole = true
+        }
+
         if counts.has(ratio.quotient) { is_plain = false }
       }
     }
@@ -53,7 +58,15 @@ pub fn Plan.new(network: Network, group: Excerpt, ranges: Ranges) -> Plan {
   var by_parts = Set.of(sums.filter_map(at => totals.whole_total(network, at)))
   if not are_few(counts.difference(by_parts), ranges) { by_parts = Set() }
 
-  Plan { kept, counts: counts.keys(), wholes: wholes.keys(), by_parts, is_plain, needs_simplex }
+  Plan {
+    kept,
+    counts: counts.keys(),
+    wholes: wholes.keys(),
+    has_open_whole,
+    by_parts,
+    is_plain,
+    needs_simplex,
+  }
 }
 
 fn are_few(counts: Set<Size>, ranges: Ranges) -> Bool {
@@ -69,9 +82,11 @@ fn are_few(counts: Set<Size>, ranges: Ranges) -> Bool {
 
 // An unmarked figure that's named once just gives its equation some slack. But one that's named
 // twice can carry a fraction from one equation to another.
-fn repeats_unmarked(mentions: [Size], ranges: Ranges) -> Bool {
-  unmarked =
-    mentions.filter(figure => not ranges.is_count(figure) and not ranges.is_settled(figure))
+fn repeats_unmarked(network: Network, chosen: [Size], ranges: Ranges) -> Bool {
+  proved require are_below(chosen, network.equations.size)
+
+  unmarked = network.mentions(chosen)
+    .filter(figure => not network.counts.has(figure) and not ranges.is_settled(figure))
   Set.of(unmarked).size < unmarked.size
 }
 

@@ -6,8 +6,8 @@ import ./number { Values }
 
 pub type Ranges {
   known: Map<Size, Interval>,
-  // The figures that are known to be counts. Their ranges are kept to whole ends.
-  counts: Set<Size>,
+  // The figures that are known to be whole numbers. Their ranges are kept to whole ends.
+  whole: Set<Size>,
   pub readonly max_digits: Size,
   // The figures whose ranges have got narrower since `take_changes` was called.
   pub readonly changed: Set<Size>,
@@ -15,14 +15,14 @@ pub type Ranges {
 
 pub spec fn Ranges.allows(self, values: Values) -> Bool {
   (every figure, range in @known { range.holds(values.at(figure)) })
-    and every figure in @counts { number.is_count(values.at(figure)) }
+    and every figure in @whole { number.is_whole(values.at(figure)) }
 }
 
 // At first any figure could have any value.
 pub fn Ranges.new(max_digits: Size) -> Ranges {
   claim every values: Values { result.allows(values) }
 
-  Ranges { known: Map(), counts: Set(), max_digits, changed: Set() }
+  Ranges { known: Map(), whole: Set(), max_digits, changed: Set() }
 }
 
 pub fn Ranges.of(self, figure: Size) -> Interval {
@@ -42,12 +42,12 @@ pub fn Ranges.words(self, figure: Size) -> Int {
   (range.low?.value.words() else 0) + (range.high?.value.words() else 0)
 }
 
-pub fn Ranges.is_count(self, figure: Size) -> Bool {
+pub fn Ranges.is_whole(self, figure: Size) -> Bool {
   claim every values: Values {
-    if result and @allows(values) { number.is_count(values.at(figure)) }
+    if result and @allows(values) { number.is_whole(values.at(figure)) }
   }
 
-  @counts.has(figure)
+  @whole.has(figure)
 }
 
 // Adds a figure that's a whole number, 0 or more. This forgets anything else that was known of it.
@@ -56,8 +56,21 @@ pub fn Ranges.add_count(edit self, figure: Size) {
     if (old self).allows(values) and number.is_count(values.at(figure)) { @allows(values) }
   }
 
-  @counts.add(figure)
+  @whole.add(figure)
   @known[figure] = Interval.at_least(Fraction.of(0))
+}
+
+// Records that a figure is a whole number, of either sign. Returns false if that leaves it no
+// value.
+pub fn Ranges.make_whole(edit self, figure: Size) -> Bool {
+  claim every values: Values {
+    if (old self).allows(values) and number.is_whole(values.at(figure)) {
+      result and @allows(values)
+    }
+  }
+
+  @whole.add(figure)
+  @tighten(figure, @of(figure))
 }
 
 // Records that a figure is within `bounds`. Returns false if that leaves it no value.
@@ -67,7 +80,7 @@ pub fn Ranges.tighten(edit self, figure: Size, bounds: Interval) -> Bool {
   }
 
   // Rounding has to come before shortening, which could move an end past a whole number.
-  if @is_count(figure) {
+  if @is_whole(figure) {
     @restrict(figure, bounds.with_whole_ends())
   } else {
     @restrict(figure, bounds)
@@ -116,7 +129,7 @@ pub fn Ranges.only(self, figures: [Size]) -> Ranges {
   var part = Ranges.new(@max_digits)
   for figure in figures {
     part.known[figure] = @of(figure)
-    if @is_count(figure) { part.counts.add(figure) }
+    if @is_whole(figure) { part.whole.add(figure) }
   }
 
   part
@@ -131,7 +144,7 @@ pub fn Ranges.hull(self, other: Ranges) -> Ranges {
   var both = Ranges.new(@max_digits)
   for figure, range in @known {
     both.known[figure] = range.hull(other.of(figure))
-    if @is_count(figure) and other.is_count(figure) { both.counts.add(figure) }
+    if @is_whole(figure) and other.is_whole(figure) { both.whole.add(figure) }
   }
 
   both

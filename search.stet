@@ -169,7 +169,7 @@ fn Search.push_to_goals(
   for goal in goals {
     bound = simplex.bound(goal.figure, goal.direction, edit budget) catch _ { return true }
     budget.charge(@plan.counts.size / 4)
-    if not @plan.wholes.is_empty() or not simplex.are_whole(@plan.counts) { unmet.push(goal) }
+    if @plan.has_open_whole or not simplex.are_whole(@plan.counts) { unmet.push(goal) }
 
     factors = bound else continue
     overlap.pay_to_combine(network, @group.equations, factors, edit budget) catch _ { return true }
@@ -216,7 +216,7 @@ fn Search.bound_unmarked(
 
   var simplex = @simplex.take() else return true
   unmarked =
-    Set.of(@group.figures.filter(figure => blanks.has(figure) and not @ranges.is_count(figure)))
+    Set.of(@group.figures.filter(figure => blanks.has(figure) and not network.counts.has(figure)))
   if unmarked.is_empty() { return true }
   conflict = simplex.confine(@plan.counts, @ranges, edit budget) catch _ { return true }
   if conflict is some(factors) {
@@ -344,7 +344,7 @@ fn Search.pay_to_narrow(self, figures: [Size], case: Ranges, edit budget: Budget
 
   for figure in figures {
     // Only fractions that pass from one equation to another get longer as the search goes on.
-    can_grow = not @plan.is_plain and not case.is_count(figure)
+    can_grow = not @plan.is_plain and not case.is_whole(figure)
     words = if can_grow { case.words(figure) } else { 0 }
     budget.charge(i128(times) * (steps_to_narrow + 4 * words))
   }

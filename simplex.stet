@@ -69,7 +69,7 @@ pub fn Simplex.new() -> Simplex {
 // Counts start out whole, and in a two-way table of counts every move keeps them so.
 pub fn Simplex.add_figures(edit self, figures: [Size], ranges: Ranges) {
   for figure in figures {
-    _ = @variable_for(figure, ranges.of(figure), ranges.is_count(figure))
+    _ = @variable_for(figure, ranges.of(figure), ranges.is_whole(figure))
   }
 }
 

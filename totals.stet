@@ -1,6 +1,8 @@
-// Marks the totals of counts, so that the caller needn't. A sum's total is its first term.
+// Marks the totals of counts, so that the caller needn't, and keeps other totals of whole numbers
+// whole. A sum's total is its first term.
 
-import ./network { Limits, Network, are_below }
+import big { Integer }
+import ./network { Limits, Network, are_among, are_below }
 import ./number { Values, is_count, is_whole }
 import ./ranges { Ranges }
 import ./sum { Term, subtotal }
@@ -45,20 +47,7 @@ fn mark_totals(edit network: Network, known: Ranges) {
   proved require are_true_of(known, network)
   claim marks_totals(network, old network)
 
-  // The sums that name each figure besides their total, and how many such figures each still needs.
-  var users = Map<Size, List<Size>>(), missing = List.filled(network.equations.size, 0)
-  for at, equation in network.equations {
-    invariant every _, sums in users { are_below(sums, missing.size) }
-
-    :sum(terms) = equation else continue
-    missing[at] = terms.size - 1
-    for term in terms[1..] {
-      invariant every _, sums in users { are_below(sums, missing.size) }
-
-      users.get_or_insert(term.figure, []).push(at)
-    }
-  }
-
+  var waiting = Waiting.new(network, network.all_equations())
   var pending = network.counts.keys(), unmarked = Set<Size>()
   for figure in 0..network.stated.size {
     if not network.counts.has(figure) { unmarked.add(figure) }
@@ -66,21 +55,132 @@ fn mark_totals(edit network: Network, known: Ranges) {
 
   while pending.pop() is some(count) {
     invariant marks_totals(network, old network)
-    invariant every _, sums in users { are_below(sums, missing.size) }
     decreases pending.size + unmarked.size
 
-    sums = users.swap_remove(count) else continue
-    for at in sums {
+    for at in waiting.release(count) {
       invariant marks_totals(network, old network)
 
-      if missing[at] > 1 {
-        missing[at] -= 1
-      } else if counted_total(network, at, known) is some(total) and unmarked.swap_remove(total) {
+      if counted_total(network, at, known) is some(total) and unmarked.swap_remove(total) {
         network.mark_count(total)
         pending.push(total)
       }
     }
   }
+}
+
+// Makes whole each total that the chosen sums show to be, to any depth. It uses no other sums, so a
+// contradiction that needs a total to be whole has to name them. Returns false if no values fit.
+pub fn keep_whole(network: Network, chosen: [Size], edit ranges: Ranges) -> Bool {
+  proved require are_below(chosen, network.equations.size)
+  claim every values: Values {
+    if (old ranges).allows(values) and network.satisfies(chosen, values) {
+      result and ranges.allows(values)
+    }
+  }
+
+  var waiting = Waiting.new(network, chosen), pending = List<Size>(), unknown = Set<Size>()
+  for figure, _ in waiting.users {
+    if is_known_whole(figure, ranges) { pending.push(figure) } else { unknown.add(figure) }
+  }
+
+  while pending.pop() is some(figure) {
+    invariant every values: Values {
+      if (old ranges).allows(values) and network.satisfies(chosen, values) { ranges.allows(values) }
+    }
+
+    decreases pending.size + unknown.size
+
+    for at in waiting.release(figure) {
+      invariant every values: Values {
+        if (old ranges).allows(values) and network.satisfies(chosen, values) {
+          ranges.allows(values)
+        }
+      }
+
+      :sum(terms) = network.equations[at] else continue
+      if not makes_total_whole(terms, ranges) { continue }
+      total = terms[0].figure
+      if not ranges.make_whole(total) { return false }
+      if unknown.swap_remove(total) { pending.push(total) }
+    }
+  }
+
+  true
+}
+
+fn makes_total_whole(terms: [Term], ranges: Ranges) -> Bool {
+  proved require terms.size > 0
+  claim every values: Values {
+    if result and ranges.allows(values) and sum.adds_up(terms, values) {
+      is_whole(values.at(terms[0].figure))
+    }
+  } by {
+    if result and ranges.allows(values) { others_keep_fraction(terms, terms.size, values) }
+  }
+
+  // t = t + a holds for any t, and t = a - t may be a half, but t = a + a - t is a.
+  not terms[0].count.is_zero()
+    and terms[1..].all(
+      term => is_known_whole(term.figure, ranges) and divides(terms[0].count, term.count)
+    )
+}
+
+fn is_known_whole(figure: Size, ranges: Ranges) -> Bool {
+  claim every values: Values {
+    if result and ranges.allows(values) { is_whole(values.at(figure)) }
+  }
+
+  ranges.is_whole(figure) or (ranges.of(figure).only_value() is some(value) and value.is_whole())
+}
+
+fn divides(divisor: Integer, n: Integer) -> Bool {
+  claim if result { divisor.value() != 0 and n.value() % divisor.value() == 0 }
+
+  divisor.magnitude.to_u64() == 1
+    or (n.div_rem_truncated(divisor) is some(division) and division.remainder.is_zero())
+}
+
+// Sums that are waiting for all of their figures but the total.
+type Waiting {
+  sums: List<Size>,
+  // The places in `sums` of those that wait for each figure, and how many each still waits for.
+  users: Map<Size, List<Size>>,
+  missing: List<Int>,
+}
+  claim @missing.size == @sums.size
+  claim every _, places in @users { are_below(places, @sums.size) }
+
+fn Waiting.new(network: Network, chosen: [Size]) -> Waiting {
+  proved require are_below(chosen, network.equations.size)
+  claim result.sums == chosen
+
+  var users = Map<Size, List<Size>>(), missing = List.filled(chosen.size, 0)
+  for place, at in chosen {
+    invariant every _, places in users { are_below(places, chosen.size) }
+
+    :sum(terms) = network.equations[at] else continue
+    missing[place] = terms.size - 1
+    for term in terms[1..] {
+      invariant every _, places in users { are_below(places, chosen.size) }
+
+      users.get_or_insert(term.figure, []).push(place)
+    }
+  }
+
+  Waiting { sums: chosen, users, missing }
+}
+
+// Returns the sums that were waiting only for this figure.
+fn Waiting.release(edit self, figure: Size) -> List<Size> {
+  claim are_among(result, @sums)
+
+  var ready = List<Size>()
+  places = @users.swap_remove(figure) else return []
+  for place in places {
+    if @missing[place] > 1 { @missing[place] -= 1 } else { ready.push(@sums[place]) }
+  }
+
+  ready
 }
 
 // Returns a sum's total, if the other figures are counts that make it whole.
@@ -142,11 +242,12 @@ proof fn total_is_like_others(terms: [Term], values: Values) {
   claim is_whole(values.at(terms[0].figure))
   claim if are_opposed(terms) { values.at(terms[0].figure).top >= 0 }
 
-  others_shift_total(terms, terms.size, values)
+  others_keep_fraction(terms, terms.size, values)
+  others_keep_sign(terms, terms.size, values)
 }
 
-// Adding the others changes neither the first term's fraction nor, if they oppose it, its sign.
-proof fn others_shift_total(terms: [Term], count: Int, values: Values) {
+// Adding the others doesn't change the first term's sign, if they oppose it.
+proof fn others_keep_sign(terms: [Term], count: Int, values: Values) {
   spec total = values.at(terms[0].figure)
   spec so_far = subtotal(terms, count, values)
 
@@ -154,16 +255,36 @@ proof fn others_shift_total(terms: [Term], count: Int, values: Values) {
   require every at in 1..terms.size { is_count(values.at(terms[at].figure)) }
   decreases count
 
-  claim if is_whole(so_far) { is_whole(total) }
   claim if are_opposed(terms) and total.top < 0 { so_far.top * terms[0].count.value() < 0 }
 
+  if count > 1 { others_keep_sign(terms, count - 1, values) }
+}
+
+// Nor can it make up for a fraction in the total.
+proof fn others_keep_fraction(terms: [Term], count: Int, values: Values) {
+  spec total = values.at(terms[0].figure)
+  spec times = terms[0].count.value()
+  spec so_far = subtotal(terms, count, values)
+
+  require 1 <= count <= terms.size, times != 0
+  require every at in 1..terms.size {
+    is_whole(values.at(terms[at].figure)) and terms[at].count.value() % times == 0
+  }
+
+  decreases count
+
+  claim if number.is_divisible(so_far, times) { is_whole(total) }
+
   if count > 1 {
-    others_shift_total(terms, count - 1, values)
+    others_keep_fraction(terms, count - 1, values)
     last = terms[count - 1]
-    number.whole_multiple_keeps_fraction(
+    number.multiple_keeps_remainder(
       subtotal(terms, count - 1, values),
       values.at(last.figure),
       last.count.value(),
+      times,
     )
+  } else {
+    number.divisible_multiple_is_whole(total, times)
   }
 }

@@ -105,22 +105,23 @@ fn bounds_by_sum(printed: Str, total: Str, parts: Str, minus: Str) -> Text {
 }
 
 test bounds_by_sum {
-  "20", "t", "a", ""   => "[15, 24]"
-  "20", "t", "aa", "a" => "[15, 24]"
-  "20", "t", "ab", "b" => "[15, 24]"
-  "20", "t", "at", "t" => "[15, 24]"
-  "20", "t", "tt", "a" => "[15, 24]"
-  "20", "t", "a", "b"  => "[15, 24]"
+  "20", "t", "a", ""    => "[15, 24]"
+  "20", "t", "aa", "a"  => "[15, 24]"
+  "20", "t", "ab", "b"  => "[15, 24]"
+  "20", "t", "at", "t"  => "[15, 24]"
+  "20", "t", "tt", "a"  => "[15, 24]"
+  "20", "t", "a", "b"   => "[15, 24]"
   // A part is never made a count.
-  "20", "a", "bt", ""  => "[15, 25)"
+  "20", "a", "bt", ""   => "[15, 25)"
   // These totals may honestly be negative, or fractions.
-  "-20", "t", "a", "b" => "(-25, -15]"
-  "0", "t", "a", "b"   => "(-5, 5)"
-  "0", "t", "", "a"    => "[-4, 0]"
-  "0", "t", "tta", ""  => "[-4, 0]"
-  "20", "t", "ta", ""  => "[15, 25)"
-  "20", "t", "a", "t"  => "[15, 24.5]"
-  "20", "t", "t", ""   => "[15, 25)"
+  "-20", "t", "a", "b"  => "[-24, -15]"
+  "0", "t", "a", "b"    => "[-4, 4]"
+  "0", "t", "aa", "bbt" => "[-4, 4]"
+  "0", "t", "", "a"     => "[-4, 0]"
+  "0", "t", "tta", ""   => "[-4, 0]"
+  "20", "t", "ta", ""   => "[15, 25)"
+  "20", "t", "a", "t"   => "[15, 24.5]"
+  "20", "t", "t", ""    => "[15, 25)"
 }
 
 test "a quotient isn't made a count, nor the total of a sum that names no other figure" {
@@ -172,6 +173,26 @@ test "no difference of counts is 41.5% of 37, and the contradiction shows why it
   expect found.figures.filter(figure => figure.is_count).map(figure => figure.name) == ["a", "b"]
 }
 
+test "a net fall of 40.5% bounds an unstated sample" {
+  var sheet = blanks(["t", "a", "b", "n"]).marking(["a", "b", "n"])
+  sheet.limit("n", at_most: "200")
+  sheet.sum("t", ["a"], minus: ["b"])
+  sheet.figure("share", "-40.5%", :half_up)
+  sheet.percent("share", "t", "n")
+  expect sheet.bounds_of(["n", "t"]) == "[37, 200] [-81, -15]"
+}
+
+test "counts in overlapping sums are searched through a ratio whose whole is their difference" {
+  var sheet = blanks(["t", "a", "b"]).marking(["a", "b"])
+  for (name, most) in [("a", "34"), ("b", "244")] { sheet.limit(name, at_most: most) }
+  sheet.limit("t", at_least: "-205")
+  sheet.blank("same")
+  for total in ["t", "same"] { sheet.sum(total, ["a"], minus: ["b"]) }
+  sheet.figure("share", "-113.9%", :half_up)
+  sheet.percent("share", "b", "t")
+  expect sheet.bounds_of(["a"]) == "[5, 28]"
+}
+
 test "a total that includes a difference of counts is whole" {
   var sheet = blanks(["t", "a", "b", "c"]).marking(["a", "b", "c"])
   sheet.figure("u", "-1,200", :half_up, :step("100"))
@@ -185,7 +206,7 @@ test "a difference is a count if its limit allows no negative whole number" {
   sheet.sum("t", ["a"], minus: ["b"])
   sheet.limit("t", at_most: "2.5")
   sheet.limit("t", at_least: "-1")
-  expect sheet.bounds_of(["t"]) == "[-1, 2.5]"
+  expect sheet.bounds_of(["t"]) == "[-1, 2]"
   sheet.limit("t", at_least: "-0.9")
   expect sheet.bounds_of(["t"]) == "[0, 2]"
 }
