@@ -235,6 +235,46 @@ test "a wrong sum doesn't get a negative difference shown as a count" {
   expect found.relations.size == 2 and not found.figures[0].is_count
 }
 
+fn growth_to(this: Str) -> Sheet {
+  var sheet = blanks(["change"])
+  for (name, printed) in [("last", "1,000"), ("this", this), ("growth", "-5.0%")] {
+    sheet.figure(name, printed, :half_up)
+  }
+
+  sheet.sum("change", ["this"], minus: ["last"])
+  sheet.percent("growth", "change", "last")
+  sheet.marking(["last", "this"])
+}
+
+test "a typo that makes a fall look like a count is named" {
+  expect growth_to("950").bounds_of(["change"]) == "-50"
+  :contradicted([found]) = growth_to("1,950").check() else panic("there's one error")
+  expect found.figures.map(figure => figure.name) == ["change", "last", "this", "growth"]
+  expect found.relations.size == 2
+}
+
+fn population(deaths: Str) -> Sheet {
+  var sheet = blanks(["natural", "change"])
+  for (name, printed) in [("births", "120"), ("deaths", deaths), ("arrivals", "10")] {
+    sheet.figure(name, printed, :half_up)
+    sheet.count(name)
+  }
+
+  sheet.sum("natural", ["births"], minus: ["deaths"])
+  sheet.sum("change", ["natural", "arrivals"])
+  sheet.figure("people", "1,000", :exact)
+  sheet.figure("growth", "-2.0%", :half_up)
+  sheet.percent("growth", "change", "people")
+  sheet
+}
+
+test "such a typo is named through a total of totals" {
+  expect population("150").bounds_of(["natural", "change"]) == "-30 -20"
+  :contradicted([found]) = population("50").check() else panic("there's one error")
+  names = found.figures.map(figure => figure.name)
+  expect names.has("births") and names.has("deaths") and found.relations.size == 3
+}
+
 // If the ratio made t a count, ruling out t = 7 would take all of the effort.
 test "a ratio of a difference hides nothing that other sums show" {
   var sheet = blanks(["t", "x", "y", "a", "b", "c"]).marking(["x", "y", "a", "b", "c"])
