@@ -132,6 +132,22 @@ pub spec fn Contradiction.refutes(self, sheet: Sheet) -> Bool {
     and every truth: Truth { not truth.fits(@figures, @relations) }
 }
 
+// Whether the true values fit the sheet's marks and relations, whatever was printed.
+pub spec fn Sheet.describes(self, truth: Truth) -> Bool {
+  (every figure in @figures() { if figure.is_count { number.is_count(truth.of(figure.name)) } })
+    and every relation in @relations { relation.holds(truth) }
+}
+
+// Whether it names a figure whose printed value or limits are wrong, if the sheet's marks and
+// relations are right.
+pub spec fn Contradiction.names_typo(self, sheet: Sheet) -> Bool {
+  every truth: Truth {
+    if sheet.describes(truth) {
+      any figure in @figures { not figure.range.holds(truth.of(figure.name)) }
+    }
+  }
+}
+
 // The exact value of a limit, if it's given and can be read.
 pub spec fn Sheet.number_in(self, text: Str?) -> Number? {
   limit = written.read(try text, @limits.digits) catch _ { return none }

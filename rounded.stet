@@ -268,6 +268,11 @@ pub fn Sheet.check(self) -> Verdict {
     not found.is_empty() and every contradiction in found { contradiction.refutes(self) }
   }
 
+  // If one figure is mistyped on an otherwise honest sheet, every contradiction names it.
+  claim if result is :contradicted(found) {
+    every contradiction in found { contradiction.names_typo(self) }
+  }
+
   // Figures are called consistent only with values that would make them all honest.
   claim if result is :consistent(_, values) {
     any truth: Truth {

@@ -1,5 +1,6 @@
 // Totals of counts, which need no mark.
 
+import decimal
 import random
 import rounded { Sheet }
 
@@ -316,4 +317,48 @@ test "totals with far more values than their parts have combinations get exact b
   })
 
   expect sheet.bounds_of(names) == bounds.join(" ")
+}
+
+// Printed counts, of which figure 0 is mistyped, and blank totals and differences that are built up
+// from them. The last has a printed share of 1,000.
+fn mistyped_flows(seed: u64) -> Sheet {
+  var rng = random.new(seed), sheet = Sheet.new()
+  var truths = List.filled_by(4, _ => rng.below(100))
+  for at, truth in truths {
+    sheet.figure("{at}", "{if at == 0 { rng.below(300) } else { truth }}", :half_up)
+    sheet.count("{at}")
+  }
+
+  for _ in 0..=rng.below(4) {
+    var parts = List.filled_by(2 + rng.below(2), _ => rng.below(truths.size))
+    minus = parts.split_off(1 + rng.below(2))
+    sheet.blank("{truths.size}")
+    sheet.sum("{truths.size}", parts.map(at => "{at}"), minus.map(at => "{at}"))
+    truths.push(parts.sum(at => truths[at]) - minus.sum(at => truths[at]))
+  }
+
+  sheet.figure("n", "1,000", :exact)
+  sheet.figure("share", decimal.text(truths[truths.size - 1], 1), :half_up)
+  sheet.percent("share", "{truths.size - 1}", "n")
+  sheet
+}
+
+test "a contradiction names the typo, and the sums that bring it in" (seed: u64) {
+  :contradicted(found) = mistyped_flows(seed).check() else return
+  for contradiction in found {
+    expect contradiction.figures[0].name == "0"
+    var reached = Set.of([contradiction.figures[0].name])
+    for _ in contradiction.relations {
+      for relation in contradiction.relations {
+        names: List<Text> = match relation {
+          :sum(total, parts, minus) => [total] + parts + minus
+          :ratio(quotient, part, whole, _) => [quotient, part, whole]
+        }
+
+        if names.any(name => reached.has(name)) { reached.extend(names) }
+      }
+    }
+
+    expect reached.has("share")
+  }
 }
