@@ -13,7 +13,9 @@
    values that have been checked against all that I stated, whether or not the relations overlap.
    Every count among them is a whole number, 0 or more.
 5. A contradiction names figures and relations that really can't all be right, given the counts
-   that it shows.
+   that it shows. It names every figure whose printed value or limits it depends on, and the sums
+   that bring that figure in. So if one figure is mistyped on an otherwise honest sheet, every
+   contradiction names it.
 6. On a sheet without counts, a real error is found whenever the relations don't overlap, as far as
    README.md's limits allow.
 7. Nothing that I put on a sheet makes a call panic. A mistake fails with a `Problem`, and changes
@@ -68,10 +70,13 @@
   `1,234` is never a decimal. The minus sign `−` is read, but currency signs, parentheses and `<5`
   are refused.
 - A figure that its limits leave no value, or a count that they leave no whole one, is a
-  contradiction with no relations. While there is one, the relations aren't checked.
+  contradiction with no relations. While there is one, the relations aren't checked. An unmarked
+  difference is named with its sum instead.
 - A total with something subtracted is a count only if its own figure, its limits or narrowing
   through the sums shows that it isn't negative. Ratios aren't used for that, to keep rule 9.
-- A contradiction that shows an unmarked total as a count needn't name the sum that makes it one.
+- A contradiction needn't name a sum that makes a total a count whatever is printed. It names the
+  sums behind a difference only if it needs that to be whole or a count, but shows it as a count
+  either way.
 - Each relation that's wrong by itself is a contradiction of its own. Each linked set of the others
   gives at most one more.
 - A figure that's named twice has one value. So x = x + 1 is a contradiction, which lists x, and a

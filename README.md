@@ -59,9 +59,10 @@ isn't positive.
 
 ## The verdict
 - **`:contradicted(found)`**: the figures can't all be honest. Each contradiction lists `figures`
-  and `relations` that can't all be right. A figure's `is_count` says whether it's a count, by
-  its mark or as a total of counts, and it then prints with "(a count)". More errors may turn up
-  once those are mended.
+  and `relations` that can't all be right. It has every figure whose printed value or limits it
+  depends on, and the sums that bring those in, but may leave out a sum that makes a total a count
+  whatever is printed. A figure's `is_count` says whether it's a count, by its mark or as a total of
+  counts, and it then prints with "(a count)". More errors may turn up once those are mended.
 - **`:consistent(bounds, values)`**: they could all be honest, and `values` shows how.
 - **`:undecided(bounds)`**: neither was shown. **This isn't a pass.** A sheet that has only sums
   and no counts is undecided only if it reaches a limit on work. Another can also be undecided if:
@@ -195,10 +196,10 @@ claimed on `Sheet`'s own methods, in words that meaning.stet defines, and they r
 - A contradicted sheet has at least one contradiction. Each names figures and relations that are on
   the sheet, and shows which figures you marked. What it names can't all be right, as long as the
   figures that it shows as counts really are counts.
+- If your marks and relations are right, every contradiction names a figure whose printed value or
+  limits are wrong. So one mistyped figure on an otherwise honest sheet is always named.
 - A contradiction may also show a sum's unmarked total as a count. It isn't proved that such a total
-  really is one, and **the error may be in a figure or a sum that isn't named.** For example, a
-  mistyped figure can make a difference look like a count when it's really negative. So check that
-  total's sums, and their figures, too.
+  really is one, and a typo can make a fall look like a count.
 - A sheet is called consistent only if the values that come with it fit all that you stated, so
   every count is a whole number, 0 or more. That's checked on every call, by a check that's proved.
 - A check always ends, even if a count has no upper limit.
@@ -231,6 +232,7 @@ claimed on `Sheet`'s own methods, in words that meaning.stet defines, and they r
   couldn't give a wrong answer either.
 - That a total needs no mark just where "Counts" says so, that it gets the answers that a mark would
   give, and that the order of marks and sums doesn't matter.
+- That a contradiction names the sums that bring a mistyped figure in.
 - Which `Problem` a call fails with, what's printed, and the order of a verdict's figures.
 - That fractions are in lowest terms, so that `==` compares their values.
 - That a check keeps to its `Limits`, and is fast (test/large.stet and test/large_counts.stet).

@@ -1,6 +1,7 @@
 // Traces a contradiction to as few equations as it can.
 
 import ./budget { Budget }
+import ./grounds { Conditional }
 import ./network { Excerpt, Limits, Network }
 import ./overlap
 import ./search { Effort }
@@ -77,8 +78,15 @@ fn traced(
 }
 
 // Drops runs of equations that the contradiction doesn't need: long runs first, and at last each
-// equation by itself.
-fn trimmed(network: Network, group: Excerpt, limits: Limits, edit effort: Effort) -> Excerpt {
+// equation by itself. If the reason for it is `known`, that's all that has to be kept.
+pub fn trimmed(
+  network: Network,
+  group: Excerpt,
+  limits: Limits,
+  edit effort: Effort,
+  known: Conditional? = none,
+) -> Excerpt {
+  proved require if known is some(reason) { reason.is_true_of(network) }
   proved require network.has(group) and network.rules_out(group)
   claim network.has(result) and network.rules_out(result)
 
@@ -97,14 +105,20 @@ fn trimmed(network: Network, group: Excerpt, limits: Limits, edit effort: Effort
       end = min(start + run, kept.equations.size)
       trial = network.excerpt(kept.equations[..start] + kept.equations[end..])
       work_left -= network.work(trial)
-      if is_refuted(network, trial, limits, edit effort) { kept = trial } else { start = end }
+      is_enough = if known is some(reason) {
+        reason.refutes(network, trial, limits)
+      } else {
+        is_refuted(network, trial, limits, edit effort)
+      }
+
+      if is_enough { kept = trial } else { start = end }
     }
   }
 
   kept
 }
 
-fn is_refuted(network: Network, excerpt: Excerpt, limits: Limits, edit effort: Effort) -> Bool {
+pub fn is_refuted(network: Network, excerpt: Excerpt, limits: Limits, edit effort: Effort) -> Bool {
   proved require network.has(excerpt)
   claim if result { network.rules_out(excerpt) }
 

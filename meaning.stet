@@ -134,8 +134,9 @@ pub spec fn Contradiction.refutes(self, sheet: Sheet) -> Bool {
 
 // Whether the true values fit the sheet's marks and relations, whatever was printed.
 pub spec fn Sheet.describes(self, truth: Truth) -> Bool {
-  (every figure in @figures() { if figure.is_count { number.is_count(truth.of(figure.name)) } })
-    and every relation in @relations { relation.holds(truth) }
+  (every figure in @figures() {
+    if figure.is_count { number.is_count(truth.of(figure.name)) }
+  }) and every relation in @relations { relation.holds(truth) }
 }
 
 // Whether it names a figure whose printed value or limits are wrong, if the sheet's marks and

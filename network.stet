@@ -292,6 +292,16 @@ pub fn Network.budget(self, group: Excerpt, limits: Limits) -> i128 {
 
 pub fn Network.all_equations(self) -> List<Size> { List.filled_by(@equations.size, at => at) }
 
+pub fn Network.everything(self) -> Excerpt {
+  claim @has(result)
+  claim every values: Values { @fits(result, values) == @is_solved_by(values) }
+
+  all = Excerpt { figures: List.filled_by(@stated.size, at => at), equations: @all_equations() }
+  prove every at in 0..@stated.size { all.figures[at] == at }
+  prove every at in 0..@equations.size { all.equations[at] == at }
+  all
+}
+
 // Returns those of the chosen equations that are sums, in the sheet's order.
 pub fn Network.sums(self, chosen: [Size]) -> List<Size> {
   proved require are_below(chosen, @equations.size)

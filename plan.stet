@@ -55,7 +55,7 @@ pub fn Plan.new(network: Network, group: Excerpt, ranges: Ranges) -> Plan {
     }
   }
 
-  var by_parts = Set.of(sums.filter_map(at => totals.whole_total(network, at)))
+  var by_parts = Set.of(sums.filter_map(at => totals.whole_total(network, at, network.counts)))
   if not are_few(counts.difference(by_parts), ranges) { by_parts = Set() }
 
   Plan {

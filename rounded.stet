@@ -14,6 +14,7 @@ part meaning, proofs/rounded
 
 import ./example
 import ./fraction
+import ./grounds
 import ./interval
 import ./network { Equation, Excerpt, Network }
 import ./number { Values, less, negative_of, plus, same, times }
@@ -283,9 +284,13 @@ pub fn Sheet.check(self) -> Verdict {
   }
 
   // Totals are marked only now, so it doesn't matter in what order the sheet was described.
-  network = if @network.counts.is_empty() { @network } else { totals.marked(@network, @limits) }
-  match solve.solve(network, @limits, @blanks()) {
-    :contradicted(found) => :contradicted(found.map(excerpt => @contradiction(network, excerpt)))
+  sure = totals.always_marked(@network)
+  marked = totals.marked(sure, @limits)
+  match solve.solve(marked, @limits, @blanks()) {
+    :contradicted(found) => {
+      excerpts = grounds.contradictions(sure, marked, found, @limits)
+      :contradicted(excerpts.map(excerpt => @contradiction(sure, marked, excerpt)))
+    }
     :consistent(bounds, values) => {
       spec solution = example.values_of(values)
       proof network_says_the_same(self, by_label(solution, self), solution)
@@ -304,17 +309,30 @@ fn Sheet.blanks(self) -> Set<Size> {
   blanks
 }
 
-fn Sheet.contradiction(self, network: Network, excerpt: Excerpt) -> Contradiction {
-  proved require totals.marks_totals(network, @network)
-  proved require network.has(excerpt) and network.rules_out(excerpt)
-  claim result.refutes(self)
+fn Sheet.contradiction(self, sure: Network, marked: Network, excerpt: Excerpt) -> Contradiction {
+  proved require totals.marks_totals(sure, @network) and totals.ignores_print(sure, @network)
+  proved require totals.marks_totals(marked, sure)
+  proved require sure.has(excerpt) and sure.rules_out(excerpt)
+  claim result.refutes(self) and result.names_typo(self)
 
-  figures = excerpt.figures.map(at => Figure { ..@figure_at(at), is_count: network.counts.has(at) })
+  figures = excerpt.figures.map(at => Figure { ..@figure_at(at), is_count: marked.counts.has(at) })
   relations = excerpt.equations.sorted().map(at => @relations[at])
   prove every truth: Truth { not truth.fits(figures, relations) } by {
     values = by_position(truth, @labels)
     network_says_the_same(self, truth, values)
-    prove not network.fits(excerpt, values)
+    prove not sure.fits(excerpt, values)
+  }
+
+  prove every truth: Truth {
+    if @describes(truth) {
+      any figure in figures { not figure.range.holds(truth.of(figure.name)) }
+    }
+  } by {
+    values = by_position(truth, @labels)
+    network_says_the_same(self, truth, values)
+    prove not sure.fits(excerpt, values)
+    prove if @describes(truth) { totals.are_counts(@network.counts, values) }
+    prove if @describes(truth) { totals.are_counts(sure.counts, values) }
   }
 
   Contradiction { figures, relations }

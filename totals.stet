@@ -2,7 +2,7 @@
 // whole. A sum's total is its first term.
 
 import big { Integer }
-import ./network { Limits, Network, are_among, are_below }
+import ./network { Excerpt, Limits, Network, are_among, are_below }
 import ./number { Values, is_count, is_whole }
 import ./ranges { Ranges }
 import ./sum { Term, subtotal }
@@ -20,50 +20,145 @@ pub spec fn is_total(figure: Size, network: Network) -> Bool {
   any equation in network.equations { equation is :sum(terms) and terms.first()?.figure == figure }
 }
 
-// Whether the ranges hold whatever the true values are.
-spec fn are_true_of(ranges: Ranges, network: Network) -> Bool {
-  every values: Values {
-    if network.is_solved_by(values) { ranges.allows(values) }
+pub spec fn are_counts(figures: Set<Size>, values: Values) -> Bool {
+  every figure in figures { is_count(values.at(figure)) }
+}
+
+spec fn are_marks_or_totals(figures: Set<Size>, network: Network) -> Bool {
+  every figure in figures {
+    figure < network.stated.size and (network.counts.has(figure) or is_total(figure, network))
   }
 }
 
-// Returns the network with a mark on each total of counts that's sure to be a count, to any depth.
-pub fn marked(take network: Network, limits: Limits) -> Network {
-  claim marks_totals(result, old network)
+// Whether the network's marks follow from those of `before` and its equations alone.
+pub spec fn ignores_print(network: Network, before: Network) -> Bool {
+  every values: Values {
+    if are_counts(before.counts, values)
+        and (every equation in before.equations { equation.holds(values) }) {
+      are_counts(network.counts, values)
+    }
+  }
+}
 
-  mark_totals(edit network, Ranges.new(limits.digits))
+// Returns the network with a mark on each total that's a count whatever is printed, to any depth.
+pub fn always_marked(network: Network) -> Network {
+  claim marks_totals(result, network) and ignores_print(result, network)
 
-  // Narrowing may show that the totals which were passed over can't be negative.
-  whole = network.all_equations().filter_map(at => whole_total(network, at))
-  if not whole.all(total => network.counts.has(total)) {
-    narrowed = narrowed_by_sums(network, limits)
-    mark_totals(edit network, narrowed)
+  if network.counts.is_empty() { return network }
+  var counts = copy network.counts
+  add_totals(network, network.all_equations(), Ranges.new(0), edit counts)
+  with_marks(network, counts)
+}
+
+// Also marks those that are counts given what's printed.
+pub fn marked(network: Network, limits: Limits) -> Network {
+  claim marks_totals(result, network)
+
+  if network.counts.is_empty() { return network }
+  with_marks(network, counts_in(network, network.everything(), limits))
+}
+
+fn with_marks(take network: Network, counts: Set<Size>) -> Network {
+  proved require every figure in counts { figure < network.stated.size }
+  claim result.stated == old network.stated and result.equations == old network.equations
+  claim every figure: Size {
+    result.counts.has(figure) == ((old network.counts).has(figure) or counts.has(figure))
   }
 
+  for figure in counts { network.mark_count(figure) }
   network
 }
 
-fn mark_totals(edit network: Network, known: Ranges) {
-  proved require are_true_of(known, network)
-  claim marks_totals(network, old network)
-
-  var waiting = Waiting.new(network, network.all_equations())
-  var pending = network.counts.keys(), unmarked = Set<Size>()
-  for figure in 0..network.stated.size {
-    if not network.counts.has(figure) { unmarked.add(figure) }
+// Returns the figures that an excerpt shows to be counts, whatever the rest of the network says.
+pub fn counts_in(network: Network, excerpt: Excerpt, limits: Limits) -> Set<Size> {
+  proved require network.has(excerpt)
+  claim are_marks_or_totals(result, network)
+  claim every values: Values {
+    if network.fits(excerpt, values) { are_counts(result, values) }
   }
 
+  var counts = Set.of(excerpt.figures.filter(figure => network.counts.has(figure)))
+  if not has_other_totals(network, excerpt.equations, counts) { return counts }
+  var known = Ranges.new(limits.digits)
+  for figure in excerpt.figures {
+    invariant every values: Values {
+      if network.fits(excerpt, values) { known.allows(values) }
+    }
+
+    _ = known.tighten(figure, network.stated[figure])
+  }
+
+  add_totals(network, excerpt.equations, known, edit counts)
+  if not has_other_totals(network, excerpt.equations, counts) { return counts }
+
+  // Narrowing may show that the totals which were passed over can't be negative. The ratios are
+  // left out, so that the sums have the same counts with them as without them. Otherwise a ratio
+  // could make a search of the sums run out of effort, and hide what they show.
+  figures = Set.of(excerpt.figures)
+  for group in network.groups(network.sums(excerpt.equations)) {
+    invariant every values: Values {
+      if network.fits(excerpt, values) { known.allows(values) }
+    }
+
+    // This always holds, but it's far simpler to test than to prove.
+    if not group.figures.all(figure => figures.has(figure)) { continue }
+    prove every values: Values {
+      if network.fits(excerpt, values) { network.fits(group, values) }
+    }
+
+    if network.narrow(group, limits) is some(ranges) { _ = known.meet(ranges, group.figures) }
+  }
+
+  add_totals(network, excerpt.equations, known, edit counts)
+  counts
+}
+
+// Whether one of the chosen sums has a total that's made of these counts, but isn't one of them.
+fn has_other_totals(network: Network, chosen: [Size], counts: Set<Size>) -> Bool {
+  proved require are_below(chosen, network.equations.size)
+
+  chosen.any(at => whole_total(network, at, counts) is some(total) and not counts.has(total))
+}
+
+// Adds the totals that the chosen sums make counts, given what's known of their signs.
+fn add_totals(network: Network, chosen: [Size], known: Ranges, edit counts: Set<Size>) {
+  proved require are_below(chosen, network.equations.size) and are_marks_or_totals(counts, network)
+  claim are_marks_or_totals(counts, network)
+  claim every values: Values {
+    if are_counts(old counts, values)
+        and network.satisfies(chosen, values)
+        and known.allows(values) {
+      are_counts(counts, values)
+    }
+  }
+
+  var waiting = Waiting.new(network, chosen), pending = counts.keys()
+  var unmarked = Set.of(waiting.users.keys()).difference(counts)
   while pending.pop() is some(count) {
-    invariant marks_totals(network, old network)
+    invariant are_marks_or_totals(counts, network)
+    invariant every values: Values {
+      if are_counts(old counts, values)
+          and network.satisfies(chosen, values)
+          and known.allows(values) {
+        are_counts(counts, values)
+      }
+    }
+
     decreases pending.size + unmarked.size
 
     for at in waiting.release(count) {
-      invariant marks_totals(network, old network)
-
-      if counted_total(network, at, known) is some(total) and unmarked.swap_remove(total) {
-        network.mark_count(total)
-        pending.push(total)
+      invariant are_marks_or_totals(counts, network)
+      invariant every values: Values {
+        if are_counts(old counts, values)
+            and network.satisfies(chosen, values)
+            and known.allows(values) {
+          are_counts(counts, values)
+        }
       }
+
+      total = counted_total(network, at, counts, known) else continue
+      counts.add(total)
+      if unmarked.swap_remove(total) { pending.push(total) }
     }
   }
 }
@@ -184,52 +279,45 @@ fn Waiting.release(edit self, figure: Size) -> List<Size> {
 }
 
 // Returns a sum's total, if the other figures are counts that make it whole.
-pub fn whole_total(network: Network, at: Size) -> Size? {
+pub fn whole_total(network: Network, at: Size, counts: Set<Size>) -> Size? {
   proved require at < network.equations.size
 
   :sum(terms) = network.equations[at] else return none
   (total, others) = (terms[0], terms[1..])
-  if others.is_empty() or not others.all(term => network.counts.has(term.figure)) { return none }
+  if others.is_empty() or not others.all(term => counts.has(term.figure)) { return none }
 
   // t = t + a holds for any t, and t = a - t may be a half.
   if total.count.abs().to_int() == 1 { total.figure } else { none }
 }
 
 // Does the same if the total also can't be negative, as that of t = a - b may be.
-fn counted_total(network: Network, at: Size, known: Ranges) -> Size? {
-  proved require at < network.equations.size and are_true_of(known, network)
+fn counted_total(network: Network, at: Size, counts: Set<Size>, known: Ranges) -> Size? {
+  proved require at < network.equations.size
   claim if result is some(total) {
     total < network.stated.size and is_total(total, network) and every values: Values {
-      if network.is_solved_by(values) { is_count(values.at(total)) }
+      if are_counts(counts, values)
+          and network.equations[at].holds(values)
+          and known.allows(values) {
+        is_count(values.at(total))
+      }
     }
   }
 
-  total = try whole_total(network, at)
+  total = try whole_total(network, at, counts)
   :sum(terms) = network.equations[at] else return none
   only_adds = terms[1..].all(term => term.count.sign() != terms[0].count.sign())
-  least = network.stated[total].meet(known.of(total)).with_whole_ends().low
+  least = known.of(total).with_whole_ends().low
   prove every values: Values {
-    if network.is_solved_by(values) {
+    if are_counts(counts, values) and sum.adds_up(terms, values) {
       is_whole(values.at(total)) and if only_adds { values.at(total).top >= 0 }
     }
   } by {
-    if network.is_solved_by(values) { total_is_like_others(terms, values) }
+    if are_counts(counts, values) and sum.adds_up(terms, values) {
+      total_is_like_others(terms, values)
+    }
   }
 
   if only_adds or (least is some(end) and end.value.sign() >= 0) { total } else { none }
-}
-
-// The ratios are left out, so that the sums have the same counts with them as without them.
-// Otherwise a ratio could make a search of the sums run out of effort, and hide what they show.
-fn narrowed_by_sums(network: Network, limits: Limits) -> Ranges {
-  claim are_true_of(result, network)
-
-  var known = Ranges.new(limits.digits)
-  for group in network.groups(network.sums(network.all_equations())) {
-    if network.narrow(group, limits) is some(ranges) { _ = known.meet(ranges, group.figures) }
-  }
-
-  known
 }
 
 spec fn are_opposed(terms: [Term]) -> Bool {

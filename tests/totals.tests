@@ -2,7 +2,7 @@
 
 import decimal
 import random
-import rounded { Sheet }
+import rounded { Limits, Sheet }
 
 // Returns these figures' bounds if the sheet is consistent, and otherwise the whole verdict.
 fn Sheet.bounds_of(self, names: [Text]) -> Text {
@@ -274,6 +274,33 @@ test "such a typo is named through a total of totals" {
   :contradicted([found]) = population("50").check() else panic("there's one error")
   names = found.figures.map(figure => figure.name)
   expect names.has("births") and names.has("deaths") and found.relations.size == 3
+}
+
+test "an error that only shows by searching a difference is named with the grounds for it" {
+  // No count is 50.001% of a whole that's under 1,000, but a and b could be searched forever.
+  var sheet = Sheet.new(Limits { effort: 1 })
+  for name in ["x", "y", "a", "b", "k", "other"] { sheet.blank(name) }
+  sheet.limit("x", at_most: "1000")
+  sheet.figure("least", "1", :half_up)
+  sheet.figure("share", "50.001%", :half_up)
+  sheet.sum("other", ["a", "y"])
+  sheet.sum("x", ["a"], minus: ["b"])
+  sheet.sum("least", ["x"], minus: ["y"])
+  sheet.percent("share", "k", "x")
+  :contradicted([found]) =
+    sheet.marking(["y", "a", "b", "k"]).check() else panic("there's one error")
+  expect found.figures.map(figure => figure.name) == ["x", "y", "a", "b", "k", "least", "share"]
+}
+
+test "a typo that flips many totals is one contradiction" {
+  var sheet = growth_to("1,950")
+  for name in ["a", "b", "c"] {
+    sheet.figure(name, "-50", :half_up)
+    sheet.sum(name, ["change"])
+  }
+
+  :contradicted([found]) = sheet.check() else panic("there's one error")
+  expect found.figures.any(figure => figure.name == "this") and found.relations.size == 2
 }
 
 // If the ratio made t a count, ruling out t = 7 would take all of the effort.
