@@ -89,6 +89,25 @@ fn small_sheet(total: Str) -> Sheet {
   sheet
 }
 
+// Each of 20 sums adds two of three digits, and so many blanks of its own that come to at most 2.
+fn long_sums(totals: [Int], blanks: Size) -> Sheet {
+  var sheet = Sheet.new()
+  digits: List<Text> = ["a", "b", "c"]
+  for name in digits { blank_count(edit sheet, name, at_most: "9") }
+  for line in 1..=20 {
+    parts = List.filled_by(blanks, at => "{line},{at}")
+    for name in parts {
+      sheet.blank(name)
+      sheet.limit(name, "0", decimal.text(2000 / blanks, 3))
+    }
+
+    sheet.figure("total {line}", "{totals[line % 3]}.0", :half_up)
+    sheet.sum("total {line}", [digits[line % 3], digits[(line + 1) % 3]].sorted() + parts)
+  }
+
+  sheet
+}
+
 // Blank running totals of 10,000 days, described from last to first. Only the days' figures are
 // marked. With `spent`, each total is also less that much.
 fn running_totals(spent: Str? = none) -> Sheet {
@@ -170,5 +189,13 @@ fn main() {
 
   run("20 sums", small_sheet("33"), verdict => shows(verdict, "a", "[0, 3]"))
   run("20 sums, wrong", small_sheet("29"), verdict => verdict is :contradicted(_))
+  for blanks in [400, 200] {
+    run("sums of {blanks} blanks", long_sums([10, 12, 11], blanks), verdict => {
+      shows(verdict, "a", "[3, 5]")
+        and shows(verdict, "b", "[4, 6]")
+        and shows(verdict, "c", "[5, 7]")
+    })
+  }
+
   run("endless", endless(), verdict => verdict is :undecided(_))
 }
