@@ -189,6 +189,18 @@ fn main() {
 
   run("20 sums", small_sheet("33"), verdict => shows(verdict, "a", "[0, 3]"))
   run("20 sums, wrong", small_sheet("29"), verdict => verdict is :contradicted(_))
+
+  // Cutting a blank into pieces can't change what a count may be.
+  var rng = random.new(3)
+  for blanks in [10, 50, 250, 1000] {
+    totals = List.filled_by(3, _ => 8 + rng.below(5))
+    whole = long_sums(totals, 1).check()
+    run("blanks cut in {blanks}", long_sums(totals, blanks), verdict => {
+      verdict is :consistent(_, _)
+        and ["a", "b", "c"].all(name => verdict.bounds(name) == whole.bounds(name))
+    })
+  }
+
   for blanks in [400, 200] {
     run("sums of {blanks} blanks", long_sums([10, 12, 11], blanks), verdict => {
       shows(verdict, "a", "[3, 5]")
