@@ -80,8 +80,9 @@ pub fn bound_blanks(
   proved require network.has(group)
 
   var found = List<Factors>()
+  wanted = simplex.one_per_lump(group.figures.filter(figure => blanks.has(figure)))
   for direction in Direction.all {
-    for blank in group.figures.filter(figure => blanks.has(figure)) {
+    for blank in wanted {
       bound = simplex.bound(blank, direction, edit budget) catch _ { return found }
       factors = bound else continue
       pay_to_combine(network, group.equations, factors, edit budget) catch _ { return found }
@@ -179,7 +180,12 @@ pub fn pay_to_combine(network: Network, chosen: [Size], factors: Factors, edit b
 
 // Returns the figures that are in just one of the chosen sums and aren't `wanted`. All that matters
 // of those is their total, so a long sum needn't make every formula long.
-pub fn bystanders(network: Network, chosen: [Size], wanted: Set<Size>) -> Map<Size, Interval> {
+pub fn bystanders(
+  network: Network,
+  chosen: [Size],
+  blanks: Set<Size>,
+  wanted: Set<Size> = Set(),
+) -> Map<Size, Interval> {
   proved require are_below(chosen, network.equations.size)
 
   var seen = Set<Size>(), once = Map<Size, Interval>()
@@ -191,6 +197,12 @@ pub fn bystanders(network: Network, chosen: [Size], wanted: Set<Size>) -> Map<Si
     }
 
     seen.add(figure)
+  }
+
+  // Lumping a sum's only blank would save nothing, and would leave it without a proposed value.
+  for at in network.sums(chosen) {
+    own = network.equations[at].figures().filter(figure => blanks.has(figure) and once.has(figure))
+    if own is [only] { once.swap_remove(only) }
   }
 
   once

@@ -121,8 +121,7 @@ fn Search.solve_sums(edit self, network: Network, blanks: Set<Size>, edit budget
   if not @plan.needs_simplex { return true }
 
   sums = network.sums(@group.equations)
-  wanted = @group.figures.filter(figure => @plan.kept.has(figure) or blanks.has(figure))
-  var simplex = Simplex.new(), lumped = overlap.bystanders(network, sums, Set.of(wanted))
+  var simplex = Simplex.new(), lumped = overlap.bystanders(network, sums, blanks, @plan.kept)
 
   // Any other figure keeps its stated range, since narrowed ends can be far longer.
   for figure in network.mentions(sums) {

@@ -52,6 +52,8 @@ pub type Simplex {
   variables: List<Variable>,
   // Each figure's variable.
   figures: Map<Size, Size>,
+  // For each figure that's lumped with others and isn't settled, the variable that they share.
+  lumps: Map<Size, Size> = Map(),
   // Each equation's variable.
   excesses: Map<Size, Size>,
   // The equation that can't hold along with the others, if there is one.
@@ -59,6 +61,7 @@ pub type Simplex {
 }
   claim @variables.size == @tableau.formulas.size
   claim every _, variable in @figures { variable < @variables.size }
+  claim every _, variable in @lumps { variable < @variables.size }
   claim every _, variable in @excesses { variable < @variables.size }
 
 pub fn Simplex.new() -> Simplex {
@@ -74,7 +77,7 @@ pub fn Simplex.add_figures(edit self, figures: [Size], ranges: Ranges) {
 }
 
 // Makes a sum hold along with those before it. If it can't, returns the factors that show why.
-// Its figures that have a range in `lumped` share one variable, so they get no values or bounds.
+// Its figures that have a range in `lumped` share one variable, so they get no values.
 pub fn Simplex.add_sum(
   edit self,
   equation: Size,
@@ -106,6 +109,11 @@ pub fn Simplex.add_sum(
     variable = @add_free(range)
     value = value.add(@variables[variable].value)
     amounts[variable] = Fraction.of(1)
+    for term in terms {
+      if lumped.get(term.figure) is some(own) and own.only_value() is none {
+        @lumps[term.figure] = variable
+      }
+    }
   }
 
   @excesses[equation] = @variables.size
@@ -202,11 +210,26 @@ fn Simplex.push_to(
 }
 
 // Returns the factors of the combination that shows just how far a figure can go, or none if the
-// sums would let it go on forever.
+// sums would let it go on forever. If it's lumped, that's how far its whole lump can go.
 pub fn Simplex.bound(edit self, figure: Size, direction: Direction, edit budget: Budget) -> Factors?
     fails LimitReached {
-  variable = try @figures.get(figure)
+  variable = try (@figures.get(figure) else @lumps.get(figure))
   if @push(variable, direction, edit budget) { @factors(variable) } else { none }
+}
+
+// Keeps just one of these figures from each lump, since a lump's two bounds narrow all of it.
+pub fn Simplex.one_per_lump(self, figures: [Size]) -> List<Size> {
+  var seen = Set<Size>(), kept = List<Size>()
+  for figure in figures {
+    if @lumps.get(figure) is some(lump) {
+      if seen.has(lump) { continue }
+      seen.add(lump)
+    }
+
+    kept.push(figure)
+  }
+
+  kept
 }
 
 fn Simplex.variable_for(edit self, figure: Size, range: Interval, is_whole: Bool = false) -> Size {

@@ -267,6 +267,31 @@ test "narrowing alone gets a different answer to many of the puzzles with counts
   expect searched >= 10
 }
 
+// Sums with counts lump the blanks that only they name.
+test "a count that changes nothing leaves each blank just its possible values" (seed: u64) {
+  var puzzle = puzzle_from(seed), rng = random.new(~seed)
+  zero = "{puzzle.cells.size}"
+  puzzle.cells.push(Cell { printed: 0, rule: :exact, at_least: none, at_most: none })
+  for edit relation in puzzle.relations {
+    :sum(total, parts, minus) = relation else panic("it has only sums")
+    own = puzzle.cells.size
+    for _ in 0..2 {
+      puzzle.cells.push(Cell { printed: none, rule: :exact, at_least: 0, at_most: rng.below(6) })
+    }
+
+    relation = :sum(total, parts + [zero, "{own}"], minus + ["{own + 1}"])
+  }
+
+  var sheet = puzzle.sheet()
+  unmarked = sheet.check()
+  sheet.count(zero)
+  marked = sheet.check()
+  expect marked is not :undecided(_)
+  for at, cell in puzzle.cells {
+    if cell.printed is none { expect marked.bounds("{at}") == unmarked.bounds("{at}") }
+  }
+}
+
 // A few small counts, some of which go unmarked, and totals that are built up from them.
 fn puzzle_with_totals(seed: u64) -> Puzzle {
   var rng = random.new(seed), relations = List<Relation>()
