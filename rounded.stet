@@ -47,6 +47,10 @@ pub type Verdict =
   // Neither was shown, so there may still be an error. It has the bounds.
   | undecided(Map<Text, Interval>)
 
+// A verdict, with a warning if the effort ran out before the blanks' bounds were finished. They may
+// then be wider than they need be. A contradicted sheet has no bounds, and so no warning.
+pub data Report { verdict: Verdict, has_unfinished_bounds: Bool }
+
 // Figures and relations that can't all be right, whatever the rest of the sheet says.
 pub data Contradiction { figures: List<Figure>, relations: List<Relation> }
 
@@ -299,6 +303,8 @@ pub fn Sheet.check(self) -> Verdict {
     :undecided(bounds) => :undecided(@by_name(bounds))
   }
 }
+
+pub fn Sheet.report(self) -> Report { Report { verdict: @check(), has_unfinished_bounds: false } }
 
 fn Sheet.blanks(self) -> Set<Size> {
   var blanks = Set<Size>()

@@ -366,3 +366,39 @@ test "a count can be a share of an unmarked whole, with no search" {
   sheet.percent("share", "k", "n")
   expect sheet.answer(["k"]) == "[15, 18]"
 }
+
+// Each of 20 sums adds two of three digits, and a blank of its own that's at most 2.
+fn pairs_of_digits(limits: Limits) -> Sheet {
+  var sheet = Sheet.new(limits)
+  for name in parts { sheet.blank_count(name, at_most: "9") }
+  for line in 1..=20 {
+    sheet.blank("{line}")
+    sheet.limit("{line}", "0", "2")
+    sheet.figure("total {line}", ["10.0", "12.0", "11.0"][line % 3], :half_up)
+    sheet.sum("total {line}", [parts[line % 3], parts[(line + 1) % 3], "{line}"])
+  }
+
+  sheet
+}
+
+test "there's a warning only if the effort runs out on the bounds" {
+  (effort, bounds) = each((10, "[3, 5]"), (0, "[0, 9]"))
+  report = pairs_of_digits(Limits { effort }).report()
+  expect report.verdict.bounds("a") is some(found) and "{found}" == bounds
+  expect report.has_unfinished_bounds == (effort == 0)
+}
+
+test "a sample's size is bounded with no warning" {
+  var sheet = Sheet.new()
+  sheet.blank("n")
+  sheet.limit("n", at_most: "200")
+  report = sheet.with_shares(["40.5%", "35.1%", "24.3%"]).with_counts(parts).report()
+  expect report.verdict is :consistent(_, _) and not report.has_unfinished_bounds
+}
+
+test "a consistent sheet has the warning if a search for a count's ends is cut short" {
+  var sheet = Sheet.new(Limits { effort: 1 })
+  sheet.blank_count("n", "1", "1,000,000")
+  report = sheet.with_shares(["50%", "49%", "0%"]).with_counts(parts).report()
+  expect report.verdict is :consistent(_, _) and report.has_unfinished_bounds
+}

@@ -230,9 +230,21 @@ test "a loop that's too long for the effort doesn't cost a small table its bound
   }
 }
 
-test "running out of effort for the bounds keeps the verdict, and the true values" {
+test "running out of effort for the bounds keeps the verdict and the true values, and warns" {
   var sheet = Sheet.new(Limits { effort: 1 })
   sheet.add_loop(200, 2000)
-  :consistent(bounds, _) = sheet.check() else panic("it's honest")
+  report = sheet.report()
+  expect report.has_unfinished_bounds
+  :consistent(bounds, _) = report.verdict else panic("it's honest")
   for at in 0..=200 { expect bounds["balance {at}"].has(Fraction.of(10 * at)) }
+}
+
+test "there's no warning for blanks that need no effort, even if other sums run out of it" {
+  var sheet = table_of(honest_rows(8, 8), Limits { effort: 0 })
+  for (name, printed) in [("yes", "47%"), ("no", "41.4%")] { sheet.figure(name, printed, :half_up) }
+  sheet.blank("unsure")
+  sheet.figure("all", "100%", :exact)
+  sheet.sum("all", ["yes", "no", "unsure"])
+  report = sheet.report()
+  expect report.verdict is :undecided(_) and not report.has_unfinished_bounds
 }
