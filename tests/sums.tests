@@ -374,3 +374,15 @@ test "marks may come before the sums, after them or among them, in any order" (s
   for at in marks { sheet.count("{at}") }
   expect sheet.check() == puzzle.sheet().check()
 }
+
+test "without the warning, more effort would narrow no blank" (seed: u64) {
+  puzzle = each(puzzle_from(seed), puzzle_with_counts(seed), puzzle_with_totals(seed))
+  (frugal, usual) = (puzzle.sheet(Limits { effort: 0 }).report(), puzzle.sheet().report())
+  expect not usual.has_unfinished_bounds
+  if frugal.has_unfinished_bounds or usual.verdict is :contradicted(_) { return }
+  for at, cell in puzzle.cells {
+    if cell.printed is none {
+      expect frugal.verdict.bounds("{at}") == usual.verdict.bounds("{at}")
+    }
+  }
+}
