@@ -30,8 +30,10 @@
     it.
 12. With the default limits, each kind of sheet that README.md lists under "Counts" is decided in
     under 10 seconds, and each blank count's bounds are its least and greatest possible values.
-    The exception is twenty sums that share 100 or more unmarked figures, which may take about 10
-    seconds or need more effort.
+    There are two exceptions. A small sheet of sums with more than 50 unmarked figures may get wider
+    bounds, with the warning of rule 19, but not just because each sum has many blanks of its own.
+    And twenty sums that share 100 or more unmarked figures may take about 10 seconds or need more
+    effort.
 13. Every check keeps to the limits on work, even if a count has no upper limit.
 14. If a sum names other figures and they're all counts, its total is a count, to any depth, just as
     if I had marked it. A contradiction shows it as one. That's unless the sum could make it a
@@ -40,12 +42,16 @@
 15. The verdict and the bounds are the same whether I give the marks before the sums, after them or
     among them.
 16. A sheet on which I marked nothing has no counts, and takes no longer for rule 14.
-17. Take a table up to 20 by 10, with all its totals, no marks or blanks, and row percentages, column
-    percentages or both. If an effort of 100,000 shows it consistent, so do the default limits, in
-    under 10 seconds.
+17. Take a table up to 20 by 10, with all its totals, no marks or blanks, and row percentages,
+    column percentages or both. If an effort of 100,000 shows it consistent, so do the default
+    limits, in under 10 seconds.
 18. If a sum names other figures and they're all known to be whole, its total is whole too, to any
     depth, unless the sum could make it a fraction. Its bounds have whole, included ends wherever
     they have ends. Being whole doesn't make it a count, or show it as one.
+19. If the effort runs out before the blanks' bounds are finished, `report` warns of it, whether the
+    sheet is consistent or undecided. So on a sheet of sums without counts, or of a kind that
+    README.md lists under "Counts", lack of effort never leaves a blank's bounds wider than promised
+    without the warning.
 
 ## Other rules
 - A figure that isn't known to be whole may be any fraction, so "50% of exactly 3 people" is only
@@ -56,7 +62,10 @@
   row.
 - A ratio whose whole could have either sign, or whose quotient is also its part or its whole, may
   leave a sheet undecided. `limit(whole, at_least: "0")` avoids the first.
-- A contradicted sheet gives no bounds, even for blanks that the error doesn't touch.
+- A contradicted sheet gives no bounds, even for blanks that the error doesn't touch, and no
+  warning.
+- The warning is only for work on relations that are linked to a blank. It's also given if the limit
+  on digits is what stops sums from being solved together.
 - The smallest sets of overlapping sums are solved first, so one that uses up the effort doesn't
   cost a smaller one its answer.
 - Linked sets with counts are searched smallest first too, but those in which a count has no upper

@@ -84,6 +84,25 @@ could leave a sheet undecided, bounds may be wider than they need be, and a cont
 needless relations. In particular, a bound that takes several sums together may not go on through a
 ratio.
 
+### When bounds are unfinished
+No effort is enough for every sheet. Before you rely on a blank being well hidden, call `report` in
+place of `check`. It gives the same verdict, and one warning for the whole sheet:
+
+```stet
+report = sheet.report()
+Console.print("{report.verdict}")
+if report.has_unfinished_bounds { Console.print("The bounds may be too wide. Try more effort.") }
+```
+
+`has_unfinished_bounds` is true if the effort ran out before the blanks' bounds were finished,
+whether the sheet is consistent or undecided. They still hold every possible value, and may even be
+right. Without it, lack of effort hasn't widened the bounds that are promised for a sheet of sums
+without counts, or for a kind that's listed under "Counts".
+
+**Its absence promises no more than that.** It doesn't make an undecided sheet a pass. And bounds
+may still be wider than they need be for a printed figure, for a blank that isn't a count on a sheet
+with counts, on any other kind of sheet, or because of the limits on digits and rounds.
+
 ## Counts
 A report gives three shares, but doesn't say how many people were asked:
 
@@ -139,9 +158,10 @@ that needs no mark is a count here too.
 | Any small sheet of sums | Up to 20 sums, whose counts' own figures and limits allow up to 1,000 combinations | Mostly under a second, and see below |
 | Separate percentages of exact wholes | Any number, since they need no effort | About a second for 10,000 |
 
-Twenty sums can still be a lot of work if they share 100 or more unmarked figures, each in about
-half of them. Such a sheet takes seconds without its marks, and with them it may take about 10 or
-need more effort.
+A small sheet of sums with more than 50 unmarked figures may get wider bounds, with the warning.
+Blanks that are each in just one sum cost little, even if there are thousands. But twenty sums can
+be a lot of work if they share 100 or more unmarked figures, each in about half of them. Such a
+sheet takes seconds without its marks, and with them it may take about 10 or need more effort.
 
 Beyond those kinds, a sheet with counts may be undecided, or have wider bounds. It helps to give
 each count an upper limit. Within the limits on work, marks hide nothing: a sheet that's
@@ -154,12 +174,13 @@ percentages it may name many.
 number, the rounds of narrowing, and the effort spent on solving sums together, on searching counts,
 on trimming a contradiction or on searching for values. Reaching one can leave a sheet undecided, as
 the exact sum of 100 unrelated quotients does. **It can also leave bounds wider than they need be,
-even on a consistent sheet,** and the verdict doesn't say so.
+even on a consistent sheet.** `report` warns of that if it was the effort that ran out.
 
 | With the defaults | Reach | Time |
 |-|-|-|
 | A 50 by 10 table, with all its totals and up to 100 blanks | Decided, with exact bounds | Under a second |
-| A table of 100 by 20, 300 by 10 or 70 by 70, or a loop of 1,000 sums | Decided, but the effort may run out on its blanks' bounds | Up to about 5 seconds |
+| A table of 100 by 20, 300 by 10 or 70 by 70, or a loop of 1,000 sums | Decided, but the effort may run out on its blanks' bounds | Up to about 10 seconds, with 100 blanks |
+| A three-way table of 20 by 10 by 5 | May be undecided, with or without marks | Up to about 20 seconds |
 | A table of 500 by 10 or 100 by 100, or 10,000 overlapping sums | Often undecided | A few seconds, and up to about 500 MB |
 | An honest table up to 20 by 10, with all its totals, percentages of its rows, its columns or both, and no marks or blanks | Mostly consistent. The rest are undecided, and more effort wouldn't help | Mostly under a second, and up to about 7. An undecided one with very long figures may take 20 |
 | 200 series of 24 months, with blank changes and printed growth rates | Usually consistent | About 20 seconds |
@@ -189,7 +210,7 @@ claimed on `Sheet`'s own methods, in words that meaning.stet defines, and they r
   name, or a `per` below 1.
 - Each call leaves the other figures and relations as they were, and one that fails changes nothing.
 
-**Checking it**
+**Checking it,** by `check` or `report`
 - If some true values fit all that you stated, the sheet isn't contradicted, and each figure's value
   is within the bounds that are returned under its name. Treating totals as counts doesn't change
   that.
@@ -206,13 +227,12 @@ claimed on `Sheet`'s own methods, in words that meaning.stet defines, and they r
 
 **Panics**
 - No call on a `Sheet` panics, and nor does reading or printing a verdict, a problem, an `Interval`
-  or a `Fraction` (proved.stet), with these exceptions:
-  - `big`'s greatest common divisor isn't proved to divide its numbers. That's checked each time that
-    a fraction is reduced, and would panic if it were false.
-  - The stack or the memory could run out. The search for values and `big` recurse, by halves.
-    `Limits.digits` is what stops a text such as `1e999999999` from filling the memory.
-  - `Fraction.new` requires a positive denominator, and `Limits` can't be built with a negative
-    field or with 0 rounds.
+  or a `Fraction` (proved.stet), with these exceptions: - `big`'s greatest common divisor isn't
+  proved to divide its numbers. That's checked each time that a fraction is reduced, and would panic
+  if it were false. - The stack or the memory could run out. The search for values and `big`
+  recurse, by halves. `Limits.digits` is what stops a text such as `1e999999999` from filling the
+  memory. - `Fraction.new` requires a positive denominator, and `Limits` can't be built with a
+  negative field or with 0 rounds.
 
 ## What's only tested
 - Reading a number that has commas, an exponent, spaces, a `+` or `−`, or no digit before its point,
@@ -235,7 +255,9 @@ claimed on `Sheet`'s own methods, in words that meaning.stet defines, and they r
 - That a contradiction names the sums that bring a mistyped figure in.
 - Which `Problem` a call fails with, what's printed, and the order of a verdict's figures.
 - That fractions are in lowest terms, so that `==` compares their values.
-- That a check keeps to its `Limits`, and is fast (test/large.stet and test/large_counts.stet).
+- That there's a warning just when the effort runs out on the blanks' bounds.
+- That a check keeps to its `Limits`, is fast, and reaches tables with percentages (the scripts in
+  test/).
 
 tests/generated.tests builds sheets from known true values, with every rule and kind of precision,
 limits of either sign, figures that a relation repeats, long chains, and both the default `Limits`

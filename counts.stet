@@ -24,6 +24,8 @@ pub data Findings {
   bounded: Map<Size, List<Bounded>> = Map(),
   // Values that may fit, by figure.
   values: Map<Size, Fraction> = Map(),
+  // Whether the work on some set with blanks was cut short.
+  is_unfinished: Bool = false,
 }
 
 pub spec fn Findings.are_true_of(self, network: Network) -> Bool {
@@ -90,7 +92,9 @@ fn Findings.search(
 
     Bounded { linked, ranges } = narrowed[at]
     first = linked.equations[0]
-    found = search.run(network, linked, ranges, blanks, limits, edit effort) else {
+    outcome = search.run(network, linked, ranges, blanks, limits, edit effort)
+    if effort.take_refusal() and linked.has_any(blanks) { @is_unfinished = true }
+    found = (take outcome) else {
       @refuted[first] = linked
       continue
     }

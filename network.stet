@@ -125,6 +125,10 @@ pub spec fn Network.is_solved_by(self, values: Values) -> Bool {
 // Some of a network's figures and equations.
 pub data Excerpt { figures: List<Size>, equations: List<Size> }
 
+pub fn Excerpt.has_any(self, figures: Set<Size>) -> Bool {
+  @figures.any(figure => figures.has(figure))
+}
+
 pub spec fn Network.has(self, excerpt: Excerpt) -> Bool {
   are_below(excerpt.figures, @stated.size) and are_below(excerpt.equations, @equations.size)
 }

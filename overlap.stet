@@ -20,6 +20,8 @@ pub data Findings {
   bounding: Map<Size, List<Factors>> = Map(),
   // Values that may fit those groups, by figure.
   values: Map<Size, Fraction> = Map(),
+  // Whether the work on some group with blanks was cut short.
+  is_unfinished: Bool = false,
 }
 
 pub spec fn Findings.are_true_of(self, network: Network) -> Bool {
@@ -51,6 +53,7 @@ pub fn solve(network: Network, chosen: [Size], blanks: Set<Size>, limits: Limits
 
     var simplex = Simplex.new()
     conflict = add_sums(network, group.equations, edit simplex, edit deciding, lumped) catch _ {
+      if group.has_any(blanks) { findings.is_unfinished = true }
       continue
     }
 
@@ -65,6 +68,7 @@ pub fn solve(network: Network, chosen: [Size], blanks: Set<Size>, limits: Limits
       bound_blanks(network, group, blanks, edit simplex, edit bounding)
   }
 
+  if bounding.take_refusal() { findings.is_unfinished = true }
   findings
 }
 

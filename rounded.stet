@@ -257,11 +257,22 @@ pub fn Sheet.check(self) -> Verdict {
   claim terminates
   claim never panics except [fraction.without_factor, "deep recursion"]
 
+  // So all that `report` claims of its verdict holds here too.
+  claim identical(result, @report().verdict)
+
+  @report().verdict
+}
+
+// Does the same, and also says whether the effort ran out on the blanks' bounds.
+pub fn Sheet.report(self) -> Report {
+  claim terminates
+  claim never panics except [fraction.without_factor, "deep recursion"]
+
   // Honest figures are never rejected, and their true values are within the bounds.
   claim every truth: Truth {
     if @allows(truth) {
-      result is not :contradicted(_) and every figure in @figures() {
-        result.bounds(figure.name) is some(bounds) and bounds.holds(truth.of(figure.name))
+      result.verdict is not :contradicted(_) and every figure in @figures() {
+        result.verdict.bounds(figure.name) is some(bounds) and bounds.holds(truth.of(figure.name))
       }
     }
   } by {
@@ -269,17 +280,17 @@ pub fn Sheet.check(self) -> Verdict {
   }
 
   // What a contradiction names is on the sheet, and can't all be right.
-  claim if result is :contradicted(found) {
+  claim if result.verdict is :contradicted(found) {
     not found.is_empty() and every contradiction in found { contradiction.refutes(self) }
   }
 
   // If one figure is mistyped on an otherwise honest sheet, every contradiction names it.
-  claim if result is :contradicted(found) {
+  claim if result.verdict is :contradicted(found) {
     every contradiction in found { contradiction.names_typo(self) }
   }
 
   // Figures are called consistent only with values that would make them all honest.
-  claim if result is :consistent(_, values) {
+  claim if result.verdict is :consistent(_, values) {
     any truth: Truth {
       @allows(truth) and every figure in @figures() {
         values.get(figure.name) is some(value) and value.value() == truth.of(figure.name)
@@ -293,18 +304,20 @@ pub fn Sheet.check(self) -> Verdict {
   match solve.solve(marked, @limits, @blanks()) {
     :contradicted(found) => {
       excerpts = grounds.contradictions(sure, marked, found, @limits)
-      :contradicted(excerpts.map(excerpt => @contradiction(sure, marked, excerpt)))
+      named = excerpts.map(excerpt => @contradiction(sure, marked, excerpt))
+      Report { verdict: :contradicted(named), has_unfinished_bounds: false }
     }
-    :consistent(bounds, values) => {
+    :consistent(bounds, values, has_unfinished_bounds) => {
       spec solution = example.values_of(values)
       proof network_says_the_same(self, by_label(solution, self), solution)
-      :consistent(@by_name(bounds), @by_name(values))
+      Report { verdict: :consistent(@by_name(bounds), @by_name(values)), has_unfinished_bounds }
     }
-    :undecided(bounds) => :undecided(@by_name(bounds))
+    :undecided(bounds, has_unfinished_bounds) => Report {
+      verdict: :undecided(@by_name(bounds)),
+      has_unfinished_bounds,
+    }
   }
 }
-
-pub fn Sheet.report(self) -> Report { Report { verdict: @check(), has_unfinished_bounds: false } }
 
 fn Sheet.blanks(self) -> Set<Size> {
   var blanks = Set<Size>()

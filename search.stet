@@ -31,6 +31,11 @@ pub fn Effort.new(limits: Limits) -> Effort {
   Effort { deciding: Budget.new(limits), bounding: Budget.new(limits), unmarked }
 }
 
+// Returns whether any of its budgets has refused work since this was last called.
+pub fn Effort.take_refusal(edit self) -> Bool {
+  [@deciding.take_refusal(), @bounding.take_refusal(), @unmarked.take_refusal()].has(true)
+}
+
 // `example` has a value for each figure, if some were found to fit.
 pub data Found { ranges: Ranges, example: Ranges? }
 

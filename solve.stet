@@ -11,11 +11,12 @@ import ./number { Values }
 import ./overlap
 import ./ranges { Ranges }
 
-// The bounds, and the values that show consistency, have an item for each figure.
+// The bounds, and the values that show consistency, have an item for each figure. The Bool says
+// whether the effort ran out before the blanks' bounds were finished.
 pub type Outcome =
   | contradicted(List<Excerpt>)
-  | consistent(List<Interval>, List<Fraction>)
-  | undecided(List<Interval>)
+  | consistent(List<Interval>, List<Fraction>, Bool)
+  | undecided(List<Interval>, Bool)
 
 pub spec fn are_within(bounds: [Interval], values: Values) -> Bool {
   every figure, range in bounds { range.holds(values.at(figure)) }
@@ -38,13 +39,13 @@ pub fn solve(network: Network, limits: Limits, blanks: Set<Size> = Set()) -> Out
     if network.is_solved_by(values) {
       match result {
         :contradicted(_) => false
-        :consistent(bounds, _) | :undecided(bounds) => are_within(bounds, values)
+        :consistent(bounds, _, _) | :undecided(bounds, _) => are_within(bounds, values)
       }
     }
   }
 
   // Every figure has bounds, even if the figures aren't honest.
-  claim if result is :consistent(bounds, _) | :undecided(bounds) {
+  claim if result is :consistent(bounds, _, _) | :undecided(bounds, _) {
     bounds.size == network.stated.size
   }
 
@@ -55,7 +56,7 @@ pub fn solve(network: Network, limits: Limits, blanks: Set<Size> = Set()) -> Out
   }
 
   // Nothing is called consistent without values that show it.
-  claim if result is :consistent(_, values) {
+  claim if result is :consistent(_, values, _) {
     values.size == network.stated.size and network.is_solved_by(example.values_of(values))
   }
 
@@ -115,10 +116,11 @@ pub fn solve(network: Network, limits: Limits, blanks: Set<Size> = Set()) -> Out
     if example.pick(range, network.counts.has(figure)) is some(value) { values.push(value) }
   }
 
+  is_unfinished = sums.is_unfinished or searched.is_unfinished
   if example.is_solution(network, values) {
-    :consistent(bounds, values)
+    :consistent(bounds, values, is_unfinished)
   } else {
-    :undecided(bounds)
+    :undecided(bounds, is_unfinished)
   }
 }
 
