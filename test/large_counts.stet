@@ -146,6 +146,33 @@ fn check_shared_figures() {
   }
 }
 
+// Six counts up to 2, six totals of them, and 14 marked totals of about half of those and of 50
+// tens.
+fn fifty_unmarked(seed: u64) -> Sheet {
+  var sheet = Sheet.new(), rng = random.new(seed)
+  var truths = List.filled_by(6, _ => rng.below(3))
+  for at in 0..12 {
+    blank_count(edit sheet, "{at}", at_most: if at < 6 { "2" } else { none })
+  }
+
+  for at in 6..12 {
+    parts = List.filled_by(2 + rng.below(4), _ => rng.below(6))
+    sheet.sum("{at}", parts.map(part => "{part}"))
+    truths.push(parts.sum(part => truths[part]))
+  }
+
+  for at in 12..62 { sheet.figure("{at}", "10", :half_up) }
+  truths.grow_by(50, 10)
+  for line in 0..14 {
+    parts = List.filled_by(62, at => at).filter(_ => rng.below(2) == 0)
+    sheet.figure("total {line}", "{parts.sum(part => truths[part])}", :half_up)
+    sheet.count("total {line}")
+    sheet.sum("total {line}", parts.map(part => "{part}"))
+  }
+
+  sheet
+}
+
 // Blank running totals of 10,000 days, described from last to first. Only the days' figures are
 // marked. With `spent`, each total is also less that much.
 fn running_totals(spent: Str? = none) -> Sheet {
@@ -248,5 +275,13 @@ fn main() {
   }
 
   check_shared_figures()
+
+  // These seeds give harder sheets than most.
+  for seed in [37, 39, 43] {
+    if fifty_unmarked(u64(seed)).report().has_unfinished_bounds {
+      fail Unexpected { shape: "50 unmarked, seed {seed}" }
+    }
+  }
+
   run("endless", endless(), verdict => verdict is :undecided(_))
 }
