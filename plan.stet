@@ -10,6 +10,9 @@ import ./totals
 // This many splits settle any counts that have up to 1,000 combinations.
 const few_splits = 12
 
+// Sums of this many figures take little effort to solve, however they overlap.
+const few_figures = 30
+
 pub data Plan {
   // The figures that a case has ranges for: the unsettled counts, and all those in ratios.
   kept: Set<Size>,
@@ -20,6 +23,9 @@ pub data Plan {
   has_open_whole: Bool,
   // The totals of counts, if the other counts have so few combinations that each can be tried.
   by_parts: Set<Size>,
+  // Whether splitting alone bounds the counts, and solving the sums for each end first would take
+  // effort that it may need.
+  is_left_to_splits: Bool,
   // Whether narrowing finds the counts' exact bounds once the wholes are settled.
   is_plain: Bool,
   // Whether the sums say more together than their constraints do.
@@ -56,7 +62,12 @@ pub fn Plan.new(network: Network, group: Excerpt, ranges: Ranges) -> Plan {
   }
 
   var by_parts = Set.of(sums.filter_map(at => totals.whole_total(network, at, network.counts)))
-  if not are_few(counts.difference(by_parts), ranges) { by_parts = Set() }
+  has_few_parts = are_few(counts.difference(by_parts), ranges)
+  if not has_few_parts { by_parts = Set() }
+  is_left_to_splits = has_few_parts
+    and group.figures.size > few_figures
+    and sums.size == group.equations.size
+    and counts.all(count => ranges.of(count).high is not none)
 
   Plan {
     kept,
@@ -64,6 +75,7 @@ pub fn Plan.new(network: Network, group: Excerpt, ranges: Ranges) -> Plan {
     wholes: wholes.keys(),
     has_open_whole,
     by_parts,
+    is_left_to_splits,
     is_plain,
     needs_simplex,
   }

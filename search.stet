@@ -167,6 +167,8 @@ fn Search.push_to_goals(
     if (old self).allows(network, values) { result and @allows(network, values) }
   }
 
+  if @plan.is_left_to_splits { return true }
+
   // Reaching a limit spoils a simplex, and the verdict may still need ours.
   var simplex = (copy @simplex) else return true
   var unmet = List<Goal>()

@@ -165,7 +165,13 @@ pub fn Simplex.confine(edit self, figures: [Size], ranges: Ranges, edit budget: 
     if @figures.get(figure) is some(variable) { @variables[variable].release() }
   }
 
-  for figure in figures {
+  // Those that needn't move go first, so that moving the others doesn't drag them out of range.
+  in_order = figures.sorted_by(figure => {
+    variable = @figures.get(figure) else return true
+    not ranges.of(figure).has(@variables[variable].value.base)
+  })
+
+  for figure in in_order {
     variable = @figures.get(figure) else continue
     if not @move_into(variable, ranges.of(figure), edit budget) { return @factors(variable) }
   }
