@@ -166,17 +166,17 @@ pub fn Simplex.confine(edit self, figures: [Size], ranges: Ranges, edit budget: 
   }
 
   // Those that needn't move go first, so that moving the others doesn't drag them out of range.
-  in_order = figures.sorted_by(figure => {
-    variable = @figures.get(figure) else return true
-    not ranges.of(figure).has(@variables[variable].value.base)
-  })
-
-  for figure in in_order {
+  for figure in figures.sorted_by(figure => not @is_within(figure, ranges)) {
     variable = @figures.get(figure) else continue
     if not @move_into(variable, ranges.of(figure), edit budget) { return @factors(variable) }
   }
 
   none
+}
+
+fn Simplex.is_within(self, figure: Size, ranges: Ranges) -> Bool {
+  variable = @figures.get(figure) else return false
+  ranges.of(figure).has(@variables[variable].value.base)
 }
 
 // Pushes a released variable to the nearest end of a range, unless it's inside, and keeps it in.
