@@ -25,11 +25,6 @@ fn Conditional.new(excerpt: Excerpt, marked: Network, network: Network) -> Condi
 
   counts =
     excerpt.figures.filter(figure => marked.counts.has(figure) and not network.counts.has(figure))
-  prove every values: Values {
-    if every figure in counts { is_count(values.at(figure)) } { not network.fits(excerpt, values) }
-  } by {
-    prove not marked.fits(excerpt, values)
-  }
 
   Conditional { excerpt, counts }
 }
@@ -61,9 +56,7 @@ pub fn contradictions(
   claim every excerpt in result { network.has(excerpt) and network.rules_out(excerpt) }
 
   var effort = Effort.new(limits)
-  for at, excerpt in found {
-    invariant every done in 0..at { network.rules_out(found[done]) }
-
+  for excerpt in found {
     conditional = Conditional.new(excerpt, marked, network)
     if conditional.counts.is_empty() or blame.is_refuted(network, excerpt, limits, edit effort) {
       continue
@@ -73,13 +66,7 @@ pub fn contradictions(
     if solve.solve(network, limits) is :contradicted(traced) { return traced }
 
     // A search may need the marks to find the error.
-    everything = network.everything()
-    prove every values: Values { not network.fits(everything, values) } by {
-      prove not marked.fits(excerpt, values)
-      prove not marked.is_solved_by(values)
-    }
-
-    return [blame.trimmed(network, everything, limits, edit effort, conditional)]
+    return [blame.trimmed(network, network.everything(), limits, edit effort, conditional)]
   }
 
   found

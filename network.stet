@@ -300,10 +300,7 @@ pub fn Network.everything(self) -> Excerpt {
   claim @has(result)
   claim every values: Values { @fits(result, values) == @is_solved_by(values) }
 
-  all = Excerpt { figures: List.filled_by(@stated.size, at => at), equations: @all_equations() }
-  prove every at in 0..@stated.size { all.figures[at] == at }
-  prove every at in 0..@equations.size { all.equations[at] == at }
-  all
+  Excerpt { figures: List.filled_by(@stated.size, at => at), equations: @all_equations() }
 }
 
 // Returns those of the chosen equations that are sums, in the sheet's order.

@@ -110,19 +110,12 @@ pub proof fn sum_cancels_early(x: Number, y: Number, m: Int, n: Int, common: Int
   require common > 0, x.bottom == m * common, y.bottom == n * common
   require same(total, Number { top: x.top * n + y.top * m, bottom: common })
   claim total.top * plus(x, y).bottom == plus(x, y).top * (total.bottom * m * n)
-
-  prove total.top * common == (x.top * n + y.top * m) * total.bottom
-  prove total.top * common * (m * n * common)
-    == (x.top * n + y.top * m) * total.bottom * (m * n * common)
 }
 
 pub proof fn product_cancels_early(x: Number, y: Number, a: Number, b: Number) {
   require same(a, Number { top: x.top, bottom: y.bottom })
   require same(b, Number { top: y.top, bottom: x.bottom })
   claim same(times(a, b), times(x, y))
-
-  prove a.top * y.bottom == x.top * a.bottom and b.top * x.bottom == y.top * b.bottom
-  prove (a.top * y.bottom) * (b.top * x.bottom) == (x.top * a.bottom) * (y.top * b.bottom)
 }
 
 pub proof fn multiples_add(x: Number, a: Int, b: Int) {
@@ -156,12 +149,6 @@ pub spec fn is_divisible(x: Number, divisor: Int) -> Bool {
 
 pub proof fn divisible_multiple_is_whole(x: Number, count: Int) {
   claim if is_divisible(times(x, whole(count)), count) { is_whole(x) }
-
-  if is_divisible(times(x, whole(count)), count) {
-    n = x.top * count / (x.bottom * count)
-    prove x.top * count == n * x.bottom * count
-    prove x.top == n * x.bottom
-  }
 }
 
 // Adding a multiple of `divisor` can't make a number divisible by it.
@@ -174,8 +161,6 @@ pub proof fn multiple_keeps_remainder(total: Number, x: Number, count: Int, divi
 
   if is_divisible(added, divisor) {
     (n, m, k) = (added.top / (added.bottom * divisor), x.top / x.bottom, count / divisor)
-    prove added.top == n * added.bottom * divisor and x.top == m * x.bottom and count == k * divisor
-    prove total.top * x.bottom == (n - m * k) * (total.bottom * divisor) * x.bottom
     prove total.top == (n - m * k) * (total.bottom * divisor)
   }
 }

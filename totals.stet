@@ -186,12 +186,6 @@ pub fn keep_whole(network: Network, chosen: [Size], edit ranges: Ranges) -> Bool
     decreases pending.size + unknown.size
 
     for at in waiting.release(figure) {
-      invariant every values: Values {
-        if (old ranges).allows(values) and network.satisfies(chosen, values) {
-          ranges.allows(values)
-        }
-      }
-
       :sum(terms) = network.equations[at] else continue
       if not makes_total_whole(terms, ranges) { continue }
       total = terms[0].figure
