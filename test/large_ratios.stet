@@ -1,5 +1,6 @@
 // Checks large sheets whose ratios overlap, and prints the times.
 
+import big { Nat }
 import decimal
 import random
 import rounded { Limits, Sheet, Verdict }
@@ -76,23 +77,40 @@ fn table(
   sheet
 }
 
-// Returns the verdict on a sheet that has to be consistent.
-fn run(shape: Str, sheet: Sheet, time_limit: Duration) -> Verdict {
+fn expect_consistent(shape: Str, sheet: Sheet) {
   start = Clock.monotonic()
   verdict = sheet.check()
   time = Clock.monotonic() - start
   Console.print("{shape}: {time.ms()} ms, {"{verdict}".cut(':').0}")
-  if time > time_limit or verdict is not :consistent(_, _) { fail Unexpected { shape } }
-  verdict
+  if time > 10s or verdict is not :consistent(_, _) { fail Unexpected { shape } }
+}
+
+// Times some long arithmetic that doesn't use the package, to see how fast the machine is just now.
+fn yardstick() -> Duration {
+  start = Clock.monotonic()
+  (threes, sevens) = (Nat.from_u64(3).pow(400), Nat.from_u64(7).pow(230))
+  var sum = Nat.zero()
+  for n in 0..200_000 { sum = sum.add(threes.add(Nat.from_u64(u64(n))).gcd(sevens)) }
+  if sum.is_zero() { fail Unexpected { shape: "yardstick" } }
+  Clock.monotonic() - start
 }
 
 fn check_200_series() {
   sheet =
     growth_rates(200, 24, 2, (k, m) => 5000 + (37 * k * k + 101 * m * m * m + 13 * k * m) % 997)
-  bounds = run("200 series", sheet, 35s).bounds("change 1,2") else panic("it's consistent")
+  (before, start) = (yardstick(), Clock.monotonic())
+  :consistent(bounds, _) = sheet.check() else fail Unexpected { shape: "200 series" }
+  time = Clock.monotonic() - start
+
+  // The limit follows the machine, its load and the kind of build. It's about 35 s when optimized.
+  after = yardstick()
+  limit = (if before > after { before } else { after }) * 40
+  Console.print("200 series: {time.ms()} ms, of at most {limit.ms()}")
+  if time > limit { fail Unexpected { shape: "200 series, time" } }
 
   // These ends move with each round of narrowing, so stopping early would show.
-  if "{bounds.widened(20)}" != "(719.43100888151336346449, 720.79441307504949189576)" {
+  if "{bounds["change 1,2"].widened(20)}"
+      != "(719.43100888151336346449, 720.79441307504949189576)" {
     fail Unexpected { shape: "200 series, bounds" }
   }
 }
@@ -129,7 +147,7 @@ fn check_ordinary_tables() {
     (20, 10, Shares.of_both),
   ] {
     rows = List.filled_by(height, r => List.filled_by(width, c => true_tenths(r + 1, c + 1)))
-    _ = run("{height} by {width}", table(rows, shares, 1), 10s)
+    expect_consistent("{height} by {width}", table(rows, shares, 1))
   }
 }
 
@@ -141,7 +159,7 @@ fn check_random_tables() {
     (most, shares, places) = (10.pow(2 + rng.below(4)), Shares.all[rng.below(3)], rng.below(4))
     rows = List.filled_by(height, _ => List.filled_by(width, _ => 1 + rng.below(most)))
     if table(rows, shares, places, Limits { effort: 100_000 }).check() is :consistent(_, _) {
-      _ = run("random {height} by {width}", table(rows, shares, places), 10s)
+      expect_consistent("random {height} by {width}", table(rows, shares, places))
     }
   }
 }
