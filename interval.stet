@@ -77,6 +77,11 @@ pub fn Interval.meet(self, other: Interval) -> Interval {
   }
 }
 
+// If this is false, `meet` would leave `other` as it is.
+internal fn Interval.may_narrow(self, other: Interval) -> Bool {
+  starts_later(@low, other.low) or ends_earlier(@high, other.high)
+}
+
 // Returns the smallest interval that covers both, if neither is empty.
 internal fn Interval.hull(self, other: Interval) -> Interval {
   claim every x: Number {

@@ -9,7 +9,8 @@ import ./number { Number, inverse_of, same, times }
 pub fn part_of(range: Interval) -> Interval {
   claim every x: Number { result.holds(x) == (range.holds(x) and x.top > 0) }
 
-  range.meet(Interval { low: zero_left_out() })
+  if range.low is some(end) and end.value.sign() > 0 { return range }
+  Interval { low: zero_left_out(), high: range.high }
 }
 
 pub fn product(a: Interval, b: Interval) -> Interval {

@@ -34,7 +34,9 @@ pub fn Ranges.of(self, figure: Size) -> Interval {
 }
 
 // Whether the figure has just one value left.
-pub fn Ranges.is_settled(self, figure: Size) -> Bool { @of(figure).only_value() is not none }
+pub fn Ranges.is_settled(self, figure: Size) -> Bool {
+  @known.get(figure)?.only_value() is not none
+}
 
 // How many machine words the ends of a figure's range take.
 pub fn Ranges.words(self, figure: Size) -> Int {
@@ -70,7 +72,7 @@ pub fn Ranges.make_whole(edit self, figure: Size) -> Bool {
   }
 
   @whole.add(figure)
-  @tighten(figure, @of(figure))
+  @restrict(figure, @of(figure).with_whole_ends())
 }
 
 // Records that a figure is within `bounds`. Returns false if that leaves it no value.
@@ -78,6 +80,9 @@ pub fn Ranges.tighten(edit self, figure: Size, bounds: Interval) -> Bool {
   claim every values: Values {
     if (old self).allows(values) and bounds.holds(values.at(figure)) { result and @allows(values) }
   }
+
+  // Most bounds say nothing new, and this sees that without copying any numbers.
+  if @known.get(figure) is some(own) and not bounds.may_narrow(own) { return true }
 
   // Rounding has to come before shortening, which could move an end past a whole number.
   if @is_whole(figure) {

@@ -74,6 +74,10 @@ fn narrowed(sides: Sides, per: Scale) -> Sides? {
     negation_keeps_ratio(x, per)
   }
 
+  if sides.whole.low is some(end) and end.value.sign() >= 0 {
+    return with_positive_whole(sides, per)
+  }
+
   below_zero = with_positive_whole(sides.negate_whole(), per)
   either(with_positive_whole(sides, per), below_zero.map(found => found.negate_whole()))
 }
