@@ -198,8 +198,8 @@ fn running_totals(spent: Str? = none) -> Sheet {
 }
 
 // Twice one count is 1 more than twice another, and neither has an upper limit.
-fn endless() -> Sheet {
-  var sheet = Sheet.new()
+fn endless(limits: Limits) -> Sheet {
+  var sheet = Sheet.new(limits)
   for name in ["x", "y"] { blank_count(edit sheet, name) }
   sheet.figure("one", "1", :exact)
   sheet.blank("share")
@@ -283,5 +283,5 @@ fn main() {
     }
   }
 
-  run("endless", endless(), verdict => verdict is :undecided(_))
+  run("endless", endless(Limits { effort: 5 }), verdict => verdict is :undecided(_))
 }
