@@ -182,7 +182,7 @@ even on a consistent sheet.** `report` warns of that if it was the effort that r
 | A table of 100 by 20, 300 by 10 or 70 by 70, or a loop of 1,000 sums | Decided, but the effort may run out on its blanks' bounds | Up to about 10 seconds, with 100 blanks |
 | A three-way table of 20 by 10 by 5 | May be undecided, with or without marks | Up to about 20 seconds |
 | A table of 500 by 10 or 100 by 100, or 10,000 overlapping sums | Often undecided | A few seconds, and up to about 500 MB |
-| An honest table up to 20 by 10, with all its totals, percentages of its rows, its columns or both, and no marks or blanks | Mostly consistent. The rest are undecided, and more effort wouldn't help | Mostly under a second, and up to about 7. An undecided one with very long figures may take 20 |
+| An honest table up to 20 by 10, with all its totals, percentages of its rows, its columns or both, and no marks or blanks | Consistent wherever an effort of 100,000 shows that, which is most of them. The rest are undecided | Mostly under a second, and up to about 7. An undecided one with very long figures may take 20 |
 | 200 series of 24 months, with blank changes and printed growth rates | Usually consistent | About 20 seconds |
 | 10,000 relations that don't overlap | Needs no effort, except to trim a contradiction or to search counts | A second or two, or ten times that for one chain of ratios |
 | Counts that could be searched forever, as in 2x = 2y + 1 | Undecided | A second or two, and up to about 500 MB for thousands of counts |
