@@ -227,12 +227,13 @@ claimed on `Sheet`'s own methods, in words that meaning.stet defines, and they r
 
 **Panics**
 - No call on a `Sheet` panics, and nor does reading or printing a verdict, a problem, an `Interval`
-  or a `Fraction` (proved.stet), with these exceptions: - `big`'s greatest common divisor isn't
-  proved to divide its numbers. That's checked each time that a fraction is reduced, and would panic
-  if it were false. - The stack or the memory could run out. The search for values and `big`
-  recurse, by halves. `Limits.digits` is what stops a text such as `1e999999999` from filling the
-  memory. - `Fraction.new` requires a positive denominator, and `Limits` can't be built with a
-  negative field or with 0 rounds.
+  or a `Fraction` (proved.stet), with these exceptions:
+  - `big`'s greatest common divisor isn't proved to divide its numbers. That's checked each time that
+    a fraction is reduced, and would panic if it were false.
+  - The stack or the memory could run out. The search for values and `big` recurse, by halves.
+    `Limits.digits` is what stops a text such as `1e999999999` from filling the memory.
+  - `Fraction.new` requires a positive denominator, and `Limits` can't be built with a negative
+    field or with 0 rounds.
 
 ## What's only tested
 - Reading a number that has commas, an exponent, spaces, a `+` or `−`, or no digit before its point,
