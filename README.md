@@ -258,7 +258,7 @@ claimed on `Sheet`'s own methods, in words that meaning.stet defines, and they r
 - That fractions are in lowest terms, so that `==` compares their values.
 - That there's a warning just when the effort runs out on the blanks' bounds.
 - That a check keeps to its `Limits`, is fast, and reaches tables with percentages (the scripts in
-  test/).
+  test/). The 200 series are timed by `stet run slow/many_series.stet`, which CI doesn't run.
 
 tests/generated.tests builds sheets from known true values, with every rule and kind of precision,
 limits of either sign, figures that a relation repeats, long chains, and both the default `Limits`

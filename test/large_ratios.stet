@@ -1,11 +1,10 @@
 // Checks large sheets whose ratios overlap, and prints the times.
 
-import big { Nat }
 import decimal
 import random
 import rounded { Limits, Sheet, Verdict }
 
-data Unexpected { shape: Text }
+pub data Unexpected { shape: Text }
 
 // Adds `top / bottom`, rounded half up to so many places.
 fn print_figure(edit sheet: Sheet, name: Str, top: Int, bottom: Int, places: Size) {
@@ -14,7 +13,7 @@ fn print_figure(edit sheet: Sheet, name: Str, top: Int, bottom: Int, places: Siz
 }
 
 // Monthly figures that are rounded to tens, each with a blank change and a printed growth rate.
-fn growth_rates(
+pub fn growth_rates(
   series: Size,
   months: Size,
   places: Size,
@@ -85,36 +84,6 @@ fn expect_consistent(shape: Str, sheet: Sheet) {
   if time > 10s or verdict is not :consistent(_, _) { fail Unexpected { shape } }
 }
 
-// Times some long arithmetic that doesn't use the package, to see how fast the machine is just now.
-fn yardstick() -> Duration {
-  start = Clock.monotonic()
-  (threes, sevens) = (Nat.from_u64(3).pow(400), Nat.from_u64(7).pow(230))
-  var sum = Nat.zero()
-  for n in 0..200_000 { sum = sum.add(threes.add(Nat.from_u64(u64(n))).gcd(sevens)) }
-  if sum.is_zero() { fail Unexpected { shape: "yardstick" } }
-  Clock.monotonic() - start
-}
-
-fn check_200_series() {
-  sheet =
-    growth_rates(200, 24, 2, (k, m) => 5000 + (37 * k * k + 101 * m * m * m + 13 * k * m) % 997)
-  (before, start) = (yardstick(), Clock.monotonic())
-  :consistent(bounds, _) = sheet.check() else fail Unexpected { shape: "200 series" }
-  time = Clock.monotonic() - start
-
-  // The limit follows the machine, its load and the kind of build. It's about 35 s when optimized.
-  after = yardstick()
-  limit = (if before > after { before } else { after }) * 40
-  Console.print("200 series: {time.ms()} ms, of at most {limit.ms()}")
-  if time > limit { fail Unexpected { shape: "200 series, time" } }
-
-  // These ends move with each round of narrowing, so stopping early would show.
-  if "{bounds["change 1,2"].widened(20)}"
-      != "(719.43100888151336346449, 720.79441307504949189576)" {
-    fail Unexpected { shape: "200 series, bounds" }
-  }
-}
-
 fn time_to_check(sheet: Sheet) -> Duration {
   start = Clock.monotonic()
   if sheet.check() is :contradicted(_) { fail Unexpected { shape: "honest series" } }
@@ -168,5 +137,4 @@ fn main() {
   check_random_tables()
   check_ordinary_tables()
   check_random_series()
-  check_200_series()
 }
