@@ -1,3 +1,5 @@
+import /test/sheets { shown_bounds }
+
 fn poll(share: Str, total: Str, rule: Rule, limits: Limits = Limits {}) -> Sheet {
   var sheet = Sheet.new(limits)
   for name in ["yes", "no", "unsure"] { sheet.figure(name, share, rule) }
@@ -5,8 +7,6 @@ fn poll(share: Str, total: Str, rule: Rule, limits: Limits = Limits {}) -> Sheet
   sheet.sum("all", ["yes", "no", "unsure"])
   sheet
 }
-
-fn Sheet.shown_bounds(self, name: Str) -> Text { "{@check().bounds(name) else return "none"}" }
 
 test "three shares of 33% can add up to 100, but three of 33.0% can't" {
   expect poll("33%", "100%", :half_up).check() is :consistent(_, _)
@@ -40,10 +40,10 @@ test "blanks get bounds, through sums and ratios" {
   sheet.sum("profit", ["sales"], minus: ["costs"])
   sheet.ratio("per head", "profit", "staff", per: 1)
   expect sheet.check() is :consistent(_, _)
-  expect sheet.shown_bounds("profit") == "[2000, 3000)"
-  expect sheet.shown_bounds("per head") == "[2000/3, 1000)"
-  expect sheet.shown_bounds("unused") == "(-inf, inf)"
-  expect sheet.shown_bounds("missing") == "none"
+  expect shown_bounds(sheet, "profit") == "[2000, 3000)"
+  expect shown_bounds(sheet, "per head") == "[2000/3, 1000)"
+  expect shown_bounds(sheet, "unused") == "(-inf, inf)"
+  expect shown_bounds(sheet, "missing") == "none"
 }
 
 test "limits bound blanks that would otherwise offset each other" {
@@ -51,9 +51,9 @@ test "limits bound blanks that would otherwise offset each other" {
   sheet.figure("all", "10", :exact)
   for name in ["a", "b"] { sheet.blank(name) }
   sheet.sum("all", ["a", "b"])
-  expect sheet.shown_bounds("b") == "(-inf, inf)"
+  expect shown_bounds(sheet, "b") == "(-inf, inf)"
   sheet.limit("a", at_least: "0", at_most: "4")
-  expect sheet.shown_bounds("b") == "[6, 10]"
+  expect shown_bounds(sheet, "b") == "[6, 10]"
 }
 
 test "a limit includes its own end, whatever its sign" {
@@ -63,9 +63,9 @@ test "a limit includes its own end, whatever its sign" {
   sheet.limit("low", at_least: end)
   sheet.limit("high", at_most: end)
   sheet.limit("both", at_least: end, at_most: end)
-  expect sheet.shown_bounds("low") == "[{end}, inf)"
-  expect sheet.shown_bounds("high") == "(-inf, {end}]"
-  expect sheet.shown_bounds("both") == end
+  expect shown_bounds(sheet, "low") == "[{end}, inf)"
+  expect shown_bounds(sheet, "high") == "(-inf, {end}]"
+  expect shown_bounds(sheet, "both") == end
 }
 
 test "a limit never widens what was stated before" {
@@ -74,7 +74,7 @@ test "a limit never widens what was stated before" {
   sheet.limit("loss", at_least: "-3.25")
   sheet.limit("loss", at_least: "-3.5", at_most: "0")
   sheet.limit("loss")
-  expect sheet.shown_bounds("loss") == "[-3.25, -2.5]"
+  expect shown_bounds(sheet, "loss") == "[-3.25, -2.5]"
 }
 
 test "a figure outside its limits is a contradiction" {
@@ -103,7 +103,7 @@ test "half of 3 people is allowed, but 0 out of 0 isn't" {
   sheet.blank("some")
   sheet.figure("people", people, :exact)
   sheet.percent("share", "some", "people")
-  expect sheet.shown_bounds("some") == if people == "3" { "1.5" } else { "none" }
+  expect shown_bounds(sheet, "some") == if people == "3" { "1.5" } else { "none" }
 }
 
 test "an impossible triangle of sums is contradicted, or undecided if there's no effort" {
@@ -125,7 +125,7 @@ test "an impossible triangle of sums is contradicted, or undecided if there's no
     expect sheet.check() is :contradicted(_)
   } else {
     expect sheet.check() is :undecided(_)
-    expect sheet.shown_bounds(each("a", "b", "c")) == "[0, 1]"
+    expect shown_bounds(sheet, each("a", "b", "c")) == "[0, 1]"
   }
 }
 
@@ -184,7 +184,7 @@ test "a check keeps to the sheet's limit on rounds" {
   sheet.limit("a", at_least: "0", at_most: "100")
   sheet.sum("a", ["b", "one"])
   sheet.sum("b", ["a", "one"])
-  expect sheet.shown_bounds("a") == match rounds {
+  expect shown_bounds(sheet, "a") == match rounds {
     1 => "[2, 98]"
     2 => "[4, 96]"
     else => "none"
@@ -198,7 +198,7 @@ test "a check keeps to the sheet's limit on digits" {
   sheet.figure("whole", "300", :exact)
   sheet.blank("share")
   sheet.ratio("share", "part", "whole", per: 1)
-  expect sheet.shown_bounds("share") == if digits == 3 { "[0, 0.001]" } else { "1/30000" }
+  expect shown_bounds(sheet, "share") == if digits == 3 { "[0, 0.001]" } else { "1/30000" }
 }
 
 test "the limits can be as large as their types allow" {
@@ -252,7 +252,7 @@ test "a figure can appear twice in a relation, and a sum can have no parts" {
   sheet.ratio("one", "both", "both", per: 1)
   sheet.sum("nothing", [])
   expect sheet.check() is not :contradicted(_)
-  expect sheet.shown_bounds("nothing") == "0"
+  expect shown_bounds(sheet, "nothing") == "0"
 }
 
 test "a total that's listed among its own parts leaves nothing for the others" {
@@ -268,7 +268,7 @@ test "a blank that's counted twice is half of the total" {
   sheet.blank("one way")
   sheet.figure("return", "7", :half_up)
   sheet.sum("return", ["one way", "one way"])
-  expect sheet.shown_bounds("one way") == "[3.25, 3.75)"
+  expect shown_bounds(sheet, "one way") == "[3.25, 3.75)"
   expect sheet.check() is :consistent(_, _)
 }
 
@@ -276,7 +276,7 @@ test "a total is 100% of itself, even if it's blank" {
   var sheet = Sheet.new()
   for name in ["total", "share"] { sheet.blank(name) }
   sheet.percent("share", "total", "total")
-  expect sheet.shown_bounds("share") == "100"
+  expect shown_bounds(sheet, "share") == "100"
   sheet.figure("misprinted", "50%", :half_up)
   sheet.percent("misprinted", "total", "total")
   expect sheet.check() is :contradicted(_)

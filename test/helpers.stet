@@ -4,12 +4,6 @@ import rounded { Sheet, Verdict }
 
 pub data Unexpected { shape: Text }
 
-pub fn blank_count(edit sheet: Sheet, name: Str, at_least: Str? = none, at_most: Str? = none) {
-  sheet.blank(name)
-  sheet.count(name)
-  sheet.limit(name, at_least, at_most)
-}
-
 pub fn run(shape: Str, sheet: Sheet, is_expected: fn(Verdict) -> Bool) {
   start = Clock.monotonic()
   verdict = sheet.check()

@@ -3,20 +3,11 @@
 import decimal
 import random
 import rounded { Limits, Sheet, Verdict }
+import ./sheets { amounts, print_figure }
 
 const size = 10_000
 
 data Unexpected { shape: Text }
-
-// The true values are counted in thousandths, and printed to one decimal place.
-fn print_figure(edit sheet: Sheet, name: Str, thousandths: Int) {
-  sheet.figure(name, decimal.text((thousandths + 50) / 100, 1), :half_up)
-}
-
-fn amounts(count: Size) -> List<Int> {
-  var rng = random.new(1)
-  List.filled_by(count, _ => 1000 + rng.below(100_000))
-}
 
 fn long_sum(error: Int) -> Sheet {
   var sheet = Sheet.new()

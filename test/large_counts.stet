@@ -3,7 +3,8 @@
 import decimal
 import random
 import rounded { Limits, Sheet }
-import ./helpers { Unexpected, blank_count, run, shows }
+import ./helpers { Unexpected, run, shows }
+import ./sheets { blank_count }
 
 // Each whole is under 500, so no count has a share that's a tenth more than another's.
 fn percentages(extra_tenths: Int) -> Sheet {

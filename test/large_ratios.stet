@@ -1,16 +1,10 @@
 // Checks large sheets whose ratios overlap, and prints the times.
 
-import decimal
 import random
 import rounded { Limits, Sheet, Verdict }
+import ./sheets { print_quotient }
 
 pub data Unexpected { shape: Text }
-
-// Adds `top / bottom`, rounded half up to so many places.
-fn print_figure(edit sheet: Sheet, name: Str, top: Int, bottom: Int, places: Size) {
-  units = top.mul_div(10.pow(places), bottom, :half_up) else panic("a figure fits")
-  sheet.figure(name, decimal.text(units, places), :half_up)
-}
 
 // Monthly figures that are rounded to tens, each with a blank change and a printed growth rate.
 pub fn growth_rates(
@@ -29,7 +23,7 @@ pub fn growth_rates(
       change = truth(k, m) - truth(k, m - 1)
       sheet.blank("change {now}")
       sheet.sum("change {now}", [now], minus: [before])
-      print_figure(edit sheet, "growth {now}", 100 * change, truth(k, m - 1), places)
+      print_quotient(edit sheet, "growth {now}", 100 * change, truth(k, m - 1), places)
       sheet.percent("growth {now}", "change {now}", before)
     }
   }
@@ -52,7 +46,7 @@ fn table(
   for edit row in rows { row.push(row.sum()) }
   rows.push(List.filled_by(width + 1, c => rows.sum(row => row[c])))
   for r, row in rows {
-    for c, tenths in row { print_figure(edit sheet, "{r},{c}", tenths, 10, 0) }
+    for c, tenths in row { print_quotient(edit sheet, "{r},{c}", tenths, 10, 0) }
   }
 
   for r in 0..=height {
@@ -67,7 +61,7 @@ fn table(
     for c in 0..width {
       for (kind, row, column) in [(Shares.of_rows, r, width), (Shares.of_columns, height, c)] {
         if shares != kind and shares != :of_both { continue }
-        print_figure(edit sheet, "{kind} {r},{c}", 100 * rows[r][c], rows[row][column], places)
+        print_quotient(edit sheet, "{kind} {r},{c}", 100 * rows[r][c], rows[row][column], places)
         sheet.percent("{kind} {r},{c}", "{r},{c}", "{row},{column}")
       }
     }

@@ -1,7 +1,8 @@
 // Checks that a small sheet of sums that share many figures gets exact bounds, or else the warning.
 
 import rounded { Limits, Sheet }
-import ./helpers { Unexpected, blank_count, shows }
+import ./helpers { Unexpected, shows }
+import ./sheets { blank_count }
 
 // Three digits, four totals of them, and 16 sums that each have about half of those and of 70 tens.
 fn shared_figures(limits: Limits) -> Sheet {

@@ -3,7 +3,8 @@
 import decimal
 import random
 import rounded { Limits, Sheet }
-import ./helpers { Unexpected, blank_count, run, shows }
+import ./helpers { Unexpected, run, shows }
+import ./sheets { blank_count }
 
 // A loop of 20 sums, each with one of three digits and 200 small parts. Its unmarked blanks cancel
 // out, and leave 7a + 7b + 6c close to `total`.

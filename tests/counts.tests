@@ -1,31 +1,12 @@
 // Sheets with counts, whose answers are known.
 
 import rounded { Limits, Rule, Sheet }
-
-// Returns these figures' bounds if the sheet is consistent, and otherwise the verdict in a word.
-fn Sheet.answer(self, names: [Text] = []) -> Text {
-  match @check() {
-    :consistent(bounds, _) => names.map(name => "{bounds[name]}").join(" ")
-    :contradicted(_) => "contradicted"
-    :undecided(_) => "undecided"
-  }
-}
-
-fn Sheet.with_counts(take self, names: [Text]) -> Sheet {
-  for name in names { @count(name) }
-  self
-}
-
-fn Sheet.blank_count(edit self, name: Str, at_least: Str? = none, at_most: Str? = none) {
-  @blank(name)
-  @count(name)
-  @limit(name, at_least, at_most)
-}
+import /test/sheets { answer, blank_count, with_counts }
 
 fn hundreds(printed: Str, rule: Rule) -> Text {
   var sheet = Sheet.new()
   sheet.figure("n", printed, rule, :step("100"))
-  sheet.with_counts(["n"]).answer(["n"])
+  answer(with_counts(sheet, ["n"]), ["n"])
 }
 
 test hundreds {
@@ -37,8 +18,8 @@ test hundreds {
 
 test "a blank count is 0 or more" {
   var sheet = Sheet.new()
-  sheet.blank_count("n")
-  expect sheet.answer(["n"]) == "[0, inf)"
+  blank_count(edit sheet, "n")
+  expect answer(sheet, ["n"]) == "[0, inf)"
 }
 
 test "a count with no whole value is a contradiction with no relations" {
@@ -47,7 +28,7 @@ test "a count with no whole value is a contradiction with no relations" {
     sheet.figure("n", printed, :half_up)
     sheet.count("n")
   } else {
-    sheet.blank_count("n", "0.2", "0.8")
+    blank_count(edit sheet, "n", "0.2", "0.8")
   }
 
   :contradicted([found]) = sheet.check() else panic("there's one error")
@@ -66,12 +47,12 @@ fn out_of_37(share: Str) -> Sheet {
 }
 
 test "40.5% of 37 people is 15, which narrows the rest" {
-  expect out_of_37("40.5%").with_counts(["k"]).answer(["k", "rest"]) == "15 22"
+  expect answer(with_counts(out_of_37("40.5%"), ["k"]), ["k", "rest"]) == "15 22"
 }
 
 test "no number of people is 41.5% of 37, and the contradiction shows the mark" {
   expect out_of_37("41.5%").check() is :consistent(_, _)
-  verdict = out_of_37("41.5%").with_counts(["k"]).check()
+  verdict = with_counts(out_of_37("41.5%"), ["k"]).check()
   :contradicted([found]) = verdict else panic("there's one error")
   expect found.figures.map(figure => figure.is_count) == [false, true, false]
   expect "{found}" == """
@@ -83,7 +64,7 @@ test "no number of people is 41.5% of 37, and the contradiction shows the mark" 
 }
 
 test "marking twice changes nothing, and an unknown name is refused" {
-  var sheet = out_of_37(each("40.5%", "41.5%")).with_counts(["k"])
+  var sheet = with_counts(out_of_37(each("40.5%", "41.5%")), ["k"])
   before = sheet.check()
   sheet.count("k")
   expect sheet.count("missing") fails :unknown_name("missing")
@@ -92,19 +73,19 @@ test "marking twice changes nothing, and an unknown name is refused" {
 
 test "a mark may come before or after a limit" {
   var sheet = Sheet.new()
-  sheet.blank_count("before", "-2", "4.5")
+  blank_count(edit sheet, "before", "-2", "4.5")
   sheet.blank("after")
   sheet.limit("after", "-2", "4.5")
-  expect sheet.with_counts(["after"]).answer(["before", "after"]) == "[0, 4] [0, 4]"
+  expect answer(with_counts(sheet, ["after"]), ["before", "after"]) == "[0, 4] [0, 4]"
 }
 
 fn part_of(quotient: Str, whole: Str, rule: Rule) -> Text {
   var sheet = Sheet.new()
-  sheet.blank_count("k")
+  blank_count(edit sheet, "k")
   sheet.figure("n", whole, :exact)
   sheet.figure("quotient", quotient, rule)
   sheet.ratio("quotient", "k", "n", per: if quotient.ends_with("%") { 100 } else { 1 })
-  sheet.answer(["k"])
+  answer(sheet, ["k"])
 }
 
 test part_of {
@@ -137,14 +118,14 @@ fn thirds(whole: Str) -> Sheet {
 
 test "three counts can each be 33% of 99, but not of 100" {
   expect thirds("100").check() is :consistent(_, _)
-  expect thirds("100").with_counts(parts).answer() == "contradicted"
-  expect thirds("99").with_counts(parts).answer(parts) == "33 33 33"
+  expect answer(with_counts(thirds("100"), parts)) == "contradicted"
+  expect answer(with_counts(thirds("99"), parts), parts) == "33 33 33"
 }
 
 test "an unmarked figure makes up the fraction that counts leave" {
   var sheet = Sheet.new()
   sheet.figure("total", "7.25", :exact)
-  for name in ["a", "b"] { sheet.blank_count(name) }
+  for name in ["a", "b"] { blank_count(edit sheet, name) }
   sheet.blank("rest")
   sheet.limit("rest", "0", "0.5")
   sheet.sum("total", ["a", "rest", "b"])
@@ -154,8 +135,8 @@ test "an unmarked figure makes up the fraction that counts leave" {
 // Returns the bounds on a sample that has these shares, and on its first part.
 fn unstated_sample(at_least: Str?, at_most: Str?) -> Text {
   var sheet = Sheet.new()
-  sheet.blank_count("n", at_least, at_most)
-  sheet.with_shares(["40.5%", "35.1%", "24.3%"]).with_counts(parts).answer(["n", "a"])
+  blank_count(edit sheet, "n", at_least, at_most)
+  answer(with_counts(sheet.with_shares(["40.5%", "35.1%", "24.3%"]), parts), ["n", "a"])
 }
 
 test unstated_sample {
@@ -167,8 +148,8 @@ test unstated_sample {
 }
 
 test "counts can't add up to a fraction, however much room they have" {
-  expect thirds("1,000,000,000,000.5").answer() == ""
-  expect thirds("1,000,000,000,000.5").with_counts(parts).answer() == "contradicted"
+  expect answer(thirds("1,000,000,000,000.5")) == ""
+  expect answer(with_counts(thirds("1,000,000,000,000.5"), parts)) == "contradicted"
 }
 
 // a + b and b + c are 5.
@@ -189,25 +170,25 @@ fn triangle(a_plus_c: Str, limits: Limits = Limits {}) -> Sheet {
 
 test "three counts can't add up to 5 in each pair" {
   expect triangle("5").check() is :consistent(_, _)
-  expect triangle("5").with_counts(parts).answer() == "contradicted"
-  expect triangle("6").with_counts(parts).answer(parts) == "3 2 3"
+  expect answer(with_counts(triangle("5"), parts)) == "contradicted"
+  expect answer(with_counts(triangle("6"), parts), parts) == "3 2 3"
 }
 
 test "with no effort, counts aren't searched" {
-  expect triangle("5", Limits { effort: 0 }).with_counts(parts).answer() == "undecided"
+  expect answer(with_counts(triangle("5", Limits { effort: 0 }), parts)) == "undecided"
 }
 
 test "what a search finds of a count narrows the figures that are linked to it" {
-  var sheet = triangle("6").with_counts(parts)
+  var sheet = with_counts(triangle("6"), parts)
   for name in ["twice", "share"] { sheet.blank(name) }
   sheet.sum("twice", ["a", "a"])
   sheet.percent("share", "twice", "ab")
-  expect sheet.answer(["twice", "share"]) == "6 120"
+  expect answer(sheet, ["twice", "share"]) == "6 120"
 }
 
 test "a search with no end stops, and doesn't cost a larger set its bounds" {
-  var sheet = triangle("6", Limits { effort: 1 }).with_counts(parts)
-  for name in ["x", "y"] { sheet.blank_count(name) }
+  var sheet = with_counts(triangle("6", Limits { effort: 1 }), parts)
+  for name in ["x", "y"] { blank_count(edit sheet, name) }
   sheet.sum("ab", ["x", "x"], minus: ["y", "y"])
   expect sheet.check() is :undecided(bounds) and "{bounds["a"]}" == "3"
 }
@@ -219,8 +200,8 @@ test "counts narrow unmarked blanks through overlapping sums" {
   sheet.figure("d", "5", :half_up, :step("5"))
   sheet.sum("s", ["x", "y"])
   sheet.sum("d", ["x"], minus: ["y"])
-  expect sheet.with_counts(["s", "d"]).answer(["x", "y"]) == "[6.5, 8.5] [1.5, 3.5]"
-  expect sheet.with_counts(["s", "d", "x"]).answer(["x", "y"]) == "[7, 8] [2, 3]"
+  expect answer(with_counts(sheet, ["s", "d"]), ["x", "y"]) == "[6.5, 8.5] [1.5, 3.5]"
+  expect answer(with_counts(sheet, ["s", "d", "x"]), ["x", "y"]) == "[7, 8] [2, 3]"
 }
 
 // Only the totals are printed, and each cell's percentage of its row.
@@ -248,13 +229,13 @@ fn survey(column_totals: [Int], is_marked: Bool = true) -> Sheet {
     counts.push(column)
   }
 
-  if is_marked { sheet.with_counts(counts) } else { sheet }
+  if is_marked { with_counts(sheet, counts) } else { sheet }
 }
 
 test "a survey's percentages and totals bound its cells" {
-  expect survey([137, 137, 123, 123]).answer(["1A", "2A", "3A"]) == "[75, 76] [31, 32] 30"
-  expect survey([138, 138, 122, 122]).answer(["1A", "2A"]) == "76 32"
-  expect survey([139, 135, 123, 123]).answer() == "contradicted"
+  expect answer(survey([137, 137, 123, 123]), ["1A", "2A", "3A"]) == "[75, 76] [31, 32] 30"
+  expect answer(survey([138, 138, 122, 122]), ["1A", "2A"]) == "76 32"
+  expect answer(survey([139, 135, 123, 123])) == "contradicted"
   expect survey([139, 135, 123, 123], is_marked: false).check() is :consistent(_, _)
 }
 
@@ -290,12 +271,12 @@ fn table_in_fives(marks_totals: Bool = true) -> Sheet {
 fn true_count(r: Int, c: Int) -> Int { (37 * r * r + 101 * c + 13 * r * c) % 1000 }
 
 test "a large table of counts with 100 blanks has exact bounds" {
-  expect table_in_fives().answer(["1,1", "50,10"]) == "[0, 433] [0, 286]"
+  expect answer(table_in_fives(), ["1,1", "50,10"]) == "[0, 433] [0, 286]"
 }
 
 test "a large table needs marks only on its cells" {
   sheet = table_in_fives(marks_totals: false)
-  expect sheet.answer(["1,1", "51,11"]) == "[0, 433] [248623, 248627]"
+  expect answer(sheet, ["1,1", "51,11"]) == "[0, 433] [248623, 248627]"
   expect sheet.check() == table_in_fives().check()
 }
 
@@ -305,8 +286,8 @@ fn Sheet.blamed(self) -> List<Text> {
 }
 
 test "a contradiction that takes a search is trimmed" {
-  var sheet = triangle("5").with_counts(parts)
-  sheet.blank_count("total")
+  var sheet = with_counts(triangle("5"), parts)
+  blank_count(edit sheet, "total")
   sheet.blank("share")
   sheet.sum("total", parts)
   sheet.percent("share", "a", "total")
@@ -315,9 +296,9 @@ test "a contradiction that takes a search is trimmed" {
 
 test "each relation that a search refutes by itself is a contradiction of its own" {
   var sheet = Sheet.new()
-  sheet.blank_count("n", at_most: "1000")
+  blank_count(edit sheet, "n", at_most: "1000")
   for (name, share) in [("a", "50.001%"), ("b", "25%"), ("c", "49.999%")] {
-    sheet.blank_count(name)
+    blank_count(edit sheet, name)
     sheet.figure(share, share, :half_up)
     sheet.percent(share, name, "n")
   }
@@ -346,31 +327,31 @@ test "the default effort is enough to try each of a whole's 10,000 values, with 
   // The first two leave some of every whole for c, but narrowing only sees that one whole at a
   // time.
   var sheet = Sheet.new(), names = copy parts
-  sheet.blank_count("n", "1", "10,000")
+  blank_count(edit sheet, "n", "1", "10,000")
   for at in 3..10 { names.push("none {at}") }
   for at, name in names {
-    sheet.blank_count(name)
+    blank_count(edit sheet, name)
     sheet.figure("share of {name}", ["50%", "49%", "0%"].get(at) else "0.0000%", :half_up)
     sheet.percent("share of {name}", name, "n")
   }
 
   sheet.sum("n", names)
-  expect sheet.answer(["c"]) == "[1, 49]"
+  expect answer(sheet, ["c"]) == "[1, 49]"
 }
 
 test "a count can be a share of an unmarked whole, with no search" {
   var sheet = Sheet.new(Limits { effort: 0 })
   sheet.figure("n", "40", :half_up, :step("10"))
-  sheet.blank_count("k")
+  blank_count(edit sheet, "k")
   sheet.figure("share", "41.5%", :half_up)
   sheet.percent("share", "k", "n")
-  expect sheet.answer(["k"]) == "[15, 18]"
+  expect answer(sheet, ["k"]) == "[15, 18]"
 }
 
 // Each of 20 sums adds two of three digits, and a blank of its own that's at most 2.
 fn pairs_of_digits(limits: Limits) -> Sheet {
   var sheet = Sheet.new(limits)
-  for name in parts { sheet.blank_count(name, at_most: "9") }
+  for name in parts { blank_count(edit sheet, name, at_most: "9") }
   for line in 1..=20 {
     sheet.blank("{line}")
     sheet.limit("{line}", "0", "2")
@@ -392,13 +373,13 @@ test "a sample's size is bounded with no warning" {
   var sheet = Sheet.new()
   sheet.blank("n")
   sheet.limit("n", at_most: "200")
-  report = sheet.with_shares(["40.5%", "35.1%", "24.3%"]).with_counts(parts).report()
+  report = with_counts(sheet.with_shares(["40.5%", "35.1%", "24.3%"]), parts).report()
   expect report.verdict is :consistent(_, _) and not report.has_unfinished_bounds
 }
 
 test "a consistent sheet has the warning if a search for a count's ends is cut short" {
   var sheet = Sheet.new(Limits { effort: 1 })
-  sheet.blank_count("n", "1", "1,000,000")
-  report = sheet.with_shares(["50%", "49%", "0%"]).with_counts(parts).report()
+  blank_count(edit sheet, "n", "1", "1,000,000")
+  report = with_counts(sheet.with_shares(["50%", "49%", "0%"]), parts).report()
   expect report.verdict is :consistent(_, _) and report.has_unfinished_bounds
 }

@@ -2,8 +2,7 @@
 
 import big { Integer }
 import rounded { Fraction, Limits, Rule, Sheet }
-
-fn Sheet.shown_bounds(self, name: Str) -> Text { "{@check().bounds(name) else return "none"}" }
+import /test/sheets { shown_bounds }
 
 // s is 10, and both s and t are x + y.
 fn two_totals(t: Str, rule: Rule) -> Sheet {
@@ -37,14 +36,14 @@ test "a sum and a difference bound both blanks" {
   sheet.sum("s", ["x", "y"])
   sheet.sum("d", ["x"], minus: ["y"])
   expect sheet.check() is :consistent(_, _)
-  expect sheet.shown_bounds("x") == "[6.5, 7.5)" and sheet.shown_bounds("y") == "(2.5, 3.5)"
+  expect shown_bounds(sheet, "x") == "[6.5, 7.5)" and shown_bounds(sheet, "y") == "(2.5, 3.5)"
 }
 
 test "blanks that can offset each other have no ends but those that limits give" {
   var sheet = two_totals("10.4", :half_up)
-  expect sheet.shown_bounds("x") == "(-inf, inf)"
+  expect shown_bounds(sheet, "x") == "(-inf, inf)"
   sheet.limit("y", at_least: "0")
-  expect sheet.shown_bounds("x") == "(-inf, 10.45)"
+  expect shown_bounds(sheet, "x") == "(-inf, 10.45)"
 }
 
 // The last row and column are the totals, and a dash is a blank that's at least 0. A figure is
@@ -103,13 +102,13 @@ test "with no effort, the typo is neither found nor passed" {
 
 test "sums are solved together under the largest limits" {
   limits = Limits { digits: 1 << 56, rounds: Int.max_value(), effort: 1 << 56 }
-  expect suppressed_table("-", limits).shown_bounds("1,3") == "(31.5, 42.5)"
+  expect shown_bounds(suppressed_table("-", limits), "1,3") == "(31.5, 42.5)"
 }
 
 test "the totals give away a suppressed cell" {
   expect suppressed_table("-").check() is :consistent(_, _)
-  expect suppressed_table("-").shown_bounds("1,3") == "(31.5, 42.5)"
-  expect suppressed_table("-", Limits { effort: 0 }).shown_bounds("1,3") == "[0, 133)"
+  expect shown_bounds(suppressed_table("-"), "1,3") == "(31.5, 42.5)"
+  expect shown_bounds(suppressed_table("-", Limits { effort: 0 }), "1,3") == "[0, 133)"
 }
 
 fn Sheet.with_share(take self, printed: Str, part: Str) -> Sheet {
@@ -120,11 +119,11 @@ fn Sheet.with_share(take self, printed: Str, part: Str) -> Sheet {
 
 test "a percentage hides neither the typo nor the suppressed cell" {
   expect suppressed_table("43").with_share("24%", "1,5").check() == suppressed_table("43").check()
-  expect suppressed_table("-").with_share("24%", "1,5").shown_bounds("1,3") == "(31.5, 42.5)"
+  expect shown_bounds(suppressed_table("-").with_share("24%", "1,5"), "1,3") == "(31.5, 42.5)"
 }
 
 test "a percentage is checked against what the totals give away" {
-  expect suppressed_table("-").with_share("5%", "1,3").shown_bounds("1,3") == "(31.5, 35.0075)"
+  expect shown_bounds(suppressed_table("-").with_share("5%", "1,3"), "1,3") == "(31.5, 35.0075)"
   expect suppressed_table("-").with_share("10%", "1,3").check() is :contradicted(_)
 }
 
@@ -150,7 +149,7 @@ fn levels(last: Str?, has_shares: Bool) -> Sheet {
 test "ratios hide nothing that a long chain of sums shows" {
   set_time_limit(120s)
   has_shares = each(false, true)
-  expect levels(none, has_shares).shown_bounds("300") == "[9.5, 10.5)"
+  expect shown_bounds(levels(none, has_shares), "300") == "[9.5, 10.5)"
   expect levels("12", has_shares).check() is :contradicted([found]) and found.relations.size == 300
 }
 

@@ -1,22 +1,11 @@
 // Honest tables of an everyday size, whose relations overlap.
 
-import decimal
-import random
 import rounded { Limits, Problem, Sheet }
-
-// The true values are counted in thousandths, and printed to one decimal place.
-fn print_figure(edit sheet: Sheet, name: Str, thousandths: Int) {
-  sheet.figure(name, decimal.text((thousandths + 50) / 100, 1), :half_up)
-}
-
-fn amounts(seed: Int, count: Size) -> List<Int> {
-  var rng = random.new(u64(seed))
-  List.filled_by(count, _ => 1000 + rng.below(100_000))
-}
+import /test/sheets { amounts, print_figure }
 
 fn shares(seed: Int) -> Sheet {
   var sheet = Sheet.new()
-  parts = amounts(seed, 6)
+  parts = amounts(6, seed)
   print_figure(edit sheet, "total", parts.sum())
   sheet.figure("everything", "100", :exact)
   for at, amount in parts {
@@ -32,7 +21,7 @@ fn shares(seed: Int) -> Sheet {
 
 fn two_way_table(seed: Int, limits: Limits) -> Sheet {
   var sheet = Sheet.new(limits)
-  cells = amounts(seed, 16)
+  cells = amounts(16, seed)
   print_figure(edit sheet, "total", cells.sum())
   for at, amount in cells { print_figure(edit sheet, "{at}", amount) }
   for (kind, across, along) in [("row", 4, 1), ("column", 1, 4)] {

@@ -3,13 +3,7 @@
 import decimal
 import random
 import rounded { Limits, Sheet }
-
-// Returns these figures' bounds if the sheet is consistent, and otherwise the whole verdict.
-fn Sheet.bounds_of(self, names: [Text]) -> Text {
-  verdict = @check()
-  :consistent(bounds, _) = verdict else return "{verdict}"
-  names.map(name => "{bounds[name]}").join(" ")
-}
+import /test/sheets { answer, with_counts }
 
 fn blanks(names: [Text]) -> Sheet {
   var sheet = Sheet.new()
@@ -17,15 +11,10 @@ fn blanks(names: [Text]) -> Sheet {
   sheet
 }
 
-fn Sheet.marking(take self, names: [Text]) -> Sheet {
-  for name in names { @count(name) }
-  self
-}
-
-// t is a blank that's this share of 37, and the sum of the blank counts a and b.
-fn share_of_37(share: Str) -> Sheet {
-  var sheet = blanks(["t", "a", "b"]).marking(["a", "b"])
-  sheet.sum("t", ["a", "b"])
+// t is a blank that's this share of 37, and the total of some blank counts.
+fn share_of_37(share: Str, parts: [Text], minus: [Text] = []) -> Sheet {
+  var sheet = with_counts(blanks(["t"] + parts + minus), parts + minus)
+  sheet.sum("t", parts, minus)
   sheet.figure("n", "37", :exact)
   sheet.figure("share", share, :half_up)
   sheet.percent("share", "t", "n")
@@ -33,11 +22,12 @@ fn share_of_37(share: Str) -> Sheet {
 }
 
 test "two counts that are 40.5% of 37 add up to 15" {
-  expect share_of_37("40.5%").bounds_of(["t", "a"]) == "15 [0, 15]"
+  expect answer(share_of_37("40.5%", ["a", "b"]), ["t", "a"]) == "15 [0, 15]"
 }
 
 test "a contradiction shows a total as a count, even without its sum" {
-  expect share_of_37("41.5%").bounds_of([]) == """
+  verdict = share_of_37("41.5%", ["a", "b"]).check()
+  expect "{verdict}" == """
     contradicted: these figures can't all be honest
     share = 100 * t / n can't hold for
       t (a count): blank
@@ -56,25 +46,25 @@ fn about_1200() -> Sheet {
 test "a printed total is a count, whether the marks come before or after its sum" {
   marks: List<Text> = ["a", "b"]
   early = each(0..=2)
-  var sheet = about_1200().marking(marks[..early])
+  var sheet = with_counts(about_1200(), marks[..early])
   sheet.sum("t", ["a", "b"])
-  expect sheet.marking(marks[early..]).bounds_of(["t", "a"]) == "[1150, 1249] [0, 1249]"
+  expect answer(with_counts(sheet, marks[early..]), ["t", "a"]) == "[1150, 1249] [0, 1249]"
 }
 
 test "a total isn't a count if one of its parts isn't" {
-  var sheet = about_1200().marking(["a"])
+  var sheet = with_counts(about_1200(), ["a"])
   sheet.limit("b", at_least: "0")
   sheet.sum("t", ["a", "b"])
-  expect sheet.bounds_of(["t", "a", "b"]) == "[1150, 1250) [0, 1249] [0, 1250)"
+  expect answer(sheet, ["t", "a", "b"]) == "[1150, 1250) [0, 1249] [0, 1250)"
 }
 
 test "one sum of counts is enough" {
-  var sheet = about_1200().marking(["a", "b"])
+  var sheet = with_counts(about_1200(), ["a", "b"])
   sheet.figure("u", "0.5", :exact)
   sheet.blank("v")
   sheet.sum("t", ["a", "b"])
   sheet.sum("t", ["u", "v"])
-  expect sheet.bounds_of(["t", "v"]) == "[1150, 1249] [1149.5, 1248.5]"
+  expect answer(sheet, ["t", "v"]) == "[1150, 1249] [1149.5, 1248.5]"
 }
 
 test "a total of such totals is a count" {
@@ -83,12 +73,12 @@ test "a total of such totals is a count" {
   sheet.sum("g", ["x", "y"])
   sheet.sum("x", ["a", "b"])
   sheet.sum("y", ["c", "d"])
-  expect sheet.marking(["a", "b", "c", "d"]).bounds_of(["g", "x", "y", "a"])
+  expect answer(with_counts(sheet, ["a", "b", "c", "d"]), ["g", "x", "y", "a"])
     == "[15, 24] [0, 24] [0, 24] [0, 24]"
 }
 
 test "a total with no whole value is a contradiction with no relations" {
-  var sheet = blanks(["a", "b"]).marking(["a", "b"])
+  var sheet = with_counts(blanks(["a", "b"]), ["a", "b"])
   sheet.figure("t", "7.5", :half_up)
   sheet.sum("t", ["a", "b"])
   :contradicted([found]) = sheet.check() else panic("there's one error")
@@ -99,10 +89,10 @@ test "a total with no whole value is a contradiction with no relations" {
 
 // Returns t's bounds, given one sum of it and the blank counts a and b. Each letter is a name.
 fn bounds_by_sum(printed: Str, total: Str, parts: Str, minus: Str) -> Text {
-  var sheet = blanks(["a", "b"]).marking(["a", "b"])
+  var sheet = with_counts(blanks(["a", "b"]), ["a", "b"])
   sheet.figure("t", printed, :half_up, :step("10"))
   sheet.sum(total, parts.chars.map(name => "{name}"), minus.chars.map(name => "{name}"))
-  sheet.bounds_of(["t"])
+  answer(sheet, ["t"])
 }
 
 test bounds_by_sum {
@@ -126,7 +116,7 @@ test bounds_by_sum {
 }
 
 test "a quotient isn't made a count, nor the total of a sum that names no other figure" {
-  var sheet = blanks(["a", "b"]).marking(["a", "b"])
+  var sheet = with_counts(blanks(["a", "b"]), ["a", "b"])
   sheet.figure("t", "7.5", :exact)
   sheet.ratio("t", "a", "b", per: 1)
   expect sheet.check() is :consistent(_, _)
@@ -137,10 +127,10 @@ test "a quotient isn't made a count, nor the total of a sum that names no other 
 }
 
 test "totals that rest only on each other aren't counts" {
-  var sheet = about_1200().marking(["a"])
+  var sheet = with_counts(about_1200(), ["a"])
   sheet.sum("t", ["a", "b"])
   sheet.sum("b", ["a", "t"])
-  expect sheet.bounds_of(["t"]) == "[1150, 1250)"
+  expect answer(sheet, ["t"]) == "[1150, 1250)"
 }
 
 test "a difference of counts may be negative, and so may a total that includes it" {
@@ -149,67 +139,57 @@ test "a difference of counts may be negative, and so may a total that includes i
   sheet.figure("b", "5", :half_up)
   sheet.sum("t", ["a"], minus: ["b"])
   sheet.sum("g", ["t", "c"])
-  expect sheet.marking(["a", "b", "c"]).bounds_of(["t", "g"]) == "-2 [-2, inf)"
-}
-
-// t is a blank that's this share of 37, and the difference of the blank counts a and b.
-fn net_share_of_37(share: Str) -> Sheet {
-  var sheet = blanks(["t", "a", "b"]).marking(["a", "b"])
-  sheet.sum("t", ["a"], minus: ["b"])
-  sheet.figure("n", "37", :exact)
-  sheet.figure("share", share, :half_up)
-  sheet.percent("share", "t", "n")
-  sheet
+  expect answer(with_counts(sheet, ["a", "b", "c"]), ["t", "g"]) == "-2 [-2, inf)"
 }
 
 test "a difference of counts that's 40.5% of 37 is 15, whatever its sign" {
   sign = each("", "-")
-  expect net_share_of_37("{sign}40.5%").bounds_of(["t"]) == "{sign}15"
+  expect answer(share_of_37("{sign}40.5%", ["a"], minus: ["b"]), ["t"]) == "{sign}15"
 }
 
 test "no difference of counts is 41.5% of 37, and the contradiction shows why it's whole" {
-  verdict = net_share_of_37(each("41.5%", "-41.5%")).check()
+  verdict = share_of_37(each("41.5%", "-41.5%"), ["a"], minus: ["b"]).check()
   :contradicted([found]) = verdict else panic("there's one error")
   expect found.relations == [:sum("t", ["a"], ["b"]), :ratio("share", "t", "n", 100)]
   expect found.figures.filter(figure => figure.is_count).map(figure => figure.name) == ["a", "b"]
 }
 
 test "a net fall of 40.5% bounds an unstated sample" {
-  var sheet = blanks(["t", "a", "b", "n"]).marking(["a", "b", "n"])
+  var sheet = with_counts(blanks(["t", "a", "b", "n"]), ["a", "b", "n"])
   sheet.limit("n", at_most: "200")
   sheet.sum("t", ["a"], minus: ["b"])
   sheet.figure("share", "-40.5%", :half_up)
   sheet.percent("share", "t", "n")
-  expect sheet.bounds_of(["n", "t"]) == "[37, 200] [-81, -15]"
+  expect answer(sheet, ["n", "t"]) == "[37, 200] [-81, -15]"
 }
 
 test "counts in overlapping sums are searched through a ratio whose whole is their difference" {
-  var sheet = blanks(["t", "a", "b"]).marking(["a", "b"])
+  var sheet = with_counts(blanks(["t", "a", "b"]), ["a", "b"])
   for (name, most) in [("a", "34"), ("b", "244")] { sheet.limit(name, at_most: most) }
   sheet.limit("t", at_least: "-205")
   sheet.blank("same")
   for total in ["t", "same"] { sheet.sum(total, ["a"], minus: ["b"]) }
   sheet.figure("share", "-113.9%", :half_up)
   sheet.percent("share", "b", "t")
-  expect sheet.bounds_of(["a"]) == "[5, 28]"
+  expect answer(sheet, ["a"]) == "[5, 28]"
 }
 
 test "a total that includes a difference of counts is whole" {
-  var sheet = blanks(["t", "a", "b", "c"]).marking(["a", "b", "c"])
+  var sheet = with_counts(blanks(["t", "a", "b", "c"]), ["a", "b", "c"])
   sheet.figure("u", "-1,200", :half_up, :step("100"))
   sheet.sum("u", ["t", "c"])
   sheet.sum("t", ["a"], minus: ["b"])
-  expect sheet.bounds_of(["u", "t"]) == "[-1249, -1150] (-inf, -1150]"
+  expect answer(sheet, ["u", "t"]) == "[-1249, -1150] (-inf, -1150]"
 }
 
 test "a difference is a count if its limit allows no negative whole number" {
-  var sheet = blanks(["t", "a", "b"]).marking(["a", "b"])
+  var sheet = with_counts(blanks(["t", "a", "b"]), ["a", "b"])
   sheet.sum("t", ["a"], minus: ["b"])
   sheet.limit("t", at_most: "2.5")
   sheet.limit("t", at_least: "-1")
-  expect sheet.bounds_of(["t"]) == "[-1, 2]"
+  expect answer(sheet, ["t"]) == "[-1, 2]"
   sheet.limit("t", at_least: "-0.9")
-  expect sheet.bounds_of(["t"]) == "[0, 2]"
+  expect answer(sheet, ["t"]) == "[0, 2]"
 }
 
 test "a difference is a count if the sums keep it from being negative, and that carries upward" {
@@ -220,7 +200,7 @@ test "a difference is a count if the sums keep it from being negative, and that 
   sheet.sum("g", ["net", "other"])
   sheet.sum("net", ["t"], minus: ["returns"])
   sheet.sum("t", ["a", "b"])
-  expect sheet.marking(["a", "b", "returns", "other"]).bounds_of(["net", "g"])
+  expect answer(with_counts(sheet, ["a", "b", "returns", "other"]), ["net", "g"])
     == "[801, 999] [1500, 2499]"
 }
 
@@ -232,7 +212,7 @@ test "a wrong sum doesn't get a negative difference shown as a count" {
 
   sheet.sum("t", ["a"], minus: ["b"])
   sheet.sum("t", ["u", "u"])
-  :contradicted([found]) = sheet.marking(["a", "b"]).check() else panic("there's one error")
+  :contradicted([found]) = with_counts(sheet, ["a", "b"]).check() else panic("there's one error")
   expect found.relations.size == 2 and not found.figures[0].is_count
 }
 
@@ -244,11 +224,11 @@ fn growth_to(this: Str) -> Sheet {
 
   sheet.sum("change", ["this"], minus: ["last"])
   sheet.percent("growth", "change", "last")
-  sheet.marking(["last", "this"])
+  with_counts(sheet, ["last", "this"])
 }
 
 test "a typo that makes a fall look like a count is named" {
-  expect growth_to("950").bounds_of(["change"]) == "-50"
+  expect answer(growth_to("950"), ["change"]) == "-50"
   :contradicted([found]) = growth_to("1,950").check() else panic("there's one error")
   expect found.figures.map(figure => figure.name) == ["change", "last", "this", "growth"]
   expect found.relations.size == 2
@@ -270,7 +250,7 @@ fn population(deaths: Str) -> Sheet {
 }
 
 test "such a typo is named through a total of totals" {
-  expect population("150").bounds_of(["natural", "change"]) == "-30 -20"
+  expect answer(population("150"), ["natural", "change"]) == "-30 -20"
   :contradicted([found]) = population("50").check() else panic("there's one error")
   names = found.figures.map(figure => figure.name)
   expect names.has("births") and names.has("deaths") and found.relations.size == 3
@@ -288,7 +268,7 @@ test "an error that only shows by searching a difference is named with the groun
   sheet.sum("least", ["x"], minus: ["y"])
   sheet.percent("share", "k", "x")
   :contradicted([found]) =
-    sheet.marking(["y", "a", "b", "k"]).check() else panic("there's one error")
+    with_counts(sheet, ["y", "a", "b", "k"]).check() else panic("there's one error")
   expect found.figures.map(figure => figure.name) == ["x", "y", "a", "b", "k", "least", "share"]
 }
 
@@ -305,17 +285,17 @@ test "a typo that flips many totals is one contradiction" {
 
 // If the ratio made t a count, ruling out t = 7 would take all of the effort.
 test "a ratio of a difference hides nothing that other sums show" {
-  var sheet = blanks(["t", "x", "y", "a", "b", "c"]).marking(["x", "y", "a", "b", "c"])
+  var sheet = with_counts(blanks(["t", "x", "y", "a", "b", "c"]), ["x", "y", "a", "b", "c"])
   for name in ["x", "y"] { sheet.limit(name, at_most: "1,000,000,000") }
   sheet.limit("t", at_most: "7")
   sheet.sum("t", ["x", "x"], minus: ["y", "y"])
   sheet.figure("n", "37", :exact)
   sheet.sum("n", [("a", 5), ("b", 7), ("c", 7)].flat_map(((name, n)) => List.filled(n, "{name}")))
-  expect sheet.bounds_of(["a", "b"]) == "6 [0, 1]"
+  expect answer(sheet, ["a", "b"]) == "6 [0, 1]"
 
   sheet.figure("share", "10%", :half_up, :step("10"))
   sheet.percent("share", "t", "n")
-  expect sheet.bounds_of(["a", "b"]) == "6 [0, 1]"
+  expect answer(sheet, ["a", "b"]) == "6 [0, 1]"
 }
 
 // Figures 0 to 2 are digits, and each later one adds up some of those before it.
@@ -330,7 +310,7 @@ test "totals with far more values than their parts have combinations get exact b
   sums = List.filled_by(20, at => List.filled_by(15, _ => rng.below(3 + at)))
   names = List.filled_by(23, at => "{at}")
   most = values_from(345, sums)[22]
-  var sheet = blanks(names).marking(names[..3])
+  var sheet = with_counts(blanks(names), names[..3])
   for name in names[..3] { sheet.limit(name, at_most: "9") }
   for at, parts in sums { sheet.sum(names[3 + at], parts.map(part => names[part])) }
   sheet.limit("22", "{most - most / 10}", "{most}")
@@ -343,7 +323,7 @@ test "totals with far more values than their parts have combinations get exact b
     "[{values[0]}, {values[values.size - 1]}]"
   })
 
-  expect sheet.bounds_of(names) == bounds.join(" ")
+  expect answer(sheet, names) == bounds.join(" ")
 }
 
 // Printed counts, of which figure 0 is mistyped, and blank totals and differences that are built up

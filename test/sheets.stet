@@ -1,0 +1,47 @@
+// Describes and reads sheets, for both the tests and the scripts. It uses only what a caller can.
+
+import decimal
+import random
+import rounded { Sheet }
+
+// Adds `top / bottom`, rounded half up to so many places.
+pub fn print_quotient(edit sheet: Sheet, name: Str, top: Int, bottom: Int, places: Size) {
+  units = top.mul_div(10.pow(places), bottom, :half_up) else panic("a figure fits")
+  sheet.figure(name, decimal.text(units, places), :half_up)
+}
+
+// Returns some random true values, in thousandths.
+pub fn amounts(size: Size, seed: Int = 1) -> List<Int> {
+  var rng = random.new(u64(seed))
+  List.filled_by(size, _ => 1000 + rng.below(100_000))
+}
+
+// Adds such an amount, to one decimal place.
+pub fn print_figure(edit sheet: Sheet, name: Str, thousandths: Int) {
+  print_quotient(edit sheet, name, thousandths, 1000, 1)
+}
+
+pub fn blank_count(edit sheet: Sheet, name: Str, at_least: Str? = none, at_most: Str? = none) {
+  sheet.blank(name)
+  sheet.count(name)
+  sheet.limit(name, at_least, at_most)
+}
+
+pub fn with_counts(take sheet: Sheet, names: [Text]) -> Sheet {
+  for name in names { sheet.count(name) }
+  sheet
+}
+
+// Returns these figures' bounds if the sheet is consistent, and otherwise the verdict in a word.
+pub fn answer(sheet: Sheet, names: [Text] = []) -> Text {
+  match sheet.check() {
+    :consistent(bounds, _) => names.map(name => "{bounds[name]}").join(" ")
+    :contradicted(_) => "contradicted"
+    :undecided(_) => "undecided"
+  }
+}
+
+// Returns a figure's bounds, even if the sheet is undecided.
+pub fn shown_bounds(sheet: Sheet, name: Str) -> Text {
+  "{sheet.check().bounds(name) else return "none"}"
+}
