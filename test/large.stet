@@ -4,6 +4,7 @@ import decimal
 import random
 import rounded { Limits, Sheet, Verdict }
 import ./sheets { amounts, print_figure }
+import ./tables { add_table, true_table }
 
 const size = 10_000
 
@@ -84,6 +85,7 @@ fn shares(error: Int) -> Sheet {
   sheet
 }
 
+// Unlike those of `add_table`, it has no grand total.
 fn two_way_table(error: Int) -> Sheet {
   var sheet = Sheet.new()
   side = size.isqrt()
@@ -113,28 +115,17 @@ fn table_with_blanks(
   is_blank: fn(Int, Int) -> Bool,
   limits: Limits = Limits {},
 ) -> Sheet {
-  var sheet = Sheet.new(limits), rows = amounts(height * width).chunks(width).map(row => copy row)
-  for edit row in rows { row.push(row.sum()) }
-  rows.push(List.filled_by(width + 1, c => rows.sum(row => row[c])))
+  cells = amounts(height * width)
+  var sheet = Sheet.new(limits), rows = true_table(height, width, (r, c) => cells[r * width + c])
   rows[0][width - 1] += error
-  for r, row in rows {
-    for c, amount in row {
-      if is_blank(r, c) {
-        sheet.blank("{r},{c}")
-        sheet.limit("{r},{c}", at_least: "0")
-      } else {
-        print_figure(edit sheet, "{r},{c}", amount)
-      }
+  add_table(edit sheet, height, width, (edit table, name, r, c) => {
+    if is_blank(r, c) {
+      table.blank(name)
+      table.limit(name, at_least: "0")
+    } else {
+      print_figure(edit table, name, rows[r][c])
     }
-  }
-
-  for r in 0..=height {
-    sheet.sum("{r},{width}", List.filled_by(width, c => "{r},{c}"))
-  }
-
-  for c in 0..=width {
-    sheet.sum("{height},{c}", List.filled_by(height, r => "{r},{c}"))
-  }
+  })
 
   sheet
 }

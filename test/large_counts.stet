@@ -5,6 +5,7 @@ import random
 import rounded { Limits, Sheet }
 import ./helpers { Unexpected, run, shows }
 import ./sheets { blank_count }
+import ./tables { counts_in_fives, true_table }
 
 // Each whole is under 500, so no count has a share that's a tenth more than another's.
 fn percentages(extra_tenths: Int) -> Sheet {
@@ -43,25 +44,13 @@ fn sample(start: Str) -> Sheet {
 // A 50 by 10 table that's rounded to fives. Its blanks are the totals of its rows and columns,
 // which took the most work of all that we tried, and 40 cells.
 fn table(limits: Limits, marks_totals: Bool = true) -> Sheet {
-  var sheet = Sheet.new(limits), rng = random.new(2)
-  var rows = List.filled_by(50, _ => List.filled_by(10, _ => rng.below(1000)))
-  for edit row in rows { row.push(row.sum()) }
-  rows.push(List.filled_by(11, c => rows.sum(row => row[c])))
-  for r, row in rows {
-    for c, truth in row {
-      if (r == 50) != (c == 10) or (r < 40 and c == r % 10) {
-        sheet.blank("{r},{c}")
-      } else {
-        sheet.figure("{r},{c}", "{(truth + 2) / 5 * 5}", :half_up, :step("5"))
-      }
-
-      if marks_totals or (r < 50 and c < 10) { sheet.count("{r},{c}") }
-    }
-  }
-
-  for r in 0..=50 { sheet.sum("{r},10", List.filled_by(10, c => "{r},{c}")) }
-  for c in 0..=10 { sheet.sum("50,{c}", List.filled_by(50, r => "{r},{c}")) }
-  sheet
+  var rng = random.new(2)
+  counts_in_fives(
+    true_table(50, 10, (_, _) => rng.below(1000)),
+    (r, c) => (r == 50) != (c == 10) or (r < 40 and c == r % 10),
+    marks_totals,
+    limits,
+  )
 }
 
 // Blank running totals of 10,000 days, described from last to first. Only the days' figures are

@@ -3,6 +3,7 @@
 import random
 import rounded { Limits, Sheet, Verdict }
 import ./sheets { print_quotient }
+import ./tables { add_table, cell_name, scattered, true_table }
 
 pub data Unexpected { shape: Text }
 
@@ -35,34 +36,25 @@ type Shares = of_rows | of_columns | of_both
 
 // A table with all of its totals, which are its last row and column. The true values are counted in
 // tenths, and printed as whole numbers. The percentages have so many places.
-fn table(
-  take rows: List<List<Int>>,
+fn table_with_shares(
+  rows: [List<Int>],
   shares: Shares,
   places: Size,
   limits: Limits = Limits {},
 ) -> Sheet {
   var sheet = Sheet.new(limits)
-  (height, width) = (rows.size, rows[0].size)
-  for edit row in rows { row.push(row.sum()) }
-  rows.push(List.filled_by(width + 1, c => rows.sum(row => row[c])))
-  for r, row in rows {
-    for c, tenths in row { print_quotient(edit sheet, "{r},{c}", tenths, 10, 0) }
-  }
-
-  for r in 0..=height {
-    sheet.sum("{r},{width}", List.filled_by(width, c => "{r},{c}"))
-  }
-
-  for c in 0..=width {
-    sheet.sum("{height},{c}", List.filled_by(height, r => "{r},{c}"))
-  }
+  (height, width) = (rows.size - 1, rows[0].size - 1)
+  add_table(edit sheet, height, width, (edit table, name, r, c) => {
+    print_quotient(edit table, name, rows[r][c], 10, 0)
+  })
 
   for r in 0..height {
     for c in 0..width {
       for (kind, row, column) in [(Shares.of_rows, r, width), (Shares.of_columns, height, c)] {
         if shares != kind and shares != :of_both { continue }
-        print_quotient(edit sheet, "{kind} {r},{c}", 100 * rows[r][c], rows[row][column], places)
-        sheet.percent("{kind} {r},{c}", "{r},{c}", "{row},{column}")
+        share = "{kind} {cell_name(r, c)}"
+        print_quotient(edit sheet, share, 100 * rows[r][c], rows[row][column], places)
+        sheet.percent(share, cell_name(r, c), cell_name(row, column))
       }
     }
   }
@@ -101,16 +93,14 @@ fn check_random_series() {
   if in_all > narrowing * 2 { fail Unexpected { shape: "random series" } }
 }
 
-fn true_tenths(r: Int, c: Int) -> Int { 1000 + (37 * r * r + 101 * c + 13 * r * c) % 1000 }
-
 fn check_ordinary_tables() {
   for (height, width, shares) in [
     (8, 4, Shares.of_rows),
     (6, 3, Shares.of_both),
     (20, 10, Shares.of_both),
   ] {
-    rows = List.filled_by(height, r => List.filled_by(width, c => true_tenths(r + 1, c + 1)))
-    expect_consistent("{height} by {width}", table(rows, shares, 1))
+    rows = true_table(height, width, (r, c) => 1000 + scattered(r, c))
+    expect_consistent("{height} by {width}", table_with_shares(rows, shares, 1))
   }
 }
 
@@ -120,9 +110,10 @@ fn check_random_tables() {
   for at in 0..16 {
     (height, width) = if at < 4 { (20, 10) } else { (2 + rng.below(19), 2 + rng.below(9)) }
     (most, shares, places) = (10.pow(2 + rng.below(4)), Shares.all[rng.below(3)], rng.below(4))
-    rows = List.filled_by(height, _ => List.filled_by(width, _ => 1 + rng.below(most)))
-    if table(rows, shares, places, Limits { effort: 100_000 }).check() is :consistent(_, _) {
-      expect_consistent("random {height} by {width}", table(rows, shares, places))
+    rows = true_table(height, width, (_, _) => 1 + rng.below(most))
+    if table_with_shares(rows, shares, places, Limits { effort: 100_000 }).check()
+        is :consistent(_, _) {
+      expect_consistent("random {height} by {width}", table_with_shares(rows, shares, places))
     }
   }
 }

@@ -2,6 +2,7 @@
 
 import rounded { Limits, Rule, Sheet }
 import /test/sheets { answer, blank_count, with_counts }
+import /test/tables { cell_name, counts_in_fives, scattered, true_table }
 
 fn hundreds(printed: Str, rule: Rule) -> Text {
   var sheet = Sheet.new()
@@ -239,36 +240,9 @@ test "a survey's percentages and totals bound its cells" {
   expect survey([139, 135, 123, 123], is_marked: false).check() is :consistent(_, _)
 }
 
-// The last row and column are the totals.
-fn true_rows() -> List<List<Int>> {
-  var rows = List.filled_by(50, r => List.filled_by(10, c => true_count(r + 1, c + 1)))
-  for edit row in rows { row.push(row.sum()) }
-  rows.push(List.filled_by(11, c => rows.sum(row => row[c])))
-  rows
-}
-
-// Each figure is rounded to a step of 5.
 fn table_in_fives(marks_totals: Bool = true) -> Sheet {
-  var sheet = Sheet.new()
-  for r, row in true_rows() {
-    for c, truth in row {
-      name = "{r + 1},{c + 1}"
-      if r < 50 and c / 2 == r / 10 {
-        sheet.blank(name)
-      } else {
-        sheet.figure(name, "{(truth + 2) / 5 * 5}", :half_up, :step("5"))
-      }
-
-      if marks_totals or (r < 50 and c < 10) { sheet.count(name) }
-    }
-  }
-
-  for r in 1..=51 { sheet.sum("{r},11", List.filled_by(10, c => "{r},{c + 1}")) }
-  for c in 1..=11 { sheet.sum("51,{c}", List.filled_by(50, r => "{r + 1},{c}")) }
-  sheet
+  counts_in_fives(true_table(50, 10, scattered), (r, c) => r < 50 and c / 2 == r / 10, marks_totals)
 }
-
-fn true_count(r: Int, c: Int) -> Int { (37 * r * r + 101 * c + 13 * r * c) % 1000 }
 
 test "a large table of counts with 100 blanks has exact bounds" {
   expect answer(table_in_fives(), ["1,1", "50,10"]) == "[0, 433] [0, 286]"
@@ -308,11 +282,11 @@ test "each relation that a search refutes by itself is a contradiction of its ow
 
 test "a large table is decided with percentages of its exact totals" {
   var sheet = table_in_fives()
-  for r, row in true_rows()[..50] {
-    total = "{r + 1},11"
+  for r, row in true_table(50, 10, scattered)[..50] {
+    total = cell_name(r, 10)
     sheet.limit(total, "{row[10]}", "{row[10]}")
     for c, truth in row[..10] {
-      cell = "{r + 1},{c + 1}"
+      cell = cell_name(r, c)
       sheet.figure("share of {cell}", "{100 * truth / row[10]}%", :floor)
       sheet.percent("share of {cell}", cell, total)
     }

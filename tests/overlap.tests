@@ -3,6 +3,7 @@
 import big { Integer }
 import rounded { Fraction, Limits, Rule, Sheet }
 import /test/sheets { shown_bounds }
+import /test/tables { add_table, cell_name, scattered, true_table }
 
 // s is 10, and both s and t are x + y.
 fn two_totals(t: Str, rule: Rule) -> Sheet {
@@ -46,34 +47,21 @@ test "blanks that can offset each other have no ends but those that limits give"
   expect shown_bounds(sheet, "x") == "(-inf, 10.45)"
 }
 
-// The last row and column are the totals, and a dash is a blank that's at least 0. A figure is
-// named by its row and column, as in "1,3".
-fn Sheet.add_table(edit self, rows: [List<Text>]) {
-  for r, row in rows {
-    for c, printed in row {
-      name = "{r + 1},{c + 1}"
-      if printed == "-" {
-        @blank(name)
-        @limit(name, at_least: "0")
-      } else {
-        @figure(name, printed, :half_up)
-      }
+// The last row and column are the totals, and a dash is a blank that's at least 0.
+fn Sheet.add_rows(edit self, rows: [List<Text>]) {
+  add_table(edit self, rows.size - 1, rows[0].size - 1, (edit table, name, r, c) => {
+    if rows[r][c] == "-" {
+      table.blank(name)
+      table.limit(name, at_least: "0")
+    } else {
+      table.figure(name, rows[r][c], :half_up)
     }
-  }
-
-  (height, width) = (rows.size, rows[0].size)
-  for r in 1..=height {
-    @sum("{r},{width}", List.filled_by(width - 1, c => "{r},{c + 1}"))
-  }
-
-  for c in 1..=width {
-    @sum("{height},{c}", List.filled_by(height - 1, r => "{r + 1},{c}"))
-  }
+  })
 }
 
 fn table_of(rows: [List<Text>], limits: Limits = Limits {}) -> Sheet {
   var sheet = Sheet.new(limits)
-  sheet.add_table(rows)
+  sheet.add_rows(rows)
   sheet
 }
 
@@ -153,14 +141,9 @@ test "ratios hide nothing that a long chain of sums shows" {
   expect levels("12", has_shares).check() is :contradicted([found]) and found.relations.size == 300
 }
 
-fn true_tenths(r: Int, c: Int) -> Int { (37 * r * r + 101 * c + 13 * r * c) % 1000 }
-
-// Each cell and each total is rounded from its own true value.
+// The true values are in tenths. Each cell and each total is rounded from its own.
 fn honest_rows(height: Size, width: Size) -> List<List<Text>> {
-  var rows = List.filled_by(height, r => List.filled_by(width, c => true_tenths(r + 1, c + 1)))
-  for edit row in rows { row.push(row.sum()) }
-  rows.push(List.filled_by(width + 1, c => rows.sum(row => row[c])))
-  rows.map(row => row.map(tenths => "{(tenths + 5) / 10}"))
+  true_table(height, width, scattered).map(row => row.map(tenths => "{(tenths + 5) / 10}"))
 }
 
 test "large honest tables are consistent" {
@@ -180,10 +163,10 @@ fn rows_with_100_blanks() -> List<List<Text>> {
 
 test "a large table with 100 blanks is consistent, and its true values are within the bounds" {
   :consistent(bounds, _) = table_of(rows_with_100_blanks()).check() else panic("it's honest")
-  for r in 1..=50 {
-    for c in 1..=10 {
-      truth = Fraction.new(Integer.from_int(true_tenths(r, c)), Integer.from_int(10))
-      expect bounds["{r},{c}"].has(truth)
+  for r in 0..50 {
+    for c in 0..10 {
+      truth = Fraction.new(Integer.from_int(scattered(r, c)), Integer.from_int(10))
+      expect bounds[cell_name(r, c)].has(truth)
     }
   }
 }
@@ -221,7 +204,7 @@ test "a loop that's too long for the effort doesn't cost a small table its bound
   effort = each(1, 10)
   var sheet = Sheet.new(Limits { effort })
   sheet.add_loop(600, 6005)
-  sheet.add_table(suppressed_rows("-"))
+  sheet.add_rows(suppressed_rows("-"))
   match sheet.check() {
     :undecided(bounds) => expect effort == 1 and "{bounds["1,3"]}" == "(31.5, 42.5)"
     :contradicted(found) => expect effort == 10 and found.map(each => each.relations.size) == [601]
