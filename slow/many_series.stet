@@ -1,7 +1,8 @@
 // Checks two years of growth rates for 200 series, and prints the time.
 
 import big { Nat }
-import /test/large_ratios { Unexpected, growth_rates }
+import /test/helpers { Unexpected, timed_report }
+import /test/sheets { growth_rates }
 
 // Times some long arithmetic that doesn't use the package, to see how fast the machine is just now.
 fn yardstick() -> Duration {
@@ -16,9 +17,9 @@ fn yardstick() -> Duration {
 fn main() {
   sheet =
     growth_rates(200, 24, 2, (k, m) => 5000 + (37 * k * k + 101 * m * m * m + 13 * k * m) % 997)
-  (before, start) = (yardstick(), Clock.monotonic())
-  :consistent(bounds, _) = sheet.check() else fail Unexpected { shape: "200 series" }
-  time = Clock.monotonic() - start
+  before = yardstick()
+  (report, time) = timed_report(sheet)
+  :consistent(bounds, _) = report.verdict else fail Unexpected { shape: "200 series" }
 
   // The limit follows the machine, its load and the kind of build. It's about 35 s when optimized.
   after = yardstick()

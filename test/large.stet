@@ -3,12 +3,11 @@
 import decimal
 import random
 import rounded { Limits, Sheet, Verdict }
+import ./helpers { is_consistent, run }
 import ./sheets { amounts, print_figure }
 import ./tables { add_table, true_table }
 
 const size = 10_000
-
-data Unexpected { shape: Text }
 
 fn long_sum(error: Int) -> Sheet {
   var sheet = Sheet.new()
@@ -166,14 +165,6 @@ fn tangle() -> Sheet {
   sheet
 }
 
-fn run(shape: Str, sheet: Sheet, is_expected: fn(Verdict) -> Bool, time_limit: Duration = 1m) {
-  start = Clock.monotonic()
-  verdict = sheet.check()
-  time = Clock.monotonic() - start
-  Console.print("{shape}: {time.ms()} ms, {"{verdict}".cut(':').0}")
-  if time > time_limit or not is_expected(verdict) { fail Unexpected { shape } }
-}
-
 // How many relations each contradiction names.
 fn blamed(verdict: Verdict) -> List<Int> {
   :contradicted(found) = verdict else return []
@@ -181,21 +172,22 @@ fn blamed(verdict: Verdict) -> List<Int> {
 }
 
 fn main() {
-  run("long sum", long_sum(0), verdict => verdict is :consistent(_, _))
-  run("long sum, wrong", long_sum(600_000), verdict => blamed(verdict) == [1])
-  run("running balance", running_balance(0), verdict => verdict is :consistent(_, _))
-  run("running balance, wrong", running_balance(600_000), verdict => blamed(verdict) == [size])
-  run("tight balance", tight_balance(), verdict => verdict is :consistent(_, _))
-  run("growth", growth(1000), verdict => verdict is :consistent(_, _))
-  run("shares", shares(0), verdict => verdict is not :contradicted(_))
-  run("shares, wrong", shares(5000), verdict => blamed(verdict) == [2])
-  run("two-way table", two_way_table(0), verdict => verdict is not :contradicted(_))
-  run("two-way table, wrong", two_way_table(50_000), verdict => blamed(verdict) == [1, 1])
-  run("tangle", tangle(), verdict => verdict is not :contradicted(_))
+  run("long sum", long_sum(0), is_consistent, 1m)
+  run("long sum, wrong", long_sum(600_000), verdict => blamed(verdict) == [1], 1m)
+  run("running balance", running_balance(0), is_consistent, 1m)
+  run("running balance, wrong", running_balance(600_000), verdict => blamed(verdict) == [size], 1m)
+  run("tight balance", tight_balance(), is_consistent, 1m)
+  run("growth", growth(1000), is_consistent, 1m)
+  run("shares", shares(0), verdict => verdict is not :contradicted(_), 1m)
+  run("shares, wrong", shares(5000), verdict => blamed(verdict) == [2], 1m)
+  run("two-way table", two_way_table(0), verdict => verdict is not :contradicted(_), 1m)
+  run("two-way table, wrong", two_way_table(50_000), verdict => blamed(verdict) == [1, 1], 1m)
+  run("tangle", tangle(), verdict => verdict is not :contradicted(_), 1m)
   run(
     "tall table",
     table_with_blanks(size, 2, 0, (r, c) => r % 4 == 1 and c < 2),
     verdict => verdict is not :contradicted(_),
+    1m,
   )
 
   // The default effort is enough for these if far more of it changes nothing.

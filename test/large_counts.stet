@@ -3,7 +3,7 @@
 import decimal
 import random
 import rounded { Limits, Sheet }
-import ./helpers { Unexpected, run, shows }
+import ./helpers { Unexpected, is_consistent, run, shows }
 import ./sheets { blank_count }
 import ./tables { counts_in_fives, true_table }
 
@@ -89,7 +89,7 @@ fn endless(limits: Limits) -> Sheet {
 }
 
 fn main() {
-  run("percentages", percentages(0), verdict => verdict is :consistent(_, _))
+  run("percentages", percentages(0), is_consistent)
   run(
     "percentages, wrong",
     percentages(1),

@@ -1,36 +1,10 @@
 // Checks large sheets whose ratios overlap, and prints the times.
 
 import random
-import rounded { Limits, Sheet, Verdict }
-import ./sheets { print_quotient }
+import rounded { Limits, Sheet }
+import ./helpers { Unexpected, is_consistent, run, timed_report }
+import ./sheets { growth_rates, print_quotient }
 import ./tables { add_table, cell_name, scattered, true_table }
-
-pub data Unexpected { shape: Text }
-
-// Monthly figures that are rounded to tens, each with a blank change and a printed growth rate.
-pub fn growth_rates(
-  series: Size,
-  months: Size,
-  places: Size,
-  truth: fn(Int, Int) -> Int,
-  limits: Limits = Limits {},
-) -> Sheet {
-  var sheet = Sheet.new(limits)
-  for k in 1..=series {
-    for m in 1..=months {
-      (now, before) = ("{k},{m}", "{k},{m - 1}")
-      sheet.figure(now, "{(truth(k, m) + 5) / 10 * 10}", :half_up, :step("10"))
-      if m == 1 { continue }
-      change = truth(k, m) - truth(k, m - 1)
-      sheet.blank("change {now}")
-      sheet.sum("change {now}", [now], minus: [before])
-      print_quotient(edit sheet, "growth {now}", 100 * change, truth(k, m - 1), places)
-      sheet.percent("growth {now}", "change {now}", before)
-    }
-  }
-
-  sheet
-}
 
 type Shares = of_rows | of_columns | of_both
 
@@ -62,18 +36,10 @@ fn table_with_shares(
   sheet
 }
 
-fn expect_consistent(shape: Str, sheet: Sheet) {
-  start = Clock.monotonic()
-  verdict = sheet.check()
-  time = Clock.monotonic() - start
-  Console.print("{shape}: {time.ms()} ms, {"{verdict}".cut(':').0}")
-  if time > 10s or verdict is not :consistent(_, _) { fail Unexpected { shape } }
-}
-
 fn time_to_check(sheet: Sheet) -> Duration {
-  start = Clock.monotonic()
-  if sheet.check() is :contradicted(_) { fail Unexpected { shape: "honest series" } }
-  Clock.monotonic() - start
+  (report, time) = timed_report(sheet)
+  if report.verdict is :contradicted(_) { fail Unexpected { shape: "honest series" } }
+  time
 }
 
 // With no effort, a check does little but narrow. That makes it a fair measure on any machine.
@@ -100,7 +66,7 @@ fn check_ordinary_tables() {
     (20, 10, Shares.of_both),
   ] {
     rows = true_table(height, width, (r, c) => 1000 + scattered(r, c))
-    expect_consistent("{height} by {width}", table_with_shares(rows, shares, 1))
+    run("{height} by {width}", table_with_shares(rows, shares, 1), is_consistent)
   }
 }
 
@@ -113,7 +79,7 @@ fn check_random_tables() {
     rows = true_table(height, width, (_, _) => 1 + rng.below(most))
     if table_with_shares(rows, shares, places, Limits { effort: 100_000 }).check()
         is :consistent(_, _) {
-      expect_consistent("random {height} by {width}", table_with_shares(rows, shares, places))
+      run("random {height} by {width}", table_with_shares(rows, shares, places), is_consistent)
     }
   }
 }

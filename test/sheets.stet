@@ -2,7 +2,7 @@
 
 import decimal
 import random
-import rounded { Sheet }
+import rounded { Limits, Sheet }
 
 // Adds `top / bottom`, rounded half up to so many places.
 pub fn print_quotient(edit sheet: Sheet, name: Str, top: Int, bottom: Int, places: Size) {
@@ -29,6 +29,31 @@ pub fn blank_count(edit sheet: Sheet, name: Str, at_least: Str? = none, at_most:
 
 pub fn with_counts(take sheet: Sheet, names: [Text]) -> Sheet {
   for name in names { sheet.count(name) }
+  sheet
+}
+
+// Monthly figures that are rounded to tens, each with a blank change and a printed growth rate.
+pub fn growth_rates(
+  series: Size,
+  months: Size,
+  places: Size,
+  truth: fn(Int, Int) -> Int,
+  limits: Limits = Limits {},
+) -> Sheet {
+  var sheet = Sheet.new(limits)
+  for k in 1..=series {
+    for m in 1..=months {
+      (now, before) = ("{k},{m}", "{k},{m - 1}")
+      sheet.figure(now, "{(truth(k, m) + 5) / 10 * 10}", :half_up, :step("10"))
+      if m == 1 { continue }
+      change = truth(k, m) - truth(k, m - 1)
+      sheet.blank("change {now}")
+      sheet.sum("change {now}", [now], minus: [before])
+      print_quotient(edit sheet, "growth {now}", 100 * change, truth(k, m - 1), places)
+      sheet.percent("growth {now}", "change {now}", before)
+    }
+  }
+
   sheet
 }
 
