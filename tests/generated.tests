@@ -1,8 +1,8 @@
 // Builds sheets from true values that are known, and uses only what a caller can.
 
-import big { Integer }
 import random { Rng }
 import rounded { Fraction, Limits, Precision, Relation, Rule, Sheet }
+import ../helpers { over }
 
 type Grain = places(Size) | step(Fraction) | significant(Int)
 
@@ -17,16 +17,13 @@ data Cell {
   is_count: Bool = false,
 }
 
-// A true value that no relation gives is some whole number over `bottom`.
-data Report {
+// Some published figures, with the true values behind them. A true value that no relation gives is
+// some whole number over `bottom`.
+data Paper {
   cells: List<Cell> = [],
   relations: List<Relation> = [],
   is_positive: Bool,
   bottom: Int = 8,
-}
-
-fn over(numerator: Int, denominator: Int) -> Fraction {
-  Fraction.new(Integer.from_int(numerator), Integer.from_int(denominator))
 }
 
 fn divide(a: Fraction, b: Fraction) -> Fraction {
@@ -82,7 +79,7 @@ fn some_limit(truth: Fraction, outward: Round, edit rng: Rng) -> Fraction? {
   if rng.below(4) == 0 { truth.round(3 * rng.below(2), outward) } else { none }
 }
 
-fn Report.add(edit self, truth: Fraction, edit rng: Rng) -> Text {
+fn Paper.add(edit self, truth: Fraction, edit rng: Rng) -> Text {
   var cell = Cell {
     truth,
     rule: Rule.all[rng.below(Rule.all.size)],
@@ -97,12 +94,12 @@ fn Report.add(edit self, truth: Fraction, edit rng: Rng) -> Text {
   "{@cells.size - 1}"
 }
 
-fn Report.truth(self, name: Str) -> Fraction { @cells[position(name)].truth }
+fn Paper.truth(self, name: Str) -> Fraction { @cells[position(name)].truth }
 
 fn position(name: Str) -> Int { name.to_int() else panic("a name is a position") }
 
 // Eighths are often ties, and small ones often round to 0.
-fn Report.add_fresh(edit self, edit rng: Rng) -> Text {
+fn Paper.add_fresh(edit self, edit rng: Rng) -> Text {
   size = if rng.below(2) == 0 { 12 } else { 400 }
   top = if @is_positive { 1 + rng.below(size) } else { rng.below(2 * size) - size }
   @add(over(top, @bottom), edit rng)
@@ -110,11 +107,11 @@ fn Report.add_fresh(edit self, edit rng: Rng) -> Text {
 
 // Each relation uses one earlier figure. Unless they may overlap, its others are new. It may name
 // any of them more than once.
-fn honest_report(seed: u64, may_overlap: Bool, is_positive: Bool, bottom: Int = 8) -> Report {
-  var rng = random.new(seed), report = Report { is_positive, bottom }
-  _ = report.add_fresh(edit rng)
+fn honest_paper(seed: u64, may_overlap: Bool, is_positive: Bool, bottom: Int = 8) -> Paper {
+  var rng = random.new(seed), paper = Paper { is_positive, bottom }
+  _ = paper.add_fresh(edit rng)
   for _ in 0..=rng.below(7) {
-    earlier = report.cells.size
+    earlier = paper.cells.size
     var used: List<Text> = ["{rng.below(earlier)}"]
     for _ in 0..=rng.below(3) {
       name = if rng.below(6) == 0 {
@@ -122,7 +119,7 @@ fn honest_report(seed: u64, may_overlap: Bool, is_positive: Bool, bottom: Int = 
       } else if may_overlap and rng.below(3) > 0 {
         "{rng.below(earlier)}"
       } else {
-        report.add_fresh(edit rng)
+        paper.add_fresh(edit rng)
       }
 
       used.push(name)
@@ -130,26 +127,26 @@ fn honest_report(seed: u64, may_overlap: Bool, is_positive: Bool, bottom: Int = 
 
     rng.shuffle(edit used)
 
-    if used.size == 2 and report.truth(used[1]).sign() != 0 {
+    if used.size == 2 and paper.truth(used[1]).sign() != 0 {
       per = if rng.below(2) == 0 { 1 } else { 100 }
-      truth = divide(report.truth(used[0]), report.truth(used[1])).mul(Fraction.of(per))
-      quotient = report.add(truth, edit rng)
-      report.relations.push(:ratio(quotient, used[0], used[1], per))
+      truth = divide(paper.truth(used[0]), paper.truth(used[1])).mul(Fraction.of(per))
+      quotient = paper.add(truth, edit rng)
+      paper.relations.push(:ratio(quotient, used[0], used[1], per))
     } else {
       minus = used.split_off(if is_positive { used.size } else { rng.below(used.size + 1) })
-      total = report.add(difference(used, minus, name => report.truth(name)), edit rng)
+      total = paper.add(difference(used, minus, name => paper.truth(name)), edit rng)
       if rng.below(6) == 0 {
         // This says the same, with one figure on both sides.
         both = (used + minus + [total])[rng.below(used.size + minus.size + 1)]
-        report.relations.push(:sum(both, used + [both], minus + [total]))
+        paper.relations.push(:sum(both, used + [both], minus + [total]))
       } else {
-        report.relations.push(:sum(total, used, minus))
+        paper.relations.push(:sum(total, used, minus))
       }
     }
   }
 
-  rng.shuffle(edit report.relations)
-  report
+  rng.shuffle(edit paper.relations)
+  paper
 }
 
 fn difference(parts: [Text], minus: [Text], value_of: fn(Str) -> Fraction) -> Fraction {
@@ -160,7 +157,7 @@ fn difference(parts: [Text], minus: [Text], value_of: fn(Str) -> Fraction) -> Fr
 }
 
 // Moves one printed figure by a few of its steps. That may or may not be detectable.
-fn Report.with_typo(take self, seed: u64) -> Report {
+fn Paper.with_typo(take self, seed: u64) -> Paper {
   var rng = random.new(~seed)
   edit cell = @cells[rng.below(@cells.size)]
   right = cell.printed else cell.truth
@@ -173,11 +170,11 @@ fn is_whole(value: Fraction) -> Bool { value.round(0, :floor) == value }
 
 fn is_count(value: Fraction) -> Bool { value.sign() >= 0 and is_whole(value) }
 
-// Marks most of the figures that really are counts, of a report that has many.
-fn report_with_counts(seed: u64, is_positive: Bool) -> Report {
-  var report = honest_report(seed, true, is_positive, bottom: 1), rng = random.new(seed +% 1)
-  for edit cell in report.cells { cell.is_count = is_count(cell.truth) and rng.below(4) > 0 }
-  report
+// Marks most of the figures that really are counts, of a paper that has many.
+fn paper_with_counts(seed: u64, is_positive: Bool) -> Paper {
+  var paper = honest_paper(seed, true, is_positive, bottom: 1), rng = random.new(seed +% 1)
+  for edit cell in paper.cells { cell.is_count = is_count(cell.truth) and rng.below(4) > 0 }
+  paper
 }
 
 // Only its trailing zeros say how many places a figure was rounded to.
@@ -196,8 +193,8 @@ fn Cell.precision(self) -> Precision {
   }
 }
 
-// The most digits in any number that the report states.
-fn Report.longest(self) -> Size {
+// The most digits in any number that the paper states.
+fn Paper.longest(self) -> Size {
   var longest = 0
   for cell in @cells {
     var texts = [cell.at_least, cell.at_most].filter_map(end => "{try end}")
@@ -220,12 +217,12 @@ fn Report.longest(self) -> Size {
 data Allowance { spare_digits: Few, spare_rounds: Few, effort: Few }
 type Few = Int where 0 <= it <= 2
 
-fn Report.limits(self, allowance: Allowance) -> Limits {
+fn Paper.limits(self, allowance: Allowance) -> Limits {
   Allowance { spare_digits, spare_rounds, effort } = allowance
   Limits { digits: @longest() + spare_digits, rounds: 1 + spare_rounds, effort }
 }
 
-fn Report.sheet(self, limits: Limits = Limits {}) -> Sheet {
+fn Paper.sheet(self, limits: Limits = Limits {}) -> Sheet {
   var sheet = Sheet.new(limits)
   for at, cell in @cells {
     if cell.text() is some(text) {
@@ -250,8 +247,8 @@ fn Report.sheet(self, limits: Limits = Limits {}) -> Sheet {
   sheet
 }
 
-// Whether these true values would have given the report.
-fn Report.follows_from(self, values: Map<Text, Fraction>) -> Bool {
+// Whether these true values would have given the paper.
+fn Paper.follows_from(self, values: Map<Text, Fraction>) -> Bool {
   for at, cell in @cells {
     value = values["{at}"]
     if @is_positive and value.sign() < 0 { return false }
@@ -275,22 +272,22 @@ test "honest figures pass, and their true values are within the bounds" (
   is_positive: Bool,
   allowance: Allowance,
 ) {
-  report = each(honest_report(seed, true, is_positive), report_with_counts(seed, is_positive))
-  verdict = report.sheet(each(Limits {}, report.limits(allowance))).check()
-  for at, cell in report.cells {
+  paper = each(honest_paper(seed, true, is_positive), paper_with_counts(seed, is_positive))
+  verdict = paper.sheet(each(Limits {}, paper.limits(allowance))).check()
+  for at, cell in paper.cells {
     expect verdict.bounds("{at}") is some(bounds) and bounds.has(cell.truth)
   }
 }
 
 test "a verdict is backed by what it returns" (seed: u64, is_positive: Bool, allowance: Allowance) {
-  report = each(honest_report(seed, true, is_positive), report_with_counts(seed, is_positive))
+  paper = each(honest_paper(seed, true, is_positive), paper_with_counts(seed, is_positive))
     .with_typo(seed)
-  match report.sheet(each(Limits {}, report.limits(allowance))).check() {
-    :consistent(_, values) => expect report.follows_from(values)
+  match paper.sheet(each(Limits {}, paper.limits(allowance))).check() {
+    :consistent(_, values) => expect paper.follows_from(values)
     :undecided(_) => {}
     :contradicted(found) => for contradiction in found {
       // Blank out all that it doesn't name, and mark the totals that it shows as counts.
-      var named = Report { ..report, relations: contradiction.relations }
+      var named = Paper { ..paper, relations: contradiction.relations }
       for at, edit cell in named.cells {
         if contradiction.figures.first_where(figure => figure.name == "{at}") is some(figure) {
           cell.is_count = figure.is_count
@@ -309,8 +306,8 @@ test "marks hide nothing, and a count's bounds have whole ends" (
   is_positive: Bool,
   allowance: Allowance,
 ) {
-  marked = report_with_counts(seed, is_positive).with_typo(seed)
-  unmarked = Report { ..marked, cells: marked.cells.map(cell => Cell { ..cell, is_count: false }) }
+  marked = paper_with_counts(seed, is_positive).with_typo(seed)
+  unmarked = Paper { ..marked, cells: marked.cells.map(cell => Cell { ..cell, is_count: false }) }
   limits = each(Limits {}, marked.limits(allowance))
   (verdict, without) = (marked.sheet(limits).check(), unmarked.sheet(limits).check())
   if verdict is :contradicted(_) { return }
@@ -324,7 +321,7 @@ test "marks hide nothing, and a count's bounds have whole ends" (
 }
 
 // Returns the totals of sums whose other figures are counts, exact whole numbers or such totals.
-fn Report.whole_totals(self) -> Set<Text> {
+fn Paper.whole_totals(self) -> Set<Text> {
   var totals = Set<Text>()
   for _ in @relations {
     for relation in @relations {
@@ -350,13 +347,13 @@ test "a total of whole figures has whole, included ends, if it has ends" (
   allowance: Allowance,
 ) {
   // Printed counts would give their totals whole ends just by narrowing.
-  var report = report_with_counts(seed, false)
-  totals = report.whole_totals()
-  for at, edit cell in report.cells {
+  var paper = paper_with_counts(seed, false)
+  totals = paper.whole_totals()
+  for at, edit cell in paper.cells {
     if cell.is_count and not totals.has("{at}") { cell.printed = none }
   }
 
-  verdict = report.sheet(each(Limits {}, report.limits(allowance))).check()
+  verdict = paper.sheet(each(Limits {}, paper.limits(allowance))).check()
   for name in totals {
     bounds = verdict.bounds(name) else panic("the figures are honest")
     for known in [bounds.low, bounds.high] {
@@ -366,13 +363,13 @@ test "a total of whole figures has whole, included ends, if it has ends" (
 }
 
 test "relations that don't overlap are decided, and no needless one is blamed" (seed: u64) {
-  report = honest_report(seed, false, true).with_typo(seed)
-  verdict = report.sheet().check()
+  paper = honest_paper(seed, false, true).with_typo(seed)
+  verdict = paper.sheet().check()
   expect verdict is not :undecided(_)
   :contradicted(found) = verdict else return
   for contradiction in found {
     for left_out in 0..contradiction.relations.size {
-      var fewer = Report { ..report, relations: contradiction.relations }
+      var fewer = Paper { ..paper, relations: contradiction.relations }
       _ = fewer.relations.remove(left_out)
       expect fewer.sheet().check() is :consistent(_, _)
     }
@@ -380,19 +377,19 @@ test "relations that don't overlap are decided, and no needless one is blamed" (
 }
 
 test "relations that don't overlap need only one round, and no effort" (seed: u64) {
-  report = honest_report(seed, false, true).with_typo(seed)
-  (usual, frugal) = (report.sheet().check(), report.sheet(Limits { rounds: 1, effort: 0 }).check())
+  paper = honest_paper(seed, false, true).with_typo(seed)
+  (usual, frugal) = (paper.sheet().check(), paper.sheet(Limits { rounds: 1, effort: 0 }).check())
   expect if usual is :contradicted(_) { frugal is :contradicted(_) } else { frugal == usual }
 }
 
 test "if relations don't overlap, a figure can reach each end of its bounds" (seed: u64, pick: u8) {
-  report = honest_report(seed, false, true)
-  name = "{Int(pick) % report.cells.size}"
-  bounds = report.sheet().check().bounds(name) else panic("the figures are honest")
+  paper = honest_paper(seed, false, true)
+  name = "{Int(pick) % paper.cells.size}"
+  bounds = paper.sheet().check().bounds(name) else panic("the figures are honest")
   for (known, inward) in [(bounds.low, 1), (bounds.high, -1)] {
     end = known else continue
     value = if end.is_included { end.value } else { end.value.add(over(inward, 10.pow(15))) }
-    var sheet = report.sheet()
+    var sheet = paper.sheet()
     sheet.figure("top", "{value.numerator}", :exact)
     sheet.figure("bottom", "{value.denominator}", :exact)
     sheet.ratio(name, "top", "bottom", per: 1)
@@ -401,9 +398,9 @@ test "if relations don't overlap, a figure can reach each end of its bounds" (se
 }
 
 test "without overlap, only a whole of unknown sign can leave a sheet undecided" (seed: u64) {
-  report = honest_report(seed, false, false).with_typo(seed)
-  verdict = report.sheet().check()
-  expect verdict is not :undecided(_) or report.relations.any(relation => {
+  paper = honest_paper(seed, false, false).with_typo(seed)
+  verdict = paper.sheet().check()
+  expect verdict is not :undecided(_) or paper.relations.any(relation => {
     :ratio(_, _, whole, _) = relation else return false
     bounds = verdict.bounds(whole) else return false
     (bounds.low?.value.sign() else -1) < 0 and (bounds.high?.value.sign() else 1) > 0
@@ -414,8 +411,8 @@ test "relations that can't be decided don't cost other figures their bounds" (
   seed: u64,
   is_positive: Bool,
 ) {
-  report = honest_report(seed, true, is_positive)
-  var sheet = report.sheet()
+  paper = honest_paper(seed, true, is_positive)
+  var sheet = paper.sheet()
   before = sheet.check()
 
   // Their quotient is both 3 and 4, which narrowing can't see.
@@ -427,18 +424,18 @@ test "relations that can't be decided don't cost other figures their bounds" (
 
   after = sheet.check()
   expect after is :undecided(_)
-  for at in 0..report.cells.size { expect after.bounds("{at}") == before.bounds("{at}") }
+  for at in 0..paper.cells.size { expect after.bounds("{at}") == before.bounds("{at}") }
 }
 
 test "overlapping relations give bounds as narrow as any one of them does" (
   seed: u64,
   is_positive: Bool,
 ) {
-  report = honest_report(seed, true, is_positive)
-  together = report.sheet().check()
-  for relation in report.relations {
-    alone = Report { ..report, relations: [relation] }.sheet().check()
-    for at in 0..report.cells.size {
+  paper = honest_paper(seed, true, is_positive)
+  together = paper.sheet().check()
+  for relation in paper.relations {
+    alone = Paper { ..paper, relations: [relation] }.sheet().check()
+    for at in 0..paper.cells.size {
       narrow = together.bounds("{at}") else panic("the figures are honest")
       expect alone.bounds("{at}") is some(wide) and wide.meet(narrow) == narrow
     }
@@ -452,7 +449,7 @@ type Link = added | subtracted | multiplied | divided | divided_into
 // every link right at the end of its range.
 const levels: List<Int> = [1, 2, 4, 5, 8, 10, 20, 25]
 
-fn Report.add_level(edit self, is_printed: Bool, rule: Rule, edit rng: Rng) -> Text {
+fn Paper.add_level(edit self, is_printed: Bool, rule: Rule, edit rng: Rng) -> Text {
   truth = Fraction.of(levels[rng.below(levels.size)])
   @cells.push(Cell {
     truth,
@@ -464,7 +461,7 @@ fn Report.add_level(edit self, is_printed: Bool, rule: Rule, edit rng: Rng) -> T
   "{@cells.size - 1}"
 }
 
-fn Report.link(edit self, from: Text, to: Text, link: Link, rule: Rule) {
+fn Paper.link(edit self, from: Text, to: Text, link: Link, rule: Rule) {
   (name, before, after) = ("{@cells.size}", @truth(from), @truth(to))
   (truth, relation): (Fraction, Relation) = match link {
     :added => (after.add(before.neg()), :sum(to, [from, name], []))
@@ -479,18 +476,18 @@ fn Report.link(edit self, from: Text, to: Text, link: Link, rule: Rule) {
 }
 
 // The links are all of one kind, unless `only` is none. The levels between the ends are blank.
-fn honest_chain(seed: u64, length: Size, only: Link?, rule: Rule, has_branches: Bool) -> Report {
-  var rng = random.new(seed), report = Report { is_positive: false }
-  var names: List<Text> = [report.add_level(true, rule, edit rng)]
+fn honest_chain(seed: u64, length: Size, only: Link?, rule: Rule, has_branches: Bool) -> Paper {
+  var rng = random.new(seed), paper = Paper { is_positive: false }
+  var names: List<Text> = [paper.add_level(true, rule, edit rng)]
   for at in 1..=length {
     from = names[if has_branches and rng.below(20) == 0 { rng.below(at) } else { at - 1 }]
-    names.push(report.add_level(at == length, rule, edit rng))
-    report.link(from, names[at], only else Link.all[rng.below(Link.all.size)], rule)
+    names.push(paper.add_level(at == length, rule, edit rng))
+    paper.link(from, names[at], only else Link.all[rng.below(Link.all.size)], rule)
   }
 
-  for name in names { report.cells[position(name)].at_least = over(1, 2) }
-  if rng.below(2) == 0 { rng.shuffle(edit report.relations) }
-  report
+  for name in names { paper.cells[position(name)].at_least = over(1, 2) }
+  if rng.below(2) == 0 { rng.shuffle(edit paper.relations) }
+  paper
 }
 
 test "however long a chain is, short figures don't take it to the limit on digits" (
@@ -499,7 +496,7 @@ test "however long a chain is, short figures don't take it to the limit on digit
   rule: Rule,
   has_branches: Bool,
 ) {
-  report = honest_chain(seed, 150, only, rule, has_branches)
-  verdict = report.sheet(Limits { digits: 40, rounds: 1, effort: 0 }).check()
-  expect verdict is :consistent(_, values) and report.follows_from(values)
+  paper = honest_chain(seed, 150, only, rule, has_branches)
+  verdict = paper.sheet(Limits { digits: 40, rounds: 1, effort: 0 }).check()
+  expect verdict is :consistent(_, values) and paper.follows_from(values)
 }
