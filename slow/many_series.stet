@@ -2,7 +2,7 @@
 
 import big { Nat }
 import /test/helpers { Unexpected, timed_report }
-import /test/sheets { growth_rates }
+import /test/sheets { growth_rates, monthly_value }
 
 // Times some long arithmetic that doesn't use the package, to see how fast the machine is just now.
 fn yardstick() -> Duration {
@@ -15,8 +15,7 @@ fn yardstick() -> Duration {
 }
 
 fn main() {
-  sheet =
-    growth_rates(200, 24, 2, (k, m) => 5000 + (37 * k * k + 101 * m * m * m + 13 * k * m) % 997)
+  sheet = growth_rates(200, 24, 2, monthly_value)
   before = yardstick()
   (report, time) = timed_report(sheet)
   :consistent(bounds, _) = report.verdict else fail Unexpected { shape: "200 series" }

@@ -322,6 +322,23 @@ test "a count can be a share of an unmarked whole, with no search" {
   expect answer(sheet, ["k"]) == "[15, 18]"
 }
 
+// A blank count of cases has this rate per 100,000, among about 52,000 people.
+fn incidence(rate: Str) -> Sheet {
+  var sheet = Sheet.new()
+  blank_count(edit sheet, "cases")
+  sheet.figure("people", "52,000", :half_up, :significant(2))
+  sheet.figure("rate", rate, :half_up)
+  sheet.ratio("rate", "cases", "people", per: 100_000)
+  sheet
+}
+
+test "a rate of a count narrows its rounded population, or can't be right" {
+  expect answer(incidence("13.5"), ["cases", "people"]) == "7 (14000000/271, 14000000/269]"
+  :contradicted([found]) = incidence("14.5").check() else panic("there's one error")
+  expect found.figures.map(figure => figure.name) == ["cases", "people", "rate"]
+  expect found.relations == [:ratio("rate", "cases", "people", 100_000)]
+}
+
 // Each of 20 sums adds two of three digits, and a blank of its own that's at most 2.
 fn pairs_of_digits(limits: Limits) -> Sheet {
   var sheet = Sheet.new(limits)

@@ -29,13 +29,19 @@ test "they can add up to both 10 and 11 only if a tie could go either way" {
   expect "{values["s"]} {values["t"]}" == "10.5 10.5"
 }
 
-test "a sum and a difference bound both blanks" {
-  var sheet = Sheet.new()
+// The blanks x and y add up to 10, and differ by 4.
+fn sum_and_difference(limits: Limits = Limits {}) -> Sheet {
+  var sheet = Sheet.new(limits)
   for name in ["x", "y"] { sheet.blank(name) }
   sheet.figure("s", "10", :half_up)
   sheet.figure("d", "4", :half_up)
   sheet.sum("s", ["x", "y"])
   sheet.sum("d", ["x"], minus: ["y"])
+  sheet
+}
+
+test "a sum and a difference bound both blanks" {
+  sheet = sum_and_difference()
   expect sheet.check() is :consistent(_, _)
   expect shown_bounds(sheet, "x") == "[6.5, 7.5)" and shown_bounds(sheet, "y") == "(2.5, 3.5)"
 }
@@ -229,4 +235,35 @@ test "there's no warning for blanks that need no effort, even if other sums run 
   sheet.sum("all", ["yes", "no", "unsure"])
   report = sheet.report()
   expect report.verdict is :undecided(_) and not report.has_unfinished_bounds
+}
+
+test "a contradiction has no warning, even if the effort ran out on other sums" {
+  var sheet = sum_and_difference(Limits { effort: 0 })
+  before = sheet.report()
+  expect before.verdict is :undecided(_) and before.has_unfinished_bounds
+
+  for (name, printed) in [("p", "3"), ("q", "5")] { sheet.figure(name, printed, :half_up) }
+  sheet.sum("p", ["q"])
+  after = sheet.report()
+  :contradicted([found]) = after.verdict else panic("there's one error")
+  expect not after.has_unfinished_bounds and found.relations == [:sum("p", ["q"], [])]
+  expect found.figures.map(figure => figure.name) == ["p", "q"]
+}
+
+test "there's a warning if the limit on digits stops sums from being solved together" {
+  digits = each(200, 5)
+  var sheet = sum_and_difference(Limits { digits })
+  for at in 1..=40 {
+    before = if at == 1 { "x" } else { "x{at - 1}" }
+    sheet.blank("x{at}")
+    sheet.sum("x{at}", [before, before])
+  }
+
+  report = sheet.report()
+  expect report.has_unfinished_bounds == (digits == 5)
+  if digits == 5 {
+    expect report.verdict is :undecided(_)
+  } else {
+    expect report.verdict is :consistent(bounds, _) and "{bounds["x"]}" == "[6.5, 7.5)"
+  }
 }

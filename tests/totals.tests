@@ -2,7 +2,7 @@
 
 import decimal
 import random
-import rounded { Limits, Sheet }
+import rounded { Limits, Rule, Sheet }
 import /test/sheets { answer, with_counts }
 
 fn blanks(names: [Text]) -> Sheet {
@@ -15,10 +15,14 @@ fn blanks(names: [Text]) -> Sheet {
 fn share_of_37(share: Str, parts: [Text], minus: [Text] = []) -> Sheet {
   var sheet = with_counts(blanks(["t"] + parts + minus), parts + minus)
   sheet.sum("t", parts, minus)
-  sheet.figure("n", "37", :exact)
-  sheet.figure("share", share, :half_up)
-  sheet.percent("share", "t", "n")
-  sheet
+  sheet.with_share_of_37(share)
+}
+
+fn Sheet.with_share_of_37(take self, share: Str) -> Sheet {
+  @figure("n", "37", :exact)
+  @figure("share", share, :half_up)
+  @percent("share", "t", "n")
+  self
 }
 
 test "two counts that are 40.5% of 37 add up to 15" {
@@ -180,6 +184,33 @@ test "a total that includes a difference of counts is whole" {
   sheet.sum("u", ["t", "c"])
   sheet.sum("t", ["a"], minus: ["b"])
   expect answer(sheet, ["u", "t"]) == "[-1249, -1150] (-inf, -1150]"
+}
+
+// t is a blank that's this share of 37, and 5 more than the blank count a.
+fn five_more(share: Str, rule_for_five: Rule) -> Sheet {
+  var sheet = with_counts(blanks(["t", "a"]), ["a"])
+  sheet.figure("five", "5", rule_for_five)
+  sheet.sum("t", ["a", "five"])
+  sheet.with_share_of_37(share)
+}
+
+test "a total of a count and an exact 5 is whole, but isn't shown as a count" {
+  expect answer(five_more("40.5%", :exact), ["t", "a"]) == "15 10"
+  :contradicted([found]) = five_more("41.5%", :exact).check() else panic("there's one error")
+  expect found.figures.map(figure => figure.name) == ["t", "a", "five", "n", "share"]
+  expect found.relations == [:sum("t", ["a", "five"], []), :ratio("share", "t", "n", 100)]
+  expect found.figures.filter(figure => figure.is_count).map(figure => figure.name) == ["a"]
+}
+
+test "a total of a count and a rounded 5 needn't be whole" {
+  expect answer(five_more("41.5%", :half_up), ["t", "a"]) == "[15.3365, 15.3735) 10"
+}
+
+test "a total that its sum doubles may be whole, but isn't a count" {
+  var sheet = with_counts(blanks(["t", "a"]), ["a"])
+  sheet.sum("t", ["a", "a"], minus: ["t"])
+  :contradicted([found]) = sheet.with_share_of_37("41.5%").check() else panic("there's one error")
+  expect found.figures.filter(figure => figure.is_count).map(figure => figure.name) == ["a"]
 }
 
 test "a difference is a count if its limit allows no negative whole number" {
