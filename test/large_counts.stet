@@ -4,7 +4,7 @@ import decimal
 import random
 import rounded { Limits, Sheet }
 import ./helpers { Unexpected, is_consistent, run, shows }
-import ./sheets { blank_count }
+import ./sheets { blank_count, endless }
 import ./tables { counts_in_fives, true_table }
 
 // Each whole is under 500, so no count has a share that's a tenth more than another's.
@@ -77,17 +77,6 @@ fn running_totals(spent: Str? = none) -> Sheet {
   sheet
 }
 
-// Twice one count is 1 more than twice another, and neither has an upper limit.
-fn endless(limits: Limits) -> Sheet {
-  var sheet = Sheet.new(limits)
-  for name in ["x", "y"] { blank_count(edit sheet, name) }
-  sheet.figure("one", "1", :exact)
-  sheet.blank("share")
-  sheet.sum("one", ["x", "x"], ["y", "y"])
-  sheet.percent("share", "x", "y")
-  sheet
-}
-
 fn main() {
   run("percentages", percentages(0), is_consistent)
   run(
@@ -120,5 +109,6 @@ fn main() {
     verdict => shows(verdict, "total 10000", "[-20000, 70000]"),
   )
 
+  // Scripts aren't optimized, so slow/endless.stet is what times it at the default effort.
   run("endless", endless(Limits { effort: 5 }), verdict => verdict is :undecided(_))
 }

@@ -32,6 +32,17 @@ pub fn with_counts(take sheet: Sheet, names: [Text]) -> Sheet {
   sheet
 }
 
+// Twice one count is 1 more than twice another, and neither has an upper limit.
+pub fn endless(limits: Limits) -> Sheet {
+  var sheet = Sheet.new(limits)
+  for name in ["x", "y"] { blank_count(edit sheet, name) }
+  sheet.figure("one", "1", :exact)
+  sheet.blank("share")
+  sheet.sum("one", ["x", "x"], ["y", "y"])
+  sheet.percent("share", "x", "y")
+  sheet
+}
+
 // Monthly figures that are rounded to tens, each with a blank change and a printed growth rate.
 pub fn growth_rates(
   series: Size,
