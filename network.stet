@@ -172,9 +172,7 @@ pub fn Network.narrow(self, excerpt: Excerpt, limits: Limits) -> Ranges? {
   }
 
   var ranges = try @stated_ranges(excerpt.figures, limits)
-  if @has_counts(excerpt) and not totals.keep_whole(self, excerpt.equations, edit ranges) {
-    return none
-  }
+  if @has_counts(excerpt) and not totals.keep_whole(self, excerpt, edit ranges) { return none }
 
   if @narrow_further(excerpt.equations, limits, edit ranges) { ranges } else { none }
 }

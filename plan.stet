@@ -61,7 +61,7 @@ pub fn Plan.new(network: Network, group: Excerpt, ranges: Ranges) -> Plan {
     }
   }
 
-  var by_parts = Set.of(sums.filter_map(at => totals.whole_total(network, at, network.counts)))
+  var by_parts = Set.of(sums.filter_map(at => totals.total_of_counts(network, at, network.counts)))
   has_few_parts = are_few(counts.difference(by_parts), ranges)
   if not has_few_parts { by_parts = Set() }
   is_left_to_splits = has_few_parts

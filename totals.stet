@@ -1,9 +1,11 @@
-// Marks the totals of counts, so that the caller needn't, and keeps other totals of whole numbers
-// whole. A sum's total is its first term.
+// Works out what a sum's total inherits from its other figures. The total is its first term.
+//
+// A total of whole figures is whole, and a total of counts may also be a count. A count gets a
+// mark, so it's searched and shown as one. Being whole only rounds a total's ends as it's narrowed.
 
 import big { Integer }
 import ./network { Excerpt, Limits, Network, are_among, are_below }
-import ./number { Values, is_count, is_whole }
+import ./number { Number, Values, is_count, is_whole }
 import ./ranges { Ranges }
 import ./sum { Term, subtotal }
 
@@ -46,7 +48,7 @@ pub fn always_marked(network: Network) -> Network {
 
   if network.counts.is_empty() { return network }
   var counts = copy network.counts
-  add_totals(network, network.all_equations(), Ranges.new(0), edit counts)
+  counts.add_all(totals_of(:count, counts, network, network.all_equations(), Ranges.new(0)))
   with_marks(network, counts)
 }
 
@@ -88,7 +90,7 @@ pub fn counts_in(network: Network, excerpt: Excerpt, limits: Limits) -> Set<Size
     _ = known.tighten(figure, network.stated[figure])
   }
 
-  add_totals(network, excerpt.equations, known, edit counts)
+  counts.add_all(totals_of(:count, counts, network, excerpt.equations, known))
   if not has_other_totals(network, excerpt.equations, counts) { return counts }
 
   // Narrowing may show that the totals which were passed over can't be negative. The ratios are
@@ -109,7 +111,7 @@ pub fn counts_in(network: Network, excerpt: Excerpt, limits: Limits) -> Set<Size
     if network.narrow(group, limits) is some(ranges) { _ = known.meet(ranges, group.figures) }
   }
 
-  add_totals(network, excerpt.equations, known, edit counts)
+  counts.add_all(totals_of(:count, counts, network, excerpt.equations, known))
   counts
 }
 
@@ -117,101 +119,31 @@ pub fn counts_in(network: Network, excerpt: Excerpt, limits: Limits) -> Set<Size
 fn has_other_totals(network: Network, chosen: [Size], counts: Set<Size>) -> Bool {
   proved require are_below(chosen, network.equations.size)
 
-  chosen.any(at => whole_total(network, at, counts) is some(total) and not counts.has(total))
+  chosen.any(at => total_of_counts(network, at, counts) is some(total) and not counts.has(total))
 }
 
-// Adds the totals that the chosen sums make counts, given what's known of their signs.
-fn add_totals(network: Network, chosen: [Size], known: Ranges, edit counts: Set<Size>) {
-  proved require are_below(chosen, network.equations.size) and are_marks_or_totals(counts, network)
-  claim are_marks_or_totals(counts, network)
-  claim every values: Values {
-    if are_counts(old counts, values)
-        and network.satisfies(chosen, values)
-        and known.allows(values) {
-      are_counts(counts, values)
-    }
-  }
-
-  var waiting = Waiting.new(network, chosen), pending = counts.keys()
-  var unmarked = Set.of(waiting.users.keys()).difference(counts)
-  while pending.pop() is some(count) {
-    invariant are_marks_or_totals(counts, network)
-    invariant every values: Values {
-      if are_counts(old counts, values)
-          and network.satisfies(chosen, values)
-          and known.allows(values) {
-        are_counts(counts, values)
-      }
-    }
-
-    decreases pending.size + unmarked.size
-
-    for at in waiting.release(count) {
-      invariant are_marks_or_totals(counts, network)
-      invariant every values: Values {
-        if are_counts(old counts, values)
-            and network.satisfies(chosen, values)
-            and known.allows(values) {
-          are_counts(counts, values)
-        }
-      }
-
-      total = counted_total(network, at, counts, known) else continue
-      counts.add(total)
-      if unmarked.swap_remove(total) { pending.push(total) }
-    }
-  }
-}
-
-// Makes whole each total that the chosen sums show to be, to any depth. It uses no other sums, so a
+// Makes whole each total that an excerpt's sums show to be. It uses no other sums, so a
 // contradiction that needs a total to be whole has to name them. Returns false if no values fit.
-pub fn keep_whole(network: Network, chosen: [Size], edit ranges: Ranges) -> Bool {
-  proved require are_below(chosen, network.equations.size)
+pub fn keep_whole(network: Network, excerpt: Excerpt, edit ranges: Ranges) -> Bool {
+  proved require network.has(excerpt)
   claim every values: Values {
-    if (old ranges).allows(values) and network.satisfies(chosen, values) {
+    if (old ranges).allows(values) and network.satisfies(excerpt.equations, values) {
       result and ranges.allows(values)
     }
   }
 
-  var waiting = Waiting.new(network, chosen), pending = List<Size>(), unknown = Set<Size>()
-  for figure, _ in waiting.users {
-    if is_known_whole(figure, ranges) { pending.push(figure) } else { unknown.add(figure) }
-  }
-
-  while pending.pop() is some(figure) {
+  whole = Set.of(excerpt.figures.filter(figure => is_known_whole(figure, ranges)))
+  for total in totals_of(:whole, whole, network, excerpt.equations, ranges) {
     invariant every values: Values {
-      if (old ranges).allows(values) and network.satisfies(chosen, values) { ranges.allows(values) }
+      if (old ranges).allows(values) and network.satisfies(excerpt.equations, values) {
+        ranges.allows(values)
+      }
     }
 
-    decreases pending.size + unknown.size
-
-    for at in waiting.release(figure) {
-      :sum(terms) = network.equations[at] else continue
-      if not makes_total_whole(terms, ranges) { continue }
-      total = terms[0].figure
-      if not ranges.make_whole(total) { return false }
-      if unknown.swap_remove(total) { pending.push(total) }
-    }
+    if not ranges.make_whole(total) { return false }
   }
 
   true
-}
-
-fn makes_total_whole(terms: [Term], ranges: Ranges) -> Bool {
-  proved require terms.size > 0
-  claim every values: Values {
-    if result and ranges.allows(values) and sum.adds_up(terms, values) {
-      is_whole(values.at(terms[0].figure))
-    }
-  } by {
-    if result and ranges.allows(values) { others_keep_fraction(terms, terms.size, values) }
-  }
-
-  // t = t + a holds for any t, and t = a - t may be a half, but t = a + a - t is a.
-  not terms[0].count.is_zero()
-    and terms[1..].all(
-      term => is_known_whole(term.figure, ranges) and divides(terms[0].count, term.count)
-    )
 }
 
 fn is_known_whole(figure: Size, ranges: Ranges) -> Bool {
@@ -222,11 +154,145 @@ fn is_known_whole(figure: Size, ranges: Ranges) -> Bool {
   ranges.is_whole(figure) or (ranges.of(figure).only_value() is some(value) and value.is_whole())
 }
 
+// What a total can inherit.
+type Kind = whole | count
+
+spec fn Kind.has(self, x: Number) -> Bool {
+  if self == :whole { is_whole(x) } else { is_count(x) }
+}
+
+spec fn Kind.has_all(self, figures: Set<Size>, values: Values) -> Bool {
+  every figure in figures { @has(values.at(figure)) }
+}
+
+// Given some figures of one kind, returns the totals that inherit it through the chosen sums, to
+// any depth. A total may be among those that were given.
+fn totals_of(
+  kind: Kind,
+  given: Set<Size>,
+  network: Network,
+  chosen: [Size],
+  known: Ranges,
+) -> Set<Size> {
+  proved require are_below(chosen, network.equations.size)
+  claim are_marks_or_totals(result, network)
+  claim every values: Values {
+    if kind.has_all(given, values) and network.satisfies(chosen, values) and known.allows(values) {
+      kind.has_all(result, values)
+    }
+  }
+
+  var waiting = Waiting.new(network, chosen), pending = given.keys()
+  var unreached = Set.of(waiting.users.keys().filter(figure => not given.has(figure)))
+  var alike = copy given, found = Set<Size>()
+  while pending.pop() is some(figure) {
+    invariant are_marks_or_totals(found, network) and every total in found { alike.has(total) }
+    invariant every values: Values {
+      if kind.has_all(given, values)
+          and network.satisfies(chosen, values)
+          and known.allows(values) {
+        kind.has_all(alike, values)
+      }
+    }
+
+    decreases pending.size + unreached.size
+
+    for at in waiting.release(figure) {
+      invariant are_marks_or_totals(found, network) and every total in found { alike.has(total) }
+      invariant every values: Values {
+        if kind.has_all(given, values)
+            and network.satisfies(chosen, values)
+            and known.allows(values) {
+          kind.has_all(alike, values)
+        }
+      }
+
+      heir = match kind {
+        :whole => whole_total(network, at, alike)
+        :count => counted_total(network, at, alike, known)
+      }
+
+      total = heir else continue
+      alike.add(total)
+      found.add(total)
+      if unreached.swap_remove(total) { pending.push(total) }
+    }
+  }
+
+  found
+}
+
+// Returns a sum's total, if its other figures are among these whole ones and make it whole too.
+fn whole_total(network: Network, at: Size, whole: Set<Size>) -> Size? {
+  proved require at < network.equations.size
+  claim if result is some(total) {
+    total < network.stated.size and is_total(total, network) and every values: Values {
+      if Kind.whole.has_all(whole, values) and network.equations[at].holds(values) {
+        is_whole(values.at(total))
+      }
+    }
+  }
+
+  :sum(terms) = network.equations[at] else return none
+  (first, others) = (terms[0], terms[1..])
+
+  // t = t + a holds for any t, and t = a - t may be a half, but t = a + a - t is a.
+  is_inherited = not others.is_empty()
+    and others.all(term => whole.has(term.figure) and divides(first.count, term.count))
+  if not is_inherited { return none }
+  prove every values: Values {
+    if Kind.whole.has_all(whole, values) and sum.adds_up(terms, values) {
+      is_whole(values.at(first.figure))
+    }
+  } by {
+    if Kind.whole.has_all(whole, values) { others_keep_fraction(terms, terms.size, values) }
+  }
+
+  first.figure
+}
+
 fn divides(divisor: Integer, n: Integer) -> Bool {
   claim if result { divisor.value() != 0 and n.value() % divisor.value() == 0 }
 
   divisor.magnitude.to_u64() == 1
     or (n.div_rem_truncated(divisor) is some(division) and division.remainder.is_zero())
+}
+
+// Returns a whole total of these counts, if it's a count unless it's negative. That leaves out one
+// that its own sum multiplies, as t = a + a - t does, which is only kept whole.
+pub fn total_of_counts(network: Network, at: Size, counts: Set<Size>) -> Size? {
+  proved require at < network.equations.size
+
+  :sum(terms) = network.equations[at] else return none
+  if terms[0].count.magnitude.to_u64() == 1 { whole_total(network, at, counts) } else { none }
+}
+
+// Does the same if the total also can't be negative, as that of t = a - b may be.
+fn counted_total(network: Network, at: Size, counts: Set<Size>, known: Ranges) -> Size? {
+  proved require at < network.equations.size
+  claim if result is some(total) {
+    total < network.stated.size and is_total(total, network) and every values: Values {
+      if are_counts(counts, values)
+          and network.equations[at].holds(values)
+          and known.allows(values) {
+        is_count(values.at(total))
+      }
+    }
+  }
+
+  total = try total_of_counts(network, at, counts)
+  :sum(terms) = network.equations[at] else return none
+  only_adds = terms[1..].all(term => term.count.sign() != terms[0].count.sign())
+  least = known.of(total).with_whole_ends().low
+  prove every values: Values {
+    if only_adds and are_counts(counts, values) and sum.adds_up(terms, values) {
+      values.at(total).top >= 0
+    }
+  } by {
+    if are_counts(counts, values) { others_keep_sign(terms, terms.size, values) }
+  }
+
+  if only_adds or (least is some(end) and end.value.sign() >= 0) { total } else { none }
 }
 
 // Sums that are waiting for all of their figures but the total.
@@ -272,60 +338,8 @@ fn Waiting.release(edit self, figure: Size) -> List<Size> {
   ready
 }
 
-// Returns a sum's total, if the other figures are counts that make it whole.
-pub fn whole_total(network: Network, at: Size, counts: Set<Size>) -> Size? {
-  proved require at < network.equations.size
-
-  :sum(terms) = network.equations[at] else return none
-  (total, others) = (terms[0], terms[1..])
-  if others.is_empty() or not others.all(term => counts.has(term.figure)) { return none }
-
-  // t = t + a holds for any t, and t = a - t may be a half.
-  if total.count.abs().to_int() == 1 { total.figure } else { none }
-}
-
-// Does the same if the total also can't be negative, as that of t = a - b may be.
-fn counted_total(network: Network, at: Size, counts: Set<Size>, known: Ranges) -> Size? {
-  proved require at < network.equations.size
-  claim if result is some(total) {
-    total < network.stated.size and is_total(total, network) and every values: Values {
-      if are_counts(counts, values)
-          and network.equations[at].holds(values)
-          and known.allows(values) {
-        is_count(values.at(total))
-      }
-    }
-  }
-
-  total = try whole_total(network, at, counts)
-  :sum(terms) = network.equations[at] else return none
-  only_adds = terms[1..].all(term => term.count.sign() != terms[0].count.sign())
-  least = known.of(total).with_whole_ends().low
-  prove every values: Values {
-    if are_counts(counts, values) and sum.adds_up(terms, values) {
-      is_whole(values.at(total)) and if only_adds { values.at(total).top >= 0 }
-    }
-  } by {
-    if are_counts(counts, values) and sum.adds_up(terms, values) {
-      total_is_like_others(terms, values)
-    }
-  }
-
-  if only_adds or (least is some(end) and end.value.sign() >= 0) { total } else { none }
-}
-
 spec fn are_opposed(terms: [Term]) -> Bool {
   every at in 1..terms.size { terms[at].count.value() * terms[0].count.value() <= 0 }
-}
-
-proof fn total_is_like_others(terms: [Term], values: Values) {
-  require terms.size > 0, terms[0].count.value().abs() == 1, sum.adds_up(terms, values)
-  require every at in 1..terms.size { is_count(values.at(terms[at].figure)) }
-  claim is_whole(values.at(terms[0].figure))
-  claim if are_opposed(terms) { values.at(terms[0].figure).top >= 0 }
-
-  others_keep_fraction(terms, terms.size, values)
-  others_keep_sign(terms, terms.size, values)
 }
 
 // Adding the others doesn't change the first term's sign, if they oppose it.
