@@ -1,7 +1,6 @@
 // Traces a contradiction to as few equations as it can.
 
 import ./budget { Budget }
-import ./grounds { Conditional }
 import ./network { Excerpt, Limits, Network }
 import ./overlap
 import ./search { Effort }
@@ -77,24 +76,36 @@ fn traced(
   overlap.refute(network, by_trial else suspect, limits, edit trimming.sums) else by_trial
 }
 
-// Drops runs of equations that the contradiction doesn't need: long runs first, and at last each
-// equation by itself. If the reason for it is `known`, that's all that has to be kept.
-pub fn trimmed(
+fn trimmed(network: Network, group: Excerpt, limits: Limits, edit effort: Effort) -> Excerpt {
+  proved require network.has(group) and network.rules_out(group)
+  claim network.has(result) and network.rules_out(result)
+
+  trimmed_while(
+    network,
+    group,
+    limits,
+    (source, trial) => is_refuted(source, trial, limits, edit effort),
+  )
+}
+
+// Drops runs of equations, as long as what's left `is_enough`: long runs first, and at last each
+// equation by itself. It stops early if the effort runs out.
+//
+// The test is handed the network, since the prover couldn't tell that one it captured has the
+// trial.
+pub fn trimmed_while(
   network: Network,
   group: Excerpt,
   limits: Limits,
-  edit effort: Effort,
-  known: Conditional? = none,
+  is_enough: fn(Network, Excerpt) -> Bool,
 ) -> Excerpt {
-  proved require if known is some(reason) { reason.is_true_of(network) }
-  proved require network.has(group) and network.rules_out(group)
-  claim network.has(result) and network.rules_out(result)
+  proved require network.has(group)
+  claim network.has(result)
 
   var work_left = network.budget(group, limits)
   var kept = copy group, run = group.equations.size
   while run > 1 {
-    // A run is dropped only once the rest has been refuted without it, so it's safe to stop early.
-    invariant network.has(kept) and network.rules_out(kept)
+    invariant network.has(kept)
     decreases run
 
     run = run.ceil_div(2)
@@ -105,13 +116,7 @@ pub fn trimmed(
       end = min(start + run, kept.equations.size)
       trial = network.excerpt(kept.equations[..start] + kept.equations[end..])
       work_left -= network.work(trial)
-      is_enough = if known is some(reason) {
-        reason.refutes(network, trial, limits)
-      } else {
-        is_refuted(network, trial, limits, edit effort)
-      }
-
-      if is_enough { kept = trial } else { start = end }
+      if is_enough(network, trial) { kept = trial } else { start = end }
     }
   }
 

@@ -6,12 +6,12 @@ import ./network { Excerpt, Limits, Network }
 import ./number { Values, is_count }
 import ./search { Effort }
 import ./solve
-import ./totals
+import ./totals { Marked }
 
 // An excerpt that can't hold if these figures are counts.
-pub data Conditional { excerpt: Excerpt, counts: List<Size> }
+data Conditional { excerpt: Excerpt, counts: List<Size> }
 
-pub spec fn Conditional.is_true_of(self, network: Network) -> Bool {
+spec fn Conditional.is_true_of(self, network: Network) -> Bool {
   every values: Values {
     if every figure in @counts { is_count(values.at(figure)) } {
       not network.fits(@excerpt, values)
@@ -19,20 +19,21 @@ pub spec fn Conditional.is_true_of(self, network: Network) -> Bool {
   }
 }
 
-fn Conditional.new(excerpt: Excerpt, marked: Network, network: Network) -> Conditional {
-  proved require totals.marks_totals(marked, network) and marked.rules_out(excerpt)
-  claim result.excerpt == excerpt and result.is_true_of(network)
+fn Conditional.new(excerpt: Excerpt, marked: Marked) -> Conditional {
+  proved require totals.marks_totals(marked.as_printed, marked.always)
+  proved require marked.as_printed.rules_out(excerpt)
+  claim result.excerpt == excerpt and result.is_true_of(marked.always)
 
-  counts =
-    excerpt.figures.filter(figure => marked.counts.has(figure) and not network.counts.has(figure))
-
+  counts = excerpt.figures.filter(
+    figure => marked.as_printed.counts.has(figure) and not marked.always.counts.has(figure)
+  )
   Conditional { excerpt, counts }
 }
 
 // Whether `larger` has all of the excerpt, and also shows that the figures are counts.
-pub fn Conditional.refutes(self, network: Network, larger: Excerpt, limits: Limits) -> Bool {
-  proved require network.has(larger) and @is_true_of(network)
-  claim if result { network.rules_out(larger) }
+fn Conditional.refutes(self, network: Network, larger: Excerpt, limits: Limits) -> Bool {
+  proved require network.has(larger)
+  claim if result and @is_true_of(network) { network.rules_out(larger) }
 
   (figures, equations) = (Set.of(larger.figures), Set.of(larger.equations))
   is_within = @excerpt.figures.all(figure => figures.has(figure))
@@ -42,31 +43,45 @@ pub fn Conditional.refutes(self, network: Network, larger: Excerpt, limits: Limi
   @counts.all(figure => counts.has(figure))
 }
 
-// Given contradictions that were `found` with more totals marked, returns some that need only the
-// network's own marks.
-pub fn contradictions(
-  network: Network,
-  marked: Network,
-  take found: List<Excerpt>,
-  limits: Limits,
-) -> List<Excerpt> {
-  proved require totals.marks_totals(marked, network) and not found.is_empty()
-  proved require every excerpt in found { marked.has(excerpt) and marked.rules_out(excerpt) }
+// Returns the excerpt along with the equations that show its figures to be counts.
+fn Conditional.with_grounds(self, network: Network, limits: Limits) -> Excerpt {
+  proved require @is_true_of(network) and network.rules_out(network.everything())
+  claim network.has(result) and network.rules_out(result)
+
+  blame.trimmed_while(
+    network,
+    network.everything(),
+    limits,
+    (source, trial) => @refutes(source, trial, limits),
+  )
+}
+
+// Given contradictions that were `found` in `marked.as_printed`, returns some that need only the
+// marks of `marked.always`.
+pub fn contradictions(marked: Marked, take found: List<Excerpt>, limits: Limits) -> List<Excerpt> {
+  proved require totals.marks_totals(marked.as_printed, marked.always) and not found.is_empty()
+  proved require every excerpt in found {
+    marked.as_printed.has(excerpt) and marked.as_printed.rules_out(excerpt)
+  }
+
   claim not result.is_empty()
-  claim every excerpt in result { network.has(excerpt) and network.rules_out(excerpt) }
+  claim every excerpt in result {
+    marked.always.has(excerpt) and marked.always.rules_out(excerpt)
+  }
 
   var effort = Effort.new(limits)
   for excerpt in found {
-    conditional = Conditional.new(excerpt, marked, network)
-    if conditional.counts.is_empty() or blame.is_refuted(network, excerpt, limits, edit effort) {
+    conditional = Conditional.new(excerpt, marked)
+    if conditional.counts.is_empty()
+        or blame.is_refuted(marked.always, excerpt, limits, edit effort) {
       continue
     }
 
     // Starting again keeps one typo from being blamed once for each total that it has flipped.
-    if solve.solve(network, limits) is :contradicted(traced) { return traced }
+    if solve.solve(marked.always, limits) is :contradicted(traced) { return traced }
 
     // A search may need the marks to find the error.
-    return [blame.trimmed(network, network.everything(), limits, edit effort, conditional)]
+    return [conditional.with_grounds(marked.always, limits)]
   }
 
   found

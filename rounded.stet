@@ -22,7 +22,7 @@ import ./ratio { Ratio }
 import ./rounding
 import ./solve
 import ./sum { Term, subtotal }
-import ./totals
+import ./totals { Marked }
 import ./written
 
 pub type Fraction = fraction.Fraction
@@ -299,12 +299,11 @@ pub fn Sheet.report(self) -> Report {
   }
 
   // Totals are marked only now, so it doesn't matter in what order the sheet was described.
-  sure = totals.always_marked(@network)
-  marked = totals.marked(sure, @limits)
-  match solve.solve(marked, @limits, @blanks()) {
+  marked = Marked.new(@network, @limits)
+  match solve.solve(marked.as_printed, @limits, @blanks()) {
     :contradicted(found) => {
-      excerpts = grounds.contradictions(sure, marked, found, @limits)
-      named = excerpts.map(excerpt => @contradiction(sure, marked, excerpt))
+      excerpts = grounds.contradictions(marked, found, @limits)
+      named = excerpts.map(excerpt => @contradiction(marked, excerpt))
       Report { verdict: :contradicted(named), has_unfinished_bounds: false }
     }
     :consistent(bounds, values, has_unfinished_bounds) => {
@@ -328,18 +327,21 @@ fn Sheet.blanks(self) -> Set<Size> {
   blanks
 }
 
-fn Sheet.contradiction(self, sure: Network, marked: Network, excerpt: Excerpt) -> Contradiction {
-  proved require totals.marks_totals(sure, @network) and totals.ignores_print(sure, @network)
-  proved require totals.marks_totals(marked, sure)
-  proved require sure.has(excerpt) and sure.rules_out(excerpt)
+fn Sheet.contradiction(self, marked: Marked, excerpt: Excerpt) -> Contradiction {
+  proved require marked.is_from(@network)
+  proved require marked.always.has(excerpt) and marked.always.rules_out(excerpt)
   claim result.refutes(self) and result.names_typo(self)
 
-  figures = excerpt.figures.map(at => Figure { ..@figure_at(at), is_count: marked.counts.has(at) })
+  figures = excerpt.figures.map(at => Figure {
+    ..@figure_at(at),
+    is_count: marked.as_printed.counts.has(at),
+  })
+
   relations = excerpt.equations.sorted().map(at => @relations[at])
   prove every truth: Truth { not truth.fits(figures, relations) } by {
     values = by_position(truth, @labels)
     network_says_the_same(self, truth, values)
-    prove not sure.fits(excerpt, values)
+    prove not marked.always.fits(excerpt, values)
   }
 
   prove every truth: Truth {
@@ -349,9 +351,9 @@ fn Sheet.contradiction(self, sure: Network, marked: Network, excerpt: Excerpt) -
   } by {
     values = by_position(truth, @labels)
     network_says_the_same(self, truth, values)
-    prove not sure.fits(excerpt, values)
+    prove not marked.always.fits(excerpt, values)
     prove if @describes(truth) { totals.are_counts(@network.counts, values) }
-    prove if @describes(truth) { totals.are_counts(sure.counts, values) }
+    prove if @describes(truth) { totals.are_counts(marked.always.counts, values) }
   }
 
   Contradiction { figures, relations }

@@ -42,18 +42,39 @@ pub spec fn ignores_print(network: Network, before: Network) -> Bool {
   }
 }
 
-// Returns the network with a mark on each total that's a count whatever is printed, to any depth.
-pub fn always_marked(network: Network) -> Network {
+// A network with marks on its totals of counts, at two levels of trust.
+pub data Marked {
+  // It marks the totals that are counts whatever is printed, so a contradiction may rely on them.
+  always: Network,
+  // It also marks those that are counts only if what's printed is right, as a difference may be.
+  as_printed: Network,
+}
+
+pub spec fn Marked.is_from(self, network: Network) -> Bool {
+  marks_totals(@always, network)
+    and ignores_print(@always, network)
+    and marks_totals(@as_printed, @always)
+}
+
+pub fn Marked.new(network: Network, limits: Limits) -> Marked {
+  claim result.is_from(network)
+
+  always = marked_always(network)
+  as_printed = marked_as_printed(always, limits)
+  Marked { always, as_printed }
+}
+
+fn marked_always(network: Network) -> Network {
   claim marks_totals(result, network) and ignores_print(result, network)
 
   if network.counts.is_empty() { return network }
-  var counts = copy network.counts
-  counts.add_all(totals_of(:count, counts, network, network.all_equations(), Ranges.new(0)))
-  with_marks(network, counts)
+  with_marks(
+    network,
+    totals_of(:count, network.counts, network, network.all_equations(), Ranges.new(0)),
+  )
 }
 
-// Also marks those that are counts given what's printed.
-pub fn marked(network: Network, limits: Limits) -> Network {
+fn marked_as_printed(network: Network, limits: Limits) -> Network {
   claim marks_totals(result, network)
 
   if network.counts.is_empty() { return network }
