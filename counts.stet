@@ -3,14 +3,14 @@
 // The sums are searched by themselves, and again with any ratios, each with an effort of its own.
 // So they show the same with the ratios as without them, even if the effort runs out.
 
-import ./fraction { Fraction }
+import ./findings { Findings }
 import ./network { Excerpt, Limits, Network, are_below }
 import ./number { Values }
 import ./ranges { Ranges }
 import ./search { Effort }
 
 // What a search left of a linked set's figures.
-pub data Bounded { linked: Excerpt, ranges: Ranges }
+data Bounded { linked: Excerpt, ranges: Ranges }
 
 spec fn Bounded.is_true_of(self, network: Network) -> Bool {
   network.has(@linked) and not @linked.equations.is_empty() and every values: Values {
@@ -18,36 +18,35 @@ spec fn Bounded.is_true_of(self, network: Network) -> Bool {
   }
 }
 
-// A linked set is identified by its first equation.
-pub data Findings {
-  refuted: Map<Size, Excerpt> = Map(),
-  bounded: Map<Size, List<Bounded>> = Map(),
-  // Values that may fit, by figure.
-  values: Map<Size, Fraction> = Map(),
-  // Whether the work on some set with blanks was cut short.
-  is_unfinished: Bool = false,
+// What the searches left of all the linked sets. One with ratios may have the same first equation
+// as one without them.
+pub type CountBounds { by_first_equation: Map<Size, List<Bounded>> = Map() }
+
+pub spec fn CountBounds.are_true_of(self, network: Network) -> Bool {
+  every _, sets in @by_first_equation {
+    every found in sets { found.is_true_of(network) }
+  }
 }
 
-pub spec fn Findings.are_true_of(self, network: Network) -> Bool {
-  (every _, excerpt in @refuted { network.has(excerpt) and network.rules_out(excerpt) })
-    and every _, sets in @bounded {
-      every found in sets { found.is_true_of(network) }
-    }
-}
-
-pub fn solve(network: Network, chosen: [Size], blanks: Set<Size>, limits: Limits) -> Findings {
+pub fn solve(
+  network: Network,
+  chosen: [Size],
+  blanks: Set<Size>,
+  limits: Limits,
+) -> (Findings, CountBounds) {
   proved require are_below(chosen, network.equations.size)
-  claim result.are_true_of(network)
+  claim result.0.are_true_of(network) and result.1.are_true_of(network)
 
   // Splitting does the job of further rounds.
   briefly = limits.briefly()
-  var findings = Findings {}
-  findings.search(network, linked_sets(network, network.sums(chosen), limits), blanks, briefly)
+  var findings = Findings {}, bounds = CountBounds {}
+  of_sums = linked_sets(network, network.sums(chosen), limits)
+  search_sets(network, of_sums, blanks, briefly, edit findings, edit bounds)
 
   var with_ratios = linked_sets(network, chosen, limits)
   with_ratios.retain(linked => not network.ratios(linked.equations).is_empty())
-  findings.search(network, with_ratios, blanks, briefly)
-  findings
+  search_sets(network, with_ratios, blanks, briefly, edit findings, edit bounds)
+  (findings, bounds)
 }
 
 // A count that's printed in full is as good as exact, so it doesn't link its equations.
@@ -60,25 +59,26 @@ fn linked_sets(network: Network, chosen: [Size], limits: Limits) -> List<Excerpt
   network.groups(chosen, stated).filter(linked => network.has_counts(linked))
 }
 
-fn Findings.search(
-  edit self,
+fn search_sets(
   network: Network,
   sets: [Excerpt],
   blanks: Set<Size>,
   limits: Limits,
+  edit findings: Findings,
+  edit bounds: CountBounds,
 ) {
   proved require every linked in sets { network.has(linked) and not linked.equations.is_empty() }
-  proved require @are_true_of(network)
-  claim @are_true_of(network)
+  proved require findings.are_true_of(network) and bounds.are_true_of(network)
+  claim findings.are_true_of(network) and bounds.are_true_of(network)
 
   var narrowed = List<Bounded>()
   for linked in sets {
-    invariant @are_true_of(network) and every done in narrowed { done.is_true_of(network) }
+    invariant findings.are_true_of(network) and every done in narrowed { done.is_true_of(network) }
 
     if network.narrow(linked, limits) is some(ranges) {
       narrowed.push(Bounded { linked, ranges })
     } else {
-      @refuted[linked.equations[0]] = linked
+      findings.refuted[linked.equations[0]] = linked
     }
   }
 
@@ -88,22 +88,23 @@ fn Findings.search(
   )
   var effort = Effort.new(limits)
   for at in List.filled_by(keys.size, at => at).sorted_by(at => keys[at]) {
-    invariant @are_true_of(network)
+    invariant findings.are_true_of(network) and bounds.are_true_of(network)
 
     Bounded { linked, ranges } = narrowed[at]
     first = linked.equations[0]
     outcome = search.run(network, linked, ranges, blanks, limits, edit effort)
-    if effort.take_refusal() and linked.has_any(blanks) { @is_unfinished = true }
+    if effort.take_refusal() and linked.has_any(blanks) { findings.is_unfinished = true }
     found = (take outcome) else {
-      @refuted[first] = linked
+      findings.refuted[first] = linked
       continue
     }
 
     for figure in linked.figures {
-      if found.example?.of(figure).only_value() is some(value) { @values[figure] = value }
+      if found.example?.of(figure).only_value() is some(value) { findings.values[figure] = value }
     }
 
-    @bounded.get_or_insert(first, []).push(Bounded { linked, ranges: take found.ranges })
+    bounds.by_first_equation.get_or_insert(first, [])
+      .push(Bounded { linked, ranges: take found.ranges })
   }
 }
 
@@ -113,7 +114,7 @@ fn Bounded.is_endless(self, network: Network) -> Bool {
 
 // Narrows a group by what was found of the linked sets in it. Returns false if no values within the
 // ranges fit.
-pub fn Findings.narrow(
+pub fn CountBounds.narrow(
   self,
   network: Network,
   group: Excerpt,
@@ -135,7 +136,7 @@ pub fn Findings.narrow(
       if (old ranges).allows(values) and network.fits(group, values) { ranges.allows(values) }
     }
 
-    sets = @bounded.get(at) else continue
+    sets = @by_first_equation.get(at) else continue
     for found in sets {
       invariant every values: Values {
         if (old ranges).allows(values) and network.fits(group, values) { ranges.allows(values) }

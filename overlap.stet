@@ -5,33 +5,25 @@
 
 import ./budget { Budget, LimitReached }
 import ./combination { Factors }
-import ./fraction { Fraction }
+import ./findings { Findings }
 import ./interval { Interval }
 import ./network { Excerpt, Limits, Network, are_below }
 import ./number { Values }
 import ./ranges { Ranges }
 import ./simplex { Direction, Simplex }
 
-// What a network's overlapping sums show. A group of them is identified by its first equation.
-pub data Findings {
-  // For each group that can't hold, the sums that show it.
-  refuted: Map<Size, Excerpt> = Map(),
-  // For each other group, the combinations that bound its blanks.
-  bounding: Map<Size, List<Factors>> = Map(),
-  // Values that may fit those groups, by figure.
-  values: Map<Size, Fraction> = Map(),
-  // Whether the work on some group with blanks was cut short.
-  is_unfinished: Bool = false,
-}
-
-pub spec fn Findings.are_true_of(self, network: Network) -> Bool {
-  every _, excerpt in @refuted { network.has(excerpt) and network.rules_out(excerpt) }
-}
+// The combinations that bound the blanks in each group of overlapping sums.
+pub type SumBounds { by_first_equation: Map<Size, List<Factors>> = Map() }
 
 // Solves each group of overlapping sums among the chosen equations.
-pub fn solve(network: Network, chosen: [Size], blanks: Set<Size>, limits: Limits) -> Findings {
+pub fn solve(
+  network: Network,
+  chosen: [Size],
+  blanks: Set<Size>,
+  limits: Limits,
+) -> (Findings, SumBounds) {
   proved require are_below(chosen, network.equations.size)
-  claim result.are_true_of(network)
+  claim result.0.are_true_of(network)
 
   var groups = network.groups(network.sums(chosen))
   groups.retain(group => network.overlaps(group))
@@ -41,7 +33,7 @@ pub fn solve(network: Network, chosen: [Size], blanks: Set<Size>, limits: Limits
 
   // With a budget for each job, one group's bounds can't cost another its verdict.
   var deciding = Budget.new(limits), bounding = Budget.new(limits)
-  var findings = Findings {}
+  var findings = Findings {}, bounds = SumBounds {}
   for group in groups {
     // Sums with counts are about to be solved again, so they have to save time. Lumping the others
     // would change the values that come with their verdicts.
@@ -64,12 +56,12 @@ pub fn solve(network: Network, chosen: [Size], blanks: Set<Size>, limits: Limits
     }
 
     for figure, value in simplex.values() { findings.values[figure] = value }
-    findings.bounding[group.equations[0]] =
+    bounds.by_first_equation[group.equations[0]] =
       bound_blanks(network, group, blanks, edit simplex, edit bounding)
   }
 
   if bounding.take_refusal() { findings.is_unfinished = true }
-  findings
+  (findings, bounds)
 }
 
 // Returns the combinations that narrow each blank in a group to the values that it could have, or
@@ -99,7 +91,7 @@ pub fn bound_blanks(
 
 // Narrows a group by all that its sums show without its ratios. Returns false if no values within
 // the ranges fit.
-pub fn Findings.narrow(
+pub fn SumBounds.narrow(
   self,
   network: Network,
   group: Excerpt,
@@ -131,7 +123,7 @@ pub fn Findings.narrow(
       return false
     }
 
-    combinations = @bounding.get(linked.equations[0]) else continue
+    combinations = @by_first_equation.get(linked.equations[0]) else continue
     for factors in combinations {
       invariant every values: Values {
         if (old ranges).allows(values) and network.fits(group, values) { solved.allows(values) }

@@ -306,14 +306,17 @@ pub fn Sheet.report(self) -> Report {
       named = excerpts.map(excerpt => @contradiction(marked, excerpt))
       Report { verdict: :contradicted(named), has_unfinished_bounds: false }
     }
-    :consistent(bounds, values, has_unfinished_bounds) => {
+    :consistent(bounds, values) => {
       spec solution = example.values_of(values)
       proof network_says_the_same(self, by_label(solution, self), solution)
-      Report { verdict: :consistent(@by_name(bounds), @by_name(values)), has_unfinished_bounds }
+      Report {
+        verdict: :consistent(@by_name(bounds.by_figure), @by_name(values)),
+        has_unfinished_bounds: bounds.is_unfinished,
+      }
     }
-    :undecided(bounds, has_unfinished_bounds) => Report {
-      verdict: :undecided(@by_name(bounds)),
-      has_unfinished_bounds,
+    :undecided(bounds) => Report {
+      verdict: :undecided(@by_name(bounds.by_figure)),
+      has_unfinished_bounds: bounds.is_unfinished,
     }
   }
 }

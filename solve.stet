@@ -2,33 +2,30 @@
 
 import ./blame { Trimming }
 import ./budget { Budget }
-import ./counts
+import ./counts { CountBounds }
 import ./example
+import ./findings { Findings }
 import ./fraction { Fraction }
 import ./interval { Interval }
 import ./network { Excerpt, Limits, Network, are_below }
 import ./number { Values }
-import ./overlap
+import ./overlap { SumBounds }
 import ./ranges { Ranges }
 
-// The bounds, and the values that show consistency, have an item for each figure. The Bool says
-// whether the effort ran out before the blanks' bounds were finished.
+// The values that show consistency have an item for each figure.
 pub type Outcome =
   | contradicted(List<Excerpt>)
-  | consistent(List<Interval>, List<Fraction>, Bool)
-  | undecided(List<Interval>, Bool)
+  | consistent(Bounds, List<Fraction>)
+  | undecided(Bounds)
+
+pub data Bounds {
+  by_figure: List<Interval>,
+  // Whether the effort ran out before the blanks' bounds were finished.
+  is_unfinished: Bool,
+}
 
 pub spec fn are_within(bounds: [Interval], values: Values) -> Bool {
   every figure, range in bounds { range.holds(values.at(figure)) }
-}
-
-// A group and what narrowing left of it, which is none if that refuted it.
-data Narrowed { group: Excerpt, ranges: Ranges? }
-
-spec fn Narrowed.is_true_of(self, network: Network) -> Bool {
-  network.has(@group) and every values: Values {
-    if network.fits(@group, values) { @ranges is some(left) and left.allows(values) }
-  }
 }
 
 // Where sums overlap or counts have to be searched, it only looks for the narrowest bounds on
@@ -39,14 +36,14 @@ pub fn solve(network: Network, limits: Limits, blanks: Set<Size> = Set()) -> Out
     if network.is_solved_by(values) {
       match result {
         :contradicted(_) => false
-        :consistent(bounds, _, _) | :undecided(bounds, _) => are_within(bounds, values)
+        :consistent(bounds, _) | :undecided(bounds) => are_within(bounds.by_figure, values)
       }
     }
   }
 
   // Every figure has bounds, even if the figures aren't honest.
-  claim if result is :consistent(bounds, _, _) | :undecided(bounds, _) {
-    bounds.size == network.stated.size
+  claim if result is :consistent(bounds, _) | :undecided(bounds) {
+    bounds.by_figure.size == network.stated.size
   }
 
   // What a contradiction names can't all be right.
@@ -56,71 +53,34 @@ pub fn solve(network: Network, limits: Limits, blanks: Set<Size> = Set()) -> Out
   }
 
   // Nothing is called consistent without values that show it.
-  claim if result is :consistent(_, values, _) {
+  claim if result is :consistent(_, values) {
     values.size == network.stated.size and network.is_solved_by(example.values_of(values))
   }
 
-  var found = impossible_figures(network)
-  if not found.is_empty() { return :contradicted(found) }
+  impossible = impossible_figures(network)
+  if not impossible.is_empty() { return :contradicted(impossible) }
 
-  // Narrowing is much cheaper than solving sums together, so it goes first.
-  var narrowed = List<Narrowed>(), overlapping = List<Size>(), counted = List<Size>()
-  for group in take network.groups(network.all_equations()) {
-    invariant every done in narrowed { done.is_true_of(network) }
-
-    ranges = network.narrow(group, limits)
-    if ranges is not none and network.overlaps(group) { overlapping.extend(group.equations) }
-    if ranges is not none and network.has_counts(group) { counted.extend(group.equations) }
-    narrowed.push(Narrowed { group, ranges })
-  }
-
-  sums = overlap.solve(network, overlapping, blanks, limits)
-  searched = counts.solve(network, counted, blanks, limits)
-  var proposed = copy sums.values
-  for figure, value in searched.values { proposed[figure] = value }
-
-  var bounds = List.filled_by(network.stated.size, figure => network.own_bounds(figure))
-  var settled = copy bounds, trimming = Trimming.new(limits), spare = Budget.new(limits)
+  // Narrowing is much cheaper than the solvers, so it goes first.
+  narrowed = narrow_groups(network, limits)
+  solved = Solved.new(network, narrowed, blanks, limits)
+  var tally = Tally.new(network), trimming = Trimming.new(limits), spare = Budget.new(limits)
   for next in take narrowed {
-    invariant every excerpt in found { network.has(excerpt) and network.rules_out(excerpt) }
+    invariant tally.is_true_of(network)
 
-    group = take next.group
-    var ranges = (take next.ranges) else {
-      found.append(blame.contradictions(network, group, group, limits, edit trimming))
-      continue
-    }
-
-    refutations =
-      group.equations.filter_map(at => try (sums.refuted.get(at) else searched.refuted.get(at)))
-    if refutations.first() is some(refuted) {
-      found.append(blame.contradictions(network, group, refuted, limits, edit trimming))
-      continue
-    }
-
-    choice = example.settle(network, group, ranges, proposed, limits)
-      else example.settle_slowly(network, group, ranges, limits, edit spare)
-    if choice is some(chosen) { record(chosen, group.figures, edit settled) }
-
-    // A ratio may have narrowed a blank to values that the sums rule out.
-    if sums.narrow(network, group, limits, edit ranges)
-        and searched.narrow(network, group, limits, edit ranges) {
-      record(ranges, group.figures, edit bounds)
-    } else {
-      found.append(blame.contradictions(network, group, group, limits, edit trimming))
-    }
+    Narrowed { group, ranges } = take next
+    refuted = tally.add_group(network, group, ranges, solved, limits, edit spare) else continue
+    tally.contradictions.append(
+      blame.contradictions(network, group, refuted, limits, edit trimming)
+    )
   }
 
-  if not found.is_empty() { return :contradicted(found) }
-  var values = List<Fraction>()
-  for figure, range in settled {
-    if example.pick(range, network.counts.has(figure)) is some(value) { values.push(value) }
-  }
-
-  is_unfinished = sums.is_unfinished or searched.is_unfinished
+  if not tally.contradictions.is_empty() { return :contradicted(take tally.contradictions) }
+  values = pick_values(network, tally.settled)
+  bounds = Bounds { by_figure: take tally.bounds, is_unfinished: solved.findings.is_unfinished }
   if example.is_solution(network, values) {
-    :consistent(bounds, values, is_unfinished)
+    :consistent(bounds, values)
   } else {
-    :undecided(bounds, is_unfinished)
+    :undecided(bounds)
   }
 }
 
@@ -138,6 +98,108 @@ fn impossible_figures(network: Network) -> List<Excerpt> {
   found
 }
 
+// A group and what narrowing left of it, which is none if that refuted it.
+data Narrowed { group: Excerpt, ranges: Ranges? }
+
+// Whether the ranges have all the values that fit the group.
+spec fn covers(network: Network, group: Excerpt, ranges: Ranges?) -> Bool {
+  network.has(group) and every values: Values {
+    if network.fits(group, values) { ranges is some(left) and left.allows(values) }
+  }
+}
+
+fn narrow_groups(network: Network, limits: Limits) -> List<Narrowed> {
+  claim every done in result { covers(network, done.group, done.ranges) }
+
+  var narrowed = List<Narrowed>()
+  for group in take network.groups(network.all_equations()) {
+    invariant every done in narrowed { covers(network, done.group, done.ranges) }
+
+    ranges = network.narrow(group, limits)
+    narrowed.push(Narrowed { group, ranges })
+  }
+
+  narrowed
+}
+
+// What the two solvers show, beyond what narrowing does.
+data Solved { findings: Findings, sums: SumBounds, counts: CountBounds }
+
+spec fn Solved.is_true_of(self, network: Network) -> Bool {
+  @findings.are_true_of(network) and @counts.are_true_of(network)
+}
+
+// Solves the overlapping sums and searches the counts, in the groups that narrowing hasn't refuted.
+fn Solved.new(network: Network, narrowed: [Narrowed], blanks: Set<Size>, limits: Limits) -> Solved {
+  proved require every next in narrowed { network.has(next.group) }
+  claim result.is_true_of(network)
+
+  var overlapping = List<Size>(), counted = List<Size>()
+  for Narrowed { group, ranges } in narrowed {
+    if ranges is none { continue }
+    if network.overlaps(group) { overlapping.extend(group.equations) }
+    if network.has_counts(group) { counted.extend(group.equations) }
+  }
+
+  (of_sums, sum_bounds) = overlap.solve(network, overlapping, blanks, limits)
+  (of_counts, count_bounds) = counts.solve(network, counted, blanks, limits)
+  Solved { findings: of_sums.merged(of_counts), sums: sum_bounds, counts: count_bounds }
+}
+
+// What the groups have come to so far.
+data Tally {
+  contradictions: List<Excerpt> = [],
+  bounds: List<Interval>,
+  // For each figure, the range to pick its value from. It may leave out other values that fit.
+  settled: List<Interval>,
+}
+
+spec fn Tally.is_true_of(self, network: Network) -> Bool {
+  @bounds.size == network.stated.size
+    and @settled.size == network.stated.size
+    and (every excerpt in @contradictions { network.has(excerpt) and network.rules_out(excerpt) })
+    and every values: Values {
+      if network.is_solved_by(values) { are_within(@bounds, values) }
+    }
+}
+
+fn Tally.new(network: Network) -> Tally {
+  claim result.is_true_of(network)
+
+  bounds = List.filled_by(network.stated.size, figure => network.own_bounds(figure))
+  Tally { bounds, settled: bounds }
+}
+
+// Records a group's values and bounds. If it can't hold, returns the part that's refuted instead.
+fn Tally.add_group(
+  edit self,
+  network: Network,
+  group: Excerpt,
+  take narrowed: Ranges?,
+  solved: Solved,
+  limits: Limits,
+  edit spare: Budget,
+) -> Excerpt? {
+  proved require @is_true_of(network) and solved.is_true_of(network)
+  proved require covers(network, group, narrowed)
+  claim @is_true_of(network)
+  claim if result is some(refuted) { network.has(refuted) and network.rules_out(refuted) }
+
+  var ranges = (take narrowed) else return group
+  if solved.findings.refutation(group) is some(refuted) { return refuted }
+
+  choice = example.settle(network, group, ranges, solved.findings.values, limits)
+    else example.settle_slowly(network, group, ranges, limits, edit spare)
+  if choice is some(chosen) { record(chosen, group.figures, edit @settled) }
+
+  // A ratio may have narrowed a blank to values that the sums rule out.
+  may_fit = solved.sums.narrow(network, group, limits, edit ranges)
+    and solved.counts.narrow(network, group, limits, edit ranges)
+  if not may_fit { return group }
+  record(ranges, group.figures, edit @bounds)
+  none
+}
+
 fn record(ranges: Ranges, figures: [Size], edit bounds: List<Interval>) {
   proved require are_below(figures, bounds.size)
   claim bounds.size == old bounds.size
@@ -146,4 +208,13 @@ fn record(ranges: Ranges, figures: [Size], edit bounds: List<Interval>) {
   }
 
   for figure in figures { bounds[figure] = ranges.of(figure) }
+}
+
+fn pick_values(network: Network, settled: [Interval]) -> List<Fraction> {
+  var values = List<Fraction>()
+  for figure, range in settled {
+    if example.pick(range, network.counts.has(figure)) is some(value) { values.push(value) }
+  }
+
+  values
 }

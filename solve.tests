@@ -27,7 +27,7 @@ fn star(last: Str) -> Network {
 test "equations that a contradiction doesn't need aren't blamed" {
   expect blamed(star("10.3")) == [[0, 49]]
   expect blamed(star("10.3"), Limits { effort: 0 })[0].size == 50
-  expect solve(star("10.04"), Limits {}) is :consistent(_, _, _)
+  expect solve(star("10.04"), Limits {}) is :consistent(_, _)
 }
 
 test "an error in one equation doesn't hide one between others" {
@@ -44,7 +44,7 @@ test "overlapping equations that narrowing can't refute are contradicted, given 
   ])
 
   expect blamed(network, Limits { effort: 1 }) == [[0, 1]]
-  expect solve(network, Limits { effort: 0 }) is :undecided(_, _)
+  expect solve(network, Limits { effort: 0 }) is :undecided(_)
 }
 
 test "a sum isn't blamed just because narrowing needs it" {
@@ -75,7 +75,8 @@ test "exact values that square again and again don't fill the memory" {
     equations: List.filled_by(60, at => ratio_of(at, at + 1, at)),
   )
 
-  expect solve(network, Limits {}) is :undecided(bounds, _) and bounds[3] == exactly(6561)
+  expect solve(network, Limits {}) is :undecided(bounds) and bounds.by_figure[3] == exactly(6561)
 }
 
-expect solve(Network.new(), Limits {}) == :consistent([], [], false)
+expect solve(Network.new(), Limits {})
+  == :consistent(Bounds { by_figure: [], is_unfinished: false }, [])
