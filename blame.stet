@@ -1,16 +1,9 @@
 // Traces a contradiction to as few equations as it can.
 
-import ./budget { Budget }
+import ./budget { Budget, Effort, steps_to_sweep }
 import ./network { Excerpt, Limits, Network }
 import ./overlap
-import ./search { Effort }
-
-// What a whole sheet may spend on solving sums and searching counts, to trim its contradictions.
-pub type Trimming { sums: Budget, counts: Effort }
-
-pub fn Trimming.new(limits: Limits) -> Trimming {
-  Trimming { sums: Budget.new(limits), counts: Effort.new(limits) }
-}
+import ./search
 
 // Returns the contradictions in a group that's known to have one. `refuted` is the part of it
 // that has been ruled out, which may be all of it.
@@ -19,7 +12,7 @@ pub fn contradictions(
   group: Excerpt,
   refuted: Excerpt,
   limits: Limits,
-  edit trimming: Trimming,
+  edit effort: Effort,
 ) -> List<Excerpt> {
   proved require network.has(group) and network.has(refuted) and network.rules_out(refuted)
   claim not result.is_empty()
@@ -29,7 +22,7 @@ pub fn contradictions(
   var found = List<Excerpt>(), others = List<Size>()
   for at in group.equations {
     alone = network.excerpt([at])
-    if is_refuted(network, alone, limits, edit trimming.counts) {
+    if is_refuted(network, alone, limits, edit effort) {
       found.push(alone)
     } else {
       others.push(at)
@@ -38,15 +31,13 @@ pub fn contradictions(
 
   has_overlap = network.overlaps(group)
   if found.is_empty() {
-    if not has_overlap {
-      return [trimmed(network, refuted, limits, edit trimming.counts)]
-    }
+    if not has_overlap { return [trimmed(network, refuted, limits, edit effort)] }
 
-    return [traced(network, refuted, has_overlap, limits, edit trimming) else refuted]
+    return [traced(network, refuted, has_overlap, limits, edit effort) else refuted]
   }
 
   for rest in network.groups(others) {
-    if traced(network, rest, has_overlap, limits, edit trimming) is some(excerpt) {
+    if traced(network, rest, has_overlap, limits, edit effort) is some(excerpt) {
       found.push(excerpt)
     }
   }
@@ -61,19 +52,19 @@ fn traced(
   suspect: Excerpt,
   has_overlap: Bool,
   limits: Limits,
-  edit trimming: Trimming,
+  edit effort: Effort,
 ) -> Excerpt? {
   proved require network.has(suspect)
   claim if result is some(found) { network.has(found) and network.rules_out(found) }
 
-  by_trial: Excerpt? = if is_refuted(network, suspect, limits, edit trimming.counts) {
-    trimmed(network, suspect, limits, edit trimming.counts)
+  by_trial: Excerpt? = if is_refuted(network, suspect, limits, edit effort) {
+    trimmed(network, suspect, limits, edit effort)
   } else {
     none
   }
 
   if not has_overlap { return by_trial }
-  overlap.refute(network, by_trial else suspect, limits, edit trimming.sums) else by_trial
+  overlap.refute(network, by_trial else suspect, limits, edit effort.trimming_sums) else by_trial
 }
 
 fn trimmed(network: Network, group: Excerpt, limits: Limits, edit effort: Effort) -> Excerpt {
@@ -102,7 +93,7 @@ pub fn trimmed_while(
   proved require network.has(group)
   claim network.has(result)
 
-  var work_left = network.budget(group, limits)
+  var budget = Budget.for_group(network, group, limits)
   var kept = copy group, run = group.equations.size
   while run > 1 {
     invariant network.has(kept)
@@ -110,12 +101,12 @@ pub fn trimmed_while(
 
     run = run.ceil_div(2)
     var start = 0
-    while start < kept.equations.size and work_left > 0 {
+    while start < kept.equations.size and budget.steps_left > 0 {
       decreases kept.equations.size - start
 
       end = min(start + run, kept.equations.size)
       trial = network.excerpt(kept.equations[..start] + kept.equations[end..])
-      work_left -= network.work(trial)
+      budget.charge(steps_to_sweep(network, trial))
       if is_enough(network, trial) { kept = trial } else { start = end }
     }
   }
@@ -130,9 +121,11 @@ pub fn is_refuted(network: Network, excerpt: Excerpt, limits: Limits, edit effor
   ranges = network.narrow(excerpt, limits) else return true
   if not network.has_counts(excerpt) { return false }
   for linked in network.groups(excerpt.equations, ranges) {
-    if effort.deciding.steps_left == 0 { break }
+    if effort.trimming_counts.deciding.steps_left == 0 { break }
     part = ranges.only(linked.figures)
-    if search.run(network, linked, part, Set(), limits, edit effort) is none { return true }
+    if search.run(network, linked, part, Set(), limits, edit effort.trimming_counts) is none {
+      return true
+    }
   }
 
   false

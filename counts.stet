@@ -1,13 +1,14 @@
 // Searches each linked set that has counts.
 //
-// The sums are searched by themselves, and again with any ratios, each with an effort of its own.
+// The sums are searched by themselves, and again with any ratios, each with budgets of its own.
 // So they show the same with the ratios as without them, even if the effort runs out.
 
+import ./budget { Effort, SearchBudgets }
 import ./findings { Findings }
 import ./network { Excerpt, Limits, Network, are_below }
 import ./number { Values }
 import ./ranges { Ranges }
-import ./search { Effort }
+import ./search
 
 // What a search left of a linked set's figures.
 data Bounded { linked: Excerpt, ranges: Ranges }
@@ -33,6 +34,7 @@ pub fn solve(
   chosen: [Size],
   blanks: Set<Size>,
   limits: Limits,
+  edit effort: Effort,
 ) -> (Findings, CountBounds) {
   proved require are_below(chosen, network.equations.size)
   claim result.0.are_true_of(network) and result.1.are_true_of(network)
@@ -41,11 +43,27 @@ pub fn solve(
   briefly = limits.briefly()
   var findings = Findings {}, bounds = CountBounds {}
   of_sums = linked_sets(network, network.sums(chosen), limits)
-  search_sets(network, of_sums, blanks, briefly, edit findings, edit bounds)
+  search_sets(
+    network,
+    of_sums,
+    blanks,
+    briefly,
+    edit effort.counts_in_sums,
+    edit findings,
+    edit bounds,
+  )
 
   var with_ratios = linked_sets(network, chosen, limits)
   with_ratios.retain(linked => not network.ratios(linked.equations).is_empty())
-  search_sets(network, with_ratios, blanks, briefly, edit findings, edit bounds)
+  search_sets(
+    network,
+    with_ratios,
+    blanks,
+    briefly,
+    edit effort.counts_with_ratios,
+    edit findings,
+    edit bounds,
+  )
   (findings, bounds)
 }
 
@@ -64,6 +82,7 @@ fn search_sets(
   sets: [Excerpt],
   blanks: Set<Size>,
   limits: Limits,
+  edit budgets: SearchBudgets,
   edit findings: Findings,
   edit bounds: CountBounds,
 ) {
@@ -82,18 +101,17 @@ fn search_sets(
     }
   }
 
-  // They share the effort, so one that may need all of it has to come last.
+  // They share the budgets, so one that may use them up has to come last.
   keys = narrowed.map(
     next => (next.is_endless(network), next.linked.figures.size + next.linked.equations.size)
   )
-  var effort = Effort.new(limits)
   for at in List.filled_by(keys.size, at => at).sorted_by(at => keys[at]) {
     invariant findings.are_true_of(network) and bounds.are_true_of(network)
 
     Bounded { linked, ranges } = narrowed[at]
     first = linked.equations[0]
-    outcome = search.run(network, linked, ranges, blanks, limits, edit effort)
-    if effort.take_refusal() and linked.has_any(blanks) { findings.is_unfinished = true }
+    outcome = search.run(network, linked, ranges, blanks, limits, edit budgets)
+    if budgets.take_refusal() and linked.has_any(blanks) { findings.is_unfinished = true }
     found = (take outcome) else {
       findings.refuted[first] = linked
       continue

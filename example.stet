@@ -2,7 +2,7 @@
 // can get a sheet called consistent, so the search needs no proof.
 
 import big { Integer }
-import ./budget { Budget }
+import ./budget { Budget, steps_to_sweep }
 import ./fraction { Fraction }
 import ./interval { Interval }
 import ./network { Equation, Excerpt, Limits, Network, are_below }
@@ -11,10 +11,6 @@ import ./positive
 import ./ranges { Ranges }
 import ./ratio { Ratio }
 import ./sum { Term }
-
-// What it costs to follow one choice through one figure of an equation. At this price, the default
-// effort covers a 20 by 10 table with percentages of both its rows and its columns.
-const steps_to_follow = 10
 
 pub spec fn values_of(example: [Fraction]) -> Values {
   Values { numbers: example.map(fraction => fraction.value()) }
@@ -114,20 +110,21 @@ fn settle_as_proposed(
 }
 
 // Does the job of `settle`, but lets each choice guide the next where equations overlap. It's slow,
-// so a group that's too large for its own effort draws on `spare`, which the whole sheet shares.
+// so a group that's too large for its own budget draws on the sheet's.
 pub fn settle_slowly(
   network: Network,
   group: Excerpt,
   narrowed: Ranges,
   limits: Limits,
-  edit spare: Budget,
+  edit sheet_budget: Budget,
 ) -> Ranges? {
   proved require network.has(group)
 
-  work = i128(group.figures.size) * network.work(group)
-  if work > network.budget(group, limits) {
-    if work * steps_to_follow > spare.steps_left { return none }
-    spare.charge(work * steps_to_follow)
+  steps = i128(group.figures.size) * steps_to_sweep(network, group)
+  if steps > Budget.for_group(network, group, limits).steps_left {
+    // Unlike `spend`, this leaves what there is for a smaller group.
+    if steps > sheet_budget.steps_left { return none }
+    sheet_budget.charge(steps)
   }
 
   // Later rounds mostly just add digits, so they're left out until that has failed.

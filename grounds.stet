@@ -2,9 +2,9 @@
 // This sees that a contradiction doesn't take such a count on trust, but names the grounds for it.
 
 import ./blame
+import ./budget { Effort }
 import ./network { Excerpt, Limits, Network }
 import ./number { Values, is_count }
-import ./search { Effort }
 import ./solve
 import ./totals { Marked }
 

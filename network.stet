@@ -16,18 +16,13 @@ pub data Limits {
   // Overlapping relations can narrow each other forever, so narrowing stops after this many rounds.
   // One is enough for relations that don't overlap, unless a ratio's whole could have either sign.
   rounds: Rounds = 20,
-  // Trimming a contradiction, or searching for values that fit overlapping relations, may take this
-  // many times the work of narrowing those relations. A small set counts as having 1,000 figures.
-  // It also sets the steps that a whole sheet may spend on each of deciding overlapping sums,
-  // bounding their blanks and trimming their contradictions, on the same jobs for counts, and on
-  // searching for values that fit larger sets (budget.stet).
+  // Scales the work that may go into each of solving sums together, searching counts, trimming
+  // contradictions and finding values that fit (budget.stet).
   effort: Size = 10,
 }
 
 // Returns these limits with few rounds, since further ones can take seconds as the ends get longer.
 internal fn Limits.briefly(self) -> Limits { Limits { ..self, rounds: min(@rounds, 2) } }
-
-const least_work = 1000
 
 pub type Rounds = Int where it >= 1
 
@@ -276,20 +271,6 @@ pub fn Network.mentions(self, chosen: [Size]) -> List<Size> {
   claim are_below(result, @stated.size)
 
   chosen.flat_map(at => @equations[at].figures())
-}
-
-// Measures the work of narrowing an excerpt.
-pub fn Network.work(self, excerpt: Excerpt) -> Size {
-  proved require @has(excerpt)
-
-  @mentions(excerpt.equations).size
-}
-
-// Returns the work that a search within a group may take.
-pub fn Network.budget(self, group: Excerpt, limits: Limits) -> i128 {
-  proved require @has(group)
-
-  i128(limits.effort) * max(@work(group), least_work)
 }
 
 pub fn Network.all_equations(self) -> List<Size> { List.filled_by(@equations.size, at => at) }

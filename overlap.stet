@@ -3,7 +3,7 @@
 // `solve` never looks at a ratio or a mark, or at what one has narrowed. So it finds the same with
 // them as without them, even if the budget runs out.
 
-import ./budget { Budget, LimitReached }
+import ./budget { Budget, Effort, LimitReached }
 import ./combination { Factors }
 import ./findings { Findings }
 import ./interval { Interval }
@@ -21,6 +21,7 @@ pub fn solve(
   chosen: [Size],
   blanks: Set<Size>,
   limits: Limits,
+  edit effort: Effort,
 ) -> (Findings, SumBounds) {
   proved require are_below(chosen, network.equations.size)
   claim result.0.are_true_of(network)
@@ -31,8 +32,6 @@ pub fn solve(
   // They share the budgets, so one that's too large for them has to come last.
   groups.sort_by(group => group.figures.size + group.equations.size)
 
-  // With a budget for each job, one group's bounds can't cost another its verdict.
-  var deciding = Budget.new(limits), bounding = Budget.new(limits)
   var findings = Findings {}, bounds = SumBounds {}
   for group in groups {
     // Sums with counts are about to be solved again, so they have to save time. Lumping the others
@@ -44,7 +43,13 @@ pub fn solve(
     }
 
     var simplex = Simplex.new()
-    conflict = add_sums(network, group.equations, edit simplex, edit deciding, lumped) catch _ {
+    conflict = add_sums(
+      network,
+      group.equations,
+      edit simplex,
+      edit effort.deciding_sums,
+      lumped,
+    ) catch _ {
       if group.has_any(blanks) { findings.is_unfinished = true }
       continue
     }
@@ -57,10 +62,10 @@ pub fn solve(
 
     for figure, value in simplex.values() { findings.values[figure] = value }
     bounds.by_first_equation[group.equations[0]] =
-      bound_blanks(network, group, blanks, edit simplex, edit bounding)
+      bound_blanks(network, group, blanks, edit simplex, edit effort.bounding_sums)
   }
 
-  if bounding.take_refusal() { findings.is_unfinished = true }
+  if effort.bounding_sums.take_refusal() { findings.is_unfinished = true }
   (findings, bounds)
 }
 

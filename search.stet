@@ -6,7 +6,7 @@
 // Overlapping sums are first solved together as if counts could be fractions between their whole
 // ends. A two-way table then comes out whole by itself, and needs no splits.
 
-import ./budget { Budget, LimitReached }
+import ./budget { Budget, LimitReached, SearchBudgets }
 import ./cases { Cases, Goal }
 import ./combination
 import ./constraint { Constraint }
@@ -21,20 +21,6 @@ import ./simplex { Direction, Simplex }
 // At this price, the default effort covers every case of a whole that has 10,000 values and 10
 // shares. That's 20,000 cases, with 41 figures to narrow in each.
 const steps_to_narrow = 20
-
-// With a budget for each job, one set's bounds can't cost another its verdict.
-pub data Effort { deciding: Budget, bounding: Budget, unmarked: Budget }
-
-pub fn Effort.new(limits: Limits) -> Effort {
-  // Unmarked blanks have already had a whole budget, when the sums were solved without the marks.
-  unmarked = Budget.new(Limits { ..limits, effort: limits.effort.ceil_div(4) })
-  Effort { deciding: Budget.new(limits), bounding: Budget.new(limits), unmarked }
-}
-
-// Returns whether any of its budgets has refused work since this was last called.
-pub fn Effort.take_refusal(edit self) -> Bool {
-  [@deciding.take_refusal(), @bounding.take_refusal(), @unmarked.take_refusal()].has(true)
-}
 
 // `example` has a value for each figure, if some were found to fit.
 pub data Found { ranges: Ranges, example: Ranges? }
@@ -72,7 +58,7 @@ pub fn run(
   take ranges: Ranges,
   blanks: Set<Size>,
   limits: Limits,
-  edit effort: Effort,
+  edit budgets: SearchBudgets,
 ) -> Found? {
   proved require network.has(group)
   claim every values: Values {
@@ -84,17 +70,17 @@ pub fn run(
   var search = Search { group, limits, plan: Plan.new(network, group, ranges), ranges }
   _ = search.ranges.take_changes()
   if not search.add_constraints(network)
-      or not search.solve_sums(network, blanks, edit effort.deciding) {
+      or not search.solve_sums(network, blanks, edit budgets.deciding) {
     return none
   }
 
   search.find_example(network, search.ranges)
 
   var goals = search.goals(blanks)
-  may_fit = search.push_to_goals(network, edit goals, edit effort.bounding)
-    and search.split_cases(network, goals, edit effort)
+  may_fit = search.push_to_goals(network, edit goals, edit budgets.bounding)
+    and search.split_cases(network, goals, edit budgets)
     and search.carry_changes(network)
-    and search.bound_unmarked(network, blanks, edit effort.unmarked)
+    and search.bound_unmarked(network, blanks, edit budgets.unmarked)
     and search.carry_changes(network)
   if not may_fit { return none }
   Found { ranges: take search.ranges, example: take search.example }
@@ -186,7 +172,12 @@ fn Search.push_to_goals(
   true
 }
 
-fn Search.split_cases(edit self, network: Network, goals: [Goal], edit effort: Effort) -> Bool {
+fn Search.split_cases(
+  edit self,
+  network: Network,
+  goals: [Goal],
+  edit budgets: SearchBudgets,
+) -> Bool {
   proved require network.has(@group)
   claim every values: Values {
     if (old self).allows(network, values) { result and @allows(network, values) }
@@ -194,7 +185,7 @@ fn Search.split_cases(edit self, network: Network, goals: [Goal], edit effort: E
 
   if not @plan.needs_splits() { return true }
   @cases.add(@ranges.only(@plan.kept.keys()))
-  @pursue_all(network, goals, edit effort) catch _ {}
+  @pursue_all(network, goals, edit budgets) catch _ {}
   left = replace(edit @cases, Cases.new()).hull() else return false
   @ranges.meet(left, @plan.kept.keys())
 }
@@ -241,17 +232,17 @@ fn Search.goals(self, blanks: Set<Size>) -> List<Goal> {
   Direction.all.flat_map(direction => counts.map(figure => Goal { figure, direction }))
 }
 
-fn Search.pursue_all(edit self, network: Network, goals: [Goal], edit effort: Effort)
+fn Search.pursue_all(edit self, network: Network, goals: [Goal], edit budgets: SearchBudgets)
     fails LimitReached {
   proved require network.has(@group)
   claim every values: Values {
     if (old self).covers(network, values) { @covers(network, values) }
   }
 
-  @pursue(network, none, edit effort.deciding)
+  @pursue(network, none, edit budgets.deciding)
   for goal in goals {
     // Splitting would never get to the end of a count that has none.
-    if goal.end_in(@ranges) is not none { @pursue(network, goal, edit effort.bounding) }
+    if goal.end_in(@ranges) is not none { @pursue(network, goal, edit budgets.bounding) }
   }
 }
 

@@ -1,7 +1,7 @@
 // Decides what can be said of a whole network.
 
-import ./blame { Trimming }
-import ./budget { Budget }
+import ./blame
+import ./budget { Effort }
 import ./counts { CountBounds }
 import ./example
 import ./findings { Findings }
@@ -62,16 +62,15 @@ pub fn solve(network: Network, limits: Limits, blanks: Set<Size> = Set()) -> Out
 
   // Narrowing is much cheaper than the solvers, so it goes first.
   narrowed = narrow_groups(network, limits)
-  solved = Solved.new(network, narrowed, blanks, limits)
-  var tally = Tally.new(network), trimming = Trimming.new(limits), spare = Budget.new(limits)
+  var effort = Effort.new(limits)
+  solved = Solved.new(network, narrowed, blanks, limits, edit effort)
+  var tally = Tally.new(network)
   for next in take narrowed {
     invariant tally.is_true_of(network)
 
     Narrowed { group, ranges } = take next
-    refuted = tally.add_group(network, group, ranges, solved, limits, edit spare) else continue
-    tally.contradictions.append(
-      blame.contradictions(network, group, refuted, limits, edit trimming)
-    )
+    refuted = tally.add_group(network, group, ranges, solved, limits, edit effort) else continue
+    tally.contradictions.append(blame.contradictions(network, group, refuted, limits, edit effort))
   }
 
   if not tally.contradictions.is_empty() { return :contradicted(take tally.contradictions) }
@@ -130,7 +129,13 @@ spec fn Solved.is_true_of(self, network: Network) -> Bool {
 }
 
 // Solves the overlapping sums and searches the counts, in the groups that narrowing hasn't refuted.
-fn Solved.new(network: Network, narrowed: [Narrowed], blanks: Set<Size>, limits: Limits) -> Solved {
+fn Solved.new(
+  network: Network,
+  narrowed: [Narrowed],
+  blanks: Set<Size>,
+  limits: Limits,
+  edit effort: Effort,
+) -> Solved {
   proved require every next in narrowed { network.has(next.group) }
   claim result.is_true_of(network)
 
@@ -141,8 +146,8 @@ fn Solved.new(network: Network, narrowed: [Narrowed], blanks: Set<Size>, limits:
     if network.has_counts(group) { counted.extend(group.equations) }
   }
 
-  (of_sums, sum_bounds) = overlap.solve(network, overlapping, blanks, limits)
-  (of_counts, count_bounds) = counts.solve(network, counted, blanks, limits)
+  (of_sums, sum_bounds) = overlap.solve(network, overlapping, blanks, limits, edit effort)
+  (of_counts, count_bounds) = counts.solve(network, counted, blanks, limits, edit effort)
   Solved { findings: of_sums.merged(of_counts), sums: sum_bounds, counts: count_bounds }
 }
 
@@ -178,7 +183,7 @@ fn Tally.add_group(
   take narrowed: Ranges?,
   solved: Solved,
   limits: Limits,
-  edit spare: Budget,
+  edit effort: Effort,
 ) -> Excerpt? {
   proved require @is_true_of(network) and solved.is_true_of(network)
   proved require covers(network, group, narrowed)
@@ -189,7 +194,7 @@ fn Tally.add_group(
   if solved.findings.refutation(group) is some(refuted) { return refuted }
 
   choice = example.settle(network, group, ranges, solved.findings.values, limits)
-    else example.settle_slowly(network, group, ranges, limits, edit spare)
+    else example.settle_slowly(network, group, ranges, limits, edit effort.finding_values)
   if choice is some(chosen) { record(chosen, group.figures, edit @settled) }
 
   // A ratio may have narrowed a blank to values that the sums rule out.
