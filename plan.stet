@@ -16,17 +16,17 @@ const few_figures = 30
 pub data Plan {
   // The figures that a case has ranges for: the unsettled counts, and all those in ratios.
   kept: Set<Size>,
-  // The unsettled counts, and those of them that are the whole of some ratio.
+  // The unsettled counts, and those of them that are the denominator of some ratio.
   counts: List<Size>,
-  wholes: List<Size>,
-  // Whether some ratio's whole depends on the counts, as one of them or as a total.
-  has_open_whole: Bool,
+  denominators: List<Size>,
+  // Whether some ratio's denominator depends on the counts, as one of them or as a total.
+  has_open_denominator: Bool,
   // The totals of counts, if the other counts have so few combinations that each can be tried.
   by_parts: Set<Size>,
   // Whether splitting alone bounds the counts, and solving the sums for each end first would take
   // effort that it may need.
   is_left_to_splits: Bool,
-  // Whether narrowing finds the counts' exact bounds once the wholes are settled.
+  // Whether narrowing finds the counts' exact bounds once the denominators are settled.
   is_plain: Bool,
   // Whether the sums say more together than their constraints do.
   needs_simplex: Bool,
@@ -35,50 +35,82 @@ pub data Plan {
 pub fn Plan.new(network: Network, group: Excerpt, ranges: Ranges) -> Plan {
   proved require network.has(group)
 
-  sums = network.sums(group.equations)
-  needs_simplex = repeats_unmarked(network, sums, ranges)
-    or network.groups(sums, ranges).any(linked => network.overlaps(linked, ranges))
-  var is_plain = not needs_simplex and not repeats_unmarked(network, group.equations, ranges)
-
   counts = Set.of(
     group.figures.filter(figure => network.counts.has(figure) and not ranges.is_settled(figure))
   )
-  var kept = copy counts, wholes = Set<Size>(), has_open_whole = false
-  for at in group.equations {
-    match network.equations[at] {
-      :sum(terms) => for term in terms {
-        if counts.has(term.figure) and term.count.abs().to_int() != 1 { is_plain = false }
-      }
-      :ratio(ratio) => {
-        kept.extend([ratio.quotient, ratio.part, ratio.whole])
-        if counts.has(ratio.whole) { wholes.add(ratio.whole) }
-        if ranges.is_whole(ratio.whole) and not ranges.is_settled(ratio.whole) {
-          has_open_whole = true
-        }
 
-        if counts.has(ratio.quotient) { is_plain = false }
-      }
-    }
+  var kept = copy counts, denominators = Set<Size>()
+  for at in group.equations {
+    :ratio(ratio) = network.equations[at] else continue
+    kept.extend([ratio.quotient, ratio.part, ratio.whole])
+    denominators.add(ratio.whole)
   }
 
-  var by_parts = Set.of(sums.filter_map(at => totals.total_of_counts(network, at, network.counts)))
-  has_few_parts = are_few(counts.difference(by_parts), ranges)
-  if not has_few_parts { by_parts = Set() }
-  is_left_to_splits = has_few_parts
-    and group.figures.size > few_figures
-    and sums.size == group.equations.size
-    and counts.all(count => ranges.of(count).high is not none)
-
+  sums = network.sums(group.equations)
+  by_parts = totals_of_few_parts(network, sums, counts, ranges)
+  needs_simplex = are_entangled(network, sums, ranges)
   Plan {
     kept,
     counts: counts.keys(),
-    wholes: wholes.keys(),
-    has_open_whole,
-    by_parts,
-    is_left_to_splits,
-    is_plain,
+    denominators: denominators.keys().filter(figure => counts.has(figure)),
+    has_open_denominator: denominators.any(figure => depends_on_counts(figure, ranges)),
+    is_left_to_splits: by_parts is not none and is_cheaper_to_split(network, group, counts, ranges),
+    by_parts: by_parts else Set(),
+    is_plain: not needs_simplex and narrows_exactly(network, group, counts, ranges),
     needs_simplex,
   }
+}
+
+fn depends_on_counts(figure: Size, ranges: Ranges) -> Bool {
+  ranges.is_whole(figure) and not ranges.is_settled(figure)
+}
+
+// Whether the sums share an unmarked figure, or form a loop through unsettled ones.
+fn are_entangled(network: Network, sums: [Size], ranges: Ranges) -> Bool {
+  proved require are_below(sums, network.equations.size)
+
+  repeats_unmarked(network, sums, ranges)
+    or network.groups(sums, ranges).any(linked => network.overlaps(linked, ranges))
+}
+
+// Narrowing can leave a count an end that it can't reach, if it's multiplied or is a quotient, or
+// if a fraction can pass between equations.
+fn narrows_exactly(network: Network, group: Excerpt, counts: Set<Size>, ranges: Ranges) -> Bool {
+  proved require network.has(group)
+
+  if repeats_unmarked(network, group.equations, ranges) { return false }
+  group.equations.all(at => match network.equations[at] {
+    :sum(terms) => terms.all(term => not counts.has(term.figure) or term.is_single())
+    :ratio(ratio) => not counts.has(ratio.quotient)
+  })
+}
+
+// Returns the totals of counts, or none if the other counts have too many combinations to try.
+fn totals_of_few_parts(
+  network: Network,
+  sums: [Size],
+  counts: Set<Size>,
+  ranges: Ranges,
+) -> Set<Size>? {
+  proved require are_below(sums, network.equations.size)
+
+  found = Set.of(sums.filter_map(at => totals.total_of_counts(network, at, network.counts)))
+  if are_few(counts.difference(found), ranges) { found } else { none }
+}
+
+// Whether a group has only sums, which are costly to solve, and splitting its counts is sure to
+// end.
+fn is_cheaper_to_split(
+  network: Network,
+  group: Excerpt,
+  counts: Set<Size>,
+  ranges: Ranges,
+) -> Bool {
+  proved require network.has(group)
+
+  group.figures.size > few_figures
+    and network.ratios(group.equations).is_empty()
+    and counts.all(count => ranges.of(count).high is not none)
 }
 
 fn are_few(counts: Set<Size>, ranges: Ranges) -> Bool {
@@ -104,12 +136,12 @@ fn repeats_unmarked(network: Network, chosen: [Size], ranges: Ranges) -> Bool {
 
 // Whether splitting could show any more than narrowing does.
 pub fn Plan.needs_splits(self) -> Bool {
-  not (if @is_plain { @wholes.is_empty() } else { @counts.is_empty() })
+  not (if @is_plain { @denominators.is_empty() } else { @counts.is_empty() })
 }
 
 // Returns none if the case needn't be split any further.
 pub fn Plan.split(self, case: Ranges, goal: Goal?) -> Split? {
-  if split_among(@wholes, case, goal) is some(split) { return split }
+  if split_among(@denominators, case, goal) is some(split) { return split }
   if @is_plain { return none }
 
   // A total may have far more values than its parts have combinations, so it doesn't go first.

@@ -161,7 +161,7 @@ fn Search.push_to_goals(
   for goal in goals {
     bound = simplex.bound(goal.figure, goal.direction, edit budget) catch _ { return true }
     budget.charge(@plan.counts.size / 4)
-    if @plan.has_open_whole or not simplex.are_whole(@plan.counts) { unmet.push(goal) }
+    if @plan.has_open_denominator or not simplex.are_whole(@plan.counts) { unmet.push(goal) }
 
     factors = bound else continue
     overlap.pay_to_combine(network, @group.equations, factors, edit budget) catch _ { return true }

@@ -15,6 +15,9 @@ pub fn Term.new(figure: Size, count: Int) -> Term {
   Term { figure, count: Integer.from_int(count) }
 }
 
+// Whether it adds or subtracts its figure just once.
+pub fn Term.is_single(self) -> Bool { @count.magnitude.to_u64() == 1 }
+
 pub spec fn adds_up(terms: [Term], values: Values) -> Bool {
   same(subtotal(terms, terms.size, values), whole(0))
 }

@@ -285,7 +285,7 @@ pub fn total_of_counts(network: Network, at: Size, counts: Set<Size>) -> Size? {
   proved require at < network.equations.size
 
   :sum(terms) = network.equations[at] else return none
-  if terms[0].count.magnitude.to_u64() == 1 { whole_total(network, at, counts) } else { none }
+  if terms[0].is_single() { whole_total(network, at, counts) } else { none }
 }
 
 // Does the same if the total also can't be negative, as that of t = a - b may be.
