@@ -1,12 +1,14 @@
 // Solves sums together where they overlap, which narrowing can't do.
 //
-// `solve` never looks at a ratio or a mark, or at what one has narrowed. So it finds the same with
-// them as without them, even if the budget runs out.
+// `solve` never looks at a ratio, or at what one has narrowed. So it finds the same with ratios as
+// without them, even if a budget runs out. It takes a count to be any fraction in its stated range,
+// and looks at the marks only to choose where to lump figures together (lumping.stet).
 
 import ./budget { Budget, Effort, LimitReached }
 import ./combination { Factors }
 import ./findings { Findings }
 import ./interval { Interval }
+import ./lumping
 import ./network { Excerpt, Limits, Network, are_below }
 import ./number { Values }
 import ./ranges { Ranges }
@@ -34,14 +36,7 @@ pub fn solve(
 
   var findings = Findings {}, bounds = SumBounds {}
   for group in groups {
-    // Sums with counts are about to be solved again, so they have to save time. Lumping the others
-    // would change the values that come with their verdicts.
-    lumped = if network.has_counts(group) {
-      bystanders(network, group.equations, blanks)
-    } else {
-      Map<Size, Interval>()
-    }
-
+    lumped = lumping.for_sums(network, group, blanks)
     var simplex = Simplex.new()
     conflict = add_sums(
       network,
@@ -177,36 +172,6 @@ pub fn pay_to_combine(network: Network, chosen: [Size], factors: Factors, edit b
     Interval { low, high } = network.stated[figure]
     if (low else high) is some(end) { budget.spend_on(end.value, 5) } else { budget.spend(5) }
   }
-}
-
-// Returns the figures that are in just one of the chosen sums and aren't `wanted`. All that matters
-// of those is their total, so a long sum needn't make every formula long.
-pub fn bystanders(
-  network: Network,
-  chosen: [Size],
-  blanks: Set<Size>,
-  wanted: Set<Size> = Set(),
-) -> Map<Size, Interval> {
-  proved require are_below(chosen, network.equations.size)
-
-  var seen = Set<Size>(), once = Map<Size, Interval>()
-  for figure in network.mentions(network.sums(chosen)) {
-    if seen.has(figure) or wanted.has(figure) {
-      once.swap_remove(figure)
-    } else {
-      once[figure] = network.stated[figure]
-    }
-
-    seen.add(figure)
-  }
-
-  // Lumping a sum's only blank would save nothing, and would leave it without a proposed value.
-  for at in network.sums(chosen) {
-    own = network.equations[at].figures().filter(figure => blanks.has(figure) and once.has(figure))
-    if own is [only] { once.swap_remove(only) }
-  }
-
-  once
 }
 
 // Stops at a sum that can't hold along with the others, and returns the factors that show why.

@@ -11,6 +11,7 @@ import ./cases { Cases, Goal }
 import ./combination
 import ./constraint { Constraint }
 import ./example
+import ./lumping
 import ./network { Excerpt, Limits, Network }
 import ./number { Values }
 import ./overlap
@@ -112,7 +113,7 @@ fn Search.solve_sums(edit self, network: Network, blanks: Set<Size>, edit budget
   if not @plan.needs_simplex { return true }
 
   sums = network.sums(@group.equations)
-  var simplex = Simplex.new(), lumped = overlap.bystanders(network, sums, blanks, @plan.kept)
+  var simplex = Simplex.new(), lumped = lumping.bystanders(network, sums, blanks, @plan.kept)
 
   // Any other figure keeps its stated range, since narrowed ends can be far longer.
   for figure in network.mentions(sums) {

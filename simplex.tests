@@ -1,5 +1,6 @@
 import ./combination
 import ./helpers { Small, SmallInterval, network_of, printed, ranges_of, sum_of }
+import ./lumping
 import ./network { Equation, Limits, Network }
 import ./overlap
 
@@ -102,7 +103,7 @@ test "lumped figures give their sum as much slack as they would apart" {
   ])
 
   var simplex = Simplex.new(), budget = Budget.new(Limits {})
-  lumped = overlap.bystanders(network, [0, 1], blanks: Set(), wanted: Set.of([2]))
+  lumped = lumping.bystanders(network, [0, 1], blanks: Set(), wanted: Set.of([2]))
   conflict = overlap.add_sums(network, [0, 1], edit simplex, edit budget, lumped)
   expect (conflict is none) == (total == "14.4")
   expect simplex.values().keys() == [0, 1, 2]
