@@ -148,7 +148,9 @@ pub fn CountBounds.narrow(
 
   if not network.has_counts(group) { return true }
   (figures, equations) = (Set.of(group.figures), Set.of(group.equations))
-  _ = ranges.take_changes()
+
+  // The last step is skipped unless what the searches found is news.
+  ranges.forget_changes()
   for at in group.equations {
     invariant every values: Values {
       if (old ranges).allows(values) and network.fits(group, values) { ranges.allows(values) }

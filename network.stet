@@ -181,7 +181,8 @@ pub fn Network.narrow_further(self, chosen: [Size], limits: Limits, edit ranges:
     }
   }
 
-  _ = ranges.take_changes()
+  // The first round visits every equation, so the next need only follow what that one changes.
+  ranges.forget_changes()
   @sweep(chosen.reversed() + chosen, edit ranges)
     and @follow_changes(chosen, limits.rounds - 1, edit ranges)
 }

@@ -9,7 +9,9 @@ pub type Ranges {
   // The figures that are known to be whole numbers. Their ranges are kept to whole ends.
   whole: Set<Size>,
   pub readonly max_digits: Size,
-  // The figures whose ranges have got narrower since `take_changes` was called.
+  // The figures whose ranges have got narrower since the changes were last taken or forgotten.
+  // Steps skip the narrowing that this doesn't call for. Rounds are limited, so that affects the
+  // bounds as well as the time.
   pub readonly changed: Set<Size>,
 }
 
@@ -156,3 +158,6 @@ pub fn Ranges.hull(self, other: Ranges) -> Ranges {
 }
 
 pub fn Ranges.take_changes(edit self) -> Set<Size> { replace(edit @changed, Set()) }
+
+// Starts a step that has to tell what it has narrowed itself.
+pub fn Ranges.forget_changes(edit self) { @changed = Set() }

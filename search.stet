@@ -69,7 +69,10 @@ pub fn run(
   }
 
   var search = Search { group, limits, plan: Plan.new(network, group, ranges), ranges }
-  _ = search.ranges.take_changes()
+
+  // Otherwise `carry_changes` would go on with the earlier narrowing, even if the search adds
+  // nothing.
+  search.ranges.forget_changes()
   if not search.add_constraints(network)
       or not search.solve_sums(network, blanks, edit budgets.deciding) {
     return none
@@ -191,6 +194,7 @@ fn Search.split_cases(
   @ranges.meet(left, @plan.kept.keys())
 }
 
+// Narrows the whole group by what the search has changed, if anything.
 fn Search.carry_changes(edit self, network: Network) -> Bool {
   proved require network.has(@group)
   claim every values: Values {
