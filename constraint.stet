@@ -49,7 +49,7 @@ fn parted(terms: [Term], kept: Set<Size>, ranges: Ranges) -> (List<Term>, List<T
     }
 
     is_kept =
-      kept.has(term.figure) and not ranges.is_settled(term.figure) and not term.count.is_zero()
+      kept.has(term.figure) and not ranges.is_settled(term.figure) and not term.multiplier.is_zero()
     if is_kept { found.push(term) } else { others.push(term) }
   }
 
@@ -68,9 +68,9 @@ pub fn Constraint.narrow(self, edit ranges: Ranges) -> Bool {
 
 spec fn total_of(terms: [Term], values: Values) -> Number { subtotal(terms, terms.size, values) }
 
-// Whether `a` and `b` together come to the first `count` terms.
-spec fn make_up(a: [Term], b: [Term], terms: [Term], count: Int, values: Values) -> Bool {
-  subtotal(terms, count, values) == plus(total_of(a, values), total_of(b, values))
+// Whether `a` and `b` together come to the first `length` terms.
+spec fn make_up(a: [Term], b: [Term], terms: [Term], length: Int, values: Values) -> Bool {
+  subtotal(terms, length, values) == plus(total_of(a, values), total_of(b, values))
 }
 
 proof fn next_term_joins_either(a: [Term], b: [Term], terms: [Term], at: Int, values: Values) {
@@ -83,10 +83,10 @@ proof fn next_term_joins_either(a: [Term], b: [Term], terms: [Term], at: Int, va
   number.addition_swaps(total_of(a, values), total_of(b, values), terms[at].value(values))
 }
 
-proof fn whole_terms_have_whole_total(terms: [Term], count: Int, values: Values) {
-  require 0 <= count <= terms.size, every term in terms { is_whole(values.at(term.figure)) }
-  decreases count
-  claim is_whole(subtotal(terms, count, values))
+proof fn whole_terms_have_whole_total(terms: [Term], length: Int, values: Values) {
+  require 0 <= length <= terms.size, every term in terms { is_whole(values.at(term.figure)) }
+  decreases length
+  claim is_whole(subtotal(terms, length, values))
 
-  if count > 0 { whole_terms_have_whole_total(terms, count - 1, values) }
+  if length > 0 { whole_terms_have_whole_total(terms, length - 1, values) }
 }

@@ -53,7 +53,7 @@ fn is_zero_sum(terms: [Term], example: [Fraction]) -> Bool {
   for at, term in terms {
     invariant same(total.value(), sum.subtotal(terms, at, values_of(example)))
 
-    total = total.add(example[term.figure].mul(Fraction.of_integer(term.count)))
+    total = total.add(example[term.figure].mul(Fraction.of_integer(term.multiplier)))
   }
 
   total.sign() == 0
@@ -148,7 +148,7 @@ fn settle_by_figure(network: Network, group: Excerpt, limits: Limits, edit range
   // A figure that many equations share, such as a common whole, says the most about the rest.
   var mentions = Map<Size, Size>()
   for at, figure in network.mentions(group.equations) {
-    invariant every _, count in mentions { count <= at }
+    invariant every _, times in mentions { times <= at }
 
     mentions.get_or_insert(figure, 0) += 1
   }

@@ -35,11 +35,11 @@ pub spec fn Equation.holds(self, values: Values) -> Bool {
   }
 }
 
-// Whether it names at least one figure, and only those among the first `count`.
-pub spec fn Equation.is_about(self, count: Int) -> Bool {
+// Whether it names at least one figure, and only those among the first `size`.
+pub spec fn Equation.is_about(self, size: Int) -> Bool {
   match self {
-    :sum(terms) => terms.size > 0 and every term in terms { term.figure < count }
-    :ratio(ratio) => ratio.quotient < count and ratio.part < count and ratio.whole < count
+    :sum(terms) => terms.size > 0 and every term in terms { term.figure < size }
+    :ratio(ratio) => ratio.quotient < size and ratio.part < size and ratio.whole < size
   }
 }
 
@@ -128,8 +128,8 @@ pub spec fn Network.has(self, excerpt: Excerpt) -> Bool {
   are_below(excerpt.figures, @stated.size) and are_below(excerpt.equations, @equations.size)
 }
 
-pub spec fn are_below(positions: [Size], count: Int) -> Bool {
-  every at in positions { at < count }
+pub spec fn are_below(positions: [Size], size: Int) -> Bool {
+  every at in positions { at < size }
 }
 
 pub spec fn are_among(positions: [Size], others: [Size]) -> Bool {

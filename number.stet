@@ -53,18 +53,18 @@ pub spec fn ten_to(exponent: Int) -> Number {
   Number { top: power(10, exponent), bottom: power(10, -exponent) }
 }
 
-// A whole number of any size. In `any n: Int`, n would have only 64 bits.
-pub spec data Count { n: Int }
+// A whole number of any size and either sign. In `any n: Int`, n would have only 64 bits.
+pub spec data AnyInt { n: Int }
 
-// Whether `x` is `count` times `step`.
-pub spec fn is_multiple(x: Number, count: Int, step: Number) -> Bool {
+// Whether `x` is `units` times `step`.
+pub spec fn is_multiple(x: Number, units: Int, step: Number) -> Bool {
   opaque
 
-  x.top * step.bottom == count * step.top * x.bottom
+  x.top * step.bottom == units * step.top * x.bottom
 }
 
 pub spec fn is_any_multiple(x: Number, step: Number) -> Bool {
-  any count: Count { is_multiple(x, count.n, step) }
+  any units: AnyInt { is_multiple(x, units.n, step) }
 }
 
 pub proof fn order_is_asymmetric(a: Number, b: Number) {
@@ -127,40 +127,40 @@ pub proof fn multiplication_distributes(
   scaled: Number,
   total: Number,
   x: Number,
-  count: Int,
+  multiplier: Int,
   factor: Int,
 ) {
   claim if same(scaled, times(total, whole(factor))) {
     same(
-      plus(scaled, times(x, whole(count * factor))),
-      times(plus(total, times(x, whole(count))), whole(factor)),
+      plus(scaled, times(x, whole(multiplier * factor))),
+      times(plus(total, times(x, whole(multiplier))), whole(factor)),
     )
   }
 }
 
-pub proof fn whole_multiple_keeps_whole(total: Number, x: Number, count: Int) {
+pub proof fn whole_multiple_keeps_whole(total: Number, x: Number, multiplier: Int) {
   require is_whole(total), is_whole(x)
-  claim is_whole(plus(total, times(x, whole(count))))
+  claim is_whole(plus(total, times(x, whole(multiplier))))
 }
 
 pub spec fn is_divisible(x: Number, divisor: Int) -> Bool {
   divisor != 0 and x.top % (x.bottom * divisor) == 0
 }
 
-pub proof fn divisible_multiple_is_whole(x: Number, count: Int) {
-  claim if is_divisible(times(x, whole(count)), count) { is_whole(x) }
+pub proof fn divisible_multiple_is_whole(x: Number, multiplier: Int) {
+  claim if is_divisible(times(x, whole(multiplier)), multiplier) { is_whole(x) }
 }
 
 // Adding a multiple of `divisor` can't make a number divisible by it.
-pub proof fn multiple_keeps_remainder(total: Number, x: Number, count: Int, divisor: Int) {
-  spec added = plus(total, times(x, whole(count)))
+pub proof fn multiple_keeps_remainder(total: Number, x: Number, multiplier: Int, divisor: Int) {
+  spec added = plus(total, times(x, whole(multiplier)))
 
-  require is_whole(x), divisor != 0, count % divisor == 0
+  require is_whole(x), divisor != 0, multiplier % divisor == 0
 
   claim if is_divisible(added, divisor) { is_divisible(total, divisor) }
 
   if is_divisible(added, divisor) {
-    (n, m, k) = (added.top / (added.bottom * divisor), x.top / x.bottom, count / divisor)
+    (n, m, k) = (added.top / (added.bottom * divisor), x.top / x.bottom, multiplier / divisor)
     prove total.top == (n - m * k) * (total.bottom * divisor)
   }
 }
@@ -205,22 +205,22 @@ pub proof fn division_undoes_multiplication(a: Number, b: Number) {
   claim same(times(times(a, b), inverse_of(b)), a)
 }
 
-pub proof fn count_is_unique(x: Number, step: Number, count: Int, other: Int) {
-  about is_multiple(x, count, step), is_multiple(x, other, step)
-  claim if step.top > 0 and is_multiple(x, count, step) and is_multiple(x, other, step) {
-    count == other
+pub proof fn units_are_unique(x: Number, step: Number, units: Int, other: Int) {
+  about is_multiple(x, units, step), is_multiple(x, other, step)
+  claim if step.top > 0 and is_multiple(x, units, step) and is_multiple(x, other, step) {
+    units == other
   }
 }
 
 pub proof fn multiples_go_by_value(
   x: Number,
   y: Number,
-  count: Int,
+  units: Int,
   step: Number,
   other_step: Number,
 ) {
   require same(x, y), same(step, other_step)
-  claim is_multiple(x, count, step) == is_multiple(y, count, other_step)
+  claim is_multiple(x, units, step) == is_multiple(y, units, other_step)
 }
 
 proof fn powers_shift(low: Int, high: Int) {
@@ -239,15 +239,15 @@ proof fn powers_shift(low: Int, high: Int) {
   }
 }
 
-proof fn finer_step_scales_count(x: Number, count: Int, step: Number, finer: Number, factor: Int) {
+proof fn finer_step_scales_units(x: Number, units: Int, step: Number, finer: Number, factor: Int) {
   require step.top * finer.bottom == factor * finer.top * step.bottom
-  claim is_multiple(x, count, step) == is_multiple(x, count * factor, finer)
+  claim is_multiple(x, units, step) == is_multiple(x, units * factor, finer)
 }
 
-// Counting in a lower power of ten adds zeros to the count.
-pub proof fn lower_place_adds_zeros(x: Number, count: Int, place: Int, lower: Int) {
-  require lower <= place, is_multiple(x, count, ten_to(place))
-  claim is_multiple(x, count * power(10, place - lower), ten_to(lower))
+// Measuring in a lower power of ten adds zeros to the units.
+pub proof fn lower_place_adds_zeros(x: Number, units: Int, place: Int, lower: Int) {
+  require lower <= place, is_multiple(x, units, ten_to(place))
+  claim is_multiple(x, units * power(10, place - lower), ten_to(lower))
 
   powers_shift(lower, place)
 }
@@ -271,36 +271,36 @@ pub proof fn decimal_shows_digits(n: Int) {
   if n >= 10 { decimal_shows_digits(n / 10) }
 }
 
-// Moving the last place by some digits changes the count's length by as many.
+// Moving the last place by some digits changes the length of the units by as many.
 pub proof fn digits_follow_place(
   x: Number,
-  count: Int,
+  units: Int,
   place: Int,
   digits: Int,
-  other_count: Int,
+  other_units: Int,
   other_digits: Int,
 ) {
   spec other_place = place + digits - other_digits
 
-  require digits >= 1, other_digits >= 1, has_digits(whole(count), digits)
-  require is_multiple(x, count, ten_to(place)), is_multiple(x, other_count, ten_to(other_place))
+  require digits >= 1, other_digits >= 1, has_digits(whole(units), digits)
+  require is_multiple(x, units, ten_to(place)), is_multiple(x, other_units, ten_to(other_place))
 
-  claim has_digits(whole(other_count), other_digits)
+  claim has_digits(whole(other_units), other_digits)
 
   if other_place <= place {
-    lower_place_adds_zeros(x, count, place, other_place)
-    zeros_add_digits(count, digits, place - other_place)
+    lower_place_adds_zeros(x, units, place, other_place)
+    zeros_add_digits(units, digits, place - other_place)
   } else {
-    lower_place_adds_zeros(x, other_count, other_place, place)
-    zeros_add_digits(other_count, other_digits, other_place - place)
+    lower_place_adds_zeros(x, other_units, other_place, place)
+    zeros_add_digits(other_units, other_digits, other_place - place)
   }
 }
 
-// If a count of at most 10^`digits` gives `x` at some place, then only zeros follow its first
+// If at most 10^`digits` units give `x` at some place, then only zeros follow its first
 // `digits`.
-pub proof fn short_count_ends_in_zeros(
+pub proof fn few_units_end_in_zeros(
   x: Number,
-  count: Int,
+  units: Int,
   place: Int,
   shown: Int,
   short: Int,
@@ -311,8 +311,8 @@ pub proof fn short_count_ends_in_zeros(
 
   require digits >= 1,
     shown >= 1,
-    has_digits(whole(count), shown),
-    is_multiple(x, count, ten_to(place))
+    has_digits(whole(units), shown),
+    is_multiple(x, units, ten_to(place))
   require short.abs() <= 10 * power(10, digits - 1), is_multiple(x, short, ten_to(other))
 
   claim is_any_multiple(x, ten_to(last))
@@ -321,10 +321,10 @@ pub proof fn short_count_ends_in_zeros(
     lower_place_adds_zeros(x, short, other, last)
   } else {
     least = power(10, digits - 1)
-    digits_follow_place(x, count, place, shown, short, digits + last - other)
+    digits_follow_place(x, units, place, shown, short, digits + last - other)
     big.exponents_add(10, digits - 1, last - other)
     prove short.abs() == 10 * least and power(10, last - other) == 10
     signed_least = if short < 0 { -least } else { least }
-    finer_step_scales_count(x, signed_least, ten_to(last), ten_to(other), 10)
+    finer_step_scales_units(x, signed_least, ten_to(last), ten_to(other), 10)
   }
 }

@@ -4,7 +4,7 @@ import big { Integer, is_rounded_quotient, power }
 import ./fraction { Fraction, power_of_ten, ten_to_the }
 import ./interval { End, Interval }
 import ./number {
-  Count, Number, has_digits, is_any_multiple, is_multiple, less, same, ten_to, whole,
+  AnyInt, Number, has_digits, is_any_multiple, is_multiple, less, same, ten_to, whole,
 }
 
 part proofs/rounding
@@ -23,23 +23,23 @@ pub type Rule =
   | ceiling
   | floor
 
-// Whether the rule may round `top / bottom` to `count`. It's written in terms of the standard
+// Whether the rule may round `top / bottom` to `units`. It's written in terms of the standard
 // library's definition of rounding, and shares nothing with `reach`.
-pub spec fn rounds_to(rule: Rule, top: Int, bottom: Int, count: Int) -> Bool {
-  away = is_rounded_quotient(count, top, bottom, :half_up)
-  toward = is_rounded_quotient(count, top, bottom, :half_down)
+pub spec fn rounds_to(rule: Rule, top: Int, bottom: Int, units: Int) -> Bool {
+  away = is_rounded_quotient(units, top, bottom, :half_up)
+  toward = is_rounded_quotient(units, top, bottom, :half_down)
   match rule {
-    :exact => top == count * bottom
+    :exact => top == units * bottom
     :nearest => away or toward
     :half_up => away
     :half_down => toward
-    :half_even => is_rounded_quotient(count, top, bottom, :half_even)
+    :half_even => is_rounded_quotient(units, top, bottom, :half_even)
     :half_ceiling => if top >= 0 { away } else { toward }
     :half_floor => if top >= 0 { toward } else { away }
-    :up => is_rounded_quotient(count, top, bottom, :up)
-    :down => is_rounded_quotient(count, top, bottom, :down)
-    :ceiling => is_rounded_quotient(count, top, bottom, :ceiling)
-    :floor => is_rounded_quotient(count, top, bottom, :floor)
+    :up => is_rounded_quotient(units, top, bottom, :up)
+    :down => is_rounded_quotient(units, top, bottom, :down)
+    :ceiling => is_rounded_quotient(units, top, bottom, :ceiling)
+    :floor => is_rounded_quotient(units, top, bottom, :floor)
   }
 }
 
@@ -51,8 +51,8 @@ pub spec fn rounds_to_step(rule: Rule, x: Number, step: Number, figure: Number) 
   opaque
 
   steps = in_steps(x, step)
-  any count: Count {
-    is_multiple(figure, count.n, step) and rounds_to(rule, steps.top, steps.bottom, count.n)
+  any units: AnyInt {
+    is_multiple(figure, units.n, step) and rounds_to(rule, steps.top, steps.bottom, units.n)
   }
 }
 
@@ -62,7 +62,7 @@ pub spec fn rounds_to_digits(rule: Rule, x: Number, digits: Int, figure: Number)
   opaque
 
   if x.top == 0 { return figure.top == 0 }
-  any place: Count { rounds_at_place(rule, x, digits, place.n, figure) }
+  any place: AnyInt { rounds_at_place(rule, x, digits, place.n, figure) }
 }
 
 pub spec fn rounds_at_place(
@@ -77,56 +77,56 @@ pub spec fn rounds_at_place(
   has_digits(in_steps(x, ten_to(place)), digits) and rounds_to_step(rule, x, ten_to(place), figure)
 }
 
-// Returns the values that the rule rounds to `count` times `step`, when it rounds to that step.
-pub fn values_rounded_to(count: Integer, step: Fraction, rule: Rule) -> Interval {
+// Returns the values that the rule rounds to `units` times `step`, when it rounds to that step.
+pub fn values_rounded_to(units: Integer, step: Fraction, rule: Rule) -> Interval {
   require step.sign() > 0
   claim every x: Number {
     result.holds(x)
-      == rounds_to(rule, x.top * step.value().bottom, x.bottom * step.value().top, count.value())
+      == rounds_to(rule, x.top * step.value().bottom, x.bottom * step.value().top, units.value())
   }
 
-  is_even = is_even_number(count)
-  below = reach(rule, false, count.sign() <= 0, is_even)
-  above = reach(rule, true, count.sign() >= 0, is_even)
+  is_even = is_even_number(units)
+  below = reach(rule, false, units.sign() <= 0, is_even)
+  above = reach(rule, true, units.sign() >= 0, is_even)
   Interval {
     low: End {
-      value: half_steps(count.mul_int(2).sub_int(below.half_steps), step),
+      value: half_steps(units.mul_int(2).sub_int(below.half_steps), step),
       is_included: below.is_included,
     },
     high: End {
-      value: half_steps(count.mul_int(2).add_int(above.half_steps), step),
+      value: half_steps(units.mul_int(2).add_int(above.half_steps), step),
       is_included: above.is_included,
     },
   }
 }
 
-// Returns the values that the rule rounds to `count * 10^place`, when it keeps as many significant
-// digits as `count` has.
-pub fn values_with_digits(count: Integer, place: Int, digits: Size, rule: Rule) -> Interval {
+// Returns the values that the rule rounds to `units * 10^place`, when it keeps as many significant
+// digits as `units` has.
+pub fn values_with_digits(units: Integer, place: Int, digits: Size, rule: Rule) -> Interval {
   proved require place > Int.min_value()
     and digits >= 1
-    and has_digits(whole(count.value()), digits)
+    and has_digits(whole(units.value()), digits)
   claim every figure: Number {
     every x: Number {
-      if is_multiple(figure, count.value(), ten_to(place)) {
+      if is_multiple(figure, units.value(), ten_to(place)) {
         result.holds(x) == rounds_to_digits(rule, x, digits, figure)
       }
     }
   } by {
-    digits_round_at_two_places(rule, x, digits, count.value(), place, figure)
+    digits_round_at_two_places(rule, x, digits, units.value(), place, figure)
   }
 
-  range = values_rounded_to(count, ten_to_the(place), rule)
-  proof count.abs().equals_by_value(power_of_ten(digits - 1))
-  if count.abs() != power_of_ten(digits - 1) { return range }
+  range = values_rounded_to(units, ten_to_the(place), rule)
+  proof units.abs().equals_by_value(power_of_ten(digits - 1))
+  if units.abs() != power_of_ten(digits - 1) { return range }
 
   // Just under a power of ten, the steps are ten times finer: 994 to two digits isn't 1000.
-  finer = values_rounded_to(count.mul_int(10), ten_to_the(place - 1), rule)
+  finer = values_rounded_to(units.mul_int(10), ten_to_the(place - 1), rule)
 
   // Both have the figure itself, which is where one gives way to the other.
-  spec exact = number.times(whole(count.value()), ten_to(place))
+  spec exact = number.times(whole(units.value()), ten_to(place))
   prove range.holds(exact) and finer.holds(exact)
-  if count.negative { spliced(range, finer) } else { spliced(finer, range) }
+  if units.negative { spliced(range, finer) } else { spliced(finer, range) }
 }
 
 // Returns the start of one interval and the end of another, which has a value in common with it.
@@ -172,13 +172,13 @@ fn is_even_number(n: Integer) -> Bool {
   halved.remainder.is_zero()
 }
 
-fn half_steps(count: Integer, step: Fraction) -> Fraction {
+fn half_steps(units: Integer, step: Fraction) -> Fraction {
   claim every x: Number {
     x_in_halves = 2 * (x.top * step.value().bottom)
-    mark = count.value() * (x.bottom * step.value().top)
+    mark = units.value() * (x.bottom * step.value().top)
     less(x, result.value()) == (x_in_halves < mark)
       and less(result.value(), x) == (mark < x_in_halves)
   }
 
-  Fraction.new(count.mul(step.numerator), step.denominator.mul_int(2))
+  Fraction.new(units.mul(step.numerator), step.denominator.mul_int(2))
 }

@@ -1,10 +1,10 @@
 import ./helpers { over }
 
-fn shown(count: Int, rule: Rule) -> Text {
-  "{values_rounded_to(Integer.from_int(count), Fraction.of(1), rule)}"
+fn shown(units: Int, rule: Rule) -> Text {
+  "{values_rounded_to(Integer.from_int(units), Fraction.of(1), rule)}"
 }
 
-fn around_zero(rule: Rule) -> Text { [-1, 0, 2].map(count => shown(count, rule)).join(" ") }
+fn around_zero(rule: Rule) -> Text { [-1, 0, 2].map(units => shown(units, rule)).join(" ") }
 
 expect around_zero(:exact) == "-1 0 2"
 expect around_zero(:nearest) == "[-1.5, -0.5] [-0.5, 0.5] [1.5, 2.5]"

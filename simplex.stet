@@ -99,10 +99,10 @@ pub fn Simplex.add_sum(
     }
 
     variable = @variable_for(term.figure, stated[term.figure])
-    count = Fraction.of_integer(term.count)
-    value = value.add(@variables[variable].value.mul(count))
+    multiplier = Fraction.of_integer(term.multiplier)
+    value = value.add(@variables[variable].value.mul(multiplier))
     budget.spend_on(value.base, 5)
-    amounts[variable] = count.add(amounts.get(variable) else Fraction.of(0))
+    amounts[variable] = multiplier.add(amounts.get(variable) else Fraction.of(0))
   }
 
   if lump is some(range) {

@@ -21,7 +21,7 @@ fn small_network(ranges: [SmallInterval], sums: [[Small; 6]]) -> Network {
     ranges.map(small => if small.interval().is_empty() { Interval {} } else { small.interval() })
   network_of(
     stated,
-    sums.map(counts => Equation.sum(List.filled_by(6, at => Term(at, counts[at])))),
+    sums.map(multipliers => Equation.sum(List.filled_by(6, at => Term(at, multipliers[at])))),
   )
 }
 

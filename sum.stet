@@ -1,4 +1,4 @@
-// Narrows figures through a sum. A total counts as a negative term, so the terms add up to 0.
+// Narrows figures through a sum. Its total is a negative term, so the terms add up to 0.
 
 import big { Integer }
 import ./fraction { Fraction }
@@ -6,17 +6,17 @@ import ./interval { Interval }
 import ./number { Number, Values, negative_of, plus, same, times, whole }
 import ./ranges { Ranges }
 
-// A figure, added `count` times.
-pub data Term { figure: Size, count: Integer }
+// A figure, added `multiplier` times.
+pub data Term { figure: Size, multiplier: Integer }
 
-pub fn Term.new(figure: Size, count: Int) -> Term {
-  claim result.figure == figure and result.count.value() == count
+pub fn Term.new(figure: Size, multiplier: Int) -> Term {
+  claim result.figure == figure and result.multiplier.value() == multiplier
 
-  Term { figure, count: Integer.from_int(count) }
+  Term { figure, multiplier: Integer.from_int(multiplier) }
 }
 
 // Whether it adds or subtracts its figure just once.
-pub fn Term.is_single(self) -> Bool { @count.magnitude.to_u64() == 1 }
+pub fn Term.is_single(self) -> Bool { @multiplier.magnitude.to_u64() == 1 }
 
 pub spec fn adds_up(terms: [Term], values: Values) -> Bool {
   same(subtotal(terms, terms.size, values), whole(0))
@@ -26,14 +26,14 @@ pub spec fn comes_to(terms: [Term], total: Interval, values: Values) -> Bool {
   total.holds(subtotal(terms, terms.size, values))
 }
 
-// The sum of the first `count` terms.
-pub spec fn subtotal(terms: [Term], count: Int, values: Values) -> Number {
-  if count <= 0 or count > terms.size { return whole(0) }
-  plus(subtotal(terms, count - 1, values), terms[count - 1].value(values))
+// The sum of the first `length` terms.
+pub spec fn subtotal(terms: [Term], length: Int, values: Values) -> Number {
+  if length <= 0 or length > terms.size { return whole(0) }
+  plus(subtotal(terms, length - 1, values), terms[length - 1].value(values))
 }
 
 pub spec fn Term.value(self, values: Values) -> Number {
-  times(values.at(@figure), whole(@count.value()))
+  times(values.at(@figure), whole(@multiplier.value()))
 }
 
 // Returns the same sum with one term for each figure. Narrowing takes the terms to be independent,
@@ -56,7 +56,7 @@ pub fn collected(terms: [Term]) -> List<Term> {
 
     spec before = found
     if places.get(term.figure) is some(place) {
-      found[place].count = found[place].count.add(term.count)
+      found[place].multiplier = found[place].multiplier.add(term.multiplier)
       prove every values: Values {
         same(
           subtotal(found, found.size, values),
@@ -90,7 +90,7 @@ pub fn add_multiple(edit combined: List<Term>, terms: [Term], factor: Integer) {
     }
 
     spec before = combined
-    combined.push(Term { figure: term.figure, count: term.count.mul(factor) })
+    combined.push(Term { figure: term.figure, multiplier: term.multiplier.mul(factor) })
     prove every values: Values {
       if is_multiple(before, factor.value(), terms, at, values) {
         is_multiple(combined, factor.value(), terms, at + 1, values)
@@ -101,24 +101,24 @@ pub fn add_multiple(edit combined: List<Term>, terms: [Term], factor: Integer) {
         subtotal(before, before.size, values),
         subtotal(terms, at, values),
         values.at(term.figure),
-        term.count.value(),
+        term.multiplier.value(),
         factor.value(),
       )
     }
   }
 }
 
-// Whether `combined` comes to `factor` times the first `count` terms.
+// Whether `combined` comes to `factor` times the first `length` terms.
 spec fn is_multiple(
   combined: [Term],
   factor: Int,
   terms: [Term],
-  count: Int,
+  length: Int,
   values: Values,
 ) -> Bool {
   same(
     subtotal(combined, combined.size, values),
-    times(subtotal(terms, count, values), whole(factor)),
+    times(subtotal(terms, length, values), whole(factor)),
   )
 }
 
@@ -128,7 +128,7 @@ pub fn Term.range(self, of_figure: Interval) -> Interval {
     if of_figure.holds(values.at(@figure)) { result.holds(@value(values)) }
   }
 
-  match @count.to_int() {
+  match @multiplier.to_int() {
     some(0) => Interval.point(Fraction.of(0))
     some(1) => of_figure
     some(-1) => of_figure.neg()
@@ -141,10 +141,12 @@ pub fn Term.range_of_figure(self, of_term: Interval) -> Interval {
   claim every values: Values {
     if of_term.holds(@value(values)) { result.holds(values.at(@figure)) }
   } by {
-    if @count.value() != 0 { division_undoes_count(values.at(@figure), @count.value()) }
+    if @multiplier.value() != 0 {
+      division_undoes_multiplier(values.at(@figure), @multiplier.value())
+    }
   }
 
-  match @count.to_int() {
+  match @multiplier.to_int() {
     some(0) => Interval {}
     some(1) => of_term
     some(-1) => of_term.neg()
@@ -153,10 +155,10 @@ pub fn Term.range_of_figure(self, of_term: Interval) -> Interval {
 }
 
 fn Term.signed(self, range: Interval) -> Interval {
-  if @count.sign() < 0 { range.neg() } else { range }
+  if @multiplier.sign() < 0 { range.neg() } else { range }
 }
 
-fn Term.size(self) -> Fraction { Fraction.of_integer(@count.abs()) }
+fn Term.size(self) -> Fraction { Fraction.of_integer(@multiplier.abs()) }
 
 // Narrows each term to what the others leave for it. Returns false if they can't add up.
 pub fn narrow(terms: [Term], edit ranges: Ranges) -> Bool {
@@ -234,52 +236,57 @@ fn subtotals(terms: [Term], ranges: Ranges) -> List<Interval> {
   found
 }
 
-pub proof fn same_start(a: [Term], b: [Term], count: Int, values: Values) {
-  require 0 <= count <= min(a.size, b.size), every at in 0..count { a[at] == b[at] }
-  decreases count
-  claim subtotal(a, count, values) == subtotal(b, count, values)
+pub proof fn same_start(a: [Term], b: [Term], length: Int, values: Values) {
+  require 0 <= length <= min(a.size, b.size), every at in 0..length { a[at] == b[at] }
+  decreases length
+  claim subtotal(a, length, values) == subtotal(b, length, values)
 
-  if count > 0 { same_start(a, b, count - 1, values) }
+  if length > 0 { same_start(a, b, length - 1, values) }
 }
 
-// Adding a term's count to that of the same figure, at `place`, adds the term to the sum.
+// Adding a term's multiplier to that of the same figure, at `place`, adds the term to the sum.
 proof fn merging_adds_term(
   before: [Term],
   after: [Term],
   place: Int,
   term: Term,
-  count: Int,
+  length: Int,
   values: Values,
 ) {
-  require 0 <= place < count <= before.size, after.size == before.size
+  require 0 <= place < length <= before.size, after.size == before.size
   require before[place].figure == term.figure, after[place].figure == term.figure
-  require after[place].count.value() == before[place].count.value() + term.count.value()
+  require after[place].multiplier.value()
+    == before[place].multiplier.value() + term.multiplier.value()
   require every at, other in before { at == place or after[at] == other }
-  decreases count
+  decreases length
   claim same(
-    subtotal(after, count, values),
-    plus(subtotal(before, count, values), term.value(values)),
+    subtotal(after, length, values),
+    plus(subtotal(before, length, values), term.value(values)),
   )
 
-  if count - 1 == place {
+  if length - 1 == place {
     same_start(before, after, place, values)
-    number.multiples_add(values.at(term.figure), before[place].count.value(), term.count.value())
+    number.multiples_add(
+      values.at(term.figure),
+      before[place].multiplier.value(),
+      term.multiplier.value(),
+    )
   } else {
-    merging_adds_term(before, after, place, term, count - 1, values)
+    merging_adds_term(before, after, place, term, length - 1, values)
   }
 
   number.addition_swaps(
-    subtotal(before, count - 1, values),
-    before[count - 1].value(values),
+    subtotal(before, length - 1, values),
+    before[length - 1].value(values),
     term.value(values),
   )
 }
 
-proof fn division_undoes_count(x: Number, count: Int) {
-  spec product = times(x, whole(count))
-  spec signed = if count < 0 { negative_of(product) } else { product }
+proof fn division_undoes_multiplier(x: Number, multiplier: Int) {
+  spec product = times(x, whole(multiplier))
+  spec signed = if multiplier < 0 { negative_of(product) } else { product }
 
-  require count != 0
+  require multiplier != 0
 
-  claim same(times(signed, number.inverse_of(whole(count.abs()))), x)
+  claim same(times(signed, number.inverse_of(whole(multiplier.abs()))), x)
 }

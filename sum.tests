@@ -1,8 +1,8 @@
 import ./helpers { SmallInterval, printed, ranges_of }
 
 // The last of the figures is the total of the others.
-fn total_of(count: Size) -> List<Term> {
-  List.filled_by(count, figure => Term(figure, if figure == count - 1 { -1 } else { 1 }))
+fn total_of(length: Size) -> List<Term> {
+  List.filled_by(length, figure => Term(figure, if figure == length - 1 { -1 } else { 1 }))
 }
 
 fn narrowed(figures: [Str]) -> Text {
@@ -33,9 +33,13 @@ test "each term is narrowed to just what the others leave" (
   expect ranges.of(2) == total.meet(x.add(y))
 }
 
-test "a count can be too large for an Int" {
+test "a multiplier can be too large for an Int" {
   many = Integer.from_int(10).pow(30)
-  terms = collected([Term { figure: 0, count: many }, Term(1, -1), Term { figure: 0, count: many }])
+  terms = collected([
+    Term { figure: 0, multiplier: many },
+    Term(1, -1),
+    Term { figure: 0, multiplier: many },
+  ])
   var ranges = ranges_of(printed(["3e-30", ""]))
   expect narrow(terms, edit ranges)
   expect "{ranges.of(1)}" == "[5, 7)"

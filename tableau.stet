@@ -23,8 +23,8 @@ pub type Tableau {
     every user in users { user < @formulas.size }
   }
 
-pub spec fn is_about(formula: Formula, count: Int) -> Bool {
-  every variable, _ in formula { variable < count }
+pub spec fn is_about(formula: Formula, size: Int) -> Bool {
+  every variable, _ in formula { variable < size }
 }
 
 pub fn Tableau.new() -> Tableau { Tableau { formulas: [], users: [], longest: [] } }

@@ -3,9 +3,9 @@ import ./network { Limits }
 
 type Variable = Int where 0 <= it <= 5
 
-fn with_free(count: Size) -> Tableau {
+fn with_free(size: Size) -> Tableau {
   var tableau = Tableau.new()
-  for _ in 0..count { tableau.add_free() }
+  for _ in 0..size { tableau.add_free() }
   tableau
 }
 

@@ -259,7 +259,7 @@ fn whole_total(network: Network, at: Size, whole: Set<Size>) -> Size? {
 
   // t = t + a holds for any t, and t = a - t may be a half, but t = a + a - t is a.
   is_inherited = not others.is_empty()
-    and others.all(term => whole.has(term.figure) and divides(first.count, term.count))
+    and others.all(term => whole.has(term.figure) and divides(first.multiplier, term.multiplier))
   if not is_inherited { return none }
   prove every values: Values {
     if Kind.whole.has_all(whole, values) and sum.adds_up(terms, values) {
@@ -303,7 +303,7 @@ fn counted_total(network: Network, at: Size, counts: Set<Size>, known: Ranges) -
 
   total = try total_of_counts(network, at, counts)
   :sum(terms) = network.equations[at] else return none
-  only_adds = terms[1..].all(term => term.count.sign() != terms[0].count.sign())
+  only_adds = terms[1..].all(term => term.multiplier.sign() != terms[0].multiplier.sign())
   least = known.of(total).with_whole_ends().low
   prove every values: Values {
     if only_adds and are_counts(counts, values) and sum.adds_up(terms, values) {
@@ -360,45 +360,47 @@ fn Waiting.release(edit self, figure: Size) -> List<Size> {
 }
 
 spec fn are_opposed(terms: [Term]) -> Bool {
-  every at in 1..terms.size { terms[at].count.value() * terms[0].count.value() <= 0 }
+  every at in 1..terms.size {
+    terms[at].multiplier.value() * terms[0].multiplier.value() <= 0
+  }
 }
 
 // Adding the others doesn't change the first term's sign, if they oppose it.
-proof fn others_keep_sign(terms: [Term], count: Int, values: Values) {
+proof fn others_keep_sign(terms: [Term], length: Int, values: Values) {
   spec total = values.at(terms[0].figure)
-  spec so_far = subtotal(terms, count, values)
+  spec so_far = subtotal(terms, length, values)
 
-  require 1 <= count <= terms.size, terms[0].count.value().abs() == 1
+  require 1 <= length <= terms.size, terms[0].multiplier.value().abs() == 1
   require every at in 1..terms.size { is_count(values.at(terms[at].figure)) }
-  decreases count
+  decreases length
 
-  claim if are_opposed(terms) and total.top < 0 { so_far.top * terms[0].count.value() < 0 }
+  claim if are_opposed(terms) and total.top < 0 { so_far.top * terms[0].multiplier.value() < 0 }
 
-  if count > 1 { others_keep_sign(terms, count - 1, values) }
+  if length > 1 { others_keep_sign(terms, length - 1, values) }
 }
 
 // Nor can it make up for a fraction in the total.
-proof fn others_keep_fraction(terms: [Term], count: Int, values: Values) {
+proof fn others_keep_fraction(terms: [Term], length: Int, values: Values) {
   spec total = values.at(terms[0].figure)
-  spec times = terms[0].count.value()
-  spec so_far = subtotal(terms, count, values)
+  spec times = terms[0].multiplier.value()
+  spec so_far = subtotal(terms, length, values)
 
-  require 1 <= count <= terms.size, times != 0
+  require 1 <= length <= terms.size, times != 0
   require every at in 1..terms.size {
-    is_whole(values.at(terms[at].figure)) and terms[at].count.value() % times == 0
+    is_whole(values.at(terms[at].figure)) and terms[at].multiplier.value() % times == 0
   }
 
-  decreases count
+  decreases length
 
   claim if number.is_divisible(so_far, times) { is_whole(total) }
 
-  if count > 1 {
-    others_keep_fraction(terms, count - 1, values)
-    last = terms[count - 1]
+  if length > 1 {
+    others_keep_fraction(terms, length - 1, values)
+    last = terms[length - 1]
     number.multiple_keeps_remainder(
-      subtotal(terms, count - 1, values),
+      subtotal(terms, length - 1, values),
       values.at(last.figure),
-      last.count.value(),
+      last.multiplier.value(),
       times,
     )
   } else {

@@ -4,7 +4,7 @@ import big { Integer, Nat }
 import decimal
 import ./fraction { Fraction, ten_to_the }
 import ./interval { Interval }
-import ./number { Count, Number, is_any_multiple, is_multiple, same, ten_to, times, whole }
+import ./number { AnyInt, Number, is_any_multiple, is_multiple, same, ten_to, times, whole }
 import ./rounding { Rule, rounds_to_digits, rounds_to_step, values_rounded_to, values_with_digits }
 
 // What a figure was rounded to.
@@ -30,23 +30,23 @@ pub Unreadable is Shown {
       :not_a_number(text) => "\"{text}\" isn't a number such as -1,234.50, 33% or 1.20e6"
       :too_many_digits(text, limit) => "\"{text}\" is over Limits.digits, which is {limit}"
       :step_not_positive(text) => "a step has to be more than 0, and \"{text}\" isn't"
-      :bad_digit_count(count, limit) =>
-        "{count} significant digits isn't from 1 to Limits.digits, which is {limit}"
+      :bad_digit_count(digits, limit) =>
+        "{digits} significant digits isn't from 1 to Limits.digits, which is {limit}"
       :finer_than_stated(text) => "\"{text}\" is more precise than it was said to be rounded to"
     }
   }
 }
 
-// The number `count * 10^exponent`, where `count` has all the digits that were printed.
-pub type Written { text: Text, count: Integer, exponent: decimal.Exponent }
+// The number `significand * 10^exponent`, where `significand` has all the digits that were printed.
+pub type Written { text: Text, significand: Integer, exponent: decimal.Exponent }
 
-pub spec fn Written.number(self) -> Number { times(whole(@count.value()), ten_to(@exponent)) }
+pub spec fn Written.number(self) -> Number { times(whole(@significand.value()), ten_to(@exponent)) }
 
 // A number such as 33 or -12.50, with no commas, exponent or spaces. `places` of its digits come
 // after the point.
 pub spec data PlainDecimal { is_negative: Bool, digits: List<u8>, places: Int }
 
-pub spec fn PlainDecimal.count(self) -> Int {
+pub spec fn PlainDecimal.significand(self) -> Int {
   if @is_negative { -value_of_digits(@digits, 10) } else { value_of_digits(@digits, 10) }
 }
 
@@ -80,7 +80,7 @@ pub fn read(text: Str, max_digits: Size) -> Written fails Unreadable {
   claim if plain_decimal(without_percent(text)) is some(shown) {
     succeeds == (shown.digits.size <= max_digits)
       and if succeeds {
-        result.count.value() == shown.count() and result.exponent == -shown.places
+        result.significand.value() == shown.significand() and result.exponent == -shown.places
       }
   }
 
@@ -93,7 +93,7 @@ pub fn read(text: Str, max_digits: Size) -> Written fails Unreadable {
   }
 
   size = Nat.parse_decimal(digits, max_digits) else panic("`split` gives only digits")
-  Written { text, count: Integer.from_sign_and_magnitude(parts.is_negative, size), exponent }
+  Written { text, significand: Integer.from_sign_and_magnitude(parts.is_negative, size), exponent }
 }
 
 fn tidied(text: Str) -> Text {
@@ -141,7 +141,7 @@ const digit_set = ascii_set("0123456789")
 pub fn Written.value(self) -> Fraction {
   claim same(result.value(), @number())
 
-  Fraction.of_integer(@count).mul(ten_to_the(@exponent))
+  Fraction.of_integer(@significand).mul(ten_to_the(@exponent))
 }
 
 // Whether the rule may round `x` to this figure, at a precision that's valid.
@@ -172,14 +172,14 @@ pub fn Written.range(self, rule: Rule, precision: Precision, max_digits: Size) -
 
   match precision {
     :last_digit => {
-      proof rounding.count_gives_figure(
+      proof rounding.units_give_figure(
         rule,
-        @count.value(),
+        @significand.value(),
         ten_to(@exponent),
         ten_to(@exponent),
         @number(),
       )
-      values_rounded_to(@count, ten_to_the(@exponent), rule)
+      values_rounded_to(@significand, ten_to_the(@exponent), rule)
     }
     :step(text) => @range_at_step(read(text, max_digits), rule)
     :significant(digits) => {
@@ -202,36 +202,36 @@ fn Written.range_at_step(self, written_step: Written, rule: Rule) -> Interval fa
   step = written_step.value()
   prove (step.value().top > 0) == (exact_step.top > 0)
   if step.sign() <= 0 { fail :step_not_positive(written_step.text) }
-  prove every count: Count {
-    is_multiple(@number(), count.n, step.value()) == is_multiple(@number(), count.n, exact_step)
+  prove every units: AnyInt {
+    is_multiple(@number(), units.n, step.value()) == is_multiple(@number(), units.n, exact_step)
   } by {
-    number.multiples_go_by_value(@number(), @number(), count.n, step.value(), exact_step)
+    number.multiples_go_by_value(@number(), @number(), units.n, step.value(), exact_step)
   }
 
-  count = @count_of(step)
-  proof rounding.count_gives_figure(rule, count.value(), step.value(), exact_step, @number())
-  values_rounded_to(count, step, rule)
+  units = @units_of(step)
+  proof rounding.units_give_figure(rule, units.value(), step.value(), exact_step, @number())
+  values_rounded_to(units, step, rule)
 }
 
 // Returns how many of the step make this figure.
-fn Written.count_of(self, step: Fraction) -> Integer fails Unreadable {
+fn Written.units_of(self, step: Fraction) -> Integer fails Unreadable {
   require step.sign() > 0
   claim if succeeds { is_multiple(@number(), result.value(), step.value()) }
   claim if fails { not is_any_multiple(@number(), step.value()) }
 
   value = @value()
-  prove every count: Count {
-    is_multiple(@number(), count.n, step.value())
-      == is_multiple(value.value(), count.n, step.value())
+  prove every units: AnyInt {
+    is_multiple(@number(), units.n, step.value())
+      == is_multiple(value.value(), units.n, step.value())
   } by {
-    number.multiples_go_by_value(@number(), value.value(), count.n, step.value(), step.value())
+    number.multiples_go_by_value(@number(), value.value(), units.n, step.value(), step.value())
   }
 
   division = value.numerator.mul(step.denominator)
       .div_rem_floor(step.numerator.mul(value.denominator))
     else panic("a step isn't 0")
-  prove every count: Count {
-    if is_multiple(value.value(), count.n, step.value()) { division.remainder.value() == 0 }
+  prove every units: AnyInt {
+    if is_multiple(value.value(), units.n, step.value()) { division.remainder.value() == 0 }
   }
 
   if not division.remainder.is_zero() { fail :finer_than_stated(@text) }
@@ -251,7 +251,7 @@ fn Written.range_at_digits(self, digits: Size, rule: Rule) -> Interval fails Unr
   }
 
   // Any other value keeps its first digit.
-  if @count.is_zero() {
+  if @significand.is_zero() {
     prove every x: Number { rounds_to_digits(rule, x, digits, @number()) == (x.top == 0) } by {
       rounding.only_zero_rounds_to_zero(rule, x, digits, @number())
     }
@@ -259,10 +259,10 @@ fn Written.range_at_digits(self, digits: Size, rule: Rule) -> Interval fails Unr
     return Interval.point(Fraction.of(0))
   }
 
-  shown = @count.magnitude.decimal().size
+  shown = @significand.magnitude.decimal().size
   place = @exponent + shown - digits
-  proof number.decimal_shows_digits(@count.value().abs())
-  prove is_multiple(@number(), @count.value(), ten_to(@exponent))
+  proof number.decimal_shows_digits(@significand.value().abs())
+  prove is_multiple(@number(), @significand.value(), ten_to(@exponent))
   prove every x: Number {
     if rounds_to_digits(rule, x, digits, @number()) { is_any_multiple(@number(), ten_to(place)) }
   } by {
@@ -271,20 +271,20 @@ fn Written.range_at_digits(self, digits: Size, rule: Rule) -> Interval fails Unr
       x,
       digits,
       @number(),
-      @count.value(),
+      @significand.value(),
       @exponent,
       shown,
     )
   }
 
-  count = @count_of(ten_to_the(place))
+  units = @units_of(ten_to_the(place))
   proof number.digits_follow_place(
     @number(),
-    @count.value(),
+    @significand.value(),
     @exponent,
     shown,
-    count.value(),
+    units.value(),
     digits,
   )
-  values_with_digits(count, place, digits, rule)
+  values_with_digits(units, place, digits, rule)
 }

@@ -80,27 +80,27 @@ test "a precision that can't be right is refused" {
 
 type Places = Int where 0 <= it <= 4
 
-test "a figure has just the values that print as it" (count: i16, places: Places, rule: Rule) {
-  found = range(decimal.text(count, places), rule: rule)
-  for quarters in 4 * Int(count) - 6..=4 * Int(count) + 6 {
+test "a figure has just the values that print as it" (units: i16, places: Places, rule: Rule) {
+  found = range(decimal.text(units, places), rule: rule)
+  for quarters in 4 * Int(units) - 6..=4 * Int(units) + 6 {
     value = over(quarters, 4 * 10.pow(places))
-    expect found.has(value) == roundings(quarters, 4, rule).has(count)
+    expect found.has(value) == roundings(quarters, 4, rule).has(units)
   }
 }
 
 // The claim on `read` covers only plain decimals.
-test "commas, exponents and signs don't change a figure's digits" (count: i32, places: Places) {
-  plain = decimal.text(count, places)
+test "commas, exponents and signs don't change a figure's digits" (units: i32, places: Places) {
+  plain = decimal.text(units, places)
   expected = read(plain, 100)
   text = each(
     plain.with_commas(),
     " {plain.with_commas().replace("-", "−")} % ",
-    if count < 0 { plain } else { "+{plain}" },
-    "{count}e-{places}",
-    "{decimal.text(count, places + 3)}E+3",
+    if units < 0 { plain } else { "+{plain}" },
+    "{units}e-{places}",
+    "{decimal.text(units, places + 3)}E+3",
   )
   found = read(text, 100)
-  expect found.count == expected.count and found.exponent == expected.exponent
+  expect found.significand == expected.significand and found.exponent == expected.exponent
 }
 
 test "significant digits cover just the values that round to the figure" {

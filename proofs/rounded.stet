@@ -34,7 +34,7 @@ spec fn are_terms_of(
 }
 
 spec fn is_term(term: Term, name: Text, is_negated: Bool, labels: [Label]) -> Bool {
-  is_named(term.figure, name, labels) and term.count.value() == if is_negated { -1 } else { 1 }
+  is_named(term.figure, name, labels) and term.multiplier.value() == if is_negated { -1 } else { 1 }
 }
 
 spec fn is_named(figure: Size, name: Text, labels: [Label]) -> Bool {
@@ -73,7 +73,7 @@ proof fn run_adds_total(
 ) {
   require 0 <= start, start + names.size <= terms.size
   require every at, name in names {
-    terms[start + at].count.value() == (if is_negated { -1 } else { 1 })
+    terms[start + at].multiplier.value() == (if is_negated { -1 } else { 1 })
       and values.at(terms[start + at].figure) == truth.of(name)
   }
 
@@ -88,7 +88,7 @@ proof fn run_adds_total(
     others = names[..names.size - 1]
     run_adds_total(terms, start, others, is_negated, truth, values)
 
-    // A count of 1 or -1 gives the value or its negative. Without this the search is long.
+    // A multiplier of 1 or -1 gives the value or its negative. Without this the search is long.
     prove terms[start + others.size].value(values)
       == if is_negated { negative_of(truth.of(last)) } else { truth.of(last) }
     addition_regroups(before, truth.total(others), truth.of(last))

@@ -83,10 +83,10 @@ fn Puzzle.sheet(self, limits: Limits = Limits {}) -> Sheet {
   sheet
 }
 
-// Says that `count` times a figure is at most `bound`, or below it.
-fn Puzzle.end(self, figure: Size, count: Int, bound: Int, is_included: Bool = true) -> Fact {
-  counts = List.filled_by(@cells.size, at => if at == figure { count } else { 0 })
-  Fact { counts, comparison: if is_included { :at_most } else { :below }, bound }
+// Says that `multiplier` times a figure is at most `bound`, or below it.
+fn Puzzle.end(self, figure: Size, multiplier: Int, bound: Int, is_included: Bool = true) -> Fact {
+  multipliers = List.filled_by(@cells.size, at => if at == figure { multiplier } else { 0 })
+  Fact { multipliers, comparison: if is_included { :at_most } else { :below }, bound }
 }
 
 fn Puzzle.facts(self) -> List<Fact> {
@@ -103,11 +103,11 @@ fn Puzzle.facts(self) -> List<Fact> {
 
   for relation in @relations {
     :sum(total, parts, minus) = relation else panic("the model has only sums")
-    counts = List.filled_by(@cells.size, at => {
+    multipliers = List.filled_by(@cells.size, at => {
       parts.count(name => name == "{at}") - (minus + [total]).count(name => name == "{at}")
     })
 
-    facts.push(Fact { counts, comparison: :equal, bound: 0 })
+    facts.push(Fact { multipliers, comparison: :equal, bound: 0 })
   }
 
   facts
@@ -116,12 +116,15 @@ fn Puzzle.facts(self) -> List<Fact> {
 fn Puzzle.possible_values(self, figure: Size, given: Map<Size, Int> = Map()) -> Interval {
   var range = Interval {}
   for fact in only_about(@facts_with(given), figure) {
-    count = fact.counts[figure]
-    if count == 0 { continue }
-    value = Fraction.new(Integer.from_int(fact.bound * count.sign()), Integer.from_int(count.abs()))
+    multiplier = fact.multipliers[figure]
+    if multiplier == 0 { continue }
+    value = Fraction.new(
+      Integer.from_int(fact.bound * multiplier.sign()),
+      Integer.from_int(multiplier.abs()),
+    )
     end = End { value, is_included: fact.comparison != :below }
-    if count < 0 or fact.comparison == :equal { range = range.meet(Interval { low: end }) }
-    if count > 0 or fact.comparison == :equal { range = range.meet(Interval { high: end }) }
+    if multiplier < 0 or fact.comparison == :equal { range = range.meet(Interval { low: end }) }
+    if multiplier > 0 or fact.comparison == :equal { range = range.meet(Interval { high: end }) }
   }
 
   range
