@@ -60,12 +60,12 @@ fn is_zero_sum(terms: [Term], example: [Fraction]) -> Bool {
 }
 
 fn is_exact_ratio(ratio: Ratio, example: [Fraction]) -> Bool {
-  proved require max(ratio.quotient, max(ratio.part, ratio.whole)) < example.size
+  proved require max(ratio.quotient, max(ratio.part, ratio.denominator)) < example.size
   claim if result { ratio.holds(values_of(example)) }
 
-  whole = example[ratio.whole]
+  denominator = example[ratio.denominator]
   scaled_part = example[ratio.part].mul(Fraction.of(ratio.per))
-  whole.sign() != 0 and example[ratio.quotient].mul(whole).compare(scaled_part) == 0
+  denominator.sign() != 0 and example[ratio.quotient].mul(denominator).compare(scaled_part) == 0
 }
 
 // Narrows each figure of a group to one value. Returns none if it gets stuck, which doesn't show
@@ -140,7 +140,7 @@ fn settle_by_figure(network: Network, group: Excerpt, limits: Limits, edit range
 
   for at in group.equations {
     :ratio(ratio) = network.equations[at] else continue
-    if not ratio.choose_sign_of_whole(edit ranges) { return false }
+    if not ratio.choose_sign_of_denominator(edit ranges) { return false }
   }
 
   if not network.narrow_further(group.equations, limits, edit ranges) { return false }
@@ -278,8 +278,8 @@ fn share_out(terms: [Term], total: Fraction, is_whole: Bool, edit ranges: Ranges
 // growth rates each would be longer than the one before. But counts go first, since another choice
 // could leave them no whole value.
 fn settle_ratio(ratio: Ratio, edit ranges: Ranges) -> Bool {
-  if not ratio.choose_sign_of_whole(edit ranges) { return false }
-  figures = [ratio.whole, ratio.part, ratio.quotient]
+  if not ratio.choose_sign_of_denominator(edit ranges) { return false }
+  figures = [ratio.denominator, ratio.part, ratio.quotient]
   for figure in figures.sorted_by(figure => not ranges.is_whole(figure)) {
     if not ratio.narrow(edit ranges) or not choose(figure, edit ranges) { return false }
   }
@@ -289,7 +289,7 @@ fn settle_ratio(ratio: Ratio, edit ranges: Ranges) -> Bool {
 }
 
 // Returns a short decimal or a whole number from around the middle of the range, or none if it has
-// none. It avoids 0 if it can, since the figure may be the whole of a ratio.
+// none. It avoids 0 if it can, since the figure may be the denominator of a ratio.
 pub fn pick(range: Interval, is_whole: Bool = false) -> Fraction? {
   if not is_whole { return pick_decimal(range) }
   pick_decimal(range.with_whole_ends()).map(value => value.round(0, :up))

@@ -78,8 +78,8 @@ pub fn sum_of(total: Size, parts: [Size]) -> Equation {
   :sum(terms + [Term(total, -1)])
 }
 
-pub fn ratio_of(quotient: Size, part: Size, whole: Size, per: Int = 1) -> Equation {
-  :ratio(Ratio { quotient, part, whole, per })
+pub fn ratio_of(quotient: Size, part: Size, denominator: Size, per: Int = 1) -> Equation {
+  :ratio(Ratio { quotient, part, denominator, per })
 }
 
 pub fn network_of(stated: [Interval], equations: [Equation]) -> Network {

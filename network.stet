@@ -14,7 +14,8 @@ pub data Limits {
   // than about this many before or after the point is widened.
   digits: Size = 200,
   // Overlapping relations can narrow each other forever, so narrowing stops after this many rounds.
-  // One is enough for relations that don't overlap, unless a ratio's whole could have either sign.
+  // One is enough for relations that don't overlap, unless a ratio's denominator could have either
+  // sign.
   rounds: Rounds = 20,
   // Scales the work that may go into each of solving sums together, searching counts, trimming
   // contradictions and finding values that fit (budget.stet).
@@ -39,14 +40,14 @@ pub spec fn Equation.holds(self, values: Values) -> Bool {
 pub spec fn Equation.is_about(self, size: Int) -> Bool {
   match self {
     :sum(terms) => terms.size > 0 and every term in terms { term.figure < size }
-    :ratio(ratio) => ratio.quotient < size and ratio.part < size and ratio.whole < size
+    :ratio(ratio) => ratio.quotient < size and ratio.part < size and ratio.denominator < size
   }
 }
 
 pub fn Equation.figures(self) -> List<Size> {
   match self {
     :sum(terms) => terms.map(term => term.figure)
-    :ratio(ratio) => [ratio.quotient, ratio.part, ratio.whole]
+    :ratio(ratio) => [ratio.quotient, ratio.part, ratio.denominator]
   }
 }
 

@@ -42,8 +42,8 @@ pub fn Plan.new(network: Network, group: Excerpt, ranges: Ranges) -> Plan {
   var kept = copy counts, denominators = Set<Size>()
   for at in group.equations {
     :ratio(ratio) = network.equations[at] else continue
-    kept.extend([ratio.quotient, ratio.part, ratio.whole])
-    denominators.add(ratio.whole)
+    kept.extend([ratio.quotient, ratio.part, ratio.denominator])
+    denominators.add(ratio.denominator)
   }
 
   sums = network.sums(group.equations)

@@ -2,7 +2,7 @@ import ./helpers { Small, exactly, over, printed, ranges_of }
 
 fn percent(figures: [Interval]) -> Text {
   var ranges = ranges_of(figures)
-  if not Ratio { quotient: 0, part: 1, whole: 2, per: 100 }.narrow(edit ranges) {
+  if not Ratio { quotient: 0, part: 1, denominator: 2, per: 100 }.narrow(edit ranges) {
     return "impossible"
   }
 
@@ -18,13 +18,13 @@ test "any of the three figures can be worked out from the others" {
   expect percent(printed(["40", "50", "100"])) == "impossible"
 }
 
-test "a share of 0% says that the whole is large" {
-  whole = positive.part_of(Interval {})
-  expect percent([printed(["0"])[0], exactly(1), whole]) == "(0, 0.5) 1 (200, inf)"
+test "a share of 0% says that the denominator is large" {
+  denominator = positive.part_of(Interval {})
+  expect percent([printed(["0"])[0], exactly(1), denominator]) == "(0, 0.5) 1 (200, inf)"
   expect percent(printed(["0", "10", "1000"])) == "impossible"
 }
 
-test "a whole can be printed as 0, but can't be exactly 0" {
+test "a denominator can be printed as 0, but can't be exactly 0" {
   expect percent(printed(["40", "0", "0"])) == "[39.5, 40.5) (-0.2025, 0.2025) (-0.5, 0.5)"
   expect percent([Interval {}, exactly(each(0, 1)), exactly(0)]) == "impossible"
 }
@@ -32,19 +32,24 @@ test "a whole can be printed as 0, but can't be exactly 0" {
 // The claims say that no solution is lost. This says that the ends aren't any wider than needed.
 test "narrowing closed ranges gives the extremes of their corners" (
   quotient: (Small, Small),
-  whole: (Small, Small),
+  denominator: (Small, Small),
 ) {
-  if quotient.0 > quotient.1 or whole.0 > whole.1 or whole.0 <= 0 <= whole.1 { return }
+  if quotient.0 > quotient.1
+      or denominator.0 > denominator.1
+      or denominator.0 <= 0 <= denominator.1 {
+    return
+  }
+
   corners: List<Int> = [
-    quotient.0 * whole.0,
-    quotient.0 * whole.1,
-    quotient.1 * whole.0,
-    quotient.1 * whole.1,
+    quotient.0 * denominator.0,
+    quotient.0 * denominator.1,
+    quotient.1 * denominator.0,
+    quotient.1 * denominator.1,
   ]
   sides = Sides {
     quotient: closed(quotient.0, quotient.1, 1),
     part: Interval {},
-    whole: closed(whole.0, whole.1, 1),
+    denominator: closed(denominator.0, denominator.1, 1),
   }
 
   sorted = corners.sorted()

@@ -237,7 +237,7 @@ pub fn Sheet.ratio(edit self, quotient: Str, part: Str, whole: Str, per: Int) fa
   equation = Ratio {
     quotient: @position(quotient),
     part: @position(part),
-    whole: @position(whole),
+    denominator: @position(whole),
     per,
   }
 
