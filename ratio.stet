@@ -1,7 +1,7 @@
 // Narrows figures through a ratio.
 //
 // It takes each combination of signs by itself. A share that's printed as 0% could be on either
-// side of 0, and dividing by its denominator range at once would say nothing.
+// side of 0, and dividing by all of its range at once would say nothing.
 
 import ./fraction { Fraction }
 import ./interval { Interval }
