@@ -26,7 +26,7 @@
      exceptions that README.md lists under "Counts". Nothing else is a count without a mark, and a
      contradiction shows only counts as counts.
    - The bounds of a count or a whole total have whole, included ends wherever they have ends, and a
-     count always has a lower one.
+     count always has a lower one. They narrow the figures that are linked to it.
 9. The verdict and the bounds are the same whether I give the marks before the sums, after them or
    among them.
 10. With the default limits, each kind of sheet that README.md lists under "Counts" is decided in

@@ -1,13 +1,50 @@
 # rounded
 
-A Stet package that decides whether rounded parts, totals and percentages could all be honest.
-Three shares printed as 33% can add up to 100, but three printed as 33.0% can't. It treats each
-figure as the exact interval of values that round to it, and narrows those intervals through your
-sums and ratios. Sums that overlap, as a table's rows and columns do, are solved together. A figure
-that you mark as a count has to be a whole number, so no count is 41.5% of 37. It uses exact
-fractions throughout, and no ports.
+This Stet package checks whether the rounded figures in a report could all be honest. Rounded parts
+often don't add up to their total, and it's hard to tell by eye when that's a real error. Three
+shares printed as 33% can add up to 100, but three printed as 33.0% can't.
 
-Add it with `stet add PATH/TO/THIS/FOLDER local/rounded`, and then:
+You put the figures on a *sheet*, as they were printed, along with the sums and ratios that relate
+them. The package treats each figure as the exact range of values that round to it, and narrows
+those ranges through your relations. It tells you which figures contradict each other, or else gives
+bounds for any that were left blank. It uses exact fractions throughout, and no ports, so it can't
+reach your files or the network.
+
+## Catching an error
+Add the package to your project with `stet add PATH/TO/THIS/FOLDER local/rounded`. Then put this in
+its src/main.stet, and run it with `stet run`. To try it without a project, run
+`stet run demo/typo.stet` in this folder.
+
+```stet
+import local/rounded { Sheet }
+
+fn main() {
+  var sheet = Sheet.new()
+  sheet.figure("rent", "41.2", :half_up)
+  sheet.figure("wages", "35.6", :half_up)
+  sheet.figure("other", "12.9", :half_up)
+  sheet.figure("costs", "89.9", :half_up)
+  sheet.sum("costs", ["rent", "wages", "other"])
+  Console.print("{sheet.check()}")
+}
+```
+
+It prints:
+
+```text
+contradicted: these figures can't all be honest
+costs = rent + wages + other can't hold for
+  rent: 41.2 in [41.15, 41.25)
+  wages: 35.6 in [35.55, 35.65)
+  other: 12.9 in [12.85, 12.95)
+  costs: 89.9 in [89.85, 89.95)
+```
+
+A square bracket includes its end, and a round one leaves it out. The parts come to less than 89.85,
+so their total could have been printed as 89.8, but not as 89.9.
+
+## Bounding a blank
+This poll doesn't say how many people were unsure:
 
 ```stet
 import local/rounded { Sheet }
@@ -28,9 +65,12 @@ fn main() {
 }
 ```
 
-That prints `Could be honest. Unsure is in (11.05, 12.15]`. demo/main.stet is a longer example.
+That prints `Could be honest. Unsure is in (11.05, 12.15]`. There is a longer example in
+demo/main.stet.
 
 ## Describing a sheet
+Add each figure under a name of your choice, and then state the relations between those names.
+
 | Call | What it says |
 |-|-|
 | `figure(name, printed, rule)` | A figure as printed, such as `-1,234.50`, `33%` or `1.20e6`. It was rounded at its last digit, even if that's a zero. A % sign is only a label, so `33%` is the number 33. |
@@ -47,6 +87,8 @@ A call fails with a `Problem`, and changes nothing, if a name is unknown or take
 read or is too long, a figure is finer than its stated precision, or a step, a digit count or `per`
 isn't positive.
 
+A figure's rule says how it was rounded.
+
 | Rule | `3` stands for | |
 |-|-|-|
 | `:exact` | 3 | not rounded |
@@ -58,50 +100,33 @@ isn't positive.
 | `:floor`, `:ceiling` | [3, 4), (2, 3] | to the lesser, or the greater |
 
 ## The verdict
-- **`:contradicted(found)`**: the figures can't all be honest. Each contradiction lists `figures`
-  and `relations` that can't all be right. It has every figure whose printed value or limits it
-  depends on, and the sums that bring those in, but may leave out a sum that makes a total a count
-  whatever is printed. A figure's `is_count` says whether it's a count, by its mark or as a total of
-  counts, and it then prints with "(a count)". More errors may turn up once those are mended.
-- **`:consistent(bounds, values)`**: they could all be honest, and `values` shows how.
-- **`:undecided(bounds)`**: neither was shown. **This isn't a pass.** A sheet that has only sums
-  and no counts is undecided only if it reaches a limit on work. Another can also be undecided if:
-  - it has counts, and isn't of a kind that's listed under "Counts"
-  - it has ratios, and its relations overlap, which means that they form a loop through figures that
-    aren't exact
-  - a ratio's quotient is also its part or its whole
-  - a ratio's whole could have either sign
+`sheet.check()` returns one of three verdicts, which you can match on or print.
 
-`bounds` has an `Interval` for every figure, blank or not. Its `low` and `high` each have an exact
-`value` and `is_included`, or are none if it's unbounded. It also has `has(value)`, and
-`widened(places)` for display. `verdict.bounds(name)` looks one up, and a verdict prints as a short
-report.
+- **`:contradicted(found)`** means that the figures can't all be honest.
+- **`:consistent(bounds, values)`** means that they could all be honest, and `values` shows how.
+- **`:undecided(bounds)`** means that neither was shown. **This isn't a pass.**
 
-On a sheet of sums without counts, and within the limits on work, a blank's bounds are just the
-values that it could have. Where sums overlap, a printed figure's may be wider than that. Ratios
-hide nothing that the sums show, whether it's a contradiction or a blank's bounds. But where ratios
-could leave a sheet undecided, bounds may be wider than they need be, and a contradiction may name
-needless relations. In particular, a bound that takes several sums together may not go on through a
-ratio.
+Each contradiction lists `figures` and `relations` that can't all be right. It has every figure
+whose printed value or limits it depends on, and the sums that bring those in, but may leave out a
+sum that makes a total a count whatever is printed. A figure's `is_count` says whether it's a count,
+by its mark or as a total of counts, and it then prints with "(a count)". More errors may turn up
+once those are mended.
 
-### When bounds are unfinished
-No effort is enough for every sheet. Before you rely on a blank being well hidden, call `report` in
-place of `check`. It gives the same verdict, and one warning for the whole sheet:
+Relations *overlap* if they form a loop through figures that aren't exact, as a table's rows and
+columns do. Sums that overlap are solved together, so a sheet that has only sums and no counts is
+undecided only if it reaches a limit on work. Another sheet can also be undecided in these cases:
+- It has counts, and isn't of a kind that's listed under "Counts".
+- It has ratios, and its relations overlap.
+- A ratio's quotient is also its part or its whole.
+- A ratio's whole could have either sign. `limit(whole, at_least: "0")` avoids that.
 
-```stet
-report = sheet.report()
-Console.print("{report.verdict}")
-if report.has_unfinished_bounds { Console.print("The bounds may be too wide. Try more effort.") }
-```
+A contradiction is trimmed to the relations that it needs. It may still name needless ones in those
+cases, if the effort runs out, or on any sheet with counts. In a large table of counts with
+percentages, it may name many.
 
-`has_unfinished_bounds` is true if the effort ran out before the blanks' bounds were finished,
-whether the sheet is consistent or undecided. They still hold every possible value, and may even be
-right. Without it, lack of effort hasn't widened the bounds that are promised for a sheet of sums
-without counts, or for a kind that's listed under "Counts".
-
-**Its absence promises no more than that.** It doesn't make an undecided sheet a pass. And bounds
-may still be wider than they need be for a printed figure, for a blank that isn't a count on a sheet
-with counts, on any other kind of sheet, or because of the limits on digits and rounds.
+`bounds` has an `Interval` for every figure, blank or not, and `verdict.bounds(name)` looks one up.
+Its `low` and `high` each have an exact `value` and `is_included`, or are none if it's unbounded. It
+also has `has(value)`, and `widened(places)` for display.
 
 ## Counts
 A report gives three shares, but doesn't say how many people were asked:
@@ -126,8 +151,7 @@ fn main() {
 ```
 
 That prints `Asked: [37, 185]`. A count's bounds have whole, included ends, or no upper end, and
-they narrow the figures that are linked to it. **Some values between the ends may be impossible,**
-as 38 to 73 are here. To try one, limit the count to it.
+they narrow the figures that are linked to it.
 
 **A total of counts needs no mark,** which is why `asked` has none. If all the other figures in a
 sum are counts, its total is a count, just as if you had marked it, and so is a total of such
@@ -139,7 +163,7 @@ after the sum. These still need a mark of their own:
   Ratios aren't used for this, nor are sums solved together. `limit(total, at_least: "0")` is always
   enough.
 - A total that its own sum names again, if that could leave it a fraction or negative, as in
-  t = t + a or t = a - t.
+  t = t + a or t = a - t, or if the sum gives only a multiple of it, as t = a + a - t gives 2t.
 
 **A difference of counts is still whole,** even if it may be negative, so none is -41.5% of 37. If a
 sum's other figures are all counts, exact whole numbers or totals like this one, its total is whole,
@@ -147,9 +171,9 @@ unless the sum could make it a fraction, as t = a - t can. Its bounds have whole
 wherever they have ends, though those needn't be its least and greatest values. Being whole doesn't
 make it a count, or show it as one.
 
-With the default limits, each of these is decided, and each blank count's bounds are its least and
-greatest possible values. So is such a linked set among others, while the effort lasts. A total
-that needs no mark is a count here too.
+With the default limits, each of these kinds of sheet is decided, and each blank count's bounds are
+its least and greatest possible values. So is such a linked set among others, while the effort
+lasts. A total that needs no mark is a count here too.
 
 | Kind | Reach | Time |
 |-|-|-|
@@ -158,23 +182,46 @@ that needs no mark is a count here too.
 | Any small sheet of sums | Up to 20 sums, whose counts' own figures and limits allow up to 1,000 combinations | Mostly under a second, and see below |
 | Separate percentages of exact wholes | Any number, since they need no effort | About a second for 10,000 |
 
-A small sheet of sums with more than 50 unmarked figures may get wider bounds, with the warning.
-Blanks that are each in just one sum cost little, even if there are thousands. But twenty sums can
-be a lot of work if they share 100 or more unmarked figures, each in about half of them. Such a
-sheet takes seconds without its marks, and with them it may take about 10 or need more effort.
+In a small sheet of sums, blanks that are each in just one sum cost little, even if there are
+thousands. But twenty sums can be a lot of work if they share 100 or more unmarked figures, each in
+about half of them. Such a sheet takes seconds without its marks, and with them it may take about 10
+or need more effort. On any other kind of sheet, it helps to give each count an upper limit.
 
-Beyond those kinds, a sheet with counts may be undecided, or have wider bounds. It helps to give
-each count an upper limit. Within the limits on work, marks hide nothing: a sheet that's
-contradicted without them is contradicted with them, and no blank's bounds get wider. A
-contradiction with counts is trimmed, but may name needless relations, and in a large table with
-percentages it may name many.
+## How narrow the bounds are
+Bounds always hold every value that a figure could have. Within the limits on work, they're also as
+narrow as they can be for these figures:
+- Any figure on a sheet that has no counts, and none of the cases under "The verdict" that could
+  leave it undecided.
+- A blank on a sheet that has only sums and no counts, however the sums overlap.
+- A blank count on a kind of sheet that's listed under "Counts". Some values between its ends may
+  still be impossible, as 38 to 73 are for `asked` above. To try one, limit the count to it.
+
+**Any other bounds may be wider than they need be.** For example, a bound that takes several sums
+together may not go on through a ratio. But ratios hide nothing, and within the limits on work nor
+do marks: a sheet that's contradicted without them is contradicted with them, and no blank's bounds
+get wider.
+
+**Reaching a limit on work can widen any bounds, even on a consistent sheet.** That can happen to a
+small sheet of sums with counts, if it has more than 50 unmarked figures. So before you rely on a
+blank being well hidden, call `report` in place of `check`. It gives the same verdict, and one
+warning for the whole sheet:
+
+```stet
+report = sheet.report()
+Console.print("{report.verdict}")
+if report.has_unfinished_bounds { Console.print("The bounds may be too wide. Try more effort.") }
+```
+
+`has_unfinished_bounds` is true if the effort ran out before the blanks' bounds were finished,
+whether the sheet is consistent or undecided, though they may happen to be right. If it's false,
+lack of effort hasn't widened the bounds that are listed above. It promises nothing about other
+bounds, or about the limits on digits and rounds.
 
 ## Limits on work
-`Sheet.new(Limits { digits: 200, rounds: 20, effort: 10 })` shows the defaults: the digits in a
-number, the rounds of narrowing, and the effort spent on solving sums together, on searching counts,
-on trimming a contradiction or on searching for values. Reaching one can leave a sheet undecided, as
-the exact sum of 100 unrelated quotients does. **It can also leave bounds wider than they need be,
-even on a consistent sheet.** `report` warns of that if it was the effort that ran out.
+The default limits are those of `Sheet.new(Limits { digits: 200, rounds: 20, effort: 10 })`.
+`digits` limits the length of a number, and `rounds` limits the rounds of narrowing. `effort` limits
+the work of solving sums together, searching counts, trimming a contradiction and searching for
+values. This table shows how far the defaults reach.
 
 | With the defaults | Reach | Time |
 |-|-|-|
@@ -228,39 +275,50 @@ claimed on `Sheet`'s own methods, in words that meaning.stet defines, and they r
 **Panics**
 - No call on a `Sheet` panics, and nor does reading or printing a verdict, a problem, an `Interval`
   or a `Fraction` (proved.stet), with these exceptions:
-  - `big`'s greatest common divisor isn't proved to divide its numbers. That's checked each time that
-    a fraction is reduced, and would panic if it were false.
+  - `big`'s greatest common divisor isn't proved to divide its numbers. That's checked each time
+    that a fraction is reduced, and would panic if it were false.
   - The stack or the memory could run out. The search for values and `big` recurse, by halves.
     `Limits.digits` is what stops a text such as `1e999999999` from filling the memory.
   - `Fraction.new` requires a positive denominator, and `Limits` can't be built with a negative
     field or with 0 rounds.
 
 ## What's only tested
-- Reading a number that has commas, an exponent, spaces, a `+` or `−`, or no digit before its point,
-  and refusing text that isn't a number.
-- That errors are found and bounds are narrowed. The proofs would allow a check that always said
+The tests check these things, but nothing proves them:
+- A number is read if it has commas, an exponent, spaces, a `+` or `−`, or no digit before its
+  point, and text that isn't a number is refused.
+- Errors are found and bounds are narrowed. The proofs would allow a check that always said
   "undecided", with no bounds on anything. Without counts or overlap, and with the exceptions above,
   a sheet is decided, its bounds are as narrow as they can be, and a contradiction names no needless
   relation (unless `effort` runs out). Where relations overlap, the bounds are as narrow as any one
   relation makes them, even if the sheet is undecided.
-- That overlapping sums without counts are decided, with exact bounds for blanks and no needless
-  relation blamed, and that ratios hide none of that. An unproved search (simplex.stet) proposes
+- Overlapping sums without counts are decided, with exact bounds for blanks and no needless
+  relation blamed, and ratios hide none of that. An unproved search (simplex.stet) proposes
   values, or multiples of the sums to add up, and proved code checks the values or does the adding.
   So a slip in the search could cost an answer, but couldn't give a wrong one.
-- That the kinds of sheet under "Counts" are decided, with exact bounds for blank counts, that a
-  count's bounds have whole ends, as a whole total's do, and that marks hide nothing. Where to split
-  a count's range is unproved (plan.stet), but only proved code drops a half, so a slip there
-  couldn't give a wrong answer either.
-- That a total needs no mark just where "Counts" says so, that it gets the answers that a mark would
-  give, and that the order of marks and sums doesn't matter.
-- That a contradiction names the sums that bring a mistyped figure in.
-- Which `Problem` a call fails with, what's printed, and the order of a verdict's figures.
-- That fractions are in lowest terms, so that `==` compares their values.
-- That there's a warning just when the effort runs out on the blanks' bounds.
-- That a check keeps to its `Limits`, is fast, and reaches tables with percentages (the scripts in
-  test/). The 200 series are timed by `stet run slow/many_series.stet`, which CI doesn't run.
+- The kinds of sheet under "Counts" are decided, with exact bounds for blank counts. A count's
+  bounds have whole ends, as a whole total's do, and marks hide nothing. Where to split a count's
+  range is unproved (plan.stet), but only proved code drops a half, so a slip there couldn't give a
+  wrong answer either.
+- A total needs no mark just where "Counts" says so, and it gets the answers that a mark would give.
+  The order of marks and sums doesn't matter.
+- A contradiction names the sums that bring a mistyped figure in.
+- A call fails with the right `Problem`, text is printed as shown, and a verdict's figures are in
+  the order that you added them.
+- Fractions are in lowest terms, so that `==` compares their values.
+- There's a warning just when the effort runs out on the blanks' bounds.
+- A check keeps to its `Limits`, is fast, and reaches tables with percentages.
 
 tests/generated.tests builds sheets from known true values, with every rule and kind of precision,
 limits of either sign, figures that a relation repeats, long chains, and both the default `Limits`
 and tight ones. tests/sums.tests compares random sheets of sums, with and without counts, against a
 slow, exact model, and tests/shares.tests does the same for shares of one whole.
+
+## Working on the package
+`stet prove` proves the claims, and `stet test --scripts` runs the tests and the timed scripts in
+test/. CI doesn't run the two checks in slow/, which time the 200 series and a search with no end.
+Build each one so that it's optimized, as in `stet build slow/endless.stet && tmp/endless`.
+
+Start reading at `Sheet.report` in rounded.stet. It marks the totals of counts (totals.stet) and
+calls solve.stet. That narrows the figures (network.stet), solves overlapping sums (overlap.stet)
+and searches the counts (counts.stet). Then it either trims the contradictions (blame.stet) or looks
+for values that fit (example.stet). budget.stet lists what each step may spend.
