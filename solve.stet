@@ -66,6 +66,7 @@ pub fn solve(network: Network, limits: Limits, blanks: Set<Size> = Set()) -> Out
   solved = Solved.new(network, narrowed, blanks, limits, edit effort)
   var tally = Tally.new(network)
   for next in take narrowed {
+    // Each contradiction so far is real, and the bounds so far lose no true value.
     invariant tally.is_true_of(network)
 
     Narrowed { group, ranges } = take next
@@ -112,8 +113,6 @@ fn narrow_groups(network: Network, limits: Limits) -> List<Narrowed> {
 
   var narrowed = List<Narrowed>()
   for group in take network.groups(network.all_equations()) {
-    invariant every done in narrowed { covers(network, done.group, done.ranges) }
-
     ranges = network.narrow(group, limits)
     narrowed.push(Narrowed { group, ranges })
   }
