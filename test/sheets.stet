@@ -2,7 +2,7 @@
 
 import decimal
 import random
-import rounded { Limits, Sheet }
+import rounded { Limits, Problem, Sheet }
 
 // Adds `top / bottom`, rounded half up to so many places.
 pub fn print_quotient(edit sheet: Sheet, name: Str, top: Int, bottom: Int, places: Size) {
@@ -76,7 +76,13 @@ pub fn monthly_value(k: Int, m: Int) -> Int {
 // Returns these figures' bounds if the sheet is consistent, and otherwise the verdict in a word.
 pub fn answer(sheet: Sheet, names: [Text] = []) -> Text {
   match sheet.check() {
-    :consistent(bounds, _) => names.map(name => "{bounds[name]}").join(" ")
+    :consistent(bounds, _) => {
+      if names.first_where(name => not bounds.has(name)) is some(name) {
+        fail Problem.unknown_name(name)
+      }
+
+      names.map(name => "{bounds[name]}").join(" ")
+    }
     :contradicted(_) => "contradicted"
     :undecided(_) => "undecided"
   }

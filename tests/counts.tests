@@ -69,6 +69,7 @@ test "marking twice changes nothing, and an unknown name is refused" {
   before = sheet.check()
   sheet.count("k")
   expect sheet.count("missing") fails :unknown_name("missing")
+  expect answer(out_of_37("40.5%"), [""]) fails :unknown_name("")
   expect sheet.check() == before
 }
 
